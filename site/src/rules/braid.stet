@@ -1,0 +1,95 @@
+// The record of how the necks have crossed, and how much of each that leaves free.
+import ./heads { Head }
+
+pub const neck_length = 270
+pub const max_crossings = 6
+
+// Each crossing makes the braid this much longer. The neck that only runs alongside loses that
+// much, and the two that wind round each other lose twice as much.
+pub const crossing_length = 18
+
+pub data Crossing { over: Head, under: Head }
+
+// A head's lane is its place in the row that leaves the braid, from 0 to 2.
+pub type Braid { pub readonly crossings: List<Crossing>, lanes: [Int; 3] }
+  claim @crossings.size <= max_crossings
+  claim every head: Head { 0 <= @lanes[Int(head)] <= 2 }
+  claim @lanes[0] != @lanes[1] and @lanes[1] != @lanes[2] and @lanes[0] != @lanes[2]
+  // The record alone accounts for the order of the heads.
+  claim every head: Head { @lanes[Int(head)] == lane_after(@crossings, head) }
+
+spec fn lane_after(crossings: [Crossing], head: Head) -> Int {
+  last = crossings.last() else return Int(head)
+  earlier = crossings[..crossings.size - 1]
+  if head == last.over { return lane_after(earlier, last.under) }
+  if head == last.under { return lane_after(earlier, last.over) }
+  lane_after(earlier, head)
+}
+
+pub fn Braid.new() -> Braid {
+  claim result.crossings.is_empty()
+
+  Braid { crossings: [], lanes: [0, 1, 2] }
+}
+
+pub fn Braid.lane(self, head: Head) -> Int { @lanes[Int(head)] }
+
+pub fn Braid.head_in(self, lane: Int) -> Head? {
+  claim every head: Head { (result == head) == (@lane(head) == lane) }
+
+  Head.all.first_where(head => @lane(head) == lane)
+}
+
+pub fn Braid.length(self) -> Int { @crossings.size * crossing_length }
+
+pub fn Braid.is_full(self) -> Bool { @crossings.size == max_crossings }
+
+pub fn Braid.free_length(self, head: Head) -> Int {
+  claim if @crossings.is_empty() { result == neck_length }
+
+  // No tangle strangles a head, and none lets it reach further from the shoulders than before.
+  claim 50 < result <= neck_length - @length()
+
+  neck_length - @length() - crossing_length * @crossings.count(crossing => crossing.has(head))
+}
+
+fn Crossing.has(self, head: Head) -> Bool { @over == head or @under == head }
+
+// Only the newest crossing can be undone, and only by its top head going back. If the one beneath
+// climbs over instead, the two necks twist further.
+pub fn Braid.is_undone_by(self, crossing: Crossing) -> Bool { @crossings.last() == crossing }
+
+// Passes one head over its neighbor. Returns false if the braid is too tight for that.
+pub fn Braid.cross(edit self, crossing: Crossing) -> Bool {
+  proved require (@lane(crossing.over) - @lane(crossing.under)).abs() == 1
+  spec before = old self
+  spec count = before.crossings.size
+  spec is_undoing = count > 0 and before.crossings[count - 1] == crossing
+  claim result == (is_undoing or count < max_crossings)
+  claim if not result { identical(self, before) }
+  claim if is_undoing { @crossings == before.crossings[..count - 1] }
+  claim if result and not is_undoing { @crossings == before.crossings + [crossing] }
+  claim if result {
+    @lane(crossing.over) == before.lane(crossing.under)
+      and @lane(crossing.under) == before.lane(crossing.over)
+  }
+
+  claim every head: Head {
+    if is_undoing {
+      @free_length(head) > before.free_length(head)
+    } else if result {
+      @free_length(head) < before.free_length(head)
+    }
+  }
+
+  if @is_undone_by(crossing) {
+    _ = @crossings.pop()
+  } else if @is_full() {
+    return false
+  } else {
+    @crossings.push(crossing)
+  }
+
+  @lanes.swap(Int(crossing.over), Int(crossing.under))
+  true
+}
