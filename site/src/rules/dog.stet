@@ -1,0 +1,122 @@
+// The whole animal: three heads that each strain toward something, and the body that they drag.
+import ./body { Body }
+import ./braid { Crossing }
+import ./heads { Head }
+import ./necks { Bearing, Necks, widest_bearing }
+import ./vector { Vector, polar, turn_between }
+
+// A head's position is where its neck ends, and it can touch what's this near to there.
+pub const head_length = 58.0
+
+// A head stops this far short of its target, which puts its mouth there.
+const stand_off = 36.0
+const resting_reach = 105
+const head_speed = 11
+
+// Two heads that want nearly the same bearing stay side by side, and don't keep swapping.
+const crossing_margin = 120
+
+// A head with no `point` rests.
+pub data Aim { point: Vector? = none, strength: F64 = 0.0 }
+
+data Pose { bearing: Bearing, reach: Int }
+
+pub data Dog { body: Body = Body {}, necks: Necks = Necks() }
+
+// Where the braid ends, and the free part of each neck begins.
+pub fn Dog.knot(self) -> Vector {
+  @body.shoulders + polar(@body.facing, F64(@necks.braid.length()))
+}
+
+pub fn Dog.direction(self, head: Head) -> F64 { @body.facing - F64(@necks.bearing(head)) / 1000.0 }
+
+pub fn Dog.position(self, head: Head) -> Vector {
+  @knot() + polar(@direction(head), F64(@necks.reach(head)))
+}
+
+pub fn Dog.touches(self, head: Head, point: Vector) -> Bool {
+  @position(head).distance_to(point) <= head_length
+}
+
+// Takes one tick, given an aim for each head.
+pub fn Dog.advance(edit self, aims: [Aim]) {
+  var pull = Vector {}, gaze = Vector {}
+  for head in Head.all {
+    aim = aims[Int(head)]
+    point = aim.point else continue
+    pull += @strain(head, point) * aim.strength
+    gaze += (point - @body.shoulders).with_length(aim.strength)
+  }
+
+  @body.drag(pull)
+  @body.turn(gaze)
+  poses = Head.all.map(head => @pose_for(head, aims[Int(head)]))
+  for head in Head.all { @move(head, poses[Int(head)], @may_cross(head, poses)) }
+}
+
+// Takes one tick in which nobody pulls, and the newest crossing's top head goes back.
+pub fn Dog.unbraid(edit self) {
+  @body.drag(Vector {})
+  newest = @necks.braid.crossings.last() else return
+  var lanes = Head.all.map(head => @necks.braid.lane(head))
+  way = lanes[Int(newest.under)] - lanes[Int(newest.over)]
+  lanes.swap(Int(newest.over), Int(newest.under))
+  for head in Head.all {
+    @move(head, Pose { bearing: (lanes[Int(head)] - 1) * 900, reach: resting_reach }, false)
+  }
+
+  // Each of the two makes for the other's lane, so they're sure to meet.
+  meeting = @necks.bearing(newest.under)
+  if @necks.bearing(newest.over) == meeting and Bearing.of(meeting + way) is some(beyond) {
+    @necks.swing(newest.over, beyond, true)
+  }
+}
+
+// A head pulls only as far as it falls short, so one that has its target leaves the body alone.
+fn Dog.strain(self, head: Head, point: Vector) -> Vector {
+  gap = point - @position(head)
+  gap.with_length(((gap.length() - stand_off - 6.0) / 14.0).clamp(0.0, 1.0))
+}
+
+fn Dog.pose_for(self, head: Head, aim: Aim) -> Pose {
+  now = @necks.bearing(head)
+  point = aim.point else return Pose { bearing: now, reach: resting_reach }
+  offset = point - @knot()
+  reach = max(offset.length() - stand_off, 30.0)
+
+  // Heads that share a target spread out a little, each to its own side.
+  elbow_room = F64(@necks.braid.lane(head) - 1) * 16.0 / max(reach, 60.0)
+  angle = turn_between(offset.angle(), @body.facing) + elbow_room
+  var bearing = (angle * 1000.0).to_int_clamped(-widest_bearing, widest_bearing)
+
+  // For a target that's right behind the dog, a head stays on the side that it's already on.
+  if bearing.abs() == widest_bearing and now != 0 { bearing = widest_bearing * now / now.abs() }
+  Pose { bearing, reach: reach.to_int_clamped(0, 1000) }
+}
+
+// Necks cross when their heads want to be the other way round. The one that has further to go ends
+// up on top, unless the other can undo a crossing by going first.
+fn Dog.may_cross(self, head: Head, poses: [Pose]) -> Bool {
+  mine = poses[Int(head)].bearing
+  other = @necks.in_the_way(head, mine) else return false
+  theirs = poses[Int(other)].bearing
+  way = @necks.braid.lane(other) - @necks.braid.lane(head)
+  if (mine - theirs) * way < crossing_margin { return false }
+
+  meeting = @necks.bearing(other)
+  @necks.braid.is_undone_by(Crossing { over: head, under: other })
+    or (mine - meeting).abs() >= (theirs - meeting).abs()
+}
+
+fn Dog.move(edit self, head: Head, pose: Pose, may_cross: Bool) {
+  reach = @necks.reach(head)
+  swing_speed = head_speed * 1000 / max(reach, 140)
+  @necks.swing(head, eased(@necks.bearing(head), pose.bearing, swing_speed), may_cross)
+  @necks.stretch(head, eased(reach, pose.reach, head_speed))
+}
+
+// One tick's progress toward a goal, which slows as it gets near.
+fn eased(from: Int, to: Int, top_speed: Int) -> Int {
+  step = min((to - from).abs().ceil_div(3), top_speed)
+  if to > from { from + step } else { from - step }
+}

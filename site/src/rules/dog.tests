@@ -1,0 +1,84 @@
+import ./bank
+
+type Across = Int where 0 <= it <= 960
+type Down = Int where 0 <= it <= 720
+
+fn at(x: Int, y: Int) -> Aim {
+  Aim { point: Vector { x: F64(x), y: F64(y) }, strength: 1.0 }
+}
+
+fn strain_for(edit dog: Dog, ticks: Int, aims: [Aim]) {
+  for _ in 0..ticks { dog.advance(aims) }
+}
+
+test "a head drags the body until it can touch its target" {
+  var dog = Dog {}
+  strain_for(edit dog, 240, [Aim {}, at(135, 350), Aim {}])
+  expect dog.touches(:twig, bank.ferry)
+  expect 380.0 < dog.body.shoulders.x < 460.0
+}
+
+test "two heads drag the body faster than one" {
+  var one = Dog {}, two = Dog {}
+  strain_for(edit one, 40, [Aim {}, at(0, 370), Aim {}])
+  strain_for(edit two, 40, [at(0, 370), at(0, 370), Aim {}])
+  expect bank.post.x - two.body.shoulders.x > 1.8 * (bank.post.x - one.body.shoulders.x) > 50.0
+}
+
+test "opposite pulls cancel, and the third head decides" {
+  var dog = Dog {}
+  strain_for(edit dog, 200, [at(680, -630), Aim {}, at(680, 1370)])
+  expect dog.body.shoulders.distance_to(bank.post) < 15.0
+  strain_for(edit dog, 100, [at(680, -630), at(0, 370), at(680, 1370)])
+  expect dog.body.shoulders.x < 560.0 and (dog.body.shoulders.y - 370.0).abs() < 15.0
+}
+
+test "swapping two heads' targets crosses their necks once, and swapping back undoes it" {
+  var dog = Dog {}
+  strain_for(edit dog, 120, [at(520, 480), at(500, 370), at(620, 560)])
+  expect dog.necks.braid.crossings == [Crossing { over: :gobble, under: :twig }]
+  strain_for(edit dog, 120, [at(520, 260), at(500, 370), at(620, 560)])
+  expect dog.necks.braid.crossings.is_empty()
+}
+
+test "heads that share a target don't tangle" {
+  var dog = Dog {}
+  strain_for(edit dog, 300, [at(300, 200), at(300, 200), at(300, 200)])
+  expect dog.necks.braid.crossings.is_empty()
+  expect Head.all.all(head => dog.touches(head, Vector { x: 300.0, y: 200.0 }))
+}
+
+test "wherever the heads are sent, they stay on their necks and can be unbraided" (
+  errands: List<[(Across, Down); 3]>,
+) {
+  var dog = Dog {}
+  for errand in errands[..min(errands.size, 8)] {
+    for _ in 0..45 {
+      dog.advance(errand.map(((x, y)) => at(x, y)))
+      expect bank.within_yard(dog.body.shoulders) == dog.body.shoulders
+      for head in Head.all {
+        free_length = F64(dog.necks.braid.free_length(head))
+        expect dog.position(head).distance_to(dog.knot()) <= free_length + 0.001
+        expect dog.position(head).distance_to(dog.body.shoulders) <= 270.001
+      }
+    }
+  }
+
+  for _ in 0..240 {
+    before = copy dog.necks.braid.crossings
+    dog.unbraid()
+    expect dog.necks.braid.crossings == before[..dog.necks.braid.crossings.size]
+  }
+
+  expect dog.necks.braid.crossings.is_empty()
+}
+
+test "a crossing comes out even if every head starts on the same side" {
+  var dog = Dog {}
+  strain_for(edit dog, 45, [at(0, 0), at(0, 0), at(0, 0)])
+  strain_for(edit dog, 45, [at(0, 0), at(0, 0), at(124, 0)])
+  strain_for(edit dog, 45, [at(0, 0), at(256, 114), at(0, 81)])
+  expect not dog.necks.braid.crossings.is_empty()
+  for _ in 0..240 { dog.unbraid() }
+  expect dog.necks.braid.crossings.is_empty()
+}
