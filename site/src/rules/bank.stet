@@ -19,3 +19,8 @@ pub const post = Vector { x: 680.0, y: 370.0 }
 pub fn within_yard(point: Vector) -> Vector {
   Vector { x: point.x.clamp(260.0, 780.0), y: point.y.clamp(110.0, 590.0) }
 }
+
+// A head can lean out over the river, but what it drops there ends up on the shore.
+pub fn on_dry_land(point: Vector) -> Vector {
+  Vector { x: point.x.clamp(170.0, width - 40.0), y: point.y.clamp(60.0, height - 60.0) }
+}

@@ -9,7 +9,7 @@ import ./vector { Vector, polar, turn_between }
 pub const head_length = 58.0
 
 // A head stops this far short of its target, which puts its mouth there.
-const stand_off = 36.0
+pub const stand_off = 36.0
 const resting_reach = 105
 const head_speed = 11
 

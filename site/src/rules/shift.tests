@@ -1,0 +1,133 @@
+import ./items { Item, ItemKind }
+import ./walkers { Role }
+
+// A shift with no timetable, so that only what a test puts on the bank is there.
+fn quiet_shift() -> Shift { Shift { night: :first, timetable: [] } }
+
+fn throw(edit shift: Shift, kind: ItemKind, x: F64, y: F64) {
+  shift.items.add(Item { kind, thrown_from: bank.ferry, position: Vector { x, y } })
+}
+
+fn send_in(edit shift: Shift, id: Int, role: Role) {
+  shift.walkers[id] = Walker(role, Vector { x: 400.0, y: 400.0 }, [bank.gate])
+}
+
+fn run(edit shift: Shift, seconds: Int) {
+  for _ in 0..seconds * 60 { shift.advance() }
+}
+
+fn run_until(edit shift: Shift, is_done: fn(Shift) -> Bool) {
+  while not is_done(shift) and not shift.is_over() { shift.advance() }
+  expect is_done(shift)
+}
+
+fn entries(shift: Shift) -> List<(Duty, Head?)> {
+  shift.tally.entries.map(entry => (entry.duty, entry.done_by))
+}
+
+test "with nothing on the bank, each head settles at its own place" {
+  var shift = quiet_shift()
+  run(edit shift, 1)
+  expect Head.all.map(head => shift.mind(head).job?.target) == [:dish, :ferry, :cushion]
+}
+
+test "Twig fetches a stick unasked, but not a sandal" {
+  var shift = quiet_shift()
+  throw(edit shift, :stick, 500.0, 300.0)
+  throw(edit shift, :sandal, 500.0, 400.0)
+  run(edit shift, 20)
+  expect entries(shift) == [(:fetch, :twig), (:fetch, none)]
+}
+
+test "Gobble eats a bone, unless he's told to fetch it" {
+  var idle = quiet_shift()
+  throw(edit idle, :bone, 500.0, 200.0)
+  var told = copy idle
+  expect told.order(:gobble, :item(0))
+  run(edit idle, 10)
+  run(edit told, 10)
+  expect entries(idle) == [(:fetch, none)]
+  expect entries(told) == [(:fetch, :gobble)]
+}
+
+test "an order holds against a craving, which comes back when the job is done" {
+  var shift = quiet_shift()
+  send_in(edit shift, 0, :shade)
+  expect shift.order(:gobble, :walker(0))
+  throw(edit shift, :cake, 700.0, 150.0)
+  run_until(edit shift, it => it.mind(:gobble).job?.target != Target.walker(0))
+  expect entries(shift) == [(:sniff, :gobble)]
+  run(edit shift, 1)
+  expect shift.mind(:gobble).job?.target == Target.item(0)
+}
+
+test "a shade that three heads sniff counts once, and one that none does is missed" {
+  var shift = quiet_shift()
+  send_in(edit shift, 0, :shade)
+  send_in(edit shift, 1, :shade)
+  for head in Head.all { expect shift.order(head, :walker(0)) }
+  run(edit shift, 15)
+  expect (shift.tally.done(:sniff), shift.tally.due(:sniff)) == (1, 2)
+  expect not shift.minds.any(mind => mind.has_order())
+}
+
+test "of three heads sent for one skull, one gets it and the others give up" {
+  var shift = quiet_shift()
+  throw(edit shift, :skull, 600.0, 200.0)
+  for head in Head.all { expect shift.order(head, :item(0)) }
+  run_until(edit shift, it => it.items.holder(0) is not none)
+  for _ in 0..2 { shift.advance() }
+  expect shift.minds.count(mind => mind.has_order()) == 1
+  expect Head.all.count(head => shift.order(head, :item(0))) == 1
+  run(edit shift, 10)
+  expect (shift.tally.done(:fetch), shift.tally.due(:fetch)) == (1, 1)
+}
+
+test "a head drops what it holds to bark, but not to sniff" {
+  var shift = quiet_shift()
+  throw(edit shift, :skull, 600.0, 400.0)
+  expect shift.order(:doze, :item(0))
+  run_until(edit shift, it => it.items.holder(0) is not none)
+  send_in(edit shift, 0, :impostor)
+  expect shift.order(:doze, :walker(0))
+  run_until(edit shift, it => it.tally.done(:sniff) == 1)
+  expect shift.items.holder(0) == Head.doze
+  expect shift.order(:doze, :walker(0))
+  run_until(edit shift, it => it.tally.done(:bark) == 1)
+  expect shift.items.holder(0) is none and shift.items.by_id.has(0)
+}
+
+test "left alone, Doze naps to Orpheus's lullaby and lets him by" {
+  var shift = quiet_shift()
+  send_in(edit shift, 0, :orpheus)
+  run_until(edit shift, it => it.mind(:doze).activity == :napping)
+  expect shift.mind(:doze).job?.target == Target.walker(0)
+  run(edit shift, 15)
+  expect entries(shift) == [(:bark, none)]
+}
+
+test "unbraiding stops the heads' jobs, and gives back their whole necks" {
+  var shift = quiet_shift()
+  expect shift.order(:gobble, :spot(560, 620))
+  run(edit shift, 1)
+  expect shift.dog.necks.braid.free_length(:gobble) < 270
+  var interrupted = copy shift
+  shift.start_unbraiding()
+  expect not shift.mind(:gobble).has_order()
+  run_until(edit shift, it => not it.is_unbraiding)
+  expect Head.all.all(head => shift.dog.necks.braid.free_length(head) == 270)
+
+  interrupted.start_unbraiding()
+  expect interrupted.order(:twig, :ferry) and not interrupted.is_unbraiding
+}
+
+test "what's undone at the bell is missed, and then nothing more happens" {
+  var shift = quiet_shift()
+  run(edit shift, 74)
+  send_in(edit shift, 0, :robber)
+  throw(edit shift, :skull, 600.0, 400.0)
+  throw(edit shift, :cake, 600.0, 400.0)
+  run(edit shift, 5)
+  expect shift.tick == 75 * 60 and entries(shift) == [(:bark, none), (:fetch, none)]
+  expect not shift.order(:twig, :ferry)
+}

@@ -1,0 +1,146 @@
+// What a head does with its tick: choosing a target, straining for it, and using it.
+import ./bank
+import ./cravings { Lure }
+import ./dog { Aim }
+import ./heads { Head }
+import ./items { ItemKind }
+import ./mind { Activity, Job }
+import ./shift { Shift }
+import ./tally { Duty }
+import ./targets
+
+const meal_ticks = 100
+const nap_ticks = 180
+const beg_ticks = 60
+const spot_ticks = 150
+
+// Gobble has the best nose, and Doze, who hates being disturbed, has the worst bark.
+table effort(head: Head, duty: Duty) -> Int {
+  :gobble | :sniff => 4
+  :doze   | :bark  => 4
+  _       | _      => 2
+}
+
+// An order outpulls any one craving, though not by much.
+table craving_strength(craving: Int) -> F64 {
+  3    => 0.8
+  2    => 0.55
+  else => 0.3
+}
+
+// Anyone eats a cake. Gobble eats a bone too, unless he's been told to fetch it.
+table eats(head: Head, kind: ItemKind, is_ordered: Bool) -> Bool {
+  _       | :cake | _     => true
+  :gobble | :bone | false => true
+  _       | _     | _     => false
+}
+
+pub fn aim(shift: Shift, head: Head) -> Aim {
+  mind = shift.mind(head)
+  job = mind.job else return Aim {}
+  is_in_mouth = job.target is :item(id) and shift.items.held_id(head) == id
+  if mind.pause_left > 0 or is_in_mouth { return Aim {} }
+  Aim { point: targets.position(shift, job.target), strength: strength(shift, head, job) }
+}
+
+fn strength(shift: Shift, head: Head, job: Job) -> F64 {
+  if not job.is_ordered { return craving_strength(craving(shift, head, job.lure)) }
+  if head == :twig and job.lure is :thing(_) | :ferry { 1.4 } else { 1.0 }
+}
+
+fn craving(shift: Shift, head: Head, lure: Lure) -> Int {
+  cravings.craving(head, lure, shift.items.held_id(head) is not none)
+}
+
+pub fn take_turn(edit shift: Shift, head: Head) {
+  if shift.mind(head).pause_left > 0 {
+    shift.mind(head).pause_left -= 1
+    return
+  }
+
+  if shift.mind(head).is_idle() and targets.favorite(shift, head) is some(choice) {
+    shift.mind(head).indulge(choice.target, choice.lure)
+  }
+
+  job = copy shift.mind(head).job else return
+  if targets.lure(shift, head, job.target) is none {
+    shift.mind(head).stop()
+  } else if is_at(shift, head, job) {
+    use_target(edit shift, head, job)
+  } else {
+    shift.mind(head).activity = :reaching
+  }
+}
+
+// A spot may be out in the river, so a head pulls toward it for a while whether it gets there or
+// not.
+fn is_at(shift: Shift, head: Head, job: Job) -> Bool {
+  job.target is :spot(_, _)
+    or (targets.position(shift, job.target) is some(point) and shift.dog.touches(head, point))
+}
+
+fn use_target(edit shift: Shift, head: Head, job: Job) {
+  match job.target {
+    :item(id) => seize(edit shift, head, job, id)
+    :walker(id) if job.is_ordered => confront(edit shift, head, id)
+    // The only walker that a head goes to unasked is Orpheus, for his lullaby.
+    :walker(_) | :cushion => linger(edit shift, head, :napping, nap_ticks)
+    :ferry => hand_back(edit shift, head)
+    :dish => linger(edit shift, head, :begging, beg_ticks)
+    :spot(_, _) => linger(edit shift, head, :reaching, spot_ticks)
+  }
+}
+
+// A head that was sent stays for a set time, and one that came by itself until it has a better
+// idea.
+fn linger(edit shift: Shift, head: Head, activity: Activity, ticks: Int) {
+  spent = shift.mind(head).spend_tick(activity)
+  if spent >= ticks and shift.mind(head).has_order() { finish(edit shift, head) }
+}
+
+fn seize(edit shift: Shift, head: Head, job: Job, id: Int) {
+  if not shift.items.pick_up(head, id) { return }
+  item = copy shift.items.held(head) else return
+  if not eats(head, item.kind, job.is_ordered) {
+    if job.is_ordered {
+      shift.mind(head).job = Job { ..job, target: :ferry, ticks: 0 }
+    }
+  } else if shift.mind(head).spend_tick(:eating) >= meal_ticks {
+    _ = shift.items.use_up(head)
+    if item.kind == :cake {
+      shift.announce(:eaten, item.position)
+    } else {
+      shift.settle(:fetch, none, item.position)
+    }
+
+    finish(edit shift, head)
+  }
+}
+
+fn hand_back(edit shift: Shift, head: Head) {
+  if shift.items.held(head) is some(item) and item.kind != :cake {
+    _ = shift.items.use_up(head)
+    shift.settle(:fetch, head, bank.ferry)
+    finish(edit shift, head)
+  } else {
+    linger(edit shift, head, :begging, beg_ticks)
+  }
+}
+
+fn confront(edit shift: Shift, head: Head, id: Int) {
+  var walker = shift.walkers.get(id) else return
+  duty = walker.role.duty
+
+  // Nobody can bark with a full mouth.
+  if duty == :bark { shift.items.drop(head) }
+  _ = shift.mind(head).spend_tick(if duty == :bark { :barking } else { :sniffing })
+  done = walker.confront(effort(head, duty))
+  shift.walkers[id] = walker
+  if done is none { return }
+
+  shift.settle(duty, head, walker.position)
+  if walker.needs_attention() { shift.announce(:unmasked, walker.position) }
+  finish(edit shift, head)
+}
+
+fn finish(edit shift: Shift, head: Head) { shift.mind(head).stop() }
