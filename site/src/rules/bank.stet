@@ -11,13 +11,13 @@ pub const ticks_a_second = 60
 pub const ferry = Vector { x: 135.0, y: 350.0 }
 pub const jetty = Vector { x: 215.0, y: 400.0 }
 pub const gate = Vector { x: 862.0, y: 400.0 }
-pub const dish = Vector { x: 640.0, y: 135.0 }
-pub const cushion = Vector { x: 670.0, y: 610.0 }
+pub const dish = Vector { x: 590.0, y: 135.0 }
+pub const cushion = Vector { x: 590.0, y: 612.0 }
 pub const post = Vector { x: 680.0, y: 370.0 }
 
 // The dog can't swim, and may not leave by the gate.
 pub fn within_yard(point: Vector) -> Vector {
-  Vector { x: point.x.clamp(260.0, 780.0), y: point.y.clamp(110.0, 590.0) }
+  Vector { x: point.x.clamp(290.0, 780.0), y: point.y.clamp(110.0, 590.0) }
 }
 
 // A head can lean out over the river, but what it drops there ends up on the shore.
