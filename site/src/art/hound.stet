@@ -9,6 +9,7 @@ import ../rules/shift { Shift }
 import ../rules/vector { polar }
 import ./brush { Brush, clay, coordinates, cream, glaze, head_color, wine, xy }
 import ./faces { Face, paint_face }
+import ./props
 import ./puppet { Puppet }
 
 const lane_width = 15.0
@@ -108,16 +109,19 @@ fn free_neck(dog: Dog, head: Head, seconds: F64) -> Text {
 pub fn paint_head(brush: Brush, shift: Shift, puppet: Puppet, head: Head, seconds: F64) {
   gaze = puppet.gazes[Int(head)]
   side = puppet.head_sides[Int(head)]
-  face = Face {
-    head,
-    activity: shift.mind(head).activity,
-    is_mouth_full: shift.items.held_id(head) is not none,
-  }
-
+  held = shift.items.held(head)
+  face = Face { head, activity: shift.mind(head).activity, is_mouth_full: held is not none }
   brush.at(
     shift.dog.position(head),
-    () => paint_face(brush, face, seconds),
+    () => {
+      if held is some(item) {
+        brush.at(xy(40.0, 13.0), () => props.paint_thing(brush, item.kind), angle: -0.9, size: 0.9)
+      }
+
+      paint_face(brush, face, seconds)
+    },
     angle: gaze.y.atan2(gaze.x.abs()),
+    size: 1.12,
     side: side,
   )
 }

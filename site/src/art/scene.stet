@@ -4,7 +4,9 @@ import ../rules/bank
 import ../rules/heads { Head }
 import ../rules/shift { Shift }
 import ./brush { Brush }
+import ./figures
 import ./hound
+import ./props
 import ./puppet { Puppet }
 import ./scenery
 
@@ -28,8 +30,24 @@ pub fn brush_for(canvas: HTMLCanvasElement, width: F64, height: F64) -> Brush? {
 pub fn paint(brush: Brush, shift: Shift, puppet: Puppet) {
   seconds = F64(shift.tick) / F64(bank.ticks_a_second)
   scenery.paint_ground(brush, seconds)
+  props.paint_ferry(brush, throwing_swing(shift), seconds)
   hound.paint_body(brush, shift.dog.body, puppet.body_side, seconds)
+
+  // Whatever can be a target goes in front of the body, so that he can't hide it.
+  for walker in shift.walkers.values().sorted_by(it => it.position.y.ordered_bits()) {
+    figures.paint_walker(brush, walker, seconds)
+  }
+
+  for id, item in shift.items.by_id {
+    if shift.items.holder(id) is none { props.paint_loose_item(brush, item) }
+  }
+
   hound.paint_necks(brush, shift.dog, seconds)
   for head in Head.all { hound.paint_head(brush, shift, puppet, head, seconds) }
   scenery.paint_borders(brush)
+}
+
+fn throwing_swing(shift: Shift) -> F64 {
+  throw = shift.news.last_where(news => news.event == :thrown) else return 0.0
+  max(1.0 - F64(shift.tick - throw.tick) / 40.0, 0.0)
 }
