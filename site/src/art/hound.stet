@@ -64,8 +64,6 @@ pub fn paint_necks(brush: Brush, dog: Dog, seconds: F64) {
     brush.stroke(wine, 12.0, "M-5-23V23")
     for y in [-20.0, -7.0, 7.0, 20.0] { brush.dot(cream, -5.0, y, 2.6) }
   }, angle: dog.body.facing)
-
-  brush.pen.line_cap = :round
 }
 
 // Paints the crossings from left to right, oldest first, each `pitch` long.
@@ -100,9 +98,10 @@ fn free_neck(dog: Dog, head: Head, seconds: F64) -> Text {
   end = dog.position(head)
   reach = F64(dog.necks.reach(head))
   slack = F64(dog.necks.braid.free_length(head)) - reach
-  ripple = min(slack * 0.5, reach * 0.22) * (seconds * 2.4 + 2.0 * F64(Int(head))).sin()
+  ripple = min(slack * 0.4, reach * 0.16) * (seconds * 2.4 + 2.0 * F64(Int(head))).sin()
   leaving = start + polar(facing, min(reach * 0.4, 44.0))
-  arriving = start.toward(end, 0.6) + polar(dog.direction(head) + pi / 2.0, ripple)
+  bend = facing + 0.75 * (dog.direction(head) - facing)
+  arriving = start + polar(bend, reach * 0.55) + polar(bend + pi / 2.0, ripple)
   "M{coordinates(start)}C{coordinates(leaving)} {coordinates(arriving)} {coordinates(end)}"
 }
 

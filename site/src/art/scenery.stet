@@ -4,7 +4,7 @@ import ../rules/bank
 import ./brush { Brush, clay, cream, dark_clay, glaze, head_color, pale_clay, wine, xy }
 
 const shore = "M0 0H158C186 110 140 220 168 330S150 560 176 720H0Z"
-const road = "M190 372C380 300 640 310 850 392L850 458C640 560 380 545 190 448Z"
+const road = "M140 388C380 300 640 310 850 392L850 458C640 560 380 555 140 436Z"
 const border_height = 28.0
 
 const asphodels = [

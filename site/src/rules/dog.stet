@@ -6,10 +6,10 @@ import ./necks { Bearing, Necks, widest_bearing }
 import ./vector { Vector, polar, turn_between }
 
 // A head's position is where its neck ends, and it can touch what's this near to there.
-pub const head_length = 58.0
+pub const head_length = 70.0
 
 // A head stops this far short of its target, which puts its mouth there.
-pub const stand_off = 36.0
+pub const stand_off = 48.0
 const resting_reach = 105
 const head_speed = 11
 

@@ -5,7 +5,7 @@ import ./heads { Head }
 
 // A bearing is an angle from straight ahead, in thousandths of a radian. The gap behind the dog
 // keeps a head from getting to the other side of its neighbors by going round the back.
-pub const widest_bearing = 2700
+pub const widest_bearing = 2850
 pub type Bearing = Int where -widest_bearing <= it <= widest_bearing
 
 pub type Necks { pub readonly braid: Braid, bearings: [Bearing; 3], reaches: [Int; 3] }
