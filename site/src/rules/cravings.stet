@@ -3,7 +3,7 @@ import ./heads { Head }
 import ./items { ItemKind }
 
 // Something that a head can be after. An item or a walker is given by its id.
-pub type Target = item(Int) | walker(Int) | ferry | dish | cushion | spot(x: Int, y: Int)
+pub type Target = item(Int) | walker(Int) | ferry | dish | cushion | pat | spot(x: Int, y: Int)
 
 // What a target is, as far as a dog cares.
 pub type Lure = thing(ItemKind) | ferry | dish | cushion | lullaby | work

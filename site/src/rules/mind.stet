@@ -1,5 +1,6 @@
 // What one head is up to.
 import ./cravings { Lure, Target }
+import ./mood { Mood }
 
 // A head that has finished something waits this long for an order, before it thinks for itself.
 const attentive_ticks = 45
@@ -7,12 +8,26 @@ const attentive_ticks = 45
 // Doze takes this long to come round from a nap.
 const waking_ticks = 30
 
-pub type Activity = resting | reaching | sniffing | barking | eating | napping | waking | begging
+pub type Activity =
+  | resting
+  | reaching
+  | sniffing
+  | barking
+  | eating
+  | napping
+  | waking
+  | begging
+  | basking
 
 // `ticks` counts the time spent at the target.
 pub data Job { target: Target, lure: Lure, is_ordered: Bool, ticks: Int = 0 }
 
-pub data Mind { job: Job? = none, activity: Activity = :resting, pause_left: Int = 0 }
+pub data Mind {
+  job: Job? = none,
+  activity: Activity = :resting,
+  pause_left: Int = 0,
+  mood: Mood = Mood(),
+}
 
 pub fn Mind.has_order(self) -> Bool { @job is some(job) and job.is_ordered }
 

@@ -5,6 +5,7 @@ import ./dog { Dog }
 import ./heads { Head }
 import ./items { Items }
 import ./mind { Mind }
+import ./mood
 import ./nights { Cue, Night }
 import ./tally { Duty, Tally }
 import ./targets
@@ -43,6 +44,14 @@ pub fn Shift.seconds_left(self) -> Int { (@night.ticks() - @tick).ceil_div(ticks
 
 pub fn Shift.mind(self, head: Head) -> edit Mind { @minds[Int(head)] }
 
+pub fn Shift.most_neglected(self) -> List<Head> {
+  mood.most_neglected([
+    @minds[0].mood.average(),
+    @minds[1].mood.average(),
+    @minds[2].mood.average(),
+  ])
+}
+
 // Gives a head a target. Returns false if that has gone, or is in another head's mouth.
 pub fn Shift.order(edit self, head: Head, target: Target) -> Bool {
   if @is_over() { return false }
@@ -64,6 +73,7 @@ pub fn Shift.advance(edit self) {
   @tick += 1
   oldest = @tick - news_ticks
   @news.retain(news => news.tick > oldest)
+  for edit mind in @minds { mind.mood.advance(@tick) }
   @take_cues()
   if not @is_unbraiding {
     for head in Head.all { work.take_turn(edit self, head) }

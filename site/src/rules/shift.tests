@@ -131,3 +131,33 @@ test "what's undone at the bell is missed, and then nothing more happens" {
   expect shift.tick == 75 * 60 and entries(shift) == [(:bark, none), (:fetch, none)]
   expect not shift.order(:twig, :ferry)
 }
+
+fn moods(shift: Shift) -> List<Int> { shift.minds.map(mind => mind.mood.percent()) }
+
+test "a treat cheers a head only if it was sent for it" {
+  var idle = quiet_shift()
+  throw(edit idle, :cake, 600.0, 200.0)
+  var told = copy idle
+  expect told.order(:gobble, :item(0)) and told.order(:doze, :pat)
+  run(edit idle, 10)
+  run(edit told, 10)
+  expect idle.items.by_id.size == 0 and moods(idle) == [55, 55, 55]
+  expect moods(told) == [55 + 33, 55, 55 + 12]
+  expect told.most_neglected() == [:twig]
+}
+
+fn ticks_sniffing(take shift: Shift, head: Head) -> Int {
+  send_in(edit shift, 0, :shade)
+  expect shift.order(head, :walker(0))
+  run_until(edit shift, it => it.mind(head).activity == :sniffing)
+  start = shift.tick
+  run_until(edit shift, it => it.tally.done(:sniff) == 1)
+  shift.tick - start + 1
+}
+
+test "Gobble sniffs twice as fast as the others, unless he's sulking" {
+  var shift = quiet_shift()
+  expect Head.all.map(head => ticks_sniffing(shift, head)) == [43, 85, 85]
+  run(edit shift, 30)
+  expect ticks_sniffing(shift, :gobble) == 85
+}

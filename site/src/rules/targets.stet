@@ -5,7 +5,7 @@ import ./heads { Head }
 import ./shift { Shift }
 import ./vector { Vector }
 
-// This is none once the target has gone.
+// This is none once the target has gone, and for a pat, which comes to the head.
 pub fn position(shift: Shift, target: Target) -> Vector? {
   match target {
     :item(id) => shift.items.by_id.get(id)?.position
@@ -13,6 +13,7 @@ pub fn position(shift: Shift, target: Target) -> Vector? {
     :ferry => bank.ferry
     :dish => bank.dish
     :cushion => bank.cushion
+    :pat => none
     :spot(x, y) => Vector { x: F64(x), y: F64(y) }
   }
 }
@@ -32,7 +33,7 @@ pub fn lure(shift: Shift, head: Head, target: Target) -> Lure? {
     :ferry => :ferry
     :dish => :dish
     :cushion => :cushion
-    :spot(_, _) => :work
+    :pat | :spot(_, _) => :work
   }
 }
 

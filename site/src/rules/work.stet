@@ -1,6 +1,6 @@
 // What a head does with its tick: choosing a target, straining for it, and using it.
 import ./bank
-import ./cravings { Lure }
+import ./cravings
 import ./dog { Aim }
 import ./heads { Head }
 import ./items { ItemKind }
@@ -13,6 +13,14 @@ const meal_ticks = 100
 const nap_ticks = 180
 const beg_ticks = 60
 const spot_ticks = 150
+const pat_ticks = 60
+
+// A finished order cheers a head by this many percent, and by more if it was sent to a favorite.
+const praise = 12
+const praise_a_craving = 7
+
+// A sulking head works at half speed, and strains this much harder after what it craves.
+const sulky_strength = 1.4
 
 // Gobble has the best nose, and Doze, who hates being disturbed, has the worst bark.
 table effort(head: Head, duty: Duty) -> Int {
@@ -44,12 +52,12 @@ pub fn aim(shift: Shift, head: Head) -> Aim {
 }
 
 fn strength(shift: Shift, head: Head, job: Job) -> F64 {
-  if not job.is_ordered { return craving_strength(craving(shift, head, job.lure)) }
-  if head == :twig and job.lure is :thing(_) | :ferry { 1.4 } else { 1.0 }
-}
+  if job.is_ordered {
+    return if head == :twig and job.lure is :thing(_) | :ferry { 1.4 } else { 1.0 }
+  }
 
-fn craving(shift: Shift, head: Head, lure: Lure) -> Int {
-  cravings.craving(head, lure, shift.items.held_id(head) is not none)
+  craving = cravings.craving(head, job.lure, shift.items.held_id(head) is not none)
+  craving_strength(craving) * if shift.mind(head).mood.is_sulking() { sulky_strength } else { 1.0 }
 }
 
 pub fn take_turn(edit shift: Shift, head: Head) {
@@ -75,7 +83,7 @@ pub fn take_turn(edit shift: Shift, head: Head) {
 // A spot may be out in the river, so a head pulls toward it for a while whether it gets there or
 // not.
 fn is_at(shift: Shift, head: Head, job: Job) -> Bool {
-  job.target is :spot(_, _)
+  job.target is :pat | :spot(_, _)
     or (targets.position(shift, job.target) is some(point) and shift.dog.touches(head, point))
 }
 
@@ -87,6 +95,7 @@ fn use_target(edit shift: Shift, head: Head, job: Job) {
     :walker(_) | :cushion => linger(edit shift, head, :napping, nap_ticks)
     :ferry => hand_back(edit shift, head)
     :dish => linger(edit shift, head, :begging, beg_ticks)
+    :pat => linger(edit shift, head, :basking, pat_ticks)
     :spot(_, _) => linger(edit shift, head, :reaching, spot_ticks)
   }
 }
@@ -134,7 +143,8 @@ fn confront(edit shift: Shift, head: Head, id: Int) {
   // Nobody can bark with a full mouth.
   if duty == :bark { shift.items.drop(head) }
   _ = shift.mind(head).spend_tick(if duty == :bark { :barking } else { :sniffing })
-  done = walker.confront(effort(head, duty))
+  done =
+    walker.confront(effort(head, duty) / if shift.mind(head).mood.is_sulking() { 2 } else { 1 })
   shift.walkers[id] = walker
   if done is none { return }
 
@@ -143,4 +153,11 @@ fn confront(edit shift: Shift, head: Head, id: Int) {
   finish(edit shift, head)
 }
 
-fn finish(edit shift: Shift, head: Head) { shift.mind(head).stop() }
+fn finish(edit shift: Shift, head: Head) {
+  edit mind = shift.mind(head)
+  if mind.job is some(job) and job.is_ordered and job.target is not :spot(_, _) {
+    mind.mood.cheer(praise + praise_a_craving * cravings.craving(head, job.lure, false))
+  }
+
+  mind.stop()
+}
