@@ -29,21 +29,23 @@ fn Night.cast(self) -> Cast {
       cakes: 2,
     }
     :plague => Cast {
-      shades: 12,
-      impostors: 3,
-      sneaks: [:robber, :psyche, :sisyphus, :robber, :psyche],
-      throws: [:stick, :skull, :bone, :oar, :sandal, :stick, :bone, :skull],
+      shades: 17,
+      impostors: 4,
+      sneaks: [:robber, :psyche, :sisyphus, :robber, :psyche, :sisyphus, :robber],
+      throws: [:stick, :skull, :bone, :oar, :sandal, :stick, :bone, :skull, :sandal, :oar, :bone],
       cakes: 3,
     }
     :heroes => Cast {
-      shades: 13,
-      impostors: 4,
-      sneaks: [:orpheus, :sisyphus, :psyche, :heracles, :robber, :orpheus, :psyche, :heracles],
-      throws: [:oar, :bone, :stick, :skull, :sandal, :stick, :bone, :skull, :oar, :sandal],
+      shades: 21,
+      impostors: 6,
+      sneaks: twice([:orpheus, :sisyphus, :psyche, :robber, :heracles, :robber]),
+      throws: twice([:oar, :bone, :stick, :skull, :sandal, :bone, :skull, :stick]),
       cakes: 3,
     }
   }
 }
+
+fn twice<T: Copy>(list: List<T>) -> List<T> { list + list }
 
 pub fn Night.ticks(self) -> Int { @seconds * ticks_a_second }
 

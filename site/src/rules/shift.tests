@@ -142,7 +142,7 @@ test "a treat cheers a head only if it was sent for it" {
   run(edit idle, 10)
   run(edit told, 10)
   expect idle.items.by_id.size == 0 and moods(idle) == [55, 55, 55]
-  expect moods(told) == [55 + 33, 55, 55 + 12]
+  expect moods(told) == [55 + 29, 55, 55 + 12]
   expect told.most_neglected() == [:twig]
 }
 

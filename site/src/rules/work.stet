@@ -1,6 +1,6 @@
 // What a head does with its tick: choosing a target, straining for it, and using it.
 import ./bank
-import ./cravings
+import ./cravings { Target }
 import ./dog { Aim }
 import ./heads { Head }
 import ./items { ItemKind }
@@ -16,8 +16,13 @@ const spot_ticks = 150
 const pat_ticks = 60
 
 // A finished order cheers a head by this many percent, and by more if it was sent to a favorite.
-const praise = 12
 const praise_a_craving = 7
+
+table praise(target: Target) -> Int {
+  :spot(_, _) => 0
+  :pat        => 12
+  else        => 8
+}
 
 // A sulking head works at half speed, and strains this much harder after what it craves.
 const sulky_strength = 1.4
@@ -155,8 +160,8 @@ fn confront(edit shift: Shift, head: Head, id: Int) {
 
 fn finish(edit shift: Shift, head: Head) {
   edit mind = shift.mind(head)
-  if mind.job is some(job) and job.is_ordered and job.target is not :spot(_, _) {
-    mind.mood.cheer(praise + praise_a_craving * cravings.craving(head, job.lure, false))
+  if mind.job is some(job) and job.is_ordered {
+    mind.mood.cheer(praise(job.target) + praise_a_craving * cravings.craving(head, job.lure, false))
   }
 
   mind.stop()

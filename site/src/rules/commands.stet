@@ -1,0 +1,91 @@
+// Turning what the player presses or points at into a target.
+import ./cravings { Target }
+import ./heads { Head }
+import ./shift { Shift }
+import ./tally { Duty }
+import ./targets
+import ./vector { Vector }
+
+pub table Command | title: Str | shortcut: Str {
+  sniff           | "Sniff"    | "s"
+  bark            | "Bark"     | "b"
+  fetch           | "Fetch"    | "f"
+  treat           | "Treat"    | "t"
+  pat             | "Pat"      | "p"
+}
+
+// How near to a thing the pointer has to be. It's generous, since things move and fingers are wide.
+const pointing_radius = 60.0
+
+data Chore { target: Target, ticks_left: Int }
+
+// Where a command sends a head, or none if there's no such duty just now.
+pub fn target_for(shift: Shift, head: Head, command: Command) -> Target? {
+  match command {
+    :sniff => most_urgent(shift, head, :sniff)
+    :bark => most_urgent(shift, head, :bark)
+    :fetch if shift.items.held(head) is some(item) and item.kind != :cake => :ferry
+    :fetch => most_urgent(shift, head, :fetch)
+    :treat => targets.favorite(shift, head)?.target
+    :pat => :pat
+  }
+}
+
+// A head doubles up with another only if every such duty is already being seen to.
+fn most_urgent(shift: Shift, head: Head, duty: Duty) -> Target? {
+  chores(shift, duty)
+    .min_by(chore => (is_taken(shift, head, chore.target), chore.ticks_left))?.target
+}
+
+fn is_taken(shift: Shift, head: Head, target: Target) -> Bool {
+  Head.all.any(other => {
+    other != head and shift.mind(other).has_order() and shift.mind(other).job?.target == target
+  })
+}
+
+fn chores(shift: Shift, duty: Duty) -> List<Chore> {
+  var found = List<Chore>()
+  for id, walker in shift.walkers {
+    if walker.needs_attention() and walker.role.duty == duty {
+      found.push(Chore { target: :walker(id), ticks_left: walker.ticks_left() })
+    }
+  }
+
+  for id, item in shift.items.by_id {
+    if duty == :fetch and item.kind != :cake and shift.items.holder(id) is none {
+      found.push(Chore { target: :item(id), ticks_left: item.flight_left + item.ground_left })
+    }
+  }
+
+  found
+}
+
+// What's under the pointer, or else that spot of ground.
+pub fn target_at(shift: Shift, head: Head, point: Vector) -> Target {
+  var near = List<(Target, F64)>()
+  for choice in targets.choices(shift, head) {
+    position = targets.position(shift, choice.target) else continue
+    is_in_mouth = choice.target is :item(id) and shift.items.holder(id) is not none
+    if not is_in_mouth { near.push((choice.target, position.distance_to(point))) }
+  }
+
+  // A sneak who's walking past the cushion is likelier to be meant than the cushion is.
+  near.retain(((_, distance)) => distance <= pointing_radius)
+  best = near.min_by(
+    ((target, distance)) => (target is not :item(_) | :walker(_), distance.to_int_clamped())
+  )
+  best?.0 else :spot(point.x.to_int_clamped(0, 960), point.y.to_int_clamped(0, 720))
+}
+
+// The head that's under the pointer, unless it's nearer to something that a head could be sent to.
+pub fn head_at(shift: Shift, point: Vector) -> Head? {
+  nearest =
+    try Head.all.min_by(head => shift.dog.position(head).distance_to(point).to_int_clamped())
+  distance = shift.dog.position(nearest).distance_to(point)
+  target = target_at(shift, nearest, point)
+  if target is :item(_) | :walker(_) and targets.position(shift, target) is some(position) {
+    if position.distance_to(point) + 16.0 < distance { return none }
+  }
+
+  if distance <= pointing_radius { nearest } else { none }
+}

@@ -1,0 +1,94 @@
+import ./bank
+import ./items { Item }
+import ./nights { Night }
+import ./walkers { Walker }
+
+fn at(x: F64, y: F64) -> Vector { Vector { x, y } }
+
+fn busy_bank() -> Shift {
+  var shift = Shift { night: :first, timetable: [] }
+  shift.walkers[0] = Walker(:shade, at(300.0, 400.0), [bank.gate])
+  shift.walkers[1] = Walker(:impostor, at(400.0, 400.0), [bank.gate])
+  shift.walkers[2] = Walker(:robber, bank.cushion + at(40.0, 0.0), [bank.gate])
+  shift.items.add(Item { kind: :cake, thrown_from: bank.ferry, position: at(300.0, 100.0) })
+  shift.items.add(Item { kind: :skull, thrown_from: bank.ferry, position: at(300.0, 600.0) })
+  shift
+}
+
+test "each command finds its own kind of target" {
+  shift = busy_bank()
+  found = Command.all.map(command => target_for(shift, :gobble, command))
+  expect found == [:walker(1), :walker(2), :item(1), :item(0), :pat]
+  expect target_for(Shift(:first, 1), :gobble, :bark) is none
+}
+
+test "a second head takes the next arrival, but joins in on the only sneak" {
+  var shift = busy_bank()
+  expect shift.order(:gobble, :walker(1)) and shift.order(:doze, :walker(2))
+  expect target_for(shift, :twig, :sniff) == Target.walker(0)
+  expect target_for(shift, :gobble, :sniff) == Target.walker(1)
+  expect target_for(shift, :twig, :bark) == Target.walker(2)
+}
+
+test "pointing finds the nearest thing, and a sneak before the furniture" {
+  shift = busy_bank()
+  expect target_at(shift, :twig, at(349.0, 400.0)) == Target.walker(0)
+  expect target_at(shift, :twig, at(351.0, 400.0)) == Target.walker(1)
+  expect target_at(shift, :twig, bank.cushion) == Target.walker(2)
+  expect target_at(shift, :twig, bank.dish) == Target.dish
+  expect target_at(shift, :twig, at(800.5, -30.0)) == Target.spot(800, 0)
+  expect head_at(shift, at(565.0, 375.0)) == Head.twig
+  expect head_at(shift, at(400.0, 400.0)) is none
+}
+
+table specialty(head: Head) -> Command {
+  :gobble => :sniff
+  :twig   => :fetch
+  :doze   => :bark
+}
+
+// A steady player, who gives an order every second and a quarter.
+fn play_well(night: Night, seed: Int, uses_unbraid: Bool = true) -> Int {
+  var shift = Shift(night, seed)
+  while not shift.is_over() {
+    shift.advance()
+    if shift.tick % 75 == 0 and not shift.is_unbraiding { take_decision(edit shift, uses_unbraid) }
+  }
+
+  shift.tally.percent()
+}
+
+fn take_decision(edit shift: Shift, uses_unbraid: Bool) {
+  if uses_unbraid and shift.dog.necks.braid.crossings.size >= 4 { return shift.start_unbraiding() }
+  free_heads = Head.all.filter(head => not shift.mind(head).has_order())
+  for head in free_heads {
+    if send(edit shift, head, specialty(head)) { return }
+  }
+
+  for command in [Command.bark, :sniff, :fetch] {
+    if free_heads.any(head => send(edit shift, head, command)) { return }
+  }
+
+  if free_heads.min_by(head => shift.mind(head).mood.percent()) is some(saddest) {
+    _ = shift.order(saddest, :pat)
+  }
+}
+
+fn send(edit shift: Shift, head: Head, command: Command) -> Bool {
+  target = target_for(shift, head, command) else return false
+  is_heracles = target is :walker(id) and shift.walkers.get(id)?.role == :heracles
+  (is_heracles or not is_taken(shift, head, target)) and shift.order(head, target)
+}
+
+test "every night can be won, and none wins itself" {
+  for night in Night.all {
+    expect play_well(night, 0) >= 90
+    var unattended = Shift(night, 0)
+    while not unattended.is_over() { unattended.advance() }
+    expect unattended.tally.percent() < 20
+  }
+}
+
+test "on the hardest night, it pays to unbraid" {
+  expect play_well(:heroes, 0) > play_well(:heroes, 0, uses_unbraid: false)
+}
