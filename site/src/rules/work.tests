@@ -1,0 +1,72 @@
+// Whole shifts under a careless player, with the brief's rules checked at every tick.
+import ./commands { Command }
+import ./nights { Night }
+import ./vector { Vector }
+
+type Across = Int where 0 <= it <= 960
+type Down = Int where 0 <= it <= 720
+type Move = press(Head, Command) | point(Head, Across, Down) | unbraid
+
+table turnout(night: Night) -> (Int, Int, Int) {
+  :first  => (7, 3, 5)
+  :plague => (21, 7, 11)
+  :heroes => (27, 12, 16)
+}
+
+fn make(edit shift: Shift, move: Move) {
+  match move {
+    :press(head, command) => {
+      if commands.target_for(shift, head, command) is some(target) {
+        expect shift.order(head, target)
+      }
+    }
+    :point(head, x, y) => {
+      expect shift.order(head, commands.target_at(shift, head, Vector { x: F64(x), y: F64(y) }))
+    }
+    :unbraid => shift.start_unbraiding()
+  }
+}
+
+fn checked_tick(edit shift: Shift) {
+  dog = copy shift.dog
+  settled = shift.tally.entries.size
+  shift.advance()
+
+  // Whoever is credited with a duty had it within a neck and a head of the knot.
+  for entry in shift.tally.entries[settled..] {
+    head = entry.done_by else continue
+    reach = F64(dog.necks.braid.free_length(head)) + 70.001
+    expect shift.news.any(news => {
+      news.tick == shift.tick
+        and news.event == :done(entry.duty)
+        and news.position.distance_to(dog.knot()) <= reach
+    })
+  }
+
+  for head in Head.all {
+    mind = shift.mind(head)
+    if mind.job is some(job) and not job.is_ordered {
+      expect cravings.craving(head, job.lure, false) > 0
+    }
+  }
+}
+
+test "however a shift is played, each duty is tallied just once" (
+  night: Night,
+  seed: u8,
+  moves: List<Move>,
+) {
+  set_time_limit(120s)
+  var shift = Shift(night, seed), unmasked = 0
+  while not shift.is_over() {
+    if shift.tick % 40 == 0 and not moves.is_empty() {
+      make(edit shift, moves[shift.tick / 40 % moves.size])
+    }
+
+    checked_tick(edit shift)
+    unmasked += shift.news.count(news => news.tick == shift.tick and news.event == :unmasked)
+  }
+
+  (arrivals, sneaks, throws) = turnout(night)
+  expect Duty.all.map(duty => shift.tally.due(duty)) == [arrivals, sneaks + unmasked, throws]
+}
