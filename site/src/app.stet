@@ -1,7 +1,33 @@
+import icons { Icon }
+import ./menu { Menu, PauseDialog }
+import ./play
 import ./stage { Stage }
 
 view Page() {
   <main class="game dark">
+    <header>
+      <h1>"Three Heads, " <em>"One Dog"</em></h1>
+      if play.phase != :menu { <Scoreboard/> }
+    </header>
     <Stage/>
+    if play.phase == :menu { <Menu/> }
+    if play.phase == :paused { <PauseDialog/> }
   </main>
+}
+
+view Scoreboard() {
+  live seconds = play.shift.seconds_left()
+  live tally = play.shift.tally
+
+  <dl class="scoreboard">
+    <div><dt>"Done"</dt><dd>{@tally.all_done()}</dd></div>
+    <div><dt>"Missed"</dt><dd>{@tally.all_due() - @tally.all_done()}</dd></div>
+    <div class.closing={@seconds <= 10}>
+      <dt>"Time"</dt>
+      <dd>"{@seconds / 60}:{(@seconds % 60).zero_pad(2)}"</dd>
+    </div>
+  </dl>
+  <button class="icon ghost" aria-label="Pause" on.click={play.pause()}>
+    <Icon name={icons.pause}/>
+  </button>
 }

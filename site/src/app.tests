@@ -1,17 +1,44 @@
-import test_tabs { css, open_tab, wait }
+import test_tabs { open_tab, wait }
+import ./helpers { color_on_bank, scoreboard, start_shift }
 
 test "the dog starts at his post, and is dragged off it" with test_tabs {
   tab = open_tab("/")
   wait(50ms)
-  expect tab.color_at(css("#bank"), 760.0, 355.0).r < 40
+  expect color_on_bank(tab, 760.0, 355.0).r < 40
   wait(5s)
-  expect tab.color_at(css("#bank"), 760.0, 355.0).r > 180
+  expect color_on_bank(tab, 760.0, 355.0).r > 180
 }
 
 test "the first arrival steps off the jetty" with test_tabs {
   tab = open_tab("/")
   wait(500ms)
-  expect tab.color_at(css("#bank"), 250.0, 410.0).b < 120
+  expect color_on_bank(tab, 250.0, 410.0).b < 120
   wait(1400ms)
-  expect tab.color_at(css("#bank"), 250.0, 410.0).b > 200
+  expect color_on_bank(tab, 250.0, 410.0).b > 200
+}
+
+test "the clock stops for a pause, and giving up starts afresh" with test_tabs {
+  tab = start_shift("Plague Season")
+  expect scoreboard(tab) == ["0", "0", "1:30"]
+  wait(2500ms)
+  tab.click("Pause")
+  wait(20s)
+  expect scoreboard(tab) == ["0", "0", "1:28"]
+  tab.click("Back to work")
+  wait(1s)
+  expect scoreboard(tab) == ["0", "0", "1:27"]
+  tab.click("Pause")
+  tab.click("Give up the shift")
+  tab.click("Start First Night")
+  expect scoreboard(tab) == ["0", "0", "1:15"]
+}
+
+test "no time passes at the gate while the tab is hidden" with test_tabs {
+  tab = start_shift()
+  wait(500ms)
+  tab.hide()
+  wait(30s)
+  tab.show()
+  wait(5s)
+  expect tab.is_visible("Back to work") and scoreboard(tab) == ["0", "0", "1:15"]
 }

@@ -1,22 +1,57 @@
 // The shift that's on the screen, and the clock that drives it.
 import ./art/puppet { Puppet }
 import ./rules/bank { ticks_a_second }
+import ./rules/nights { Night }
 import ./rules/shift { Shift }
 
 // A hidden tab gets no frames, so a longer gap than this counts as a short one.
 const longest_frame_ms = 250.0
 
+// Beside the menu, the dog works a shift with nobody in charge.
+pub type Phase = menu | working | paused | finished
+
+pub var phase = Phase.menu
 pub var shift = Shift(:first, 1)
 pub var puppet = Puppet {}
 
 // The part of a tick that's left over from the last frame.
 var spare_ticks = 0.0
 
+pub fn start(night: Night) { begin(night, :working) }
+
+pub fn show_menu() { begin(:first, :menu) }
+
+fn begin(night: Night, next_phase: Phase) {
+  @shift = Shift(night, Random.below(1_000_000))
+  @puppet = Puppet {}
+  @spare_ticks = 0.0
+  @phase = next_phase
+}
+
+pub fn pause() {
+  if @phase == :working { @phase = :paused }
+}
+
+pub fn resume() {
+  if @phase == :paused { @phase = :working }
+}
+
+task pause_when_away {
+  loop {
+    await Window.wait_for(["blur"])
+    pause()
+  }
+}
+
 pub fn pass_time(milliseconds: F64) {
+  if @phase is :paused | :finished { return }
   @spare_ticks += min(milliseconds, longest_frame_ms) * F64(ticks_a_second) / 1000.0
   while @spare_ticks > 0.5 {
     @spare_ticks -= 1.0
     @shift.advance()
     @puppet.follow(@shift)
   }
+
+  if not @shift.is_over() { return }
+  if @phase == :menu { show_menu() } else { @phase = :finished }
 }

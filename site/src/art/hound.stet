@@ -119,7 +119,7 @@ pub fn paint_head(brush: Brush, shift: Shift, puppet: Puppet, head: Head, second
 
       paint_face(brush, face, seconds)
     },
-    angle: gaze.y.atan2(gaze.x.abs()),
+    angle: 0.75 * gaze.y.atan2(gaze.x.abs()),
     size: 1.12,
     side: side,
   )

@@ -1,0 +1,46 @@
+// The first screen's panel, and the dialog that a pause brings up.
+import widgets/dialog
+import ./play
+import ./rules/nights { Night }
+
+pub view Menu() {
+  <section class="menu">
+    <p class="lead">
+      "You mind the underworld’s gate. Each head takes its own orders, and all three drag the same body."
+    </p>
+    <h2>"Choose a shift"</h2>
+    for night in Night.all {
+      <button
+        class="night"
+        class.primary={night == :first}
+        aria-label="Start {night.title}"
+        on.click={play.start(night)}
+      >
+        <strong>{night.title}</strong>
+        <small>{night.blurb}</small>
+      </button>
+    }
+    <h2>"How to work it"</h2>
+    <Instructions/>
+  </section>
+}
+
+view Instructions() {
+  <ul class="instructions">
+    <li><b>"Drag a head"</b> " to a target, or pick a head and then click one."</li>
+    <li><b>"Sniff"</b> " the shades, " <b>"bark"</b> " at the living, and " <b>"fetch"</b> " what Charon throws."</li>
+    <li><b>"Crossed necks braid shorter,"</b> " until you undo them."</li>
+    <li><b>"An idle head pleases itself,"</b> " and an ignored one sulks."</li>
+  </ul>
+}
+
+pub view PauseDialog() {
+  <dialog.Dialog aria-label="Paused" on.close={play.resume()}>
+    <h2>"Paused"</h2>
+    <Instructions/>
+    <footer>
+      <button on.click={play.show_menu()}>"Give up the shift"</button>
+      <button class="primary" autofocus on.click={play.resume()}>"Back to work"</button>
+    </footer>
+  </dialog.Dialog>
+}
