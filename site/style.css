@@ -48,6 +48,10 @@ h1 em { color: var(--clay) }
 
 #bank { display: block; width: 100%; aspect-ratio: 4 / 3; border-radius: var(--radius) }
 
+#bank.working { cursor: crosshair; touch-action: none; user-select: none }
+#bank.working.over-head { cursor: grab }
+#bank.working.dragging { cursor: grabbing }
+
 section h2 {
   margin: 0.5rem 0 0;
   color: var(--clay);

@@ -1,6 +1,8 @@
 // The shift that's on the screen, and the clock that drives it.
 import ./art/puppet { Puppet }
 import ./rules/bank { ticks_a_second }
+import ./rules/cravings { Target }
+import ./rules/heads { Head }
 import ./rules/nights { Night }
 import ./rules/shift { Shift }
 
@@ -14,6 +16,9 @@ pub var phase = Phase.menu
 pub var shift = Shift(:first, 1)
 pub var puppet = Puppet {}
 
+// The head that the next order goes to.
+pub var chosen = Head.gobble
+
 // The part of a tick that's left over from the last frame.
 var spare_ticks = 0.0
 
@@ -24,8 +29,15 @@ pub fn show_menu() { begin(:first, :menu) }
 fn begin(night: Night, next_phase: Phase) {
   @shift = Shift(night, Random.below(1_000_000))
   @puppet = Puppet {}
+  @chosen = :gobble
   @spare_ticks = 0.0
   @phase = next_phase
+}
+
+pub fn choose(head: Head) { @chosen = head }
+
+pub fn order(target: Target) {
+  if @phase == :working { _ = @shift.order(@chosen, target) }
 }
 
 pub fn pause() {

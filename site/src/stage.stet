@@ -1,27 +1,119 @@
-// The canvas, and its frame loop.
+// The canvas: its frame loop, and the pointer's gestures on it.
 import browser
+import ./art/marks { Focus }
 import ./art/scene
 import ./play
 import ./rules/bank
+import ./rules/commands
+import ./rules/targets
+import ./rules/vector { Vector }
+
+// A press on a head has to move this far to be a drag. Any less only picks the head.
+const shortest_drag = 24.0
+
+// Time slows during a drag, so that there's a moment to aim.
+const dragging_speed = 0.4
+
+// A pointer that went down on the chosen head.
+data Grip { pointer_id: Int, start: Vector, is_drag: Bool = false }
+
+var grip: Grip? = none
+var pointer: Vector? = none
+
+live is_dragging = @grip is some(held) and held.is_drag
+
+fn point_of(event: PointerEvent) -> Vector {
+  Vector { x: event.x, y: event.y } * (bank.width / event.width)
+}
+
+fn is_on_bank(point: Vector) -> Bool {
+  0.0 <= point.x <= bank.width and 0.0 <= point.y <= bank.height
+}
+
+fn press(event: PointerEvent) {
+  if play.phase != :working or event.button != 0 or @grip is not none { return }
+  point = point_of(event)
+  if commands.head_at(play.shift, point) is some(head) {
+    play.choose(head)
+    @grip = Grip { pointer_id: event.id, start: point }
+  } else {
+    send_to(point)
+  }
+}
+
+fn move(event: PointerEvent) {
+  point = point_of(event)
+  if edit @grip is some(held) {
+    if held.pointer_id != event.id { return }
+    if held.start.distance_to(point) >= shortest_drag { held.is_drag = true }
+  }
+
+  @pointer = if is_on_bank(point) { point } else { none }
+}
+
+// Letting go outside the picture calls the drag off.
+fn release(event: PointerEvent) {
+  if @grip?.pointer_id != event.id { return }
+  if @is_dragging and is_on_bank(point_of(event)) { send_to(point_of(event)) }
+  @grip = none
+}
+
+fn send_to(point: Vector) {
+  play.order(commands.target_at(play.shift, play.chosen, point))
+}
+
+// A gesture doesn't outlast the pause or the bell that interrupts it.
+task forget_gesture {
+  restart on play.phase
+
+  let_go()
+}
+
+fn let_go() {
+  @grip = none
+  @pointer = none
+}
+
+fn focus() -> Focus? {
+  if play.phase is :menu | :finished { return none }
+  Focus { head: play.chosen, aimed_at: aimed_at(), is_dragging: @is_dragging }
+}
+
+fn aimed_at() -> Vector? {
+  point = try @pointer
+  target = commands.target_at(play.shift, play.chosen, point)
+  is_idle_hover = target is :spot(_, _) or commands.head_at(play.shift, point) is not none
+  if is_idle_hover and not @is_dragging { none } else { targets.position(play.shift, target) }
+}
 
 fn animate(canvas: HTMLCanvasElement) {
   var last_frame = await Window.next_frame()
   loop {
     brush = scene.brush_for(canvas, bank.width, bank.height) else return
-    scene.paint(brush, play.shift, play.puppet)
+    scene.paint(brush, play.shift, play.puppet, focus())
     now = await Window.next_frame()
-    play.pass_time(now - last_frame)
+    play.pass_time((now - last_frame) * if @is_dragging { dragging_speed } else { 1.0 })
     last_frame = now
   }
 }
 
 pub view Stage() {
+  live is_over_head = @pointer is some(point) and commands.head_at(play.shift, point) is not none
+
   <canvas
     id="bank"
+    class.working={play.phase == :working}
+    class.over-head={@is_over_head}
+    class.dragging={@is_dragging}
     width="960"
     height="720"
     role="img"
     aria-label="The bank of the Styx, with the ferry on the left and the gate on the right"
     on.mount={await animate(element)}
+    on.pointerdown={press(event)}
+    on.pointermove={move(event)}
+    on.pointerup={release(event)}
+    on.pointercancel={let_go()}
+    on.pointerleave={if @grip is none { let_go() }}
   ></canvas>
 }

@@ -6,6 +6,7 @@ import ../rules/shift { Shift }
 import ./brush { Brush }
 import ./figures
 import ./hound
+import ./marks { Focus }
 import ./props
 import ./puppet { Puppet }
 import ./scenery
@@ -27,13 +28,30 @@ pub fn brush_for(canvas: HTMLCanvasElement, width: F64, height: F64) -> Brush? {
   Brush { pen }
 }
 
-pub fn paint(brush: Brush, shift: Shift, puppet: Puppet) {
+pub fn paint(brush: Brush, shift: Shift, puppet: Puppet, focus: Focus?) {
   seconds = F64(shift.tick) / F64(bank.ticks_a_second)
   scenery.paint_ground(brush, seconds)
+  if focus is some(chosen) { marks.paint_reach(brush, shift, chosen.head) }
   props.paint_ferry(brush, throwing_swing(shift), seconds)
   hound.paint_body(brush, shift.dog.body, puppet.body_side, seconds)
+  if focus is some(chosen) { marks.paint_focus(brush, shift, chosen, seconds) }
+  for head in Head.all { marks.paint_order(brush, shift, head, seconds) }
 
   // Whatever can be a target goes in front of the body, so that he can't hide it.
+  paint_targets(brush, shift, seconds)
+  hound.paint_necks(brush, shift.dog, seconds)
+  for head in Head.all { hound.paint_head(brush, shift, puppet, head, seconds) }
+
+  for _, walker in shift.walkers { marks.paint_badge(brush, walker) }
+  for head in Head.all {
+    marks.paint_feelings(brush, shift.mind(head), shift.dog.position(head), seconds)
+  }
+
+  scenery.paint_borders(brush)
+  for news in shift.news { marks.paint_news(brush, news, shift.tick) }
+}
+
+fn paint_targets(brush: Brush, shift: Shift, seconds: F64) {
   for walker in shift.walkers.values().sorted_by(it => it.position.y.ordered_bits()) {
     figures.paint_walker(brush, walker, seconds)
   }
@@ -41,10 +59,6 @@ pub fn paint(brush: Brush, shift: Shift, puppet: Puppet) {
   for id, item in shift.items.by_id {
     if shift.items.holder(id) is none { props.paint_loose_item(brush, item) }
   }
-
-  hound.paint_necks(brush, shift.dog, seconds)
-  for head in Head.all { hound.paint_head(brush, shift, puppet, head, seconds) }
-  scenery.paint_borders(brush)
 }
 
 fn throwing_swing(shift: Shift) -> F64 {

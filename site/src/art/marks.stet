@@ -1,0 +1,111 @@
+// What's drawn over the picture to explain it: reach, orders, progress and news.
+import browser
+import ../rules/heads { Head }
+import ../rules/mind { Mind }
+import ../rules/shift { Event, News, Shift }
+import ../rules/targets
+import ../rules/vector { Vector }
+import ../rules/walkers { Walker }
+import ./brush { Brush, coordinates, cream, glaze, head_color, pink, wine, xy }
+
+// What the player is about to do. `aimed_at` is where a click, or letting go, would send the head.
+pub data Focus { head: Head, aimed_at: Vector?, is_dragging: Bool }
+
+const heart = "M0 8C-14-2-6-12 0-4C6-12 14-2 0 8Z"
+
+// A circle on the ground shows how far the chosen head's neck goes.
+pub fn paint_reach(brush: Brush, shift: Shift, head: Head) {
+  radius = F64(shift.dog.necks.braid.free_length(head))
+  knot = shift.dog.knot()
+  brush.at(knot, () => brush.dot(cream, 0.0, 0.0, radius), opacity: 0.1)
+  brush.at(knot, () => brush.ring(head_color(head), 2.5, Vector {}, radius), opacity: 0.7)
+}
+
+pub fn paint_order(brush: Brush, shift: Shift, head: Head, seconds: F64) {
+  job = shift.mind(head).job else return
+  if not job.is_ordered or shift.mind(head).activity is not :reaching | :waking { return }
+  goal = targets.position(shift, job.target) else return
+  leash(brush, head, shift.dog.position(head), goal, seconds)
+  target_ring(brush, head, goal, 42.0 + 4.0 * F64(Int(head)))
+}
+
+pub fn paint_focus(brush: Brush, shift: Shift, focus: Focus, seconds: F64) {
+  position = shift.dog.position(focus.head)
+  brush.at(position, () => {
+    brush.dot(head_color(focus.head), 0.0, 0.0, 44.0 + 2.0 * (seconds * 6.0).sin())
+  }, opacity: 0.55)
+
+  goal = focus.aimed_at else return
+  if focus.is_dragging { leash(brush, focus.head, position, goal, seconds) }
+  target_ring(brush, focus.head, goal, 38.0)
+}
+
+fn leash(brush: Brush, head: Head, from: Vector, to: Vector, seconds: F64) {
+  line = "M{coordinates(from)}L{coordinates(to - (to - from).limited_to(44.0))}"
+  brush.pen.set_line_dash([1, 14])
+  brush.pen.line_dash_offset = -seconds * 40.0
+  brush.stroke(glaze, 9.0, line)
+  brush.stroke(head_color(head), 6.0, line)
+  brush.pen.set_line_dash(List<Int>())
+}
+
+fn target_ring(brush: Brush, head: Head, center: Vector, radius: F64) {
+  brush.ring(glaze, 6.0, center, radius)
+  brush.ring(head_color(head), 3.5, center, radius)
+}
+
+// A badge says what a walker needs, and fills up as he gets it.
+pub fn paint_badge(brush: Brush, walker: Walker) {
+  if not walker.needs_attention() { return }
+  center = walker.position - xy(0.0, if walker.role == :heracles { 84.0 } else { 60.0 })
+  is_sneak = walker.role.duty == :bark
+  brush.dot(if is_sneak { wine } else { glaze }, center.x, center.y, 13.0)
+  brush.write(cream, 19.0, if is_sneak { "!" } else { "?" }, center + xy(0.0, 1.0))
+  progress = 1.0 - F64(walker.effort_left) / F64(walker.role.effort)
+  if progress > 0.0 { brush.ring(cream, 5.0, center, 16.0, share: progress) }
+}
+
+pub fn paint_feelings(brush: Brush, mind: Mind, position: Vector, seconds: F64) {
+  rise = seconds.floor_mod(1.0)
+  brush.at(position + xy(26.0 + 12.0 * rise, -36.0 - 30.0 * rise), () => match mind.activity {
+    :napping => brush.write(cream, 22.0, "Z", Vector {}, edge: glaze)
+    :basking => brush.outlined(pink, glaze, heart)
+    :barking => brush.write(cream, 20.0, "WOOF!", Vector {}, edge: glaze)
+    :sniffing => brush.write(cream, 16.0, "snf snf", Vector {}, edge: glaze)
+    else => return
+  }, size: 1.0 + 0.5 * rise, opacity: 2.5 - 2.5 * rise)
+
+  if mind.mood.is_sulking() { brush.at(position - xy(0.0, 62.0), () => rain_cloud(brush, rise)) }
+}
+
+fn rain_cloud(brush: Brush, fallen: F64) {
+  brush.stroke("#cfe0ff", 2.5, "M-10 {8.0 + 12.0 * fallen}v5m10-8v5m10-2v5")
+  brush.outlined("#5d5560", glaze, "M-15 8A8 8 0 0 1-13-7A11 11 0 0 1 8-9A9 9 0 0 1 15 8Z")
+}
+
+table caption(event: Event) -> Str {
+  :done(:sniff) => "Sniffed!"
+  :done(:bark) => "Turned back!"
+  :done(:fetch) => "Good dog!"
+  :missed(:sniff) => "Unsniffed"
+  :missed(:bark) => "Slipped past"
+  :missed(:fetch) => "Lost"
+  :unmasked => "He’s alive!"
+  :eaten => "Gulp"
+  :crossed => "Crossed"
+  :uncrossed or :thrown => ""
+}
+
+pub fn paint_news(brush: Brush, news: News, tick: Int) {
+  age = F64(tick - news.tick) / if news.event == :crossed { 45.0 } else { 90.0 }
+  height = if news.event == :unmasked { 116.0 } else { 58.0 }
+  place = xy(news.position.x.clamp(90.0, 870.0), max(news.position.y - height, 80.0) - 30.0 * age)
+  edge = if news.event is :missed(_) | :unmasked { wine } else { glaze }
+  size = if news.event is :crossed | :eaten { 17.0 } else { 25.0 }
+  brush.at(
+    place,
+    () => brush.write(cream, size, caption(news.event), Vector {}, edge: edge),
+    size: min(0.6 + 5.0 * age, 1.0),
+    opacity: 4.0 - 4.0 * age,
+  )
+}
