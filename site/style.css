@@ -82,6 +82,80 @@ section h2 {
 .instructions li { margin: 0 }
 .instructions b { color: var(--cream) }
 
+.advice {
+  min-height: 1.5em;
+  margin: 0.6rem 0;
+  color: var(--faded);
+  font: italic 1.1rem/1.4 var(--font-heading);
+  text-align: center;
+}
+
+/* These match the colors in art/brush.stet. */
+.gobble { --head: #ffcf40 }
+.twig { --head: #6fdc96 }
+.doze { --head: #93bcff }
+
+.panel, .heads { display: grid; gap: 0.5rem }
+
+.head {
+  display: grid;
+  grid-template-columns: 4rem minmax(0, 1fr);
+  gap: 0.15rem 0.75rem;
+  padding: 0.55rem 0.7rem;
+  border: 2px solid transparent;
+  border-radius: var(--radius);
+  background: var(--raised);
+  text-align: start;
+}
+
+.head:hover { border-color: var(--edge) }
+.head[aria-pressed="true"] { border-color: var(--head); background: color-mix(in srgb, var(--head) 12%, var(--raised)) }
+.portrait { width: 4rem; height: 4rem; border-radius: 50% }
+.head .portrait { grid-row: span 3; align-self: center }
+.name { display: flex; align-items: baseline; gap: 0.5rem; white-space: nowrap }
+.name strong { color: var(--head); font: 700 1.2rem var(--font-heading) }
+.name small { margin-inline-end: auto; color: var(--faded) }
+.doing { overflow: hidden; text-overflow: ellipsis; white-space: nowrap }
+
+.gauges { display: grid; grid-template-columns: 1fr 1fr; gap: 0.75rem }
+.gauge { display: grid; grid-template-columns: 1fr auto; color: var(--faded); font-size: 0.75rem }
+.gauge.low { --head: var(--alarm); color: var(--alarm) }
+.bar { grid-column: 1 / -1; height: 5px; border-radius: 3px; background: #140c0a; overflow: hidden }
+.bar span { display: block; height: 100%; background: var(--head) }
+
+.orders { display: grid; grid-template-columns: repeat(5, 1fr); gap: 0.35rem }
+
+.orders button {
+  flex-direction: column;
+  gap: 0.15rem;
+  height: auto;
+  min-height: 3rem;
+  padding: 0.45rem 0;
+  border-color: var(--head);
+  background: var(--raised);
+  color: var(--head);
+}
+
+.orders button:disabled { border-color: var(--edge); color: var(--faded) }
+.orders button:enabled:hover { background: var(--edge) }
+
+.braid {
+  display: grid;
+  grid-template-columns: 1fr auto;
+  align-items: center;
+  gap: 0.35rem;
+  padding: 0.6rem 0.7rem;
+  border-radius: var(--radius);
+  background: var(--raised);
+}
+
+#braid { width: 100%; max-width: 22rem; aspect-ratio: 300 / 64 }
+.braid h2 { margin: 0; letter-spacing: 0.06em }
+.braid :is(canvas, ol, p) { grid-column: 1 / -1; margin: 0; color: var(--faded); font-size: 0.8rem }
+.braid ol { display: grid; grid-template: repeat(3, 1.15rem) / 1fr 1fr; grid-auto-flow: column; padding: 0 }
+.braid li { margin: 0; list-style-position: inside }
+.braid li:last-child { color: var(--cream); font-weight: 700 }
+
 dialog { background: var(--glaze); border: 1px solid var(--edge); color: var(--cream) }
 dialog h2 { font-size: 1.6rem }
 dialog .instructions { margin-block: 1rem }
@@ -93,4 +167,12 @@ dialog .instructions { margin-block: 1rem }
   header:has(.scoreboard) h1 { position: absolute; clip-path: inset(50%) }
   .scoreboard { gap: 1rem; margin-inline: 0.25rem auto }
   .menu { padding: 0.75rem 0.25rem 0 }
+  .advice { min-height: 2.8em; margin: 0.4rem 0; font-size: 0.95rem }
+  .advice:empty, .panel kbd, .name small { display: none }
+  .heads { grid-template-columns: repeat(3, minmax(0, 1fr)); gap: 0.35rem }
+  .head { grid-template-columns: 1.9rem minmax(0, 1fr); align-items: center; gap: 0.25rem 0.35rem; padding: 0.4rem }
+  .head .portrait { grid-row: auto; width: 1.9rem; height: 1.9rem }
+  .name strong { font-size: 1.05rem }
+  .doing { grid-column: 1 / -1; height: 2.5em; font-size: 0.8rem; line-height: 1.25; white-space: normal }
+  .gauges { grid-column: 1 / -1; grid-template-columns: 1fr; gap: 0.2rem }
 }

@@ -1,16 +1,22 @@
 import icons { Icon }
+import ./keys
 import ./menu { Menu, PauseDialog }
+import ./panel { Panel }
 import ./play
 import ./stage { Stage }
+import ./words
 
 view Page() {
-  <main class="game dark">
+  <main class="game dark" on.keydown={keys.press(event)}>
     <header>
       <h1>"Three Heads, " <em>"One Dog"</em></h1>
       if play.phase != :menu { <Scoreboard/> }
     </header>
-    <Stage/>
-    if play.phase == :menu { <Menu/> }
+    <div>
+      <Stage/>
+      <p class="advice">if play.phase != :menu { {words.advice(play.shift)} }</p>
+    </div>
+    if play.phase == :menu { <Menu/> } else { <Panel/> }
     if play.phase == :paused { <PauseDialog/> }
   </main>
 }

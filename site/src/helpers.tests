@@ -21,3 +21,9 @@ pub fn color_on_bank(tab: BrowserTab, x: F64, y: F64) -> TestColor {
 pub fn point_at(tab: BrowserTab, x: F64, y: F64) {
   tab.point_at(css("#bank"), x * scale(tab), y * scale(tab))
 }
+
+pub fn click_on_bank(tab: BrowserTab, x: F64, y: F64) {
+  point_at(tab, x, y)
+  tab.pointer_down()
+  tab.pointer_up()
+}

@@ -1,6 +1,7 @@
 // The shift that's on the screen, and the clock that drives it.
 import ./art/puppet { Puppet }
 import ./rules/bank { ticks_a_second }
+import ./rules/commands { Command }
 import ./rules/cravings { Target }
 import ./rules/heads { Head }
 import ./rules/nights { Night }
@@ -38,6 +39,14 @@ pub fn choose(head: Head) { @chosen = head }
 
 pub fn order(target: Target) {
   if @phase == :working { _ = @shift.order(@chosen, target) }
+}
+
+pub fn command(given: Command) {
+  if commands.target_for(@shift, @chosen, given) is some(target) { order(target) }
+}
+
+pub fn unbraid() {
+  if @phase == :working { @shift.start_unbraiding() }
 }
 
 pub fn pause() {

@@ -3,7 +3,7 @@ import ../rules/heads { Head }
 import ../rules/mind { Activity }
 import ./brush { Brush, cream, glaze, head_color, pink, wine, xy }
 
-pub data Face { head: Head, activity: Activity, is_mouth_full: Bool = false }
+pub data Face { head: Head, activity: Activity, is_mouth_full: Bool = false, is_sad: Bool = false }
 
 table skull(head: Head) -> Str {
   :gobble => "M-19 0C-19-18-5-24 8-22C17-21 21-15 25-13L40-12C50-11 51 3 43 5L16 7C12 24-19 23-19 0Z"
@@ -35,7 +35,7 @@ fn gape(face: Face, seconds: F64) -> F64 {
     :waking => 0.8
     _ if face.is_mouth_full => 0.22
     :napping | :sniffing => 0.0
-    else => if face.head == :doze { 0.05 } else { 0.28 + 0.05 * (seconds * 11.0).sin() }
+    else => if face.head == :doze or face.is_sad { 0.05 } else { 0.28 + 0.05 * (seconds * 11.0).sin() }
   }
 }
 
@@ -44,7 +44,7 @@ fn jaw(brush: Brush, face: Face, seconds: F64) {
   brush.fill(cream, "M27-1l3-8l3 8ZM19-1l2.5-5l2.5 5Z")
   brush.outlined(glaze, head_color(face.head), "M0-1H34C37 3 33 8 27 8L2 11C-6 10-6 1 0-1Z")
   is_panting = face.activity is :resting | :reaching | :begging
-  if is_panting and face.head != :doze and not face.is_mouth_full {
+  if is_panting and face.head != :doze and not face.is_mouth_full and not face.is_sad {
     brush.stroke(pink, 7.0, "M12-3Q25-4 25 {9.0 + 2.5 * (seconds * 11.0).sin()}")
   }
 }
@@ -60,6 +60,9 @@ fn eye(brush: Brush, face: Face, seconds: F64) {
   brush.dot(glaze, 14.0, -8.5, if face.activity == :begging { 4.4 } else { 3.2 })
   if face.activity == :barking {
     brush.fill(glaze, "M4-17H15L21-8Z")
+  } else if face.is_sad {
+    brush.fill(glaze, "M3-7L4-17H19Z")
+    brush.fill("#cfe0ff", "M10-2C4 7 16 7 10-2Z")
   } else if face.head == :doze {
     brush.fill(head_color(:doze), "M5-9A7 7 0 0 1 19-9Z")
   }

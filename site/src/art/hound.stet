@@ -60,10 +60,14 @@ pub fn paint_necks(brush: Brush, dog: Dog, seconds: F64) {
   for head in Head.all { strand(brush, head, free_neck(dog, head, seconds)) }
   brush.at(dog.body.shoulders, () => {
     paint_braid(brush, dog.necks.braid, F64(crossing_length))
-    brush.stroke(glaze, 17.0, "M-5-23V23")
-    brush.stroke(wine, 12.0, "M-5-23V23")
-    for y in [-20.0, -7.0, 7.0, 20.0] { brush.dot(cream, -5.0, y, 2.6) }
+    paint_collar(brush)
   }, angle: dog.body.facing)
+}
+
+pub fn paint_collar(brush: Brush) {
+  brush.stroke(glaze, 17.0, "M-5-23V23")
+  brush.stroke(wine, 12.0, "M-5-23V23")
+  for y in [-20.0, -7.0, 7.0, 20.0] { brush.dot(cream, -5.0, y, 2.6) }
 }
 
 // Paints the crossings from left to right, oldest first, each `pitch` long.
@@ -109,7 +113,9 @@ pub fn paint_head(brush: Brush, shift: Shift, puppet: Puppet, head: Head, second
   gaze = puppet.gazes[Int(head)]
   side = puppet.head_sides[Int(head)]
   held = shift.items.held(head)
-  face = Face { head, activity: shift.mind(head).activity, is_mouth_full: held is not none }
+  mind = shift.mind(head)
+  is_sad = mind.mood.is_sulking()
+  face = Face { head, activity: mind.activity, is_mouth_full: held is not none, is_sad }
   brush.at(
     shift.dog.position(head),
     () => {

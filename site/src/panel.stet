@@ -1,0 +1,114 @@
+// The controls beside the picture: a card for each head, the orders, and the braid.
+import browser
+import widgets/shortcuts { KeyCaps }
+import ./art/faces { Face }
+import ./art/insets
+import ./play
+import ./rules/braid { max_crossings, neck_length }
+import ./rules/commands { Command }
+import ./rules/heads { Head }
+import ./words
+
+pub view Panel() {
+  <section class="panel" aria-label="Controls">
+    <div class="heads">
+      for head in Head.all { <HeadCard head={head}/> }
+    </div>
+    <Orders/>
+    <BraidRecord/>
+  </section>
+}
+
+pub view Portrait(face: Face) {
+  <canvas
+    class="portrait"
+    aria-hidden="true"
+    key={face}
+    on.mount={insets.paint_portrait(element, face)}
+  ></canvas>
+}
+
+view HeadCard(head: Head) {
+  live mood = play.shift.mind(head).mood
+  live neck = 100 * play.shift.dog.necks.braid.free_length(head) / neck_length
+
+  <button
+    class="plain head {head.name}"
+    aria-label={head.title}
+    aria-describedby="status-{head.name}"
+    aria-pressed={play.chosen == head}
+    on.click={play.choose(head)}
+  >
+    <Portrait face={Face { head, activity: :resting, is_sad: @mood.is_sulking() }}/>
+    <span class="name">
+      <strong>{head.title}</strong>
+      <small>{head.nature}</small>
+      <KeyCaps keys="{Int(head) + 1}"/>
+    </span>
+    <span class="doing" id="status-{head.name}">{words.status(play.shift, head)}</span>
+    <span class="gauges">
+      <Gauge label="Mood" percent={@mood.percent()} is_low={@mood.is_sulking()}/>
+      <Gauge label="Neck" percent={@neck} is_low={@neck < 55}/>
+    </span>
+  </button>
+}
+
+view Gauge(label: Str, percent: Int, is_low: Bool) {
+  <span class="gauge" class.low={is_low}>
+    <span>{label}</span>
+    <b>"{percent}%"</b>
+    <span class="bar"><span style.width="{percent}%"></span></span>
+  </span>
+}
+
+view Orders() {
+  <div class="orders {play.chosen.name}" role="group" aria-label="Orders for {play.chosen.title}">
+    for command in Command.all {
+      <button
+        aria-label={command.title}
+        disabled={commands.target_for(play.shift, play.chosen, command) is none}
+        on.click={play.command(command)}
+      >
+        {command.title}
+        <KeyCaps keys={command.shortcut}/>
+      </button>
+    }
+  </div>
+}
+
+fn follow_braid(canvas: HTMLCanvasElement) {
+  loop {
+    insets.paint_braid(canvas, play.shift.dog.necks.braid)
+    _ = await Window.next_frame()
+  }
+}
+
+view BraidRecord() {
+  live crossings = play.shift.dog.necks.braid.crossings
+
+  <div class="braid">
+    <h2>"Crossings: {@crossings.size} of {max_crossings}"</h2>
+    <button
+      aria-label="Unbraid"
+      class.primary={@crossings.size >= words.bad_tangle}
+      disabled={@crossings.is_empty() or play.shift.is_unbraiding}
+      on.click={play.unbraid()}
+    >
+      "Unbraid"
+      <KeyCaps keys="u"/>
+    </button>
+    <canvas id="braid" aria-hidden="true" on.mount={await follow_braid(element)}></canvas>
+    <ol>
+      for i, crossing in @crossings key i {
+        <li>"{crossing.over.title} over {crossing.under.title}"</li>
+      }
+    </ol>
+    <p>
+      if @crossings.last() is some(newest) {
+        "To undo the last, send {newest.over.title} back past {newest.under.title}."
+      } else {
+        "Every neck is at its full length."
+      }
+    </p>
+  </div>
+}

@@ -1,0 +1,72 @@
+import test_tabs { BrowserTab, becomes_true, css, wait }
+import ./helpers { click_on_bank, scoreboard, start_shift }
+
+with test_tabs
+
+fn statuses(tab: BrowserTab) -> List<Text> { tab.texts(css(".doing")) }
+
+fn necks(tab: BrowserTab) -> List<Text> { tab.texts(css(".gauge:last-child b")) }
+
+fn moods(tab: BrowserTab) -> List<Text> { tab.texts(css(".gauge:first-child b")) }
+
+// The color of the top, middle and bottom strands, at the right of the braid's picture.
+fn strands(tab: BrowserTab) -> List<Text> {
+  scale = tab.bounding_box(css("#braid")).width / 300.0
+  [17.0, 32.0, 47.0].map(y => {
+    color = tab.color_at(css("#braid"), 265.0 * scale, y * scale)
+    if color.r > 240 { "gold" } else if color.b > 240 { "blue" } else { "green" }
+  })
+}
+
+test "idle heads follow their own cravings" {
+  tab = start_shift()
+  wait(2s)
+  expect statuses(tab) == ["Licking the dish", "Craving the ferry", "Napping"]
+}
+
+test "an order goes to the chosen head, and only when there's such a duty" {
+  tab = start_shift()
+  expect tab.is_disabled("Sniff") and tab.is_disabled("Bark") and tab.is_disabled("Unbraid")
+  wait(2s)
+  tab.press("b")
+  tab.click("Doze")
+  tab.click("Sniff")
+  expect statuses(tab) == ["Licking the dish", "Craving the ferry", "Waking up"]
+  expect becomes_true(5s, () => statuses(tab)[2] == "Sniffing a shade")
+  expect becomes_true(2s, () => scoreboard(tab)[0] == "1")
+}
+
+test "the keys choose a head, pat it and pause, and do nothing in a pause" {
+  tab = start_shift()
+  tab.press("2")
+  tab.press("p")
+  tab.press("p")
+  wait(2s)
+  expect moods(tab) == ["67%", "79%", "67%"]
+  tab.press("escape")
+  tab.press("1")
+  expect tab.is_visible("Back to work")
+  tab.press("escape")
+  expect not tab.is_visible("Back to work") and tab.attribute("Twig", "aria-pressed") == "true"
+}
+
+test "crossings are listed in order, and unbraiding gives their length back" {
+  tab = start_shift()
+  wait(600ms)
+  expect necks(tab) == ["100%", "100%", "100%"] and strands(tab) == ["gold", "green", "blue"]
+
+  // Gobble goes from the top of the bank to the bottom, past both of the others.
+  click_on_bank(tab, 760.0, 660.0)
+  expect becomes_true(3s, () => tab.count(css(".braid li")) == 2)
+  tab.press("escape")
+  wait(400ms)
+  expect tab.texts(css(".braid li")) == ["Gobble over Twig", "Gobble over Doze"]
+  expect tab.is_visible("To undo the last, send Gobble back past Doze.")
+  expect necks(tab) == ["73%", "80%", "80%"] and strands(tab) == ["green", "blue", "gold"]
+
+  tab.click("Back to work")
+  tab.click("Unbraid")
+  expect statuses(tab) == ["Unbraiding", "Unbraiding", "Unbraiding"]
+  expect becomes_true(3s, () => tab.is_visible("Every neck is at its full length."))
+  expect necks(tab) == ["100%", "100%", "100%"]
+}

@@ -1,0 +1,67 @@
+// What the page says about a shift while it's going on.
+import ./rules/cravings { Target }
+import ./rules/heads { Head }
+import ./rules/mind { Job }
+import ./rules/shift { Shift }
+
+// With this many crossings, it's worth stopping work to undo them.
+pub const bad_tangle = 4
+
+pub fn status(shift: Shift, head: Head) -> Text {
+  if shift.is_unbraiding { return "Unbraiding" }
+  job = shift.mind(head).job else return "Waiting for an order"
+  name = name_of(shift, job.target)
+  match shift.mind(head).activity {
+    :sniffing => "Sniffing {name}"
+    :barking => "Barking at {name}"
+    :eating => "Eating {name}"
+    :napping => "Napping"
+    :waking => "Waking up"
+    :begging => if job.target == :dish { "Licking the dish" } else { "Begging Charon for a throw" }
+    :basking => "Being patted"
+    :resting | :reaching => errand(shift, head, job)
+  }
+}
+
+fn errand(shift: Shift, head: Head, job: Job) -> Text {
+  if job.target == :ferry and shift.items.held(head) is some(item) and item.kind != :cake {
+    return "Taking the {item.kind.title} back"
+  }
+
+  "{if job.is_ordered { "Sent to" } else { "Craving" }} {name_of(shift, job.target)}"
+}
+
+fn name_of(shift: Shift, target: Target) -> Text {
+  match target {
+    :item(id) => "the {shift.items.by_id.get(id)?.kind.title else "leftovers"}"
+    :walker(id) => shift.walkers.get(id)?.role.title else "the gate"
+    :ferry => "the ferry"
+    :dish => "the dish"
+    :cushion => "the cushion"
+    :pat => "be patted"
+    :spot(_, _) => "a spot"
+  }
+}
+
+// The one thing that a new player most needs to hear just now.
+pub fn advice(shift: Shift) -> Text {
+  crossings = shift.dog.necks.braid.crossings.size
+  if shift.is_unbraiding { return "The crossings come out newest first. Any order stops that." }
+  if crossings >= bad_tangle { return "The braid has eaten up their necks. Unbraid them!" }
+  if Head.all.first_where(head => shift.mind(head).mood.is_sulking()) is some(head) {
+    return "{head.title} is sulking, and will sniff and bark at half speed. Give him a pat or a treat."
+  }
+
+  waiting = shift.walkers.values().filter(walker => walker.needs_attention())
+  if waiting.any(walker => walker.role == :heracles) {
+    "Heracles stops for nobody. Set more than one head on him."
+  } else if waiting.any(walker => walker.role.duty == :bark) {
+    "A sneak! Send a head to bark. Doze barks best."
+  } else if shift.items.by_id.any((id, item) => item.kind != :cake and shift.items.holder(id) is none) {
+    "Charon wants that back. Twig pulls hardest, but only goes for wood by himself."
+  } else if not waiting.is_empty() {
+    "Drag a head to a shade, to sniff it before it gets to the gate. Gobble has the best nose."
+  } else {
+    "All is quiet, so it’s a good time for a pat or a treat."
+  }
+}
