@@ -131,7 +131,7 @@ section h2 {
   height: auto;
   min-height: 3rem;
   padding: 0.45rem 0;
-  border-color: var(--head);
+  border: 1px solid var(--head);
   background: var(--raised);
   color: var(--head);
 }
@@ -160,6 +160,48 @@ dialog { background: var(--glaze); border: 1px solid var(--edge); color: var(--c
 dialog h2 { font-size: 1.6rem }
 dialog .instructions { margin-block: 1rem }
 
+.report { width: min(38rem, 100vw - 1rem); max-width: none }
+.report header { display: flex; align-items: center; justify-content: space-between; gap: 1rem }
+.report hgroup p { margin: 0; color: var(--clay); font-weight: 700; letter-spacing: 0.12em; text-transform: uppercase }
+.report h2, .report h3 { margin: 0; font-family: var(--font-heading) }
+.report h3 { font-size: 1.3rem }
+.report footer { flex-wrap: wrap }
+
+.laurels { display: inline-flex; color: #6b4a35; font-size: 1.1rem }
+.laurels .won { color: #ffcf40 }
+.laurels .won svg { fill: #7d5c12 }
+.report .laurels { font-size: 1.9rem }
+
+.tally { display: grid; grid-template-columns: repeat(4, 1fr); gap: 0.75rem; margin: 1rem 0; padding: 0.9rem 0; border-block: 1px solid var(--edge) }
+.tally div { display: grid; align-content: space-between }
+.tally dt { color: var(--faded); font-size: 0.85rem }
+.tally dd { margin: 0; font-size: 1.5rem; font-weight: 700 }
+.tally .total dd { color: var(--clay) }
+
+.complaint { margin: 0.15rem 0 0.9rem; color: var(--faded); font: italic 1.05rem var(--font-heading) }
+.feelings { display: grid; grid-template-columns: repeat(3, minmax(0, 1fr)); gap: 0.5rem; margin: 0; padding: 0 }
+
+.feelings li {
+  display: grid;
+  justify-items: center;
+  gap: 0.15rem;
+  margin: 0;
+  padding: 0.75rem 0.6rem;
+  border: 2px solid transparent;
+  border-radius: var(--radius);
+  background: var(--raised);
+  text-align: center;
+}
+
+.feelings .neglected { border-color: var(--head) }
+.feelings .portrait { width: 5rem; height: 5rem }
+.feelings strong { color: var(--head); font: 700 1.2rem var(--font-heading) }
+.feelings small { color: var(--faded) }
+.feelings svg { width: 100%; height: 3rem; margin-block: 0.25rem; overflow: visible; background: var(--glaze) }
+.feelings svg * { fill: none; vector-effect: non-scaling-stroke }
+.feelings polyline { stroke: var(--head); stroke-width: 2; stroke-linejoin: round }
+.feelings line { stroke: var(--faded); stroke-dasharray: 1 4 }
+
 @media (max-width: 46rem) or (orientation: portrait) {
   .game { grid-template-columns: minmax(0, 1fr); align-content: start; row-gap: 0; padding: 0 0.5rem 1rem }
   .game > header { min-height: 3.25rem; gap: 0 }
@@ -173,6 +215,8 @@ dialog .instructions { margin-block: 1rem }
   .head { grid-template-columns: 1.9rem minmax(0, 1fr); align-items: center; gap: 0.25rem 0.35rem; padding: 0.4rem }
   .head .portrait { grid-row: auto; width: 1.9rem; height: 1.9rem }
   .name strong { font-size: 1.05rem }
+  .tally { grid-template-columns: 1fr 1fr }
+  .feelings .portrait { width: 3.5rem; height: 3.5rem }
   .doing { grid-column: 1 / -1; height: 2.5em; font-size: 0.8rem; line-height: 1.25; white-space: normal }
   .gauges { grid-column: 1 / -1; grid-template-columns: 1fr; gap: 0.2rem }
 }

@@ -3,6 +3,7 @@ import ./keys
 import ./menu { Menu, PauseDialog }
 import ./panel { Panel }
 import ./play
+import ./report { Report }
 import ./stage { Stage }
 import ./words
 
@@ -18,6 +19,7 @@ view Page() {
     </div>
     if play.phase == :menu { <Menu/> } else { <Panel/> }
     if play.phase == :paused { <PauseDialog/> }
+    if play.phase == :finished { <Report/> }
   </main>
 }
 

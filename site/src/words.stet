@@ -46,6 +46,7 @@ fn name_of(shift: Shift, target: Target) -> Text {
 // The one thing that a new player most needs to hear just now.
 pub fn advice(shift: Shift) -> Text {
   crossings = shift.dog.necks.braid.crossings.size
+  if shift.is_over() { return "There goes the bell. The shift is over." }
   if shift.is_unbraiding { return "The crossings come out newest first. Any order stops that." }
   if crossings >= bad_tangle { return "The braid has eaten up their necks. Unbraid them!" }
   if Head.all.first_where(head => shift.mind(head).mood.is_sulking()) is some(head) {

@@ -12,8 +12,8 @@ const pitch = 38.0
 pub fn paint_portrait(canvas: HTMLCanvasElement, face: Face) {
   brush = scene.brush_for(canvas, 100.0, 100.0) else return
   brush.dot(clay, 50.0, 50.0, 50.0)
-  hound.strand(brush, face.head, "M42 54Q34 76 44 99")
-  brush.at(xy(41.0, 54.0), () => paint_face(brush, face, 0.5))
+  hound.strand(brush, face.head, "M42 56Q34 78 44 99")
+  brush.at(xy(43.0, 55.0), () => paint_face(brush, face, 0.5), size: 0.92)
 }
 
 // The braid laid out straight, from the collar on the left to the three heads on the right.

@@ -1,0 +1,41 @@
+import test_tabs { BrowserTab, becomes_true, css, role, wait }
+import ./helpers { scoreboard, start_shift }
+
+with test_tabs
+
+fn wait_for_report(tab: BrowserTab) {
+  tab.set_frame_rate(4)
+  expect becomes_true(80s, () => tab.is_visible(css(".report")))
+}
+
+test "the report tallies the duties, and names the head that got no attention" {
+  set_time_limit(120s)
+  tab = start_shift()
+  tab.press("2")
+  tab.press("p")
+  wait(2s)
+  tab.press("1")
+  tab.press("s")
+  wait_for_report(tab)
+
+  // Gobble sniffed one shade, and Twig fetched both sticks by himself.
+  expect tab.texts(css(".tally div")) == [
+    "Arrivals sniffed 1 of 7",
+    "Sneaks turned back 0 of 3",
+    "Throws fetched 2 of 5",
+    "Duties done 20%",
+  ]
+  expect scoreboard(tab) == ["3", "12", "0:00"]
+  expect tab.is_visible(role(:img, "0 of 3 laurels"))
+  expect tab.is_visible("Doze felt the most neglected.")
+  expect tab.texts(css(".feelings li > span")) == ["1 duty", "2 duties", "0 duties"]
+
+  // Doze fell from 70% by one and a half each second, which adds up to 1657 over 76 readings.
+  expect tab.texts(css(".neglected small")) == ["Average mood 21%"]
+  doze = tab.attribute(css(".doze polyline"), "points") else ""
+  expect doze.starts_with("0,30 1,32 2,33 ") and doze.ends_with(" 75,100")
+  expect (tab.attribute(css(".twig polyline"), "points") else "").starts_with("0,30 1,32 2,21 ")
+
+  tab.click("On to Plague Season")
+  expect scoreboard(tab) == ["0", "0", "1:30"] and not tab.is_visible(css(".report"))
+}
