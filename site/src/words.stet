@@ -45,20 +45,39 @@ fn name_of(shift: Shift, target: Target) -> Text {
 
 // The one thing that a new player most needs to hear just now.
 pub fn advice(shift: Shift) -> Text {
-  crossings = shift.dog.necks.braid.crossings.size
   if shift.is_over() { return "There goes the bell. The shift is over." }
-  if shift.is_unbraiding { return "The crossings come out newest first. Any order stops that." }
-  if crossings >= bad_tangle { return "The braid has eaten up their necks. Unbraid them!" }
-  if Head.all.first_where(head => shift.mind(head).mood.is_sulking()) is some(head) {
-    return "{head.title} is sulking, and will sniff and bark at half speed. Give him a pat or a treat."
+  about_the_dog(shift) else about_the_bank(shift)
+}
+
+fn about_the_dog(shift: Shift) -> Text? {
+  if shift.is_unbraiding {
+    return "The crossings come out newest first. Any order stops that."
   }
 
+  if shift.dog.necks.braid.crossings.size >= bad_tangle {
+    return "The braid has eaten up their necks. Unbraid them!"
+  }
+
+  for head in Head.all {
+    mind = shift.mind(head)
+    is_keeping = mind.is_idle() and mind.job?.target != Target.ferry
+    if is_keeping and shift.items.held(head) is some(item) and item.kind != :cake {
+      return "{head.title} still has the {item.kind.title}. Send him to the ferry with it."
+    }
+  }
+
+  sulker = try Head.all.first_where(head => shift.mind(head).mood.is_sulking())
+  "{sulker.title} is sulking, so he sniffs and barks at half speed. Give him a pat or a treat."
+}
+
+fn about_the_bank(shift: Shift) -> Str {
   waiting = shift.walkers.values().filter(walker => walker.needs_attention())
+  has_throw = shift.items.by_id.any((id, it) => it.kind != :cake and shift.items.holder(id) is none)
   if waiting.any(walker => walker.role == :heracles) {
     "Heracles stops for nobody. Set more than one head on him."
   } else if waiting.any(walker => walker.role.duty == :bark) {
     "A sneak! Send a head to bark. Doze barks best."
-  } else if shift.items.by_id.any((id, item) => item.kind != :cake and shift.items.holder(id) is none) {
+  } else if has_throw {
     "Charon wants that back. Twig pulls hardest, but only goes for wood by himself."
   } else if not waiting.is_empty() {
     "Drag a head to a shade, to sniff it before it gets to the gate. Gobble has the best nose."

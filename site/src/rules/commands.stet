@@ -26,9 +26,17 @@ pub fn target_for(shift: Shift, head: Head, command: Command) -> Target? {
     :bark => most_urgent(shift, head, :bark)
     :fetch if shift.items.held(head) is some(item) and item.kind != :cake => :ferry
     :fetch => most_urgent(shift, head, :fetch)
-    :treat => targets.favorite(shift, head)?.target
+    :treat => treat_for(shift, head)
     :pat => :pat
   }
+}
+
+// A head that's sent to a bone fetches it, and one that's sent to Orpheus barks, so those are no
+// treat.
+fn treat_for(shift: Shift, head: Head) -> Target? {
+  treats =
+    targets.choices(shift, head).filter(choice => choice.lure is not :thing(:bone) | :lullaby)
+  cravings.favorite(head, treats, shift.items.held_id(head) is not none)?.target
 }
 
 // A head doubles up with another only if every such duty is already being seen to.

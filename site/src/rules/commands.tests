@@ -22,6 +22,13 @@ test "each command finds its own kind of target" {
   expect target_for(Shift(:first, 1), :gobble, :bark) is none
 }
 
+test "a treat is never a chore in disguise" {
+  var shift = Shift { night: :first, timetable: [] }
+  shift.walkers[0] = Walker(:orpheus, at(300.0, 400.0), [bank.gate])
+  shift.items.add(Item { kind: :bone, thrown_from: bank.ferry, position: at(300.0, 100.0) })
+  expect Head.all.map(head => target_for(shift, head, :treat)) == [:dish, :ferry, :cushion]
+}
+
 test "a second head takes the next arrival, but joins in on the only sneak" {
   var shift = busy_bank()
   expect shift.order(:gobble, :walker(1)) and shift.order(:doze, :walker(2))

@@ -97,6 +97,16 @@ test "a head drops what it holds to bark, but not to sniff" {
   expect shift.items.holder(0) is none and shift.items.by_id.has(0)
 }
 
+test "half a cake doesn't block Twig's mouth for good, or count as a fetch" {
+  var shift = quiet_shift()
+  throw(edit shift, :cake, 450.0, 400.0)
+  expect shift.order(:twig, :item(0)) and shift.order(:gobble, :spot(800, 100))
+  run_until(edit shift, it => it.mind(:twig).activity == :eating)
+  expect shift.order(:twig, :pat)
+  run(edit shift, 15)
+  expect shift.items.held(:twig) is none and entries(shift).is_empty()
+}
+
 test "left alone, Doze naps to Orpheus's lullaby and lets him by" {
   var shift = quiet_shift()
   send_in(edit shift, 0, :orpheus)

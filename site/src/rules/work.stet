@@ -132,13 +132,16 @@ fn seize(edit shift: Shift, head: Head, job: Job, id: Int) {
 }
 
 fn hand_back(edit shift: Shift, head: Head) {
-  if shift.items.held(head) is some(item) and item.kind != :cake {
-    _ = shift.items.use_up(head)
-    shift.settle(:fetch, head, bank.ferry)
-    finish(edit shift, head)
+  item = shift.items.use_up(head) else return linger(edit shift, head, :begging, beg_ticks)
+
+  // Charon didn't throw the cake, but he won't say no to it.
+  if item.kind == :cake {
+    shift.announce(:eaten, bank.ferry)
   } else {
-    linger(edit shift, head, :begging, beg_ticks)
+    shift.settle(:fetch, head, bank.ferry)
   }
+
+  finish(edit shift, head)
 }
 
 fn confront(edit shift: Shift, head: Head, id: Int) {
