@@ -78,6 +78,10 @@ section h2 {
 .night strong { font: 700 1.15rem var(--font-heading) }
 .night small { grid-column: 1 / -1; color: inherit; font-weight: 400 }
 
+.best { display: flex; align-items: center; gap: 0.3rem; font-size: 0.8rem }
+.night.primary .laurels { color: rgb(0 0 0 / 0.25) }
+.night.primary .laurels .won { color: var(--glaze) }
+
 .instructions { display: grid; gap: 0.45rem; margin: 0; padding: 0; list-style: none; color: var(--faded) }
 .instructions li { margin: 0 }
 .instructions b { color: var(--cream) }

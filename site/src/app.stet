@@ -15,7 +15,9 @@ view Page() {
     </header>
     <div>
       <Stage/>
-      <p class="advice">if play.phase != :menu { {words.advice(play.shift)} }</p>
+      <p class="advice">
+        if play.phase != :menu { {words.advice(play.shift)} }
+      </p>
     </div>
     if play.phase == :menu { <Menu/> } else { <Panel/> }
     if play.phase == :paused { <PauseDialog/> }

@@ -1,4 +1,4 @@
-import test_tabs { open_tab, wait }
+import test_tabs { css, open_tab, wait }
 import ./helpers { color_on_bank, scoreboard, start_shift }
 
 test "the dog starts at his post, and is dragged off it" with test_tabs {
@@ -41,4 +41,11 @@ test "no time passes at the gate while the tab is hidden" with test_tabs {
   tab.show()
   wait(5s)
   expect tab.is_visible("Back to work") and scoreboard(tab) == ["0", "0", "1:15"]
+}
+
+test "records that can't be read are ignored" with test_tabs {
+  tab = open_tab("/")
+  tab.store(:local, "records", `{"best":{"first":900}}`)
+  tab.reload()
+  expect tab.is_visible("Start First Night") and tab.count(css(".best")) == 0
 }

@@ -1,9 +1,14 @@
 // The first screen's panel, and the dialog that a pause brings up.
 import widgets/dialog
 import ./play
+import ./records
+import ./report { Laurels }
 import ./rules/nights { Night }
+import ./rules/tally { laurels }
 
 pub view Menu() {
+  live suggested = Night.all.first_where(night => laurels(records.best(night) else 0) < 2) else :heroes
+
   <section class="menu">
     <p class="lead">
       "You mind the underworld’s gate. Each head takes its own orders, and all three drag the same body."
@@ -12,11 +17,14 @@ pub view Menu() {
     for night in Night.all {
       <button
         class="night"
-        class.primary={night == :first}
+        class.primary={night == @suggested}
         aria-label="Start {night.title}"
         on.click={play.start(night)}
       >
         <strong>{night.title}</strong>
+        if records.best(night) is some(percent) {
+          <span class="best">"Best {percent}%" <Laurels count={laurels(percent)}/></span>
+        }
         <small>{night.blurb}</small>
       </button>
     }

@@ -1,5 +1,6 @@
 // The shift that's on the screen, and the clock that drives it.
 import ./art/puppet { Puppet }
+import ./records
 import ./rules/bank { ticks_a_second }
 import ./rules/commands { Command }
 import ./rules/cravings { Target }
@@ -74,5 +75,10 @@ pub fn pass_time(milliseconds: F64) {
   }
 
   if not @shift.is_over() { return }
-  if @phase == :menu { show_menu() } else { @phase = :finished }
+  if @phase == :menu { show_menu() } else { finish() }
+}
+
+fn finish() {
+  @phase = :finished
+  records.note(@shift.night, @shift.tally.percent())
 }

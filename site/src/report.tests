@@ -38,4 +38,17 @@ test "the report tallies the duties, and names the head that got no attention" {
 
   tab.click("On to Plague Season")
   expect scoreboard(tab) == ["0", "0", "1:30"] and not tab.is_visible(css(".report"))
+  tab.reload()
+  expect tab.texts(css(".best")) == ["Best 20%"]
+}
+
+test "a worse shift leaves the record alone, and three ignored heads tie" {
+  set_time_limit(120s)
+  tab = start_shift()
+  tab.store(:local, "records", `{"best":{"first":75}}`)
+  wait_for_report(tab)
+  expect tab.is_visible("All three felt equally neglected.") and tab.count(css(".neglected")) == 3
+  tab.click("All shifts")
+  expect tab.texts(css(".best")) == ["Best 75%"] and tab.is_visible(role(:img, "2 of 3 laurels"))
+  expect tab.texts(css(".night.primary strong")) == ["Plague Season"]
 }
