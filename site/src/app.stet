@@ -4,6 +4,7 @@ import ./menu { Menu, PauseDialog }
 import ./panel { Panel }
 import ./play
 import ./report { Report }
+import ./sound
 import ./stage { Stage }
 import ./words
 
@@ -12,6 +13,7 @@ view Page() {
     <header>
       <h1>"Three Heads, " <em>"One Dog"</em></h1>
       if play.phase != :menu { <Scoreboard/> }
+      <SoundSwitch/>
     </header>
     <div>
       <Stage/>
@@ -39,5 +41,15 @@ view Scoreboard() {
   </dl>
   <button class="icon ghost" aria-label="Pause" on.click={play.pause()}>
     <Icon name={icons.pause}/>
+  </button>
+}
+
+view SoundSwitch() {
+  <button
+    class="icon ghost"
+    aria-label="Turn the sound {if sound.is_muted { "on" } else { "off" }}"
+    on.click={sound.toggle()}
+  >
+    <Icon name={if sound.is_muted { icons.volume_x } else { icons.volume_2 }}/>
   </button>
 }

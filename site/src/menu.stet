@@ -7,7 +7,8 @@ import ./rules/nights { Night }
 import ./rules/tally { laurels }
 
 pub view Menu() {
-  live suggested = Night.all.first_where(night => laurels(records.best(night) else 0) < 2) else :heroes
+  live suggested =
+    Night.all.first_where(night => laurels(records.best(night) else 0) < 2) else :heroes
 
   <section class="menu">
     <p class="lead">
@@ -36,7 +37,14 @@ pub view Menu() {
 view Instructions() {
   <ul class="instructions">
     <li><b>"Drag a head"</b> " to a target, or pick a head and then click one."</li>
-    <li><b>"Sniff"</b> " the shades, " <b>"bark"</b> " at the living, and " <b>"fetch"</b> " what Charon throws."</li>
+    <li>
+      <b>"Sniff"</b>
+      " the shades, "
+      <b>"bark"</b>
+      " at the living, and "
+      <b>"fetch"</b>
+      " what Charon throws."
+    </li>
     <li><b>"Crossed necks braid shorter,"</b> " until you undo them."</li>
     <li><b>"An idle head pleases itself,"</b> " and an ignored one sulks."</li>
   </ul>

@@ -7,6 +7,7 @@ import ./rules/cravings { Target }
 import ./rules/heads { Head }
 import ./rules/nights { Night }
 import ./rules/shift { Shift }
+import ./sound
 
 // A hidden tab gets no frames, so a longer gap than this counts as a short one.
 const longest_frame_ms = 250.0
@@ -24,7 +25,10 @@ pub var chosen = Head.gobble
 // The part of a tick that's left over from the last frame.
 var spare_ticks = 0.0
 
-pub fn start(night: Night) { begin(night, :working) }
+pub fn start(night: Night) {
+  sound.wake()
+  begin(night, :working)
+}
 
 pub fn show_menu() { begin(:first, :menu) }
 
@@ -68,10 +72,11 @@ task pause_when_away {
 pub fn pass_time(milliseconds: F64) {
   if @phase is :paused | :finished { return }
   @spare_ticks += min(milliseconds, longest_frame_ms) * F64(ticks_a_second) / 1000.0
-  while @spare_ticks > 0.5 {
+  while @spare_ticks > 0.5 and not @shift.is_over() {
     @spare_ticks -= 1.0
     @shift.advance()
     @puppet.follow(@shift)
+    if @phase == :working { sound.follow(@shift) }
   }
 
   if not @shift.is_over() { return }

@@ -3,9 +3,9 @@ import ./rules/heads { Head }
 import ./rules/shift { Shift }
 
 pub table from_hades(laurels: Int) -> Str {
-  3 => "Who’s a good dog? All of you."
-  2 => "Hades nods, very slightly."
-  1 => "The gate is mostly still there."
+  3    => "Who’s a good dog? All of you."
+  2    => "Hades nods, very slightly."
+  1    => "The gate is mostly still there."
   else => "Hades is asking about cats."
 }
 
@@ -24,11 +24,11 @@ pub fn complaint(shift: Shift) -> Str {
 }
 
 table grievance(head: Head, average_mood: Int) -> Str {
-  _ | 70..=100 => "He had a lovely time, really. But somebody has to be third."
-  :gobble | 40..=69 => "He says that it’s fine, and that he wasn’t hungry anyway."
-  :gobble | _ => "He has begun to look thoughtfully at the other two."
-  :twig | 40..=69 => "He keeps glancing from you to the ferry and back."
-  :twig | _ => "He has drawn a stick in the dust, and is staring at it."
-  :doze | 40..=69 => "He would have liked to be asked, even if he’d have said no."
-  :doze | _ => "He was only pretending to sleep, to see whether you’d notice."
+  _       | 70..=100 => "He had a lovely time, really. But somebody has to be third."
+  :gobble | 40..=69  => "He says that it’s fine, and that he wasn’t hungry anyway."
+  :gobble | _        => "He has begun to look thoughtfully at the other two."
+  :twig   | 40..=69  => "He keeps glancing from you to the ferry and back."
+  :twig   | _        => "He has drawn a stick in the dust, and is staring at it."
+  :doze   | 40..=69  => "He would have liked to be asked, even if he’d have said no."
+  :doze   | _        => "He was only pretending to sleep, to see whether you’d notice."
 }

@@ -35,7 +35,11 @@ fn gape(face: Face, seconds: F64) -> F64 {
     :waking => 0.8
     _ if face.is_mouth_full => 0.22
     :napping | :sniffing => 0.0
-    else => if face.head == :doze or face.is_sad { 0.05 } else { 0.28 + 0.05 * (seconds * 11.0).sin() }
+    else => if face.head == :doze or face.is_sad {
+      0.05
+    } else {
+      0.28 + 0.05 * (seconds * 11.0).sin()
+    }
   }
 }
 

@@ -67,15 +67,22 @@ pub fn paint_badge(brush: Brush, walker: Walker) {
 
 pub fn paint_feelings(brush: Brush, mind: Mind, position: Vector, seconds: F64) {
   rise = seconds.floor_mod(1.0)
-  brush.at(position + xy(26.0 + 12.0 * rise, -36.0 - 30.0 * rise), () => match mind.activity {
-    :napping => brush.write(cream, 22.0, "Z", Vector {}, edge: glaze)
-    :basking => brush.outlined(pink, glaze, heart)
-    :barking => brush.write(cream, 20.0, "WOOF!", Vector {}, edge: glaze)
-    :sniffing => brush.write(cream, 16.0, "snf snf", Vector {}, edge: glaze)
-    else => return
-  }, size: 1.0 + 0.5 * rise, opacity: 2.5 - 2.5 * rise)
+  brush.at(
+    position + xy(26.0 + 12.0 * rise, -36.0 - 30.0 * rise),
+    () => match mind.activity {
+      :napping => brush.write(cream, 22.0, "Z", Vector {}, edge: glaze)
+      :basking => brush.outlined(pink, glaze, heart)
+      :barking => brush.write(cream, 20.0, "WOOF!", Vector {}, edge: glaze)
+      :sniffing => brush.write(cream, 16.0, "snf snf", Vector {}, edge: glaze)
+      else => return
+    },
+    size: 1.0 + 0.5 * rise,
+    opacity: 2.5 - 2.5 * rise,
+  )
 
-  if mind.mood.is_sulking() { brush.at(position - xy(0.0, 62.0), () => rain_cloud(brush, rise)) }
+  if mind.mood.is_sulking() {
+    brush.at(position - xy(0.0, 62.0), () => rain_cloud(brush, rise))
+  }
 }
 
 fn rain_cloud(brush: Brush, fallen: F64) {
@@ -84,15 +91,15 @@ fn rain_cloud(brush: Brush, fallen: F64) {
 }
 
 table caption(event: Event) -> Str {
-  :done(:sniff) => "Sniffed!"
-  :done(:bark) => "Turned back!"
-  :done(:fetch) => "Good dog!"
-  :missed(:sniff) => "Unsniffed"
-  :missed(:bark) => "Slipped past"
-  :missed(:fetch) => "Lost"
-  :unmasked => "He’s alive!"
-  :eaten => "Gulp"
-  :crossed => "Crossed"
+  :done(:sniff)         => "Sniffed!"
+  :done(:bark)          => "Turned back!"
+  :done(:fetch)         => "Good dog!"
+  :missed(:sniff)       => "Unsniffed"
+  :missed(:bark)        => "Slipped past"
+  :missed(:fetch)       => "Lost"
+  :unmasked             => "He’s alive!"
+  :eaten                => "Gulp"
+  :crossed              => "Crossed"
   :uncrossed or :thrown => ""
 }
 
