@@ -87,7 +87,7 @@ section h2 {
 .instructions b { color: var(--cream) }
 
 .advice {
-  min-height: 1.5em;
+  height: 1.5em;
   margin: 0.6rem 0;
   color: var(--faded);
   font: italic 1.1rem/1.4 var(--font-heading);
@@ -213,7 +213,7 @@ dialog .instructions { margin-block: 1rem }
   header:has(.scoreboard) h1 { position: absolute; clip-path: inset(50%) }
   .scoreboard { gap: 1rem; margin-inline: 0.25rem auto }
   .menu { padding: 0.75rem 0.25rem 0 }
-  .advice { min-height: 2.8em; margin: 0.4rem 0; font-size: 0.95rem }
+  .advice { height: 2.8em; margin: 0.4rem 0; font-size: 0.95rem }
   .advice:empty, .panel kbd, .name small { display: none }
   .heads { grid-template-columns: repeat(3, minmax(0, 1fr)); gap: 0.35rem }
   .head { grid-template-columns: 1.9rem minmax(0, 1fr); align-items: center; gap: 0.25rem 0.35rem; padding: 0.4rem }

@@ -4,7 +4,7 @@ import widgets/shortcuts { KeyCaps }
 import ./art/faces { Face }
 import ./art/insets
 import ./play
-import ./rules/braid { max_crossings, neck_length }
+import ./rules/braid { Braid, max_crossings, neck_length }
 import ./rules/commands { Command }
 import ./rules/heads { Head }
 import ./words
@@ -77,8 +77,14 @@ view Orders() {
 }
 
 fn follow_braid(canvas: HTMLCanvasElement) {
+  var painted: Braid? = none
   loop {
-    insets.paint_braid(canvas, play.shift.dog.necks.braid)
+    braid = play.shift.dog.necks.braid
+    if painted != braid {
+      insets.paint_braid(canvas, braid)
+      painted = braid
+    }
+
     _ = await Window.next_frame()
   }
 }

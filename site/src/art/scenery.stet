@@ -13,11 +13,10 @@ const asphodels = [
 ]
 
 pub fn paint_ground(brush: Brush, seconds: F64) {
-  glow = brush.pen.create_radial_gradient(540, 380, 180, 540, 380, 640)
-  glow.add_color_stop(0, clay)
-  glow.add_color_stop(1, "#b75f26")
-  brush.pen.fill_style = glow
-  brush.pen.fill_rect(0, 0, bank.width, bank.height)
+  // Flat rings are much quicker to paint than a gradient, and look as if they came off a wheel.
+  brush.fill("#c46d2f", "M0 0H{bank.width}V{bank.height}H0Z")
+  brush.oval("#cf7737", 545.0, 370.0, 470.0, 400.0)
+  brush.oval(clay, 545.0, 370.0, 370.0, 300.0)
   brush.at(xy(0.0, 0.0), () => brush.fill(pale_clay, road), opacity: 0.55)
   brush.write(dark_clay, 20.0, "Κ Ε Ρ Β Ε Ρ Ο Σ", xy(520.0, 425.0))
 
