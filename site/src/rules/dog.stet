@@ -103,9 +103,11 @@ fn Dog.may_cross(self, head: Head, poses: [Pose]) -> Bool {
   way = @necks.braid.lane(other) - @necks.braid.lane(head)
   if (mine - theirs) * way < crossing_margin { return false }
 
+  if @necks.braid.is_undone_by(Crossing { over: head, under: other }) { return true }
   meeting = @necks.bearing(other)
-  @necks.braid.is_undone_by(Crossing { over: head, under: other })
-    or (mine - meeting).abs() >= (theirs - meeting).abs()
+  is_going_back = @necks.braid.is_undone_by(Crossing { over: other, under: head })
+    and (meeting - theirs) * way > 0
+  not is_going_back and (mine - meeting).abs() >= (theirs - meeting).abs()
 }
 
 fn Dog.move(edit self, head: Head, pose: Pose, may_cross: Bool) {

@@ -41,6 +41,14 @@ test "swapping two heads' targets crosses their necks once, and swapping back un
   expect dog.necks.braid.crossings.is_empty()
 }
 
+test "the top head going back undoes a crossing, even if the other has further to go" {
+  var dog = Dog {}
+  strain_for(edit dog, 120, [at(760, 180), at(500, 390), at(500, 320)])
+  expect dog.necks.braid.crossings == [Crossing { over: :doze, under: :twig }]
+  strain_for(edit dog, 120, [at(760, 180), at(600, 200), at(500, 335)])
+  expect dog.necks.braid.crossings.is_empty()
+}
+
 test "heads that share a target don't tangle" {
   var dog = Dog {}
   strain_for(edit dog, 300, [at(300, 200), at(300, 200), at(300, 200)])
