@@ -18,7 +18,7 @@ body, .game { background: #140c0a; color: var(--cream) }
 
 /* The picture takes all the height that the header and the line of advice leave. */
 .game {
-  --stage-width: max(30rem, (100dvh - 7.25rem) * 4 / 3);
+  --stage-width: calc((100dvh - 7.25rem) * 4 / 3);
   display: grid;
   grid-template-columns: minmax(0, var(--stage-width)) 20rem;
   gap: 0 1rem;
@@ -161,7 +161,7 @@ section h2 {
 .braid li:last-child { color: var(--cream); font-weight: 700 }
 
 dialog { background: var(--glaze); border: 1px solid var(--edge); color: var(--cream) }
-dialog h2 { font-size: 1.6rem }
+dialog h2 { font: 700 1.6rem var(--font-heading) }
 dialog .instructions { margin-block: 1rem }
 
 .report { width: min(38rem, 100vw - 1rem); max-width: none }
@@ -206,21 +206,33 @@ dialog .instructions { margin-block: 1rem }
 .feelings polyline { stroke: var(--head); stroke-width: 2; stroke-linejoin: round }
 .feelings line { stroke: var(--faded); stroke-dasharray: 1 4 }
 
-@media (max-width: 46rem) or (orientation: portrait) {
-  .game { grid-template-columns: minmax(0, 1fr); align-content: start; row-gap: 0; padding: 0 0.5rem 1rem }
-  .game > header { min-height: 3.25rem; gap: 0 }
+/* A phone, held either way, gets the three heads side by side. */
+@media (orientation: portrait), (max-width: 36rem), (max-height: 34rem) {
+  .game > header { min-height: 3rem; gap: 0 }
   h1 { font-size: 1.4rem }
-  header:has(.scoreboard) h1 { position: absolute; clip-path: inset(50%) }
-  .scoreboard { gap: 1rem; margin-inline: 0.25rem auto }
-  .menu { padding: 0.75rem 0.25rem 0 }
   .advice { height: 2.8em; margin: 0.4rem 0; font-size: 0.95rem }
   .advice:empty, .panel kbd, .name small { display: none }
   .heads { grid-template-columns: repeat(3, minmax(0, 1fr)); gap: 0.35rem }
-  .head { grid-template-columns: 1.9rem minmax(0, 1fr); align-items: center; gap: 0.25rem 0.35rem; padding: 0.4rem }
+  .head { grid-template-columns: 1.9rem minmax(0, 1fr); align-items: center; gap: 0.25rem 0.3rem; padding: 0.35rem }
   .head .portrait { grid-row: auto; width: 1.9rem; height: 1.9rem }
-  .name strong { font-size: 1.05rem }
-  .tally { grid-template-columns: 1fr 1fr }
-  .feelings .portrait { width: 3.5rem; height: 3.5rem }
+  .name strong { font-size: 1rem }
   .doing { grid-column: 1 / -1; height: 2.5em; font-size: 0.8rem; line-height: 1.25; white-space: normal }
   .gauges { grid-column: 1 / -1; grid-template-columns: 1fr; gap: 0.2rem }
+  .feelings .portrait { width: 3.5rem; height: 3.5rem }
+}
+
+@media (max-height: 34rem) {
+  .game { --stage-width: calc((100dvh - 5.25rem) * 4 / 3); align-content: start; column-gap: 0.5rem }
+  .advice { height: 1.4em; margin: 0.2rem 0; font-size: 0.8rem; line-height: 1.1 }
+  .braid :is(ol, p) { display: none }
+}
+
+@media (orientation: portrait), (max-width: 36rem) {
+  .game { grid-template-columns: minmax(0, 1fr); align-content: start; padding: 0 0.5rem 1rem }
+  header:has(.scoreboard) h1 { position: absolute; clip-path: inset(50%) }
+  .scoreboard { gap: 0.75rem; margin-inline: 0.25rem auto }
+  .scoreboard div { gap: 0.3rem }
+  .scoreboard dd { font-size: 1.25rem }
+  .menu { padding: 0.75rem 0.25rem 0 }
+  .tally { grid-template-columns: 1fr 1fr }
 }

@@ -10,7 +10,7 @@ import ./words
 
 view Page() {
   <main class="game dark" on.keydown={keys.press(event)}>
-    <header>
+    <header id="top">
       <h1>"Three Heads, " <em>"One Dog"</em></h1>
       if play.phase != :menu { <Scoreboard/> }
       <SoundSwitch/>

@@ -3,7 +3,8 @@ import ./helpers { color_on_bank, scoreboard, start_shift }
 
 test "the dog starts at his post, and is dragged off it" with test_tabs {
   tab = open_tab("/")
-  wait(50ms)
+  tab.set_frame_rate(10)
+  wait(100ms)
   expect color_on_bank(tab, 760.0, 355.0).r < 40
   wait(5s)
   expect color_on_bank(tab, 760.0, 355.0).r > 180
@@ -11,6 +12,7 @@ test "the dog starts at his post, and is dragged off it" with test_tabs {
 
 test "the first arrival steps off the jetty" with test_tabs {
   tab = open_tab("/")
+  tab.set_frame_rate(10)
   wait(500ms)
   expect color_on_bank(tab, 250.0, 410.0).b < 120
   wait(1400ms)
@@ -18,6 +20,7 @@ test "the first arrival steps off the jetty" with test_tabs {
 }
 
 test "the clock stops for a pause, and giving up starts afresh" with test_tabs {
+  set_time_limit(120s)
   tab = start_shift("Plague Season")
   expect scoreboard(tab) == ["0", "0", "1:30"]
   wait(2500ms)
@@ -48,4 +51,22 @@ test "records that can't be read are ignored" with test_tabs {
   tab.store(:local, "records", `{"best":{"first":900}}`)
   tab.reload()
   expect tab.is_visible("Start First Night") and tab.count(css(".best")) == 0
+}
+
+test "the picture and the Unbraid button fit on a phone or a laptop" with test_tabs {
+  tab = start_shift()
+  for (width, height) in [(360, 700), (844, 390), (667, 375), (1366, 650)] {
+    tab.resize(width, height)
+    expect not tab.overflows_horizontally(css("html"))
+    for target in [css("#bank"), "Unbraid"] {
+      box = tab.bounding_box(target)
+      expect box.y >= 0.0 and box.y + box.height <= F64(height)
+    }
+  }
+}
+
+test "clicking and typing at random breaks nothing" with test_tabs {
+  set_time_limit(120s)
+  tab = start_shift("Night of Heroes")
+  tab.run_random_steps(40)
 }

@@ -28,6 +28,9 @@ var spare_ticks = 0.0
 pub fn start(night: Night) {
   sound.wake()
   begin(night, :working)
+
+  // On a phone, the menu is long enough to scroll the picture out of sight.
+  Window.scroll_into_view("top")
 }
 
 pub fn show_menu() { begin(:first, :menu) }

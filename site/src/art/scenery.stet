@@ -18,7 +18,7 @@ pub fn paint_ground(brush: Brush, seconds: F64) {
   brush.oval("#cf7737", 545.0, 370.0, 470.0, 400.0)
   brush.oval(clay, 545.0, 370.0, 370.0, 300.0)
   brush.at(xy(0.0, 0.0), () => brush.fill(pale_clay, road), opacity: 0.55)
-  brush.write(dark_clay, 20.0, "Κ Ε Ρ Β Ε Ρ Ο Σ", xy(520.0, 425.0))
+  brush.write(dark_clay, 20.0, "Κ Ε Ρ Β Ε Ρ Ο Σ", xy(690.0, 62.0))
 
   for i, root in asphodels {
     brush.at(root, () => asphodel(brush), angle: 0.06 * (seconds * 1.2 + F64(i)).sin())
