@@ -42,7 +42,7 @@ pub fn favorite(head: Head, choices: [Choice], is_mouth_full: Bool) -> Choice? {
     }
   }
 
-  // A head never takes up a chore that it doesn't care for, and so never does the player's job.
+  // No head volunteers to sniff or to bark.
   claim if result is some(picked) { picked.lure != :work }
 
   craved = choices.filter(choice => craving(head, choice.lure, is_mouth_full) > 0)

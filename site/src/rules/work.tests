@@ -29,6 +29,7 @@ fn make(edit shift: Shift, move: Move) {
 
 fn checked_tick(edit shift: Shift) {
   dog = copy shift.dog
+  was_idle = shift.minds.map(mind => mind.is_idle() and not shift.is_unbraiding)
   settled = shift.tally.entries.size
   shift.advance()
 
@@ -43,8 +44,16 @@ fn checked_tick(edit shift: Shift) {
     })
   }
 
+  // Each head can make or undo one crossing in a tick, and only at the end of the record.
+  before = dog.necks.braid.crossings
+  kept = max(before.size - 3, 0)
+  expect shift.dog.necks.braid.crossings[..kept] == before[..kept]
+
   for head in Head.all {
     mind = shift.mind(head)
+
+    // A head that was idle now has a target, unless it has just finished with one.
+    if was_idle[Int(head)] { expect mind.job is not none or mind.pause_left > 0 }
     if mind.job is some(job) and not job.is_ordered {
       expect cravings.craving(head, job.lure, false) > 0
     }
