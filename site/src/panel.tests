@@ -9,14 +9,22 @@ fn necks(tab: BrowserTab) -> List<Text> { tab.texts(css(".gauge:last-child b")) 
 
 fn moods(tab: BrowserTab) -> List<Text> { tab.texts(css(".gauge:first-child b")) }
 
-// The color of the top, middle and bottom strands, at the right of the braid's picture.
-fn strands(tab: BrowserTab) -> List<Text> {
+fn strand_at(tab: BrowserTab, x: F64, y: F64) -> Text {
   scale = tab.bounding_box(css("#braid")).width / 300.0
-  [17.0, 32.0, 47.0].map(y => {
-    color = tab.color_at(css("#braid"), 265.0 * scale, y * scale)
-    if color.r > 240 { "gold" } else if color.b > 240 { "blue" } else { "green" }
-  })
+  color = tab.color_at(css("#braid"), x * scale, y * scale)
+  if color.r > 240 {
+    "gold"
+  } else if color.b > 240 {
+    "blue"
+  } else if color.g > 200 {
+    "green"
+  } else {
+    "none"
+  }
 }
+
+// The top, middle and bottom strands, at the right of the braid's picture.
+fn strands(tab: BrowserTab) -> List<Text> { [17.0, 32.0, 47.0].map(y => strand_at(tab, 265.0, y)) }
 
 test "idle heads follow their own cravings" {
   tab = start_shift()
@@ -63,6 +71,7 @@ test "crossings are listed in order, and unbraiding gives their length back" {
   expect tab.texts(css(".braid li")) == ["Gobble over Twig", "Gobble over Doze"]
   expect tab.is_visible("To undo the last, send Gobble back past Doze.")
   expect necks(tab) == ["73%", "80%", "80%"] and strands(tab) == ["green", "blue", "gold"]
+  expect strand_at(tab, 37.0, 24.5) == "gold" and strand_at(tab, 75.0, 39.5) == "gold"
 
   tab.click("Back to work")
   tab.click("Unbraid")

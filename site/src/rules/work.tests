@@ -79,3 +79,13 @@ test "however a shift is played, each duty is tallied just once" (
   (arrivals, sneaks, throws) = turnout(night)
   expect Duty.all.map(duty => shift.tally.due(duty)) == [arrivals, sneaks + unmasked, throws]
 }
+
+test "a sulking head strains harder after its craving, and Twig pulls hardest to fetch" {
+  var shift = Shift { night: :first, timetable: [] }
+  shift.advance()
+  expect aim(shift, :doze).strength == 0.3
+  for _ in 0..30 * 60 { shift.advance() }
+  expect aim(shift, :doze).strength == 0.3 * 1.4
+  expect shift.order(:gobble, :ferry) and shift.order(:twig, :ferry)
+  expect aim(shift, :gobble).strength == 1.0 and aim(shift, :twig).strength == 1.4
+}
