@@ -1,5 +1,5 @@
-import test_tabs { BrowserTab, css, wait }
-import ./helpers { color_on_bank, point_at, scoreboard, start_shift }
+import test_tabs { BrowserTab, becomes_true, css, wait }
+import ./helpers { click_on_bank, color_on_bank, point_at, scoreboard, start_shift }
 
 with test_tabs
 
@@ -79,4 +79,54 @@ test "the pale circle ends where the chosen head's neck does" {
   // These are 250 and 290 from the dog's post, and a whole neck is 270.
   expect color_on_bank(tab, 503.0, 193.0).b > 70
   expect color_on_bank(tab, 475.0, 165.0).b == 63
+}
+
+fn picked(tab: BrowserTab) -> Text { copy tab.texts(css("[aria-pressed=true] strong"))[0] }
+
+// Gobble and Doze nap on the one cushion, with their faces almost on top of each other.
+fn piled_shift() -> BrowserTab {
+  tab = start_shift()
+  wait(1s)
+  for key in ["3", "t", "1"] { tab.press(key) }
+  click_on_bank(tab, 590.0, 645.0)
+  wait(2s)
+  expect tab.texts(css(":is(.gobble, .doze) .doing")) == ["Napping", "Napping"]
+  tab
+}
+
+test "a click on Doze's eye, nightcap or nose picks him, and not the head behind" {
+  tab = piled_shift()
+  for (x, y) in [(588.0, 567.0), (582.0, 535.0), (573.0, 598.0)] {
+    tab.press("2")
+    click_on_bank(tab, x, y)
+    expect picked(tab) == "Doze"
+  }
+}
+
+test "a buried head comes to the front when it's picked, and can be dragged from there" {
+  tab = piled_shift()
+
+  // Gobble's gold ear and Doze's blue nightcap are both at this spot.
+  tab.press("2")
+  wait(200ms)
+  expect color_on_bank(tab, 591.0, 540.0).b == 255
+  tab.press("1")
+  wait(200ms)
+  expect color_on_bank(tab, 591.0, 540.0).r == 255
+
+  point_at(tab, 592.0, 572.0)
+  tab.pointer_down()
+  point_at(tab, 590.0, 135.0)
+  tab.pointer_up()
+  expect picked(tab) == "Gobble" and tab.texts(css(".doze .doing")) == ["Napping"]
+  expect becomes_true(4s, () => tab.texts(css(".gobble .doing")) == ["Licking the dish"])
+}
+
+test "a click on the ground beside a face picks that head" {
+  tab = start_shift()
+  wait(2s)
+  tab.press("2")
+  expect color_on_bank(tab, 572.0, 198.0).r > 180
+  click_on_bank(tab, 572.0, 198.0)
+  expect picked(tab) == "Gobble"
 }
