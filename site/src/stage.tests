@@ -1,4 +1,4 @@
-import test_tabs { BrowserTab, becomes_true, css, wait }
+import test_tabs { BrowserTab, TestColor, becomes_true, css, wait }
 import ./helpers { click_on_bank, color_on_bank, point_at, scoreboard, start_shift }
 
 with test_tabs
@@ -129,4 +129,34 @@ test "a click on the ground beside a face picks that head" {
   expect color_on_bank(tab, 572.0, 198.0).r > 180
   click_on_bank(tab, 572.0, 198.0)
   expect picked(tab) == "Gobble"
+}
+
+// The head whose own color a pixel is. In the pile, that's an ear, the cap or an outline.
+fn owner_of(color: TestColor) -> Text? {
+  match (color.r, color.g, color.b) {
+    (255, 207, 64) => "Gobble"
+    (147, 188, 255) => "Doze"
+    else => none
+  }
+}
+
+test "whoever is picked, a click in the pile picks the head whose color is painted there" {
+  set_time_limit(120s)
+  tab = piled_shift()
+  for key in ["1", "2", "3"] {
+    tab.press(key)
+    wait(200ms)
+    var seen = Set<Text>()
+    for y in 534..=558 by 6 {
+      for x in 572..=608 by 6 {
+        owner = owner_of(color_on_bank(tab, F64(x), F64(y))) else continue
+        click_on_bank(tab, F64(x), F64(y))
+        expect (key, x, y, picked(tab)) == (key, x, y, owner)
+        seen.add(owner)
+        tab.press(key)
+      }
+    }
+
+    expect seen.size == 2
+  }
 }
