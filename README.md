@@ -17,6 +17,12 @@ It's written in Stet, whose pages are experimental. It has been tried only in Ch
 Drag a head to a target, and time slows while you aim. Or pick a head, and then click a target or
 press an order, which finds the most urgent one. Clicking bare ground makes the head pull that way.
 
+The picked head is painted in front. Behind it, Doze is in front of Twig, and Twig of Gobble. A press
+picks a head if it's within about a head's length of the end of a neck, and isn't clearly nearer to a
+walker or a loose thing. It picks the face that you see there, or the nearest head if it's on no face.
+That goes by the rough shape of each face, with its jaw and its ears or cap, so it can be a few pixels
+out at an edge. Necks, and what a mouth holds, aren't part of a face.
+
 | Keys | |
 |-|-|
 | 1, 2, 3 | Pick Gobble, Twig or Doze |
@@ -47,6 +53,7 @@ press an order, which finds the most urgent one. Clicking bare ground makes the 
 | Only undoing them restores that length | A new crossing shortens every neck, and undoing one lengthens every neck. Swinging or stretching a head gives no length back in any other way | That Unbraid always gets to the end |
 | An idle head picks a target by its own cravings | Of the choices that it's given, a head picks the one it craves most, the nearest in a tie, and nothing only if it craves none. No two heads crave the same thing | The table of cravings itself, listing the choices, and that an idle head is asked |
 | Each holds at most one thing | A mouth has room for one thing, by its type. What it holds exists and is in no other mouth, and taking a second thing leaves the first in the world | Where a dropped thing ends up |
+| A press on a face picks the head that you see there | The picked head is last in the order of painting, and the others keep theirs. Given which faces cover a point, a press that picks a head picks the last of them in that order, or the nearest head if there are none. Faces never change whether it picks a head | The faces' rough shapes, that the page paints in that order, and finding the nearest head |
 | The tally and the report | The total agrees with the counts by duty and by head, and only a perfect shift scores 100%. Given the average moods, the heads named are just those with the lowest | That each duty is tallied once, and working out the moods |
 
 The body's motion, the timetables, the controls and what the page shows are only tested. The tests

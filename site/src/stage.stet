@@ -2,6 +2,7 @@
 import browser
 import ./art/marks { Focus }
 import ./art/scene
+import ./picking
 import ./play
 import ./rules/bank
 import ./rules/commands
@@ -33,7 +34,7 @@ fn is_on_bank(point: Vector) -> Bool {
 fn press(event: PointerEvent) {
   if play.phase != :working or event.button != 0 or @grip is not none { return }
   point = point_of(event)
-  if commands.head_at(play.shift, point) is some(head) {
+  if picking.head_at(play.shift, play.puppet, play.chosen, point) is some(head) {
     play.choose(head)
     @grip = Grip { pointer_id: event.id, start: point }
   } else {
@@ -90,7 +91,8 @@ fn animate(canvas: HTMLCanvasElement) {
   var last_frame = await Window.next_frame()
   loop {
     brush = scene.brush_for(canvas, bank.width, bank.height) else return
-    scene.paint(brush, play.shift, play.puppet, focus())
+    picked = if play.phase == :menu { none } else { some(play.chosen) }
+    scene.paint(brush, play.shift, play.puppet, picked, focus())
     now = await Window.next_frame()
     play.pass_time((now - last_frame) * if @is_dragging { dragging_speed } else { 1.0 })
     last_frame = now

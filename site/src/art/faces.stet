@@ -1,6 +1,7 @@
 // A head in profile, facing right, with the end of its neck at the origin.
 import ../rules/heads { Head }
 import ../rules/mind { Activity }
+import ../rules/vector { Vector }
 import ./brush { Brush, cream, glaze, head_color, pink, wine, xy }
 
 pub data Face { head: Head, activity: Activity, is_mouth_full: Bool = false, is_sad: Bool = false }
@@ -11,9 +12,43 @@ table skull(head: Head) -> Str {
   :doze   => "M-16 0C-16-16-4-21 8-20C16-19 20-13 25-11L44-8C52-6 51 6 44 8C34 12 22 11 14 8C8 19-16 18-16 0Z"
 }
 
+// The rough edge of each skull, with its ears or cap. These have to follow any change to the art.
+table silhouette(head: Head) -> [(Int, Int)] {
+  :gobble => [(-20, 0), (-25, -17), (-20, -26), (-11, -30), (-3, -28), (3, -24), (12, -23), (26, -14), (44, -13), (50, -7), (49, 2), (44, 6), (17, 8), (10, 18), (-3, 20), (-15, 14)]
+  :twig => [(-16, 0), (-14, -13), (-11, -45), (-7, -45), (2, -25), (6, -42), (9, -42), (13, -19), (26, -11), (43, -10), (50, -12), (55, -7), (53, 2), (48, 4), (15, 7), (9, 14), (-2, 15), (-12, 11)]
+  :doze => [(-17, 0), (-19, -10), (-24, -18), (-30, -17), (-32, -9), (-39, -9), (-42, -15), (-35, -22), (-26, -32), (-11, -38), (3, -34), (15, -22), (26, -12), (46, -12), (51, -3), (46, 9), (28, 12), (14, 10), (2, 16), (-1, 26), (-7, 29), (-15, 23)]
+}
+
+// The jaw and the tongue are measured from the hinge.
+const hinge = xy(6.0, 6.0)
+const jaw_edge = [(-6, 2), (20, -14), (23, -5), (31, -8), (36, 1), (31, 9), (2, 12)]
+const tongue_edge = [(21, 8), (29, 8), (28, 14), (22, 14)]
+
+// Whether `paint_face` paints over this point, give or take a few units.
+pub fn covers(face: Face, seconds: F64, point: Vector) -> Bool {
+  from_hinge = (point - hinge).rotated(-gape(face, seconds))
+  encloses(silhouette(face.head), point)
+    or encloses(jaw_edge, from_hinge)
+    or (is_panting(face) and encloses(tongue_edge, from_hinge))
+}
+
+// A line from a point inside a shape crosses its edge an odd number of times.
+fn encloses(corners: [(Int, Int)], point: Vector) -> Bool {
+  var is_inside = false
+  for i, corner in corners {
+    next = corners[(i + 1) % corners.size]
+    (from, to) = (xy(F64(corner.0), F64(corner.1)), xy(F64(next.0), F64(next.1)))
+    if (from.y > point.y) == (to.y > point.y) { continue }
+    crossing = from.toward(to, (point.y - from.y) / (to.y - from.y))
+    if crossing.x > point.x { is_inside = not is_inside }
+  }
+
+  is_inside
+}
+
 pub fn paint_face(brush: Brush, face: Face, seconds: F64) {
   color = head_color(face.head)
-  brush.at(xy(6.0, 6.0), () => jaw(brush, face, seconds), angle: gape(face, seconds))
+  brush.at(hinge, () => jaw(brush, face, seconds), angle: gape(face, seconds))
   brush.outlined(glaze, color, skull(face.head))
   twitch = if face.activity == :sniffing { 1.5 * (seconds * 30.0).sin() } else { 0.0 }
   nose = if face.head == :twig { 49.0 } else { 44.0 }
@@ -47,10 +82,14 @@ fn jaw(brush: Brush, face: Face, seconds: F64) {
   brush.fill(wine, "M0 0L20-14L22 0Z")
   brush.fill(cream, "M27-1l3-8l3 8ZM19-1l2.5-5l2.5 5Z")
   brush.outlined(glaze, head_color(face.head), "M0-1H34C37 3 33 8 27 8L2 11C-6 10-6 1 0-1Z")
-  is_panting = face.activity is :resting | :reaching | :begging
-  if is_panting and face.head != :doze and not face.is_mouth_full and not face.is_sad {
+  if is_panting(face) {
     brush.stroke(pink, 7.0, "M12-3Q25-4 25 {9.0 + 2.5 * (seconds * 11.0).sin()}")
   }
+}
+
+fn is_panting(face: Face) -> Bool {
+  is_eager = face.activity is :resting | :reaching | :begging
+  is_eager and face.head != :doze and not face.is_mouth_full and not face.is_sad
 }
 
 fn eye(brush: Brush, face: Face, seconds: F64) {

@@ -6,13 +6,14 @@ import ../rules/braid { Braid, crossing_length }
 import ../rules/dog { Dog }
 import ../rules/heads { Head }
 import ../rules/shift { Shift }
-import ../rules/vector { polar }
+import ../rules/vector { Vector, polar }
 import ./brush { Brush, clay, coordinates, cream, glaze, head_color, wine, xy }
 import ./faces { Face, paint_face }
 import ./props
 import ./puppet { Puppet }
 
 const lane_width = 15.0
+const head_size = 1.12
 const torso = "M24-4C24-30-6-34-30-27C-56-20-74-27-98-25C-128-22-128 16-106 22C-88 26-76 14-58 20C-36 30-20 40 0 35C16 30 24 14 24-4Z"
 
 pub fn paint_body(brush: Brush, body: Body, side: F64, seconds: F64) {
@@ -109,24 +110,48 @@ fn free_neck(dog: Dog, head: Head, seconds: F64) -> Text {
   "M{coordinates(start)}C{coordinates(leaving)} {coordinates(arriving)} {coordinates(end)}"
 }
 
+// The picked head goes in front, so that it can be dragged out of any pile.
+pub fn back_to_front(picked: Head?) -> List<Head> {
+  claim result == match picked {
+    some(:gobble) => [Head.twig, :doze, :gobble]
+    some(:twig) => [Head.gobble, :doze, :twig]
+    else => [Head.gobble, :twig, :doze]
+  }
+
+  front = picked else return Head.all
+  Head.all.filter(head => head != front) + [front]
+}
+
 pub fn paint_head(brush: Brush, shift: Shift, puppet: Puppet, head: Head, seconds: F64) {
-  gaze = puppet.gazes[Int(head)]
-  side = puppet.head_sides[Int(head)]
-  held = shift.items.held(head)
-  mind = shift.mind(head)
-  is_sad = mind.mood.is_sulking()
-  face = Face { head, activity: mind.activity, is_mouth_full: held is not none, is_sad }
   brush.at(
     shift.dog.position(head),
     () => {
-      if held is some(item) {
+      if shift.items.held(head) is some(item) {
         brush.at(xy(40.0, 13.0), () => props.paint_thing(brush, item.kind), angle: -0.9, size: 0.9)
       }
 
-      paint_face(brush, face, seconds)
+      paint_face(brush, face_of(shift, head), seconds)
     },
-    angle: 0.75 * gaze.y.atan2(gaze.x.abs()),
-    size: 1.12,
-    side: side,
+    angle: tilt(puppet, head),
+    size: head_size,
+    side: puppet.head_sides[Int(head)],
   )
+}
+
+// Whether this head's face is painted over a point on the bank. It undoes `paint_head`'s placing.
+pub fn face_covers(shift: Shift, puppet: Puppet, head: Head, point: Vector) -> Bool {
+  offset = (point - shift.dog.position(head)) * (1.0 / head_size)
+  unmirrored = xy(offset.x / puppet.head_sides[Int(head)], offset.y)
+  faces.covers(face_of(shift, head), shift.seconds(), unmirrored.rotated(-tilt(puppet, head)))
+}
+
+fn face_of(shift: Shift, head: Head) -> Face {
+  mind = shift.mind(head)
+  is_mouth_full = shift.items.held(head) is not none
+  Face { head, activity: mind.activity, is_mouth_full, is_sad: mind.mood.is_sulking() }
+}
+
+fn tilt(puppet: Puppet, head: Head) -> F64 {
+  gaze = puppet.gazes[Int(head)]
+  0.75 * gaze.y.atan2(gaze.x.abs())
 }

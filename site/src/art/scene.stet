@@ -1,6 +1,5 @@
 // The whole picture, from back to front.
 import browser
-import ../rules/bank
 import ../rules/heads { Head }
 import ../rules/shift { Shift }
 import ./brush { Brush }
@@ -28,8 +27,8 @@ pub fn brush_for(canvas: HTMLCanvasElement, width: F64, height: F64) -> Brush? {
   Brush { pen }
 }
 
-pub fn paint(brush: Brush, shift: Shift, puppet: Puppet, focus: Focus?) {
-  seconds = F64(shift.tick) / F64(bank.ticks_a_second)
+pub fn paint(brush: Brush, shift: Shift, puppet: Puppet, picked: Head?, focus: Focus?) {
+  seconds = shift.seconds()
   scenery.paint_ground(brush, seconds)
   if focus is some(chosen) { marks.paint_reach(brush, shift, chosen.head) }
   props.paint_ferry(brush, throwing_swing(shift), seconds)
@@ -40,7 +39,7 @@ pub fn paint(brush: Brush, shift: Shift, puppet: Puppet, focus: Focus?) {
   // Whatever can be a target goes in front of the body, so that he can't hide it.
   paint_targets(brush, shift, seconds)
   hound.paint_necks(brush, shift.dog, seconds)
-  for head in Head.all { hound.paint_head(brush, shift, puppet, head, seconds) }
+  for head in hound.back_to_front(picked) { hound.paint_head(brush, shift, puppet, head, seconds) }
 
   for _, walker in shift.walkers { marks.paint_badge(brush, walker) }
   for head in Head.all {

@@ -85,7 +85,8 @@ pub fn target_at(shift: Shift, head: Head, point: Vector) -> Target {
   best?.0 else :spot(point.x.to_int_clamped(0, 960), point.y.to_int_clamped(0, 720))
 }
 
-// The head that's under the pointer, unless it's nearer to something that a head could be sent to.
+// The nearest head to the pointer, unless it's far off or nearer to something that a head could be
+// sent to. Another head's face may be in front of it, which picking.head_at allows for.
 pub fn head_at(shift: Shift, point: Vector) -> Head? {
   nearest =
     try Head.all.min_by(head => shift.dog.position(head).distance_to(point).to_int_clamped())

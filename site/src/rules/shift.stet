@@ -40,6 +40,8 @@ pub fn Shift.new(night: Night, seed: Int) -> Shift {
 
 pub fn Shift.is_over(self) -> Bool { @tick >= @night.ticks() }
 
+pub fn Shift.seconds(self) -> F64 { F64(@tick) / F64(ticks_a_second) }
+
 pub fn Shift.seconds_left(self) -> Int { (@night.ticks() - @tick).ceil_div(ticks_a_second) }
 
 pub fn Shift.mind(self, head: Head) -> edit Mind { @minds[Int(head)] }

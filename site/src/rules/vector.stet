@@ -19,6 +19,8 @@ pub fn Vector.with_length(self, length: F64) -> Vector {
 
 pub fn Vector.limited_to(self, length: F64) -> Vector { @with_length(min(@length(), length)) }
 
+pub fn Vector.rotated(self, angle: F64) -> Vector { polar(@angle() + angle, @length()) }
+
 // The point that's this share of the way to another.
 pub fn Vector.toward(self, other: Vector, share: F64) -> Vector { self + (other - self) * share }
 
