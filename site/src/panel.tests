@@ -79,3 +79,63 @@ test "crossings are listed in order, and unbraiding gives their length back" {
   expect becomes_true(3s, () => tab.is_visible("Every neck is at its full length."))
   expect necks(tab) == ["100%", "100%", "100%"]
 }
+
+// From here on, frames come often enough to time half a second by.
+fn watch_closely(tab: BrowserTab) {
+  tab.set_frame_rate(60)
+  expect statuses(tab)[2] == "Napping"
+}
+
+// Returns what Doze's card says just after the half second, of which `gone` has passed already.
+fn doze_after_waking(tab: BrowserTab, gone: Duration = 0ms) -> Text {
+  wait(100ms)
+  expect statuses(tab)[2] == "Waking up"
+  wait(370ms - gone)
+  expect statuses(tab)[2] == "Waking up"
+  wait(80ms)
+  copy statuses(tab)[2]
+}
+
+test "Doze is as slow to wake from the lullaby as from his cushion" {
+  set_time_limit(120s)
+  tab = start_shift("Night of Heroes")
+  tab.press("3")
+  wait(17s)
+  watch_closely(tab)
+  tab.press("b")
+  expect doze_after_waking(tab) == "Sent to Orpheus"
+  expect becomes_true(2s, () => statuses(tab)[2] == "Barking at Orpheus")
+}
+
+test "an order straight after Unbraid waits for Doze to wake" {
+  tab = start_shift()
+  wait(1s)
+  tab.press("1")
+  click_on_bank(tab, 400.0, 480.0)
+  wait(1s)
+  expect tab.count(css(".braid li")) == 1
+  watch_closely(tab)
+  for key in ["u", "3", "p"] { tab.press(key) }
+  expect doze_after_waking(tab) == "Being patted"
+}
+
+test "Doze naps on if he's sent to the cushion that he's on" {
+  tab = start_shift()
+  wait(2s)
+  watch_closely(tab)
+  for key in ["3", "t"] { tab.press(key) }
+  for _ in 0..7 {
+    expect statuses(tab)[2] == "Napping"
+    wait(100ms)
+  }
+}
+
+test "a second order neither shortens Doze's waking nor starts it again" {
+  tab = start_shift()
+  wait(2s)
+  watch_closely(tab)
+  for key in ["3", "s"] { tab.press(key) }
+  wait(250ms)
+  tab.press("p")
+  expect doze_after_waking(tab, gone: 250ms) == "Being patted"
+}
