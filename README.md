@@ -34,6 +34,10 @@ out at an edge. Necks, and what a mouth holds, aren't part of a face.
 - **Gobble** sniffs twice as fast. Left alone he goes for cakes, then bones (which he eats), then his dish.
 - **Twig** pulls hardest when he's sent to fetch. Left alone he fetches sticks and oars, or begs at the ferry.
 - **Doze** barks twice as well, and is slow to wake. Left alone he naps, to Orpheus's lullaby if he can.
+- Any napping head that's given an order spends half a second waking up, and neither pulls nor works
+  until then. The exception is an order to the cushion that he's napping on. Unbraid starts the same
+  half second, and further orders change only his target. There's no wait if a nap ends by itself, or
+  for a craving.
 - A shade with feet is alive under the sheet. Once he's been sniffed, he has to be turned back too.
 - A head that passes another goes over it. The newest crossing comes out when its top head goes back.
   If the other climbs over instead, they twist further. After six crossings, necks can only uncross.
@@ -54,6 +58,7 @@ out at an edge. Necks, and what a mouth holds, aren't part of a face.
 | An idle head picks a target by its own cravings | Of the choices that it's given, a head picks the one it craves most, the nearest in a tie, and nothing only if it craves none. No two heads crave the same thing | The table of cravings itself, listing the choices, and that an idle head is asked |
 | Each holds at most one thing | A mouth has room for one thing, by its type. What it holds exists and is in no other mouth, and taking a second thing leaves the first in the world | Where a dropped thing ends up |
 | A press on a face picks the head that you see there | The picked head is last in the order of painting, and the others keep theirs. Given which faces cover a point, a press that picks a head picks the last of them in that order, or the nearest head if there are none. Faces never change whether it picks a head | The faces' rough shapes, that the page paints in that order, and finding the nearest head |
+| A woken head waits half a second before it starts on an order | An order or a call to unbraid starts the wait for a napping head, unless the order is to the cushion that he's on. Neither changes the wait of a head that isn't napping. While it lasts, he aims at nothing and his turn does no work | That the controls reach those rules, and that the wait runs down in just half a second |
 | The tally and the report | The total agrees with the counts by duty and by head, and only a perfect shift scores 100%. Given the average moods, the heads named are just those with the lowest | That each duty is tallied once, and working out the moods |
 
 The body's motion, the timetables, the controls and what the page shows are only tested. The tests

@@ -15,8 +15,8 @@ table skull(head: Head) -> Str {
 // The rough edge of each skull, with its ears or cap. These have to follow any change to the art.
 table silhouette(head: Head) -> [(Int, Int)] {
   :gobble => [(-20, 0), (-25, -17), (-20, -26), (-11, -30), (-3, -28), (3, -24), (12, -23), (26, -14), (44, -13), (50, -7), (49, 2), (44, 6), (17, 8), (10, 18), (-3, 20), (-15, 14)]
-  :twig => [(-16, 0), (-14, -13), (-11, -45), (-7, -45), (2, -25), (6, -42), (9, -42), (13, -19), (26, -11), (43, -10), (50, -12), (55, -7), (53, 2), (48, 4), (15, 7), (9, 14), (-2, 15), (-12, 11)]
-  :doze => [(-17, 0), (-19, -10), (-24, -18), (-30, -17), (-32, -9), (-39, -9), (-42, -15), (-35, -22), (-26, -32), (-11, -38), (3, -34), (15, -22), (26, -12), (46, -12), (51, -3), (46, 9), (28, 12), (14, 10), (2, 16), (-1, 26), (-7, 29), (-15, 23)]
+  :twig   => [(-16, 0), (-14, -13), (-11, -45), (-7, -45), (2, -25), (6, -42), (9, -42), (13, -19), (26, -11), (43, -10), (50, -12), (55, -7), (53, 2), (48, 4), (15, 7), (9, 14), (-2, 15), (-12, 11)]
+  :doze   => [(-17, 0), (-19, -10), (-24, -18), (-30, -17), (-32, -9), (-39, -9), (-42, -15), (-35, -22), (-26, -32), (-11, -38), (3, -34), (15, -22), (26, -12), (46, -12), (51, -3), (46, 9), (28, 12), (14, 10), (2, 16), (-1, 26), (-7, 29), (-15, 23)]
 }
 
 // The jaw and the tongue are measured from the hinge.

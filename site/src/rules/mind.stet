@@ -5,7 +5,7 @@ import ./mood { Mood }
 // A head that has finished something waits this long for an order, before it thinks for itself.
 const attentive_ticks = 45
 
-// Doze takes this long to come round from a nap.
+// A head takes this long to come round when its nap is broken.
 const waking_ticks = 30
 
 pub type Activity =
@@ -26,10 +26,14 @@ pub data Mind {
   job: Job? = none,
   activity: Activity = :resting,
   pause_left: Int = 0,
+  // This runs down whatever the head is told in the meantime, and during an unbraiding too.
+  waking_left: Int = 0,
   mood: Mood = Mood(),
 }
 
 pub fn Mind.has_order(self) -> Bool { @job is some(job) and job.is_ordered }
+
+pub fn Mind.is_waking(self) -> Bool { @waking_left > 0 }
 
 // A head is idle unless it has an order, is waiting for one, or is in the middle of a meal.
 pub fn Mind.is_idle(self) -> Bool {
@@ -37,19 +41,39 @@ pub fn Mind.is_idle(self) -> Bool {
 }
 
 pub fn Mind.obey(edit self, target: Target, lure: Lure) {
+  spec naps_on = target == :cushion and old @job?.target == target
+  spec is_woken = old @activity == :napping and not naps_on
+  claim @waking_left == if is_woken { 30 } else { old @waking_left }
+  claim if is_woken { @activity == :waking }
+  claim @has_order() and @job?.target == target
+
+  if target != :cushion or @job?.target != target { @wake() }
   if @job is some(job) and job.target == target {
     @job = Job { ..job, is_ordered: true, ticks: if job.is_ordered { job.ticks } else { 0 } }
     return
   }
 
   @job = Job { target, lure, is_ordered: true }
-  if @activity == :napping {
-    @activity = :waking
-    @pause_left = waking_ticks
-  } else if @activity != :waking {
-    @activity = :reaching
-    @pause_left = 0
-  }
+  @activity = if @is_waking() { :waking } else { :reaching }
+  @pause_left = 0
+}
+
+// Takes a head off its job, at the player's word.
+pub fn Mind.call_off(edit self) {
+  claim @waking_left == if old @activity == :napping { 30 } else { old @waking_left }
+
+  @wake()
+  @stop()
+}
+
+fn Mind.wake(edit self) {
+  if @activity != :napping { return }
+  @activity = :waking
+  @waking_left = waking_ticks
+}
+
+pub fn Mind.come_round(edit self) {
+  if @is_waking() { @waking_left -= 1 }
 }
 
 pub fn Mind.indulge(edit self, target: Target, lure: Lure) {

@@ -67,7 +67,7 @@ pub fn Shift.order(edit self, head: Head, target: Target) -> Bool {
 pub fn Shift.start_unbraiding(edit self) {
   if @is_over() or @dog.necks.braid.crossings.is_empty() { return }
   @is_unbraiding = true
-  for edit mind in @minds { mind.stop() }
+  for edit mind in @minds { mind.call_off() }
 }
 
 pub fn Shift.advance(edit self) {
@@ -84,6 +84,7 @@ pub fn Shift.advance(edit self) {
   @move_dog()
   @move_items()
   @move_walkers()
+  for edit mind in @minds { mind.come_round() }
   if @is_over() { @close_gate() }
 }
 

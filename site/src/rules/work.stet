@@ -49,10 +49,13 @@ table eats(head: Head, kind: ItemKind, is_ordered: Bool) -> Bool {
 }
 
 pub fn aim(shift: Shift, head: Head) -> Aim {
+  // A head that's waking doesn't pull.
+  claim if shift.mind(head).is_waking() { result.point is none }
+
   mind = shift.mind(head)
   job = mind.job else return Aim {}
   is_in_mouth = job.target is :item(id) and shift.items.held_id(head) == id
-  if mind.pause_left > 0 or is_in_mouth { return Aim {} }
+  if mind.pause_left > 0 or mind.is_waking() or is_in_mouth { return Aim {} }
   Aim { point: targets.position(shift, job.target), strength: strength(shift, head, job) }
 }
 
@@ -66,11 +69,19 @@ fn strength(shift: Shift, head: Head, job: Job) -> F64 {
 }
 
 pub fn take_turn(edit shift: Shift, head: Head) {
+  // A head that's waking does no work.
+  claim if (old shift).mind(head).is_waking() {
+    identical(shift, Shift { ..old shift, minds: shift.minds })
+      and shift.mind(head).job == (old shift).mind(head).job
+  }
+
   if shift.mind(head).pause_left > 0 {
     shift.mind(head).pause_left -= 1
     return
   }
 
+  if shift.mind(head).is_waking() { return }
+  if shift.mind(head).activity == :waking { shift.mind(head).activity = :reaching }
   if shift.mind(head).is_idle() and targets.favorite(shift, head) is some(choice) {
     shift.mind(head).indulge(choice.target, choice.lure)
   }
