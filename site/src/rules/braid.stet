@@ -44,7 +44,14 @@ pub fn Braid.length(self) -> Int { @crossings.size * crossing_length }
 
 pub fn Braid.is_full(self) -> Bool { @crossings.size == max_crossings }
 
+// What a crossing takes off a head's free length. The figures are written out, so that a slip in
+// the constants above can't change the claims along with the code.
+pub spec fn cost(crossing: Crossing, head: Head) -> Int {
+  if head == crossing.over or head == crossing.under { 36 } else { 18 }
+}
+
 pub fn Braid.free_length(self, head: Head) -> Int {
+  claim result == 270 - @crossings.sum(crossing => cost(crossing, head))
   claim if @crossings.is_empty() { result == neck_length }
 
   // No tangle strangles a head, and none lets it reach further from the shoulders than before.
@@ -65,7 +72,7 @@ pub fn Braid.cross(edit self, crossing: Crossing) -> Bool {
   spec before = old self
   spec count = before.crossings.size
   spec is_undoing = count > 0 and before.crossings[count - 1] == crossing
-  claim result == (is_undoing or count < max_crossings)
+  claim result == (is_undoing or count < 6)
   claim if not result { identical(self, before) }
   claim if is_undoing { @crossings == before.crossings[..count - 1] }
   claim if result and not is_undoing { @crossings == before.crossings + [crossing] }
@@ -79,6 +86,14 @@ pub fn Braid.cross(edit self, crossing: Crossing) -> Bool {
       @free_length(head) > before.free_length(head)
     } else if result {
       @free_length(head) < before.free_length(head)
+    }
+  }
+
+  // Undoing a crossing gives back just what it cost.
+  claim every head: Head {
+    lost = before.free_length(head) - @free_length(head)
+    if result {
+      lost == if is_undoing { -cost(crossing, head) } else { cost(crossing, head) }
     }
   }
 
