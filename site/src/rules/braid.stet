@@ -17,6 +17,11 @@ pub type Braid { pub readonly crossings: List<Crossing>, lanes: [Int; 3] }
   claim @lanes[0] != @lanes[1] and @lanes[1] != @lanes[2] and @lanes[0] != @lanes[2]
   // The record alone accounts for the order of the heads.
   claim every head: Head { @lanes[Int(head)] == lane_after(@crossings, head) }
+  // Each crossing was between two heads that were side by side at the time.
+  claim every i, crossing in @crossings {
+    (lane_after(@crossings[..i], crossing.over) - lane_after(@crossings[..i], crossing.under)).abs()
+      == 1
+  }
 
 spec fn lane_after(crossings: [Crossing], head: Head) -> Int {
   last = crossings.last() else return Int(head)
@@ -24,6 +29,35 @@ spec fn lane_after(crossings: [Crossing], head: Head) -> Int {
   if head == last.over { return lane_after(earlier, last.under) }
   if head == last.under { return lane_after(earlier, last.over) }
   lane_after(earlier, head)
+}
+
+// What a record becomes when `over` passes another head, or nobody. Going back undoes the newest
+// crossing, and any other pass is added at the end.
+pub spec fn after_pass(record: [Crossing], over: Head, passed: Head?) -> [Crossing] {
+  under = passed else return record
+  crossing = Crossing { over, under }
+  if record.last() == crossing { record[..record.size - 1] } else { record + [crossing] }
+}
+
+pub spec fn after_passes(record: [Crossing], passed: [Head?; 3]) -> [Crossing] {
+  after_pass(after_pass(after_pass(record, :gobble, passed[0]), :twig, passed[1]), :doze, passed[2])
+}
+
+// All that a tick may do to the record: each head in turn passes one other, or nobody.
+pub spec fn is_a_pass_each(before: Braid, after: Braid) -> Bool {
+  any passed: [Head?; 3] { after.crossings == after_passes(before.crossings, passed) }
+}
+
+// No neck gets any length back while the newest crossing is still in its place.
+pub spec fn only_undoing_restores(before: Braid, after: Braid) -> Bool {
+  count = before.crossings.size
+  is_in_place = count == 0 or after.crossings.get(count - 1) == before.crossings[count - 1]
+  every head: Head { if is_in_place { after.free_length(head) <= before.free_length(head) } }
+}
+
+// The head whose lane this one has taken, if it has left its own.
+pub spec fn displaced(before: Braid, after: Braid, head: Head) -> Head? {
+  if after.lane(head) == before.lane(head) { none } else { before.head_in(after.lane(head)) }
 }
 
 pub fn Braid.new() -> Braid {

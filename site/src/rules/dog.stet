@@ -1,6 +1,6 @@
 // The whole animal: three heads that each strain toward something, and the body that they drag.
 import ./body { Body }
-import ./braid { Crossing }
+import ./braid { Crossing, after_pass, after_passes, displaced, is_a_pass_each, only_undoing_restores }
 import ./heads { Head }
 import ./necks { Bearing, Necks, widest_bearing }
 import ./vector { Vector, polar, turn_between }
@@ -40,6 +40,9 @@ pub fn Dog.touches(self, head: Head, point: Vector) -> Bool {
 
 // Takes one tick, given an aim for each head.
 pub fn Dog.advance(edit self, aims: [Aim]) {
+  claim is_a_pass_each(old @necks.braid, @necks.braid)
+  claim only_undoing_restores(old @necks.braid, @necks.braid)
+
   var pull = Vector {}, gaze = Vector {}
   for head in Head.all {
     aim = aims[Int(head)]
@@ -51,17 +54,34 @@ pub fn Dog.advance(edit self, aims: [Aim]) {
   @body.drag(pull)
   @body.turn(gaze)
   poses = Head.all.map(head => @pose_for(head, aims[Int(head)]))
-  for head in Head.all { @move(head, poses[Int(head)], @may_cross(head, poses)) }
+  spec start = old @necks.braid.crossings
+  spec count = start.size
+  spec var passed: [Head?; 3] = [none, none, none]
+  for turn, head in Head.all {
+    invariant @necks.braid.crossings == after_passes(old @necks.braid.crossings, passed)
+    invariant every later in turn..3 { passed[later] is none }
+    invariant count == 0 or @necks.braid.crossings.get(count - 1) != start[count - 1] or (@necks.braid.crossings.size >= count and @necks.braid.crossings[..count] == start)
+    invariant if count > 0 and @necks.braid.crossings.get(count - 1) != start[count - 1] { Int(start[count-1].over) < turn }
+
+    spec before = @necks.braid
+    @move(head, poses[Int(head)], @may_cross(head, poses))
+    spec passed[turn] = displaced(before, @necks.braid, head)
+  }
 }
 
 // Takes one tick in which nobody pulls, and the newest crossing's top head goes back.
 pub fn Dog.unbraid(edit self) {
+  spec before = old @necks.braid.crossings
+  claim @necks.braid.crossings == before or @necks.braid.crossings == before[..before.size - 1]
+
   @body.drag(Vector {})
   newest = @necks.braid.crossings.last() else return
   var lanes = Head.all.map(head => @necks.braid.lane(head))
   way = lanes[Int(newest.under)] - lanes[Int(newest.over)]
   lanes.swap(Int(newest.over), Int(newest.under))
   for head in Head.all {
+    invariant identical(@necks.braid, old @necks.braid)
+
     @move(head, Pose { bearing: (lanes[Int(head)] - 1) * 900, reach: resting_reach }, false)
   }
 
@@ -111,6 +131,11 @@ fn Dog.may_cross(self, head: Head, poses: [Pose]) -> Bool {
 }
 
 fn Dog.move(edit self, head: Head, pose: Pose, may_cross: Bool) {
+  spec before = old @necks.braid
+  claim @necks.braid.crossings
+    == after_pass(before.crossings, head, displaced(before, @necks.braid, head))
+  claim if not may_cross { identical(@necks.braid, before) }
+
   reach = @necks.reach(head)
   swing_speed = head_speed * 1000 / max(reach, 140)
   @necks.swing(head, eased(@necks.bearing(head), pose.bearing, swing_speed), may_cross)

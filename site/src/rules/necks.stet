@@ -1,6 +1,6 @@
 // Where each head is, measured from the end of the braid. A head can only be moved through this
 // file, so it can neither outreach its neck nor pass another head without the braid knowing.
-import ./braid { Braid, Crossing }
+import ./braid { Braid, Crossing, after_pass, displaced }
 import ./heads { Head }
 
 // A bearing is an angle from straight ahead, in thousandths of a radian. The gap behind the dog
@@ -53,6 +53,11 @@ pub fn Necks.swing(edit self, head: Head, wanted: Bearing, may_cross: Bool) {
   spec before = old @braid.crossings
   claim if old @in_the_way(head, wanted) is none { @bearing(head) == wanted }
   claim if not may_cross { @braid.crossings == before }
+
+  // It stops at the neck that's in its way, and that's the only one that it may pass.
+  claim if old @in_the_way(head, wanted) is some(next) { @bearing(head) == old @bearing(next) }
+  claim if displaced(old @braid, @braid, head) is some(next) { old @in_the_way(head, wanted) == next }
+  claim @braid.crossings == after_pass(before, head, displaced(old @braid, @braid, head))
 
   // No neck gets any length back unless the newest crossing has been undone.
   claim every other: Head {

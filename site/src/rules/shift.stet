@@ -1,5 +1,6 @@
 // One shift at the gate: everything that's on the bank, and how a tick moves it on.
 import ./bank { ticks_a_second }
+import ./braid { is_a_pass_each, only_undoing_restores }
 import ./cravings { Target }
 import ./dog { Dog }
 import ./heads { Head }
@@ -56,6 +57,9 @@ pub fn Shift.most_neglected(self) -> List<Head> {
 
 // Gives a head a target. Returns false if that has gone, or is in another head's mouth.
 pub fn Shift.order(edit self, head: Head, target: Target) -> Bool {
+  // An order changes only what the heads mean to do, so it leaves the necks and their record alone.
+  claim identical(self, Shift { ..old self, minds: @minds, is_unbraiding: @is_unbraiding })
+
   if @is_over() { return false }
   lure = targets.lure(self, head, target) else return false
   @is_unbraiding = false
@@ -65,12 +69,26 @@ pub fn Shift.order(edit self, head: Head, target: Target) -> Bool {
 
 // Takes all three heads off their jobs, until the braid is out or there's a new order.
 pub fn Shift.start_unbraiding(edit self) {
+  claim identical(self, Shift { ..old self, minds: @minds, is_unbraiding: @is_unbraiding })
+
   if @is_over() or @dog.necks.braid.crossings.is_empty() { return }
   @is_unbraiding = true
   for edit mind in @minds { mind.call_off() }
 }
 
 pub fn Shift.advance(edit self) {
+  spec before = old @dog.necks.braid
+  spec newest = before.crossings.size - 1
+  claim if old @is_over() { identical(self, old self) }
+  claim if not old @is_over() and not old @is_unbraiding { is_a_pass_each(before, @dog.necks.braid) }
+
+  // Unbraiding makes no crossing, and takes out only the newest.
+  claim if old @is_unbraiding and @dog.necks.braid.crossings != before.crossings {
+    @dog.necks.braid.crossings == before.crossings[..newest]
+  }
+
+  claim only_undoing_restores(before, @dog.necks.braid)
+
   if @is_over() { return }
   @tick += 1
   oldest = @tick - news_ticks

@@ -69,6 +69,16 @@ fn strength(shift: Shift, head: Head, job: Job) -> F64 {
 }
 
 pub fn take_turn(edit shift: Shift, head: Head) {
+  // A turn moves neither the dog nor the clock.
+  claim identical(shift, Shift {
+    ..old shift,
+    minds: shift.minds,
+    items: shift.items,
+    walkers: shift.walkers,
+    tally: shift.tally,
+    news: shift.news,
+  })
+
   // A head that's waking does no work.
   claim if (old shift).mind(head).is_waking() {
     identical(shift, Shift { ..old shift, minds: shift.minds })

@@ -1,4 +1,5 @@
 // Whole shifts under a careless player, with the brief's rules checked at every tick.
+import ./braid { Crossing }
 import ./commands { Command }
 import ./nights { Night }
 import ./vector { Vector }
@@ -27,8 +28,37 @@ fn make(edit shift: Shift, move: Move) {
   }
 }
 
+// Checks the record against where the heads really are, before a tick and after it.
+fn check_crossings(before: Shift, after: Shift) {
+  (was, now) = (before.dog.necks.braid.crossings, after.dog.necks.braid.crossings)
+  var kept = 0
+  while kept < min(was.size, now.size) and was[kept] == now[kept] { kept += 1 }
+  passes = was[kept..].reversed() + now[kept..]
+  if before.is_unbraiding { expect now.size == kept and passes.size <= 1 }
+
+  // The heads pass in turn, once each at most, and only when they have somewhere to go.
+  for i in 1..passes.size { expect Int(passes[i - 1].over) < Int(passes[i].over) }
+  expect before.is_unbraiding or passes.all(pass => after.mind(pass.over).job is not none)
+
+  var row = Head.all.list()
+  for crossing in was + passes { trade_places(edit row, crossing) }
+  expect row.map(head => after.dog.necks.bearing(head)).is_sorted()
+  for head in Head.all {
+    wound = now.count(crossing => crossing.over == head or crossing.under == head)
+    expect after.dog.necks.braid.free_length(head) == 270 - 36 * wound - 18 * (now.size - wound)
+  }
+}
+
+fn trade_places(edit row: List<Head>, crossing: Crossing) {
+  over = row.find(crossing.over) else panic("every head is in the row")
+  under = row.find(crossing.under) else panic("every head is in the row")
+  expect (over - under).abs() == 1
+  row.swap(over, under)
+}
+
 fn checked_tick(edit shift: Shift) {
-  dog = copy shift.dog
+  before = copy shift
+  dog = before.dog
   was_idle = shift.minds.map(mind => mind.is_idle() and not shift.is_unbraiding)
   settled = shift.tally.entries.size
   shift.advance()
@@ -44,11 +74,7 @@ fn checked_tick(edit shift: Shift) {
     })
   }
 
-  // Each head can make or undo one crossing in a tick, and only at the end of the record.
-  before = dog.necks.braid.crossings
-  kept = max(before.size - 3, 0)
-  expect shift.dog.necks.braid.crossings[..kept] == before[..kept]
-
+  check_crossings(before, shift)
   for head in Head.all {
     mind = shift.mind(head)
 
