@@ -52,7 +52,9 @@ pub spec fn is_a_pass_each(before: Braid, after: Braid) -> Bool {
 pub spec fn only_undoing_restores(before: Braid, after: Braid) -> Bool {
   count = before.crossings.size
   is_in_place = count == 0 or after.crossings.get(count - 1) == before.crossings[count - 1]
-  every head: Head { if is_in_place { after.free_length(head) <= before.free_length(head) } }
+  every head: Head {
+    if is_in_place { after.free_length(head) <= before.free_length(head) }
+  }
 }
 
 // The head whose lane this one has taken, if it has left its own.

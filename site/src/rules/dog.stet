@@ -1,6 +1,8 @@
 // The whole animal: three heads that each strain toward something, and the body that they drag.
 import ./body { Body }
-import ./braid { Crossing, after_pass, after_passes, displaced, is_a_pass_each, only_undoing_restores }
+import ./braid {
+  Crossing, after_pass, after_passes, displaced, is_a_pass_each, only_undoing_restores,
+}
 import ./heads { Head }
 import ./necks { Bearing, Necks, widest_bearing }
 import ./vector { Vector, polar, turn_between }
@@ -60,8 +62,12 @@ pub fn Dog.advance(edit self, aims: [Aim]) {
   for turn, head in Head.all {
     invariant @necks.braid.crossings == after_passes(old @necks.braid.crossings, passed)
     invariant every later in turn..3 { passed[later] is none }
-    invariant count == 0 or @necks.braid.crossings.get(count - 1) != start[count - 1] or (@necks.braid.crossings.size >= count and @necks.braid.crossings[..count] == start)
-    invariant if count > 0 and @necks.braid.crossings.get(count - 1) != start[count - 1] { Int(start[count-1].over) < turn }
+    invariant count == 0
+      or @necks.braid.crossings.get(count - 1) != start[count - 1]
+      or (@necks.braid.crossings.size >= count and @necks.braid.crossings[..count] == start)
+    invariant if count > 0 and @necks.braid.crossings.get(count - 1) != start[count - 1] {
+      Int(start[count - 1].over) < turn
+    }
 
     spec before = @necks.braid
     @move(head, poses[Int(head)], @may_cross(head, poses))
@@ -69,18 +75,57 @@ pub fn Dog.advance(edit self, aims: [Aim]) {
   }
 }
 
+// How far a head is from the bearing that it takes up, for the newest crossing to come out.
+spec fn swing_left(necks: Necks, head: Head) -> Int {
+  newest = necks.braid.crossings.last() else return 0
+  other = if head == newest.over {
+    newest.under
+  } else if head == newest.under {
+    newest.over
+  } else {
+    head
+  }
+
+  (necks.bearing(head) - (necks.braid.lane(other) - 1) * 900).abs()
+}
+
+spec fn all_swing_left(necks: Necks) -> Int {
+  swing_left(necks, :gobble) + swing_left(necks, :twig) + swing_left(necks, :doze)
+}
+
+// A crossing has come out, or the heads have less far to swing. Neither can go on for ever.
+pub spec fn is_less_tangled(before: Necks, after: Necks) -> Bool {
+  after.braid.crossings.size < before.braid.crossings.size
+    or (after.braid.crossings == before.braid.crossings
+      and all_swing_left(after) < all_swing_left(before))
+}
+
 // Takes one tick in which nobody pulls, and the newest crossing's top head goes back.
 pub fn Dog.unbraid(edit self) {
   spec before = old @necks.braid.crossings
   claim @necks.braid.crossings == before or @necks.braid.crossings == before[..before.size - 1]
+  claim if not before.is_empty() { is_less_tangled(old @necks, @necks) }
 
   @body.drag(Vector {})
   newest = @necks.braid.crossings.last() else return
   var lanes = Head.all.map(head => @necks.braid.lane(head))
   way = lanes[Int(newest.under)] - lanes[Int(newest.over)]
   lanes.swap(Int(newest.over), Int(newest.under))
-  for head in Head.all {
+  for turn, head in Head.all {
     invariant identical(@necks.braid, old @necks.braid)
+    invariant every other: Head { swing_left(@necks, other) <= swing_left(old @necks, other) }
+    invariant every other: Head {
+      @necks.bearing(other) == old @necks.bearing(other)
+        or swing_left(@necks, other) < swing_left(old @necks, other)
+    }
+
+    invariant every other: Head {
+      if Int(other) >= turn { @necks.bearing(other) == old @necks.bearing(other) }
+    }
+
+    invariant all_swing_left(@necks) < all_swing_left(old @necks) or every other: Head {
+      if Int(other) < turn { is_stuck(old @necks, other, (lanes[Int(other)] - 1) * 900) }
+    }
 
     @move(head, Pose { bearing: (lanes[Int(head)] - 1) * 900, reach: resting_reach }, false)
   }
@@ -130,11 +175,28 @@ fn Dog.may_cross(self, head: Head, poses: [Pose]) -> Bool {
   not is_going_back and (mine - meeting).abs() >= (theirs - meeting).abs()
 }
 
+// Whether a head is at this bearing already, or is right up against a neck that's in the way.
+spec fn is_stuck(necks: Necks, head: Head, wanted: Int) -> Bool {
+  now = necks.bearing(head)
+  now == wanted or any other: Head {
+    necks.bearing(other) == now
+      and necks.braid.lane(other) - necks.braid.lane(head) == if wanted > now { 1 } else { -1 }
+  }
+}
+
 fn Dog.move(edit self, head: Head, pose: Pose, may_cross: Bool) {
   spec before = old @necks.braid
   claim @necks.braid.crossings
     == after_pass(before.crossings, head, displaced(before, @necks.braid, head))
   claim if not may_cross { identical(@necks.braid, before) }
+  claim every other: Head {
+    other == head or @necks.bearing(other) == old @necks.bearing(other)
+  }
+
+  // It swings toward its pose and never past it, and stays put only if it has to.
+  spec from = old @necks.bearing(head)
+  claim min(from, pose.bearing) <= @necks.bearing(head) <= max(from, pose.bearing)
+  claim if @necks.bearing(head) == from { is_stuck(old @necks, head, pose.bearing) }
 
   reach = @necks.reach(head)
   swing_speed = head_speed * 1000 / max(reach, 140)

@@ -90,3 +90,16 @@ test "a crossing comes out even if every head starts on the same side" {
   for _ in 0..240 { dog.unbraid() }
   expect dog.necks.braid.crossings.is_empty()
 }
+
+test "any tangle comes out within four seconds, wherever it leaves the heads" (
+  swings: List<(Head, Bearing)>,
+) {
+  var dog = Dog {}
+  for (head, bearing) in swings {
+    for _ in 0..3 { dog.necks.swing(head, bearing, true) }
+    dog.necks.stretch(head, 270)
+  }
+
+  for _ in 0..240 { dog.unbraid() }
+  expect dog.necks.braid.crossings.is_empty()
+}

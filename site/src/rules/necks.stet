@@ -34,7 +34,7 @@ pub fn Necks.reach(self, head: Head) -> Int {
 
 pub fn Necks.stretch(edit self, head: Head, wanted: Int) {
   claim @reach(head) == max(0, min(wanted, @braid.free_length(head)))
-  claim identical(@braid, old @braid)
+  claim identical(@braid, old @braid) and @bearings == old @bearings
 
   @reaches[Int(head)] = wanted.clamp(0, @braid.free_length(head))
 }
@@ -53,11 +53,22 @@ pub fn Necks.swing(edit self, head: Head, wanted: Bearing, may_cross: Bool) {
   spec before = old @braid.crossings
   claim if old @in_the_way(head, wanted) is none { @bearing(head) == wanted }
   claim if not may_cross { @braid.crossings == before }
+  claim every other: Head { other == head or @bearing(other) == old @bearing(other) }
 
   // It stops at the neck that's in its way, and that's the only one that it may pass.
   claim if old @in_the_way(head, wanted) is some(next) { @bearing(head) == old @bearing(next) }
-  claim if displaced(old @braid, @braid, head) is some(next) { old @in_the_way(head, wanted) == next }
+  claim if displaced(old @braid, @braid, head) is some(next) {
+    old @in_the_way(head, wanted) == next
+  }
+
   claim @braid.crossings == after_pass(before, head, displaced(old @braid, @braid, head))
+
+  // Nothing stops a head that may cross from undoing the newest crossing.
+  claim if may_cross
+      and old @in_the_way(head, wanted) is some(under)
+      and before.last() == (Crossing { over: head, under }) {
+    @braid.crossings == before[..before.size - 1]
+  }
 
   // No neck gets any length back unless the newest crossing has been undone.
   claim every other: Head {

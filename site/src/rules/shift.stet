@@ -80,11 +80,19 @@ pub fn Shift.advance(edit self) {
   spec before = old @dog.necks.braid
   spec newest = before.crossings.size - 1
   claim if old @is_over() { identical(self, old self) }
-  claim if not old @is_over() and not old @is_unbraiding { is_a_pass_each(before, @dog.necks.braid) }
+  claim if not old @is_over() and not old @is_unbraiding {
+    is_a_pass_each(before, @dog.necks.braid)
+  }
 
   // Unbraiding makes no crossing, and takes out only the newest.
   claim if old @is_unbraiding and @dog.necks.braid.crossings != before.crossings {
     @dog.necks.braid.crossings == before.crossings[..newest]
+  }
+
+  // It never gets stuck, and it goes on until the last crossing is out.
+  claim if old @is_unbraiding and not old @is_over() {
+    @is_unbraiding == (not @dog.necks.braid.crossings.is_empty())
+      and (newest < 0 or dog.is_less_tangled(old @dog.necks, @dog.necks))
   }
 
   claim only_undoing_restores(before, @dog.necks.braid)
