@@ -22,14 +22,19 @@ pub type Activity =
 // `ticks` counts the time spent at the target.
 pub data Job { target: Target, lure: Lure, is_ordered: Bool, ticks: Int = 0 }
 
-pub data Mind {
-  job: Job? = none,
-  activity: Activity = :resting,
-  pause_left: Int = 0,
+pub type Mind {
+  pub job: Job? = none,
+  pub activity: Activity = :resting,
+  pub pause_left: Int = 0,
   // This runs down whatever the head is told in the meantime, and during an unbraiding too.
-  waking_left: Int = 0,
-  mood: Mood = Mood(),
+  pub readonly waking_left: Int = 0,
+  pub mood: Mood = Mood(),
 }
+  claim 0 <= @waking_left <= 30
+  // Only the passing of a tick shortens the wait.
+  claim every method except [come_round] { @waking_left >= old @waking_left }
+
+pub fn Mind.new() -> Mind { Mind {} }
 
 pub fn Mind.has_order(self) -> Bool { @job is some(job) and job.is_ordered }
 
@@ -38,6 +43,10 @@ pub fn Mind.is_waking(self) -> Bool { @waking_left > 0 }
 // A head is idle unless it has an order, is waiting for one, or is in the middle of a meal.
 pub fn Mind.is_idle(self) -> Bool {
   not @has_order() and @pause_left == 0 and @activity != :eating
+}
+
+pub spec fn Mind.thinks_as(self, other: Mind) -> Bool {
+  @job == other.job and @activity == other.activity and @pause_left == other.pause_left
 }
 
 pub fn Mind.obey(edit self, target: Target, lure: Lure) {

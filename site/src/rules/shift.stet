@@ -27,7 +27,7 @@ pub data Shift {
   next_cue: Int = 0,
   tick: Int = 0,
   dog: Dog = Dog {},
-  minds: [Mind; 3] = [Mind {}, Mind {}, Mind {}],
+  minds: [Mind; 3] = [Mind(), Mind(), Mind()],
   is_unbraiding: Bool = false,
   items: Items = Items(),
   walkers: Map<Int, Walker> = Map(),
@@ -60,6 +60,21 @@ pub fn Shift.order(edit self, head: Head, target: Target) -> Bool {
   // An order changes only what the heads mean to do, so it leaves the necks and their record alone.
   claim identical(self, Shift { ..old self, minds: @minds, is_unbraiding: @is_unbraiding })
 
+  claim result == (not old @is_over() and targets.lure(old self, head, target) is not none)
+  claim if result {
+    @mind(head).has_order() and @mind(head).job?.target == target and not @is_unbraiding
+  } else {
+    identical(self, old self)
+  }
+
+  claim every other: Head { other == head or identical(@mind(other), old @mind(other)) }
+
+  // It starts the wait if it breaks a nap, and otherwise leaves the wait as it was.
+  spec mind = old @mind(head)
+  spec breaks_nap =
+    mind.activity == :napping and not (target == :cushion and mind.job?.target == target)
+  claim @mind(head).waking_left == if result and breaks_nap { 30 } else { mind.waking_left }
+
   if @is_over() { return false }
   lure = targets.lure(self, head, target) else return false
   @is_unbraiding = false
@@ -70,6 +85,16 @@ pub fn Shift.order(edit self, head: Head, target: Target) -> Bool {
 // Takes all three heads off their jobs, until the braid is out or there's a new order.
 pub fn Shift.start_unbraiding(edit self) {
   claim identical(self, Shift { ..old self, minds: @minds, is_unbraiding: @is_unbraiding })
+
+  spec starts = not old @is_over() and not old @dog.necks.braid.crossings.is_empty()
+  claim if starts { @is_unbraiding } else { identical(self, old self) }
+  claim if starts {
+    every head: Head {
+      mind = old @mind(head)
+      @mind(head).job is none
+        and @mind(head).waking_left == if mind.activity == :napping { 30 } else { mind.waking_left }
+    }
+  }
 
   if @is_over() or @dog.necks.braid.crossings.is_empty() { return }
   @is_unbraiding = true
@@ -97,21 +122,43 @@ pub fn Shift.advance(edit self) {
 
   claim only_undoing_restores(before, @dog.necks.braid)
 
+  // A tick takes just one off each wait, whatever else happens in it.
+  claim if not old @is_over() {
+    @tick == old @tick + 1 and every head: Head {
+      @mind(head).waking_left == max(old @mind(head).waking_left - 1, 0)
+    }
+  }
+
+  // Until the wait is over, a head neither works nor pulls, and keeps his order for later.
+  claim every head: Head {
+    if old @mind(head).is_waking() { sits_out(old self, self, head) }
+  }
+
+  claim before Dog.advance(_, aims) {
+    every head: Head {
+      if old @mind(head).is_waking() { aims[Int(head)].point is none }
+    }
+  }
+
   if @is_over() { return }
   @tick += 1
   oldest = @tick - news_ticks
   @news.retain(news => news.tick > oldest)
-  for edit mind in @minds { mind.mood.advance(@tick) }
+  @sink_moods()
   @take_cues()
-  if not @is_unbraiding {
-    for head in Head.all { work.take_turn(edit self, head) }
-  }
-
+  if not @is_unbraiding { @take_turns() }
   @move_dog()
   @move_items()
   @move_walkers()
-  for edit mind in @minds { mind.come_round() }
+  @come_round()
   if @is_over() { @close_gate() }
+}
+
+pub spec fn sits_out(before: Shift, after: Shift, head: Head) -> Bool {
+  after.mind(head).job == before.mind(head).job
+    and after.mind(head).activity == before.mind(head).activity
+    and after.items.held_id(head) == before.items.held_id(head)
+    and after.tally.done_by(head) == before.tally.done_by(head)
 }
 
 pub fn Shift.announce(edit self, event: Event, position: Vector) {
@@ -123,7 +170,47 @@ pub fn Shift.settle(edit self, duty: Duty, done_by: Head?, position: Vector) {
   @announce(if done_by is none { :missed(duty) } else { :done(duty) }, position)
 }
 
+fn Shift.sink_moods(edit self) {
+  claim identical(self, Shift { ..old self, minds: @minds })
+  claim every head: Head {
+    @mind(head).thinks_as(old @mind(head))
+      and @mind(head).waking_left == old @mind(head).waking_left
+  }
+
+  for edit mind in @minds { mind.mood.advance(@tick) }
+}
+
+fn Shift.come_round(edit self) {
+  claim identical(self, Shift { ..old self, minds: @minds })
+  claim every head: Head {
+    @mind(head).thinks_as(old @mind(head))
+      and @mind(head).waking_left == max(old @mind(head).waking_left - 1, 0)
+  }
+
+  for edit mind in @minds { mind.come_round() }
+}
+
+fn Shift.take_turns(edit self) {
+  claim work.moves_nothing(old self, self)
+  claim every head: Head {
+    @mind(head).waking_left == old @mind(head).waking_left
+      and if old @mind(head).is_waking() { sits_out(old self, self, head) }
+  }
+
+  for head in Head.all { work.take_turn(edit self, head) }
+}
+
 fn Shift.take_cues(edit self) {
+  claim identical(self, Shift {
+    ..old self,
+    next_cue: @next_cue,
+    items: @items,
+    walkers: @walkers,
+    news: @news,
+  })
+
+  claim every head: Head { @items.held_id(head) == old @items.held_id(head) }
+
   while @timetable.get(@next_cue) is some(cue) and cue.tick <= @tick {
     match copy cue.entrance {
       :walker(walker) => @walkers[@next_cue] = walker
@@ -154,6 +241,9 @@ fn Shift.move_dog(edit self) {
 }
 
 fn Shift.move_items(edit self) {
+  claim identical(self, Shift { ..old self, items: @items, tally: @tally, news: @news })
+  claim every head: Head { sits_out(old self, self, head) }
+
   mouths = Head.all.map(head => {
     bank.on_dry_land(@dog.position(head) + polar(@dog.direction(head), dog.stand_off))
   })
@@ -164,6 +254,9 @@ fn Shift.move_items(edit self) {
 }
 
 fn Shift.move_walkers(edit self) {
+  claim identical(self, Shift { ..old self, walkers: @walkers, tally: @tally, news: @news })
+  claim every head: Head { sits_out(old self, self, head) }
+
   for _, edit walker in @walkers { walker.advance() }
   for walker in @walkers.values() {
     if walker.has_gone() and walker.needs_attention() {
@@ -176,6 +269,9 @@ fn Shift.move_walkers(edit self) {
 
 // Whatever is still undone at the bell has been missed.
 fn Shift.close_gate(edit self) {
+  claim identical(self, Shift { ..old self, tally: @tally })
+  claim every head: Head { sits_out(old self, self, head) }
+
   for _, walker in @walkers {
     if walker.needs_attention() { @tally.record(walker.role.duty, none) }
   }

@@ -5,7 +5,7 @@ import ./dog { Aim }
 import ./heads { Head }
 import ./items { ItemKind }
 import ./mind { Activity, Job }
-import ./shift { Shift }
+import ./shift { Shift, sits_out }
 import ./tally { Duty }
 import ./targets
 
@@ -68,21 +68,33 @@ fn strength(shift: Shift, head: Head, job: Job) -> F64 {
   craving_strength(craving) * if shift.mind(head).mood.is_sulking() { sulky_strength } else { 1.0 }
 }
 
-pub fn take_turn(edit shift: Shift, head: Head) {
-  // A turn moves neither the dog nor the clock.
-  claim identical(shift, Shift {
-    ..old shift,
-    minds: shift.minds,
-    items: shift.items,
-    walkers: shift.walkers,
-    tally: shift.tally,
-    news: shift.news,
+// Neither the dog nor the clock has moved.
+pub spec fn moves_nothing(before: Shift, after: Shift) -> Bool {
+  identical(after, Shift {
+    ..before,
+    minds: after.minds,
+    items: after.items,
+    walkers: after.walkers,
+    tally: after.tally,
+    news: after.news,
   })
+}
+
+pub fn take_turn(edit shift: Shift, head: Head) {
+  claim moves_nothing(old shift, shift)
+
+  // It's no other head's turn, and it doesn't touch the wait.
+  claim every other: Head {
+    other == head
+      or (identical(shift.mind(other), (old shift).mind(other))
+        and sits_out(old shift, shift, other))
+  }
+
+  claim shift.mind(head).waking_left == (old shift).mind(head).waking_left
 
   // A head that's waking does no work.
   claim if (old shift).mind(head).is_waking() {
-    identical(shift, Shift { ..old shift, minds: shift.minds })
-      and shift.mind(head).job == (old shift).mind(head).job
+    identical(shift, Shift { ..old shift, minds: shift.minds }) and sits_out(old shift, shift, head)
   }
 
   if shift.mind(head).pause_left > 0 {
