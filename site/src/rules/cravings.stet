@@ -29,6 +29,32 @@ claim every lure: Lure {
   }
 }
 
+// Each head's tastes, in the order that README.md gives them.
+claim every is_mouth_full: Bool {
+  craving(:gobble, :thing(:cake), is_mouth_full)
+      > craving(:gobble, :thing(:bone), is_mouth_full)
+      > craving(:gobble, :dish, is_mouth_full)
+      > 0
+    and craving(:doze, :lullaby, is_mouth_full) > craving(:doze, :cushion, is_mouth_full) > 0
+}
+
+claim craving(:twig, :thing(:stick), false)
+  > craving(:twig, :thing(:oar), false)
+  > craving(:twig, :ferry, false)
+  > 0
+
+// With a mouthful, all that Twig wants is to hand it back.
+claim every lure: Lure { (craving(:twig, lure, true) > 0) == (lure == :ferry) }
+
+// Some duties are nobody's craving.
+claim every head: Head {
+  every lure: Lure {
+    if lure is :work | :thing(:sandal) | :thing(:skull) {
+      craving(head, lure, false) == 0 and craving(head, lure, true) == 0
+    }
+  }
+}
+
 pub data Choice { target: Target, lure: Lure, distance: Int }
 
 // What an idle head goes for: whatever it craves most, and the nearest if there are several.

@@ -86,7 +86,8 @@ pub fn Mind.come_round(edit self) {
 }
 
 pub fn Mind.indulge(edit self, target: Target, lure: Lure) {
-  if @job?.target != target { @job = Job { target, lure, is_ordered: false } }
+  ticks = if @job is some(job) and job.target == target { job.ticks } else { 0 }
+  @job = Job { target, lure, is_ordered: false, ticks }
 }
 
 pub fn Mind.stop(edit self) {

@@ -18,8 +18,35 @@ pub fn position(shift: Shift, target: Target) -> Vector? {
   }
 }
 
+// What a target is, whoever may be holding it.
+pub spec fn nature(shift: Shift, target: Target) -> Lure? {
+  match target {
+    :item(id) => if shift.items.by_id.get(id) is some(item) {
+      some(Lure.thing(item.kind))
+    } else {
+      none
+    }
+    :walker(id) => if shift.walkers.get(id) is some(walker) and walker.effort_left > 0 {
+      some(if walker.role == :orpheus { Lure.lullaby } else { Lure.work })
+    } else {
+      none
+    }
+    :ferry => :ferry
+    :dish => :dish
+    :cushion => :cushion
+    else => :work
+  }
+}
+
+pub spec fn is_in_another_mouth(shift: Shift, head: Head, target: Target) -> Bool {
+  target is :item(id) and any other: Head { other != head and shift.items.held_id(other) == id }
+}
+
 // What a target is to this head, or none if there's nothing left for it to do there.
 pub fn lure(shift: Shift, head: Head, target: Target) -> Lure? {
+  claim result
+    == if is_in_another_mouth(shift, head, target) { none } else { nature(shift, target) }
+
   match target {
     :item(id) => {
       if not shift.items.is_open_to(head, id) { return none }
@@ -39,9 +66,29 @@ pub fn lure(shift: Shift, head: Head, target: Target) -> Lure? {
 
 // Everything on the bank that this head could go for.
 pub fn choices(shift: Shift, head: Head) -> List<Choice> {
+  claim every choice in result {
+    lure(shift, head, choice.target) == choice.lure
+      and distance_to(shift, head, choice.target) == choice.distance
+  }
+
+  claim every target: Target {
+    if target is not :pat | :spot(_, _) and lure(shift, head, target) is not none {
+      any choice in result { choice.target == target }
+    }
+  }
+
   var all: List<Target> = [:ferry, :dish, :cushion]
   for id, _ in shift.items.by_id { all.push(:item(id)) }
   for id, _ in shift.walkers { all.push(:walker(id)) }
+
+  prove all.has(:ferry) and all.has(:dish) and all.has(:cushion)
+  prove every id, _ in shift.items.by_id { all.has(:item(id)) }
+  prove every id, _ in shift.walkers { all.has(:walker(id)) }
+  prove every target: Target {
+    if target is not :pat | :spot(_, _) and lure(shift, head, target) is not none {
+      all.has(target) and position(shift, target) is not none
+    }
+  }
 
   from = shift.dog.position(head)
   all.filter_map(target => {
@@ -50,6 +97,36 @@ pub fn choices(shift: Shift, head: Head) -> List<Choice> {
   })
 }
 
+spec fn distance_to(shift: Shift, head: Head, target: Target) -> Int {
+  point = position(shift, target) else return 0
+  shift.dog.position(head).distance_to(point).to_int_clamped()
+}
+
+spec fn appetite(shift: Shift, head: Head, target: Target) -> Int {
+  found = lure(shift, head, target) else return 0
+  cravings.craving(head, found, shift.items.held_id(head) is not none)
+}
+
+// He craves it, and there's nothing on the bank that he craves more, or as much and is nearer.
+pub spec fn is_favorite(shift: Shift, head: Head, target: Target) -> Bool {
+  wanted = appetite(shift, head, target)
+  wanted > 0 and every other: Target {
+    rival = appetite(shift, head, other)
+    wanted > rival
+      or (wanted == rival and distance_to(shift, head, target) <= distance_to(shift, head, other))
+  }
+}
+
 pub fn favorite(shift: Shift, head: Head) -> Choice? {
+  // There's always the dish, the ferry or the cushion.
+  claim result is some(choice)
+    and is_favorite(shift, head, choice.target)
+    and lure(shift, head, choice.target) == choice.lure
+
+  prove every target in [Target.dish, :ferry, :cushion] {
+    lure(shift, head, target) is not none
+      and any choice in choices(shift, head) { choice.target == target }
+  }
+
   cravings.favorite(head, choices(shift, head), shift.items.held_id(head) is not none)
 }

@@ -92,6 +92,18 @@ pub fn take_turn(edit shift: Shift, head: Head) {
 
   claim shift.mind(head).waking_left == (old shift).mind(head).waking_left
 
+  // An idle head goes for his favorite. He's left with no job only by using something up at once.
+  spec mind = (old shift).mind(head)
+  claim if mind.is_idle() and not mind.is_waking() {
+    if shift.mind(head).job is some(job) {
+      not job.is_ordered
+        and targets.is_favorite(old shift, head, job.target)
+        and targets.lure(old shift, head, job.target) == job.lure
+    } else {
+      shift.items.by_id.size == (old shift).items.by_id.size - 1
+    }
+  }
+
   // A head that's waking does no work.
   claim if (old shift).mind(head).is_waking() {
     identical(shift, Shift { ..old shift, minds: shift.minds }) and sits_out(old shift, shift, head)

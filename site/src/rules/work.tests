@@ -1,6 +1,7 @@
 // Whole shifts under a careless player, with the brief's rules checked at every tick.
 import ./braid { Crossing }
 import ./commands { Command }
+import ./cravings { Lure }
 import ./nights { Night }
 import ./vector { Vector }
 
@@ -56,10 +57,67 @@ fn trade_places(edit row: List<Head>, crossing: Crossing) {
   row.swap(over, under)
 }
 
+// What each head craves, with his favorite first.
+table tastes(head: Head, is_mouth_full: Bool) -> List<Lure> {
+  :gobble | _     => [:thing(:cake), :thing(:bone), :dish]
+  :twig   | false => [:thing(:stick), :thing(:oar), :ferry]
+  :twig   | true  => [:ferry]
+  :doze   | _     => [:lullaby, :cushion]
+}
+
+data Sight { target: Target, lure: Lure, position: Vector }
+
+fn sights(shift: Shift) -> List<Sight> {
+  var seen = [
+    Sight { target: :dish, lure: :dish, position: bank.dish },
+    Sight { target: :ferry, lure: :ferry, position: bank.ferry },
+    Sight { target: :cushion, lure: :cushion, position: bank.cushion },
+  ].list()
+  for id, item in shift.items.by_id {
+    seen.push(Sight { target: :item(id), lure: :thing(item.kind), position: item.position })
+  }
+
+  for id, walker in shift.walkers {
+    if walker.role == :orpheus and walker.effort_left > 0 {
+      seen.push(Sight { target: :walker(id), lure: :lullaby, position: walker.position })
+    }
+  }
+
+  seen
+}
+
+fn is_taken(shift: Shift, head: Head, target: Target) -> Bool {
+  target is :item(id) and Head.all.any(other => other != head and shift.items.held_id(other) == id)
+}
+
+// A head that was idle has gone for what he craves most, and the nearest of those. He needn't have
+// seen a thing that another head took, dropped or used up during the tick.
+fn check_choice(before: Shift, after: Shift, head: Head) {
+  held = before.items.held_id(head)
+  job = after.mind(head).job else {
+    expect held is some(id) and not after.items.by_id.has(id)
+    return
+  }
+
+  seen = sights(before) + sights(after)
+  liked = tastes(head, held is not none)
+  from = before.dog.position(head)
+  chosen = seen.first_where(sight => sight.target == job.target) else panic("it's on the bank")
+  rank = liked.find(chosen.lure) else panic("he craves it")
+  expect not job.is_ordered and job.lure == chosen.lure
+  for sight in sights(after) {
+    if is_taken(before, head, sight.target) or is_taken(after, head, sight.target) { continue }
+    expect not liked[..rank].has(sight.lure)
+    rival = seen.first_where(it => it.target == sight.target) else sight
+    if rival.lure == chosen.lure {
+      expect from.distance_to(chosen.position) < from.distance_to(rival.position) + 1.0
+    }
+  }
+}
+
 fn checked_tick(edit shift: Shift) {
   before = copy shift
   dog = before.dog
-  was_idle = shift.minds.map(mind => mind.is_idle() and not shift.is_unbraiding)
   settled = shift.tally.entries.size
   shift.advance()
 
@@ -77,9 +135,10 @@ fn checked_tick(edit shift: Shift) {
   check_crossings(before, shift)
   for head in Head.all {
     mind = shift.mind(head)
+    if before.mind(head).is_idle() and not before.is_unbraiding {
+      check_choice(before, shift, head)
+    }
 
-    // A head that was idle now has a target, unless it has just finished with one.
-    if was_idle[Int(head)] { expect mind.job is not none or mind.pause_left > 0 }
     if mind.job is some(job) and not job.is_ordered {
       expect cravings.craving(head, job.lure, false) > 0
     }
