@@ -101,6 +101,7 @@ pub fn Items.use_up(edit self, head: Head) -> Item? {
 // Takes one tick, given where each mouth is. Returns whatever sank into the ground.
 pub fn Items.advance(edit self, mouth_positions: [Vector]) -> List<Item> {
   claim @mouths == old @mouths
+  claim every id, item in @by_id { old @by_id.get(id)?.kind == item.kind }
 
   var sunk = List<Item>()
   for id in @by_id.keys() {

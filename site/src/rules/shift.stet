@@ -140,6 +140,11 @@ pub fn Shift.advance(edit self) {
     }
   }
 
+  // Every idle head is asked, and one that's waiting for an order gets a tick nearer to that.
+  claim if not old @is_over() and not old @is_unbraiding {
+    every head: Head { has_had_turn(old self, self, head) }
+  }
+
   if @is_over() { return }
   @tick += 1
   oldest = @tick - news_ticks
@@ -152,6 +157,16 @@ pub fn Shift.advance(edit self) {
   @move_walkers()
   @come_round()
   if @is_over() { @close_gate() }
+}
+
+pub spec fn has_had_turn(before: Shift, after: Shift, head: Head) -> Bool {
+  mind = before.mind(head)
+  if mind.pause_left > 0 { return after.mind(head).pause_left == mind.pause_left - 1 }
+  if mind.is_idle() and not mind.is_waking() {
+    targets.has_chosen(before, after, head)
+  } else {
+    true
+  }
 }
 
 pub spec fn sits_out(before: Shift, after: Shift, head: Head) -> Bool {
@@ -197,7 +212,19 @@ fn Shift.take_turns(edit self) {
       and if old @mind(head).is_waking() { sits_out(old self, self, head) }
   }
 
-  for head in Head.all { work.take_turn(edit self, head) }
+  claim every head: Head { has_had_turn(old self, self, head) }
+
+  for turn, head in Head.all {
+    invariant every other: Head {
+      if Int(other) < turn {
+        has_had_turn(old self, self, other)
+      } else {
+        identical(@mind(other), old @mind(other)) and sits_out(old self, self, other)
+      }
+    }
+
+    work.take_turn(edit self, head)
+  }
 }
 
 fn Shift.take_cues(edit self) {
@@ -242,6 +269,7 @@ fn Shift.move_dog(edit self) {
 
 fn Shift.move_items(edit self) {
   claim identical(self, Shift { ..old self, items: @items, tally: @tally, news: @news })
+  claim targets.has_nothing_new(old self, self)
   claim every head: Head { sits_out(old self, self, head) }
 
   mouths = Head.all.map(head => {
@@ -255,6 +283,7 @@ fn Shift.move_items(edit self) {
 
 fn Shift.move_walkers(edit self) {
   claim identical(self, Shift { ..old self, walkers: @walkers, tally: @tally, news: @news })
+  claim targets.has_nothing_new(old self, self)
   claim every head: Head { sits_out(old self, self, head) }
 
   for _, edit walker in @walkers { walker.advance() }

@@ -38,6 +38,32 @@ pub spec fn nature(shift: Shift, target: Target) -> Lure? {
   }
 }
 
+// Things may have gone or changed mouths, but nothing that a head could crave has turned up.
+pub spec fn has_nothing_new(before: Shift, after: Shift) -> Bool {
+  (every id, item in after.items.by_id { before.items.by_id.get(id)?.kind == item.kind })
+    and every id, walker in after.walkers {
+      if walker.role == :orpheus and walker.effort_left > 0 {
+        nature(before, :walker(id)) == Lure.lullaby
+      }
+    }
+}
+
+// A head that was idle has chosen for himself, and nothing that's now on the bank is more to his
+// taste, unless another head had it or has it. If he has no job, it's because he has just done one.
+pub spec fn has_chosen(before: Shift, after: Shift, head: Head) -> Bool {
+  job = after.mind(head).job
+    else return after.items.held_id(head) is none and after.mind(head).pause_left > 0
+  is_mouth_full = before.items.held_id(head) is not none
+  wanted = cravings.craving(head, job.lure, is_mouth_full)
+  not job.is_ordered and wanted > 0 and every target: Target {
+    if not is_in_another_mouth(before, head, target)
+        and not is_in_another_mouth(after, head, target)
+        and nature(after, target) is some(rival) {
+      cravings.craving(head, rival, is_mouth_full) <= wanted
+    }
+  }
+}
+
 pub spec fn is_in_another_mouth(shift: Shift, head: Head, target: Target) -> Bool {
   target is :item(id) and any other: Head { other != head and shift.items.held_id(other) == id }
 }

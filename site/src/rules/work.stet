@@ -104,6 +104,12 @@ pub fn take_turn(edit shift: Shift, head: Head) {
     }
   }
 
+  claim if mind.is_idle() and not mind.is_waking() { targets.has_chosen(old shift, shift, head) }
+  claim targets.has_nothing_new(old shift, shift)
+  claim if mind.pause_left > 0 {
+    shift.mind(head).pause_left == mind.pause_left - 1 and shift.mind(head).job == mind.job
+  }
+
   // A head that's waking does no work.
   claim if (old shift).mind(head).is_waking() {
     identical(shift, Shift { ..old shift, minds: shift.minds }) and sits_out(old shift, shift, head)
