@@ -1,6 +1,7 @@
 // The things that a head can pick up, and which head has which.
 import ./bank { ticks_a_second }
 import ./heads { Head }
+import ./ledger { is_throw }
 import ./vector { Vector }
 
 pub const flight_ticks = 70
@@ -89,6 +90,7 @@ pub fn Items.drop(edit self, head: Head) { @mouths[Int(head)] = none }
 pub fn Items.use_up(edit self, head: Head) -> Item? {
   claim @held_id(head) is none
   claim (result is none) == (old @held_id(head) is none)
+  claim identical(result, old @held(head))
   claim every id: Int {
     @by_id.has(id) == (old @by_id.has(id) and old @held_id(head) != id)
   }
@@ -101,6 +103,8 @@ pub fn Items.use_up(edit self, head: Head) -> Item? {
 // Takes one tick, given where each mouth is. Returns whatever sank into the ground.
 pub fn Items.advance(edit self, mouth_positions: [Vector]) -> List<Item> {
   claim @mouths == old @mouths
+  claim @by_id.values().count(is_throw) + result.count(is_throw)
+    == old @by_id.values().count(is_throw)
   claim every id, item in @by_id { old @by_id.get(id)?.kind == item.kind }
 
   var sunk = List<Item>()

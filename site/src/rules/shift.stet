@@ -5,6 +5,7 @@ import ./cravings { Target }
 import ./dog { Dog }
 import ./heads { Head }
 import ./items { Items }
+import ./ledger
 import ./mind { Mind }
 import ./mood
 import ./nights { Cue, Night }
@@ -33,9 +34,13 @@ pub data Shift {
   walkers: Map<Int, Walker> = Map(),
   tally: Tally = Tally {},
   news: List<News> = [],
+  // The ids of the impostors who have been sniffed, which only the ledger's proofs need.
+  unmasked: ProofOnly<List<Int>> = proof_only([]),
 }
 
 pub fn Shift.new(night: Night, seed: Int) -> Shift {
+  claim ledger.is_in_order(result)
+
   Shift { night, timetable: night.timetable(seed) }
 }
 
@@ -145,6 +150,9 @@ pub fn Shift.advance(edit self) {
     every head: Head { has_had_turn(old self, self, head) }
   }
 
+  // Each duty is tallied once.
+  claim if ledger.is_in_order(old self) { ledger.is_in_order(self) }
+
   if @is_over() { return }
   @tick += 1
   oldest = @tick - news_ticks
@@ -213,6 +221,8 @@ fn Shift.take_turns(edit self) {
   }
 
   claim every head: Head { has_had_turn(old self, self, head) }
+  claim ledger.balances(old self, self)
+  claim if ledger.knows_who_is_who(old self) { ledger.knows_who_is_who(self) }
 
   for turn, head in Head.all {
     invariant every other: Head {
@@ -237,6 +247,9 @@ fn Shift.take_cues(edit self) {
   })
 
   claim every head: Head { @items.held_id(head) == old @items.held_id(head) }
+  claim if ledger.knows_who_is_who(old self) {
+    ledger.knows_who_is_who(self) and ledger.balances(old self, self)
+  }
 
   while @timetable.get(@next_cue) is some(cue) and cue.tick <= @tick {
     match copy cue.entrance {
@@ -269,6 +282,7 @@ fn Shift.move_dog(edit self) {
 
 fn Shift.move_items(edit self) {
   claim identical(self, Shift { ..old self, items: @items, tally: @tally, news: @news })
+  claim ledger.balances(old self, self)
   claim targets.has_nothing_new(old self, self)
   claim every head: Head { sits_out(old self, self, head) }
 
@@ -276,18 +290,37 @@ fn Shift.move_items(edit self) {
     bank.on_dry_land(@dog.position(head) + polar(@dog.direction(head), dog.stand_off))
   })
 
-  for item in @items.advance(mouths) {
+  sunk = @items.advance(mouths)
+  for i, item in sunk {
+    invariant every duty: Duty {
+      @tally.due(duty)
+        == old @tally.due(duty) + if duty == :fetch { sunk[..i].count(ledger.is_throw) } else { 0 }
+    }
+
     if item.kind != :cake { @settle(:fetch, none, item.position) }
   }
 }
 
 fn Shift.move_walkers(edit self) {
   claim identical(self, Shift { ..old self, walkers: @walkers, tally: @tally, news: @news })
+  claim ledger.balances(old self, self)
+  claim if ledger.knows_who_is_who(old self) { ledger.knows_who_is_who(self) }
   claim targets.has_nothing_new(old self, self)
   claim every head: Head { sits_out(old self, self, head) }
 
   for _, edit walker in @walkers { walker.advance() }
-  for walker in @walkers.values() {
+  prove every duty: Duty {
+    ledger.still_open(self, duty) == ledger.still_open(old self, duty)
+  }
+
+  walkers = @walkers.values()
+  for i, walker in walkers {
+    invariant every duty: Duty {
+      @tally.due(duty)
+        == old @tally.due(duty)
+          + walkers[..i].count(it => it.has_gone() and ledger.is_owed(it, duty))
+    }
+
     if walker.has_gone() and walker.needs_attention() {
       @settle(walker.role.duty, none, walker.position)
     }
@@ -299,13 +332,29 @@ fn Shift.move_walkers(edit self) {
 // Whatever is still undone at the bell has been missed.
 fn Shift.close_gate(edit self) {
   claim identical(self, Shift { ..old self, tally: @tally })
+  claim every duty: Duty {
+    @tally.due(duty) == old @tally.due(duty) + ledger.still_open(self, duty)
+  }
+
   claim every head: Head { sits_out(old self, self, head) }
 
-  for _, walker in @walkers {
+  walkers = @walkers.values()
+  for i, walker in walkers {
+    invariant every duty: Duty {
+      @tally.due(duty) == old @tally.due(duty) + walkers[..i].count(it => ledger.is_owed(it, duty))
+    }
+
     if walker.needs_attention() { @tally.record(walker.role.duty, none) }
   }
 
-  for _, item in @items.by_id {
+  spec so_far = @tally
+  items = @items.by_id.values()
+  for i, item in items {
+    invariant every duty: Duty {
+      @tally.due(duty)
+        == so_far.due(duty) + if duty == :fetch { items[..i].count(ledger.is_throw) } else { 0 }
+    }
+
     if item.kind != :cake { @tally.record(:fetch, none) }
   }
 }

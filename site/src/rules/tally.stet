@@ -13,6 +13,10 @@ pub data Entry { duty: Duty, done_by: Head? }
 pub data Tally { entries: List<Entry> = [] }
 
 pub fn Tally.record(edit self, duty: Duty, done_by: Head?) {
+  claim @entries == old @entries + [Entry { duty, done_by }]
+  claim every other: Duty { @due(other) == old @due(other) + Int(other == duty) }
+  claim every head: Head { @done_by(head) == old @done_by(head) + Int(done_by == head) }
+
   @entries.push(Entry { duty, done_by })
 }
 

@@ -69,6 +69,11 @@ pub fn Walker.confront(edit self, effort: Int) -> Duty? {
     duty == old @role.duty and (not @needs_attention() or @role.duty != duty)
   }
 
+  // Sniffing an impostor, and nothing else, leaves a sneak to be turned back.
+  spec is_unmasking = old @role == :impostor and 0 < old @effort_left <= effort
+  claim @role == if is_unmasking { :gatecrasher } else { old @role }
+  claim @needs_attention() == (is_unmasking or (result is none and old @needs_attention()))
+
   if not @needs_attention() { return none }
 
   // Heracles stops for nobody.

@@ -4,6 +4,7 @@ import ./cravings { Target }
 import ./dog { Aim }
 import ./heads { Head }
 import ./items { ItemKind }
+import ./ledger
 import ./mind { Activity, Job }
 import ./shift { Shift, sits_out }
 import ./tally { Duty }
@@ -77,6 +78,7 @@ pub spec fn moves_nothing(before: Shift, after: Shift) -> Bool {
     walkers: after.walkers,
     tally: after.tally,
     news: after.news,
+    unmasked: after.unmasked,
   })
 }
 
@@ -109,6 +111,9 @@ pub fn take_turn(edit shift: Shift, head: Head) {
   claim if mind.pause_left > 0 {
     shift.mind(head).pause_left == mind.pause_left - 1 and shift.mind(head).job == mind.job
   }
+
+  claim ledger.balances(old shift, shift)
+  claim if ledger.knows_who_is_who(old shift) { ledger.knows_who_is_who(shift) }
 
   // A head that's waking does no work.
   claim if (old shift).mind(head).is_waking() {
@@ -208,7 +213,11 @@ fn confront(edit shift: Shift, head: Head, id: Int) {
   if done is none { return }
 
   shift.settle(duty, head, walker.position)
-  if walker.needs_attention() { shift.announce(:unmasked, walker.position) }
+  if walker.needs_attention() {
+    shift.announce(:unmasked, walker.position)
+    shift.unmasked = proof_only(shift.unmasked + [id])
+  }
+
   finish(edit shift, head)
 }
 
