@@ -1,9 +1,11 @@
 // The books that the tally is proved against: each duty that has come up is either still open on
 // the bank, or has one entry. None of this is built into the page.
+import ./bank
+import ./heads { Head }
 import ./items { Item }
 import ./nights { Cue }
 import ./shift { Shift }
-import ./tally { Duty }
+import ./tally { Duty, Entry }
 import ./walkers { Walker }
 
 pub spec fn is_owed(walker: Walker, duty: Duty) -> Bool {
@@ -66,4 +68,25 @@ pub spec fn is_in_order(shift: Shift) -> Bool {
     shift.tally.due(duty) + (if shift.is_over() { 0 } else { still_open(shift, duty) })
       == come_up(shift, duty)
   }
+}
+
+// What a head's turn may add to the tally. He does a duty only if he can touch the ferry or the
+// walker, and the only one that he can spoil is a bone that Gobble eats unasked.
+pub spec fn has_earned(shift: Shift, head: Head, entry: Entry) -> Bool {
+  if entry.done_by is none {
+    return entry.duty == :fetch and head == :gobble and not shift.mind(head).has_order()
+  }
+
+  if entry.done_by != head { return false }
+  if entry.duty == :fetch {
+    return shift.dog.touches(head, bank.ferry)
+      and shift.items.held(head) is some(item)
+      and is_throw(item)
+  }
+
+  shift.mind(head).has_order()
+    and shift.mind(head).job?.target is some(:walker(id))
+    and shift.walkers.get(id) is some(walker)
+    and is_owed(walker, entry.duty)
+    and shift.dog.touches(head, walker.position)
 }

@@ -51,6 +51,8 @@ pub fn Night.ticks(self) -> Int { @seconds * ticks_a_second }
 
 // Everything that will turn up, in order.
 pub fn Night.timetable(self, seed: Int) -> List<Cue> {
+  claim every cue in result { cue.tick <= @ticks() - 11 * ticks_a_second }
+
   var rng = random.new(seed)
   cast = @cast()
   var passengers = List.filled(cast.shades, Role.shade) + List.filled(cast.impostors, Role.impostor)
@@ -69,6 +71,9 @@ pub fn Night.timetable(self, seed: Int) -> List<Cue> {
 
 // Spaces entrances roughly evenly, from `first_second` until closing time.
 fn Night.spread(self, edit rng: Rng, entrances: [Entrance], first_second: Int) -> List<Cue> {
+  proved require 0 <= first_second <= 15
+  claim every cue in result { cue.tick <= (@seconds - closing_seconds) * ticks_a_second }
+
   start = first_second * ticks_a_second
   gap = 2 * ((@seconds - closing_seconds) * ticks_a_second - start) / (2 * entrances.size - 1)
   var cues = List<Cue>()

@@ -152,6 +152,10 @@ pub fn Shift.advance(edit self) {
 
   // Each duty is tallied once.
   claim if ledger.is_in_order(old self) { ledger.is_in_order(self) }
+  claim @tally.extends(old @tally)
+
+  // Everything that's due by now has come in.
+  claim if not old @is_over() and @timetable.get(@next_cue) is some(cue) { cue.tick > @tick }
 
   if @is_over() { return }
   @tick += 1
@@ -221,7 +225,7 @@ fn Shift.take_turns(edit self) {
   }
 
   claim every head: Head { has_had_turn(old self, self, head) }
-  claim ledger.balances(old self, self)
+  claim ledger.balances(old self, self) and @tally.extends(old @tally)
   claim if ledger.knows_who_is_who(old self) { ledger.knows_who_is_who(self) }
 
   for turn, head in Head.all {
@@ -247,6 +251,7 @@ fn Shift.take_cues(edit self) {
   })
 
   claim every head: Head { @items.held_id(head) == old @items.held_id(head) }
+  claim if @timetable.get(@next_cue) is some(cue) { cue.tick > @tick }
   claim if ledger.knows_who_is_who(old self) {
     ledger.knows_who_is_who(self) and ledger.balances(old self, self)
   }
@@ -282,7 +287,7 @@ fn Shift.move_dog(edit self) {
 
 fn Shift.move_items(edit self) {
   claim identical(self, Shift { ..old self, items: @items, tally: @tally, news: @news })
-  claim ledger.balances(old self, self)
+  claim ledger.balances(old self, self) and @tally.extends(old @tally)
   claim targets.has_nothing_new(old self, self)
   claim every head: Head { sits_out(old self, self, head) }
 
@@ -303,7 +308,7 @@ fn Shift.move_items(edit self) {
 
 fn Shift.move_walkers(edit self) {
   claim identical(self, Shift { ..old self, walkers: @walkers, tally: @tally, news: @news })
-  claim ledger.balances(old self, self)
+  claim ledger.balances(old self, self) and @tally.extends(old @tally)
   claim if ledger.knows_who_is_who(old self) { ledger.knows_who_is_who(self) }
   claim targets.has_nothing_new(old self, self)
   claim every head: Head { sits_out(old self, self, head) }
@@ -331,7 +336,7 @@ fn Shift.move_walkers(edit self) {
 
 // Whatever is still undone at the bell has been missed.
 fn Shift.close_gate(edit self) {
-  claim identical(self, Shift { ..old self, tally: @tally })
+  claim identical(self, Shift { ..old self, tally: @tally }) and @tally.extends(old @tally)
   claim every duty: Duty {
     @tally.due(duty) == old @tally.due(duty) + ledger.still_open(self, duty)
   }

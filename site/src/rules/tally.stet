@@ -20,6 +20,11 @@ pub fn Tally.record(edit self, duty: Duty, done_by: Head?) {
   @entries.push(Entry { duty, done_by })
 }
 
+// Entries may have been added, but none has been changed or taken out.
+pub spec fn Tally.extends(self, earlier: Tally) -> Bool {
+  @entries.size >= earlier.entries.size and @entries[..earlier.entries.size] == earlier.entries
+}
+
 pub fn Tally.due(self, duty: Duty) -> Int { @entries.count(entry => entry.duty == duty) }
 
 pub fn Tally.done(self, duty: Duty) -> Int {

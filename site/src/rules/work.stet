@@ -113,6 +113,10 @@ pub fn take_turn(edit shift: Shift, head: Head) {
   }
 
   claim ledger.balances(old shift, shift)
+  claim shift.tally == (old shift).tally
+    or (shift.tally.entries.last() is some(entry)
+      and shift.tally.entries == (old shift).tally.entries + [entry]
+      and ledger.has_earned(old shift, head, entry))
   claim if ledger.knows_who_is_who(old shift) { ledger.knows_who_is_who(shift) }
 
   // A head that's waking does no work.
