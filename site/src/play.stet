@@ -6,7 +6,7 @@ import ./rules/commands { Command }
 import ./rules/cravings { Target }
 import ./rules/heads { Head }
 import ./rules/nights { Night }
-import ./rules/shift { Shift }
+import ./rules/watch { Watch }
 import ./sound
 
 // A hidden tab gets no frames, so a longer gap than this counts as a short one.
@@ -16,7 +16,8 @@ const longest_frame_ms = 250.0
 pub type Phase = menu | working | paused | finished
 
 pub var phase = Phase.menu
-pub var shift = Shift(:first, 1)
+var watch = Watch(:first, 1)
+pub live shift = @watch.shift
 pub var puppet = Puppet {}
 
 // The head that the next order goes to.
@@ -36,7 +37,7 @@ pub fn start(night: Night) {
 pub fn show_menu() { begin(:first, :menu) }
 
 fn begin(night: Night, next_phase: Phase) {
-  @shift = Shift(night, Random.below(1_000_000))
+  @watch = Watch(night, Random.below(1_000_000))
   @puppet = Puppet {}
   @chosen = :gobble
   @spare_ticks = 0.0
@@ -46,7 +47,7 @@ fn begin(night: Night, next_phase: Phase) {
 pub fn choose(head: Head) { @chosen = head }
 
 pub fn order(target: Target) {
-  if @phase == :working { _ = @shift.order(@chosen, target) }
+  if @phase == :working { _ = @watch.order(@chosen, target) }
 }
 
 pub fn command(given: Command) {
@@ -54,7 +55,7 @@ pub fn command(given: Command) {
 }
 
 pub fn unbraid() {
-  if @phase == :working { @shift.start_unbraiding() }
+  if @phase == :working { @watch.start_unbraiding() }
 }
 
 pub fn pause() {
@@ -77,7 +78,7 @@ pub fn pass_time(milliseconds: F64) {
   @spare_ticks += min(milliseconds, longest_frame_ms) * F64(ticks_a_second) / 1000.0
   while @spare_ticks > 0.5 and not @shift.is_over() {
     @spare_ticks -= 1.0
-    @shift.advance()
+    @watch.advance()
     @puppet.follow(@shift)
     if @phase == :working { sound.follow(@shift) }
   }

@@ -45,6 +45,14 @@ pub fn Mind.is_idle(self) -> Bool {
   not @has_order() and @pause_left == 0 and @activity != :eating
 }
 
+// A head that's waking isn't napping, so he can't be woken again. One with no job is idle once his
+// wait for an order is over, which is within three quarters of a second.
+pub spec fn Mind.makes_sense(self) -> Bool {
+  0 <= @pause_left <= 45
+    and (if @is_waking() { @activity != :napping })
+    and if @job is none { @activity == :resting } else { @pause_left == 0 }
+}
+
 pub spec fn Mind.thinks_as(self, other: Mind) -> Bool {
   @job == other.job and @activity == other.activity and @pause_left == other.pause_left
 }

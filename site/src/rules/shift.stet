@@ -150,6 +150,12 @@ pub fn Shift.advance(edit self) {
     every head: Head { has_had_turn(old self, self, head) }
   }
 
+  claim every head: Head {
+    if old @mind(head).makes_sense() { @mind(head).makes_sense() }
+  }
+
+  claim identical(@timetable, old @timetable) and @night == old @night
+
   // Each duty is tallied once.
   claim if ledger.is_in_order(old self) { ledger.is_in_order(self) }
   claim @tally.extends(old @tally)
@@ -225,6 +231,10 @@ fn Shift.take_turns(edit self) {
   }
 
   claim every head: Head { has_had_turn(old self, self, head) }
+  claim every head: Head {
+    if old @mind(head).makes_sense() { @mind(head).makes_sense() }
+  }
+
   claim ledger.balances(old self, self) and @tally.extends(old @tally)
   claim if ledger.knows_who_is_who(old self) { ledger.knows_who_is_who(self) }
 

@@ -112,6 +112,7 @@ pub fn take_turn(edit shift: Shift, head: Head) {
     shift.mind(head).pause_left == mind.pause_left - 1 and shift.mind(head).job == mind.job
   }
 
+  claim if mind.makes_sense() { shift.mind(head).makes_sense() }
   claim ledger.balances(old shift, shift)
   claim shift.tally == (old shift).tally
     or (shift.tally.entries.last() is some(entry)

@@ -1,0 +1,38 @@
+// The shift that the page holds. It can be read from anywhere but changed only here, so the claims
+// below hold whatever the controls do, in whatever order.
+import ./braid { only_undoing_restores }
+import ./cravings { Target }
+import ./heads { Head }
+import ./ledger
+import ./nights { Night }
+import ./shift { Shift }
+
+pub type Watch { pub readonly shift: Shift }
+  // Each duty is tallied once, and by the bell that's every duty on the timetable.
+  claim ledger.is_in_order(@shift)
+  claim every cue in @shift.timetable { cue.tick <= @shift.night.ticks() }
+  claim if @shift.is_over() { @shift.next_cue == @shift.timetable.size }
+  claim every head: Head { @shift.mind(head).makes_sense() }
+  // Nothing rewrites the tally or the timetable, and only undoing gives a neck its length back.
+  claim every method {
+    @shift.tally.extends(old @shift.tally)
+      and identical(@shift.timetable, old @shift.timetable)
+      and only_undoing_restores(old @shift.dog.necks.braid, @shift.dog.necks.braid)
+  }
+  // Once a head is waking, nothing but the clock changes how long he has left.
+  claim every method {
+    every head: Head {
+      left = old @shift.mind(head).waking_left
+      if left > 0 {
+        @shift.mind(head).waking_left == left - (@shift.tick - old @shift.tick)
+      }
+    }
+  }
+
+pub fn Watch.new(night: Night, seed: Int) -> Watch { Watch { shift: Shift(night, seed) } }
+
+pub fn Watch.order(edit self, head: Head, target: Target) -> Bool { @shift.order(head, target) }
+
+pub fn Watch.start_unbraiding(edit self) { @shift.start_unbraiding() }
+
+pub fn Watch.advance(edit self) { @shift.advance() }
