@@ -25,11 +25,22 @@ pub fn Mood.cheer(edit self, percent: Percent) {
 }
 
 pub fn Mood.advance(edit self, tick: Int) {
+  claim @points == max(old @points - 1, 0)
+
+  // It's read once a second.
+  claim @history == if tick % 60 == 0 { old @history + [@percent()] } else { old @history }
+
   @points = max(@points - 1, 0)
   if tick % ticks_a_second == 0 { @history.push(@percent()) }
 }
 
-pub fn Mood.average(self) -> Int { @history.sum() / @history.size }
+pub fn Mood.average(self) -> Int {
+  claim result * @history.size <= @history.sum() < (result + 1) * @history.size
+
+  @history.sum() / @history.size
+}
+
+pub spec fn Mood.is_above(self, other: Mood) -> Bool { @points > other.points }
 
 // The heads that were least happy, given each one's average mood. There are several only in a tie.
 pub fn most_neglected(averages: [Int; 3]) -> List<Head> {

@@ -53,6 +53,11 @@ pub fn Shift.seconds_left(self) -> Int { (@night.ticks() - @tick).ceil_div(ticks
 pub fn Shift.mind(self, head: Head) -> edit Mind { @minds[Int(head)] }
 
 pub fn Shift.most_neglected(self) -> List<Head> {
+  claim every head: Head {
+    result.has(head)
+      == every other: Head { @mind(head).mood.average() <= @mind(other).mood.average() }
+  }
+
   mood.most_neglected([
     @minds[0].mood.average(),
     @minds[1].mood.average(),
@@ -156,6 +161,11 @@ pub fn Shift.advance(edit self) {
 
   claim identical(@timetable, old @timetable) and @night == old @night
 
+  // Only finishing an order lifts a mood, and each mood is read once a second for the report.
+  claim if not old @is_over() {
+    every head: Head { has_mood_moved_on(old @mind(head), @mind(head), @tick) }
+  }
+
   // Each duty is tallied once.
   claim if ledger.is_in_order(old self) { ledger.is_in_order(self) }
   claim @tally.extends(old @tally)
@@ -175,6 +185,11 @@ pub fn Shift.advance(edit self) {
   @move_walkers()
   @come_round()
   if @is_over() { @close_gate() }
+}
+
+spec fn has_mood_moved_on(before: Mind, after: Mind, tick: Int) -> Bool {
+  (if after.mood.is_above(before.mood) { before.has_order() and after.job is none })
+    and after.mood.history.size == before.mood.history.size + Int(tick % 60 == 0)
 }
 
 pub spec fn has_had_turn(before: Shift, after: Shift, head: Head) -> Bool {
@@ -210,6 +225,11 @@ fn Shift.sink_moods(edit self) {
       and @mind(head).waking_left == old @mind(head).waking_left
   }
 
+  claim every head: Head {
+    not @mind(head).mood.is_above(old @mind(head).mood)
+      and has_mood_moved_on(old @mind(head), @mind(head), @tick)
+  }
+
   for edit mind in @minds { mind.mood.advance(@tick) }
 }
 
@@ -219,6 +239,8 @@ fn Shift.come_round(edit self) {
     @mind(head).thinks_as(old @mind(head))
       and @mind(head).waking_left == max(old @mind(head).waking_left - 1, 0)
   }
+
+  claim every head: Head { identical(@mind(head).mood, old @mind(head).mood) }
 
   for edit mind in @minds { mind.come_round() }
 }
@@ -231,6 +253,12 @@ fn Shift.take_turns(edit self) {
   }
 
   claim every head: Head { has_had_turn(old self, self, head) }
+  claim every head: Head {
+    mind = old @mind(head)
+    @mind(head).mood.history == mind.mood.history
+      and (identical(@mind(head).mood, mind.mood) or (mind.has_order() and @mind(head).job is none))
+  }
+
   claim every head: Head {
     if old @mind(head).makes_sense() { @mind(head).makes_sense() }
   }

@@ -13,11 +13,20 @@ pub type Watch { pub readonly shift: Shift }
   claim every cue in @shift.timetable { cue.tick <= @shift.night.ticks() }
   claim if @shift.is_over() { @shift.next_cue == @shift.timetable.size }
   claim every head: Head { @shift.mind(head).makes_sense() }
+  // The report's averages count the start, and every second since.
+  claim @shift.tick >= 0
+    and every head: Head { @shift.mind(head).mood.history.size == @shift.tick / 60 + 1 }
   // Nothing rewrites the tally or the timetable, and only undoing gives a neck its length back.
   claim every method {
     @shift.tally.extends(old @shift.tally)
       and identical(@shift.timetable, old @shift.timetable)
       and only_undoing_restores(old @shift.dog.necks.braid, @shift.dog.necks.braid)
+  }
+  // Giving an order lifts no mood. Only a tick can.
+  claim every method except [advance] {
+    every head: Head {
+      identical(@shift.mind(head).mood, old @shift.mind(head).mood)
+    }
   }
   // Once a head is waking, nothing but the clock changes how long he has left.
   claim every method {

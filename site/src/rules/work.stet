@@ -112,6 +112,9 @@ pub fn take_turn(edit shift: Shift, head: Head) {
     shift.mind(head).pause_left == mind.pause_left - 1 and shift.mind(head).job == mind.job
   }
 
+  claim shift.mind(head).mood.history == mind.mood.history
+  claim identical(shift.mind(head).mood, mind.mood)
+    or (mind.has_order() and shift.mind(head).job is none)
   claim if mind.makes_sense() { shift.mind(head).makes_sense() }
   claim ledger.balances(old shift, shift)
   claim shift.tally == (old shift).tally
