@@ -54,12 +54,14 @@ table specialty(head: Head) -> Command {
   :doze   => :bark
 }
 
-// A steady player, who gives an order every second and a quarter.
-fn play_well(night: Night, seed: Int, uses_unbraid: Bool = true) -> Int {
+// A steady player, who gives an order every `pace` ticks. 75 is a second and a quarter.
+fn play_well(night: Night, seed: Int, pace: Int = 75, uses_unbraid: Bool = true) -> Int {
   var shift = Shift(night, seed)
   while not shift.is_over() {
     shift.advance()
-    if shift.tick % 75 == 0 and not shift.is_unbraiding { take_decision(edit shift, uses_unbraid) }
+    if shift.tick % pace == 0 and not shift.is_unbraiding {
+      take_decision(edit shift, uses_unbraid)
+    }
   }
 
   shift.tally.percent()
@@ -87,15 +89,46 @@ fn send(edit shift: Shift, head: Head, command: Command) -> Bool {
   (is_heracles or not is_taken(shift, head, target)) and shift.order(head, target)
 }
 
-test "every night can be won, and none wins itself" {
+fn leave_alone(night: Night, seed: Int) -> Int {
+  var shift = Shift(night, seed)
+  while not shift.is_over() { shift.advance() }
+  shift.tally.percent()
+}
+
+// These are the seeds that the page draws from.
+type Seed = Int where 0 <= it < 1_000_000
+
+// The steady player falls short on about one Night of Heroes in six. A win at any pace shows that a
+// night can be won, and the fastest here is an order every three quarters of a second.
+fn can_be_won(night: Night, seed: Seed) -> Bool {
+  [75, 60, 45].any(pace => play_well(night, seed, pace: pace) >= 90)
+}
+
+test "whatever the seed, every night can be won, and none wins itself" (night: Night, seed: Seed) {
+  set_time_limit(120s)
+  expect can_be_won(night, seed)
+  expect leave_alone(night, seed) < 20
+}
+
+test "so can the nights on which the steady player did worst, of 10,000 each" {
+  expect can_be_won(:first, 59_849) and can_be_won(:plague, 753_884) and can_be_won(:heroes, 35_114)
+}
+
+fn average_score(play: fn(Int) -> Int) -> Int { List.filled_by(20, seed => play(seed)).sum() / 20 }
+
+test "the steady player usually wins, and each night is harder than the last" {
+  set_time_limit(120s)
   for night in Night.all {
-    expect play_well(night, 0) >= 90
-    var unattended = Shift(night, 0)
-    while not unattended.is_over() { unattended.advance() }
-    expect unattended.tally.percent() < 20
+    expect play_well(night, 0) >= 90 and leave_alone(night, 0) < 20
   }
+
+  scores = Night.all.map(night => average_score(seed => play_well(night, seed)))
+  expect scores[0] > scores[1] > scores[2] >= 90
 }
 
 test "on the hardest night, it pays to unbraid" {
+  set_time_limit(120s)
   expect play_well(:heroes, 0) > play_well(:heroes, 0, uses_unbraid: false)
+  expect average_score(seed => play_well(:heroes, seed))
+    > average_score(seed => play_well(:heroes, seed, uses_unbraid: false))
 }
