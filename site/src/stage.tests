@@ -38,14 +38,38 @@ test "so does clicking the shade" {
   expect duties_done(tab) == "1"
 }
 
+// This test logs that the picture "moved from under the resting pointer", but nothing moves. The
+// canvas keeps the pointer for as long as a drag lasts, so it only hears that the pointer has left
+// when the button comes up, and the test browser takes that for a move. A bare canvas that has an
+// on.pointerleave logs the same.
 test "a drag that ends off the picture gives no order" {
   tab = settled_shift()
+  box = tab.bounding_box(css("#bank"))
   point_at_doze(tab)
   tab.pointer_down()
   point_at_shade(tab)
   point_at(tab, 235.0, -20.0)
+  expect tab.count(css("#bank.dragging")) == 1 and tab.bounding_box(css("#bank")) == box
   tab.pointer_up()
+  expect tab.count(css("#bank.dragging")) == 0 and tab.bounding_box(css("#bank")) == box
   expect duties_done(tab) == "0"
+}
+
+test "the picture stays where it is while the advice and the panel change" {
+  set_time_limit(120s)
+  (width, height) = each((1280, 800), (360, 700), (667, 375))
+  tab = start_shift()
+  tab.resize(width, height)
+  box = tab.bounding_box(css("#bank"))
+  var advice = Set<Text>()
+  click_on_bank(tab, 760.0, 660.0)
+  for _ in 0..16 {
+    wait(1s)
+    advice.add(copy tab.texts(css(".advice"))[0])
+    expect tab.bounding_box(css("#bank")) == box
+  }
+
+  expect advice.size >= 3
 }
 
 test "time slows during a drag, and a touch that's interrupted gives no order" {
