@@ -45,3 +45,13 @@ test "a thing sinks after fifteen seconds on the ground, and never in a mouth" {
   expect items.use_up(:twig)?.kind == ItemKind.stick
   expect items.by_id.size == 0
 }
+
+test "carrying a thing stops its fifteen seconds, and doesn't start them again" {
+  var items = thrown([:stick])
+  _ = pass_time(edit items, 70 + 600)
+  expect items.pick_up(:twig, 0)
+  _ = pass_time(edit items, 50)
+  items.drop(:twig)
+  expect pass_time(edit items, 299).is_empty()
+  expect pass_time(edit items, 1) == [:stick]
+}

@@ -171,3 +171,81 @@ test "Gobble sniffs twice as fast as the others, unless he's sulking" {
   run(edit shift, 30)
   expect ticks_sniffing(shift, :gobble) == 85
 }
+
+fn ticks_barking(take shift: Shift, head: Head, role: Role) -> Int {
+  send_in(edit shift, 0, role)
+  expect shift.order(head, :walker(0))
+  var ticks = 0
+  while shift.tally.done(:bark) == 0 and not shift.is_over() {
+    shift.advance()
+    if shift.mind(head).activity == :barking { ticks += 1 }
+  }
+
+  ticks + 1
+}
+
+test "Doze barks twice as well as the others, unless he's sulking" {
+  var shift = quiet_shift()
+  expect Head.all.map(head => ticks_barking(shift, head, :robber)) == [75, 75, 38]
+  expect ticks_barking(shift, :doze, :heracles) == 275
+  run(edit shift, 30)
+  expect Head.all.map(head => ticks_barking(shift, head, :robber)) == [150, 150, 75]
+}
+
+// How long an order takes a head who's already at his own place, and the mood that it gains him.
+fn errand(head: Head, target: Target) -> (Int, Int) {
+  var shift = quiet_shift()
+  run(edit shift, 4)
+  var ignored = copy shift
+  expect shift.order(head, target)
+  while shift.mind(head).has_order() and not shift.is_over() {
+    shift.advance()
+    ignored.advance()
+  }
+
+  (shift.tick - 4 * 60, shift.mind(head).mood.percent() - ignored.mind(head).mood.percent())
+}
+
+test "a treat or a pat takes its full time from the order, and pulling at a spot earns nothing" {
+  expect errand(:doze, :cushion) == (180, 15)
+  expect errand(:gobble, :dish) == (60, 15)
+  expect errand(:gobble, :pat) == (60, 12)
+  expect errand(:gobble, :spot(400, 100)) == (150, 0)
+}
+
+test "Gobble finishes his bone before he goes for a cake" {
+  var shift = quiet_shift()
+  throw(edit shift, :bone, 500.0, 200.0)
+  run_until(edit shift, it => it.mind(:gobble).activity == :eating)
+  throw(edit shift, :cake, 700.0, 150.0)
+  run_until(edit shift, it => it.mind(:gobble).job?.target != Target.item(0))
+  expect shift.items.by_id.keys() == [1] and entries(shift) == [(:fetch, none)]
+}
+
+test "a thing travels at its own head's mouth, and never out over the river" {
+  var shift = quiet_shift()
+  throw(edit shift, :skull, 600.0, 200.0)
+  expect shift.order(:gobble, :item(0))
+  run_until(edit shift, it => it.items.holder(0) is not none)
+  expect (shift.dog.position(:gobble).distance_to(shift.items.by_id[0].position) - 48.0).abs()
+    < 0.001
+  for head in Head.all { expect shift.order(head, :spot(0, 200)) }
+  for _ in 0..140 { shift.advance() }
+  expect shift.dog.position(:gobble).x < 120.0 and shift.items.by_id[0].position.x == 170.0
+}
+
+fn events(shift: Shift) -> List<Event> { shift.news.map(news => news.event) }
+
+test "a crossing and its undoing are each news for two seconds" {
+  var shift = quiet_shift()
+  expect shift.order(:gobble, :spot(400, 480))
+  run_until(edit shift, it => not it.dog.necks.braid.crossings.is_empty())
+  expect events(shift) == [:crossed]
+  shift.start_unbraiding()
+  run_until(edit shift, it => not it.is_unbraiding)
+  expect events(shift) == [:crossed, :uncrossed]
+  for _ in 0..119 { shift.advance() }
+  expect events(shift) == [:uncrossed]
+  shift.advance()
+  expect events(shift).is_empty()
+}
