@@ -1,5 +1,5 @@
 import ./bank
-import ./items { Item }
+import ./items { Item, ItemKind }
 import ./nights { Night }
 import ./walkers { Walker }
 
@@ -46,6 +46,42 @@ test "pointing finds the nearest thing, and a sneak before the furniture" {
   expect target_at(shift, :twig, at(800.5, -30.0)) == Target.spot(800, 0)
   expect head_at(shift, at(565.0, 375.0)) == Head.twig
   expect head_at(shift, at(400.0, 400.0)) is none
+}
+
+fn lying(kind: ItemKind, position: Vector, ground_left: Int) -> Item {
+  Item { kind, thrown_from: bank.ferry, position, flight_left: 0, ground_left }
+}
+
+test "Fetch goes for the throw that will sink first, or takes back what's in the mouth" {
+  var shift = Shift { night: :first, timetable: [] }
+  for ground_left in [500, 100, 300] {
+    shift.items.add(lying(:skull, at(300.0, 600.0), ground_left))
+  }
+
+  expect target_for(shift, :twig, :fetch) == Target.item(1)
+  expect shift.items.pick_up(:twig, 1)
+  expect target_for(shift, :twig, :fetch) == Target.ferry
+  expect target_for(shift, :doze, :fetch) == Target.item(2)
+}
+
+test "a shade who's been sniffed, and a thing in a mouth, are no longer targets" {
+  var shift = Shift { night: :first, timetable: [] }
+  shift.walkers[0] = Walker(:shade, at(300.0, 400.0), [bank.gate])
+  shift.items.add(lying(:skull, at(300.0, 600.0), 100))
+  expect shift.walkers[0].confront(170) == Duty.sniff and shift.items.pick_up(:twig, 0)
+  expect target_for(shift, :twig, :sniff) is none
+  expect target_at(shift, :twig, at(300.0, 400.0)) == Target.spot(300, 400)
+  for head in Head.all {
+    expect target_at(shift, head, at(300.0, 600.0)) == Target.spot(300, 600)
+  }
+}
+
+test "a press picks a head within 60 of it, unless a walker is clearly nearer" {
+  // Twig's neck ends at 570, 370.
+  var shift = Shift { night: :first, timetable: [] }
+  expect head_at(shift, at(511.0, 370.0)) == Head.twig and head_at(shift, at(509.0, 370.0)) is none
+  shift.walkers[0] = Walker(:shade, at(510.0, 370.0), [bank.gate])
+  expect head_at(shift, at(533.0, 370.0)) == Head.twig and head_at(shift, at(531.0, 370.0)) is none
 }
 
 table specialty(head: Head) -> Command {

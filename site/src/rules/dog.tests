@@ -103,3 +103,46 @@ test "any tangle comes out within four seconds, wherever it leaves the heads" (
   for _ in 0..240 { dog.unbraid() }
   expect dog.necks.braid.crossings.is_empty()
 }
+
+test "in a tug of war, the body goes with the head that pulls harder" {
+  var dog = Dog {}
+  strain_for(edit dog, 200, [Aim { ..at(680, -630), strength: 0.5 }, Aim {}, at(680, 1370)])
+  expect dog.body.shoulders.y > 550.0
+}
+
+test "the body lurches under a steady pull, and turns to face it" {
+  var dog = Dog {}, speeds = List<F64>()
+  for _ in 0..120 {
+    dog.advance([Aim {}, at(-2000, 370), Aim {}])
+    speeds.push(dog.body.velocity.length())
+  }
+
+  // Without the lurch, it would settle at 2.64.
+  expect speeds[60..].any(speed => speed > 3.0) and speeds[60..].any(speed => speed < 2.2)
+  strain_for(edit dog, 120, [Aim {}, at(400, 5000), Aim {}])
+  expect polar(dog.body.facing, 1.0).y > 0.99
+}
+
+test "the free necks begin where the braid ends" {
+  var dog = Dog {}
+  for _ in 0..2 { dog.necks.swing(:gobble, 2000, true) }
+  dog.necks.stretch(:gobble, 1000)
+  knot = bank.post - Vector { x: 2.0 * 18.0 }
+  expect dog.knot().distance_to(knot) < 0.001
+  expect (dog.position(:gobble).distance_to(knot) - (270.0 - 2.0 * 36.0)).abs() < 0.001
+}
+
+test "a head touches what's within a head's length of its neck's end" {
+  dog = Dog {}
+  end = bank.post - Vector { x: 110.0 }
+  expect dog.touches(:twig, end + Vector { y: 69.9 })
+  expect not dog.touches(:twig, end + Vector { y: 70.1 })
+}
+
+test "the body glides to a stop while the heads unbraid" {
+  var dog = Dog {}
+  strain_for(edit dog, 30, [Aim {}, at(0, 370), Aim {}])
+  expect dog.body.velocity.length() > 1.0
+  for _ in 0..60 { dog.unbraid() }
+  expect dog.body.velocity.length() < 0.01
+}

@@ -23,3 +23,10 @@ test "a seed decides the timetable" {
 test "Psyche brings a cake of her own each time" {
   expect Night.all.map(night => cakes(night.timetable(1))) == [2, 3 + 2, 3 + 2]
 }
+
+test "everyone makes for the gate but Sisyphus, who makes for the ferry" (night: Night, seed: u32) {
+  for cue in night.timetable(seed) {
+    :walker(walker) = cue.entrance else continue
+    expect walker.route.last() == if walker.role == :sisyphus { bank.jetty } else { bank.gate }
+  }
+}
