@@ -39,6 +39,7 @@ pub spec fn after_pass(record: [Crossing], over: Head, passed: Head?) -> [Crossi
   if record.last() == crossing { record[..record.size - 1] } else { record + [crossing] }
 }
 
+// `passed` has the head that each one passes, in the order of their turns.
 pub spec fn after_passes(record: [Crossing], passed: [Head?; 3]) -> [Crossing] {
   after_pass(after_pass(after_pass(record, :gobble, passed[0]), :twig, passed[1]), :doze, passed[2])
 }

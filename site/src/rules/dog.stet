@@ -60,8 +60,10 @@ pub fn Dog.advance(edit self, aims: [Aim]) {
   spec count = start.size
   spec var passed: [Head?; 3] = [none, none, none]
   for turn, head in Head.all {
-    invariant @necks.braid.crossings == after_passes(old @necks.braid.crossings, passed)
+    invariant @necks.braid.crossings == after_passes(start, passed)
     invariant every later in turn..3 { passed[later] is none }
+
+    // The newest crossing can only be taken out by its top head, who has no turn left to redo it.
     invariant count == 0
       or @necks.braid.crossings.get(count - 1) != start[count - 1]
       or (@necks.braid.crossings.size >= count and @necks.braid.crossings[..count] == start)
@@ -123,6 +125,7 @@ pub fn Dog.unbraid(edit self) {
       if Int(other) >= turn { @necks.bearing(other) == old @necks.bearing(other) }
     }
 
+    // If nobody has moved, it's because nobody could, and then the two have already met.
     invariant all_swing_left(@necks) < all_swing_left(old @necks) or every other: Head {
       if Int(other) < turn { is_stuck(old @necks, other, (lanes[Int(other)] - 1) * 900) }
     }

@@ -26,6 +26,12 @@ pub spec fn still_open(shift: Shift, duty: Duty) -> Int {
   throws + shift.walkers.values().count(walker => is_owed(walker, duty))
 }
 
+pub proof fn gone_or_staying(walkers: [Walker], duty: Duty) {
+  claim walkers.count(walker => is_owed(walker, duty))
+    == walkers.count(walker => walker.has_gone() and is_owed(walker, duty))
+      + walkers.filter(walker => not walker.has_gone()).count(walker => is_owed(walker, duty))
+}
+
 // The timetable's duties so far, and a sneak for each impostor who has been sniffed.
 pub spec fn come_up(shift: Shift, duty: Duty) -> Int {
   unmasked = if duty == :bark { shift.unmasked.size } else { 0 }

@@ -112,25 +112,26 @@ pub fn Shift.start_unbraiding(edit self) {
 }
 
 pub fn Shift.advance(edit self) {
-  spec before = old @dog.necks.braid
-  spec newest = before.crossings.size - 1
+  spec record = old @dog.necks.braid.crossings
   claim if old @is_over() { identical(self, old self) }
+  claim identical(@timetable, old @timetable) and @night == old @night
+
+  // The record of crossings changes only as heads pass each other.
+  claim only_undoing_restores(old @dog.necks.braid, @dog.necks.braid)
   claim if not old @is_over() and not old @is_unbraiding {
-    is_a_pass_each(before, @dog.necks.braid)
+    is_a_pass_each(old @dog.necks.braid, @dog.necks.braid)
   }
 
   // Unbraiding makes no crossing, and takes out only the newest.
-  claim if old @is_unbraiding and @dog.necks.braid.crossings != before.crossings {
-    @dog.necks.braid.crossings == before.crossings[..newest]
+  claim if old @is_unbraiding and @dog.necks.braid.crossings != record {
+    @dog.necks.braid.crossings == record[..record.size - 1]
   }
 
   // It never gets stuck, and it goes on until the last crossing is out.
   claim if old @is_unbraiding and not old @is_over() {
     @is_unbraiding == (not @dog.necks.braid.crossings.is_empty())
-      and (newest < 0 or dog.is_less_tangled(old @dog.necks, @dog.necks))
+      and (record.is_empty() or dog.is_less_tangled(old @dog.necks, @dog.necks))
   }
-
-  claim only_undoing_restores(before, @dog.necks.braid)
 
   // A tick takes just one off each wait, whatever else happens in it.
   claim if not old @is_over() {
@@ -158,8 +159,6 @@ pub fn Shift.advance(edit self) {
   claim every head: Head {
     if old @mind(head).makes_sense() { @mind(head).makes_sense() }
   }
-
-  claim identical(@timetable, old @timetable) and @night == old @night
 
   // Only finishing an order lifts a mood, and each mood is read once a second for the report.
   claim if not old @is_over() {
@@ -192,7 +191,7 @@ spec fn has_mood_moved_on(before: Mind, after: Mind, tick: Int) -> Bool {
     and after.mood.history.size == before.mood.history.size + Int(tick % 60 == 0)
 }
 
-pub spec fn has_had_turn(before: Shift, after: Shift, head: Head) -> Bool {
+spec fn has_had_turn(before: Shift, after: Shift, head: Head) -> Bool {
   mind = before.mind(head)
   if mind.pause_left > 0 { return after.mind(head).pause_left == mind.pause_left - 1 }
   if mind.is_idle() and not mind.is_waking() {
@@ -202,6 +201,7 @@ pub spec fn has_had_turn(before: Shift, after: Shift, head: Head) -> Bool {
   }
 }
 
+// This head's job, mouth and share of the tally are as they were.
 pub spec fn sits_out(before: Shift, after: Shift, head: Head) -> Bool {
   after.mind(head).job == before.mind(head).job
     and after.mind(head).activity == before.mind(head).activity
@@ -370,6 +370,14 @@ fn Shift.move_walkers(edit self) {
   }
 
   @walkers.retain((_, walker) => not walker.has_gone())
+
+  // Those who were tallied are the ones who have been taken off the bank.
+  prove every duty: Duty {
+    ledger.still_open(self, duty) + walkers.count(it => it.has_gone() and ledger.is_owed(it, duty))
+      == ledger.still_open(old self, duty)
+  } by {
+    ledger.gone_or_staying(walkers, duty)
+  }
 }
 
 // Whatever is still undone at the bell has been missed.

@@ -38,22 +38,22 @@ pub spec fn nature(shift: Shift, target: Target) -> Lure? {
   }
 }
 
-// Things may have gone or changed mouths, but nothing that a head could crave has turned up.
+// Things may have gone or changed mouths, but nothing has turned up or become something else.
 pub spec fn has_nothing_new(before: Shift, after: Shift) -> Bool {
   (every id, item in after.items.by_id { before.items.by_id.get(id)?.kind == item.kind })
     and every id, walker in after.walkers {
-      if walker.role == :orpheus and walker.effort_left > 0 {
-        nature(before, :walker(id)) == Lure.lullaby
-      }
+      if walker.effort_left > 0 { nature(before, :walker(id)) == nature(after, :walker(id)) }
     }
 }
 
 // A head that was idle has chosen for himself, and nothing that's now on the bank is more to his
-// taste, unless another head had it or has it. If he has no job, it's because he has just done one.
+// taste, unless another head had it or has it. If he has no job, he has just used up a mouthful.
 pub spec fn has_chosen(before: Shift, after: Shift, head: Head) -> Bool {
-  job = after.mind(head).job
-    else return after.items.held_id(head) is none and after.mind(head).pause_left > 0
   is_mouth_full = before.items.held_id(head) is not none
+  is_mid_meal = before.mind(head).job is some(meal) and meal.target is :item(_) and meal.ticks > 0
+  job = after.mind(head).job
+    else return (is_mouth_full or is_mid_meal) and after.items.held_id(head) is none
+  if nature(after, job.target) is some(found) and found != job.lure { return false }
   wanted = cravings.craving(head, job.lure, is_mouth_full)
   not job.is_ordered and wanted > 0 and every target: Target {
     if not is_in_another_mouth(before, head, target)
@@ -140,6 +140,16 @@ pub spec fn is_favorite(shift: Shift, head: Head, target: Target) -> Bool {
     rival = appetite(shift, head, other)
     wanted > rival
       or (wanted == rival and distance_to(shift, head, target) <= distance_to(shift, head, other))
+  }
+}
+
+pub proof fn favorite_is_chosen(before: Shift, after: Shift, head: Head) {
+  claim if has_nothing_new(before, after)
+      and after.mind(head).job is some(job)
+      and not job.is_ordered
+      and is_favorite(before, head, job.target)
+      and lure(before, head, job.target) == job.lure {
+    has_chosen(before, after, head)
   }
 }
 

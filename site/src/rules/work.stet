@@ -106,16 +106,26 @@ pub fn take_turn(edit shift: Shift, head: Head) {
     }
   }
 
-  claim if mind.is_idle() and not mind.is_waking() { targets.has_chosen(old shift, shift, head) }
   claim targets.has_nothing_new(old shift, shift)
+  claim if mind.is_idle() and not mind.is_waking() {
+    targets.has_chosen(old shift, shift, head)
+  } by {
+    targets.favorite_is_chosen(old shift, shift, head)
+  }
+
+  // The wait for an order runs down.
   claim if mind.pause_left > 0 {
     shift.mind(head).pause_left == mind.pause_left - 1 and shift.mind(head).job == mind.job
   }
 
+  claim if mind.makes_sense() { shift.mind(head).makes_sense() }
+
+  // Only finishing an order changes his mood.
   claim shift.mind(head).mood.history == mind.mood.history
   claim identical(shift.mind(head).mood, mind.mood)
     or (mind.has_order() and shift.mind(head).job is none)
-  claim if mind.makes_sense() { shift.mind(head).makes_sense() }
+
+  // He settles one duty at most, which is then no longer open.
   claim ledger.balances(old shift, shift)
   claim shift.tally == (old shift).tally
     or (shift.tally.entries.last() is some(entry)
@@ -140,6 +150,14 @@ pub fn take_turn(edit shift: Shift, head: Head) {
   }
 
   job = copy shift.mind(head).job else return
+
+  // The choice is settled here, and the rest of the turn only acts on it.
+  prove if mind.is_idle() {
+    not job.is_ordered
+      and targets.is_favorite(old shift, head, job.target)
+      and targets.lure(old shift, head, job.target) == job.lure
+  }
+
   if targets.lure(shift, head, job.target) is none {
     shift.mind(head).stop()
   } else if is_at(shift, head, job) {
@@ -157,6 +175,22 @@ fn is_at(shift: Shift, head: Head, job: Job) -> Bool {
 }
 
 fn use_target(edit shift: Shift, head: Head, job: Job) {
+  proved require shift.mind(head).job == job
+
+  // A head that wasn't sent stays on his job, unless he uses something up.
+  claim if not job.is_ordered {
+    if shift.mind(head).job is some(now) {
+      now == Job { ..job, ticks: now.ticks }
+    } else {
+      shift.items.by_id.size == (old shift).items.by_id.size - 1
+        and shift.items.held_id(head) is none
+        and ((old shift).items.held_id(head) is not none
+          or (job.target is :item(_) and job.ticks > 0))
+    }
+  }
+
+  claim targets.has_nothing_new(old shift, shift)
+
   match job.target {
     :item(id) => seize(edit shift, head, job, id)
     :walker(id) if job.is_ordered => confront(edit shift, head, id)
