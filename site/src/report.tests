@@ -1,4 +1,4 @@
-import test_tabs { BrowserTab, becomes_true, css, role, wait }
+import test_tabs { BrowserTab, becomes_true, css, open_tab, role, wait }
 import ./helpers { scoreboard, start_shift }
 
 with test_tabs
@@ -51,4 +51,23 @@ test "a worse shift leaves the record alone, and three ignored heads tie" {
   tab.click("All shifts")
   expect tab.texts(css(".best")) == ["Best 75%"] and tab.is_visible(role(:img, "2 of 3 laurels"))
   expect tab.texts(css(".night.primary strong")) == ["Plague Season"]
+}
+
+// This is the only test in which the whole cast is painted, and a panic there would stop the clock.
+test "the hardest night runs to the bell, with every duty in the report" {
+  set_time_limit(120s)
+  tab = start_shift("Night of Heroes")
+  tab.set_frame_rate(4)
+  expect becomes_true(110s, () => tab.is_visible(css(".report")))
+  due = tab.texts(css(".tally div:not(.total) dd"))
+  expect due[..2] == ["0 of 27", "0 of 12"] and due[2].ends_with(" of 16")
+}
+
+test "the shift beside the menu starts again at its bell, with no report and no score" {
+  set_time_limit(120s)
+  tab = open_tab("/")
+  tab.set_frame_rate(4)
+  wait(78s)
+  expect tab.is_visible("Start First Night") and not tab.is_visible(css(".report"))
+  expect tab.count(css(".best")) == 0 and tab.stored(:local, "records") is none
 }
