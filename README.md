@@ -32,7 +32,7 @@ out at an edge. Necks, and what a mouth holds, aren't part of a face.
 | Escape | Pause |
 
 - **Gobble** sniffs twice as fast. Left alone he goes for cakes, then bones (which he eats), then his dish.
-- **Twig** pulls hardest when he's sent to fetch. Left alone he fetches sticks and oars, or begs at the ferry.
+- **Twig** pulls hardest when he's sent to fetch. Left alone he fetches sticks, then oars, or begs at the ferry.
 - **Doze** barks twice as well, and is slow to wake. Left alone he naps, to Orpheus's lullaby if he can.
 - Any napping head that's given an order spends half a second waking up, and neither pulls nor works
   until then. The exception is an order to the cushion that he's napping on. Unbraid starts the same
@@ -41,6 +41,8 @@ out at an edge. Necks, and what a mouth holds, aren't part of a face.
 - A shade with feet is alive under the sheet. Once he's been sniffed, he has to be turned back too.
 - A head that passes another goes over it. The newest crossing comes out when its top head goes back.
   If the other climbs over instead, they twist further. After six crossings, necks can only uncross.
+- A head is idle unless it has an order, is in the middle of a meal, or is waiting for an order, as it
+  does for three quarters of a second after a job or an unbraiding.
 - A head drops what it holds to bark, or to pick up something else. A throw is lost after 15 seconds
   on the ground, and whatever is undone at the bell is missed.
 - Moods sink all the time, and only finishing an order, a treat or a pat that you gave lifts one.
@@ -50,25 +52,39 @@ out at an edge. Necks, and what a mouth holds, aren't part of a face.
 
 ## The rules that it keeps
 
+The game moves in ticks, sixty to a second. The page keeps its shift in a Watch (rules/watch.stet),
+which a control can change only by an order, Unbraid or a tick, or replace with a new shift. So what's
+proved of those three holds however the game is played.
+
 | Rule | Proved | Only tested |
 |-|-|-|
-| No head reaches beyond the free length of its neck | A neck is never stretched past its free length, even just after a crossing. The braid and a free neck together are never longer than a whole neck | Turning that length into a place on the bank, and that a duty is only done within a neck and a head's length of the braid's end |
-| Crossings are recorded in order | A crossing either goes on the end of the record, takes off the newest, or is refused by a full braid. The heads always fan out in the order that the record gives, so none can pass another unrecorded | When heads choose to cross, and which goes on top |
-| Only undoing them restores that length | A new crossing shortens every neck, and undoing one lengthens every neck. Swinging or stretching a head gives no length back in any other way | That Unbraid always gets to the end |
-| An idle head picks a target by its own cravings | Of the choices that it's given, a head picks the one it craves most, the nearest in a tie, and nothing only if it craves none. No two heads crave the same thing | The table of cravings itself, listing the choices, and that an idle head is asked |
-| Each holds at most one thing | A mouth has room for one thing, by its type. What it holds exists and is in no other mouth, and taking a second thing leaves the first in the world | Where a dropped thing ends up |
+| No head reaches beyond the free length of its neck | A neck is never stretched past its free length, even just after a crossing. That length is 270, less 36 for each crossing that the head is in and 18 for each of the others. The braid and a free neck together are never longer than a whole neck | Turning that length into a place on the bank, and how near a head has to be to touch something |
+| Crossings are recorded in order | In a tick, each head in turn passes one neighbor at most. That either goes on the end of the record, or takes off the newest crossing if it's the top head going back. A seventh is refused. Giving an order or pressing Unbraid changes nothing in the record. The heads always fan out in the order that it gives, so none can pass another unrecorded | When heads choose to cross, and which goes on top |
+| Only undoing them restores that length | No neck gets longer while the newest crossing is in its place, and undoing one gives back just what it cost. A tick of unbraiding makes no crossing and takes out only the newest. It never gets stuck, and goes on until the braid is out, unless there's an order or the bell | That unbraiding takes no more than four seconds |
+| An idle head picks a target by its own cravings | Every tick gives each idle head a turn, unless he's waking or they're unbraiding. He goes for what he craves most of all that's on the bank and in no other mouth, and the nearest in a tie. There's always something. His wait for an order runs out within 45 such ticks. Each head's tastes are in the order given above, and no two crave the same thing | What counts as idle, measuring the distances, how hard he pulls, and that he gets there |
+| Each holds at most one thing | A mouth has room for one thing, by its type. What it holds exists and is in no other mouth, and taking a second thing leaves the first in the world | Where a dropped thing ends up, and dropping it to bark |
 | A press on a face picks the head that you see there | The picked head is last in the order of painting, and the others keep theirs. Given which faces cover a point, a press that picks a head picks the last of them in that order, or the nearest head if there are none. Faces never change whether it picks a head | The faces' rough shapes, that the page paints in that order, and finding the nearest head |
-| A woken head waits half a second before it starts on an order | An order or a call to unbraid starts the wait for a napping head, unless the order is to the cushion that he's on. Neither changes the wait of a head that isn't napping. While it lasts, he aims at nothing and his turn does no work | That the controls reach those rules, and that the wait runs down in just half a second |
-| The tally and the report | The total agrees with the counts by duty and by head, and only a perfect shift scores 100%. Given the average moods, the heads named are just those with the lowest | That each duty is tallied once, and working out the moods |
+| A woken head waits half a second before it starts on an order | An order or Unbraid starts a wait of 30 ticks for a napping head, unless the order is to the cushion that he's on. Each tick takes just one off it, and nothing else shortens it or starts it again. Until it's over, a tick has him aim at nothing, leaves his order and his mouth as they were, and credits him with no duty | When a head counts as napping, that a head with no aim doesn't pull, and that the page runs sixty ticks a second |
+| Each duty is tallied once | For each kind of duty, the number tallied and the number still open add up to the number that have come up. By the bell, the tally has all of the timetable's, and a sneak for each impostor who was sniffed. No entry is changed or removed. A head is credited only if he's touching the walker that he was sent to, or the ferry with a throw in his mouth | What's on each night's timetable, how long a duty takes, and when an open one is missed |
+| The tally and the report | The total agrees with the counts by duty and by head, and only a perfect shift scores 100%. A mood rises only in a tick that ends an order of that head's. Its average is of a reading at the start and one each second, rounded down, and the heads named are just those with the lowest | How much an order cheers a head, sulking, the laurels, and the best scores |
 
-The body's motion, the timetables, the controls and what the page shows are only tested. The tests
-play whole shifts with a careless player and a steady one, and read back the page's figures and a
-few of its pixels. The rest of the artwork was checked by eye. Nobody has listened to the sound, and
-the difficulty was set against a scripted player, not a person.
+The proofs stop at the rules. The body's motion, that the controls reach the rules, and what the page
+shows are only tested. Nothing proves that the page never panics: an index or a sum that the compiler
+can't show to be safe is checked at run time, and so are the saved scores as they're read.
+
+The tests play whole shifts with a careless player, and check the crossings and each idle head's choice
+at every tick. A steady player shows that nights with drawn seeds can be won (90% of duties), at an
+order every 0.75 to 1.25 seconds. That's a sample, and not every seed. Page tests read back the figures
+and a few pixels. The rest of the artwork was checked by eye. Nobody has listened to the sound, and the
+difficulty was set against a scripted player, not a person.
+
+One test, of a drag that ends off the picture, logs that the picture "moved from under the resting
+pointer". It hasn't moved: that's how the test browser reports the end of such a drag (stage.tests).
 
 ## The code
 
 - site/src/rules/ has the game, with no vars or views. Begin with braid, necks and dog, and then shift.
+  ledger is only for the proofs of the tally, and watch has the claims that hold through a whole shift.
 - site/src/art/ paints it, and site/src/ has the page: play has the state, and the rest are mostly views.
 
 The page uses Stet's look, icons, dialogs and shortcuts. It leaves extra/data_table, since the tally
