@@ -38,6 +38,17 @@ test "so does clicking the shade" {
   expect duties_done(tab) == "1"
 }
 
+fn point_at_gobble(tab: BrowserTab) { point_at(tab, 595.0, 180.0) }
+
+test "dragging a head to the boat's hull sends it to the ferry" {
+  tab = settled_shift()
+  point_at_gobble(tab)
+  tab.pointer_down()
+  point_at(tab, 84.0, 415.0)
+  tab.pointer_up()
+  expect tab.texts(css(".gobble .doing")) == ["Sent to the ferry"]
+}
+
 // This test logs that the picture "moved from under the resting pointer", but nothing moves. The
 // canvas keeps the pointer for as long as a drag lasts, so it only hears that the pointer has left
 // when the button comes up, and the test browser takes that for a move. A bare canvas that has an

@@ -48,6 +48,12 @@ test "pointing finds the nearest thing, and a sneak before the furniture" {
   expect head_at(shift, at(400.0, 400.0)) is none
 }
 
+test "pointing at the badge over Heracles finds him" {
+  var shift = Shift { night: :heroes, timetable: [] }
+  shift.walkers[0] = Walker(:heracles, at(400.0, 600.0), [bank.gate])
+  expect target_at(shift, :doze, at(400.0, 516.0)) == Target.walker(0)
+}
+
 fn lying(kind: ItemKind, position: Vector, ground_left: Int) -> Item {
   Item { kind, thrown_from: bank.ferry, position, flight_left: 0, ground_left }
 }
