@@ -49,6 +49,30 @@ test "dragging a head to the boat's hull sends it to the ferry" {
   expect tab.texts(css(".gobble .doing")) == ["Sent to the ferry"]
 }
 
+test "a click on any part of the ferry that's painted finds it, and one on the open river doesn't" {
+  set_time_limit(120s)
+  tab = start_shift()
+  wait(200ms)
+  var parts = 0
+  for y in 250..=490 by 15 {
+    for x in 12..=147 by 15 {
+      // The boat, Charon and his pole are far brighter than the river and its waves.
+      if color_on_bank(tab, F64(x), F64(y)).r < 200 { continue }
+      tab.press("p")
+      click_on_bank(tab, F64(x), F64(y))
+      expect (x, y, tab.texts(css(".gobble .doing"))) == (x, y, ["Sent to the ferry"])
+      parts += 1
+    }
+  }
+
+  expect parts >= 25
+  for (x, y) in [(84.0, 260.0), (84.0, 470.0), (200.0, 432.0)] {
+    tab.press("p")
+    click_on_bank(tab, x, y)
+    expect tab.texts(css(".gobble .doing")) == ["Sent to a spot"]
+  }
+}
+
 // This test logs that the picture "moved from under the resting pointer", but nothing moves. The
 // canvas keeps the pointer for as long as a drag lasts, so it only hears that the pointer has left
 // when the button comes up, and the test browser takes that for a move. A bare canvas that has an

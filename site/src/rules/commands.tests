@@ -1,7 +1,7 @@
 import ./bank
 import ./items { Item, ItemKind }
 import ./nights { Night }
-import ./walkers { Walker }
+import ./walkers { Role, Walker }
 
 fn at(x: F64, y: F64) -> Vector { Vector { x, y } }
 
@@ -52,6 +52,48 @@ test "pointing at the badge over Heracles finds him" {
   var shift = Shift { night: :heroes, timetable: [] }
   shift.walkers[0] = Walker(:heracles, at(400.0, 600.0), [bank.gate])
   expect target_at(shift, :doze, at(400.0, 516.0)) == Target.walker(0)
+}
+
+// The outermost points of a walker who faces right, as art/figures and art/marks paint him: the
+// top and the sides of his badge, his feet, and what he carries behind and in front.
+fn extremities(role: Role) -> List<Vector> {
+  if role == :heracles {
+    return [at(0.0, -97.0), at(-13.0, -84.0), at(24.0, 52.0), at(-32.0, 27.0), at(54.0, -66.0)]
+  }
+
+  [at(0.0, -73.0), at(-13.0, -60.0), at(18.0, 38.0), at(-38.0, -41.0), at(42.0, -35.0)]
+}
+
+type Across = Int where 220 <= it <= 860
+type Down = Int where 100 <= it <= 640
+
+test "wherever a walker is, all that's painted of him points at him, and the ground beyond doesn't" (
+  role: Role,
+  x: Across,
+  y: Down,
+) {
+  position = at(F64(x), F64(y))
+  var shift = Shift { night: :heroes, timetable: [] }
+  shift.walkers[0] = Walker(role, position, [bank.gate])
+  for side in [1.0, -1.0] {
+    for part in extremities(role) {
+      expect target_at(shift, :twig, position + at(side * part.x, part.y)) == Target.walker(0)
+    }
+
+    for ground in [at(side * 62.0, 0.0), at(0.0, 62.0), at(0.0, -110.0)] {
+      expect target_at(shift, :twig, position + ground) != Target.walker(0)
+    }
+  }
+}
+
+test "so do the dish's handles and the cushion's tassels" {
+  shift = Shift { night: :first, timetable: [] }
+  for side in [1.0, -1.0] {
+    expect target_at(shift, :twig, bank.dish + at(side * 50.0, -6.0)) == Target.dish
+    for tassel in [at(side * 53.0, -19.0), at(side * 55.0, 31.0)] {
+      expect target_at(shift, :twig, bank.cushion + tassel) == Target.cushion
+    }
+  }
 }
 
 fn lying(kind: ItemKind, position: Vector, ground_left: Int) -> Item {
