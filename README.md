@@ -16,6 +16,8 @@ It's written in Stet, whose pages are experimental. It has been tried only in Ch
 
 Drag a head to a target, and time slows while you aim. Or pick a head, and then click a target or
 press an order, which finds the most urgent one. Clicking bare ground makes the head pull that way.
+The whole ferry is a target, and a walker's badge is part of him. For a throw that's still in the
+air, click its shadow.
 
 The picked head is painted in front. Behind it, Doze is in front of Twig, and Twig of Gobble. A press
 picks a head if it's within about a head's length of the end of a neck, and isn't clearly nearer to a

@@ -74,15 +74,30 @@ pub fn target_at(shift: Shift, head: Head, point: Vector) -> Target {
   for choice in targets.choices(shift, head) {
     position = targets.position(shift, choice.target) else continue
     is_in_mouth = choice.target is :item(id) and shift.items.holder(id) is not none
-    if not is_in_mouth { near.push((choice.target, position.distance_to(point))) }
+    distance = position.distance_to(point)
+    is_near = distance <= pointing_radius or sticks_out_to(shift, choice.target, point - position)
+    if is_near and not is_in_mouth { near.push((choice.target, distance)) }
   }
 
   // A sneak who's walking past the cushion is likelier to be meant than the cushion is.
-  near.retain(((_, distance)) => distance <= pointing_radius)
   best = near.min_by(
     ((target, distance)) => (target is not :item(_) | :walker(_), distance.to_int_clamped())
   )
   best?.0 else :spot(point.x.to_int_clamped(0, 960), point.y.to_int_clamped(0, 720))
+}
+
+// Rough boxes round whatever is painted beyond `pointing_radius`: Charon's boat, the cushion's
+// tassels, a walker's badge and Heracles's club. These have to follow any change to the art.
+fn sticks_out_to(shift: Shift, target: Target, offset: Vector) -> Bool {
+  (left, right, top, bottom) = match target {
+    :ferry => (-135.0, 30.0, -75.0, 105.0)
+    :cushion => (-57.0, 57.0, -21.0, 33.0)
+    :walker(id) if shift.walkers.get(id)?.role == :heracles => (-58.0, 58.0, -103.0, 0.0)
+    :walker(_) => (-19.0, 19.0, -79.0, 0.0)
+    else => return false
+  }
+
+  left <= offset.x <= right and top <= offset.y <= bottom
 }
 
 // The nearest head to the pointer, unless it's far off or nearer to something that a head could be
