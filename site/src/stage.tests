@@ -131,6 +131,16 @@ test "a second finger neither gives an order nor ends the first one's drag" {
   expect duties_done(tab) == "1"
 }
 
+test "picking another head during a drag doesn't hand the drag to him" {
+  tab = settled_shift()
+  point_at_doze(tab)
+  tab.pointer_down()
+  point_at_shade(tab)
+  for key in ["1", "p"] { tab.press(key) }
+  tab.pointer_up()
+  expect tab.texts(css(".doing")) == ["Sent to be patted", "Craving the ferry", "Waking up"]
+}
+
 test "the pale circle ends where the chosen head's neck does" {
   tab = start_shift()
   wait(200ms)
