@@ -141,6 +141,31 @@ test "picking another head during a drag doesn't hand the drag to him" {
   expect tab.texts(css(".doing")) == ["Sent to be patted", "Craving the ferry", "Waking up"]
 }
 
+// Where each head's face is, in a settled shift.
+const faces = [("Gobble", 595.0, 180.0), ("Twig", 330.0, 355.0), ("Doze", 610.0, 565.0)]
+
+test "whoever is picked meanwhile, by key or by card, a drag sends its own head and no other" {
+  set_time_limit(120s)
+  dragged = each(0..3)
+  is_by_card = each(false, true)
+  (name, x, y) = faces[dragged]
+  tab = settled_shift()
+  scale = tab.bounding_box(css("#bank")).width / 960.0
+  before = tab.texts(css(".doing"))
+  for other, face in faces {
+    tab.finger_down(css("#bank"), x * scale, y * scale)
+    expect picked(tab) == name
+    tab.finger_move(css("#bank"), 800.0 * scale, 100.0 * scale)
+    if is_by_card { tab.click(face.0) } else { tab.press("{other + 1}") }
+    tab.finger_up()
+    expect picked(tab) == face.0
+    for head, status in tab.texts(css(".doing")) {
+      sent = if name == "Doze" { "Waking up" } else { "Sent to a spot" }
+      expect status == if head == dragged { sent } else { before[head] }
+    }
+  }
+}
+
 test "the pale circle ends where the chosen head's neck does" {
   tab = start_shift()
   wait(200ms)
