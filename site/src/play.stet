@@ -46,12 +46,12 @@ fn begin(night: Night, next_phase: Phase) {
 
 pub fn choose(head: Head) { @chosen = head }
 
-pub fn order(target: Target) {
-  if @phase == :working { _ = @watch.order(@chosen, target) }
+pub fn order(head: Head, target: Target) {
+  if @phase == :working { _ = @watch.order(head, target) }
 }
 
 pub fn command(given: Command) {
-  if commands.target_for(@shift, @chosen, given) is some(target) { order(target) }
+  if commands.target_for(@shift, @chosen, given) is some(target) { order(@chosen, target) }
 }
 
 pub fn unbraid() {

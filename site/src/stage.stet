@@ -6,6 +6,7 @@ import ./picking
 import ./play
 import ./rules/bank
 import ./rules/commands
+import ./rules/heads { Head }
 import ./rules/targets
 import ./rules/vector { Vector }
 
@@ -15,13 +16,16 @@ const shortest_drag = 24.0
 // Time slows during a drag, so that there's a moment to aim.
 const dragging_speed = 0.4
 
-// A pointer that went down on the chosen head.
-data Grip { pointer_id: Int, start: Vector, is_drag: Bool = false }
+// A pointer that went down on a head. It keeps hold of him, even if another is picked meanwhile.
+data Grip { pointer_id: Int, head: Head, start: Vector, is_drag: Bool = false }
 
 var grip: Grip? = none
 var pointer: Vector? = none
 
 live is_dragging = @grip is some(held) and held.is_drag
+
+// The head that the pointer would send.
+live aiming = @grip?.head else play.chosen
 
 fn point_of(event: PointerEvent) -> Vector {
   Vector { x: event.x, y: event.y } * (bank.width / event.width)
@@ -36,7 +40,7 @@ fn press(event: PointerEvent) {
   point = point_of(event)
   if picking.head_at(play.shift, play.puppet, play.chosen, point) is some(head) {
     play.choose(head)
-    @grip = Grip { pointer_id: event.id, start: point }
+    @grip = Grip { pointer_id: event.id, head, start: point }
   } else {
     send_to(point)
   }
@@ -60,7 +64,7 @@ fn release(event: PointerEvent) {
 }
 
 fn send_to(point: Vector) {
-  play.order(commands.target_at(play.shift, play.chosen, point))
+  play.order(@aiming, commands.target_at(play.shift, @aiming, point))
 }
 
 // A gesture doesn't outlast the pause or the bell that interrupts it.
@@ -77,12 +81,12 @@ fn let_go() {
 
 fn focus() -> Focus? {
   if play.phase is :menu | :finished { return none }
-  Focus { head: play.chosen, aimed_at: aimed_at(), is_dragging: @is_dragging }
+  Focus { head: @aiming, aimed_at: aimed_at(), is_dragging: @is_dragging }
 }
 
 fn aimed_at() -> Vector? {
   point = try @pointer
-  target = commands.target_at(play.shift, play.chosen, point)
+  target = commands.target_at(play.shift, @aiming, point)
   is_idle_hover = target is :spot(_, _) or commands.head_at(play.shift, point) is not none
   if is_idle_hover and not @is_dragging { none } else { targets.position(play.shift, target) }
 }
