@@ -53,6 +53,20 @@ test "a worse shift leaves the record alone, and three ignored heads tie" {
   expect tab.texts(css(".night.primary strong")) == ["Plague Season"]
 }
 
+// Whether all of the target is in the part of the dialog that it's scrolled to.
+fn is_in_view(tab: BrowserTab, target: Str) -> Bool {
+  (frame, box) = (tab.bounding_box(css("dialog")), tab.bounding_box(target))
+  frame.y <= box.y and box.y + box.height <= frame.y + frame.height
+}
+
+test "on a phone that's held sideways, the report opens at the tally" {
+  set_time_limit(120s)
+  tab = start_shift()
+  tab.resize(667, 375)
+  wait_for_report(tab)
+  expect is_in_view(tab, css(".tally"))
+}
+
 // This is the only test in which the whole cast is painted, and a panic there would stop the clock.
 test "the hardest night runs to the bell, with every duty in the report" {
   set_time_limit(120s)
