@@ -67,6 +67,28 @@ test "on a phone that's held sideways, the report opens at the tally" {
   expect is_in_view(tab, css(".tally"))
 }
 
+fn expect_open_at_top(tab: BrowserTab) {
+  expect is_in_view(tab, css("dialog h2")) and is_in_view(tab, css("dialog :focus"))
+}
+
+test "on the smallest screens, each dialog opens at its top, and all of it can be scrolled to" {
+  set_time_limit(120s)
+  (width, height) = each((320, 568), (568, 320))
+  tab = start_shift()
+  tab.resize(width, height)
+  tab.press("escape")
+  expect_open_at_top(tab)
+  tab.press("escape")
+  wait_for_report(tab)
+  expect_open_at_top(tab)
+  buttons = css(".report footer")
+  expect not tab.bounding_box(css(".tally")).overlaps(tab.bounding_box(buttons))
+  tab.scroll_by(css(".tally"), 0.0, 1000.0)
+  wait(1s)
+  expect is_in_view(tab, css(".report .doze small"))
+  expect not tab.bounding_box(css(".feelings")).overlaps(tab.bounding_box(buttons))
+}
+
 // This is the only test in which the whole cast is painted, and a panic there would stop the clock.
 test "the hardest night runs to the bell, with every duty in the report" {
   set_time_limit(120s)
