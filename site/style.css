@@ -164,6 +164,10 @@ dialog { background: var(--glaze); border: 1px solid var(--edge); color: var(--c
 dialog h2 { font: 700 1.6rem var(--font-heading) }
 dialog .instructions { margin-block: 1rem }
 
+/* The buttons stay in view, or focusing one would scroll a tall dialog past its top. */
+dialog:has(footer) { padding-bottom: 0 }
+dialog footer { position: sticky; bottom: 0; margin-top: 0.75rem; padding-block: 0.75rem 1.25rem; background: var(--glaze) }
+
 .report { width: min(38rem, 100vw - 1rem); max-width: none }
 .report header { display: flex; align-items: center; justify-content: space-between; gap: 1rem }
 .report hgroup p { margin: 0; color: var(--clay); font-weight: 700; letter-spacing: 0.12em; text-transform: uppercase }
@@ -234,5 +238,8 @@ dialog .instructions { margin-block: 1rem }
   .scoreboard div { gap: 0.3rem }
   .scoreboard dd { font-size: 1.25rem }
   .menu { padding: 0.75rem 0.25rem 0 }
+}
+
+@media (orientation: portrait) {
   .tally { grid-template-columns: 1fr 1fr }
 }
