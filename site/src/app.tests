@@ -36,6 +36,15 @@ test "the clock stops for a pause, and giving up starts afresh" with test_tabs {
   expect scoreboard(tab) == ["0", "0", "1:15"]
 }
 
+test "a long press of Escape leaves the game paused" with test_tabs {
+  tab = start_shift()
+  tab.key_down("escape")
+  tab.key_repeat("escape")
+  tab.key_up("escape")
+  wait(3s)
+  expect tab.is_visible("Back to work") and scoreboard(tab) == ["0", "0", "1:15"]
+}
+
 test "no time passes at the gate while the tab is hidden" with test_tabs {
   tab = start_shift()
   wait(500ms)
