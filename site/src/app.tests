@@ -45,6 +45,22 @@ test "a long press of Escape leaves the game paused" with test_tabs {
   expect tab.is_visible("Back to work") and scoreboard(tab) == ["0", "0", "1:15"]
 }
 
+test "holding a key pauses, or resumes, just once" with test_tabs {
+  set_time_limit(120s)
+  key = each("escape", "enter")
+  tab = start_shift()
+  tab.focus("Pause")
+  for is_paused in [true, false] {
+    tab.key_down(key)
+    for repeats in 0..4 {
+      expect (repeats, tab.is_visible("Back to work")) == (repeats, is_paused)
+      tab.key_repeat(key)
+    }
+
+    tab.key_up(key)
+  }
+}
+
 test "no time passes at the gate while the tab is hidden" with test_tabs {
   tab = start_shift()
   wait(500ms)

@@ -89,6 +89,22 @@ test "on the smallest screens, each dialog opens at its top, and all of it can b
   expect not tab.bounding_box(css(".feelings")).overlaps(tab.bounding_box(buttons))
 }
 
+test "a key that's held through the bell doesn't dismiss the report, though a fresh press does" {
+  set_time_limit(120s)
+  key = each("escape", "enter")
+  tab = start_shift()
+  tab.resize(568, 320)
+  tab.set_frame_rate(4)
+  expect becomes_true(80s, () => scoreboard(tab)[2] == "0:00")
+  tab.key_down(key)
+  wait_for_report(tab)
+  tab.key_repeat(key)
+  tab.key_up(key)
+  expect tab.is_visible(css(".report"))
+  tab.press(key)
+  expect not tab.is_visible(css(".report"))
+}
+
 // This is the only test in which the whole cast is painted, and a panic there would stop the clock.
 test "the hardest night runs to the bell, with every duty in the report" {
   set_time_limit(120s)
