@@ -16,8 +16,16 @@ fn binding(id: Shortcut, label: Str, keys: Str) -> shortcuts.Command<Shortcut> {
 
 var listener = shortcuts.Listener()
 
+// Escape and Enter open and close the dialogs, so a long press of either counts only once. A dialog
+// keeps its keys to itself, so each has to call this. Returns whether the key was ignored.
+pub fn ignore_if_held(event: KeyEvent) -> Bool {
+  is_held = event.repeat and event.key is "Escape" | "Enter"
+  if is_held { event.prevent_default() }
+  is_held
+}
+
 pub fn press(event: KeyEvent) {
-  if play.phase != :working { return }
+  if ignore_if_held(event) or play.phase != :working { return }
   shortcut = @listener.press(event, bindings) else return
   match shortcut {
     :choose(head) => play.choose(head)

@@ -1,5 +1,6 @@
 // The first screen's panel, and the dialog that a pause brings up.
 import widgets/dialog
+import ./keys
 import ./play
 import ./records
 import ./report { Laurels }
@@ -51,7 +52,11 @@ view Instructions() {
 }
 
 pub view PauseDialog() {
-  <dialog.Dialog aria-label="Paused" on.close={play.resume()}>
+  <dialog.Dialog
+    aria-label="Paused"
+    on.close={play.resume()}
+    on.keydown={_ = keys.ignore_if_held(event)}
+  >
     <h2>"Paused"</h2>
     <Instructions/>
     <footer>

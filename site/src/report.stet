@@ -2,6 +2,7 @@
 import icons { Icon }
 import widgets/dialog
 import ./art/faces { Face }
+import ./keys
 import ./panel { Portrait }
 import ./play
 import ./rules/heads { Head }
@@ -20,7 +21,12 @@ pub view Report() {
   }
 
   if @is_due {
-    <dialog.AlertDialog class="report" aria-label="The shift’s report" on.close={play.show_menu()}>
+    <dialog.AlertDialog
+      class="report"
+      aria-label="The shift’s report"
+      on.close={play.show_menu()}
+      on.keydown={_ = keys.ignore_if_held(event)}
+    >
       <Duties/>
       <Feelings/>
       <Onward/>
