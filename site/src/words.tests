@@ -28,3 +28,11 @@ test "the advice names a head that's sulking" {
   run_until(edit shift, it => it.tick == 28 * 60)
   expect advice(shift).starts_with("Doze is sulking")
 }
+
+test "Gobble isn't said to beg Charon while he waits under a falling cake" {
+  var shift = Shift { night: :first, timetable: [] }
+  run_until(edit shift, it => status(it, :gobble) == "Licking the dish")
+  shift.items.add(Item { kind: :cake, thrown_from: Vector {}, position: bank.dish })
+  shift.advance()
+  expect status(shift, :gobble) == "Craving the honey cake"
+}
