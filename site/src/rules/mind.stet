@@ -46,11 +46,28 @@ pub fn Mind.is_idle(self) -> Bool {
 }
 
 // A head that's waking isn't napping, so he can't be woken again. One with no job is idle once his
-// wait for an order is over, which is within three quarters of a second.
+// wait for an order is over, which is within three quarters of a second. One with a job is doing
+// something that can be done at its target.
 pub spec fn Mind.makes_sense(self) -> Bool {
   0 <= @pause_left <= 45
     and (if @is_waking() { @activity != :napping })
-    and if @job is none { @activity == :resting } else { @pause_left == 0 }
+    and if @job is some(job) {
+      @pause_left == 0 and suits(@activity, job.target)
+    } else {
+      @activity == :resting
+    }
+}
+
+spec fn suits(activity: Activity, target: Target) -> Bool {
+  match activity {
+    :resting => false
+    :reaching | :waking => true
+    :sniffing | :barking => target is :walker(_)
+    :eating => target is :item(_)
+    :napping => target is :walker(_) | :cushion
+    :begging => target is :ferry | :dish
+    :basking => target == :pat
+  }
 }
 
 pub spec fn Mind.thinks_as(self, other: Mind) -> Bool {
