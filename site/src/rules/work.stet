@@ -211,6 +211,7 @@ fn linger(edit shift: Shift, head: Head, activity: Activity, ticks: Int) {
 }
 
 fn seize(edit shift: Shift, head: Head, job: Job, id: Int) {
+  shift.mind(head).activity = :reaching
   if not shift.items.pick_up(head, id) { return }
   item = copy shift.items.held(head) else return
   if not eats(head, item.kind, job.is_ordered) {
