@@ -222,6 +222,23 @@ test "Gobble finishes his bone before he goes for a cake" {
   expect shift.items.by_id.keys() == [1] and entries(shift) == [(:fetch, none)]
 }
 
+// Puts a cake in a head's mouth, and returns how many ticks he takes to eat it when he's told to.
+fn ticks_eating(take shift: Shift, head: Head) -> Int {
+  position = shift.dog.position(head)
+  shift.items.add(Item { kind: :cake, thrown_from: position, position, flight_left: 0 })
+  expect shift.items.pick_up(head, 0) and shift.order(head, :item(0))
+  run_until(edit shift, it => not it.items.by_id.has(0))
+  shift.tick
+}
+
+test "Gobble goes on eating while he leans out over the river" {
+  var shift = quiet_shift()
+  shift.dog.body.shoulders = Vector { x: 290.0, y: 400.0 }
+  shift.dog.necks.stretch(:gobble, 270)
+  shift.dog.necks.swing(:gobble, 0, false)
+  expect ticks_eating(shift, :gobble) == 100
+}
+
 test "a thing travels at its own head's mouth, and never out over the river" {
   var shift = quiet_shift()
   throw(edit shift, :skull, 600.0, 200.0)
