@@ -1,4 +1,5 @@
 import ./items { Item, ItemKind }
+import ./necks { Bearing }
 import ./walkers { Role }
 
 // A shift with no timetable, so that only what a test puts on the bank is there.
@@ -237,6 +238,24 @@ test "Gobble goes on eating while he leans out over the river" {
   shift.dog.necks.stretch(:gobble, 270)
   shift.dog.necks.swing(:gobble, 0, false)
   expect ticks_eating(shift, :gobble) == 100
+}
+
+type Across = Int where 290 <= it <= 780
+type Down = Int where 110 <= it <= 590
+
+test "wherever the dog stands and however he's tangled, a meal takes the same time" (
+  eater: Head,
+  x: Across,
+  y: Down,
+  facing: u8,
+  swings: List<(Head, Bearing)>,
+) {
+  var shift = quiet_shift()
+  shift.dog.body.shoulders = Vector { x: F64(x), y: F64(y) }
+  shift.dog.body.facing = F64(facing) / 40.0
+  for (head, bearing) in swings { shift.dog.necks.swing(head, bearing, true) }
+  shift.dog.necks.stretch(eater, 270)
+  expect ticks_eating(shift, eater) == 100
 }
 
 test "a thing travels at its own head's mouth, and never out over the river" {
