@@ -55,9 +55,12 @@ pub fn aim(shift: Shift, head: Head) -> Aim {
 
   mind = shift.mind(head)
   job = mind.job else return Aim {}
-  is_in_mouth = job.target is :item(id) and shift.items.held_id(head) == id
-  if mind.pause_left > 0 or mind.is_waking() or is_in_mouth { return Aim {} }
+  if mind.pause_left > 0 or mind.is_waking() or is_in_mouth(shift, head, job) { return Aim {} }
   Aim { point: targets.position(shift, job.target), strength: strength(shift, head, job) }
+}
+
+fn is_in_mouth(shift: Shift, head: Head, job: Job) -> Bool {
+  job.target is :item(id) and shift.items.held_id(head) == id
 }
 
 fn strength(shift: Shift, head: Head, job: Job) -> F64 {
@@ -168,9 +171,10 @@ pub fn take_turn(edit shift: Shift, head: Head) {
 }
 
 // A spot may be out in the river, so a head pulls toward it for a while whether it gets there or
-// not.
+// not. A mouthful's position is only where it would be dropped, which may be well away.
 fn is_at(shift: Shift, head: Head, job: Job) -> Bool {
   job.target is :pat | :spot(_, _)
+    or is_in_mouth(shift, head, job)
     or (targets.position(shift, job.target) is some(point) and shift.dog.touches(head, point))
 }
 
@@ -190,6 +194,14 @@ fn use_target(edit shift: Shift, head: Head, job: Job) {
   }
 
   claim targets.has_nothing_new(old shift, shift)
+
+  // Whatever he was doing before, he's now doing something that suits his target.
+  spec mind = (old shift).mind(head)
+  claim if mind.pause_left == 0
+      and not mind.is_waking()
+      and targets.lure(old shift, head, job.target) is not none {
+    shift.mind(head).makes_sense()
+  }
 
   match job.target {
     :item(id) => seize(edit shift, head, job, id)
