@@ -1,4 +1,4 @@
-import test_tabs { BrowserTab, becomes_true, css, wait }
+import test_tabs { BrowserTab, becomes_true, css, open_tab, wait }
 import ./helpers { click_on_bank, scoreboard, start_shift }
 
 with test_tabs
@@ -78,6 +78,13 @@ test "crossings are listed in order, and unbraiding gives their length back" {
   expect statuses(tab) == ["Unbraiding", "Unbraiding", "Unbraiding"]
   expect becomes_true(3s, () => tab.is_visible("Every neck is at its full length."))
   expect necks(tab) == ["100%", "100%", "100%"]
+}
+
+test "the braid's picture keeps its shape in a window that's 338 wide" {
+  tab = open_tab("/")
+  tab.resize(338, 700)
+  tab.click("Start First Night")
+  expect strands(tab) == ["gold", "green", "blue"]
 }
 
 // From here on, frames come often enough to time half a second by.
