@@ -87,6 +87,24 @@ test "the braid's picture keeps its shape in a window that's 338 wide" {
   expect strands(tab) == ["gold", "green", "blue"]
 }
 
+test "whatever the window and the screen, each canvas has as many rows as its shape needs" {
+  set_time_limit(120s)
+  (width, ratio) = each((316, 1.0), (337, 1.0), (338, 1.0), (278, 1.25), (390, 3.0), (1280, 1.0))
+  tab = open_tab("/")
+  tab.set_frame_rate(5)
+  tab.resize(width, 800, pixel_ratio: ratio)
+  tab.click("Start First Night")
+  wait(400ms)
+  for canvas in [css("#bank"), css("#braid"), css(".gobble .portrait")] {
+    box = tab.bounding_box(canvas)
+
+    // A canvas that hasn't been given a size is 300 by 150.
+    columns = tab.attribute(canvas, "width")?.to_float() else 300.0
+    rows = tab.attribute(canvas, "height")?.to_float() else 150.0
+    expect (rows - columns * box.height / box.width).abs() <= 1.0
+  }
+}
+
 // From here on, frames come often enough to time half a second by.
 fn watch_closely(tab: BrowserTab) {
   tab.set_frame_rate(60)
