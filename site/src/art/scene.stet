@@ -14,9 +14,10 @@ import ./scenery
 pub fn brush_for(canvas: HTMLCanvasElement, width: F64, height: F64) -> Brush? {
   pixels = (F64(canvas.client_width) * min(window.device_pixel_ratio, 2.0)).to_int_clamped(1, 2400)
   scale = F64(pixels) / width
-  if canvas.width != pixels {
+  rows = (height * scale).round().to_int_clamped()
+  if canvas.width != pixels or canvas.height != rows {
     canvas.width = pixels
-    canvas.height = (height * scale).round().to_int_clamped()
+    canvas.height = rows
   }
 
   pen = try canvas.get_context("2d")
