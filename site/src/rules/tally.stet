@@ -49,6 +49,11 @@ pub fn Tally.all_due(self) -> Int {
 
 // This rounds down, so that only a perfect shift gets 100.
 pub fn Tally.percent(self) -> Int {
+  spec done = @entries.count(entry => entry.done_by is not none)
+  claim if @entries.size > 0 {
+    result * @entries.size <= 100 * done < (result + 1) * @entries.size
+  }
+
   claim 0 <= result <= 100
   claim (result == 100) == (@entries.size > 0 and @entries.all(entry => entry.done_by is not none))
 
