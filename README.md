@@ -12,12 +12,32 @@ It's written in Stet, whose pages are experimental. It has been tried only in Ch
     stet test           # runs the tests, some of them in Chromium
     stet release        # writes the site to site/dist
 
+## Open questions for the owner
+
+1. **Is reach measured to the neck's end or to the mouth?** The neck's end stays inside the pale
+   circle, but a head works on what's up to 70 beyond it, which is a head's length. With the tightest
+   braid, that's more than the free neck itself. The alternative is to count the head in the length.
+2. **Should every head on a shared duty be thanked?** Only the one who finishes it gets the credit
+   and is cheered. So two heads can bark at Heracles throughout, and still be reported as neglected.
+3. **Should the keyboard be able to do all that a pointer can?** Keys can't choose among walkers, pull
+   at a spot or slow time. Bark goes to a sneak who has no head on him, so it can't put a second head
+   on Heracles while there's another. A key that steps through the targets would close most of that.
+4. **Should Heracles need several heads?** The menu says so, but Doze can turn him back alone.
+5. **Should an order always win a tug of war?** A sulking head's strongest craving pulls 1.12, and an
+   order 1, except for Twig's fetch. An order also has no time limit, so in a full braid a head can
+   strain for the cushion for 20 seconds.
+6. **Should a press on a muzzle always pick that head?** Where it's clearly nearer to a walker, as it is
+   during a sniff, the press sends the picked head to that walker instead.
+7. **Should an impostor who's never sniffed count as a sneak who got past?** He's only a missed arrival.
+8. **Is Night of Heroes too hard?** At an order every 1.25 seconds, the scripted player misses the third
+   laurel on about one night in six.
+
 ## How to play
 
 Drag a head to a target, and time slows while you aim. Or pick a head, and then click a target or
 press an order, which finds the most urgent one. Clicking bare ground makes the head pull that way.
 The whole ferry is a target, and a walker's badge is part of him. For a throw that's still in the
-air, click its shadow.
+air, click its shadow. A drag stays with the head that it began on, whoever is picked meanwhile.
 
 The picked head is painted in front. Behind it, Doze is in front of Twig, and Twig of Gobble. A press
 picks a head if it's within about a head's length of the end of a neck, and isn't clearly nearer to a
@@ -31,7 +51,7 @@ out at an edge. Necks, and what a mouth holds, aren't part of a face.
 | S, B, F | Sniff, bark or fetch |
 | T, P | Send the head to its treat, or pat it |
 | U | Unbraid, which takes all three heads off their jobs |
-| Escape | Pause |
+| Escape | Pause or resume, once however long it's held |
 
 - **Gobble** sniffs twice as fast. Left alone he goes for cakes, then bones (which he eats), then his dish.
 - **Twig** pulls hardest when he's sent to fetch. Left alone he fetches sticks, then oars, or begs at the ferry.
@@ -63,16 +83,18 @@ proved of those three holds however the game is played.
 | No head reaches beyond the free length of its neck | A neck is never stretched past its free length, even just after a crossing. That length is 270, less 36 for each crossing that the head is in and 18 for each of the others. The braid and a free neck together are never longer than a whole neck | Turning that length into a place on the bank, and how near a head has to be to touch something |
 | Crossings are recorded in order | In a tick, each head in turn passes one neighbor at most. That either goes on the end of the record, or takes off the newest crossing if it's the top head going back. A seventh is refused. Giving an order or pressing Unbraid changes nothing in the record. The heads always fan out in the order that it gives, so none can pass another unrecorded | When heads choose to cross, and which goes on top |
 | Only undoing them restores that length | No neck gets longer while the newest crossing is in its place, and undoing one gives back just what it cost. A tick of unbraiding makes no crossing and takes out only the newest. It never gets stuck, and goes on until the braid is out, unless there's an order or the bell | That unbraiding takes no more than four seconds |
-| An idle head picks a target by its own cravings | Every tick gives each idle head a turn, unless he's waking or they're unbraiding. He goes for what he craves most of all that's on the bank and in no other mouth, and the nearest in a tie. There's always something. His wait for an order runs out within 45 such ticks. Each head's tastes are in the order given above, and no two crave the same thing | What counts as idle, measuring the distances, how hard he pulls, and that he gets there |
+| An idle head picks a target by its own cravings | Every tick gives each idle head a turn, unless he's waking or they're unbraiding. He goes for what he craves most of all that's on the bank and in no other mouth, and the nearest in a tie. There's always something. His wait for an order runs out within 45 such ticks. Each head's tastes are in the order given above, except that Twig with a mouthful wants only the ferry. No two crave the same thing | What counts as idle, measuring the distances, how hard he pulls, and that he gets there |
 | Each holds at most one thing | A mouth has room for one thing, by its type. What it holds exists and is in no other mouth, and taking a second thing leaves the first in the world | Where a dropped thing ends up, and dropping it to bark |
-| A press on a face picks the head that you see there | The picked head is last in the order of painting, and the others keep theirs. Given which faces cover a point, a press that picks a head picks the last of them in that order, or the nearest head if there are none. Faces never change whether it picks a head | The faces' rough shapes, that the page paints in that order, and finding the nearest head |
+| When a press on a face picks a head, it's the one that you see there | The picked head is last in the order of painting, and the others keep theirs. Given which faces cover a point, a press that picks a head picks the last of them in that order, or the nearest head if there are none. Faces never change whether it picks a head | The faces' rough shapes, that the page paints in that order, and finding the nearest head |
 | A woken head waits half a second before it starts on an order | An order or Unbraid starts a wait of 30 ticks for a napping head, unless the order is to the cushion that he's on. Each tick takes just one off it, and nothing else shortens it or starts it again. Until it's over, a tick has him aim at nothing, leaves his order and his mouth as they were, and credits him with no duty | When a head counts as napping, that a head with no aim doesn't pull, and that the page runs sixty ticks a second |
+| A head's card says what he's doing | What a head is doing always suits his target, so he begs only at the ferry or the dish, and barks only at a walker | The words on the card |
 | Each duty is tallied once | For each kind of duty, the number tallied and the number still open add up to the number that have come up. By the bell, the tally has all of the timetable's, and a sneak for each impostor who was sniffed. No entry is changed or removed. A head is credited only if he's touching the walker that he was sent to, or the ferry with a throw in his mouth | What's on each night's timetable, how long a duty takes, and when an open one is missed |
-| The tally and the report | The total agrees with the counts by duty and by head, and only a perfect shift scores 100%. A mood rises only in a tick that ends an order of that head's. Its average is of a reading at the start and one each second, rounded down, and the heads named are just those with the lowest | How much an order cheers a head, sulking, the laurels, and the best scores |
+| The tally and the report | The total agrees with the counts by duty and by head. The score is the share of duties done, rounded down, so only a perfect shift scores 100%. A mood rises only in a tick that ends an order of that head's. Its average is of a reading at the start and one each second, rounded down, and the heads named are just those with the lowest | How much an order cheers a head, sulking, the laurels, and the best scores |
 
-The proofs stop at the rules. The body's motion, that the controls reach the rules, and what the page
-shows are only tested. Nothing proves that the page never panics: an index or a sum that the compiler
-can't show to be safe is checked at run time, and so are the saved scores as they're read.
+The proofs stop at the rules. The body's motion, what the pointer or a key sends a head to, and what
+the page shows are only tested. Nothing proves that the page never panics: an index or a sum that the
+compiler can't show to be safe is checked at run time, and so are the saved scores as they're read. If
+one of those can't be read, they all start afresh.
 
 The tests play whole shifts with a careless player, and check the crossings and each idle head's choice
 at every tick. A steady player shows that nights with drawn seeds can be won (90% of duties), at an

@@ -35,7 +35,7 @@ table effort(head: Head, duty: Duty) -> Int {
   _       | _      => 2
 }
 
-// An order outpulls any one craving, though not by much.
+// An order outpulls any one craving, though not by much, except a sulking head's strongest.
 table craving_strength(craving: Int) -> F64 {
   3    => 0.8
   2    => 0.55
