@@ -194,6 +194,7 @@ fn use_target(edit shift: Shift, head: Head, job: Job) {
   }
 
   claim targets.has_nothing_new(old shift, shift)
+  claim every other: Head { other == head or sits_out(old shift, shift, other) }
 
   // Whatever he was doing before, he's now doing something that suits his target.
   spec mind = (old shift).mind(head)
