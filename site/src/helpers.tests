@@ -15,11 +15,13 @@ pub fn scoreboard(tab: BrowserTab) -> List<Text> { tab.texts(css(".scoreboard dd
 fn scale(tab: BrowserTab) -> F64 { tab.bounding_box(css("#bank")).width / 960.0 }
 
 pub fn color_on_bank(tab: BrowserTab, x: F64, y: F64) -> TestColor {
-  tab.color_at(css("#bank"), x * scale(tab), y * scale(tab))
+  unit = scale(tab)
+  tab.color_at(css("#bank"), x * unit, y * unit)
 }
 
 pub fn point_at(tab: BrowserTab, x: F64, y: F64) {
-  tab.point_at(css("#bank"), x * scale(tab), y * scale(tab))
+  unit = scale(tab)
+  tab.point_at(css("#bank"), x * unit, y * unit)
 }
 
 pub fn click_on_bank(tab: BrowserTab, x: F64, y: F64) {

@@ -236,21 +236,20 @@ fn owner_of(color: TestColor) -> Text? {
 
 test "whoever is picked, a click in the pile picks the head whose color is painted there" {
   set_time_limit(120s)
+  key = each("1", "2", "3")
   tab = piled_shift()
-  for key in ["1", "2", "3"] {
-    tab.press(key)
-    wait(200ms)
-    var seen = Set<Text>()
-    for y in 534..=558 by 6 {
-      for x in 572..=608 by 6 {
-        owner = owner_of(color_on_bank(tab, F64(x), F64(y))) else continue
-        click_on_bank(tab, F64(x), F64(y))
-        expect (key, x, y, picked(tab)) == (key, x, y, owner)
-        seen.add(owner)
-        tab.press(key)
-      }
+  tab.press(key)
+  wait(200ms)
+  var seen = Set<Text>()
+  for y in 534..=558 by 6 {
+    for x in 572..=608 by 6 {
+      owner = owner_of(color_on_bank(tab, F64(x), F64(y))) else continue
+      click_on_bank(tab, F64(x), F64(y))
+      expect (key, x, y, picked(tab)) == (key, x, y, owner)
+      seen.add(owner)
+      tab.press(key)
     }
-
-    expect seen.size == 2
   }
+
+  expect seen.size == 2
 }
