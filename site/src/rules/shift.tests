@@ -285,3 +285,66 @@ test "a crossing and its undoing are each news for two seconds" {
   shift.advance()
   expect events(shift).is_empty()
 }
+
+// How much each head has been cheered in all. A mood starts at 70%, and sinks by 1% in 40 ticks.
+fn gains(shift: Shift) -> List<Int> { moods(shift).map(mood => mood - (2800 - shift.tick) / 40) }
+
+fn orders(shift: Shift) -> List<Bool> { shift.minds.map(mind => mind.has_order()) }
+
+// A quiet shift with one walker, to whom these heads have just been sent.
+fn set_on(role: Role, heads: [Head]) -> Shift {
+  var shift = quiet_shift()
+  send_in(edit shift, 0, role)
+  for head in heads { expect shift.order(head, :walker(0)) }
+  shift
+}
+
+fn count_doing(shift: Shift, activity: mind.Activity) -> Int {
+  shift.minds.count(it => it.activity == activity)
+}
+
+test "two heads who sniff one shade are both thanked, in the tick that it's done" {
+  var shift = set_on(:shade, [:gobble, :twig])
+  run_until(edit shift, it => count_doing(it, :sniffing) == 2)
+  run_until(edit shift, it => orders(it) != [true, true, false])
+  expect orders(shift) == [false, false, false] and gains(shift) == [8, 8, 0]
+  run(edit shift, 2)
+  expect gains(shift) == [8, 8, 0] and (shift.tally.done(:sniff), shift.tally.due(:sniff)) == (1, 1)
+}
+
+test "a head who was sent elsewhere, or hasn't got there yet, isn't thanked" {
+  var shift = set_on(:shade, [:gobble, :twig])
+  run_until(edit shift, it => count_doing(it, :sniffing) == 2)
+  expect shift.order(:twig, :spot(400, 300))
+  run_until(edit shift, it => it.walkers[0].effort_left <= 12)
+  expect shift.order(:doze, :walker(0))
+  run_until(edit shift, it => it.tally.done(:sniff) == 1)
+  expect entries(shift) == [(:sniff, :gobble)] and shift.mind(:twig).has_order()
+  run(edit shift, 4)
+  expect gains(shift) == [8, 0, 0]
+}
+
+test "those who sniffed an impostor wait for an order, and a head on his way goes on to bark" {
+  var shift = set_on(:impostor, [:gobble, :twig])
+  run_until(edit shift, it => count_doing(it, :sniffing) == 2 and it.walkers[0].effort_left <= 18)
+  expect shift.order(:doze, :walker(0))
+  run_until(edit shift, it => it.tally.done(:sniff) == 1)
+  expect orders(shift) == [false, false, true] and gains(shift) == [8, 8, 0]
+  expect shift.minds.map(it => it.pause_left) == [45, 45, 0]
+  run_until(edit shift, it => it.tally.done(:bark) == 1)
+  expect shift.tally.done_by(:doze) == 1 and gains(shift) == [8, 8, 8]
+}
+
+test "Doze is as cheered by helping with Orpheus as by turning him back himself" {
+  var alone = set_on(:orpheus, [:doze])
+  run_until(edit alone, it => it.tally.done(:bark) == 1)
+  expect gains(alone) == [0, 0, 29]
+
+  var shift = set_on(:orpheus, [:gobble, :doze])
+  run_until(edit shift, it => count_doing(it, :barking) == 2)
+
+  // Gobble's turn comes first, so the next bark is the last.
+  shift.walkers[0].effort_left = 2
+  shift.advance()
+  expect entries(shift) == [(:bark, :gobble)] and gains(shift) == [8, 0, 29]
+}
