@@ -42,6 +42,10 @@ pub fn Mood.average(self) -> Int {
 
 pub spec fn Mood.is_above(self, other: Mood) -> Bool { @points > other.points }
 
+pub spec fn Mood.is_cheered_by(self, percent: Int, before: Mood) -> Bool {
+  @points == min(before.points + percent * points_a_percent, full)
+}
+
 // The heads that were least happy, given each one's average mood. There are several only in a tie.
 pub fn most_neglected(averages: [Int; 3]) -> List<Head> {
   claim every head: Head {

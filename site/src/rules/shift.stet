@@ -259,6 +259,7 @@ fn Shift.take_turns(edit self) {
       and (identical(@mind(head).mood, mind.mood) or (mind.has_order() and @mind(head).job is none))
   }
 
+  claim every head: Head { ledger.has_had_his_due(old self, self, head) }
   claim every head: Head {
     if old @mind(head).makes_sense() { @mind(head).makes_sense() }
   }
