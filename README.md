@@ -61,6 +61,10 @@ out at an edge. Necks, and what a mouth holds, aren't part of a face.
   half second, and further orders change only his target. There's no wait if a nap ends by itself, or
   for a craving.
 - A shade with feet is alive under the sheet. Once he's been sniffed, he has to be turned back too.
+- When a head finishes a sniff or a bark, any other is a helper if he's still under orders to that
+  walker, and has spent a tick of that order on that duty. His order ends in the same tick, and he's
+  cheered as much as if he had finished it. The duty counts once, for the finisher, and the report says
+  how many each head helped with. Sending a head to the walker that he's already on is the same order.
 - A head that passes another goes over it. The newest crossing comes out when its top head goes back.
   If the other climbs over instead, they twist further. After six crossings, necks can only uncross.
 - A head is idle unless it has an order, is in the middle of a meal, or is waiting for an order, as it

@@ -190,8 +190,9 @@ dialog footer { position: sticky; bottom: 0; margin-top: 0.75rem; padding-block:
 .feelings { display: grid; grid-template-columns: repeat(3, minmax(0, 1fr)); gap: 0.5rem; margin: 0; padding: 0 }
 
 .feelings li {
-  display: grid;
-  justify-items: center;
+  display: flex;
+  flex-direction: column;
+  align-items: center;
   gap: 0.15rem;
   margin: 0;
   padding: 0.75rem 0.6rem;
@@ -205,6 +206,8 @@ dialog footer { position: sticky; bottom: 0; margin-top: 0.75rem; padding-block:
 .feelings .portrait { width: 5rem; height: 5rem }
 .feelings strong { color: var(--head); font: 700 1.2rem var(--font-heading) }
 .feelings small { color: var(--faded) }
+/* The graphs stay level, though only a head who helped has a second line. */
+.feelings span:last-of-type { margin-bottom: auto }
 .feelings svg { width: 100%; height: 3rem; margin-block: 0.25rem; overflow: visible; background: var(--glaze) }
 .feelings svg * { fill: none; vector-effect: non-scaling-stroke }
 .feelings polyline { stroke: var(--head); stroke-width: 2; stroke-linejoin: round }

@@ -68,10 +68,12 @@ view Feelings() {
   <ul class="feelings">
     for head in Head.all {
       mood = play.shift.mind(head).mood
+      helped = play.shift.tally.helped_by(head)
       <li class={head.name} class.neglected={@neglected.has(head)}>
         <Portrait face={Face { head, activity: :resting, is_sad: @neglected.has(head) }}/>
         <strong>{head.title}</strong>
         <span>{play.shift.tally.done_by(head).with_noun("duty", "duties")}</span>
+        if helped > 0 { <span>"Helped with {helped}"</span> }
         <MoodLine mood={mood} label="{head.title}’s mood through the shift"/>
         <small>"Average mood {mood.average()}%"</small>
       </li>

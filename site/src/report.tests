@@ -42,6 +42,25 @@ test "the report tallies the duties, and names the head that got no attention" {
   expect tab.texts(css(".best")) == ["Best 20%"]
 }
 
+test "a shared duty counts once, and the report says who helped" {
+  set_time_limit(120s)
+  tab = start_shift()
+  wait(2s)
+  for key in ["1", "s", "2", "s"] { tab.press(key) }
+  wait_for_report(tab)
+  expect tab.texts(css(".tally dd"))[0] == "1 of 7"
+
+  // Twig also fetched both sticks by himself.
+  expect tab.texts(css(".feelings .gobble > span")) == ["1 duty"]
+  expect tab.texts(css(".feelings .twig > span")) == ["2 duties", "Helped with 1"]
+  expect tab.texts(css(".feelings .doze > span")) == ["0 duties"]
+  expect tab.is_visible("Doze felt the most neglected.")
+
+  // The graphs are level, which can be measured only once the dialog has slid into place.
+  (twig, doze) = (css(".feelings .twig svg"), css(".feelings .doze svg"))
+  expect becomes_true(30s, () => tab.bounding_box(twig).y == tab.bounding_box(doze).y)
+}
+
 test "a worse shift leaves the record alone, and three ignored heads tie" {
   set_time_limit(120s)
   tab = start_shift()

@@ -212,7 +212,13 @@ test "the steady player usually wins, and each night is harder than the last" {
 
 test "on the hardest night, it pays to unbraid" {
   set_time_limit(120s)
-  expect play_well(:heroes, 0) > play_well(:heroes, 0, uses_unbraid: false)
+
+  // It doesn't on every night, so no one seed can show it.
+  gains = List.filled_by(
+    20,
+    seed => play_well(:heroes, seed) - play_well(:heroes, seed, uses_unbraid: false),
+  )
+  expect gains.count(gain => gain > 0) > gains.count(gain => gain < 0)
   expect average_score(seed => play_well(:heroes, seed))
     > average_score(seed => play_well(:heroes, seed, uses_unbraid: false))
 }

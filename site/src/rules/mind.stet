@@ -40,6 +40,11 @@ pub fn Mind.has_order(self) -> Bool { @job is some(job) and job.is_ordered }
 
 pub fn Mind.is_waking(self) -> Bool { @waking_left > 0 }
 
+// He has an order to this target, and nothing to wait for.
+pub fn Mind.is_carrying_out(self, target: Target) -> Bool {
+  @has_order() and @job?.target == target and @pause_left == 0 and not @is_waking()
+}
+
 // A head is idle unless it has an order, is waiting for one, or is in the middle of a meal.
 pub fn Mind.is_idle(self) -> Bool {
   not @has_order() and @pause_left == 0 and @activity != :eating

@@ -213,8 +213,14 @@ pub fn Shift.announce(edit self, event: Event, position: Vector) {
   @news.push(News { event, position, tick: @tick })
 }
 
-pub fn Shift.settle(edit self, duty: Duty, done_by: Head?, position: Vector) {
-  @tally.record(duty, done_by)
+pub fn Shift.settle(
+  edit self,
+  duty: Duty,
+  done_by: Head?,
+  position: Vector,
+  helpers: List<Head> = [],
+) {
+  @tally.record(duty, done_by, helpers: helpers)
   @announce(if done_by is none { :missed(duty) } else { :done(duty) }, position)
 }
 
@@ -267,6 +273,7 @@ fn Shift.take_turns(edit self) {
   claim ledger.balances(old self, self) and @tally.extends(old @tally)
   claim if ledger.knows_who_is_who(old self) { ledger.knows_who_is_who(self) }
 
+  had_order = @minds.map(mind => mind.has_order())
   for turn, head in Head.all {
     invariant every other: Head {
       if Int(other) < turn {
@@ -276,6 +283,8 @@ fn Shift.take_turns(edit self) {
       }
     }
 
+    // A helper who has just been thanked starts his wait with the finisher, in the next tick.
+    if had_order[turn] and not @mind(head).has_order() { continue }
     work.take_turn(edit self, head)
   }
 }

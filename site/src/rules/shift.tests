@@ -289,6 +289,8 @@ test "a crossing and its undoing are each news for two seconds" {
 // How much each head has been cheered in all. A mood starts at 70%, and sinks by 1% in 40 ticks.
 fn gains(shift: Shift) -> List<Int> { moods(shift).map(mood => mood - (2800 - shift.tick) / 40) }
 
+fn helped(shift: Shift) -> List<Int> { Head.all.map(head => shift.tally.helped_by(head)) }
+
 fn orders(shift: Shift) -> List<Bool> { shift.minds.map(mind => mind.has_order()) }
 
 // A quiet shift with one walker, to whom these heads have just been sent.
@@ -310,6 +312,7 @@ test "two heads who sniff one shade are both thanked, in the tick that it's done
   expect orders(shift) == [false, false, false] and gains(shift) == [8, 8, 0]
   run(edit shift, 2)
   expect gains(shift) == [8, 8, 0] and (shift.tally.done(:sniff), shift.tally.due(:sniff)) == (1, 1)
+  expect entries(shift) == [(:sniff, :twig)] and helped(shift) == [1, 0, 0]
 }
 
 test "a head who was sent elsewhere, or hasn't got there yet, isn't thanked" {
@@ -321,7 +324,7 @@ test "a head who was sent elsewhere, or hasn't got there yet, isn't thanked" {
   run_until(edit shift, it => it.tally.done(:sniff) == 1)
   expect entries(shift) == [(:sniff, :gobble)] and shift.mind(:twig).has_order()
   run(edit shift, 4)
-  expect gains(shift) == [8, 0, 0]
+  expect gains(shift) == [8, 0, 0] and helped(shift) == [0, 0, 0]
 }
 
 test "those who sniffed an impostor wait for an order, and a head on his way goes on to bark" {
@@ -347,4 +350,13 @@ test "Doze is as cheered by helping with Orpheus as by turning him back himself"
   shift.walkers[0].effort_left = 2
   shift.advance()
   expect entries(shift) == [(:bark, :gobble)] and gains(shift) == [8, 0, 29]
+}
+
+test "napping to Orpheus's lullaby is no help, even if Doze is told to bark at the last moment" {
+  var shift = set_on(:orpheus, [:gobble])
+  run_until(edit shift, it => it.walkers[0].effort_left <= 10)
+  expect shift.mind(:doze).activity == :napping
+  if each(false, true) { expect shift.order(:doze, :walker(0)) }
+  run(edit shift, 2)
+  expect gains(shift) == [8, 0, 0] and helped(shift) == [0, 0, 0]
 }

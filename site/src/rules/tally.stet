@@ -7,17 +7,18 @@ pub table Duty | title: Str {
   fetch        | "Throws fetched"
 }
 
-// A duty that was missed was done by nobody.
-pub data Entry { duty: Duty, done_by: Head? }
+// A duty that was missed was done by nobody. One that was shared counts for the head who finished
+// it.
+pub data Entry { duty: Duty, done_by: Head?, helpers: List<Head> }
 
 pub data Tally { entries: List<Entry> = [] }
 
-pub fn Tally.record(edit self, duty: Duty, done_by: Head?) {
-  claim @entries == old @entries + [Entry { duty, done_by }]
+pub fn Tally.record(edit self, duty: Duty, done_by: Head?, helpers: List<Head> = []) {
+  claim @entries == old @entries + [Entry { duty, done_by, helpers }]
   claim every other: Duty { @due(other) == old @due(other) + Int(other == duty) }
   claim every head: Head { @done_by(head) == old @done_by(head) + Int(done_by == head) }
 
-  @entries.push(Entry { duty, done_by })
+  @entries.push(Entry { duty, done_by, helpers })
 }
 
 // Entries may have been added, but none has been changed or taken out.
@@ -32,6 +33,8 @@ pub fn Tally.done(self, duty: Duty) -> Int {
 }
 
 pub fn Tally.done_by(self, head: Head) -> Int { @entries.count(entry => entry.done_by == head) }
+
+pub fn Tally.helped_by(self, head: Head) -> Int { @entries.count(entry => entry.helpers.has(head)) }
 
 pub fn Tally.all_done(self) -> Int {
   // The total agrees with both ways of breaking it down.

@@ -268,13 +268,22 @@ fn confront(edit shift: Shift, head: Head, id: Int) {
   shift.walkers[id] = walker
   if done is none { return }
 
-  shift.settle(duty, head, walker.position)
+  helpers = Head.all.filter(other => other != head and has_worked_on(shift, other, id))
+  shift.settle(duty, head, walker.position, helpers: helpers)
   if walker.needs_attention() {
     shift.announce(:unmasked, walker.position)
     shift.unmasked = proof_only(shift.unmasked + [id])
   }
 
   finish(edit shift, head)
+  for helper in helpers { finish(edit shift, helper) }
+}
+
+// He has spent a tick of his present order on this walker. That was on the walker's present duty,
+// since unmasking an impostor ends the order of everyone who sniffed him.
+fn has_worked_on(shift: Shift, head: Head, id: Int) -> Bool {
+  mind = shift.mind(head)
+  mind.is_carrying_out(:walker(id)) and mind.job is some(job) and job.ticks > 0
 }
 
 fn finish(edit shift: Shift, head: Head) {

@@ -231,9 +231,12 @@ fn check_thanks(edit shift: Shift, edit worked_on: [Int?; 3]) {
     id = sent_to(before, finisher) else panic("he was sent there")
 
     // Those whose turns come before the finisher's have had this tick too.
-    thanked += Head.all.filter(head => {
+    team = Head.all.filter(head => {
       worked_on[Int(head)] == id or (is_in_reach(before, head, id) and Int(head) <= Int(finisher))
     })
+
+    expect entry.helpers == team.filter(head => head != finisher)
+    thanked += team
   }
 
   for head in Head.all {
