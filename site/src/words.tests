@@ -1,6 +1,7 @@
 import ./rules/bank
 import ./rules/items { Item }
 import ./rules/vector { Vector }
+import ./rules/walkers { Walker }
 
 fn run_until(edit shift: Shift, is_done: fn(Shift) -> Bool) {
   while not is_done(shift) and not shift.is_over() { shift.advance() }
@@ -35,4 +36,23 @@ test "Gobble isn't said to beg Charon while he waits under a falling cake" {
   shift.items.add(Item { kind: :cake, thrown_from: Vector {}, position: bank.dish })
   shift.advance()
   expect status(shift, :gobble) == "Craving the honey cake"
+}
+
+test "a head who barks at Heracles is said to need help, for just as long as he's the only one" {
+  var shift = Shift { night: :heroes, timetable: [] }
+  shift.walkers[0] = Walker(:heracles, Vector { x: 400.0, y: 400.0 }, [bank.gate])
+  shift.walkers[1] = Walker(:robber, Vector { x: 400.0, y: 300.0 }, [bank.gate])
+  expect shift.order(:doze, :walker(0)) and shift.order(:gobble, :walker(1))
+  run_until(edit shift, it => it.minds.count(mind => mind.activity == :barking) == 2)
+  expect status(shift, :gobble) == "Barking at a tomb robber"
+  expect status(shift, :doze) == "Barking at Heracles, and needs help"
+
+  expect shift.order(:twig, :walker(0))
+  expect status(shift, :doze) == "Barking at Heracles, and needs help"
+  run_until(edit shift, it => it.mind(:twig).activity == :barking)
+  expect [status(shift, :twig), status(shift, :doze)]
+    == ["Barking at Heracles", "Barking at Heracles"]
+
+  expect shift.order(:doze, :pat)
+  expect status(shift, :twig) == "Barking at Heracles, and needs help"
 }

@@ -360,3 +360,55 @@ test "napping to Orpheus's lullaby is no help, even if Doze is told to bark at t
   run(edit shift, 2)
   expect gains(shift) == [8, 0, 0] and helped(shift) == [0, 0, 0]
 }
+
+test "Doze alone barks at Heracles all the way to the gate, and doesn't wear him down" {
+  var shift = set_on(:heracles, [:doze])
+  var barked = 0
+  while shift.walkers.get(0) is some(heracles) {
+    expect heracles.effort_left == 1100 and shift.mind(:doze).has_order()
+    shift.advance()
+    barked += count_doing(shift, :barking)
+  }
+
+  run(edit shift, 2)
+  expect barked > 500 and entries(shift) == [(:bark, none)] and gains(shift) == [0, 0, 0]
+}
+
+// Runs until Heracles turns back or `limit` is reached, and counts the ticks in which he's barked
+// at by the whole team.
+fn ticks_together(edit shift: Shift, team: Int, limit: Int = 1000) -> Int {
+  var ticks = 0
+  while ticks < limit and shift.tally.entries.is_empty() {
+    shift.advance()
+    if count_doing(shift, :barking) == team or shift.tally.done(:bark) == 1 { ticks += 1 }
+  }
+
+  ticks
+}
+
+fn ticks_for_team(team: [Head]) -> Int {
+  var shift = set_on(:heracles, team)
+
+  // Two of three may get there first, so he starts afresh once they all have.
+  run_until(edit shift, it => count_doing(it, :barking) == team.size)
+  shift.walkers[0].effort_left = Role.heracles.effort
+  ticks = ticks_together(edit shift, team.size)
+  expect gains(shift) == Head.all.map(head => if team.has(head) { 8 } else { 0 })
+  expect shift.tally.done(:bark) == 1 and helped(shift).sum() == team.size - 1
+  ticks
+}
+
+test "two or three heads wear Heracles down, each at his usual rate" {
+  expect ticks_for_team([:gobble, :twig]) == 275
+  expect ticks_for_team([:doze, :twig]) == 184
+  expect ticks_for_team(Head.all) == 138
+}
+
+test "Heracles stays as worn down as he was, while Gobble is left alone with him" {
+  var shift = set_on(:heracles, [:gobble, :twig])
+  expect ticks_together(edit shift, 2, limit: 100) == 100
+  expect shift.order(:twig, :pat)
+  run(edit shift, 1)
+  expect shift.mind(:gobble).activity == :barking and shift.order(:twig, :walker(0))
+  expect ticks_together(edit shift, 2) == 175 and shift.tally.done(:bark) == 1
+}
