@@ -1,6 +1,7 @@
 // The books that the tally is proved against: each duty that has come up is either still open on
 // the bank, or has one entry. None of this is built into the page.
 import ./bank
+import ./cravings { Target }
 import ./heads { Head }
 import ./items { Item }
 import ./nights { Cue }
@@ -119,4 +120,24 @@ pub spec fn has_had_his_due(before: Shift, after: Shift, head: Head) -> Bool {
   if job.ticks > 0 { return is_thanked }
   identical(now.mood, was.mood)
     or (is_thanked and before.dog.touches(head, before.walkers[id].position))
+}
+
+spec fn can_bark_at(shift: Shift, head: Head, id: Int) -> Bool {
+  mind = shift.mind(head)
+  mind.has_order()
+    and mind.job?.target == Target.walker(id)
+    and not mind.is_waking()
+    and shift.walkers.get(id) is some(walker)
+    and shift.dog.touches(head, walker.position)
+}
+
+// Heracles never recovers, and is worn down only if two heads who were sent to him can both bark.
+pub spec fn heracles_takes_two(before: Shift, after: Shift) -> Bool {
+  every id, was in before.walkers {
+    if was.role == :heracles and after.walkers.get(id) is some(now) {
+      now.effort_left == was.effort_left
+        or (now.effort_left < was.effort_left
+          and Head.all.count(head => can_bark_at(before, head, id)) >= 2)
+    }
+  }
 }

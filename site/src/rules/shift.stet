@@ -169,6 +169,9 @@ pub fn Shift.advance(edit self) {
   claim if ledger.is_in_order(old self) { ledger.is_in_order(self) }
   claim @tally.extends(old @tally)
 
+  // One head alone never wears Heracles down.
+  claim if ledger.knows_who_is_who(old self) { ledger.heracles_takes_two(old self, self) }
+
   // Everything that's due by now has come in.
   claim if not old @is_over() and @timetable.get(@next_cue) is some(cue) { cue.tick > @tick }
 

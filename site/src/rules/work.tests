@@ -279,3 +279,36 @@ test "whoever is still on a duty when it's done is thanked once, and nobody else
 
   for _ in 0..300 { check_thanks(edit shift, edit worked_on) }
 }
+
+fn check_wear(edit shift: Shift) {
+  before = copy shift
+  shift.advance()
+  was = before.walkers.get(0) else return
+  now = shift.walkers.get(0) else return
+  barkers = Head.all.filter(head => is_in_reach(before, head, 0))
+  wear = barkers.sum(head => if head == :doze { 4 } else { 2 })
+  expect now.effort_left == max(was.effort_left - if barkers.size >= 2 { wear } else { 0 }, 0)
+  if now.effort_left > 0 {
+    expect barkers.all(head => shift.mind(head).activity == :barking)
+  } else if was.effort_left > 0 {
+    expect barkers.all(head => shift.mind(head).mood.percent() > before.mind(head).mood.percent())
+  }
+}
+
+type Effort = Int where 1 <= it <= 1100
+
+test "however heads come and go, Heracles is worn down in just the ticks when two or more bark" (
+  effort_left: Effort,
+  other: Role,
+  calls: Calls,
+) {
+  set_time_limit(120s)
+  var shift = crowded_shift((:heracles, other))
+  shift.walkers[0].effort_left = effort_left
+  for (given, gap) in calls {
+    call(edit shift, given)
+    for _ in 0..gap { check_wear(edit shift) }
+  }
+
+  for _ in 0..300 { check_wear(edit shift) }
+}
