@@ -65,6 +65,9 @@ out at an edge. Necks, and what a mouth holds, aren't part of a face.
   walker, and has spent a tick of that order on that duty. His order ends in the same tick, and he's
   cheered as much as if he had finished it. The duty counts once, for the finisher, and the report says
   how many each head helped with. Sending a head to the walker that he's already on is the same order.
+- Heracles is worn down only while at least two heads are barking at him, each at his usual rate, and
+  he never recovers. A lone barker keeps his order, and his card says that he needs help. A head who
+  gets to Heracles just in time for the last bark has helped.
 - A head that passes another goes over it. The newest crossing comes out when its top head goes back.
   If the other climbs over instead, they twist further. After six crossings, necks can only uncross.
 - A head is idle unless it has an order, is in the middle of a meal, or is waiting for an order, as it

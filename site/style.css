@@ -121,6 +121,9 @@ section h2 {
 .name small { margin-inline-end: auto; color: var(--faded) }
 .doing { overflow: hidden; text-overflow: ellipsis; white-space: nowrap }
 
+/* A call for help is set smaller, so that all of it shows and the buttons below don't move. */
+.doing.long { overflow: visible; font-size: 0.75rem; line-height: 1lh; white-space: normal }
+
 .gauges { display: grid; grid-template-columns: 1fr 1fr; gap: 0.75rem }
 .gauge { display: grid; grid-template-columns: 1fr auto; color: var(--faded); font-size: 0.75rem }
 .gauge.low { --head: var(--alarm); color: var(--alarm) }
@@ -224,6 +227,7 @@ dialog footer { position: sticky; bottom: 0; margin-top: 0.75rem; padding-block:
   .head .portrait { grid-row: auto; width: 1.9rem; height: 1.9rem }
   .name strong { font-size: 1rem }
   .doing { grid-column: 1 / -1; height: 2.5em; font-size: 0.8rem; line-height: 1.25; white-space: normal }
+  .doing.long { height: auto; min-height: 2.25rem; margin-block: -0.125rem; line-height: 1 }
   .gauges { grid-column: 1 / -1; grid-template-columns: 1fr; gap: 0.2rem }
   .feelings .portrait { width: 3.5rem; height: 3.5rem }
 }

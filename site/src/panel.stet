@@ -30,6 +30,7 @@ pub view Portrait(face: Face) {
 
 view HeadCard(head: Head) {
   live mood = play.shift.mind(head).mood
+  live status = words.status(play.shift, head)
   live neck = 100 * play.shift.dog.necks.braid.free_length(head) / neck_length
 
   <button
@@ -45,7 +46,7 @@ view HeadCard(head: Head) {
       <small>{head.nature}</small>
       <KeyCaps keys="{Int(head) + 1}"/>
     </span>
-    <span class="doing" id="status-{head.name}">{words.status(play.shift, head)}</span>
+    <span class="doing" class.long={@status.size > 30} id="status-{head.name}">{@status}</span>
     <span class="gauges">
       <Gauge label="Mood" percent={@mood.percent()} is_low={@mood.is_sulking()}/>
       <Gauge label="Neck" percent={@neck} is_low={@neck < 55}/>

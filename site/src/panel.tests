@@ -164,3 +164,28 @@ test "a second order neither shortens Doze's waking nor starts it again" {
   tab.press("p")
   expect doze_after_waking(tab, gone: 250ms) == "Being patted"
 }
+
+fn card_heights(tab: BrowserTab) -> List<F64> {
+  [(1280, 800), (667, 375), (390, 800), (320, 568)].map(((width, height)) => {
+    tab.resize(width, height)
+    expect not tab.overflows_horizontally(css(".doze .doing"))
+    tab.bounding_box(css(".head.doze")).height
+  })
+}
+
+test "a lone barker's card says that he needs help with Heracles, and has room to" {
+  set_time_limit(120s)
+  plea = "Barking at Heracles, and needs help"
+  tab = start_shift("Night of Heroes")
+  usual_heights = card_heights(tab)
+  tab.press("3")
+  wait(42s)
+  for _ in 0..60 {
+    if statuses(tab)[2] == plea { break }
+    tab.press("b")
+    wait(200ms)
+  }
+
+  expect card_heights(tab) == usual_heights
+  expect statuses(tab)[2] == plea and tab.is_visible(css(".doze .doing.long"))
+}

@@ -13,6 +13,7 @@ pub fn status(shift: Shift, head: Head) -> Text {
   name = name_of(shift, job.target)
   match shift.mind(head).activity {
     :sniffing => "Sniffing {name}"
+    :barking if needs_help(shift, job.target) => "Barking at {name}, and needs help"
     :barking => "Barking at {name}"
     :eating => "Eating {name}"
     :napping => "Napping"
@@ -21,6 +22,11 @@ pub fn status(shift: Shift, head: Head) -> Text {
     :basking => "Being patted"
     :resting | :reaching => errand(shift, head, job)
   }
+}
+
+fn needs_help(shift: Shift, target: Target) -> Bool {
+  barkers = shift.minds.count(mind => mind.activity == :barking and mind.job?.target == target)
+  target is :walker(id) and shift.walkers.get(id) is some(it) and barkers < it.role.heads_needed
 }
 
 fn errand(shift: Shift, head: Head, job: Job) -> Text {

@@ -188,7 +188,6 @@ fn ticks_barking(take shift: Shift, head: Head, role: Role) -> Int {
 test "Doze barks twice as well as the others, unless he's sulking" {
   var shift = quiet_shift()
   expect Head.all.map(head => ticks_barking(shift, head, :robber)) == [75, 75, 38]
-  expect ticks_barking(shift, :doze, :heracles) == 275
   run(edit shift, 30)
   expect Head.all.map(head => ticks_barking(shift, head, :robber)) == [150, 150, 75]
 }
@@ -411,4 +410,15 @@ test "Heracles stays as worn down as he was, while Gobble is left alone with him
   run(edit shift, 1)
   expect shift.mind(:gobble).activity == :barking and shift.order(:twig, :walker(0))
   expect ticks_together(edit shift, 2) == 175 and shift.tally.done(:bark) == 1
+}
+
+test "a head who joins in for the very last bark at Heracles is thanked, whoever's turn is first" {
+  (first, second) = each((Head.gobble, Head.twig), (Head.twig, Head.gobble))
+  var shift = set_on(:heracles, [first])
+  shift.walkers[0].effort_left = 1
+  run(edit shift, 1)
+  expect shift.mind(first).activity == :barking and shift.order(second, :walker(0))
+  run_until(edit shift, it => it.mind(second).activity != :reaching)
+  expect entries(shift) == [(:bark, :gobble)] and helped(shift) == [0, 1, 0]
+  expect gains(shift) == [8, 8, 0]
 }

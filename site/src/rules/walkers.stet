@@ -2,17 +2,18 @@
 import ./tally { Duty }
 import ./vector { Vector }
 
-// Speed is in units a tick. A head usually puts in 2 of `effort` a tick. An impostor passes for a
-// shade until he's been sniffed, and is a gatecrasher from then on.
-pub table Role | title: Str      | duty: Duty | speed: F64 | effort: Int {
-  shade        | "a shade"       | :sniff     | 0.68       | 170
-  impostor     | "a shade"       | :sniff     | 0.68       | 170
-  gatecrasher  | "a gatecrasher" | :bark      | 1.0        | 150
-  robber       | "a tomb robber" | :bark      | 0.95       | 150
-  psyche       | "Psyche"        | :bark      | 0.85       | 150
-  orpheus      | "Orpheus"       | :bark      | 0.7        | 220
-  sisyphus     | "Sisyphus"      | :bark      | 1.15       | 150
-  heracles     | "Heracles"      | :bark      | 0.8        | 1100
+// Speed is in units a tick. A head usually puts in 2 of `effort` a tick, which counts only while
+// `heads_needed` are at it together. An impostor passes for a shade until he's been sniffed, and is
+// a gatecrasher from then on.
+pub table Role | title: Str      | duty: Duty | speed: F64 | effort: Int | heads_needed: Int {
+  shade        | "a shade"       | :sniff     | 0.68       | 170         | 1
+  impostor     | "a shade"       | :sniff     | 0.68       | 170         | 1
+  gatecrasher  | "a gatecrasher" | :bark      | 1.0        | 150         | 1
+  robber       | "a tomb robber" | :bark      | 0.95       | 150         | 1
+  psyche       | "Psyche"        | :bark      | 0.85       | 150         | 1
+  orpheus      | "Orpheus"       | :bark      | 0.7        | 220         | 1
+  sisyphus     | "Sisyphus"      | :bark      | 1.15       | 150         | 1
+  heracles     | "Heracles"      | :bark      | 0.8        | 1100        | 2
 }
 
 // A walker stays frozen for this long after a head has left off.

@@ -263,12 +263,19 @@ fn confront(edit shift: Shift, head: Head, id: Int) {
   // Nobody can bark with a full mouth.
   if duty == :bark { shift.items.drop(head) }
   _ = shift.mind(head).spend_tick(if duty == :bark { :barking } else { :sniffing })
+  partners = Head.all.filter(other => other != head and is_confronting(shift, other, id))
+  if 1 + partners.size < walker.role.heads_needed { return }
   done =
     walker.confront(effort(head, duty) / if shift.mind(head).mood.is_sulking() { 2 } else { 1 })
   shift.walkers[id] = walker
   if done is none { return }
 
-  helpers = Head.all.filter(other => other != head and has_worked_on(shift, other, id))
+  // Heads bark at Heracles as one, so a partner has helped even if his first turn is still to come.
+  helpers = Head.all.filter(other => {
+    (other != head and has_worked_on(shift, other, id))
+      or (walker.role.heads_needed > 1 and partners.has(other))
+  })
+
   shift.settle(duty, head, walker.position, helpers: helpers)
   if walker.needs_attention() {
     shift.announce(:unmasked, walker.position)
@@ -277,6 +284,14 @@ fn confront(edit shift: Shift, head: Head, id: Int) {
 
   finish(edit shift, head)
   for helper in helpers { finish(edit shift, helper) }
+}
+
+// He sniffs or barks at this walker in the present tick. His activity can't tell that, since it's a
+// tick out of date until he has had his turn.
+fn is_confronting(shift: Shift, head: Head, id: Int) -> Bool {
+  shift.mind(head).is_carrying_out(:walker(id))
+    and shift.walkers.get(id) is some(walker)
+    and shift.dog.touches(head, walker.position)
 }
 
 // He has spent a tick of his present order on this walker. That was on the walker's present duty,

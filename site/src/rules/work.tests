@@ -230,9 +230,11 @@ fn check_thanks(edit shift: Shift, edit worked_on: [Int?; 3]) {
     finisher = entry.done_by else continue
     id = sent_to(before, finisher) else panic("he was sent there")
 
-    // Those whose turns come before the finisher's have had this tick too.
+    // Those whose turns come before the finisher's have had this tick too, and at Heracles all
+    // have.
     team = Head.all.filter(head => {
-      worked_on[Int(head)] == id or (is_in_reach(before, head, id) and Int(head) <= Int(finisher))
+      has_had_tick = Int(head) <= Int(finisher) or before.walkers[id].role == :heracles
+      worked_on[Int(head)] == id or (has_had_tick and is_in_reach(before, head, id))
     })
 
     expect entry.helpers == team.filter(head => head != finisher)
