@@ -37,6 +37,28 @@ test "a second head takes the next arrival, but joins in on the only sneak" {
   expect target_for(shift, :twig, :bark) == Target.walker(2)
 }
 
+fn nearing_the_gate(role: Role, seconds: F64) -> Walker {
+  Walker(role, bank.gate - at(role.speed * 60.0 * seconds, 0.0), [bank.gate])
+}
+
+// Where Bark sends Twig and then Gobble, when Doze has an order to Heracles, who's 5 seconds out.
+fn next_two_barks(robber_seconds: F64) -> List<Target> {
+  var shift = Shift { night: :heroes, timetable: [] }
+  shift.walkers[0] = nearing_the_gate(:heracles, 5.0)
+  shift.walkers[1] = nearing_the_gate(:robber, robber_seconds)
+  expect shift.order(:doze, :walker(0))
+  [Head.twig, :gobble].map(head => {
+    target = target_for(shift, head, :bark) else panic("there are sneaks")
+    expect shift.order(head, target)
+    target
+  })
+}
+
+test "Bark sends a second head to Heracles, unless a free sneak is more urgent" {
+  expect next_two_barks(9.0) == [:walker(0), :walker(1)]
+  expect next_two_barks(3.0) == [:walker(1), :walker(0)]
+}
+
 test "pointing finds the nearest thing, and a sneak before the furniture" {
   shift = busy_bank()
   expect target_at(shift, :twig, at(349.0, 400.0)) == Target.walker(0)
