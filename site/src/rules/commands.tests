@@ -59,6 +59,36 @@ test "Bark sends a second head to Heracles, unless a free sneak is more urgent" 
   expect next_two_barks(3.0) == [:walker(1), :walker(0)]
 }
 
+type Seconds = Int where 1 <= it <= 9
+type WalkerId = Int where 0 <= it <= 2
+
+// An id that's none leaves that head to his cravings, which may take Doze to Orpheus.
+test "Sniff and Bark go to the most urgent who's short of heads, or else to the most urgent" (
+  walkers: [(Role, Seconds); 3],
+  orders: [WalkerId?; 3],
+) {
+  var shift = Shift { night: :heroes, timetable: [] }
+  for id, (role, seconds) in walkers { shift.walkers[id] = nearing_the_gate(role, F64(seconds)) }
+  shift.advance()
+  for head in Head.all {
+    if orders[Int(head)] is some(id) { expect shift.order(head, :walker(id)) }
+  }
+
+  for (command, duty) in [(Command.sniff, Duty.sniff), (:bark, :bark)] {
+    due = [0, 1, 2].filter(id => walkers[id].0.duty == duty)
+    for head in Head.all {
+      short = due.filter(id => {
+        others = Head.all.count(other => other != head and orders[Int(other)] == id)
+        others < if walkers[id].0 == :heracles { 2 } else { 1 }
+      })
+
+      wanting = if short.is_empty() { due } else { short }
+      chosen = wanting.min_by(id => shift.walkers[id].ticks_left())
+      expect target_for(shift, head, command) == chosen.map(id => Target.walker(id))
+    }
+  }
+}
+
 test "pointing finds the nearest thing, and a sneak before the furniture" {
   shift = busy_bank()
   expect target_at(shift, :twig, at(349.0, 400.0)) == Target.walker(0)
