@@ -68,6 +68,8 @@ out at an edge. Necks, and what a mouth holds, aren't part of a face.
 - Heracles is worn down only while at least two heads are barking at him, each at his usual rate, and
   he never recovers. A lone barker keeps his order, and his card says that he needs help. A head who
   gets to Heracles just in time for the last bark has helped.
+- Bark goes to the most urgent sneak who's short of heads, or to the most urgent of all if none is.
+  Heracles is short until two other heads have orders to him, and anyone else until one has.
 - A head that passes another goes over it. The newest crossing comes out when its top head goes back.
   If the other climbs over instead, they twist further. After six crossings, necks can only uncross.
 - A head is idle unless it has an order, is in the middle of a meal, or is waiting for an order, as it

@@ -3,6 +3,7 @@ import ./rules/cravings { Target }
 import ./rules/heads { Head }
 import ./rules/mind { Job }
 import ./rules/shift { Shift }
+import ./rules/targets
 
 // With this many crossings, it's worth stopping work to undo them.
 pub const bad_tangle = 4
@@ -26,7 +27,7 @@ pub fn status(shift: Shift, head: Head) -> Text {
 
 fn needs_help(shift: Shift, target: Target) -> Bool {
   barkers = shift.minds.count(mind => mind.activity == :barking and mind.job?.target == target)
-  target is :walker(id) and shift.walkers.get(id) is some(it) and barkers < it.role.heads_needed
+  barkers < targets.heads_needed(shift, target)
 }
 
 fn errand(shift: Shift, head: Head, job: Job) -> Text {

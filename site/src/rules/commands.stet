@@ -39,16 +39,19 @@ fn treat_for(shift: Shift, head: Head) -> Target? {
   cravings.favorite(head, treats, shift.items.held_id(head) is not none)?.target
 }
 
-// A head doubles up with another only if every such duty is already being seen to.
+// A head goes where he isn't needed only if no such duty is short of heads.
 fn most_urgent(shift: Shift, head: Head, duty: Duty) -> Target? {
   chores(shift, duty)
     .min_by(chore => (is_taken(shift, head, chore.target), chore.ticks_left))?.target
 }
 
+// As many other heads as it needs have orders to it.
 fn is_taken(shift: Shift, head: Head, target: Target) -> Bool {
-  Head.all.any(other => {
+  sent = Head.all.count(other => {
     other != head and shift.mind(other).has_order() and shift.mind(other).job?.target == target
   })
+
+  sent >= targets.heads_needed(shift, target)
 }
 
 fn chores(shift: Shift, duty: Duty) -> List<Chore> {

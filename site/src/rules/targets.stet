@@ -18,6 +18,10 @@ pub fn position(shift: Shift, target: Target) -> Vector? {
   }
 }
 
+pub fn heads_needed(shift: Shift, target: Target) -> Int {
+  if target is :walker(id) and shift.walkers.get(id) is some(it) { it.role.heads_needed } else { 1 }
+}
+
 // What a target is, whoever may be holding it.
 pub spec fn nature(shift: Shift, target: Target) -> Lure? {
   match target {
