@@ -192,6 +192,10 @@ test "Doze barks twice as well as the others, unless he's sulking" {
   expect Head.all.map(head => ticks_barking(shift, head, :robber)) == [150, 150, 75]
 }
 
+test "alone, Doze turns Orpheus back in 55 ticks of barking, and Twig in 110" {
+  expect [Head.doze, :twig].map(head => ticks_barking(quiet_shift(), head, :orpheus)) == [55, 110]
+}
+
 // How long an order takes a head who's already at his own place, and the mood that it gains him.
 fn errand(head: Head, target: Target) -> (Int, Int) {
   var shift = quiet_shift()

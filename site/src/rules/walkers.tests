@@ -40,3 +40,25 @@ test "sniffing an impostor leaves a sneak to turn back" {
   expect walker.role == :gatecrasher and walker.needs_attention()
   expect walker.confront(150) == Duty.bark
 }
+
+// How far each kind walks in a second, and how much work he takes. A new kind needs a row here.
+table measure(role: Role) -> (F64, Int) {
+  :shade       => (40.8, 170)
+  :impostor    => (40.8, 170)
+  :gatecrasher => (60.0, 150)
+  :robber      => (57.0, 150)
+  :psyche      => (51.0, 150)
+  :orpheus     => (42.0, 220)
+  :sisyphus    => (69.0, 150)
+  :heracles    => (48.0, 1100)
+}
+
+test "each kind of walker has his own pace, and takes his own amount of work" {
+  role = each(Role.all)
+  (distance, work) = measure(role)
+  var walker = Walker(role, Vector {}, [Vector { x: 500.0 }])
+  walk(edit walker, 60)
+  expect (walker.position.x - distance).abs() < 0.001
+  expect walker.confront(work - 1) is none
+  expect walker.confront(1) == role.duty
+}
