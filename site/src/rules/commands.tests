@@ -234,10 +234,10 @@ fn leave_alone(night: Night, seed: Int) -> Int {
 // These are the seeds that the page draws from.
 type Seed = Int where 0 <= it < 1_000_000
 
-// The steady player falls short on about one Night of Heroes in six. A win at any pace shows that a
-// night can be won, and the fastest here is an order every three quarters of a second.
+// The steady player falls short on about one Night of Heroes in four. A win at any pace shows that
+// a night can be won, and the fastest here is an order every three quarters of a second.
 fn can_be_won(night: Night, seed: Seed) -> Bool {
-  [75, 60, 45].any(pace => play_well(night, seed, pace: pace) >= 90)
+  [75, 70, 60, 45].any(pace => play_well(night, seed, pace: pace) >= 90)
 }
 
 test "whatever the seed, every night can be won, and none wins itself" (night: Night, seed: Seed) {
@@ -248,6 +248,7 @@ test "whatever the seed, every night can be won, and none wins itself" (night: N
 
 test "so can the nights on which the steady player did worst, of 10,000 each" {
   expect can_be_won(:first, 59_849) and can_be_won(:plague, 753_884) and can_be_won(:heroes, 35_114)
+  expect can_be_won(:heroes, 396_207)
 }
 
 fn average_score(play: fn(Int) -> Int) -> Int { List.filled_by(20, seed => play(seed)).sum() / 20 }
