@@ -1,7 +1,6 @@
 // The books that the tally is proved against: each duty that has come up is either still open on
 // the bank, or has one entry. None of this is built into the page.
 import ./bank
-import ./cravings { Target }
 import ./heads { Head }
 import ./items { Item }
 import ./nights { Cue }
@@ -96,48 +95,4 @@ pub spec fn has_earned(shift: Shift, head: Head, entry: Entry) -> Bool {
     and shift.walkers.get(id) is some(walker)
     and is_owed(walker, entry.duty)
     and shift.dog.touches(head, walker.position)
-}
-
-// This walker has been sniffed or turned back between the two moments.
-spec fn is_done(before: Shift, after: Shift, id: Int) -> Bool {
-  before.walkers.get(id) is some(was)
-    and after.walkers.get(id) is some(now)
-    and was.effort_left > 0
-    and (now.effort_left <= 0 or now.role != was.role)
-}
-
-// A head who was sent to a walker is thanked if the duty is done and he has worked on it. Otherwise
-// he isn't, unless he has just got there. Thanks end his order, and cheer him just once.
-pub spec fn has_had_his_due(before: Shift, after: Shift, head: Head) -> Bool {
-  (was, now) = (before.mind(head), after.mind(head))
-  job = was.job else return true
-  :walker(id) = job.target else return true
-  if not job.is_ordered or was.pause_left != 0 or was.is_waking() { return true }
-
-  praise = if head == :doze and job.lure == :lullaby { 29 } else { 8 }
-  is_thanked = now.job is none and now.pause_left == 45 and now.mood.is_cheered_by(praise, was.mood)
-  if not is_done(before, after, id) { return identical(now.mood, was.mood) }
-  if job.ticks > 0 { return is_thanked }
-  identical(now.mood, was.mood)
-    or (is_thanked and before.dog.touches(head, before.walkers[id].position))
-}
-
-spec fn can_bark_at(shift: Shift, head: Head, id: Int) -> Bool {
-  mind = shift.mind(head)
-  mind.has_order()
-    and mind.job?.target == Target.walker(id)
-    and not mind.is_waking()
-    and shift.walkers.get(id) is some(walker)
-    and shift.dog.touches(head, walker.position)
-}
-
-// Heracles never recovers, and is worn down only if two heads who were sent to him can both bark.
-pub spec fn heracles_takes_two(before: Shift, after: Shift) -> Bool {
-  every id, was in before.walkers {
-    if was.role == :heracles and after.walkers.get(id) is some(now) {
-      now.effort_left == was.effort_left
-        or (now.effort_left < was.effort_left
-          and Head.all.count(head => can_bark_at(before, head, id)) >= 2)
-    }
-  }
 }

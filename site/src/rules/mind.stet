@@ -23,13 +23,15 @@ pub type Activity =
 pub data Job { target: Target, lure: Lure, is_ordered: Bool, ticks: Int = 0 }
 
 pub type Mind {
-  pub job: Job? = none,
+  pub readonly job: Job? = none,
   pub activity: Activity = :resting,
-  pub pause_left: Int = 0,
+  pub readonly pause_left: Int = 0,
   // This runs down whatever the head is told in the meantime, and during an unbraiding too.
   pub readonly waking_left: Int = 0,
   pub mood: Mood = Mood(),
 }
+  // Only a head with no job waits for an order.
+  claim @job is none or @pause_left == 0
   claim 0 <= @waking_left <= 30
   // Only the passing of a tick shortens the wait.
   claim every method except [come_round] { @waking_left >= old @waking_left }
@@ -40,9 +42,9 @@ pub fn Mind.has_order(self) -> Bool { @job is some(job) and job.is_ordered }
 
 pub fn Mind.is_waking(self) -> Bool { @waking_left > 0 }
 
-// He has an order to this target, and nothing to wait for.
+// He has an order to this target, and is awake enough to act on it.
 pub fn Mind.is_carrying_out(self, target: Target) -> Bool {
-  @has_order() and @job?.target == target and @pause_left == 0 and not @is_waking()
+  @has_order() and @job?.target == target and not @is_waking()
 }
 
 // A head is idle unless it has an order, is waiting for one, or is in the middle of a meal.
@@ -92,9 +94,9 @@ pub fn Mind.obey(edit self, target: Target, lure: Lure) {
     return
   }
 
+  @pause_left = 0
   @job = Job { target, lure, is_ordered: true }
   @activity = if @is_waking() { :waking } else { :reaching }
-  @pause_left = 0
 }
 
 // Takes a head off its job, at the player's word.
@@ -115,7 +117,18 @@ pub fn Mind.come_round(edit self) {
   if @is_waking() { @waking_left -= 1 }
 }
 
+pub fn Mind.wait_a_tick(edit self) {
+  if @pause_left > 0 { @pause_left -= 1 }
+}
+
+// Goes on from picking a thing up to taking it back.
+pub fn Mind.make_for_ferry(edit self) {
+  if @job is some(job) { @job = Job { ..job, target: :ferry, ticks: 0 } }
+}
+
 pub fn Mind.indulge(edit self, target: Target, lure: Lure) {
+  proved require @pause_left == 0
+
   ticks = if @job is some(job) and job.target == target { job.ticks } else { 0 }
   @job = Job { target, lure, is_ordered: false, ticks }
 }

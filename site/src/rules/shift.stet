@@ -11,6 +11,7 @@ import ./mood
 import ./nights { Cue, Night }
 import ./tally { Duty, Tally }
 import ./targets
+import ./teamwork
 import ./vector { Vector, polar }
 import ./walkers { Walker }
 import ./work
@@ -170,7 +171,7 @@ pub fn Shift.advance(edit self) {
   claim @tally.extends(old @tally)
 
   // One head alone never wears Heracles down.
-  claim if ledger.knows_who_is_who(old self) { ledger.heracles_takes_two(old self, self) }
+  claim if ledger.knows_who_is_who(old self) { teamwork.heracles_takes_two(old self, self) }
 
   // Everything that's due by now has come in.
   claim if not old @is_over() and @timetable.get(@next_cue) is some(cue) { cue.tick > @tick }
@@ -181,11 +182,36 @@ pub fn Shift.advance(edit self) {
   @news.retain(news => news.tick > oldest)
   @sink_moods()
   @take_cues()
+  prove if ledger.knows_who_is_who(old self) {
+    every id, _ in old @walkers {
+      every head: Head {
+        teamwork.is_at(self, head, id) == teamwork.is_at(old self, head, id)
+      }
+    }
+  }
+
   if not @is_unbraiding { @take_turns() }
+  prove if ledger.knows_who_is_who(old self) { teamwork.heracles_takes_two(old self, self) }
+  prove if not old @is_unbraiding {
+    every head: Head { has_had_turn(old self, self, head) }
+  }
+
+  prove if ledger.knows_who_is_who(old self) { ledger.balances(old self, self) }
   @move_dog()
   @move_items()
   @move_walkers()
   @come_round()
+  prove if not old @is_unbraiding {
+    every head: Head { has_had_turn(old self, self, head) }
+  }
+
+  prove if ledger.knows_who_is_who(old self) { ledger.balances(old self, self) }
+  prove if ledger.is_in_order(old self) {
+    every duty: Duty {
+      @tally.due(duty) + ledger.still_open(self, duty) == ledger.come_up(self, duty)
+    }
+  }
+
   if @is_over() { @close_gate() }
 }
 
@@ -208,7 +234,11 @@ spec fn has_had_turn(before: Shift, after: Shift, head: Head) -> Bool {
 pub spec fn sits_out(before: Shift, after: Shift, head: Head) -> Bool {
   after.mind(head).job == before.mind(head).job
     and after.mind(head).activity == before.mind(head).activity
-    and after.items.held_id(head) == before.items.held_id(head)
+    and keeps_his_own(before, after, head)
+}
+
+pub spec fn keeps_his_own(before: Shift, after: Shift, head: Head) -> Bool {
+  after.items.held_id(head) == before.items.held_id(head)
     and after.tally.done_by(head) == before.tally.done_by(head)
 }
 
@@ -268,7 +298,8 @@ fn Shift.take_turns(edit self) {
       and (identical(@mind(head).mood, mind.mood) or (mind.has_order() and @mind(head).job is none))
   }
 
-  claim every head: Head { ledger.has_had_his_due(old self, self, head) }
+  claim every head: Head { teamwork.has_had_his_due(old self, self, head) }
+  claim teamwork.heracles_takes_two(old self, self) and teamwork.only_wears_down(old self, self)
   claim every head: Head {
     if old @mind(head).makes_sense() { @mind(head).makes_sense() }
   }
@@ -282,9 +313,14 @@ fn Shift.take_turns(edit self) {
       if Int(other) < turn {
         has_had_turn(old self, self, other)
       } else {
-        identical(@mind(other), old @mind(other)) and sits_out(old self, self, other)
+        teamwork.stands_by(old self, self, other) and keeps_his_own(old self, self, other)
       }
     }
+
+    invariant teamwork.only_wears_down(old self, self)
+    invariant every other: Head { teamwork.keeps_at_it(old self, self, other) }
+    invariant every other: Head { teamwork.has_had_his_due(old self, self, other) }
+    invariant teamwork.heracles_takes_two(old self, self)
 
     // A helper who has just been thanked starts his wait with the finisher, in the next tick.
     if had_order[turn] and not @mind(head).has_order() { continue }
@@ -303,6 +339,10 @@ fn Shift.take_cues(edit self) {
 
   claim every head: Head { @items.held_id(head) == old @items.held_id(head) }
   claim if @timetable.get(@next_cue) is some(cue) { cue.tick > @tick }
+  claim every id, walker in old @walkers {
+    if id < old @next_cue { identical(@walkers.get(id), some(walker)) }
+  }
+
   claim if ledger.knows_who_is_who(old self) {
     ledger.knows_who_is_who(self) and ledger.balances(old self, self)
   }
@@ -321,6 +361,17 @@ fn Shift.take_cues(edit self) {
 }
 
 fn Shift.move_dog(edit self) {
+  claim identical(self, Shift { ..old self, dog: @dog, is_unbraiding: @is_unbraiding, news: @news })
+  spec record = old @dog.necks.braid.crossings
+  claim if old @is_unbraiding and @dog.necks.braid.crossings != record {
+    not record.is_empty() and @dog.necks.braid.crossings == record[..record.size - 1]
+  }
+
+  claim if old @is_unbraiding {
+    @is_unbraiding == (not @dog.necks.braid.crossings.is_empty())
+      and (record.is_empty() or dog.is_less_tangled(old @dog.necks, @dog.necks))
+  }
+
   before = @dog.necks.braid.crossings.size
   if @is_unbraiding {
     @dog.unbraid()
@@ -363,6 +414,8 @@ fn Shift.move_walkers(edit self) {
   claim if ledger.knows_who_is_who(old self) { ledger.knows_who_is_who(self) }
   claim targets.has_nothing_new(old self, self)
   claim every head: Head { sits_out(old self, self, head) }
+
+  claim every id, walker in @walkers { old @walkers.get(id)?.effort_left == walker.effort_left }
 
   for _, edit walker in @walkers { walker.advance() }
   prove every duty: Duty {

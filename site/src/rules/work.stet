@@ -6,9 +6,10 @@ import ./heads { Head }
 import ./items { ItemKind }
 import ./ledger
 import ./mind { Activity, Job }
-import ./shift { Shift, sits_out }
+import ./shift { Shift, keeps_his_own, sits_out }
 import ./tally { Duty }
 import ./targets
+import ./teamwork
 
 const meal_ticks = 100
 const nap_ticks = 180
@@ -85,15 +86,24 @@ pub spec fn moves_nothing(before: Shift, after: Shift) -> Bool {
   })
 }
 
+// The tally has one more entry at most, which this head has earned.
+spec fn is_own_work(before: Shift, after: Shift, head: Head) -> Bool {
+  after.tally == before.tally
+    or (after.tally.entries.last() is some(entry)
+      and after.tally.entries == before.tally.entries + [entry]
+      and ledger.has_earned(before, head, entry))
+}
+
 pub fn take_turn(edit shift: Shift, head: Head) {
   claim moves_nothing(old shift, shift)
 
-  // It's no other head's turn, and it doesn't touch the wait.
-  claim every other: Head {
-    other == head
-      or (identical(shift.mind(other), (old shift).mind(other))
-        and sits_out(old shift, shift, other))
-  }
+  // It's no other head's turn, though a helper may be thanked, and it doesn't touch the wait.
+  claim every other: Head { other == head or teamwork.stands_by(old shift, shift, other) }
+  claim every other: Head { other == head or keeps_his_own(old shift, shift, other) }
+  claim teamwork.has_had_his_due(old shift, shift, head)
+  claim teamwork.keeps_at_it(old shift, shift, head)
+  claim teamwork.only_wears_down(old shift, shift)
+  claim teamwork.heracles_takes_two(old shift, shift)
 
   claim shift.mind(head).waking_left == (old shift).mind(head).waking_left
 
@@ -130,10 +140,8 @@ pub fn take_turn(edit shift: Shift, head: Head) {
 
   // He settles one duty at most, which is then no longer open.
   claim ledger.balances(old shift, shift)
-  claim shift.tally == (old shift).tally
-    or (shift.tally.entries.last() is some(entry)
-      and shift.tally.entries == (old shift).tally.entries + [entry]
-      and ledger.has_earned(old shift, head, entry))
+  claim is_own_work(old shift, shift, head)
+  claim teamwork.tallies_helpers(old shift, shift, head)
   claim if ledger.knows_who_is_who(old shift) { ledger.knows_who_is_who(shift) }
 
   // A head that's waking does no work.
@@ -142,7 +150,7 @@ pub fn take_turn(edit shift: Shift, head: Head) {
   }
 
   if shift.mind(head).pause_left > 0 {
-    shift.mind(head).pause_left -= 1
+    shift.mind(head).wait_a_tick()
     return
   }
 
@@ -180,6 +188,8 @@ fn is_at(shift: Shift, head: Head, job: Job) -> Bool {
 
 fn use_target(edit shift: Shift, head: Head, job: Job) {
   proved require shift.mind(head).job == job
+  proved require is_at(shift, head, job)
+  proved require not shift.mind(head).is_waking()
 
   // A head that wasn't sent stays on his job, unless he uses something up.
   claim if not job.is_ordered {
@@ -194,7 +204,19 @@ fn use_target(edit shift: Shift, head: Head, job: Job) {
   }
 
   claim targets.has_nothing_new(old shift, shift)
-  claim every other: Head { other == head or sits_out(old shift, shift, other) }
+  claim every other: Head { other == head or keeps_his_own(old shift, shift, other) }
+
+  claim every other: Head { other == head or teamwork.stands_by(old shift, shift, other) }
+  claim teamwork.has_had_his_due(old shift, shift, head)
+  claim teamwork.keeps_at_it(old shift, shift, head)
+  claim teamwork.only_wears_down(old shift, shift)
+  claim teamwork.heracles_takes_two(old shift, shift)
+  claim teamwork.tallies_helpers(old shift, shift, head)
+  claim ledger.balances(old shift, shift)
+  claim if ledger.knows_who_is_who(old shift) { ledger.knows_who_is_who(shift) }
+  claim is_own_work(old shift, shift, head)
+  claim identical(shift.mind(head).mood, (old shift).mind(head).mood)
+    or (job.is_ordered and shift.mind(head).job is none)
 
   // Whatever he was doing before, he's now doing something that suits his target.
   spec mind = (old shift).mind(head)
@@ -228,9 +250,7 @@ fn seize(edit shift: Shift, head: Head, job: Job, id: Int) {
   if not shift.items.pick_up(head, id) { return }
   item = copy shift.items.held(head) else return
   if not eats(head, item.kind, job.is_ordered) {
-    if job.is_ordered {
-      shift.mind(head).job = Job { ..job, target: :ferry, ticks: 0 }
-    }
+    if job.is_ordered { shift.mind(head).make_for_ferry() }
   } else if shift.mind(head).spend_tick(:eating) >= meal_ticks {
     _ = shift.items.use_up(head)
     if item.kind == :cake {
@@ -257,33 +277,42 @@ fn hand_back(edit shift: Shift, head: Head) {
 }
 
 fn confront(edit shift: Shift, head: Head, id: Int) {
+  proved require teamwork.is_at(shift, head, id)
+  claim every other: Head { other == head or teamwork.stands_by(old shift, shift, other) }
+  claim teamwork.has_had_his_due(old shift, shift, head)
+  claim teamwork.keeps_at_it(old shift, shift, head)
+  claim teamwork.only_wears_down(old shift, shift)
+  claim teamwork.heracles_takes_two(old shift, shift)
+  claim ledger.balances(old shift, shift)
+  claim if ledger.knows_who_is_who(old shift) { ledger.knows_who_is_who(shift) }
+  claim every other: Head { other == head or keeps_his_own(old shift, shift, other) }
+  claim targets.has_nothing_new(old shift, shift)
+  claim shift.mind(head).makes_sense()
+  claim teamwork.tallies_helpers(old shift, shift, head)
+  claim is_own_work(old shift, shift, head)
+
   var walker = shift.walkers.get(id) else return
   duty = walker.role.duty
 
   // Nobody can bark with a full mouth.
   if duty == :bark { shift.items.drop(head) }
   _ = shift.mind(head).spend_tick(if duty == :bark { :barking } else { :sniffing })
-  partners = Head.all.filter(other => other != head and is_confronting(shift, other, id))
-  if 1 + partners.size < walker.role.heads_needed { return }
+  if Head.all.count(it => is_confronting(shift, it, id)) < walker.role.heads_needed { return }
   done =
     walker.confront(effort(head, duty) / if shift.mind(head).mood.is_sulking() { 2 } else { 1 })
   shift.walkers[id] = walker
   if done is none { return }
 
-  // Heads bark at Heracles as one, so a partner has helped even if his first turn is still to come.
-  helpers = Head.all.filter(other => {
-    (other != head and has_worked_on(shift, other, id))
-      or (walker.role.heads_needed > 1 and partners.has(other))
-  })
-
+  helpers = helpers_of(shift, head, id)
   shift.settle(duty, head, walker.position, helpers: helpers)
   if walker.needs_attention() {
     shift.announce(:unmasked, walker.position)
     shift.unmasked = proof_only(shift.unmasked + [id])
   }
 
-  finish(edit shift, head)
-  for helper in helpers { finish(edit shift, helper) }
+  prove every other in helpers { other != head and teamwork.charge(shift.mind(other)) == id }
+  prove shift.tally.entries.last()?.helpers == helpers
+  thank(edit shift, head, helpers)
 }
 
 // He sniffs or barks at this walker in the present tick. His activity can't tell that, since it's a
@@ -294,11 +323,34 @@ fn is_confronting(shift: Shift, head: Head, id: Int) -> Bool {
     and shift.dog.touches(head, walker.position)
 }
 
-// He has spent a tick of his present order on this walker. That was on the walker's present duty,
-// since unmasking an impostor ends the order of everyone who sniffed him.
-fn has_worked_on(shift: Shift, head: Head, id: Int) -> Bool {
-  mind = shift.mind(head)
-  mind.is_carrying_out(:walker(id)) and mind.job is some(job) and job.ticks > 0
+// The other heads who have spent a tick of their present order on this walker. That was on his
+// present duty, since unmasking an impostor ends the order of everyone who sniffed him.
+fn helpers_of(shift: Shift, finisher: Head, id: Int) -> List<Head> {
+  // Heads bark at Heracles as one, so there a head has helped even if his first turn is to come.
+  is_joint = targets.heads_needed(shift, :walker(id)) > 1
+  Head.all.filter(head => {
+    mind = shift.mind(head)
+    has_worked = mind.is_carrying_out(:walker(id)) and mind.job is some(job) and job.ticks > 0
+    head != finisher and (has_worked or (is_joint and is_confronting(shift, head, id)))
+  })
+}
+
+fn thank(edit shift: Shift, finisher: Head, helpers: [Head]) {
+  claim identical(shift, Shift { ..old shift, minds: shift.minds })
+  claim every head: Head {
+    (was, now) = ((old shift).mind(head), shift.mind(head))
+    if head == finisher or helpers.has(head) {
+      (if teamwork.charge(was) is not none { teamwork.is_thanked(was, now, head) })
+        and now.waking_left == was.waking_left
+        and now.mood.history == was.mood.history
+    } else {
+      identical(now, was)
+    }
+  }
+
+  for head in Head.all {
+    if head == finisher or helpers.has(head) { finish(edit shift, head) }
+  }
 }
 
 fn finish(edit shift: Shift, head: Head) {
