@@ -182,6 +182,8 @@ pub fn Shift.advance(edit self) {
   @news.retain(news => news.tick > oldest)
   @sink_moods()
   @take_cues()
+
+  // The heads that can bark in their turns are those that could when the tick began.
   prove if ledger.knows_who_is_who(old self) {
     every id, _ in old @walkers {
       every head: Head {
@@ -192,6 +194,8 @@ pub fn Shift.advance(edit self) {
 
   if not @is_unbraiding { @take_turns() }
   prove if ledger.knows_who_is_who(old self) { teamwork.heracles_takes_two(old self, self) }
+
+  // Saying these here, and again before the bell, cuts the proof from a minute to seconds.
   prove if not old @is_unbraiding {
     every head: Head { has_had_turn(old self, self, head) }
   }
@@ -237,6 +241,7 @@ pub spec fn sits_out(before: Shift, after: Shift, head: Head) -> Bool {
     and keeps_his_own(before, after, head)
 }
 
+// His mouth and his share of the tally are as they were.
 pub spec fn keeps_his_own(before: Shift, after: Shift, head: Head) -> Bool {
   after.items.held_id(head) == before.items.held_id(head)
     and after.tally.done_by(head) == before.tally.done_by(head)
@@ -298,6 +303,7 @@ fn Shift.take_turns(edit self) {
       and (identical(@mind(head).mood, mind.mood) or (mind.has_order() and @mind(head).job is none))
   }
 
+  // Whoever is still on a duty when it's done is thanked once, and no other head is.
   claim every head: Head { teamwork.has_had_his_due(old self, self, head) }
   claim teamwork.heracles_takes_two(old self, self) and teamwork.only_wears_down(old self, self)
   claim every head: Head {
@@ -414,7 +420,6 @@ fn Shift.move_walkers(edit self) {
   claim if ledger.knows_who_is_who(old self) { ledger.knows_who_is_who(self) }
   claim targets.has_nothing_new(old self, self)
   claim every head: Head { sits_out(old self, self, head) }
-
   claim every id, walker in @walkers { old @walkers.get(id)?.effort_left == walker.effort_left }
 
   for _, edit walker in @walkers { walker.advance() }

@@ -100,12 +100,13 @@ pub fn take_turn(edit shift: Shift, head: Head) {
   // It's no other head's turn, though a helper may be thanked, and it doesn't touch the wait.
   claim every other: Head { other == head or teamwork.stands_by(old shift, shift, other) }
   claim every other: Head { other == head or keeps_his_own(old shift, shift, other) }
+  claim shift.mind(head).waking_left == (old shift).mind(head).waking_left
+
+  // He keeps the rules on sharing a walker.
   claim teamwork.has_had_his_due(old shift, shift, head)
   claim teamwork.keeps_at_it(old shift, shift, head)
   claim teamwork.only_wears_down(old shift, shift)
   claim teamwork.heracles_takes_two(old shift, shift)
-
-  claim shift.mind(head).waking_left == (old shift).mind(head).waking_left
 
   // An idle head goes for his favorite. He's left with no job only by using something up at once.
   spec mind = (old shift).mind(head)
@@ -204,8 +205,9 @@ fn use_target(edit shift: Shift, head: Head, job: Job) {
   }
 
   claim targets.has_nothing_new(old shift, shift)
-  claim every other: Head { other == head or keeps_his_own(old shift, shift, other) }
 
+  // These are take_turn's own claims, which are quicker to prove a function at a time.
+  claim every other: Head { other == head or keeps_his_own(old shift, shift, other) }
   claim every other: Head { other == head or teamwork.stands_by(old shift, shift, other) }
   claim teamwork.has_had_his_due(old shift, shift, head)
   claim teamwork.keeps_at_it(old shift, shift, head)
@@ -278,6 +280,8 @@ fn hand_back(edit shift: Shift, head: Head) {
 
 fn confront(edit shift: Shift, head: Head, id: Int) {
   proved require teamwork.is_at(shift, head, id)
+
+  // This is the only part of a turn that touches a walker or another head.
   claim every other: Head { other == head or teamwork.stands_by(old shift, shift, other) }
   claim teamwork.has_had_his_due(old shift, shift, head)
   claim teamwork.keeps_at_it(old shift, shift, head)
