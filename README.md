@@ -12,26 +12,6 @@ It's written in Stet, whose pages are experimental. It has been tried only in Ch
     stet test           # runs the tests, some of them in Chromium
     stet release        # writes the site to site/dist
 
-## Open questions for the owner
-
-1. **Is reach measured to the neck's end or to the mouth?** The neck's end stays inside the pale
-   circle, but a head works on what's up to 70 beyond it, which is a head's length. With the tightest
-   braid, that's more than the free neck itself. The alternative is to count the head in the length.
-2. **Should every head on a shared duty be thanked?** Only the one who finishes it gets the credit
-   and is cheered. So two heads can bark at Heracles throughout, and still be reported as neglected.
-3. **Should the keyboard be able to do all that a pointer can?** Keys can't choose among walkers, pull
-   at a spot or slow time. Bark goes to a sneak who has no head on him, so it can't put a second head
-   on Heracles while there's another. A key that steps through the targets would close most of that.
-4. **Should Heracles need several heads?** The menu says so, but Doze can turn him back alone.
-5. **Should an order always win a tug of war?** A sulking head's strongest craving pulls 1.12, and an
-   order 1, except for Twig's fetch. An order also has no time limit, so in a full braid a head can
-   strain for the cushion for 20 seconds.
-6. **Should a press on a muzzle always pick that head?** Where it's clearly nearer to a walker, as it is
-   during a sniff, the press sends the picked head to that walker instead.
-7. **Should an impostor who's never sniffed count as a sneak who got past?** He's only a missed arrival.
-8. **Is Night of Heroes too hard?** At an order every 1.25 seconds, the scripted player misses the third
-   laurel on about one night in six.
-
 ## How to play
 
 Drag a head to a target, and time slows while you aim. Or pick a head, and then click a target or
@@ -43,7 +23,8 @@ The picked head is painted in front. Behind it, Doze is in front of Twig, and Tw
 picks a head if it's within about a head's length of the end of a neck, and isn't clearly nearer to a
 walker or a loose thing. It picks the face that you see there, or the nearest head if it's on no face.
 That goes by the rough shape of each face, with its jaw and its ears or cap, so it can be a few pixels
-out at an edge. Necks, and what a mouth holds, aren't part of a face.
+out at an edge. Necks, and what a mouth holds, aren't part of a face. A press that's clearly nearer to a
+walker sends the picked head to him, even if it's on a muzzle, as it can be during a sniff.
 
 | Keys | |
 |-|-|
@@ -53,14 +34,21 @@ out at an edge. Necks, and what a mouth holds, aren't part of a face.
 | U | Unbraid, which takes all three heads off their jobs |
 | Escape | Pause or resume, once however long it's held |
 
+Keys can't choose among walkers, pull at a spot or slow time. Those take a pointer.
+
 - **Gobble** sniffs twice as fast. Left alone he goes for cakes, then bones (which he eats), then his dish.
 - **Twig** pulls hardest when he's sent to fetch. Left alone he fetches sticks, then oars, or begs at the ferry.
 - **Doze** barks twice as well, and is slow to wake. Left alone he naps, to Orpheus's lullaby if he can.
+- Reach is measured to the neck's end, which stays inside the pale circle. A head works on what's within
+  its own length of there, which is 70, and no further.
+- An order can lose a tug of war. It pulls 1, or 1.4 for Twig's fetch, and a sulking head's strongest
+  craving pulls 1.12. An order has no time limit, so a head in a full braid can strain for a long while.
 - Any napping head that's given an order spends half a second waking up, and neither pulls nor works
   until then. The exception is an order to the cushion that he's napping on. Unbraid starts the same
   half second, and further orders change only his target. There's no wait if a nap ends by itself, or
   for a craving.
 - A shade with feet is alive under the sheet. Once he's been sniffed, he has to be turned back too.
+  One who's never sniffed is one missed arrival, and isn't counted as a sneak.
 - When a head finishes a sniff or a bark, any other is a helper if he's still under orders to that
   walker, and has spent a tick of that order on that duty. His order ends in the same tick, and he's
   cheered as much as if he had finished it. The duty counts once, for the finisher, and the report says
@@ -76,10 +64,11 @@ out at an edge. Necks, and what a mouth holds, aren't part of a face.
   does for three quarters of a second after a job or an unbraiding.
 - A head drops what it holds to bark, or to pick up something else. A throw is lost after 15 seconds
   on the ground, and whatever is undone at the bell is missed.
-- Moods sink all the time, and only finishing an order, a treat or a pat that you gave lifts one.
-  Below 30% a head sulks: it sniffs and barks at half speed, and strains harder after its cravings.
-  The neglected head is the one with the lowest average mood, and a tie names them all.
-- Laurels are for 45%, 70% and 90% of duties. The browser keeps your best on each shift.
+- Moods sink all the time, and only finishing or helping with an order, a treat or a pat that you gave
+  lifts one. Below 30% a head sulks: it sniffs and barks at half speed, and strains harder after its
+  cravings. The neglected head is the one with the lowest average mood, and a tie names them all.
+- Laurels are for 45%, 70% and 90% of duties. The browser keeps your best on each shift. Night of
+  Heroes is meant to be hard, but it must be possible to win its third laurel.
 
 ## The rules that it keeps
 
@@ -97,7 +86,9 @@ proved of those three holds however the game is played.
 | When a press on a face picks a head, it's the one that you see there | The picked head is last in the order of painting, and the others keep theirs. Given which faces cover a point, a press that picks a head picks the last of them in that order, or the nearest head if there are none. Faces never change whether it picks a head | The faces' rough shapes, that the page paints in that order, and finding the nearest head |
 | A woken head waits half a second before it starts on an order | An order or Unbraid starts a wait of 30 ticks for a napping head, unless the order is to the cushion that he's on. Each tick takes just one off it, and nothing else shortens it or starts it again. Until it's over, a tick has him aim at nothing, leaves his order and his mouth as they were, and credits him with no duty | When a head counts as napping, that a head with no aim doesn't pull, and that the page runs sixty ticks a second |
 | A head's card says what he's doing | What a head is doing always suits his target, so he begs only at the ferry or the dish, and barks only at a walker | The words on the card |
-| Each duty is tallied once | For each kind of duty, the number tallied and the number still open add up to the number that have come up. By the bell, the tally has all of the timetable's, and a sneak for each impostor who was sniffed. No entry is changed or removed. A head is credited only if he's touching the walker that he was sent to, or the ferry with a throw in his mouth | What's on each night's timetable, how long a duty takes, and when an open one is missed |
+| Each duty is tallied once | For each kind of duty, the number tallied and the number still open add up to the number that have come up. By the bell, the tally has all of the timetable's, and a sneak for each impostor who was sniffed. No entry is changed or removed. A head is credited only if he's touching the walker that he was sent to, or the ferry with a throw in his mouth | What's on each night's timetable, each kind of walker's pace and how much work he takes, and when an open one is missed |
+| Every head who's still working on a duty when it's done is thanked once, and no other is | When a sniff or a bark is done, each head who's awake, is under orders to that walker and had already spent a tick on that order is thanked in that tick. His order ends, and he's cheered by 8%, and 7% more for each degree that he craves his target. No other head with an order to a walker is cheered, unless he's touching one who's done in that tick. The duty's one entry names just those whose orders the finisher's turn ended besides his own | Counting the ticks of an order, which heads are thanked if they get there in the last tick, that Doze gets 29% for Orpheus, and the report's "Helped with" |
+| One head alone never wears Heracles down | In a tick, the work left in him goes down only if two heads are awake, have orders to him and are touching him. It never goes up | That two heads do wear him down, and how fast, and the card's call for help |
 | The tally and the report | The total agrees with the counts by duty and by head. The score is the share of duties done, rounded down, so only a perfect shift scores 100%. A mood rises only in a tick that ends an order of that head's. Its average is of a reading at the start and one each second, rounded down, and the heads named are just those with the lowest | How much an order cheers a head, sulking, the laurels, and the best scores |
 
 The proofs stop at the rules. The body's motion, what the pointer or a key sends a head to, and what
@@ -107,9 +98,10 @@ one of those can't be read, they all start afresh.
 
 The tests play whole shifts with a careless player, and check the crossings and each idle head's choice
 at every tick. A steady player shows that nights with drawn seeds can be won (90% of duties), at an
-order every 0.75 to 1.25 seconds. That's a sample, and not every seed. Page tests read back the figures
-and a few pixels. The rest of the artwork was checked by eye. Nobody has listened to the sound, and the
-difficulty was set against a scripted player, not a person.
+order every 0.75 to 1.25 seconds. That's a sample, and not every seed. At his slowest, he misses the
+third laurel on about one Night of Heroes in four. Page tests read back the figures and a few pixels.
+The rest of the artwork was checked by eye. Nobody has listened to the sound, and the difficulty was set
+against a scripted player, not a person.
 
 One test, of a drag that ends off the picture, logs that the picture "moved from under the resting
 pointer". It hasn't moved: that's how the test browser reports the end of such a drag (stage.tests).
@@ -117,7 +109,8 @@ pointer". It hasn't moved: that's how the test browser reports the end of such a
 ## The code
 
 - site/src/rules/ has the game, with no vars or views. Begin with braid, necks and dog, and then shift.
-  ledger is only for the proofs of the tally, and watch has the claims that hold through a whole shift.
+  ledger and teamwork are only for the proofs of the tally and of shared duties, and watch has the claims
+  that hold through a whole shift.
 - site/src/art/ paints it, and site/src/ has the page: play has the state, and the rest are mostly views.
 
 The page uses Stet's look, icons, dialogs and shortcuts. It leaves extra/data_table, since the tally
