@@ -64,9 +64,9 @@ Keys can't choose among walkers, pull at a spot or slow time. Those take a point
   does for three quarters of a second after a job or an unbraiding.
 - A head drops what it holds to bark, or to pick up something else. A throw is lost after 15 seconds
   on the ground, and whatever is undone at the bell is missed.
-- Moods sink all the time, and only finishing or helping with an order, a treat or a pat that you gave
-  lifts one. Below 30% a head sulks: it sniffs and barks at half speed, and strains harder after its
-  cravings. The neglected head is the one with the lowest average mood, and a tie names them all.
+- Moods sink all the time, and only finishing an order, a treat or a pat that you gave lifts one, or
+  being a helper. Below 30% a head sulks: it sniffs and barks at half speed, and strains harder after
+  its cravings. The neglected head is the one with the lowest average mood, and a tie names them all.
 - Laurels are for 45%, 70% and 90% of duties. The browser keeps your best on each shift. Night of
   Heroes is meant to be hard, but it must be possible to win its third laurel.
 
