@@ -3,7 +3,8 @@
 A game on a 2D canvas, painted like a Greek vase. You mind the underworld's gate as Cerberus: sniff
 the shades who come off the ferry, turn back the living, and fetch whatever Charon throws. Each head
 takes its own orders, all three drag the same body, and crossed necks braid shorter. There are three
-shifts, and each ends with a tally and a report on which head felt neglected.
+shifts, and each ends with a tally and a report on which head felt neglected. Work one by itself, or
+a week of five, in which neglect and tangles follow you from night to night.
 
 It's written in Stet, whose pages are experimental. It has been tried only in Chromium.
 
@@ -69,6 +70,46 @@ Keys can't choose among walkers, pull at a spot or slow time. Those take a point
   its cravings. The neglected head is the one with the lowest average mood, and a tie names them all.
 - Laurels are for 45%, 70% and 90% of duties. The browser keeps your best on each shift. Night of
   Heroes is meant to be hard, but it must be possible to win its third laurel.
+
+## A week on the gate
+
+The week is First Night, Plague Season twice and Night of Heroes twice, each with its own timetable.
+Their quotas are 60, 70, 80, 85 and 90% of duties, and scoring under one is a dismissal. A careful
+player, at an order a second, should usually finish. A single shift has no purse, strikes or lessons.
+
+- **Overnight** the braid stays, crossing for crossing. Each mood stays at the percent that its card
+  showed, or rises to 40. The dog goes back to his post with empty mouths.
+- **The purse** starts at 5 obols, and each duty pays 1 as it's done. Unbraid costs 1 for each crossing
+  as it comes out, stops when the purse is empty, and can't be started then. Crossings that come out
+  any other way are free.
+- **A strike** lasts a night. It's called by each head whom the last report named as neglected, if his
+  average was under 60. Gobble refuses orders to sniff, Doze to bark, and Twig to pick up a throw. That
+  order's button is disabled. Pointing at such a target, or pressing the order's key, shows his refusal
+  and changes nothing else. The advice never recommends him for it.
+- A striker's other orders and his cravings are as before. Twig's Treat passes over throws. Once he has
+  picked one up by himself, Fetch is only an order to the ferry, so he takes it.
+- An order that turns into one that he'd refuse ends without thanks, as Doze's does if another head
+  unmasks his impostor before he has sniffed. If he's still waking, it ends as soon as he's awake.
+- **Charon's stall** comes before each night. Whatever is too dear, or would change nothing, can't be
+  bought.
+  - Supper, 5 obols: one head's mood rises by 25, up to 100.
+  - Peace offering, 25: ends one head's strike.
+  - Lesson, 30: one head sniffs as fast as Gobble, or barks as well as Doze, for the rest of the week.
+    Sulking still halves it. Twig can take both.
+- **The ending** lists each night's score and neglected heads. The best week is the one with the most
+  nights passed, and then the most duties done, counting those of a night that ended in dismissal. A
+  week counts once it has ended, so one that's given up for a fresh start doesn't.
+- **The browser keeps the week** at each bell and purchase. The menu offers to continue it or, after
+  asking, to start afresh. Giving up or reloading during a night leads back to its stall as you left
+  it, with the same timetable to come. A week that can't be read is dropped, and the best scores stay.
+  A week never changes a single shift's best.
+- Every tab shares the one week. If another tab changes it, a night that's under way here is given up.
+
+Three things must always hold:
+
+- The purse is 5, plus the week's duties done, less what Unbraid and the stall took. It's never below zero.
+- A striking head never does what he refuses under orders.
+- Each night starts with just the crossings that the last ended with, in order, even after a reload.
 
 ## The rules that it keeps
 
