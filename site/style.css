@@ -209,6 +209,8 @@ dialog footer { position: sticky; bottom: 0; margin-top: 0.75rem; padding-block:
 .feelings .portrait { width: 5rem; height: 5rem }
 .feelings strong { color: var(--head); font: 700 1.2rem var(--font-heading) }
 .feelings small { color: var(--faded) }
+/* "Helped with 17" has to fit on one line, in a third of a phone's width. */
+.feelings span { font-size: min(1em, 3.3vw); white-space: nowrap }
 /* The graphs stay level, though only a head who helped has a second line. */
 .feelings span:last-of-type { margin-bottom: auto }
 .feelings svg { width: 100%; height: 3rem; margin-block: 0.25rem; overflow: visible; background: var(--glaze) }
@@ -245,6 +247,7 @@ dialog footer { position: sticky; bottom: 0; margin-top: 0.75rem; padding-block:
   .scoreboard div { gap: 0.3rem }
   .scoreboard dd { font-size: 1.25rem }
   .menu { padding: 0.75rem 0.25rem 0 }
+  .report { padding-inline: 0.75rem }
 }
 
 @media (orientation: portrait) {

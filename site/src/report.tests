@@ -59,6 +59,15 @@ test "a shared duty counts once, and the report says who helped" {
   // The graphs are level, which can be measured only once the dialog has slid into place.
   (twig, doze) = (css(".feelings .twig svg"), css(".feelings .doze svg"))
   expect becomes_true(30s, () => tab.bounding_box(twig).y == tab.bounding_box(doze).y)
+
+  // On a phone, the line on helping is no taller than the one above, and has room for another
+  // digit.
+  for width in [320, 360, 390, 430, 600] {
+    tab.resize(width, 800)
+    helped = tab.bounding_box(css(".feelings .twig > span", text: "Helped with 1"))
+    expect (width, helped.height) == (width, tab.bounding_box(css(".feelings .doze > span")).height)
+    expect helped.width * 1.1 < tab.bounding_box(css(".feelings .twig")).width - 4.0
+  }
 }
 
 test "a worse shift leaves the record alone, and three ignored heads tie" {
