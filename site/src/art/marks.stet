@@ -54,10 +54,14 @@ fn target_ring(brush: Brush, head: Head, center: Vector, radius: F64) {
   brush.ring(head_color(head), 3.5, center, radius)
 }
 
+pub fn badge_center(walker: Walker) -> Vector {
+  walker.position - xy(0.0, if walker.role == :heracles { 84.0 } else { 60.0 })
+}
+
 // A badge says what a walker needs, and fills up as he gets it.
 pub fn paint_badge(brush: Brush, walker: Walker) {
   if not walker.needs_attention() { return }
-  center = walker.position - xy(0.0, if walker.role == :heracles { 84.0 } else { 60.0 })
+  center = badge_center(walker)
   is_sneak = walker.role.duty == :bark
   brush.dot(if is_sneak { wine } else { glaze }, center.x, center.y, 13.0)
   brush.write(cream, 19.0, if is_sneak { "!" } else { "?" }, center + xy(0.0, 1.0))
@@ -65,10 +69,11 @@ pub fn paint_badge(brush: Brush, walker: Walker) {
   if progress > 0.0 { brush.ring(cream, 5.0, center, 16.0, share: progress) }
 }
 
-pub fn paint_feelings(brush: Brush, mind: Mind, position: Vector, seconds: F64) {
+// `position` is the head's, and `origin` is where his words rise from.
+pub fn paint_feelings(brush: Brush, mind: Mind, position: Vector, origin: Vector, seconds: F64) {
   rise = seconds.floor_mod(1.0)
   brush.at(
-    position + xy(26.0 + 12.0 * rise, -36.0 - 30.0 * rise),
+    origin + xy(26.0 + 12.0 * rise, -36.0 - 30.0 * rise),
     () => match mind.activity {
       :napping => brush.write(cream, 22.0, "Z", Vector {}, edge: glaze)
       :basking => brush.outlined(pink, glaze, heart)

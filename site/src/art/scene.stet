@@ -9,6 +9,7 @@ import ./marks { Focus }
 import ./props
 import ./puppet { Puppet }
 import ./scenery
+import ./woofs
 
 // Gives a canvas as many pixels as the screen has for it, and a brush that works in these units.
 pub fn brush_for(canvas: HTMLCanvasElement, width: F64, height: F64) -> Brush? {
@@ -43,8 +44,9 @@ pub fn paint(brush: Brush, shift: Shift, puppet: Puppet, picked: Head?, focus: F
   for head in hound.back_to_front(picked) { hound.paint_head(brush, shift, puppet, head, seconds) }
 
   for _, walker in shift.walkers { marks.paint_badge(brush, walker) }
-  for head in Head.all {
-    marks.paint_feelings(brush, shift.mind(head), shift.dog.position(head), seconds)
+  origins = woofs.origins(shift)
+  for i, head in Head.all {
+    marks.paint_feelings(brush, shift.mind(head), shift.dog.position(head), origins[i], seconds)
   }
 
   scenery.paint_borders(brush)
