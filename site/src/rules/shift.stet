@@ -12,6 +12,7 @@ import ./nights { Cue, Night }
 import ./tally { Duty, Tally }
 import ./targets
 import ./teamwork
+import ./terms { Terms }
 import ./vector { Vector, polar }
 import ./walkers { Walker }
 import ./work
@@ -26,11 +27,14 @@ const news_ticks = 2 * ticks_a_second
 pub data Shift {
   night: Night,
   timetable: List<Cue>,
+  terms: Terms = Terms {},
   next_cue: Int = 0,
   tick: Int = 0,
   dog: Dog = Dog {},
   minds: [Mind; 3] = [Mind(), Mind(), Mind()],
   is_unbraiding: Bool = false,
+  // How many crossings Unbraid has taken out.
+  unbraided: Int = 0,
   items: Items = Items(),
   walkers: Map<Int, Walker> = Map(),
   tally: Tally = Tally {},
@@ -52,6 +56,13 @@ pub fn Shift.seconds(self) -> F64 { F64(@tick) / F64(ticks_a_second) }
 pub fn Shift.seconds_left(self) -> Int { (@night.ticks() - @tick).ceil_div(ticks_a_second) }
 
 pub fn Shift.mind(self, head: Head) -> edit Mind { @minds[Int(head)] }
+
+// Each duty pays an obol, and Unbraid costs one a crossing. A single shift has no purse.
+pub fn Shift.purse(self) -> Int? { (try @terms.opening_purse) + @tally.all_done() - @unbraided }
+
+pub fn Shift.can_afford_unbraiding(self) -> Bool {
+  if @purse() is some(obols) { obols > 0 } else { true }
+}
 
 pub fn Shift.most_neglected(self) -> List<Head> {
   claim every head: Head {
@@ -93,11 +104,14 @@ pub fn Shift.order(edit self, head: Head, target: Target) -> Bool {
   true
 }
 
-// Takes all three heads off their jobs, until the braid is out or there's a new order.
+// Takes all three heads off their jobs, until the braid is out, the purse is empty or there's a new
+// order.
 pub fn Shift.start_unbraiding(edit self) {
   claim identical(self, Shift { ..old self, minds: @minds, is_unbraiding: @is_unbraiding })
 
-  spec starts = not old @is_over() and not old @dog.necks.braid.crossings.is_empty()
+  spec starts = not old @is_over()
+    and not old @dog.necks.braid.crossings.is_empty()
+    and old @can_afford_unbraiding()
   claim if starts { @is_unbraiding } else { identical(self, old self) }
   claim if starts {
     every head: Head {
@@ -107,7 +121,7 @@ pub fn Shift.start_unbraiding(edit self) {
     }
   }
 
-  if @is_over() or @dog.necks.braid.crossings.is_empty() { return }
+  if @is_over() or @dog.necks.braid.crossings.is_empty() or not @can_afford_unbraiding() { return }
   @is_unbraiding = true
   for edit mind in @minds { mind.call_off() }
 }
@@ -116,6 +130,7 @@ pub fn Shift.advance(edit self) {
   spec record = old @dog.necks.braid.crossings
   claim if old @is_over() { identical(self, old self) }
   claim identical(@timetable, old @timetable) and @night == old @night
+  claim identical(@terms, old @terms)
 
   // The record of crossings changes only as heads pass each other.
   claim only_undoing_restores(old @dog.necks.braid, @dog.necks.braid)
@@ -128,11 +143,16 @@ pub fn Shift.advance(edit self) {
     @dog.necks.braid.crossings == record[..record.size - 1]
   }
 
-  // It never gets stuck, and it goes on until the last crossing is out.
+  // It never gets stuck, and it goes on until the last crossing is out or the purse is empty.
   claim if old @is_unbraiding and not old @is_over() {
-    @is_unbraiding == (not @dog.necks.braid.crossings.is_empty())
+    @is_unbraiding == (not @dog.necks.braid.crossings.is_empty() and @can_afford_unbraiding())
       and (record.is_empty() or dog.is_less_tangled(old @dog.necks, @dog.necks))
   }
+
+  // Each crossing that Unbraid takes out is charged for, and no other is.
+  claim @unbraided
+    == old @unbraided
+      + if old @is_unbraiding { record.size - @dog.necks.braid.crossings.size } else { 0 }
 
   // A tick takes just one off each wait, whatever else happens in it.
   claim if not old @is_over() {
@@ -367,20 +387,28 @@ fn Shift.take_cues(edit self) {
 }
 
 fn Shift.move_dog(edit self) {
-  claim identical(self, Shift { ..old self, dog: @dog, is_unbraiding: @is_unbraiding, news: @news })
+  claim identical(self, Shift {
+    ..old self,
+    dog: @dog,
+    is_unbraiding: @is_unbraiding,
+    unbraided: @unbraided,
+    news: @news,
+  })
+
   spec record = old @dog.necks.braid.crossings
   claim if old @is_unbraiding and @dog.necks.braid.crossings != record {
     not record.is_empty() and @dog.necks.braid.crossings == record[..record.size - 1]
   }
 
   claim if old @is_unbraiding {
-    @is_unbraiding == (not @dog.necks.braid.crossings.is_empty())
+    @is_unbraiding == (not @dog.necks.braid.crossings.is_empty() and @can_afford_unbraiding())
       and (record.is_empty() or dog.is_less_tangled(old @dog.necks, @dog.necks))
   }
 
   before = @dog.necks.braid.crossings.size
   if @is_unbraiding {
     @dog.unbraid()
+    @unbraided += before - @dog.necks.braid.crossings.size
   } else {
     @dog.advance(Head.all.map(head => work.aim(self, head)))
   }
@@ -390,7 +418,7 @@ fn Shift.move_dog(edit self) {
     @announce(if after > before { :crossed } else { :uncrossed }, @dog.knot())
   }
 
-  if after == 0 { @is_unbraiding = false }
+  if after == 0 or not @can_afford_unbraiding() { @is_unbraiding = false }
 }
 
 fn Shift.move_items(edit self) {
