@@ -105,6 +105,9 @@ table caption(event: Event) -> Str {
   :unmasked             => "He’s alive!"
   :eaten                => "Gulp"
   :crossed              => "Crossed"
+  :refused(:gobble) => "Won’t sniff!"
+  :refused(:twig) => "Won’t fetch!"
+  :refused(:doze) => "Won’t bark!"
   :uncrossed or :thrown => ""
 }
 
@@ -112,7 +115,7 @@ pub fn paint_news(brush: Brush, news: News, tick: Int) {
   age = F64(tick - news.tick) / if news.event == :crossed { 45.0 } else { 90.0 }
   height = if news.event == :unmasked { 116.0 } else { 58.0 }
   place = xy(news.position.x.clamp(90.0, 870.0), max(news.position.y - height, 80.0) - 30.0 * age)
-  edge = if news.event is :missed(_) | :unmasked { wine } else { glaze }
+  edge = if news.event is :missed(_) | :unmasked | :refused(_) { wine } else { glaze }
   size = if news.event is :crossed | :eaten { 17.0 } else { 25.0 }
   brush.at(
     place,

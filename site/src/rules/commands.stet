@@ -31,11 +31,18 @@ pub fn target_for(shift: Shift, head: Head, command: Command) -> Target? {
   }
 }
 
+// There's such a duty, and he isn't on strike against it.
+pub fn can_give(shift: Shift, head: Head, command: Command) -> Bool {
+  target_for(shift, head, command) is some(target) and not targets.refuses(shift, head, target)
+}
+
 // A head that's sent to a bone fetches it, and one that's sent to Orpheus barks, so those are no
-// treat.
+// treat. Nor is anything that he'd refuse.
 fn treat_for(shift: Shift, head: Head) -> Target? {
-  treats =
-    targets.choices(shift, head).filter(choice => choice.lure is not :thing(:bone) | :lullaby)
+  treats = targets.choices(shift, head).filter(choice => {
+    choice.lure is not :thing(:bone) | :lullaby and not targets.refuses(shift, head, choice.target)
+  })
+
   cravings.favorite(head, treats, shift.items.held_id(head) is not none)?.target
 }
 
@@ -45,10 +52,14 @@ fn most_urgent(shift: Shift, head: Head, duty: Duty) -> Target? {
     .min_by(chore => (is_taken(shift, head, chore.target), chore.ticks_left))?.target
 }
 
-// As many other heads as it needs have orders to it.
+// As many other heads as it needs have orders to it. A striker who's still waking may have one that
+// he won't carry out.
 fn is_taken(shift: Shift, head: Head, target: Target) -> Bool {
   sent = Head.all.count(other => {
-    other != head and shift.mind(other).has_order() and shift.mind(other).job?.target == target
+    other != head
+      and shift.mind(other).has_order()
+      and shift.mind(other).job?.target == target
+      and not targets.refuses(shift, other, target)
   })
 
   sent >= targets.heads_needed(shift, target)

@@ -1,6 +1,7 @@
 import ./bank
 import ./items { Item, ItemKind }
 import ./nights { Night }
+import ./terms { Terms }
 import ./walkers { Role, Walker }
 
 fn at(x: F64, y: F64) -> Vector { Vector { x, y } }
@@ -27,6 +28,35 @@ test "a treat is never a chore in disguise" {
   shift.walkers[0] = Walker(:orpheus, at(300.0, 400.0), [bank.gate])
   shift.items.add(Item { kind: :bone, thrown_from: bank.ferry, position: at(300.0, 100.0) })
   expect Head.all.map(head => target_for(shift, head, :treat)) == [:dish, :ferry, :cushion]
+}
+
+test "a striker can be given every command but one" {
+  for (striker, refused) in [(Head.gobble, Command.sniff), (:twig, :fetch), (:doze, :bark)] {
+    shift = Shift { ..busy_bank(), terms: Terms { strikers: [striker] } }
+    for head in Head.all {
+      for command in Command.all {
+        expect can_give(shift, head, command) == (head != striker or command != refused)
+      }
+    }
+  }
+}
+
+test "on strike, Twig's Treat passes over throws, and he'll take back one that he has picked up" {
+  var shift = Shift { night: :first, timetable: [] }
+  for kind in [ItemKind.stick, :skull] { shift.items.add(lying(kind, at(300.0, 600.0), 500)) }
+  expect target_for(shift, :twig, :treat) == Target.item(0)
+  shift.terms.strikers = [:twig]
+  expect target_for(shift, :twig, :treat) == Target.ferry and not can_give(shift, :twig, :fetch)
+  expect shift.items.pick_up(:twig, 0)
+  expect target_for(shift, :twig, :fetch) == Target.ferry and can_give(shift, :twig, :fetch)
+}
+
+test "Bark doesn't count on a striker whose impostor has been unmasked" {
+  var shift = Shift { night: :first, timetable: [], terms: Terms { strikers: [:doze] } }
+  shift.walkers[0] = nearing_the_gate(:impostor, 2.0)
+  shift.walkers[1] = nearing_the_gate(:robber, 9.0)
+  expect shift.order(:doze, :walker(0)) and shift.walkers[0].confront(170) == Duty.sniff
+  expect target_for(shift, :twig, :bark) == Target.walker(0)
 }
 
 test "a second head takes the next arrival, but joins in on the only sneak" {

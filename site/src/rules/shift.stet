@@ -17,7 +17,15 @@ import ./vector { Vector, polar }
 import ./walkers { Walker }
 import ./work
 
-pub type Event = done(Duty) | missed(Duty) | unmasked | thrown | eaten | crossed | uncrossed
+pub type Event =
+  | done(Duty)
+  | missed(Duty)
+  | unmasked
+  | thrown
+  | eaten
+  | crossed
+  | uncrossed
+  | refused(Head)
 
 // Something that has just happened, for the page to show and to play a sound for.
 pub data News { event: Event, position: Vector, tick: Int }
@@ -77,16 +85,26 @@ pub fn Shift.most_neglected(self) -> List<Head> {
   ])
 }
 
-// Gives a head a target. Returns false if that has gone, or is in another head's mouth.
+// Gives a head a target. Returns false if that has gone, is in another head's mouth, or he refuses
+// it.
 pub fn Shift.order(edit self, head: Head, target: Target) -> Bool {
   // An order changes only what the heads mean to do, so it leaves the necks and their record alone.
-  claim identical(self, Shift { ..old self, minds: @minds, is_unbraiding: @is_unbraiding })
+  claim identical(self, Shift {
+    ..old self,
+    minds: @minds,
+    is_unbraiding: @is_unbraiding,
+    news: @news,
+  })
 
-  claim result == (not old @is_over() and targets.lure(old self, head, target) is not none)
+  // A refusal is news, and changes nothing else.
+  spec is_refused = targets.refuses(old self, head, target)
+  claim is_refused or identical(@news, old @news)
+  claim result
+    == (not old @is_over() and targets.lure(old self, head, target) is not none and not is_refused)
   claim if result {
     @mind(head).has_order() and @mind(head).job?.target == target and not @is_unbraiding
   } else {
-    identical(self, old self)
+    identical(self, Shift { ..old self, news: @news })
   }
 
   claim every other: Head { other == head or identical(@mind(other), old @mind(other)) }
@@ -99,6 +117,12 @@ pub fn Shift.order(edit self, head: Head, target: Target) -> Bool {
 
   if @is_over() { return false }
   lure = targets.lure(self, head, target) else return false
+  if targets.refuses(self, head, target) {
+    @news.retain(news => news.event != :refused(head))
+    @announce(:refused(head), @dog.position(head))
+    return false
+  }
+
   @is_unbraiding = false
   @mind(head).obey(target, lure)
   true

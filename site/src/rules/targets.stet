@@ -22,6 +22,16 @@ pub fn heads_needed(shift: Shift, target: Target) -> Int {
   if target is :walker(id) and shift.walkers.get(id) is some(it) { it.role.heads_needed } else { 1 }
 }
 
+// Whether a head is on strike against what an order to this target would have him do. Taking a
+// throw back to the ferry isn't picking it up.
+pub fn refuses(shift: Shift, head: Head, target: Target) -> Bool {
+  match target {
+    :item(id) => shift.items.by_id.get(id) is some(item) and item.kind != :cake and shift.terms.is_refused(head, :fetch)
+    :walker(id) => shift.walkers.get(id) is some(walker) and walker.needs_attention() and shift.terms.is_refused(head, walker.role.duty)
+    else => false
+  }
+}
+
 // What a target is, whoever may be holding it.
 pub spec fn nature(shift: Shift, target: Target) -> Lure? {
   match target {

@@ -102,7 +102,7 @@ pub spec fn stands_by(before: Shift, after: Shift, head: Head) -> Bool {
         and now.mood.history == was.mood.history))
 }
 
-// An order to a walker goes on until there's nothing left to do, and counts only ticks spent at
+// An order to a walker goes on until there's nothing left that he'll do, and counts only ticks spent at
 // him.
 pub spec fn keeps_at_it(before: Shift, after: Shift, head: Head) -> Bool {
   (was, now) = (before.mind(head), after.mind(head))
@@ -110,6 +110,7 @@ pub spec fn keeps_at_it(before: Shift, after: Shift, head: Head) -> Bool {
   if now.job is none {
     return (is_done(before, after, id) and is_thanked(was, now, head))
       or targets.nature(after, :walker(id)) is none
+      or targets.refuses(after, head, :walker(id))
   }
 
   charge(now) == id

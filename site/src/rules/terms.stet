@@ -1,4 +1,17 @@
 // What a week adds to one of its nights. A single shift has none of it.
+import ./heads { Head }
+import ./tally { Duty }
 
 // `opening_purse` is none if there are no wages, and then Unbraid is free.
-pub data Terms { opening_purse: Int? = none }
+pub data Terms { opening_purse: Int? = none, strikers: List<Head> = [] }
+
+// A head who strikes refuses the work that he's best at.
+pub table trade(head: Head) -> Duty {
+  :gobble => :sniff
+  :twig   => :fetch
+  :doze   => :bark
+}
+
+pub fn Terms.is_refused(self, head: Head, duty: Duty) -> Bool {
+  @strikers.has(head) and duty == trade(head)
+}

@@ -170,7 +170,9 @@ pub fn take_turn(edit shift: Shift, head: Head) {
       and targets.lure(old shift, head, job.target) == job.lure
   }
 
-  if targets.lure(shift, head, job.target) is none {
+  // An order ends without thanks if its target has gone, or has become one that he refuses.
+  is_refused = job.is_ordered and targets.refuses(shift, head, job.target)
+  if is_refused or targets.lure(shift, head, job.target) is none {
     shift.mind(head).stop()
   } else if is_at(shift, head, job) {
     use_target(edit shift, head, job)
