@@ -1,5 +1,6 @@
 import ./items { Item, ItemKind }
 import ./necks { Bearing }
+import ./terms { Lesson }
 import ./walkers { Role }
 
 // A shift with no timetable, so that only what a test puts on the bank is there.
@@ -581,4 +582,26 @@ test "on strike, Twig still fetches a stick by himself, and is paid for it" {
   expect shift.order(:gobble, :item(1))
   run(edit shift, 10)
   expect entries(shift) == [(:fetch, :twig), (:fetch, :gobble)]
+}
+
+fn taught(head: Head, duty: Duty) -> Shift {
+  Shift { night: :first, timetable: [], terms: Terms { lessons: [Lesson { head, duty }] } }
+}
+
+test "a lesson makes one head as good as the best at one duty, and sulking still halves it" {
+  var barker = taught(:twig, :bark), sniffer = taught(:doze, :sniff)
+  expect Head.all.map(head => ticks_barking(barker, head, :orpheus)) == [110, 55, 55]
+  expect Head.all.map(head => ticks_sniffing(barker, head)) == [43, 85, 85]
+  expect Head.all.map(head => ticks_sniffing(sniffer, head)) == [43, 85, 43]
+  run(edit barker, 30)
+  run(edit sniffer, 30)
+  expect ticks_barking(barker, :twig, :orpheus) == 110 and ticks_sniffing(sniffer, :doze) == 85
+}
+
+test "a lesson doesn't let Twig wear Heracles down alone" {
+  var shift = taught(:twig, :bark)
+  send_in(edit shift, 0, :heracles)
+  expect shift.order(:twig, :walker(0))
+  run(edit shift, 5)
+  expect shift.mind(:twig).activity == :barking and shift.walkers[0].effort_left == 1100
 }

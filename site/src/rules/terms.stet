@@ -2,8 +2,10 @@
 import ./heads { Head }
 import ./tally { Duty }
 
+pub data Lesson { head: Head, duty: Duty }
+
 // `opening_purse` is none if there are no wages, and then Unbraid is free.
-pub data Terms { opening_purse: Int? = none, strikers: List<Head> = [] }
+pub data Terms { opening_purse: Int? = none, strikers: List<Head> = [], lessons: List<Lesson> = [] }
 
 // A head who strikes refuses the work that he's best at.
 pub table trade(head: Head) -> Duty {
@@ -14,4 +16,10 @@ pub table trade(head: Head) -> Duty {
 
 pub fn Terms.is_refused(self, head: Head, duty: Duty) -> Bool {
   @strikers.has(head) and duty == trade(head)
+}
+
+// Gobble has the best nose, and Doze, who hates being disturbed, has the worst bark. A lesson makes
+// another head as good.
+pub fn Terms.is_skilled(self, head: Head, duty: Duty) -> Bool {
+  duty == trade(head) or @lessons.has(Lesson { head, duty })
 }

@@ -29,11 +29,8 @@ table praise(target: Target) -> Int {
 // A sulking head works at half speed, and strains this much harder after what it craves.
 const sulky_strength = 1.4
 
-// Gobble has the best nose, and Doze, who hates being disturbed, has the worst bark.
-table effort(head: Head, duty: Duty) -> Int {
-  :gobble | :sniff => 4
-  :doze   | :bark  => 4
-  _       | _      => 2
+fn effort(shift: Shift, head: Head, duty: Duty) -> Int {
+  if shift.terms.is_skilled(head, duty) { 4 } else { 2 }
 }
 
 // An order outpulls any one craving, though not by much, except a sulking head's strongest.
@@ -305,7 +302,7 @@ fn confront(edit shift: Shift, head: Head, id: Int) {
   _ = shift.mind(head).spend_tick(if duty == :bark { :barking } else { :sniffing })
   if Head.all.count(it => is_confronting(shift, it, id)) < walker.role.heads_needed { return }
   done =
-    walker.confront(effort(head, duty) / if shift.mind(head).mood.is_sulking() { 2 } else { 1 })
+    walker.confront(effort(shift, head, duty) / if shift.mind(head).mood.is_sulking() { 2 } else { 1 })
   shift.walkers[id] = walker
   if done is none { return }
 
