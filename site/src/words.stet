@@ -53,7 +53,17 @@ fn name_of(shift: Shift, target: Target) -> Text {
 // The one thing that a new player most needs to hear just now.
 pub fn advice(shift: Shift) -> Text {
   if shift.is_over() { return "There goes the bell. The shift is over." }
+  if shift.news.last_where(news => news.event is :refused(_))?.event is some(:refused(head)) {
+    return "{head.title} is on strike, and won’t {refused_work(head)}."
+  }
+
   about_the_dog(shift) else about_the_bank(shift)
+}
+
+pub table refused_work(head: Head) -> Str {
+  :gobble => "sniff"
+  :twig   => "pick up a throw"
+  :doze   => "bark"
 }
 
 fn about_the_dog(shift: Shift) -> Text? {
@@ -62,7 +72,13 @@ fn about_the_dog(shift: Shift) -> Text? {
   }
 
   if shift.dog.necks.braid.crossings.size >= bad_tangle {
-    return "The braid has eaten up their necks. Unbraid them!"
+    remedy = if shift.can_afford_unbraiding() {
+      "Unbraid them!"
+    } else {
+      "Earn an obol for Unbraid."
+    }
+
+    return "The braid has eaten up their necks. {remedy}"
   }
 
   for head in Head.all {
@@ -78,15 +94,25 @@ fn about_the_dog(shift: Shift) -> Text? {
 }
 
 fn about_the_bank(shift: Shift) -> Str {
+  strikers = shift.terms.strikers
   waiting = shift.walkers.values().filter(walker => walker.needs_attention())
   has_throw = shift.items.by_id.any((id, it) => it.kind != :cake and shift.items.holder(id) is none)
   if waiting.any(walker => walker.role == :heracles) {
     "Heracles stops for nobody. Set more than one head on him."
   } else if waiting.any(walker => walker.role.duty == :bark) {
+    if strikers.has(:doze) { return "A sneak! Send Gobble or Twig to bark." }
     "A sneak! Send a head to bark. Doze barks best."
   } else if has_throw {
+    if strikers.has(:twig) {
+      return "Charon wants that back. Send Gobble or Doze to fetch it."
+    }
+
     "Charon wants that back. Twig pulls hardest, but only goes for wood by himself."
   } else if not waiting.is_empty() {
+    if strikers.has(:gobble) {
+      return "Drag Twig or Doze to a shade, to sniff it before it gets to the gate."
+    }
+
     "Drag a head to a shade, to sniff it before it gets to the gate. Gobble has the best nose."
   } else {
     "All is quiet, so it’s a good time for a pat or a treat."

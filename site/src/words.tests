@@ -1,5 +1,6 @@
 import ./rules/bank
 import ./rules/items { Item }
+import ./rules/terms { Terms }
 import ./rules/vector { Vector }
 import ./rules/walkers { Walker }
 
@@ -55,4 +56,39 @@ test "a head who barks at Heracles is said to need help, for just as long as he'
 
   expect shift.order(:doze, :pat)
   expect status(shift, :twig) == "Barking at Heracles, and needs help"
+}
+
+// A shift in which the only thing to do is this head's trade.
+fn with_work_for(head: Head, terms: Terms) -> Shift {
+  var shift = Shift { night: :first, timetable: [], terms }
+  match head {
+    :gobble => shift.walkers[0] = Walker(:shade, bank.jetty, [bank.gate])
+    :twig => shift.items.add(Item { kind: :skull, thrown_from: bank.ferry, position: bank.jetty })
+    :doze => shift.walkers[0] = Walker(:robber, bank.jetty, [bank.gate])
+  }
+
+  shift
+}
+
+test "the advice recommends a head for his trade, unless he's on strike" (strikers: List<Head>) {
+  for head in Head.all {
+    said = advice(with_work_for(head, Terms { strikers }))
+    expect said.contains(head.title) == not strikers.has(head)
+  }
+}
+
+test "the advice explains a refusal for two seconds" {
+  var shift = with_work_for(:doze, Terms { strikers: [:doze] })
+  expect not shift.order(:doze, :walker(0))
+  expect advice(shift) == "Doze is on strike, and won’t bark."
+  run_until(edit shift, it => it.tick == 120)
+  expect advice(shift) == "A sneak! Send Gobble or Twig to bark."
+}
+
+test "the advice doesn't urge an Unbraid that the purse can't pay for" {
+  var shift = Shift { night: :first, timetable: [], terms: Terms { opening_purse: 1 } }
+  for head in [Head.gobble, :twig, :gobble, :twig] { shift.dog.necks.swing(head, 400, true) }
+  expect advice(shift) == "The braid has eaten up their necks. Unbraid them!"
+  shift.terms.opening_purse = 0
+  expect advice(shift) == "The braid has eaten up their necks. Earn an obol for Unbraid."
 }
