@@ -1,6 +1,6 @@
 // What one head is up to.
 import ./cravings { Lure, Target }
-import ./mood { Mood }
+import ./mood { Mood, Percent, usual_percent }
 
 // A head that has finished something waits this long for an order, before it thinks for itself.
 const attentive_ticks = 45
@@ -36,7 +36,7 @@ pub type Mind {
   // Only the passing of a tick shortens the wait.
   claim every method except [come_round] { @waking_left >= old @waking_left }
 
-pub fn Mind.new() -> Mind { Mind {} }
+pub fn Mind.new(mood: Percent = usual_percent) -> Mind { Mind { mood: Mood(percent: mood) } }
 
 pub fn Mind.has_order(self) -> Bool { @job is some(job) and job.is_ordered }
 

@@ -7,6 +7,7 @@ import ./heads { Head }
 const points_a_percent = 40
 const full = 100 * points_a_percent
 pub const sulking_percent = 30
+pub const usual_percent = 70
 
 pub type Percent = Int where 0 <= it <= 100
 
@@ -14,7 +15,7 @@ pub type Percent = Int where 0 <= it <= 100
 pub type Mood { points: Int, pub readonly history: List<Percent> }
   claim 0 <= @points <= full and @history.size > 0
 
-pub fn Mood.new() -> Mood { Mood { points: 70 * points_a_percent, history: [70] } }
+pub fn Mood.new(percent: Percent = usual_percent) -> Mood { Mood { points: percent * points_a_percent, history: [percent] } }
 
 pub fn Mood.percent(self) -> Percent { @points / points_a_percent }
 

@@ -20,8 +20,13 @@ pub type Necks { pub readonly braid: Braid, bearings: [Bearing; 3], reaches: [In
     }
   }
 
-pub fn Necks.new() -> Necks {
-  Necks { braid: Braid(), bearings: [-800, 0, 800], reaches: [110, 110, 110] }
+// The heads start fanned out in the braid's order, as far as it lets them.
+pub fn Necks.new(braid: Braid = Braid()) -> Necks {
+  Necks {
+    braid,
+    bearings: [800 * (braid.lane(:gobble) - 1), 800 * (braid.lane(:twig) - 1), 800 * (braid.lane(:doze) - 1)],
+    reaches: [min(110, braid.free_length(:gobble)), min(110, braid.free_length(:twig)), min(110, braid.free_length(:doze))],
+  }
 }
 
 pub fn Necks.bearing(self, head: Head) -> Bearing { @bearings[Int(head)] }

@@ -1,0 +1,110 @@
+// A week on the gate as it stands between nights: what's been earned, and what follows the dog.
+import ./braid { Braid }
+import ./dog { Dog }
+import ./heads { Head }
+import ./mind { Mind }
+import ./mood { Percent }
+import ./necks { Necks }
+import ./nights { Night }
+import ./shift { Shift }
+import ./terms { Lesson, Terms }
+
+pub table Evening | night: Night | quota: Percent {
+  first           | :first       | 60
+  second          | :plague      | 70
+  third           | :plague      | 80
+  fourth          | :heroes      | 85
+  fifth           | :heroes      | 90
+}
+
+pub fn Evening.number(self) -> Int { Int(self) + 1 }
+
+const opening_purse = 5
+const lowest_morning_mood = 40
+
+// A neglected head strikes if his average mood was under this.
+const contented_mood = 60
+
+// A week's seed stands for five of a night's, of which there are a million.
+pub const seeds = 200_000
+pub type Seed = Int where 0 <= it < seeds
+
+// How a night went. `unbraided` is what Unbraid took from the purse.
+pub data Outcome { score: Percent, done: u32, unbraided: u32, neglected: List<Head> }
+
+// The moods, the strikers and the braid are those that the coming night starts with.
+pub type Week {
+  seed: Seed,
+  pub readonly worked: List<Outcome>,
+  pub readonly moods: [Percent; 3],
+  pub readonly strikers: List<Head>,
+  pub readonly lessons: List<Lesson>,
+  pub readonly braid: Braid,
+}
+  claim @purse() >= 0
+  // No night follows the fifth, or a dismissal.
+  claim @worked.size <= 5
+  claim every i, outcome in @worked {
+    i == @worked.size - 1 or outcome.score >= Evening.all[i].quota
+  }
+
+pub fn Week.new(seed: Seed) -> Week {
+  Week {
+    seed,
+    worked: [],
+    moods: [mood.usual_percent; 3],
+    strikers: [],
+    lessons: [],
+    braid: Braid(),
+  }
+}
+
+pub fn Week.duties_done(self) -> Int { @worked.sum(outcome => Int(outcome.done)) }
+
+pub fn Week.purse(self) -> Int {
+  opening_purse + @duties_done() - @worked.sum(outcome => Int(outcome.unbraided))
+}
+
+pub fn Week.is_dismissed(self) -> Bool {
+  @worked.last() is some(outcome) and outcome.score < Evening.all[@worked.size - 1].quota
+}
+
+pub fn Week.nights_passed(self) -> Int { @worked.size - Int(@is_dismissed()) }
+
+// The night that's to be worked next, or none if the week has ended.
+pub fn Week.coming(self) -> Evening? {
+  if @is_dismissed() { none } else { Evening.all.get(@worked.size) }
+}
+
+// The coming night as it begins, which is the same each time that it's asked for.
+pub fn Week.open_night(self) -> Shift? {
+  evening = try @coming()
+  Shift {
+    night: evening.night,
+    timetable: evening.night.timetable(5 * @seed + Int(evening)),
+    terms: Terms { opening_purse: @purse(), strikers: @strikers, lessons: @lessons },
+    dog: Dog { necks: Necks(braid: @braid) },
+    minds: [Mind(mood: @moods[0]), Mind(mood: @moods[1]), Mind(mood: @moods[2])],
+  }
+}
+
+// Takes in the coming night, once it has been worked to its bell.
+pub fn Week.close_night(edit self, shift: Shift) {
+  require @coming() is not none and shift.is_over()
+  require shift.terms.opening_purse == @purse() and shift.purse() is some(obols) and obols >= 0
+
+  neglected = shift.most_neglected()
+  @strikers = neglected.filter(head => shift.mind(head).mood.average() < contented_mood)
+  @moods = [morning_mood(shift, :gobble), morning_mood(shift, :twig), morning_mood(shift, :doze)]
+  @braid = shift.dog.necks.braid
+  @worked.push(Outcome {
+    score: shift.tally.percent(),
+    done: u32(shift.tally.all_done()),
+    unbraided: u32(shift.unbraided),
+    neglected,
+  })
+}
+
+fn morning_mood(shift: Shift, head: Head) -> Percent {
+  max(shift.mind(head).mood.percent(), lowest_morning_mood)
+}
