@@ -19,6 +19,15 @@ pub table Evening | night: Night | quota: Percent {
 
 pub fn Evening.number(self) -> Int { Int(self) + 1 }
 
+// What Charon's stall sells, each for one head.
+pub table Ware | title: Str        | price: u32 {
+  supper       | "Supper"          | 5
+  peace        | "Peace offering"  | 25
+  sniffing     | "Sniffing lesson" | 30
+  barking      | "Barking lesson"  | 30
+}
+
+const supper_cheer = 25
 const opening_purse = 5
 const lowest_morning_mood = 40
 
@@ -36,6 +45,7 @@ pub data Outcome { score: Percent, done: u32, unbraided: u32, neglected: List<He
 pub type Week {
   seed: Seed,
   pub readonly worked: List<Outcome>,
+  pub readonly spent_at_stall: u32,
   pub readonly moods: [Percent; 3],
   pub readonly strikers: List<Head>,
   pub readonly lessons: List<Lesson>,
@@ -52,6 +62,7 @@ pub fn Week.new(seed: Seed) -> Week {
   Week {
     seed,
     worked: [],
+    spent_at_stall: 0,
     moods: [mood.usual_percent; 3],
     strikers: [],
     lessons: [],
@@ -62,7 +73,7 @@ pub fn Week.new(seed: Seed) -> Week {
 pub fn Week.duties_done(self) -> Int { @worked.sum(outcome => Int(outcome.done)) }
 
 pub fn Week.purse(self) -> Int {
-  opening_purse + @duties_done() - @worked.sum(outcome => Int(outcome.unbraided))
+  opening_purse + @duties_done() - @worked.sum(outcome => Int(outcome.unbraided)) - @spent_at_stall
 }
 
 pub fn Week.is_dismissed(self) -> Bool {
@@ -76,13 +87,42 @@ pub fn Week.coming(self) -> Evening? {
   if @is_dismissed() { none } else { Evening.all.get(@worked.size) }
 }
 
+fn Week.terms(self) -> Terms {
+  Terms { opening_purse: @purse(), strikers: @strikers, lessons: @lessons }
+}
+
+pub fn Week.would_gain_by(self, head: Head, ware: Ware) -> Bool {
+  match ware {
+    :supper => @moods[Int(head)] < 100
+    :peace => @strikers.has(head)
+    :sniffing => not @terms().is_skilled(head, :sniff)
+    :barking => not @terms().is_skilled(head, :bark)
+  }
+}
+
+pub fn Week.can_buy(self, head: Head, ware: Ware) -> Bool {
+  @coming() is not none and Int(ware.price) <= @purse() and @would_gain_by(head, ware)
+}
+
+// Whatever is too dear, or would change nothing, isn't bought.
+pub fn Week.buy(edit self, head: Head, ware: Ware) {
+  if not @can_buy(head, ware) { return }
+  @spent_at_stall += ware.price
+  match ware {
+    :supper => @moods[Int(head)] = min(@moods[Int(head)] + supper_cheer, 100)
+    :peace => @strikers.retain(striker => striker != head)
+    :sniffing => @lessons.push(Lesson { head, duty: :sniff })
+    :barking => @lessons.push(Lesson { head, duty: :bark })
+  }
+}
+
 // The coming night as it begins, which is the same each time that it's asked for.
 pub fn Week.open_night(self) -> Shift? {
   evening = try @coming()
   Shift {
     night: evening.night,
     timetable: evening.night.timetable(5 * @seed + Int(evening)),
-    terms: Terms { opening_purse: @purse(), strikers: @strikers, lessons: @lessons },
+    terms: @terms(),
     dog: Dog { necks: Necks(braid: @braid) },
     minds: [Mind(mood: @moods[0]), Mind(mood: @moods[1]), Mind(mood: @moods[2])],
   }

@@ -113,3 +113,46 @@ test "whatever the tangle, a night opens with it and it can be unbraided" (
   while second.is_unbraiding { second.advance() }
   expect second.tick <= 240 and second.purse() == 6 - first.dog.necks.braid.crossings.size
 }
+
+fn on_offer(week: Week) -> List<(Head, Ware)> {
+  Head.all.flat_map(
+    head => Ware.all.filter(ware => week.can_buy(head, ware)).map(ware => (head, ware))
+  )
+}
+
+test "a new week's five obols buy one supper, which is the first reading of that head's mood" {
+  var week = Week(1)
+  expect on_offer(week) == [(:gobble, :supper), (:twig, :supper), (:doze, :supper)]
+  week.buy(:twig, :supper)
+  expect week.purse() == 0 and on_offer(week).is_empty()
+  expect opened(week).minds.map(it => it.mood.history[0]) == [70, 95, 70]
+  week.buy(:doze, :supper)
+  expect week.purse() == 0 and week.moods == [70, 95, 70]
+}
+
+test "a supper stops at 100, and then there's no use in another" {
+  var week = Week { ..after_scores([(15, 15)]), moods: [99, 70, 70] }
+  for _ in 0..2 { week.buy(:gobble, :supper) }
+  expect week.moods == [100, 70, 70] and week.purse() == 15
+}
+
+test "60 obols buy a peace offering and a lesson, which lasts for the rest of the week" {
+  var week = Week { ..after_scores([(15, 15), (20, 20), (20, 20)]), strikers: [:gobble, :doze] }
+  expect week.purse() == 60
+  expect on_offer(week).filter(((_, ware)) => ware != :supper) == [
+    (:gobble, :peace), (:gobble, :barking), (:twig, :sniffing), (:twig, :barking), (:doze, :peace),
+    (:doze, :sniffing),
+  ]
+
+  week.buy(:doze, :peace)
+  week.buy(:twig, :barking)
+  lessons = [Lesson { head: :twig, duty: :bark }].list()
+  expect opened(week).terms == Terms { opening_purse: 5, strikers: [:gobble], lessons }
+  week.close_night(scored(week, 60, 60))
+  expect opened(week).terms.lessons == lessons
+  expect not week.can_buy(:twig, :barking) and week.can_buy(:twig, :sniffing)
+}
+
+test "the stall is shut once the week has ended" {
+  expect on_offer(after_scores([(40, 100)])).is_empty()
+}
