@@ -6,8 +6,10 @@ import ./heads { Head }
 import ./ledger
 import ./nights { Night }
 import ./shift { Shift }
+import ./week { Week }
 
-pub type Watch { pub readonly shift: Shift }
+// `week` is none for a single shift. Otherwise it's the week as it stood at this night's stall.
+pub type Watch { pub readonly shift: Shift, pub readonly week: Week? = none }
   // Each duty is tallied once, and by the bell that's every duty on the timetable.
   claim ledger.is_in_order(@shift)
   claim every cue in @shift.timetable { cue.tick <= @shift.night.ticks() }
@@ -39,6 +41,17 @@ pub type Watch { pub readonly shift: Shift }
   }
 
 pub fn Watch.new(night: Night, seed: Int) -> Watch { Watch { shift: Shift(night, seed) } }
+
+// The week's coming night, or none if it has ended.
+pub fn Watch.in_week(week: Week) -> Watch? { Watch { shift: try week.open_night(), week } }
+
+// What the week has become, once the bell has gone.
+pub fn Watch.week_after(self) -> Week? {
+  var after = try @week
+  if not @shift.is_over() { return none }
+  after.close_night(@shift)
+  after
+}
 
 pub fn Watch.order(edit self, head: Head, target: Target) -> Bool { @shift.order(head, target) }
 

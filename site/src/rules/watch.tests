@@ -1,3 +1,12 @@
+import ./braid { Crossing }
+import ./commands { Command }
+import ./mind { Activity }
+import ./tally { Duty }
+import ./targets
+import ./terms { Terms }
+import ./vector { Vector }
+import ./week { Seed, Ware }
+
 type Move = send(Head, Target) | unbraid | wait(u8)
 
 // A watch that refused everything would keep all of its claims.
@@ -19,5 +28,183 @@ test "a watch does just what its shift would" (night: Night, seed: u8, moves: Li
     shift = watch.shift
     expect (shift.tick, shift.is_unbraiding) == (plain.tick, plain.is_unbraiding)
     expect shift.dog == plain.dog and shift.minds == plain.minds and shift.tally == plain.tally
+  }
+}
+
+// Works a week to its end. `decide` is asked once a second, and `shop` at each stall.
+fn work_week(seed: Seed, shop: fn(edit Week), decide: fn(edit Watch)) -> Week {
+  var week = Week(seed)
+  loop {
+    shop(edit week)
+    var watch = Watch.in_week(week) else return week
+    while not watch.shift.is_over() {
+      watch.advance()
+      if watch.shift.tick % 60 == 0 { decide(edit watch) }
+    }
+
+    week = watch.week_after() else panic("the bell has gone")
+  }
+}
+
+table specialty(head: Head) -> Command {
+  :gobble => :sniff
+  :twig   => :fetch
+  :doze   => :bark
+}
+
+fn press(edit watch: Watch, head: Head, command: Command) -> Bool {
+  commands.target_for(watch.shift, head, command) is some(target) and watch.order(head, target)
+}
+
+// The ticket's blind player: 1 S, 2 F, 3 B, and U at four crossings.
+fn press_blindly(edit watch: Watch) {
+  if watch.shift.is_unbraiding { return }
+  if watch.shift.dog.necks.braid.crossings.size >= 4 { watch.start_unbraiding() }
+  if watch.shift.is_unbraiding { return }
+  head = Head.all[watch.shift.tick / 60 % 3]
+  _ = press(edit watch, head, specialty(head))
+}
+
+// Sends a head to a duty, unless enough heads are on it already.
+fn send_if_needed(edit watch: Watch, head: Head, command: Command) -> Bool {
+  target = commands.target_for(watch.shift, head, command) else return false
+  on_it = watch.shift.minds.count(mind => mind.has_order() and mind.job?.target == target)
+  (target == :ferry or on_it < targets.heads_needed(watch.shift, target))
+    and watch.order(head, target)
+}
+
+fn take_care(edit watch: Watch) {
+  if watch.shift.is_unbraiding { return }
+  if watch.shift.dog.necks.braid.crossings.size >= 4 { watch.start_unbraiding() }
+  if watch.shift.is_unbraiding { return }
+  saddest_first = Head.all.sorted_by(head => watch.shift.mind(head).mood.percent())
+  free_heads = saddest_first.filter(head => not watch.shift.mind(head).has_order())
+  for head in free_heads {
+    if send_if_needed(edit watch, head, specialty(head)) { return }
+  }
+
+  for command in [Command.bark, :sniff, :fetch] {
+    if free_heads.any(head => send_if_needed(edit watch, head, command)) { return }
+  }
+
+  if free_heads.first() is some(saddest) { _ = watch.order(saddest, :pat) }
+}
+
+// Peace comes first, then supper for the sad, and then lessons. Some is kept back for Unbraid.
+fn shop_with_care(edit week: Week) {
+  for head in Head.all { week.buy(head, :peace) }
+  for head in Head.all {
+    if week.moods[Int(head)] <= 60 and week.purse() >= 10 { week.buy(head, :supper) }
+  }
+
+  for (head, lesson) in [(Head.twig, Ware.barking), (:doze, :sniffing), (:gobble, :barking)] {
+    if week.purse() >= 35 { week.buy(head, lesson) }
+  }
+}
+
+fn weeks_finished(weeks: Int, shop: fn(edit Week), decide: fn(edit Watch)) -> Int {
+  List.filled_by(weeks, seed => work_week(seed, shop, decide)).count(it => it.nights_passed() == 5)
+}
+
+test "a careful player at an order a second usually finishes the week, and a blind one doesn't" {
+  set_time_limit(120s)
+  expect weeks_finished(10, shop_with_care, take_care) >= 8
+  expect weeks_finished(10, (edit week) => {}, press_blindly) == 0
+}
+
+type Across = Int where 0 <= it <= 960
+type Down = Int where 0 <= it <= 720
+type Input = press(Head, Command) | point(Head, Across, Down) | unbraid
+
+fn give(edit watch: Watch, input: Input) {
+  match input {
+    :press(head, command) => _ = press(edit watch, head, command)
+    :point(head, x, y) => {
+      point = Vector { x: F64(x), y: F64(y) }
+      _ = watch.order(head, commands.target_at(watch.shift, head, point))
+    }
+    :unbraid => watch.start_unbraiding()
+  }
+}
+
+// `purse` is kept outside the game, from what can be seen to happen in each tick.
+fn checked_tick(edit watch: Watch, edit purse: Int) {
+  before = copy watch.shift
+  watch.advance()
+  after = watch.shift
+  settled = after.tally.entries[before.tally.entries.size..]
+  purse += settled.count(entry => entry.done_by is not none)
+  if before.is_unbraiding {
+    purse -= before.dog.necks.braid.crossings.size - after.dog.necks.braid.crossings.size
+  }
+
+  expect purse >= 0 and after.purse() == purse
+  for (head, activity, duty) in [
+    (Head.gobble, Activity.sniffing, Duty.sniff),
+    (:doze, :barking, :bark),
+  ] {
+    if not before.terms.strikers.has(head) { continue }
+    expect after.mind(head).activity != activity
+    expect not settled.any(it => it.duty == duty and (it.done_by == head or it.helpers.has(head)))
+  }
+
+  if before.terms.strikers.has(:twig) and before.mind(:twig).has_order() {
+    has_picked_up = after.items.held_id(:twig) != before.items.held_id(:twig)
+    expect not has_picked_up or (after.items.held(:twig)?.kind else :cake) == :cake
+  }
+}
+
+// Careful orders keep the week going, and the drawn ones between them tangle it and waste obols.
+test "however a week is played, the purse adds up, strikers strike, and the braid is kept" (
+  seed: Seed,
+  inputs: List<Input>,
+  purchases: List<(Head, Ware)>,
+) {
+  set_time_limit(120s)
+  var week = Week(seed), purse = 5, record = List<Crossing>()
+  while week.coming() is not none {
+    for (head, ware) in purchases {
+      before = copy week
+      week.buy(head, ware)
+      if week != before { purse -= [5, 25, 30, 30][Int(ware)] }
+    }
+
+    var watch = Watch.in_week(week) else panic("there's a night to come")
+    expect watch.shift.dog.necks.braid.crossings == record
+    while not watch.shift.is_over() {
+      expect watch.week_after() is none
+      checked_tick(edit watch, edit purse)
+      tick = watch.shift.tick
+      if tick % 45 == 0 { take_care(edit watch) }
+      if tick % 170 == 0 and not inputs.is_empty() {
+        give(edit watch, inputs[tick / 170 % inputs.size])
+      }
+    }
+
+    record = watch.shift.dog.necks.braid.crossings
+    week = watch.week_after() else panic("the bell has gone")
+    expect week.purse() == purse
+  }
+}
+
+test "whoever strikes and however little is in the purse, careless orders keep those rules too" (
+  night: Night,
+  seed: u8,
+  strikers: List<Head>,
+  inputs: List<Input>,
+) {
+  set_time_limit(120s)
+  var purse = 0
+  var watch = Watch {
+    shift: Shift { ..Shift(night, seed), terms: Terms { opening_purse: 0, strikers } },
+  }
+
+  while not watch.shift.is_over() {
+    tick = watch.shift.tick
+    if tick % 25 == 0 and not inputs.is_empty() {
+      give(edit watch, inputs[tick / 25 % inputs.size])
+    }
+
+    checked_tick(edit watch, edit purse)
   }
 }
