@@ -1,4 +1,5 @@
 // The record of how the necks have crossed, and how much of each that leaves free.
+import json { Json }
 import ./heads { Head }
 
 pub const neck_length = 270
@@ -9,6 +10,7 @@ pub const max_crossings = 6
 pub const crossing_length = 18
 
 pub data Crossing { over: Head, under: Head }
+pub Crossing is Json
 
 // A head's lane is its place in the row that leaves the braid, from 0 to 2.
 pub type Braid { pub readonly crossings: List<Crossing>, lanes: [Int; 3] }
@@ -67,6 +69,26 @@ pub fn Braid.new() -> Braid {
   claim result.crossings.is_empty()
 
   Braid { crossings: [], lanes: [0, 1, 2] }
+}
+
+// A braid is saved as its record, and is read by crossing the necks again.
+pub Braid is StandIn {
+  fn stand_in(self) -> List<Crossing> { copy @crossings }
+
+  fn from_stand_in(take crossings: List<Crossing>) -> Braid? { Braid.of(crossings) }
+}
+
+// This is none for a record that no heads could have made.
+fn Braid.of(record: [Crossing]) -> Braid? {
+  claim if result is some(braid) { braid.crossings == record }
+
+  var braid = Braid()
+  for crossing in record {
+    are_neighbors = (braid.lane(crossing.over) - braid.lane(crossing.under)).abs() == 1
+    if not are_neighbors or braid.is_undone_by(crossing) or not braid.cross(crossing) { return none }
+  }
+
+  braid
 }
 
 pub fn Braid.lane(self, head: Head) -> Int { @lanes[Int(head)] }

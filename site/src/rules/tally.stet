@@ -1,4 +1,5 @@
 // The duties that have been settled in a shift, one way or the other.
+import json { Json }
 import ./heads { Head }
 
 pub table Duty | title: Str {
@@ -6,6 +7,7 @@ pub table Duty | title: Str {
   bark         | "Sneaks turned back"
   fetch        | "Throws fetched"
 }
+pub Duty is Json
 
 // A duty that was missed was done by nobody. One that was shared counts for the head who finished
 // it.

@@ -1,8 +1,10 @@
 // What a week adds to one of its nights. A single shift has none of it.
+import json { Json }
 import ./heads { Head }
 import ./tally { Duty }
 
 pub data Lesson { head: Head, duty: Duty }
+pub Lesson is Json
 
 // `opening_purse` is none if there are no wages, and then Unbraid is free.
 pub data Terms { opening_purse: Int? = none, strikers: List<Head> = [], lessons: List<Lesson> = [] }

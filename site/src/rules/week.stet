@@ -1,4 +1,5 @@
 // A week on the gate as it stands between nights: what's been earned, and what follows the dog.
+import json { Json }
 import ./braid { Braid }
 import ./dog { Dog }
 import ./heads { Head }
@@ -40,6 +41,12 @@ pub type Seed = Int where 0 <= it < seeds
 
 // How a night went. `unbraided` is what Unbraid took from the purse.
 pub data Outcome { score: Percent, done: u32, unbraided: u32, neglected: List<Head> }
+pub Outcome is Json
+
+// One week is better than another if it passed more nights, or as many and did more duties.
+pub data Standing { nights_passed: Int, duties_done: Int }
+pub Standing is Ordered
+pub Standing is Json
 
 // The moods, the strikers and the braid are those that the coming night starts with.
 pub type Week {
@@ -51,12 +58,17 @@ pub type Week {
   pub readonly lessons: List<Lesson>,
   pub readonly braid: Braid,
 }
-  claim @purse() >= 0
+  // No more has been taken from the purse than went in. A saved week is checked against these
+  // claims as it's read, which can't be done for one that calls a method.
+  claim @worked.sum(it => Int(it.unbraided)) + @spent_at_stall
+    <= 5 + @worked.sum(it => Int(it.done))
   // No night follows the fifth, or a dismissal.
   claim @worked.size <= 5
   claim every i, outcome in @worked {
     i == @worked.size - 1 or outcome.score >= Evening.all[i].quota
   }
+
+pub Week is Json
 
 pub fn Week.new(seed: Seed) -> Week {
   Week {
@@ -81,6 +93,10 @@ pub fn Week.is_dismissed(self) -> Bool {
 }
 
 pub fn Week.nights_passed(self) -> Int { @worked.size - Int(@is_dismissed()) }
+
+pub fn Week.standing(self) -> Standing {
+  Standing { nights_passed: @nights_passed(), duties_done: @duties_done() }
+}
 
 // The night that's to be worked next, or none if the week has ended.
 pub fn Week.coming(self) -> Evening? {

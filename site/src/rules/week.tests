@@ -86,7 +86,9 @@ test "35 of 43 on the third night leads to the stall, and 34 is a dismissal" {
   expect passed.worked[2].score == 81 and passed.coming() == Evening.fourth
   failed = after_scores([(12, 15), (40, 43), (34, 43)])
   expect failed.worked[2].score == 79 and failed.is_dismissed() and failed.open_night() is none
-  expect (failed.nights_passed(), failed.duties_done()) == (2, 86)
+  expect failed.standing() == Standing { nights_passed: 2, duties_done: 86 }
+  expect Standing { nights_passed: 2, duties_done: 85 } < failed.standing()
+  expect failed.standing() < Standing { nights_passed: 3, duties_done: 80 }
 }
 
 test "meeting a quota exactly is enough, and missing it by a hair isn't" {
@@ -97,7 +99,7 @@ test "meeting a quota exactly is enough, and missing it by a hair isn't" {
   }
 }
 
-test "whatever the tangle, a night opens with it and it can be unbraided" (
+test "whatever the tangle, it's saved, the next night opens with it, and it can be unbraided" (
   swings: List<(Head, Bool)>,
 ) {
   var week = Week(1)
@@ -107,7 +109,9 @@ test "whatever the tangle, a night opens with it and it can be unbraided" (
   }
 
   week.close_night(first)
-  var second = opened(week)
+  reloaded = json.decode<Week>(json.encode(week))
+  expect reloaded == week
+  var second = opened(reloaded)
   expect second.dog.necks.braid == first.dog.necks.braid
   second.start_unbraiding()
   while second.is_unbraiding { second.advance() }
@@ -155,4 +159,30 @@ test "60 obols buy a peace offering and a lesson, which lasts for the rest of th
 
 test "the stall is shut once the week has ended" {
   expect on_offer(after_scores([(40, 100)])).is_empty()
+}
+
+const saved = `{"seed":7,"worked":[{"score":80,"done":12,"unbraided":4,"neglected":["doze"]}],"spent_at_stall":5,"moods":[82,55,40],"strikers":["doze"],"lessons":[{"head":"twig","duty":"bark"}],"braid":[{"over":"twig","under":"gobble"}]}`
+
+test "a saved week is read, unless it breaks one of the week's rules" {
+  expect json.decode<Week>(saved).purse() == 8 and json.encode(json.decode<Week>(saved)) == saved
+  (night, crossing) = (
+    `{"score":80,"done":12,"unbraided":4,"neglected":["doze"]}`,
+    `{"over":"twig","under":"gobble"}`,
+  )
+  twist = `{"over":"gobble","under":"twig"},{"over":"twig","under":"gobble"}`
+  for (sound, damaged) in [
+    (`"spent_at_stall":5`, `"spent_at_stall":14`),
+    (`"done":12`, `"done":9223372036854775807`),
+    (`"unbraided":4`, `"unbraided":-4`),
+    (`"seed":7,`, ""),
+    ("[82,", "[101,"),
+    (night, List.filled(6, night.replace("80", "100")).join(",")),
+    (night, "{night.replace("80", "59")},{night}"),
+    (crossing, `{"over":"doze","under":"gobble"}`),
+    (crossing, `{"over":"twig","under":"twig"}`),
+    (crossing, "{crossing},{crossing}"),
+    (crossing, "{crossing},{twist},{twist},{twist}"),
+  ] {
+    expect saved.contains(sound) and json.try_decode<Week>(saved.replace(sound, damaged)) is none
+  }
 }
