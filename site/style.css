@@ -45,6 +45,7 @@ h1 em { color: var(--clay) }
 .scoreboard dt { color: var(--faded); font-size: 0.85rem }
 .scoreboard dd { margin: 0; min-width: 1.2em; font-size: 1.5rem; font-weight: 700; font-variant-numeric: tabular-nums }
 .scoreboard .closing dd { color: var(--alarm) }
+.scoreboard.of-week { padding-inline-end: 1.25rem; border-inline-end: 1px solid var(--edge); white-space: nowrap }
 
 #bank { display: block; width: 100%; aspect-ratio: 4 / 3; border-radius: var(--radius) }
 
@@ -163,6 +164,31 @@ section h2 {
 .braid li { margin: 0; list-style-position: inside }
 .braid li:last-child { color: var(--cream); font-weight: 700 }
 
+.stall > header { display: flex; align-items: center; justify-content: space-between; gap: 0.5rem }
+.stall > header h2 { margin: 0; color: var(--cream); font: 700 1.3rem var(--font-heading); letter-spacing: 0; text-transform: none }
+.stall > header p { margin: 0; color: var(--faded); font-size: 0.85rem }
+.stall .instructions { gap: 0; font-size: 0.8rem }
+.stall .braid ol { grid-template-rows: repeat(3, auto) }
+.stall .braid small { color: var(--faded) }
+
+.customer {
+  display: grid;
+  grid-template-columns: 2.75rem minmax(0, 1fr) auto;
+  gap: 0 0.6rem;
+  padding: 0.5rem;
+  border-radius: var(--radius);
+  background: var(--raised);
+}
+
+.customer .portrait { grid-row: span 2; width: 2.75rem; height: 2.75rem }
+.customer .name { grid-column: span 2; justify-content: space-between }
+.customer .orders { grid-column: 1 / -1; grid-template-columns: repeat(4, minmax(0, 1fr)); margin-top: 0.4rem }
+.customer .orders button { gap: 0; min-height: 2.75rem; padding: 0.2rem 0; line-height: 1.2 }
+.customer .orders small { color: inherit; font-size: 0.75rem; font-weight: 400 }
+.customer .gauge { align-content: start }
+.lessons { display: grid; align-content: center; color: var(--head); font-size: 0.75rem; line-height: 1.1 }
+.strike { color: var(--alarm); font-size: 0.75rem; font-weight: 700 }
+
 dialog { background: var(--glaze); border: 1px solid var(--edge); color: var(--cream) }
 dialog h2 { font: 700 1.6rem var(--font-heading) }
 dialog .instructions { margin-block: 1rem }
@@ -218,6 +244,18 @@ dialog footer { position: sticky; bottom: 0; margin-top: 0.75rem; padding-block:
 .feelings polyline { stroke: var(--head); stroke-width: 2; stroke-linejoin: round }
 .feelings line { stroke: var(--faded); stroke-dasharray: 1 4 }
 
+/* A week's figures take the title's place, unless there's room for both. */
+@media (max-width: 74rem), (max-height: 45rem) {
+  header:has(.of-week) h1 { position: absolute; clip-path: inset(50%) }
+  .scoreboard.of-week { margin-inline-end: auto; padding: 0; border: 0 }
+}
+
+@media (max-width: 54rem), (max-height: 34rem) {
+  header:has(.of-week) .scoreboard { gap: 0.7rem }
+  header:has(.of-week) .scoreboard div { gap: 0.25rem }
+  header:has(.of-week) .scoreboard dd { font-size: 1.05rem }
+}
+
 /* A phone, held either way, gets the three heads side by side. */
 @media (orientation: portrait), (max-width: 36rem), (max-height: 34rem) {
   .game > header { min-height: 3rem; gap: 0 }
@@ -246,6 +284,8 @@ dialog footer { position: sticky; bottom: 0; margin-top: 0.75rem; padding-block:
   .scoreboard { gap: 0.75rem; margin-inline: 0.25rem auto }
   .scoreboard div { gap: 0.3rem }
   .scoreboard dd { font-size: 1.25rem }
+  .game > header { flex-wrap: wrap }
+  .scoreboard.of-week:has(~ .scoreboard) { order: 1; width: 100%; margin-block: -0.4rem 0.25rem }
   .menu { padding: 0.75rem 0.25rem 0 }
   .report { padding-inline: 0.75rem }
 }

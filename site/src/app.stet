@@ -1,30 +1,55 @@
 import icons { Icon }
+import widgets/dialog
 import ./keys
 import ./menu { Menu, PauseDialog }
 import ./panel { Panel }
 import ./play
 import ./report { Report }
+import ./rules/week { Evening }
 import ./sound
 import ./stage { Stage }
+import ./stall { Stall }
 import ./words
 
 view Page() {
   <main class="game dark" on.keydown={keys.press(event)}>
     <header id="top">
       <h1>"Three Heads, " <em>"One Dog"</em></h1>
-      if play.phase != :menu { <Scoreboard/> }
+      if play.week?.coming() is some(evening) { <WeekBoard evening={evening}/> }
+      if play.phase is not :menu | :stall { <Scoreboard/> }
       <SoundSwitch/>
     </header>
     <div>
       <Stage/>
       <p class="advice">
-        if play.phase != :menu { {words.advice(play.shift)} }
+        if play.phase == :stall {
+          "Charon’s stall is open. Keep a few obols back for Unbraid."
+        } else if play.phase != :menu {
+          {words.advice(play.shift)}
+        }
       </p>
     </div>
-    if play.phase == :menu { <Menu/> } else { <Panel/> }
+    if play.phase == :menu {
+      <Menu/>
+    } else if play.phase == :stall and play.week is some(week) {
+      <Stall week={week}/>
+    } else {
+      <Panel/>
+    }
     if play.phase == :paused { <PauseDialog/> }
     if play.phase == :finished { <Report/> }
+    <dialog.ConfirmDialog/>
   </main>
+}
+
+view WeekBoard(evening: Evening) {
+  <dl class="scoreboard of-week">
+    <div><dt>"Night"</dt><dd>"{evening.number()} of {Evening.all.size}"</dd></div>
+    <div><dt>"Quota"</dt><dd>"{evening.quota}%"</dd></div>
+    if play.shift.purse() is some(obols) {
+      <div class.closing={obols == 0}><dt>"Purse"</dt><dd>{obols}</dd></div>
+    }
+  </dl>
 }
 
 view Scoreboard() {

@@ -1,3 +1,4 @@
+import json
 import test_tabs { BrowserTab, TestColor, css, open_tab }
 
 // Few frames make a whole shift quick to play, and the rules take the same ticks either way.
@@ -9,7 +10,7 @@ pub fn start_shift(night: Str = "First Night") -> BrowserTab {
 }
 
 // The duties done, the duties missed, and the clock.
-pub fn scoreboard(tab: BrowserTab) -> List<Text> { tab.texts(css(".scoreboard dd")) }
+pub fn scoreboard(tab: BrowserTab) -> List<Text> { tab.texts(css(".scoreboard:not(.of-week) dd")) }
 
 // The canvas is drawn at any size, so this turns the bank's units into its pixels.
 fn scale(tab: BrowserTab) -> F64 { tab.bounding_box(css("#bank")).width / 960.0 }
@@ -28,4 +29,30 @@ pub fn click_on_bank(tab: BrowserTab, x: F64, y: F64) {
   point_at(tab, x, y)
   tab.pointer_down()
   tab.pointer_up()
+}
+
+// The night, its quota and the purse.
+pub fn week_board(tab: BrowserTab) -> List<Text> { tab.texts(css(".of-week dd")) }
+
+// A saved week, whose nights so far were all perfect and had this many duties each.
+pub fn week_json(
+  done: [Int],
+  spent: Int = 0,
+  moods: Str = "70,70,70",
+  strikers: [Str] = [],
+  braid: [(Str, Str)] = [],
+) -> Text {
+  worked = done.map(count => `{"score":100,"unbraided":0,"neglected":["twig"],"done":` + "{count}}")
+  crossings = braid.map(((over, under)) => json.fill(`{"over":?,"under":?}`, over, under))
+  `{"seed":1,"lessons":[],`
+    + "\"worked\":[{worked.join(",")}],\"spent_at_stall\":{spent},\"moods\":[{moods}],"
+    + "\"strikers\":{json.encode(strikers)},\"braid\":[{crossings.join(",")}]}"
+}
+
+pub fn continue_week(saved: Str) -> BrowserTab {
+  tab = open_tab("/")
+  tab.set_frame_rate(5)
+  tab.store(:local, "week", saved)
+  tab.click("Continue the week")
+  tab
 }

@@ -6,6 +6,7 @@ import ./records
 import ./report { Laurels }
 import ./rules/nights { Night }
 import ./rules/tally { laurels }
+import ./saved_week
 
 pub view Menu() {
   live suggested =
@@ -30,9 +31,41 @@ pub view Menu() {
         <small>{night.blurb}</small>
       </button>
     }
+    <h2>"Or work a week"</h2>
+    <WeekChoices/>
     <h2>"How to work it"</h2>
     <Instructions/>
   </section>
+}
+
+action ask_to_start_afresh() {
+  skip if running
+
+  is_sure = await dialog.confirm(
+    "Start the week afresh?",
+    detail: "The week that you’re on will be lost, with its purse and its lessons.",
+    accept: "Start afresh",
+    decline: "Keep it",
+    is_destructive: true,
+  )
+  if is_sure { play.start_week() }
+}
+
+view WeekChoices() {
+  if saved_week.current is some(week) and week.coming() is some(evening) {
+    <button class="night" aria-label="Continue the week" on.click={play.show_stall()}>
+      <strong>"Continue the week"</strong>
+      <small>
+        "Night {evening.number()} is next, and you have {week.purse().with_noun("obol", "obols")}."
+      </small>
+    </button>
+    <button class="ghost small" on.click={ask_to_start_afresh()}>"Start a new week"</button>
+  } else {
+    <button class="night" aria-label="Start a week" on.click={play.start_week()}>
+      <strong>"A Week on the Gate"</strong>
+      <small>"Five nights, with quotas, wages and strikes."</small>
+    </button>
+  }
 }
 
 view Instructions() {
@@ -60,7 +93,9 @@ pub view PauseDialog() {
     <h2>"Paused"</h2>
     <Instructions/>
     <footer>
-      <button on.click={play.show_menu()}>"Give up the shift"</button>
+      <button on.click={play.give_up()}>
+        if play.week is none { "Give up the shift" } else { "Give up the night" }
+      </button>
       <button class="primary" autofocus on.click={play.resume()}>"Back to work"</button>
     </footer>
   </dialog.Dialog>

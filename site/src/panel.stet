@@ -15,7 +15,7 @@ pub view Panel() {
       for head in Head.all { <HeadCard head={head}/> }
     </div>
     <Orders/>
-    <BraidRecord/>
+    <BraidRecord><UnbraidButton/></BraidRecord>
   </section>
 }
 
@@ -54,7 +54,7 @@ view HeadCard(head: Head) {
   </button>
 }
 
-view Gauge(label: Str, percent: Int, is_low: Bool) {
+pub view Gauge(label: Str, percent: Int, is_low: Bool) {
   <span class="gauge" class.low={is_low}>
     <span>{label}</span>
     <b>"{percent}%"</b>
@@ -90,20 +90,28 @@ fn follow_braid(canvas: HTMLCanvasElement) {
   }
 }
 
-view BraidRecord() {
+view UnbraidButton() {
+  live crossings = play.shift.dog.necks.braid.crossings
+  live is_affordable = play.shift.can_afford_unbraiding()
+
+  <button
+    aria-label="Unbraid"
+    class.primary={@crossings.size >= words.bad_tangle and @is_affordable}
+    disabled={@crossings.is_empty() or play.shift.is_unbraiding or not @is_affordable}
+    on.click={play.unbraid()}
+  >
+    "Unbraid"
+    <KeyCaps keys="u"/>
+  </button>
+}
+
+// The children go beside the heading.
+pub view BraidRecord(children: view()) {
   live crossings = play.shift.dog.necks.braid.crossings
 
   <div class="braid">
     <h2>"Crossings: {@crossings.size} of {max_crossings}"</h2>
-    <button
-      aria-label="Unbraid"
-      class.primary={@crossings.size >= words.bad_tangle}
-      disabled={@crossings.is_empty() or play.shift.is_unbraiding}
-      on.click={play.unbraid()}
-    >
-      "Unbraid"
-      <KeyCaps keys="u"/>
-    </button>
+    children()
     <canvas id="braid" aria-hidden="true" on.mount={await follow_braid(element)}></canvas>
     <ol>
       for i, crossing in @crossings key i {

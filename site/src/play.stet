@@ -7,17 +7,23 @@ import ./rules/cravings { Target }
 import ./rules/heads { Head }
 import ./rules/nights { Night }
 import ./rules/watch { Watch }
+import ./rules/week { Ware }
+import ./saved_week
 import ./sound
 
 // A hidden tab gets no frames, so a longer gap than this counts as a short one.
 const longest_frame_ms = 250.0
 
-// Beside the menu, the dog works a shift with nobody in charge.
-pub type Phase = menu | working | paused | finished
+// Beside the menu, the dog works a shift with nobody in charge. At the stall, the week's coming
+// night is waiting at its first tick.
+pub type Phase = menu | stall | working | paused | finished
 
 pub var phase = Phase.menu
 var watch = Watch(:first, 1)
 pub live shift = @watch.shift
+
+// This is none in a single shift.
+pub live week = @watch.week
 pub var puppet = Puppet {}
 
 // The head that the next order goes to.
@@ -27,17 +33,62 @@ pub var chosen = Head.gobble
 var spare_ticks = 0.0
 
 pub fn start(night: Night) {
-  sound.wake()
-  begin(night, :working)
+  begin(single(night), :working)
+  get_ready()
+}
 
-  // On a phone, the menu is long enough to scroll the picture out of sight.
+fn get_ready() {
+  sound.wake()
+
+  // On a phone, the menu and the stall are long enough to scroll the picture out of sight.
   Window.scroll_into_view("top")
 }
 
-pub fn show_menu() { begin(:first, :menu) }
+pub fn show_menu() { begin(single(:first), :menu) }
 
-fn begin(night: Night, next_phase: Phase) {
-  @watch = Watch(night, Random.below(1_000_000))
+// Goes to the stall of the week that's saved, or to the menu if there's no night to come.
+pub fn show_stall() {
+  saved = saved_week.current else return show_menu()
+  coming = Watch.in_week(saved) else return show_menu()
+  if @phase != :stall { get_ready() }
+  begin(coming, :stall)
+}
+
+pub fn start_week() {
+  saved_week.start_afresh()
+  show_stall()
+}
+
+pub fn buy(head: Head, ware: Ware) {
+  was = @week else return
+  if @phase != :stall { return }
+  var now = copy was
+  now.buy(head, ware)
+  _ = saved_week.update(was, now)
+  show_stall()
+}
+
+pub fn leave_stall() {
+  if @phase != :stall { return }
+  @phase = :working
+  get_ready()
+}
+
+pub fn give_up() {
+  if @week is none { show_menu() } else { show_stall() }
+}
+
+// A night that another tab has worked, or bought something for, can't go on here.
+task follow_other_tabs {
+  restart on saved_week.current
+
+  if @phase != :finished and @week is not none and @week != saved_week.current { show_stall() }
+}
+
+fn single(night: Night) -> Watch { Watch(night, Random.below(1_000_000)) }
+
+fn begin(take next_watch: Watch, next_phase: Phase) {
+  @watch = next_watch
   @puppet = Puppet {}
   @chosen = :gobble
   @spare_ticks = 0.0
@@ -74,7 +125,7 @@ task pause_when_away {
 }
 
 pub fn pass_time(milliseconds: F64) {
-  if @phase is :paused | :finished { return }
+  if @phase is :stall | :paused | :finished { return }
   @spare_ticks += min(milliseconds, longest_frame_ms) * F64(ticks_a_second) / 1000.0
   while @spare_ticks > 0.5 and not @shift.is_over() {
     @spare_ticks -= 1.0
@@ -89,5 +140,7 @@ pub fn pass_time(milliseconds: F64) {
 
 fn finish() {
   @phase = :finished
-  records.note(@shift.night, @shift.tally.percent())
+  was = @week else return records.note(@shift.night, @shift.tally.percent())
+  now = @watch.week_after() else panic("the bell has gone")
+  if not saved_week.update(was, now) { show_stall() }
 }

@@ -80,7 +80,7 @@ fn let_go() {
 }
 
 fn focus() -> Focus? {
-  if play.phase is :menu | :finished { return none }
+  if play.phase is :menu | :stall | :finished { return none }
   Focus { head: @aiming, aimed_at: aimed_at(), is_dragging: @is_dragging }
 }
 

@@ -105,9 +105,9 @@ table caption(event: Event) -> Str {
   :unmasked             => "He’s alive!"
   :eaten                => "Gulp"
   :crossed              => "Crossed"
-  :refused(:gobble) => "Won’t sniff!"
-  :refused(:twig) => "Won’t fetch!"
-  :refused(:doze) => "Won’t bark!"
+  :refused(:gobble)     => "Won’t sniff!"
+  :refused(:twig)       => "Won’t fetch!"
+  :refused(:doze)       => "Won’t bark!"
   :uncrossed or :thrown => ""
 }
 

@@ -85,7 +85,9 @@ fn Braid.of(record: [Crossing]) -> Braid? {
   var braid = Braid()
   for crossing in record {
     are_neighbors = (braid.lane(crossing.over) - braid.lane(crossing.under)).abs() == 1
-    if not are_neighbors or braid.is_undone_by(crossing) or not braid.cross(crossing) { return none }
+    if not are_neighbors or braid.is_undone_by(crossing) or not braid.cross(crossing) {
+      return none
+    }
   }
 
   braid

@@ -6,4 +6,5 @@ pub table Head | title: Str | nature: Str {
   twig         | "Twig"     | "Lives for sticks"
   doze         | "Doze"     | "The sleepy one"
 }
+
 pub Head is Json

@@ -15,7 +15,9 @@ pub type Percent = Int where 0 <= it <= 100
 pub type Mood { points: Int, pub readonly history: List<Percent> }
   claim 0 <= @points <= full and @history.size > 0
 
-pub fn Mood.new(percent: Percent = usual_percent) -> Mood { Mood { points: percent * points_a_percent, history: [percent] } }
+pub fn Mood.new(percent: Percent = usual_percent) -> Mood {
+  Mood { points: percent * points_a_percent, history: [percent] }
+}
 
 pub fn Mood.percent(self) -> Percent { @points / points_a_percent }
 

@@ -24,8 +24,15 @@ pub type Necks { pub readonly braid: Braid, bearings: [Bearing; 3], reaches: [In
 pub fn Necks.new(braid: Braid = Braid()) -> Necks {
   Necks {
     braid,
-    bearings: [800 * (braid.lane(:gobble) - 1), 800 * (braid.lane(:twig) - 1), 800 * (braid.lane(:doze) - 1)],
-    reaches: [min(110, braid.free_length(:gobble)), min(110, braid.free_length(:twig)), min(110, braid.free_length(:doze))],
+    bearings: [
+      800 * (braid.lane(:gobble) - 1),
+      800 * (braid.lane(:twig) - 1),
+      800 * (braid.lane(:doze) - 1),
+    ],
+    reaches: [
+      min(110, braid.free_length(:gobble)), min(110, braid.free_length(:twig)),
+      min(110, braid.free_length(:doze)),
+    ],
   }
 }
 

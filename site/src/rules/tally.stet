@@ -7,6 +7,7 @@ pub table Duty | title: Str {
   bark         | "Sneaks turned back"
   fetch        | "Throws fetched"
 }
+
 pub Duty is Json
 
 // A duty that was missed was done by nobody. One that was shared counts for the head who finished

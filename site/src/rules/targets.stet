@@ -26,8 +26,12 @@ pub fn heads_needed(shift: Shift, target: Target) -> Int {
 // throw back to the ferry isn't picking it up.
 pub fn refuses(shift: Shift, head: Head, target: Target) -> Bool {
   match target {
-    :item(id) => shift.items.by_id.get(id) is some(item) and item.kind != :cake and shift.terms.is_refused(head, :fetch)
-    :walker(id) => shift.walkers.get(id) is some(walker) and walker.needs_attention() and shift.terms.is_refused(head, walker.role.duty)
+    :item(id) => shift.items.by_id.get(id) is some(item)
+      and item.kind != :cake
+      and shift.terms.is_refused(head, :fetch)
+    :walker(id) => shift.walkers.get(id) is some(walker)
+      and walker.needs_attention()
+      and shift.terms.is_refused(head, walker.role.duty)
     else => false
   }
 }

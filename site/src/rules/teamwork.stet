@@ -102,8 +102,8 @@ pub spec fn stands_by(before: Shift, after: Shift, head: Head) -> Bool {
         and now.mood.history == was.mood.history))
 }
 
-// An order to a walker goes on until there's nothing left that he'll do, and counts only ticks spent at
-// him.
+// An order to a walker goes on until there's nothing left that he'll do, and counts only ticks
+// spent at him.
 pub spec fn keeps_at_it(before: Shift, after: Shift, head: Head) -> Bool {
   (was, now) = (before.mind(head), after.mind(head))
   id = charge(was) else return charge(now) is none

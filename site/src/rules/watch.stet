@@ -47,8 +47,8 @@ pub fn Watch.in_week(week: Week) -> Watch? { Watch { shift: try week.open_night(
 
 // What the week has become, once the bell has gone.
 pub fn Watch.week_after(self) -> Week? {
-  var after = try @week
   if not @shift.is_over() { return none }
+  var after = try @week
   after.close_night(@shift)
   after
 }

@@ -301,8 +301,9 @@ fn confront(edit shift: Shift, head: Head, id: Int) {
   if duty == :bark { shift.items.drop(head) }
   _ = shift.mind(head).spend_tick(if duty == :bark { :barking } else { :sniffing })
   if Head.all.count(it => is_confronting(shift, it, id)) < walker.role.heads_needed { return }
-  done =
-    walker.confront(effort(shift, head, duty) / if shift.mind(head).mood.is_sulking() { 2 } else { 1 })
+  done = walker.confront(
+    effort(shift, head, duty) / if shift.mind(head).mood.is_sulking() { 2 } else { 1 }
+  )
   shift.walkers[id] = walker
   if done is none { return }
 

@@ -1,0 +1,145 @@
+import test_tabs { BrowserTab, css, open_tab, wait }
+import ./helpers { continue_week, scoreboard, week_board, week_json }
+
+with test_tabs
+
+fn start_week() -> BrowserTab {
+  tab = open_tab("/")
+  tab.set_frame_rate(5)
+  tab.click("Start a week")
+  tab
+}
+
+fn moods(tab: BrowserTab) -> List<Text> { tab.texts(css(".customer .gauge b")) }
+
+fn on_offer(tab: BrowserTab) -> List<Text> {
+  all = Head.all.flat_map(head => Ware.all.map(ware => "{ware.title} for {head.title}"))
+  all.filter(button => not tab.is_disabled(button))
+}
+
+test "a new week's stall sells one supper, and the night starts with it" {
+  tab = start_week()
+  expect week_board(tab) == ["1 of 5", "60%", "5"]
+    and tab.texts(css(".stall > header h2")) == ["First Night"]
+  expect moods(tab) == ["70%", "70%", "70%"]
+    and tab.texts(css(".braid h2")) == ["Crossings: 0 of 6"]
+  expect on_offer(tab) == ["Supper for Gobble", "Supper for Twig", "Supper for Doze"]
+  tab.click("Supper for Twig")
+  wait(3s)
+  expect week_board(tab)[2] == "0"
+    and moods(tab) == ["70%", "95%", "70%"]
+    and on_offer(tab).is_empty()
+  tab.click("Start night 1")
+  expect tab.texts(css(".gauge:first-child b")) == ["70%", "95%", "70%"]
+  expect week_board(tab) == ["1 of 5", "60%", "0"] and scoreboard(tab) == ["0", "0", "1:15"]
+}
+
+test "the stall shows a strike and the braid, and the night starts with both" {
+  braid = [("twig", "gobble"), ("doze", "gobble")]
+  tab = continue_week(
+    week_json([12], spent: 4, moods: "82,55,40", strikers: ["doze"], braid: braid)
+  )
+  expect week_board(tab) == ["2 of 5", "70%", "13"] and moods(tab) == ["82%", "55%", "40%"]
+  expect tab.texts(css(".doze .strike")) == ["On strike: won’t bark"]
+    and tab.count(css(".strike")) == 1
+  expect tab.is_disabled("Peace offering for Doze")
+  expect tab.texts(css(".braid li")) == ["Twig over Gobble", "Doze over Gobble"]
+  tab.click("Start night 2")
+  expect tab.texts(css(".braid li")) == ["Twig over Gobble", "Doze over Gobble"]
+  expect tab.texts(css(".gauge b")) == ["82%", "73%", "55%", "80%", "40%", "80%"]
+}
+
+test "after a reload or giving up, the stall is as it was left, and so is the night" {
+  set_time_limit(120s)
+  tab = continue_week(week_json([15, 20, 20], strikers: ["doze"]))
+  tab.click("Peace offering for Doze")
+  expect tab.is_disabled("Barking lesson for Doze")
+  tab.click("Barking lesson for Twig")
+  var nights = Set<List<Text>>()
+  for way_out in ["reload", "give up"] {
+    tab.click("Start night 4")
+    var seen = List<Text>()
+    for _ in 0..14 {
+      wait(1s)
+      seen.push(tab.texts(css(":is(.doing, .gauge b, .advice)")).join("|"))
+    }
+
+    nights.add(seen)
+    expect week_board(tab)[2] != "5"
+    if way_out == "reload" {
+      tab.reload()
+      tab.set_frame_rate(5)
+      tab.click("Continue the week")
+    } else {
+      tab.press("escape")
+      tab.click("Give up the night")
+    }
+
+    expect week_board(tab) == ["4 of 5", "85%", "5"] and tab.count(css(".strike")) == 0
+    expect tab.texts(css(".lessons")) == ["", "Barks like Doze", ""]
+    expect on_offer(tab) == ["Supper for Gobble", "Supper for Twig", "Supper for Doze"]
+  }
+
+  expect nights.size == 1
+}
+
+test "starting afresh asks first" {
+  tab = continue_week(week_json([12]))
+  tab.click("Back to the menu")
+  tab.click("Start a new week")
+  tab.click("Keep it")
+  expect tab.is_visible("Night 2 is next, and you have 17 obols.")
+  tab.click("Start a new week")
+  tab.click("Start afresh")
+  expect week_board(tab) == ["1 of 5", "60%", "5"]
+}
+
+test "a week that can't be read is dropped, and the best scores stay" {
+  tab = open_tab("/")
+  tab.store(:local, "records", `{"best":{"first":75}}`)
+  for damaged in [
+    `{`,
+    `{}`,
+    week_json([12], spent: 18),
+    week_json([12], braid: [("doze", "gobble")]),
+  ] {
+    tab.store(:local, "week", damaged)
+    tab.reload()
+    expect not tab.is_visible("Continue the week") and tab.texts(css(".best")) == ["Best 75%"]
+    tab.click("Start a week")
+    expect week_board(tab) == ["1 of 5", "60%", "5"]
+  }
+}
+
+test "two tabs share one purse, and a purchase in one calls off the other's night" {
+  first = continue_week(week_json([5]))
+  second = open_tab("/")
+  second.set_frame_rate(5)
+  second.click("Continue the week")
+  first.click("Supper for Twig")
+  wait(200ms)
+  expect week_board(second)[2] == "5" and moods(second) == ["70%", "95%", "70%"]
+  first.click("Start night 2")
+  second.click("Supper for Doze")
+  wait(200ms)
+  expect week_board(first)[2] == "0" and moods(first) == ["70%", "95%", "95%"]
+}
+
+test "a week goes on in a browser that can't save it" {
+  tab = open_tab("/")
+  tab.set_storage_full(true)
+  tab.click("Start a week")
+  tab.click("Supper for Twig")
+  expect week_board(tab)[2] == "0" and moods(tab) == ["70%", "95%", "70%"]
+}
+
+test "the stall works by keyboard, even when a purchase disables its own button" {
+  tab = start_week()
+  expect tab.is_focused("Start night 1")
+  for key in ["tab", "tab", "enter"] { tab.press(key) }
+  expect moods(tab) == ["70%", "95%", "70%"]
+  tab.press("shift+tab")
+  expect tab.is_focused("Start night 1")
+  for key in ["enter", "2", "p"] { tab.press(key) }
+  expect tab.texts(css(".twig .doing")) == ["Sent to be patted"]
+}
