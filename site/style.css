@@ -182,6 +182,7 @@ section h2 {
 
 .customer .portrait { grid-row: span 2; width: 2.75rem; height: 2.75rem }
 .customer .name { grid-column: span 2; justify-content: space-between }
+.customer .strike { text-align: end; white-space: normal }
 .customer .orders { grid-column: 1 / -1; grid-template-columns: repeat(4, minmax(0, 1fr)); margin-top: 0.4rem }
 .customer .orders button { gap: 0; min-height: 2.75rem; padding: 0.2rem 0; line-height: 1.2 }
 .customer .orders small { color: inherit; font-size: 0.75rem; font-weight: 400 }

@@ -1,5 +1,6 @@
 // The canvas: its frame loop, and the pointer's gestures on it.
 import browser
+import ./art/booth
 import ./art/marks { Focus }
 import ./art/scene
 import ./picking
@@ -95,8 +96,13 @@ fn animate(canvas: HTMLCanvasElement) {
   var last_frame = await Window.next_frame()
   loop {
     brush = scene.brush_for(canvas, bank.width, bank.height) else return
-    picked = if play.phase == :menu { none } else { some(play.chosen) }
-    scene.paint(brush, play.shift, play.puppet, picked, focus())
+    if play.phase == :stall {
+      booth.paint(brush, play.shift, last_frame / 1000.0)
+    } else {
+      picked = if play.phase == :menu { none } else { some(play.chosen) }
+      scene.paint(brush, play.shift, play.puppet, picked, focus())
+    }
+
     now = await Window.next_frame()
     play.pass_time((now - last_frame) * if @is_dragging { dragging_speed } else { 1.0 })
     last_frame = now
@@ -114,7 +120,13 @@ pub view Stage() {
     width="960"
     height="720"
     role="img"
-    aria-label="The bank of the Styx, with the ferry on the left and the gate on the right"
+    aria-label={
+      if play.phase == :stall {
+        "The dog at Charon’s stall"
+      } else {
+        "The bank of the Styx, with the ferry on the left and the gate on the right"
+      }
+    }
     on.mount={await animate(element)}
     on.pointerdown={press(event)}
     on.pointermove={move(event)}

@@ -1,5 +1,5 @@
 import test_tabs { BrowserTab, css, open_tab, wait }
-import ./helpers { continue_week, scoreboard, week_board, week_json }
+import ./helpers { color_on_bank, continue_week, scoreboard, week_board, week_json }
 
 with test_tabs
 
@@ -142,4 +142,34 @@ test "the stall works by keyboard, even when a purchase disables its own button"
   expect tab.is_focused("Start night 1")
   for key in ["enter", "2", "p"] { tab.press(key) }
   expect tab.texts(css(".twig .doing")) == ["Sent to be patted"]
+}
+
+test "the picture shows the stall's awning, and a placard until its striker is appeased" {
+  tab = continue_week(week_json([30], strikers: ["twig"]))
+  wait(400ms)
+  awning = color_on_bank(tab, 90.0, 145.0)
+  expect (awning.r, awning.g, awning.b) == (140, 35, 32)
+  expect color_on_bank(tab, 765.0, 238.0).g == 220
+  tab.click("Peace offering for Twig")
+  wait(400ms)
+  expect color_on_bank(tab, 765.0, 238.0).g < 140
+}
+
+test "the stall fits a phone's width, and opens with its picture and its first button in view" {
+  set_time_limit(120s)
+  (width, height) = each((320, 568), (667, 375), (1366, 650))
+  tab = open_tab("/")
+  tab.set_frame_rate(5)
+  tab.resize(width, height)
+  tab.store(:local, "week", week_json([15, 43, 43, 61], strikers: ["gobble", "twig", "doze"]))
+  tab.click("Continue the week")
+  for lesson in ["Sniffing", "Barking"] { tab.click("{lesson} lesson for Twig") }
+  expect not tab.overflows_horizontally(css("html"))
+    and not tab.overflows_horizontally(css(".customer.twig"))
+  tab.click("Back to the menu")
+  tab.click("Continue the week")
+  for target in [css("#bank"), "Start night 5"] {
+    box = tab.bounding_box(target)
+    expect box.y >= 0.0 and box.y + box.height <= F64(height)
+  }
 }

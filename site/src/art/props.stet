@@ -68,21 +68,7 @@ pub fn paint_loose_item(brush: Brush, item: Item) {
 pub fn paint_ferry(brush: Brush, swing: F64, seconds: F64) {
   brush.at(xy(84.0, 404.0 + 2.5 * (seconds * 1.6).sin()), () => {
     brush.stroke(cream, 4.0, "M-20-122L-42 44")
-    brush.outlined(
-      clay,
-      glaze,
-      "M-18 0C-16-40-18-62-6-76C-10-104 14-112 26-92L22-70C34-50 32-24 34 0Z",
-    )
-    brush.oval(glaze, 17.0, -85.0, 9.0, 10.0)
-    brush.dot(cream, 20.0, -87.0, 2.4)
-    brush.fill(cream, "M11-78Q20-74 26-79Q28-60 20-50Q12-62 11-78Z")
-    brush.stroke(glaze, 1.5, "M-4-4Q-6-30 0-52M8-4V-40M20-4Q22-24 18-40")
-    brush.stroke(clay, 8.0, "M-4-64L-20-54L-30-62")
-    brush.at(
-      xy(22.0, -62.0),
-      () => brush.stroke(clay, 8.0, "M0 0L16 8L32 4"),
-      angle: 0.5 - 1.7 * swing,
-    )
+    paint_charon(brush, swing, clay, glaze)
     brush.outlined(
       clay,
       glaze,
@@ -92,4 +78,23 @@ pub fn paint_ferry(brush: Brush, swing: F64, seconds: F64) {
     brush.outlined(cream, glaze, "M38 6Q48-4 59 2Q50 12 38 6Z")
     brush.dot(glaze, 49.0, 4.0, 3.0)
   }, angle: 0.03 * (seconds * 1.1).sin())
+}
+
+// He's painted in clay against the river, and in glaze against the bank.
+pub fn paint_charon(brush: Brush, swing: F64, color: Str, lines: Str) {
+  brush.outlined(
+    color,
+    lines,
+    "M-18 0C-16-40-18-62-6-76C-10-104 14-112 26-92L22-70C34-50 32-24 34 0Z",
+  )
+  brush.oval(lines, 17.0, -85.0, 9.0, 10.0)
+  brush.dot(cream, 20.0, -87.0, 2.4)
+  brush.fill(cream, "M11-78Q20-74 26-79Q28-60 20-50Q12-62 11-78Z")
+  brush.stroke(lines, 1.5, "M-4-4Q-6-30 0-52M8-4V-40M20-4Q22-24 18-40")
+  brush.stroke(color, 8.0, "M-4-64L-20-54L-30-62")
+  brush.at(
+    xy(22.0, -62.0),
+    () => brush.stroke(color, 8.0, "M0 0L16 8L32 4"),
+    angle: 0.5 - 1.7 * swing,
+  )
 }

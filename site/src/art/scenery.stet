@@ -1,6 +1,7 @@
 // Everything that stays put: the ground, the river, the gate and the dog's furniture.
 import browser
 import ../rules/bank
+import ../rules/vector { Vector }
 import ./brush { Brush, clay, cream, dark_clay, glaze, head_color, pale_clay, wine, xy }
 
 const shore = "M0 0H158C186 110 140 220 168 330S150 560 176 720H0Z"
@@ -12,11 +13,15 @@ const asphodels = [
   xy(226.0, 590.0), xy(402.0, 668.0), xy(520.0, 615.0), xy(800.0, 665.0),
 ]
 
-pub fn paint_ground(brush: Brush, seconds: F64) {
+pub fn paint_clay(brush: Brush) {
   // Flat rings are much quicker to paint than a gradient, and look as if they came off a wheel.
   brush.fill("#c46d2f", "M0 0H{bank.width}V{bank.height}H0Z")
   brush.oval("#cf7737", 545.0, 370.0, 470.0, 400.0)
   brush.oval(clay, 545.0, 370.0, 370.0, 300.0)
+}
+
+pub fn paint_ground(brush: Brush, seconds: F64) {
+  paint_clay(brush)
   brush.at(xy(0.0, 0.0), () => brush.fill(pale_clay, road), opacity: 0.55)
   brush.write(dark_clay, 20.0, "Κ Ε Ρ Β Ε Ρ Ο Σ", xy(690.0, 62.0))
 
@@ -46,16 +51,19 @@ pub fn paint_borders(brush: Brush) {
 fn river(brush: Brush, seconds: F64) {
   brush.stroke(cream, 7.0, shore)
   brush.fill(glaze, shore)
-  wave = "c12 0 12-15 25-15c9 0 10 10 3 10c-3 0-4-3-2-4m-7 1c0 6 7 8 17 8"
   for row in 0..14 {
     y = (F64(row) * 54.0 + seconds * 9.0).floor_mod(14.0 * 54.0)
-    x = -22.0 + 18.0 * F64(row % 2) + 6.0 * (seconds + F64(row)).sin()
-    brush.stroke("#6e3a1e", 2.5, "M{x} {y}{wave.repeat(4)}")
+    paint_waves(brush, xy(-22.0 + 18.0 * F64(row % 2), y), 4, seconds + F64(row))
   }
 
   brush.outlined(dark_clay, glaze, "M150 412h84v40h-84Z")
   brush.stroke(glaze, 2.0, "M167 412v40m17-40v40m17-40v40m17-40v40")
   brush.stroke(glaze, 7.0, "M156 460v-14M230 460v-14")
+}
+
+pub fn paint_waves(brush: Brush, start: Vector, count: Size, seconds: F64) {
+  wave = "c12 0 12-15 25-15c9 0 10 10 3 10c-3 0-4-3-2-4m-7 1c0 6 7 8 17 8"
+  brush.stroke("#6e3a1e", 2.5, "M{start.x + 6.0 * seconds.sin()} {start.y}{wave.repeat(count)}")
 }
 
 fn asphodel(brush: Brush) {
