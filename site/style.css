@@ -103,6 +103,7 @@ section h2 {
 .panel, .heads { display: grid; gap: 0.5rem }
 
 .head {
+  position: relative;
   display: grid;
   grid-template-columns: 4rem minmax(0, 1fr);
   gap: 0.15rem 0.75rem;
@@ -121,6 +122,10 @@ section h2 {
 .name strong { color: var(--head); font: 700 1.2rem var(--font-heading) }
 .name small { margin-inline-end: auto; color: var(--faded) }
 .doing { overflow: hidden; text-overflow: ellipsis; white-space: nowrap }
+
+/* This sits on the card's edge, so that a strike takes no room. */
+.head .strike { position: absolute; top: -0.55rem; left: 0.4rem; padding: 0 0.35rem; border-radius: 4px; background: var(--alarm); color: var(--glaze); line-height: 1.25 }
+.head .strike:empty { display: none }
 
 /* A call for help is set smaller, so that all of it shows and the buttons below don't move. */
 .doing.long { overflow: visible; font-size: 0.75rem; line-height: 1lh; white-space: normal }
@@ -285,7 +290,8 @@ dialog footer { position: sticky; bottom: 0; margin-top: 0.75rem; padding-block:
   .scoreboard { gap: 0.75rem; margin-inline: 0.25rem auto }
   .scoreboard div { gap: 0.3rem }
   .scoreboard dd { font-size: 1.25rem }
-  .game > header { flex-wrap: wrap }
+  .game > header:has(.of-week) { flex-wrap: wrap }
+  .of-week ~ .scoreboard { flex: 1 1 0; min-width: 0 }
   .scoreboard.of-week:has(~ .scoreboard) { order: 1; width: 100%; margin-block: -0.4rem 0.25rem }
   .menu { padding: 0.75rem 0.25rem 0 }
   .report { padding-inline: 0.75rem }

@@ -1,5 +1,5 @@
 import test_tabs { css, open_tab, wait }
-import ./helpers { color_on_bank, scoreboard, start_shift }
+import ./helpers { color_on_bank, continue_week, scoreboard, start_shift, week_json }
 
 test "the dog starts at his post, and is dragged off it" with test_tabs {
   tab = open_tab("/")
@@ -84,6 +84,22 @@ test "the picture and the Unbraid button fit on a phone or a laptop" with test_t
     tab.resize(width, height)
     expect not tab.overflows_horizontally(css("html"))
     for target in [css("#bank"), "Unbraid"] {
+      box = tab.bounding_box(target)
+      expect box.y >= 0.0 and box.y + box.height <= F64(height)
+    }
+  }
+}
+
+test "so do they and every figure in a week, with the longest figures and three strikers"
+    with test_tabs {
+  tab = continue_week(week_json([15, 43, 43, 61], strikers: ["gobble", "twig", "doze"]))
+  tab.click("Start night 5")
+  for (width, height) in [
+    (360, 700), (844, 390), (667, 375), (1000, 700), (1366, 650), (1200, 730),
+  ] {
+    tab.resize(width, height)
+    expect not tab.overflows_horizontally(css("html"))
+    for target in [css("#bank"), "Unbraid", css(".of-week"), "Pause"] {
       box = tab.bounding_box(target)
       expect box.y >= 0.0 and box.y + box.height <= F64(height)
     }

@@ -32,11 +32,12 @@ view HeadCard(head: Head) {
   live mood = play.shift.mind(head).mood
   live status = words.status(play.shift, head)
   live neck = 100 * play.shift.dog.necks.braid.free_length(head) / neck_length
+  live is_striking = play.shift.terms.strikers.has(head)
 
   <button
     class="plain head {head.name}"
     aria-label={head.title}
-    aria-describedby="status-{head.name}"
+    aria-describedby="strike-{head.name} status-{head.name}"
     aria-pressed={play.chosen == head}
     on.click={play.choose(head)}
   >
@@ -45,6 +46,9 @@ view HeadCard(head: Head) {
       <strong>{head.title}</strong>
       <small>{head.nature}</small>
       <KeyCaps keys="{Int(head) + 1}"/>
+    </span>
+    <span class="strike" id="strike-{head.name}">
+      if @is_striking { "On strike" }
     </span>
     <span class="doing" class.long={@status.size > 30} id="status-{head.name}">{@status}</span>
     <span class="gauges">
@@ -67,7 +71,7 @@ view Orders() {
     for command in Command.all {
       <button
         aria-label={command.title}
-        disabled={commands.target_for(play.shift, play.chosen, command) is none}
+        disabled={not commands.can_give(play.shift, play.chosen, command)}
         on.click={play.command(command)}
       >
         {command.title}

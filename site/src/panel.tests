@@ -1,5 +1,5 @@
 import test_tabs { BrowserTab, becomes_true, css, open_tab, wait }
-import ./helpers { click_on_bank, scoreboard, start_shift }
+import ./helpers { click_on_bank, continue_week, scoreboard, start_shift, week_board, week_json }
 
 with test_tabs
 
@@ -188,4 +188,31 @@ test "a lone barker's card says that he needs help with Heracles, and has room t
 
   expect card_heights(tab) == usual_heights
   expect statuses(tab)[2] == plea and tab.is_visible(css(".doze .doing.long"))
+}
+
+test "a striker's card says so, his order's button is disabled, and its key only shows his refusal" {
+  tab = continue_week(week_json([12], strikers: ["gobble"]))
+  tab.click("Start night 2")
+  wait(2s)
+  expect tab.texts(css(".head .strike")) == ["On strike"] and tab.is_visible(css(".gobble .strike"))
+  expect tab.is_disabled("Sniff") and not tab.is_disabled("Treat")
+  expect tab.texts(css(".advice"))[0].starts_with("Drag Twig or Doze to a shade")
+  tab.press("s")
+  expect statuses(tab)[0] == "Licking the dish"
+    and tab.is_visible("Gobble is on strike, and won’t sniff.")
+  tab.press("2")
+  tab.click("Sniff")
+  expect becomes_true(5s, () => week_board(tab)[2] == "18")
+}
+
+test "Unbraid empties the purse and stops, and then its button and its key do nothing" {
+  twist = [("gobble", "twig"), ("twig", "gobble")]
+  tab = continue_week(week_json([12], spent: 15, braid: twist[..] + twist + twist[..1]))
+  tab.click("Start night 2")
+  expect week_board(tab)[2] == "2"
+  tab.click("Unbraid")
+  expect becomes_true(3s, () => week_board(tab)[2] == "0")
+  for key in ["1", "p", "2", "p", "3", "p", "u"] { tab.press(key) }
+  expect tab.count(css(".braid li")) == 3 and tab.is_disabled("Unbraid")
+  expect statuses(tab) == ["Sent to be patted", "Sent to be patted", "Sent to be patted"]
 }

@@ -82,7 +82,9 @@ fn let_go() {
 
 fn focus() -> Focus? {
   if play.phase is :menu | :stall | :finished { return none }
-  Focus { head: @aiming, aimed_at: aimed_at(), is_dragging: @is_dragging }
+  is_refused = @pointer is some(point)
+    and targets.refuses(play.shift, @aiming, commands.target_at(play.shift, @aiming, point))
+  Focus { head: @aiming, aimed_at: aimed_at(), is_refused, is_dragging: @is_dragging }
 }
 
 fn aimed_at() -> Vector? {

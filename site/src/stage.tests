@@ -1,5 +1,7 @@
 import test_tabs { BrowserTab, TestColor, becomes_true, css, wait }
-import ./helpers { click_on_bank, color_on_bank, point_at, scoreboard, start_shift }
+import ./helpers {
+  click_on_bank, color_on_bank, continue_week, point_at, scoreboard, start_shift, week_json,
+}
 
 with test_tabs
 
@@ -252,4 +254,26 @@ test "whoever is picked, a click in the pile picks the head whose color is paint
   }
 
   expect seen.size == 2
+}
+
+test "dragging a striking Doze to a robber strikes the robber through, and leaves Doze napping" {
+  set_time_limit(120s)
+  tab = continue_week(week_json([], strikers: ["doze"]))
+  tab.click("Start night 1")
+  wait(17s)
+  for key in ["3", "t", "1"] { tab.press(key) }
+  wait(2s)
+  expect tab.texts(css(".doze .doing")) == ["Napping"]
+  point_at(tab, 565.0, 575.0)
+  tab.pointer_down()
+  point_at(tab, 476.0, 607.0)
+  wait(200ms)
+
+  // This is on the ring, to the robber's left.
+  ring = color_on_bank(tab, 442.0, 607.0)
+  expect picked(tab) == "Doze" and (ring.r, ring.g, ring.b) == (140, 35, 32)
+  tab.pointer_up()
+  wait(200ms)
+  expect tab.texts(css(".doze .doing")) == ["Napping"] and tab.is_disabled("Bark")
+  expect tab.is_visible("Doze is on strike, and won’t bark.")
 }

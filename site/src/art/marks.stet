@@ -8,8 +8,9 @@ import ../rules/vector { Vector }
 import ../rules/walkers { Walker }
 import ./brush { Brush, coordinates, cream, glaze, head_color, pink, wine, xy }
 
-// What the player is about to do. `aimed_at` is where a click, or letting go, would send the head.
-pub data Focus { head: Head, aimed_at: Vector?, is_dragging: Bool }
+// What the player is about to do. `aimed_at` is where a click, or letting go, would send the head,
+// unless he refuses.
+pub data Focus { head: Head, aimed_at: Vector?, is_refused: Bool, is_dragging: Bool }
 
 const heart = "M0 8C-14-2-6-12 0-4C6-12 14-2 0 8Z"
 
@@ -36,8 +37,21 @@ pub fn paint_focus(brush: Brush, shift: Shift, focus: Focus, seconds: F64) {
   }, opacity: 0.55)
 
   goal = focus.aimed_at else return
+  if focus.is_refused { return }
   if focus.is_dragging { leash(brush, focus.head, position, goal, seconds) }
   target_ring(brush, focus.head, goal, 38.0)
+}
+
+// A target that the head would refuse is struck through.
+pub fn paint_refusal(brush: Brush, focus: Focus) {
+  goal = focus.aimed_at else return
+  if not focus.is_refused { return }
+  brush.at(goal, () => {
+    for (color, width) in [(cream, 10.0), (wine, 6.0)] {
+      brush.ring(color, width, Vector {}, 38.0)
+      brush.stroke(color, width, "M-27-27L27 27")
+    }
+  })
 }
 
 fn leash(brush: Brush, head: Head, from: Vector, to: Vector, seconds: F64) {

@@ -43,6 +43,7 @@ pub fn paint(brush: Brush, shift: Shift, puppet: Puppet, picked: Head?, focus: F
   hound.paint_necks(brush, shift.dog, seconds)
   for head in hound.back_to_front(picked) { hound.paint_head(brush, shift, puppet, head, seconds) }
 
+  if focus is some(chosen) { marks.paint_refusal(brush, chosen) }
   for _, walker in shift.walkers { marks.paint_badge(brush, walker) }
   origins = woofs.origins(shift)
   for i, head in Head.all {
