@@ -221,6 +221,11 @@ dialog footer { position: sticky; bottom: 0; margin-top: 0.75rem; padding-block:
 .tally dd { margin: 0; font-size: 1.5rem; font-weight: 700 }
 .tally .total dd { color: var(--clay) }
 
+.quota { margin: 0 0 0.9rem; font-weight: 700 }
+.quota.missed { color: var(--alarm) }
+.report .strike { margin: 0; font-size: 0.95rem }
+.report .strike + .feelings { margin-top: 0.9rem }
+
 .complaint { margin: 0.15rem 0 0.9rem; color: var(--faded); font: italic 1.05rem var(--font-heading) }
 .feelings { display: grid; grid-template-columns: repeat(3, minmax(0, 1fr)); gap: 0.5rem; margin: 0; padding: 0 }
 

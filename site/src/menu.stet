@@ -93,7 +93,7 @@ pub view PauseDialog() {
     <h2>"Paused"</h2>
     <Instructions/>
     <footer>
-      <button on.click={play.give_up()}>
+      <button on.click={play.leave_shift()}>
         if play.week is none { "Give up the shift" } else { "Give up the night" }
       </button>
       <button class="primary" autofocus on.click={play.resume()}>"Back to work"</button>

@@ -24,6 +24,9 @@ pub live shift = @watch.shift
 
 // This is none in a single shift.
 pub live week = @watch.week
+
+// And this is none until the bell, too.
+pub live week_after = @watch.week_after()
 pub var puppet = Puppet {}
 
 // The head that the next order goes to.
@@ -74,7 +77,7 @@ pub fn leave_stall() {
   get_ready()
 }
 
-pub fn give_up() {
+pub fn leave_shift() {
   if @week is none { show_menu() } else { show_stall() }
 }
 
@@ -141,6 +144,6 @@ pub fn pass_time(milliseconds: F64) {
 fn finish() {
   @phase = :finished
   was = @week else return records.note(@shift.night, @shift.tally.percent())
-  now = @watch.week_after() else panic("the bell has gone")
+  now = @week_after else panic("the bell has gone")
   if not saved_week.update(was, now) { show_stall() }
 }

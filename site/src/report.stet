@@ -24,12 +24,18 @@ pub view Report() {
     <dialog.AlertDialog
       class="report"
       aria-label="The shift’s report"
-      on.close={play.show_menu()}
+      on.close={play.leave_shift()}
       on.keydown={_ = keys.ignore_if_held(event)}
     >
       <Duties/>
       <Feelings/>
-      <Onward/>
+      if play.week is none {
+        <Onward/>
+      } else {
+        <footer>
+          <button class="primary" autofocus on.click={play.leave_shift()}>"On to the stall"</button>
+        </footer>
+      }
     </dialog.AlertDialog>
   }
 }
@@ -44,10 +50,14 @@ pub view Laurels(count: Int) {
 
 view Duties() {
   live tally = play.shift.tally
+  live evening = play.week?.coming()
 
   <header>
     <hgroup>
-      <p>{play.shift.night.title}</p>
+      <p>
+        if @evening is some(evening) { "Night {evening.number()}: " }
+        {play.shift.night.title}
+      </p>
       <h2>{verdicts.from_hades(laurels(@tally.percent()))}</h2>
     </hgroup>
     <Laurels count={laurels(@tally.percent())}/>
@@ -58,6 +68,9 @@ view Duties() {
     }
     <div class="total"><dt>"Duties done"</dt><dd>"{@tally.percent()}%"</dd></div>
   </dl>
+  if @evening is some(evening) and play.week_after is some(after) {
+    <p class="quota" class.missed={after.is_dismissed()}>{verdicts.on_quota(evening, after)}</p>
+  }
 }
 
 view Feelings() {
@@ -65,6 +78,9 @@ view Feelings() {
 
   <h3>{verdicts.neglect(@neglected)}</h3>
   <p class="complaint">{verdicts.complaint(play.shift)}</p>
+  if play.week_after is some(after) and after.coming() is not none {
+    for head in after.strikers { <p class="strike">{verdicts.strike_notice(head)}</p> }
+  }
   <ul class="feelings">
     for head in Head.all {
       mood = play.shift.mind(head).mood

@@ -1,5 +1,5 @@
 import test_tabs { BrowserTab, becomes_true, css, open_tab, role, wait }
-import ./helpers { scoreboard, start_shift }
+import ./helpers { continue_week, scoreboard, start_shift, week_board, week_json }
 
 with test_tabs
 
@@ -150,4 +150,51 @@ test "the shift beside the menu starts again at its bell, with no report and no 
   wait(78s)
   expect tab.is_visible("Start First Night") and not tab.is_visible(css(".report"))
   expect tab.count(css(".best")) == 0 and tab.stored(:local, "records") is none
+}
+
+// The ticket's blind player, who's good enough for the first night.
+fn press_blindly_until_report(tab: BrowserTab) {
+  tab.set_frame_rate(4)
+  while not tab.is_visible(css(".report")) {
+    if not tab.texts(css(".doing")).has("Unbraiding") {
+      keys = if tab.count(css(".braid li")) >= 4 and not tab.is_disabled("Unbraid") {
+        "u"
+      } else {
+        "1 s 2 f 3 b"
+      }
+
+      for key in keys.words() { tab.press(key) }
+    }
+
+    wait(2s)
+  }
+}
+
+test "a week's report gives the quota, the purse and the strike, which reach the stall after a reload" {
+  set_time_limit(120s)
+  tab = continue_week(week_json([]))
+  tab.click("Start night 1")
+  press_blindly_until_report(tab)
+  expect tab.texts(css(".report hgroup p")) == ["Night 1: First Night"]
+    and scoreboard(tab)[0] == "15"
+  expect tab.is_visible("That meets the quota of 60%. The purse has 6 obols.")
+  expect tab.texts(css(".report .strike"))
+    == ["Doze is on strike for the next night, and won’t bark."]
+  braid = tab.texts(css(".braid li"))
+  expect not braid.is_empty()
+
+  for is_reloaded in [false, true] {
+    if is_reloaded {
+      tab.reload()
+      tab.click("Continue the week")
+    } else {
+      tab.press("enter")
+    }
+
+    expect week_board(tab) == ["2 of 5", "70%", "6"] and tab.is_focused("Start night 2")
+    expect tab.texts(css(".braid li")) == braid and tab.is_visible(css(".doze .strike"))
+    expect tab.texts(css(".gauge b")) == ["40%", "40%", "40%"]
+  }
+
+  expect tab.stored(:local, "records") is none
 }

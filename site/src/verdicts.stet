@@ -1,12 +1,24 @@
 // What the report says.
 import ./rules/heads { Head }
 import ./rules/shift { Shift }
+import ./rules/week { Evening, Week }
+import ./words
 
 pub table from_hades(laurels: Int) -> Str {
   3    => "Who’s a good dog? All of you."
   2    => "Hades nods, very slightly."
   1    => "The gate is mostly still there."
   else => "Hades is asking about cats."
+}
+
+// `after` is the week that this evening's bell has left.
+pub fn on_quota(evening: Evening, after: Week) -> Text {
+  if after.is_dismissed() { return "That’s under the quota of {evening.quota}%, so you’re dismissed." }
+  "That meets the quota of {evening.quota}%. The purse has {after.purse().with_noun("obol", "obols")}."
+}
+
+pub fn strike_notice(head: Head) -> Text {
+  "{head.title} is on strike for the next night, and won’t {words.refused_work(head)}."
 }
 
 pub fn neglect(heads: [Head]) -> Text {
