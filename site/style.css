@@ -82,6 +82,7 @@ section h2 {
 .best { display: flex; align-items: center; gap: 0.3rem; font-size: 0.8rem }
 .night.primary .laurels { color: rgb(0 0 0 / 0.25) }
 .night.primary .laurels .won { color: var(--glaze) }
+.best-week { margin: 0; color: var(--faded); font-size: 0.85rem }
 
 .instructions { display: grid; gap: 0.45rem; margin: 0; padding: 0; list-style: none; color: var(--faded) }
 .instructions li { margin: 0 }
@@ -225,6 +226,12 @@ dialog footer { position: sticky; bottom: 0; margin-top: 0.75rem; padding-block:
 .quota.missed { color: var(--alarm) }
 .report .strike { margin: 0; font-size: 0.95rem }
 .report .strike + .feelings { margin-top: 0.9rem }
+
+.ending hgroup { margin-bottom: 1rem }
+.ending h2 { color: var(--cream); font-size: 1.6rem; letter-spacing: 0; text-transform: none }
+.ending > p { margin: 0.6rem 0 0 }
+.ending table { min-width: 0 }
+.ending :is(th, td) { min-width: 0; background: var(--raised); padding-inline: min(0.75rem, 1.2vw); white-space: normal }
 
 .complaint { margin: 0.15rem 0 0.9rem; color: var(--faded); font: italic 1.05rem var(--font-heading) }
 .feelings { display: grid; grid-template-columns: repeat(3, minmax(0, 1fr)); gap: 0.5rem; margin: 0; padding: 0 }

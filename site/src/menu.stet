@@ -1,12 +1,15 @@
 // The first screen's panel, and the dialog that a pause brings up.
 import widgets/dialog
+import ./ending { Ending }
 import ./keys
 import ./play
 import ./records
 import ./report { Laurels }
 import ./rules/nights { Night }
 import ./rules/tally { laurels }
+import ./rules/week { Week }
 import ./saved_week
+import ./verdicts
 
 pub view Menu() {
   live suggested =
@@ -52,6 +55,9 @@ action ask_to_start_afresh() {
 }
 
 view WeekChoices() {
+  if records.best_week is some(best) {
+    <p class="best-week">"Best week: {verdicts.standing(best)}."</p>
+  }
   if saved_week.current is some(week) and week.coming() is some(evening) {
     <button class="night" aria-label="Continue the week" on.click={play.show_stall()}>
       <strong>"Continue the week"</strong>
@@ -65,7 +71,16 @@ view WeekChoices() {
       <strong>"A Week on the Gate"</strong>
       <small>"Five nights, with quotas, wages and strikes."</small>
     </button>
+    if saved_week.current is some(week) { <LastWeek week={week}/> }
   }
+}
+
+// A reload at the last report would otherwise lose the ending.
+view LastWeek(week: Week) {
+  var is_open = false
+
+  <button class="ghost small" on.click={@is_open = true}>"How the last week ended"</button>
+  if @is_open { <Ending week={week} on.close={@is_open = false}/> }
 }
 
 view Instructions() {

@@ -145,5 +145,6 @@ fn finish() {
   @phase = :finished
   was = @week else return records.note(@shift.night, @shift.tally.percent())
   now = @week_after else panic("the bell has gone")
-  if not saved_week.update(was, now) { show_stall() }
+  if not saved_week.update(was, now) { return show_stall() }
+  if now.coming() is none { records.note_week(now.standing()) }
 }

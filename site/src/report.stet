@@ -2,6 +2,7 @@
 import icons { Icon }
 import widgets/dialog
 import ./art/faces { Face }
+import ./ending { Ending }
 import ./keys
 import ./panel { Portrait }
 import ./play
@@ -14,17 +15,25 @@ import ./verdicts
 // The report waits a moment, so that a last hurried click doesn't land on one of its buttons.
 pub view Report() {
   var is_due = false
+  var is_at_ending = false
+  live is_last = play.week_after is some(after) and after.coming() is none
+
+  fn close() {
+    if @is_last { @is_at_ending = true } else { play.leave_shift() }
+  }
 
   task wait_for_bell {
     await sleep(1s)
     @is_due = true
   }
 
-  if @is_due {
+  if @is_at_ending and play.week_after is some(after) {
+    <Ending week={after} on.close={play.show_menu()}/>
+  } else if @is_due {
     <dialog.AlertDialog
       class="report"
       aria-label="The shift’s report"
-      on.close={play.leave_shift()}
+      on.close={close()}
       on.keydown={_ = keys.ignore_if_held(event)}
     >
       <Duties/>
@@ -33,7 +42,9 @@ pub view Report() {
         <Onward/>
       } else {
         <footer>
-          <button class="primary" autofocus on.click={play.leave_shift()}>"On to the stall"</button>
+          <button class="primary" autofocus on.click={close()}>
+            if @is_last { "See how the week went" } else { "On to the stall" }
+          </button>
         </footer>
       }
     </dialog.AlertDialog>
@@ -51,6 +62,7 @@ pub view Laurels(count: Int) {
 view Duties() {
   live tally = play.shift.tally
   live evening = play.week?.coming()
+  live is_dismissal = play.week_after?.is_dismissed() == true
 
   <header>
     <hgroup>
@@ -58,7 +70,9 @@ view Duties() {
         if @evening is some(evening) { "Night {evening.number()}: " }
         {play.shift.night.title}
       </p>
-      <h2>{verdicts.from_hades(laurels(@tally.percent()))}</h2>
+      <h2>
+        {verdicts.from_hades(if @is_dismissal { 0 } else { laurels(@tally.percent()) })}
+      </h2>
     </hgroup>
     <Laurels count={laurels(@tally.percent())}/>
   </header>
@@ -69,7 +83,7 @@ view Duties() {
     <div class="total"><dt>"Duties done"</dt><dd>"{@tally.percent()}%"</dd></div>
   </dl>
   if @evening is some(evening) and play.week_after is some(after) {
-    <p class="quota" class.missed={after.is_dismissed()}>{verdicts.on_quota(evening, after)}</p>
+    <p class="quota" class.missed={@is_dismissal}>{verdicts.on_quota(evening, after)}</p>
   }
 }
 

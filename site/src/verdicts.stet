@@ -1,7 +1,7 @@
 // What the report says.
 import ./rules/heads { Head }
 import ./rules/shift { Shift }
-import ./rules/week { Evening, Week }
+import ./rules/week { Evening, Standing, Week }
 import ./words
 
 pub table from_hades(laurels: Int) -> Str {
@@ -13,8 +13,15 @@ pub table from_hades(laurels: Int) -> Str {
 
 // `after` is the week that this evening's bell has left.
 pub fn on_quota(evening: Evening, after: Week) -> Text {
-  if after.is_dismissed() { return "That’s under the quota of {evening.quota}%, so you’re dismissed." }
+  if after.is_dismissed() {
+    return "That’s under the quota of {evening.quota}%, so you’re dismissed."
+  }
+
   "That meets the quota of {evening.quota}%. The purse has {after.purse().with_noun("obol", "obols")}."
+}
+
+pub fn standing(week: Standing) -> Text {
+  "{week.nights_passed.with_noun("night", "nights")} passed, {week.duties_done.with_noun("duty", "duties")} done"
 }
 
 pub fn strike_notice(head: Head) -> Text {
