@@ -9,6 +9,7 @@ import ./ledger
 import ./mind { Mind }
 import ./mood
 import ./nights { Cue, Night }
+import ./strikes
 import ./tally { Duty, Tally }
 import ./targets
 import ./teamwork
@@ -70,6 +71,14 @@ pub fn Shift.purse(self) -> Int? { (try @terms.opening_purse) + @tally.all_done(
 
 pub fn Shift.can_afford_unbraiding(self) -> Bool {
   if @purse() is some(obols) { obols > 0 } else { true }
+}
+
+// The purse isn't below zero, and has an obol for the crossing that Unbraid is working on.
+pub spec fn Shift.is_solvent(self) -> Bool {
+  @unbraided >= 0
+    and if @terms.opening_purse is some(opening) {
+      opening + @tally.all_done() - @unbraided >= Int(@is_unbraiding)
+    }
 }
 
 pub fn Shift.most_neglected(self) -> List<Head> {
@@ -178,6 +187,9 @@ pub fn Shift.advance(edit self) {
     == old @unbraided
       + if old @is_unbraiding { record.size - @dog.necks.braid.crossings.size } else { 0 }
 
+  // It never takes more than the purse holds.
+  claim if old @is_solvent() { @is_solvent() } by { tally.done_stays_done(old @tally, @tally) }
+
   // A tick takes just one off each wait, whatever else happens in it.
   claim if not old @is_over() {
     @tick == old @tick + 1 and every head: Head {
@@ -214,6 +226,8 @@ pub fn Shift.advance(edit self) {
   claim if ledger.is_in_order(old self) { ledger.is_in_order(self) }
   claim @tally.extends(old @tally)
 
+  claim strikes.hold(old self, self)
+
   // One head alone never wears Heracles down.
   claim if ledger.knows_who_is_who(old self) { teamwork.heracles_takes_two(old self, self) }
 
@@ -238,6 +252,7 @@ pub fn Shift.advance(edit self) {
 
   if not @is_unbraiding { @take_turns() }
   prove if ledger.knows_who_is_who(old self) { teamwork.heracles_takes_two(old self, self) }
+  prove strikes.hold(old self, self)
 
   // Saying these here, and again before the bell, cuts the proof from a minute to seconds.
   prove if not old @is_unbraiding {
@@ -356,6 +371,7 @@ fn Shift.take_turns(edit self) {
 
   claim ledger.balances(old self, self) and @tally.extends(old @tally)
   claim if ledger.knows_who_is_who(old self) { ledger.knows_who_is_who(self) }
+  claim strikes.hold(old self, self)
 
   had_order = @minds.map(mind => mind.has_order())
   for turn, head in Head.all {
@@ -371,6 +387,7 @@ fn Shift.take_turns(edit self) {
     invariant every other: Head { teamwork.keeps_at_it(old self, self, other) }
     invariant every other: Head { teamwork.has_had_his_due(old self, self, other) }
     invariant teamwork.heracles_takes_two(old self, self)
+    invariant strikes.hold(old self, self)
 
     // A helper who has just been thanked starts his wait with the finisher, in the next tick.
     if had_order[turn] and not @mind(head).has_order() { continue }
@@ -450,6 +467,7 @@ fn Shift.move_items(edit self) {
   claim ledger.balances(old self, self) and @tally.extends(old @tally)
   claim targets.has_nothing_new(old self, self)
   claim every head: Head { sits_out(old self, self, head) }
+  claim strikes.credits_nobody(old self, self)
 
   mouths = Head.all.map(head => {
     bank.on_dry_land(@dog.position(head) + polar(@dog.direction(head), dog.stand_off))
@@ -472,6 +490,7 @@ fn Shift.move_walkers(edit self) {
   claim if ledger.knows_who_is_who(old self) { ledger.knows_who_is_who(self) }
   claim targets.has_nothing_new(old self, self)
   claim every head: Head { sits_out(old self, self, head) }
+  claim strikes.credits_nobody(old self, self)
   claim every id, walker in @walkers { old @walkers.get(id)?.effort_left == walker.effort_left }
 
   for _, edit walker in @walkers { walker.advance() }
@@ -511,6 +530,7 @@ fn Shift.close_gate(edit self) {
   }
 
   claim every head: Head { sits_out(old self, self, head) }
+  claim strikes.credits_nobody(old self, self)
 
   walkers = @walkers.values()
   for i, walker in walkers {

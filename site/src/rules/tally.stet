@@ -29,6 +29,10 @@ pub spec fn Tally.extends(self, earlier: Tally) -> Bool {
   @entries.size >= earlier.entries.size and @entries[..earlier.entries.size] == earlier.entries
 }
 
+pub proof fn done_stays_done(earlier: Tally, later: Tally) {
+  claim if later.extends(earlier) { later.all_done() >= earlier.all_done() }
+}
+
 pub fn Tally.due(self, duty: Duty) -> Int { @entries.count(entry => entry.duty == duty) }
 
 pub fn Tally.done(self, duty: Duty) -> Int {

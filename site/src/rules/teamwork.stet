@@ -40,12 +40,16 @@ pub spec fn is_thanked(was: Mind, now: Mind, head: Head) -> Bool {
 }
 
 // A head who was sent to a walker is thanked if the duty is done and he has worked on it. Otherwise
-// he isn't, unless he has just got there.
+// he isn't, unless he has just got there. A striker needn't be thanked for a duty that he refuses.
 pub spec fn has_had_his_due(before: Shift, after: Shift, head: Head) -> Bool {
   (was, now) = (before.mind(head), after.mind(head))
   id = charge(was) else return true
   if not is_done(before, after, id) { return identical(now.mood, was.mood) }
-  if ticks_spent(was) > 0 { return is_thanked(was, now, head) }
+  if ticks_spent(was) > 0 {
+    is_let_go = targets.refuses(before, head, :walker(id)) and identical(now.mood, was.mood)
+    return is_thanked(was, now, head) or is_let_go
+  }
+
   identical(now.mood, was.mood) or (is_thanked(was, now, head) and is_at(before, head, id))
 }
 
@@ -110,6 +114,7 @@ pub spec fn keeps_at_it(before: Shift, after: Shift, head: Head) -> Bool {
   if now.job is none {
     return (is_done(before, after, id) and is_thanked(was, now, head))
       or targets.nature(after, :walker(id)) is none
+      or targets.refuses(before, head, :walker(id))
       or targets.refuses(after, head, :walker(id))
   }
 

@@ -6,6 +6,8 @@ import ./heads { Head }
 import ./ledger
 import ./nights { Night }
 import ./shift { Shift }
+import ./strikes
+import ./terms { Terms }
 import ./week { Week }
 
 // `week` is none for a single shift. Otherwise it's the week as it stood at this night's stall.
@@ -18,6 +20,23 @@ pub type Watch { pub readonly shift: Shift, pub readonly week: Week? = none }
   // The report's averages count the start, and every second since.
   claim @shift.tick >= 0
     and every head: Head { @shift.mind(head).mood.history.size == @shift.tick / 60 + 1 }
+  // In a week, the purse is 5, plus the week's duties done, less what Unbraid and the stall took.
+  // It's never below zero. A single shift has no purse, strikes or lessons.
+  claim @shift.is_solvent()
+  claim if @week is some(week) {
+    done = week.worked.sum(it => Int(it.done)) + @shift.tally.all_done()
+    unbraided = week.worked.sum(it => Int(it.unbraided)) + @shift.unbraided
+    week.coming() is not none
+      and @shift.purse() == 5 + done - unbraided - week.spent_at_stall
+      and @shift.terms.strikers == week.strikers
+      and @shift.terms.lessons == week.lessons
+  } else {
+    @shift.terms == Terms {}
+  }
+  // A striking head never does what he refuses under orders.
+  claim every method {
+    strikes.hold(old @shift, @shift) and identical(@week, old @week)
+  }
   // Nothing rewrites the tally or the timetable, and only undoing gives a neck its length back.
   claim every method {
     @shift.tally.extends(old @shift.tally)
@@ -43,10 +62,22 @@ pub type Watch { pub readonly shift: Shift, pub readonly week: Week? = none }
 pub fn Watch.new(night: Night, seed: Int) -> Watch { Watch { shift: Shift(night, seed) } }
 
 // The week's coming night, or none if it has ended.
-pub fn Watch.in_week(week: Week) -> Watch? { Watch { shift: try week.open_night(), week } }
+pub fn Watch.in_week(week: Week) -> Watch? {
+  claim (result is none) == (week.coming() is none)
+  claim if result is some(watch) {
+    watch.week == week and watch.shift.dog.necks.braid.crossings == week.braid.crossings
+  }
+
+  Watch { shift: try week.open_night(), week }
+}
 
 // What the week has become, once the bell has gone.
 pub fn Watch.week_after(self) -> Week? {
+  claim (result is not none) == (@week is not none and @shift.is_over())
+  claim if result is some(after) {
+    after.purse() == @shift.purse() and after.braid.crossings == @shift.dog.necks.braid.crossings
+  }
+
   if not @shift.is_over() { return none }
   var after = try @week
   after.close_night(@shift)

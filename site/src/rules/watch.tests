@@ -3,7 +3,6 @@ import ./commands { Command }
 import ./mind { Activity }
 import ./tally { Duty }
 import ./targets
-import ./terms { Terms }
 import ./vector { Vector }
 import ./week { Seed, Ware }
 

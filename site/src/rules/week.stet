@@ -67,6 +67,11 @@ pub type Week {
   claim every i, outcome in @worked {
     i == @worked.size - 1 or outcome.score >= Evening.all[i].quota
   }
+  // Only working a night changes the braid, or the list of nights. No lesson is forgotten.
+  claim every method except [close_night] { @braid == old @braid and @worked == old @worked }
+  claim every method {
+    every lesson in old @lessons { @lessons.has(lesson) }
+  }
 
 pub Week is Json
 
@@ -100,6 +105,10 @@ pub fn Week.standing(self) -> Standing {
 
 // The night that's to be worked next, or none if the week has ended.
 pub fn Week.coming(self) -> Evening? {
+  spec has_failed = any i, outcome in @worked { outcome.score < [60, 70, 80, 85, 90][i] }
+  claim (result is none) == (has_failed or @worked.size == 5)
+  claim if result is some(evening) { Int(evening) == @worked.size }
+
   if @is_dismissed() { none } else { Evening.all.get(@worked.size) }
 }
 
@@ -122,6 +131,34 @@ pub fn Week.can_buy(self, head: Head, ware: Ware) -> Bool {
 
 // Whatever is too dear, or would change nothing, isn't bought.
 pub fn Week.buy(edit self, head: Head, ware: Ware) {
+  spec before = old self
+  spec price = match ware {
+    :supper => 5
+    :peace => 25
+    else => 30
+  }
+
+  spec is_sold = before.can_buy(head, ware)
+  claim if is_sold { @purse() == before.purse() - price } else { identical(self, before) }
+
+  // Every sale changes something, and only what it was sold for.
+  claim if is_sold {
+    @moods != before.moods or @strikers != before.strikers or @lessons != before.lessons
+  }
+
+  claim every other: Head {
+    is_his = is_sold and other == head
+    was = before.moods[Int(other)]
+    @moods[Int(other)] == (if is_his and ware == :supper { min(was + 25, 100) } else { was })
+      and @strikers.has(other) == (before.strikers.has(other) and not (is_his and ware == :peace))
+  }
+
+  claim @lessons == match ware {
+    :sniffing if is_sold => before.lessons + [Lesson { head, duty: :sniff }]
+    :barking if is_sold => before.lessons + [Lesson { head, duty: :bark }]
+    else => before.lessons
+  }
+
   if not @can_buy(head, ware) { return }
   @spent_at_stall += ware.price
   match ware {
@@ -134,6 +171,15 @@ pub fn Week.buy(edit self, head: Head, ware: Ware) {
 
 // The coming night as it begins, which is the same each time that it's asked for.
 pub fn Week.open_night(self) -> Shift? {
+  claim if result is some(shift) {
+    shift.dog.necks.braid.crossings == @braid.crossings and every head: Head {
+      mood = shift.mind(head).mood
+      mood.percent() == @moods[Int(head)]
+        and mood.history == [mood.percent()]
+        and shift.items.held_id(head) is none
+    }
+  }
+
   evening = try @coming()
   Shift {
     night: evening.night,
@@ -146,8 +192,22 @@ pub fn Week.open_night(self) -> Shift? {
 
 // Takes in the coming night, once it has been worked to its bell.
 pub fn Week.close_night(edit self, shift: Shift) {
-  require @coming() is not none and shift.is_over()
-  require shift.terms.opening_purse == @purse() and shift.purse() is some(obols) and obols >= 0
+  proved require @coming() is not none and shift.is_over()
+  proved require shift.terms.opening_purse == @purse()
+    and shift.purse() is some(obols)
+    and obols >= 0
+  claim @purse() == shift.purse() and @braid.crossings == shift.dog.necks.braid.crossings
+  claim @worked.last() is some(outcome)
+    and @worked == old @worked + [outcome]
+    and outcome.score == shift.tally.percent()
+    and outcome.done == shift.tally.all_done()
+    and outcome.neglected == shift.most_neglected()
+  claim every head: Head {
+    mood = shift.mind(head).mood
+    is_lowest = every other: Head { mood.average() <= shift.mind(other).mood.average() }
+    @moods[Int(head)] == max(mood.percent(), 40)
+      and @strikers.has(head) == (is_lowest and mood.average() < 60)
+  }
 
   neglected = shift.most_neglected()
   @strikers = neglected.filter(head => shift.mind(head).mood.average() < contented_mood)

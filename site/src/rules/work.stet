@@ -7,6 +7,7 @@ import ./items { ItemKind }
 import ./ledger
 import ./mind { Activity, Job }
 import ./shift { Shift, keeps_his_own, sits_out }
+import ./strikes
 import ./tally { Duty }
 import ./targets
 import ./teamwork
@@ -99,6 +100,16 @@ pub fn take_turn(edit shift: Shift, head: Head) {
   claim every other: Head { other == head or keeps_his_own(old shift, shift, other) }
   claim shift.mind(head).waking_left == (old shift).mind(head).waking_left
 
+  // A striker does nothing that he refuses. If that's what his order has become, it just ends.
+  claim strikes.hold(old shift, shift)
+  claim if (old shift).mind(head).job is some(job)
+      and (old shift).mind(head).is_carrying_out(job.target)
+      and targets.refuses(old shift, head, job.target) {
+    identical(shift, Shift { ..old shift, minds: shift.minds })
+      and shift.mind(head).job is none
+      and identical(shift.mind(head).mood, (old shift).mind(head).mood)
+  }
+
   // He keeps the rules on sharing a walker.
   claim teamwork.has_had_his_due(old shift, shift, head)
   claim teamwork.keeps_at_it(old shift, shift, head)
@@ -190,6 +201,8 @@ fn use_target(edit shift: Shift, head: Head, job: Job) {
   proved require shift.mind(head).job == job
   proved require is_at(shift, head, job)
   proved require not shift.mind(head).is_waking()
+  proved require targets.lure(shift, head, job.target) is not none
+  proved require not (job.is_ordered and targets.refuses(shift, head, job.target))
 
   // A head that wasn't sent stays on his job, unless he uses something up.
   claim if not job.is_ordered {
@@ -206,6 +219,7 @@ fn use_target(edit shift: Shift, head: Head, job: Job) {
   claim targets.has_nothing_new(old shift, shift)
 
   // These are take_turn's own claims, which are quicker to prove a function at a time.
+  claim strikes.hold(old shift, shift)
   claim every other: Head { other == head or keeps_his_own(old shift, shift, other) }
   claim every other: Head { other == head or teamwork.stands_by(old shift, shift, other) }
   claim teamwork.has_had_his_due(old shift, shift, head)
@@ -279,6 +293,9 @@ fn hand_back(edit shift: Shift, head: Head) {
 
 fn confront(edit shift: Shift, head: Head, id: Int) {
   proved require teamwork.is_at(shift, head, id)
+  proved require shift.walkers.get(id) is some(found)
+    and not shift.terms.is_refused(head, found.role.duty)
+  claim strikes.hold(old shift, shift)
 
   // This is the only part of a turn that touches a walker or another head.
   claim every other: Head { other == head or teamwork.stands_by(old shift, shift, other) }
