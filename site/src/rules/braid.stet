@@ -24,6 +24,8 @@ pub type Braid { pub readonly crossings: List<Crossing>, lanes: [Int; 3] }
     (lane_after(@crossings[..i], crossing.over) - lane_after(@crossings[..i], crossing.under)).abs()
       == 1
   }
+  // The same pass twice running would have undone itself.
+  claim every i in 1..@crossings.size { @crossings[i - 1] != @crossings[i] }
 
 spec fn lane_after(crossings: [Crossing], head: Head) -> Int {
   last = crossings.last() else return Int(head)
@@ -81,9 +83,14 @@ pub Braid is StandIn {
 // This is none for a record that no heads could have made.
 fn Braid.of(record: [Crossing]) -> Braid? {
   claim if result is some(braid) { braid.crossings == record }
+  claim every made: Braid {
+    if made.crossings == record { result == made }
+  }
 
   var braid = Braid()
-  for crossing in record {
+  for i, crossing in record {
+    invariant braid.crossings == record[..i]
+
     are_neighbors = (braid.lane(crossing.over) - braid.lane(crossing.under)).abs() == 1
     if not are_neighbors or braid.is_undone_by(crossing) or not braid.cross(crossing) {
       return none

@@ -75,6 +75,9 @@ pub type Week {
 
 pub Week is Json
 
+// A reload changes nothing.
+pub proof fn reads_back(week: Week) { claim json.try_decode<Week>(json.encode(week)) == week }
+
 pub fn Week.new(seed: Seed) -> Week {
   Week {
     seed,
