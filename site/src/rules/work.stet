@@ -242,7 +242,12 @@ fn use_target(edit shift: Shift, head: Head, job: Job) {
   }
 
   match job.target {
-    :item(id) => seize(edit shift, head, job, id)
+    :item(id) => {
+      seize(edit shift, head, job, id)
+
+      // This is the only part of a turn that picks anything up.
+      prove strikes.hold(old shift, shift)
+    }
     :walker(id) if job.is_ordered => confront(edit shift, head, id)
     // The only walker that a head goes to unasked is Orpheus, for his lullaby.
     :walker(_) | :cushion => linger(edit shift, head, :napping, nap_ticks)
