@@ -35,7 +35,8 @@ walker sends the picked head to him, even if it's on a muzzle, as it can be duri
 | U | Unbraid, which takes all three heads off their jobs |
 | Escape | Pause or resume, once however long it's held |
 
-Keys can't choose among walkers, pull at a spot or slow time. Those take a pointer.
+Keys can't choose among walkers, pull at a spot or slow time. Those take a pointer. The menu and the
+stall are worked with Tab and Enter.
 
 - **Gobble** sniffs twice as fast. Left alone he goes for cakes, then bones (which he eats), then his dish.
 - **Twig** pulls hardest when he's sent to fetch. Left alone he fetches sticks, then oars, or begs at the ferry.
@@ -98,7 +99,8 @@ player, at an order a second, should usually finish. A single shift has no purse
     Sulking still halves it. Twig can take both.
 - **The ending** lists each night's score and neglected heads. The best week is the one with the most
   nights passed, and then the most duties done, counting those of a night that ended in dismissal. A
-  week counts once it has ended, so one that's given up for a fresh start doesn't.
+  week counts once it has ended, so one that's given up for a fresh start doesn't. The menu can show
+  the last ending again, until a new week is started.
 - **The browser keeps the week** at each bell and purchase. The menu offers to continue it or, after
   asking, to start afresh. Giving up or reloading during a night leads back to its stall as you left
   it, with the same timetable to come. A week that can't be read is dropped, and the best scores stay.
@@ -115,34 +117,48 @@ Three things must always hold:
 
 The game moves in ticks, sixty to a second. The page keeps its shift in a Watch (rules/watch.stet),
 which a control can change only by an order, Unbraid or a tick, or replace with a new shift. So what's
-proved of those three holds however the game is played.
+proved of those three holds however the game is played. A Week (rules/week.stet) changes only by a
+purchase or a bell.
 
 | Rule | Proved | Only tested |
 |-|-|-|
 | No head reaches beyond the free length of its neck | A neck is never stretched past its free length, even just after a crossing. That length is 270, less 36 for each crossing that the head is in and 18 for each of the others. The braid and a free neck together are never longer than a whole neck | Turning that length into a place on the bank, and how near a head has to be to touch something |
 | Crossings are recorded in order | In a tick, each head in turn passes one neighbor at most. That either goes on the end of the record, or takes off the newest crossing if it's the top head going back. A seventh is refused. Giving an order or pressing Unbraid changes nothing in the record. The heads always fan out in the order that it gives, so none can pass another unrecorded | When heads choose to cross, and which goes on top |
-| Only undoing them restores that length | No neck gets longer while the newest crossing is in its place, and undoing one gives back just what it cost. A tick of unbraiding makes no crossing and takes out only the newest. It never gets stuck, and goes on until the braid is out, unless there's an order or the bell | That unbraiding takes no more than four seconds |
+| Only undoing them restores that length | No neck gets longer while the newest crossing is in its place, and undoing one gives back just what it cost. A tick of unbraiding makes no crossing and takes out only the newest. It never gets stuck, and goes on until the braid is out, unless there's an order, an empty purse or the bell | That unbraiding takes no more than four seconds |
 | An idle head picks a target by its own cravings | Every tick gives each idle head a turn, unless he's waking or they're unbraiding. He goes for what he craves most of all that's on the bank and in no other mouth, and the nearest in a tie. There's always something. His wait for an order runs out within 45 such ticks. Each head's tastes are in the order given above, except that Twig with a mouthful wants only the ferry. No two crave the same thing | What counts as idle, measuring the distances, how hard he pulls, and that he gets there |
 | Each holds at most one thing | A mouth has room for one thing, by its type. What it holds exists and is in no other mouth, and taking a second thing leaves the first in the world | Where a dropped thing ends up, and dropping it to bark |
 | When a press on a face picks a head, it's the one that you see there | The picked head is last in the order of painting, and the others keep theirs. Given which faces cover a point, a press that picks a head picks the last of them in that order, or the nearest head if there are none. Faces never change whether it picks a head | The faces' rough shapes, that the page paints in that order, and finding the nearest head |
 | A woken head waits half a second before it starts on an order | An order or Unbraid starts a wait of 30 ticks for a napping head, unless the order is to the cushion that he's on. Each tick takes just one off it, and nothing else shortens it or starts it again. Until it's over, a tick has him aim at nothing, leaves his order and his mouth as they were, and credits him with no duty | When a head counts as napping, that a head with no aim doesn't pull, and that the page runs sixty ticks a second |
 | A head's card says what he's doing | What a head is doing always suits his target, so he begs only at the ferry or the dish, and barks only at a walker | The words on the card |
 | Each duty is tallied once | For each kind of duty, the number tallied and the number still open add up to the number that have come up. By the bell, the tally has all of the timetable's, and a sneak for each impostor who was sniffed. No entry is changed or removed. A head is credited only if he's touching the walker that he was sent to, or the ferry with a throw in his mouth | What's on each night's timetable, each kind of walker's pace and how much work he takes, and when an open one is missed |
-| Every head who's still working on a duty when it's done is thanked once, and no other is | When a sniff or a bark is done, each head who's awake, is under orders to that walker and had already spent a tick on that order is thanked in that tick. His order ends, and he's cheered by 8%, and 7% more for each degree that he craves his target. No other head with an order to a walker is cheered, unless he's touching one who's done in that tick. The duty's one entry names just those whose orders the finisher's turn ended besides his own | Counting the ticks of an order, which heads are thanked if they get there in the last tick, that Doze gets 29% for Orpheus, and the report's "Helped with" |
+| Every head who's still working on a duty when it's done is thanked once, and no other is | When a sniff or a bark is done, each head who's awake, is under orders to that walker and had already spent a tick on that order is thanked in that tick, unless he's on strike against it. His order ends, and he's cheered by 8%, and 7% more for each degree that he craves his target. No other head with an order to a walker is cheered, unless he's touching one who's done in that tick. The duty's one entry names just those whose orders the finisher's turn ended besides his own | Counting the ticks of an order, which heads are thanked if they get there in the last tick, that Doze gets 29% for Orpheus, and the report's "Helped with" |
 | One head alone never wears Heracles down | In a tick, the work left in him goes down only if two heads are awake, have orders to him and are touching him. It never goes up | That two heads do wear him down, and how fast, and the card's call for help |
 | The tally and the report | The total agrees with the counts by duty and by head. The score is the share of duties done, rounded down, so only a perfect shift scores 100%. A mood rises only in a tick that ends an order of that head's. Its average is of a reading at the start and one each second, rounded down, and the heads named are just those with the lowest | How much an order cheers a head, sulking, the laurels, and the best scores |
+| The purse adds up, and is never below zero | At every tick and every stall it's 5, plus the week's duties done, less what Unbraid and the stall took, and at least 0. Unbraid takes one for each crossing that comes out while it's going on, and nothing for any other. It can't start on an empty purse, and stops when it empties it. A single shift has no purse | The figure on the scoreboard |
+| A striking head never does what he refuses under orders | On strike, Gobble never starts to sniff and is never credited with it, and the same goes for Doze and barking. Twig picks up no throw in a tick that he begins with an order. A refused order changes nothing but the news. If a head is awake and his order has become one that he refuses, his turn ends it, and leaves his mood alone | That a striker is never named as a helper at what he refuses, that he refuses nothing else, and his buttons, his Treat and the advice |
+| Each night starts with just the crossings that the last ended with | The bell puts the shift's record in the week, no purchase changes it, and the next night opens with it. Any week that's written as JSON reads back the same | That the page saves at each bell and purchase, and that the browser keeps it |
+| What else follows the dog | The bell leaves each mood at its percent or 40, whichever is more, and that's the next night's first reading. Just the neglected heads with an average under 60 strike. Mouths start empty, and no lesson is forgotten. A week ends just when a score is under its quota, or five nights have been worked | Which shift each night is, its timetable, the dog's going back to his post, the ending and the best week |
+| The stall | A sale takes 5, 25 or 30 obols as listed, always changes something, and changes only that head's mood, strike or lessons as described | That whatever is affordable and of use can be bought, and what a lesson does to a head's work |
 
 The proofs stop at the rules. The body's motion, what the pointer or a key sends a head to, and what
 the page shows are only tested. Nothing proves that the page never panics: an index or a sum that the
-compiler can't show to be safe is checked at run time, and so are the saved scores as they're read. If
-one of those can't be read, they all start afresh.
+compiler can't show to be safe is checked at run time, and so are the saved week and scores as they're
+read. If one single shift's best can't be read, all three start afresh. The week and the best week are
+each kept apart from those.
 
 The tests play whole shifts with a careless player, and check the crossings and each idle head's choice
 at every tick. A steady player shows that nights with drawn seeds can be won (90% of duties), at an
 order every 0.75 to 1.25 seconds. That's a sample, and not every seed. At his slowest, he misses the
-third laurel on about one Night of Heroes in four. Page tests read back the figures and a few pixels.
-The rest of the artwork was checked by eye. Nobody has listened to the sound, and the difficulty was set
-against a scripted player, not a person.
+third laurel on about one Night of Heroes in four.
+
+Of 500 weeks, a careful scripted player at an order a second finished 497, and all 500 if he bought
+nothing. One who presses 1 S, 2 F, 3 B in turn at that pace, and U at four crossings, finished none, and
+was mostly dismissed on the third night. With careful shopping he finished 136. The tests replay ten
+weeks of the first, and ten of the blind one who buys nothing.
+
+Page tests read back the figures and a few pixels. That WOOFs keep clear of each other and of the badges
+is tested on their rough boxes. The rest of the artwork was checked by eye. Nobody has listened to the
+sound, and the difficulty was measured against scripted players, not a person.
 
 One test, of a drag that ends off the picture, logs that the picture "moved from under the resting
 pointer". It hasn't moved: that's how the test browser reports the end of such a drag (stage.tests).
@@ -150,10 +166,10 @@ pointer". It hasn't moved: that's how the test browser reports the end of such a
 ## The code
 
 - site/src/rules/ has the game, with no vars or views. Begin with braid, necks and dog, and then shift.
-  ledger and teamwork are only for the proofs of the tally and of shared duties, and watch has the claims
-  that hold through a whole shift.
+  week has what happens between nights, and terms what that does to a shift. ledger, teamwork and strikes
+  are only for proofs, and watch has the claims that hold through a whole shift.
 - site/src/art/ paints it, and site/src/ has the page: play has the state, and the rest are mostly views.
 
-The page uses Stet's look, icons, dialogs and shortcuts. It leaves extra/data_table, since the tally
-is four figures with nothing to sort or filter, and widgets/toasts, since news belongs at the spot on
-the canvas where it happened.
+The page uses Stet's look, icons, dialogs and shortcuts, and extra/data_table for the week's ending. A
+shift's tally is four figures, and not a table. It leaves widgets/toasts, since news belongs at the spot
+on the canvas where it happened.

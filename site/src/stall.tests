@@ -173,3 +173,9 @@ test "the stall fits a phone's width, and opens with its picture and its first b
     expect box.y >= 0.0 and box.y + box.height <= F64(height)
   }
 }
+
+test "clicking, typing and reloading at random breaks nothing" {
+  set_time_limit(120s)
+  tab = continue_week(week_json([15, 43, 43], strikers: ["twig"], braid: [("twig", "doze")]))
+  tab.run_random_steps(40)
+}
