@@ -33,6 +33,7 @@ walker sends the picked head to him, even if it's on a muzzle, as it can be duri
 | S, B, F | Sniff, bark or fetch |
 | T, P | Send the head to its treat, or pat it |
 | U | Unbraid, which takes all three heads off their jobs |
+| O | Make peace with a head who's on strike |
 | Escape | Pause or resume, once however long it's held |
 
 Keys can't choose among walkers, pull at a spot or slow time. Those take a pointer. The menu and the
@@ -69,6 +70,7 @@ stall are worked with Tab and Enter.
 - Moods sink all the time, and only finishing an order, a treat or a pat that you gave lifts one, or
   being a helper. Below 30% a head sulks: it sniffs and barks at half speed, and strains harder after
   its cravings. The neglected head is the one with the lowest average mood, and a tie names them all.
+- A caption that would print over another goes to the nearest clear place instead, and stays there.
 - Laurels are for 45%, 70% and 90% of duties. The browser keeps your best on each shift. Night of
   Heroes is meant to be hard, but it must be possible to win its third laurel.
 
@@ -83,10 +85,10 @@ player, at an order a second, should usually finish. A single shift has no purse
 - **The purse** starts at 5 obols, and each duty pays 1 as it's done. Unbraid costs 1 for each crossing
   as it comes out, stops when the purse is empty, and can't be started then. Crossings that come out
   any other way are free.
-- **A strike** lasts a night. It's called by each head whom the last report named as neglected, if his
-  average was under 60. Gobble refuses orders to sniff, Doze to bark, and Twig to pick up a throw. That
-  order's button is disabled. Pointing at such a target, or pressing the order's key, shows his refusal
-  and changes nothing else. The advice never recommends him for it.
+- **A strike** lasts a night, unless you make peace. It's called by each head whom the last report named
+  as neglected, if his average was under 60. Gobble refuses orders to sniff, Doze to bark, and Twig to
+  pick up a throw. That order's button is disabled. Pointing at such a target, or pressing the order's
+  key, shows his refusal and changes nothing else. The advice never recommends him for it.
 - A striker's other orders and his cravings are as before. Twig's Treat passes over throws. Once he has
   picked one up by himself, Fetch is only an order to the ferry, so he takes it.
 - An order that turns into one that he'd refuse ends without thanks, as Doze's does if another head
@@ -97,6 +99,12 @@ player, at an order a second, should usually finish. A single shift has no purse
   - Peace offering, 25: ends one head's strike.
   - Lesson, 30: one head sniffs as fast as Gobble, or barks as well as Doze, for the rest of the week.
     Sulking still halves it. Twig can take both.
+- **Peace can be made during the night** too, for the same 25, and tonight's wages count. The button is
+  there while the picked head is on strike, and has its own place all through a night that began with a
+  strike. It can't be bought in a pause or after the bell. His strike ends at once, and any refusal of
+  his that's still showing goes with it. He can strike again for the next night.
+- Peace isn't an order, so it wakes nobody and cheers nobody. An unbraiding goes on, unless the offering
+  took the last obol.
 - **The ending** lists each night's score and neglected heads. The best week is the one with the most
   nights passed, and then the most duties done, counting those of a night that ended in dismissal. A
   week counts once it has ended, so one that's given up for a fresh start doesn't. The menu can show
@@ -105,13 +113,20 @@ player, at an order a second, should usually finish. A single shift has no purse
   asking, to start afresh. Giving up or reloading during a night leads back to its stall as you left
   it, with the same timetable to come. A week that can't be read is dropped, and the best scores stay.
   A week never changes a single shift's best.
+- Peace that's made during a night is kept as if it had been bought at that stall, if the stall's purse
+  covers it. One that needed tonight's wages is kept at the bell. Giving up or reloading before then
+  loses those wages, so the offering is undone with them: the strike is back, and so is every obol that
+  the stall's purse had. Keeping it would leave the purse below zero. Either way, it's paid for only once.
 - Every tab shares the one week. If another tab changes it, a night that's under way here is given up.
 
-Three things must always hold:
+Five things must always hold:
 
 - The purse is 5, plus the week's duties done, less what Unbraid and the stall took. It's never below zero.
+  Peace that's made during a night counts as the stall's.
 - A striking head never does what he refuses under orders.
 - Each night starts with just the crossings that the last ended with, in order, even after a reload.
+- A peace offering ends just one head's strike, and is never sold to a head who isn't on strike.
+- Making peace changes no head's order, mood or mouthful.
 
 ## The rules that it keeps
 
