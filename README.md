@@ -185,6 +185,6 @@ pointer". It hasn't moved: that's how the test browser reports the end of such a
   are only for proofs, and watch has the claims that hold through a whole shift.
 - site/src/art/ paints it, and site/src/ has the page: play has the state, and the rest are mostly views.
 
-The page uses Stet's look, icons, dialogs and shortcuts, and extra/data_table for the week's ending. A
-shift's tally is four figures, and not a table. It leaves widgets/toasts, since news belongs at the spot
-on the canvas where it happened.
+The page uses Stet's look, icons, dialogs and shortcuts. It leaves extra/data_table, which brings an
+opt-out from the safety checks and adds a third to the download, so the week's ending is a plain table.
+It leaves widgets/toasts, since news belongs at the spot on the canvas where it happened.

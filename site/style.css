@@ -230,8 +230,9 @@ dialog footer { position: sticky; bottom: 0; margin-top: 0.75rem; padding-block:
 .ending hgroup { margin-bottom: 1rem }
 .ending h2 { color: var(--cream); font-size: 1.6rem; letter-spacing: 0; text-transform: none }
 .ending > p { margin: 0.6rem 0 0 }
-.ending table { min-width: 0 }
-.ending :is(th, td) { min-width: 0; background: var(--raised); padding-inline: min(0.75rem, 1.2vw); white-space: normal }
+.ending :is(th, td) { background: var(--raised); padding: 0.25rem min(0.75rem, 1.2vw); white-space: normal }
+.ending th { height: 2rem }
+.ending td { height: 2.625rem }
 
 .complaint { margin: 0.15rem 0 0.9rem; color: var(--faded); font: italic 1.05rem var(--font-heading) }
 .feelings { display: grid; grid-template-columns: repeat(3, minmax(0, 1fr)); gap: 0.5rem; margin: 0; padding: 0 }

@@ -1,36 +1,11 @@
 // The end of a week, finished or dismissed: each night's score, and who was neglected.
-import fields
-import extra/data_table
 import widgets/dialog
 import ./keys
 import ./records
 import ./rules/week { Evening, Week }
 import ./verdicts
 
-data Row { night: Text, score: Text, quota: Text, neglected: Text }
-Row is fields.Fields
-
-fn rows(week: Week) -> List<Row> {
-  List.filled_by(week.worked.size, i => {
-    (evening, outcome) = (Evening.all[i], week.worked[i])
-    Row {
-      night: "{evening.number()}. {evening.night.title}",
-      score: "{outcome.score}%",
-      quota: "{evening.quota}%",
-      neglected: outcome.neglected.map(head => head.title).join(", "),
-    }
-  })
-}
-
 pub view Ending(week: Week, on.close) {
-  live columns = [
-    data_table.column("night", "Night", sortable: false),
-    data_table.column("score", "Score", sortable: false, numeric: true),
-    data_table.column("quota", "Quota", sortable: false, numeric: true),
-    data_table.column("neglected", "Neglected", sortable: false),
-  ]
-  live table = data_table.table(rows(week), row => row.night, @columns)
-
   <dialog.AlertDialog
     class="report ending"
     aria-label="The week’s ending"
@@ -53,11 +28,35 @@ pub view Ending(week: Week, on.close) {
         }
       </h2>
     </hgroup>
-    <data_table.Table table={@table} label="The week’s nights" cards={false}/>
+    <Nights week={week}/>
     <p>"This week: {verdicts.standing(week.standing())}."</p>
     if records.best_week is some(best) { <p>"Best week: {verdicts.standing(best)}."</p> }
     <footer>
       <button class="primary" autofocus on.click={on.close()}>"Back to the menu"</button>
     </footer>
   </dialog.AlertDialog>
+}
+
+view Nights(week: Week) {
+  <table aria-label="The week’s nights">
+    <thead>
+      <tr>
+        <th scope="col">"Night"</th>
+        <th scope="col" class="number">"Score"</th>
+        <th scope="col" class="number">"Quota"</th>
+        <th scope="col">"Neglected"</th>
+      </tr>
+    </thead>
+    <tbody>
+      for i, outcome in week.worked key i {
+        evening = Evening.all[i]
+        <tr>
+          <td>"{evening.number()}. {evening.night.title}"</td>
+          <td class="number">"{outcome.score}%"</td>
+          <td class="number">"{evening.quota}%"</td>
+          <td>{outcome.neglected.map(head => head.title).join(", ")}</td>
+        </tr>
+      }
+    </tbody>
+  </table>
 }

@@ -60,9 +60,19 @@ test "a finished week's ending lists all five nights, and fits a phone" {
   tab.click("How the last week ended")
   expect tab.is_visible("The week is done")
     and tab.is_visible("This week: 5 nights passed, 223 duties done.")
-  expect cells(tab)[16..] == ["5. Night of Heroes", "100%", "90%", "Gobble, Twig, Doze"]
+  expect tab.texts(css(".ending th")) == ["Night", "Score", "Quota", "Neglected"]
+  expect cells(tab) == [
+    "1. First Night", "100%", "60%", "Gobble, Twig, Doze",
+    "2. Plague Season", "100%", "70%", "Gobble, Twig, Doze",
+    "3. Plague Season", "100%", "80%", "Gobble, Twig, Doze",
+    "4. Night of Heroes", "100%", "85%", "Gobble, Twig, Doze",
+    "5. Night of Heroes", "100%", "90%", "Gobble, Twig, Doze",
+  ]
   (frame, table) = (tab.bounding_box(css(".ending")), tab.bounding_box(css(".ending table")))
   expect table.x + table.width <= frame.x + frame.width
+    and not tab.overflows_horizontally(css(".ending"))
+  total = tab.bounding_box(css(".ending > p"))
+  expect total.y + total.height <= tab.bounding_box(css(".ending footer")).y
 }
 
 test "a best week that can't be read leaves the shifts' bests alone" {
