@@ -1,4 +1,5 @@
 // The shift that's on the screen, and the clock that drives it.
+import ./art/captions { Caption }
 import ./art/puppet { Puppet }
 import ./records
 import ./rules/bank { ticks_a_second }
@@ -28,6 +29,7 @@ pub live week = @watch.week
 // And this is none until the bell, too.
 pub live week_after = @watch.week_after()
 pub var puppet = Puppet {}
+pub var shown_captions = List<Caption>()
 
 // The head that the next order goes to.
 pub var chosen = Head.gobble
@@ -93,6 +95,7 @@ fn single(night: Night) -> Watch { Watch(night, Random.below(1_000_000)) }
 fn begin(take next_watch: Watch, next_phase: Phase) {
   @watch = next_watch
   @puppet = Puppet {}
+  @shown_captions = []
   @chosen = :gobble
   @spare_ticks = 0.0
   @phase = next_phase
@@ -134,6 +137,7 @@ pub fn pass_time(milliseconds: F64) {
     @spare_ticks -= 1.0
     @watch.advance()
     @puppet.follow(@shift)
+    @shown_captions = captions.follow(@shown_captions, @shift.news)
     if @phase == :working { sound.follow(@shift) }
   }
 

@@ -102,7 +102,7 @@ fn animate(canvas: HTMLCanvasElement) {
       booth.paint(brush, play.shift, last_frame / 1000.0)
     } else {
       picked = if play.phase == :menu { none } else { some(play.chosen) }
-      scene.paint(brush, play.shift, play.puppet, picked, focus())
+      scene.paint(brush, play.shift, play.puppet, play.shown_captions, picked, focus())
     }
 
     now = await Window.next_frame()

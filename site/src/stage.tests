@@ -277,3 +277,20 @@ test "dragging a striking Doze to a robber strikes the robber through, and leave
   expect tab.texts(css(".doze .doing")) == ["Napping"] and tab.is_disabled("Bark")
   expect tab.is_visible("Doze is on strike, and won’t bark.")
 }
+
+// Whether the red edge of a caption crosses the gate at this height.
+fn has_caption_on_gate(tab: BrowserTab, y: F64) -> Bool {
+  colors = List.filled_by(20, i => color_on_bank(tab, 832.0 + 3.0 * F64(i), y))
+  colors.count(color => (color.r, color.g, color.b) == (140, 35, 32)) >= 3
+}
+
+test "two walkers who get past the gate a fifth of a second apart have a caption each" {
+  set_time_limit(120s)
+  tab = continue_week(week_json([15, 43, 43]).replace(`"seed":1`, `"seed":6`))
+  tab.click("Start night 4")
+  wait(31400ms)
+  rows = [286.0, 307.0, 331.0]
+  expect not rows.any(y => has_caption_on_gate(tab, y))
+  wait(800ms)
+  expect rows.map(y => has_caption_on_gate(tab, y)) == [true, false, true]
+}

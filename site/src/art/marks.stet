@@ -1,8 +1,8 @@
-// What's drawn over the picture to explain it: reach, orders, progress and news.
+// What's drawn over the picture to explain it: reach, orders, progress and feelings.
 import browser
 import ../rules/heads { Head }
 import ../rules/mind { Mind }
-import ../rules/shift { Event, News, Shift }
+import ../rules/shift { Shift }
 import ../rules/targets
 import ../rules/vector { Vector }
 import ../rules/walkers { Walker }
@@ -107,34 +107,4 @@ pub fn paint_feelings(brush: Brush, mind: Mind, position: Vector, origin: Vector
 fn rain_cloud(brush: Brush, fallen: F64) {
   brush.stroke("#cfe0ff", 2.5, "M-10 {8.0 + 12.0 * fallen}v5m10-8v5m10-2v5")
   brush.outlined("#5d5560", glaze, "M-15 8A8 8 0 0 1-13-7A11 11 0 0 1 8-9A9 9 0 0 1 15 8Z")
-}
-
-table caption(event: Event) -> Str {
-  :done(:sniff)         => "Sniffed!"
-  :done(:bark)          => "Turned back!"
-  :done(:fetch)         => "Good dog!"
-  :missed(:sniff)       => "Unsniffed"
-  :missed(:bark)        => "Slipped past"
-  :missed(:fetch)       => "Lost"
-  :unmasked             => "He’s alive!"
-  :eaten                => "Gulp"
-  :crossed              => "Crossed"
-  :refused(:gobble)     => "Won’t sniff!"
-  :refused(:twig)       => "Won’t fetch!"
-  :refused(:doze)       => "Won’t bark!"
-  :uncrossed or :thrown => ""
-}
-
-pub fn paint_news(brush: Brush, news: News, tick: Int) {
-  age = F64(tick - news.tick) / if news.event == :crossed { 45.0 } else { 90.0 }
-  height = if news.event == :unmasked { 116.0 } else { 58.0 }
-  place = xy(news.position.x.clamp(90.0, 870.0), max(news.position.y - height, 80.0) - 30.0 * age)
-  edge = if news.event is :missed(_) | :unmasked | :refused(_) { wine } else { glaze }
-  size = if news.event is :crossed | :eaten { 17.0 } else { 25.0 }
-  brush.at(
-    place,
-    () => brush.write(cream, size, caption(news.event), Vector {}, edge: edge),
-    size: min(0.6 + 5.0 * age, 1.0),
-    opacity: 4.0 - 4.0 * age,
-  )
 }

@@ -3,6 +3,7 @@ import browser
 import ../rules/heads { Head }
 import ../rules/shift { Shift }
 import ./brush { Brush }
+import ./captions { Caption }
 import ./figures
 import ./hound
 import ./marks { Focus }
@@ -29,7 +30,7 @@ pub fn brush_for(canvas: HTMLCanvasElement, width: F64, height: F64) -> Brush? {
   Brush { pen }
 }
 
-pub fn paint(brush: Brush, shift: Shift, puppet: Puppet, picked: Head?, focus: Focus?) {
+pub fn paint(brush: Brush, shift: Shift, puppet: Puppet, shown: [Caption], picked: Head?, focus: Focus?) {
   seconds = shift.seconds()
   scenery.paint_ground(brush, seconds)
   if focus is some(chosen) { marks.paint_reach(brush, shift, chosen.head) }
@@ -51,7 +52,7 @@ pub fn paint(brush: Brush, shift: Shift, puppet: Puppet, picked: Head?, focus: F
   }
 
   scenery.paint_borders(brush)
-  for news in shift.news { marks.paint_news(brush, news, shift.tick) }
+  for caption in shown { captions.paint(brush, caption, shift.tick) }
 }
 
 fn paint_targets(brush: Brush, shift: Shift, seconds: F64) {

@@ -1,3 +1,4 @@
+import ../rules/bank
 import ../rules/walkers { Role, Walker }
 
 // A shift in which these heads have all been barking at walker 0 for a moment.
