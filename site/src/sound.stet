@@ -47,7 +47,7 @@ fn jingle(event: Event) -> List<Tone> {
     :missed(_) => lyre([208.0, 147.0])
     :unmasked => [Tone { from: 500.0, to: 1400.0, seconds: 0.3, volume: 0.12, delay: 0.2 }]
     :thrown => [Tone { from: 300.0, to: 900.0, seconds: 0.5, volume: 0.06 }]
-    :refused(_) => []
+    :refused(_) | :appeased(_) => []
     :eaten => [Tone { from: 320.0, to: 90.0, seconds: 0.2, volume: 0.2 }]
     :crossed => [Tone { from: 110.0, to: 170.0, seconds: 0.16, volume: 0.05, is_rough: true }]
     :uncrossed => [Tone { from: 330.0, to: 660.0, seconds: 0.12, volume: 0.08 }]

@@ -85,6 +85,14 @@ test "the advice explains a refusal for two seconds" {
   expect advice(shift) == "A sneak! Send Gobble or Twig to bark."
 }
 
+test "once peace is made, the advice forgets that head's refusal and recommends him again" {
+  head = each(Head.gobble, Head.twig, Head.doze)
+  var shift = with_work_for(head, Terms { opening_purse: 25, strikers: [head] })
+  expect not shift.order(head, if head == :twig { :item(0) } else { :walker(0) })
+  expect advice(shift).contains("on strike") and shift.make_peace(head)
+  expect advice(shift) == advice(with_work_for(head, Terms {}))
+}
+
 test "the advice doesn't urge an Unbraid that the purse can't pay for" {
   var shift = Shift { night: :first, timetable: [], terms: Terms { opening_purse: 1 } }
   for head in [Head.gobble, :twig, :gobble, :twig] { shift.dog.necks.swing(head, 400, true) }

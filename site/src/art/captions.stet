@@ -21,6 +21,7 @@ table wording(event: Event) -> Str {
   :refused(:gobble)     => "Won’t sniff!"
   :refused(:twig)       => "Won’t fetch!"
   :refused(:doze)       => "Won’t bark!"
+  :appeased(_)          => "Peace!"
   :uncrossed or :thrown => ""
 }
 

@@ -51,6 +51,14 @@ test "on strike, Twig's Treat passes over throws, and he'll take back one that h
   expect target_for(shift, :twig, :fetch) == Target.ferry and can_give(shift, :twig, :fetch)
 }
 
+test "after peace, Twig's Treat is a stick again" {
+  var shift = Shift { night: :first, timetable: [] }
+  shift.terms = Terms { opening_purse: 25, strikers: [:twig] }
+  shift.items.add(lying(:stick, at(300.0, 600.0), 500))
+  expect target_for(shift, :twig, :treat) == Target.ferry and shift.make_peace(:twig)
+  expect target_for(shift, :twig, :treat) == Target.item(0) and can_give(shift, :twig, :fetch)
+}
+
 test "Bark doesn't count on a striker whose impostor has been unmasked" {
   var shift = Shift { night: :first, timetable: [], terms: Terms { strikers: [:doze] } }
   shift.walkers[0] = nearing_the_gate(:impostor, 2.0)

@@ -13,7 +13,7 @@ import ./strikes
 import ./tally { Duty, Tally }
 import ./targets
 import ./teamwork
-import ./terms { Terms }
+import ./terms { Terms, peace_price }
 import ./vector { Vector, polar }
 import ./walkers { Walker }
 import ./work
@@ -27,6 +27,7 @@ pub type Event =
   | crossed
   | uncrossed
   | refused(Head)
+  | appeased(Head)
 
 // Something that has just happened, for the page to show and to play a sound for.
 pub data News { event: Event, position: Vector, tick: Int }
@@ -44,6 +45,7 @@ pub data Shift {
   is_unbraiding: Bool = false,
   // How many crossings Unbraid has taken out.
   unbraided: Int = 0,
+  spent_on_peace: Int = 0,
   items: Items = Items(),
   walkers: Map<Int, Walker> = Map(),
   tally: Tally = Tally {},
@@ -67,7 +69,9 @@ pub fn Shift.seconds_left(self) -> Int { (@night.ticks() - @tick).ceil_div(ticks
 pub fn Shift.mind(self, head: Head) -> edit Mind { @minds[Int(head)] }
 
 // Each duty pays an obol, and Unbraid costs one a crossing. A single shift has no purse.
-pub fn Shift.purse(self) -> Int? { (try @terms.opening_purse) + @tally.all_done() - @unbraided }
+pub fn Shift.purse(self) -> Int? {
+  (try @terms.opening_purse) + @tally.all_done() - @unbraided - @spent_on_peace
+}
 
 pub fn Shift.can_afford_unbraiding(self) -> Bool {
   if @purse() is some(obols) { obols > 0 } else { true }
@@ -77,7 +81,7 @@ pub fn Shift.can_afford_unbraiding(self) -> Bool {
 pub spec fn Shift.is_solvent(self) -> Bool {
   @unbraided >= 0
     and if @terms.opening_purse is some(opening) {
-      opening + @tally.all_done() - @unbraided >= Int(@is_unbraiding)
+      opening + @tally.all_done() - @unbraided - @spent_on_peace >= Int(@is_unbraiding)
     }
 }
 
@@ -157,6 +161,42 @@ pub fn Shift.start_unbraiding(edit self) {
   if @is_over() or @dog.necks.braid.crossings.is_empty() or not @can_afford_unbraiding() { return }
   @is_unbraiding = true
   for edit mind in @minds { mind.call_off() }
+}
+
+pub fn Shift.can_make_peace(self, head: Head) -> Bool {
+  not @is_over() and @terms.strikers.has(head) and @purse() is some(obols) and obols >= peace_price
+}
+
+// Ends a head's strike for the rest of the night. Returns false if it can't be bought.
+pub fn Shift.make_peace(edit self, head: Head) -> Bool {
+  // It's sold to a striker, before the bell, for 25 obols. No other head's strike ends.
+  spec obols = (old @purse()) else 0
+  claim result == (old @terms.strikers.has(head) and not old @is_over() and obols >= 25)
+  claim if result { @purse() == obols - 25 } else { identical(self, old self) }
+  claim every other: Head {
+    @terms.strikers.has(other)
+      == (old @terms.strikers.has(other) and not (result and other == head))
+  }
+
+  // It isn't an order, so it leaves every head's job, mood, nap and mouth alone.
+  claim identical(self, Shift {
+    ..old self,
+    terms: Terms { ..old @terms, strikers: @terms.strikers },
+    spent_on_peace: @spent_on_peace,
+    is_unbraiding: @is_unbraiding,
+    news: @news,
+  })
+
+  // Unbraid stops only if the offering took the last obol.
+  claim @is_unbraiding == (old @is_unbraiding and not (result and obols == 25))
+
+  if not @can_make_peace(head) { return false }
+  @spent_on_peace += peace_price
+  @terms.strikers.retain(striker => striker != head)
+  if not @can_afford_unbraiding() { @is_unbraiding = false }
+  @news.retain(news => news.event != :refused(head))
+  @announce(:appeased(head), @dog.position(head))
+  true
 }
 
 pub fn Shift.advance(edit self) {

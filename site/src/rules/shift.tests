@@ -605,3 +605,77 @@ test "a lesson doesn't let Twig wear Heracles down alone" {
   run(edit shift, 5)
   expect shift.mind(:twig).activity == :barking and shift.walkers[0].effort_left == 1100
 }
+
+fn with_strikers(obols: Int, strikers: List<Head>) -> Shift {
+  Shift { night: :first, timetable: [], terms: Terms { opening_purse: obols, strikers } }
+}
+
+test "peace ends one strike for 25 obols, and is sold only to a striker" {
+  var shift = with_strikers(60, [:gobble, :twig])
+  send_in(edit shift, 0, :shade)
+  throw(edit shift, :stick, 500.0, 300.0)
+  expect not shift.make_peace(:doze) and shift.purse() == 60 and events(shift).is_empty()
+  expect shift.make_peace(:twig) and shift.purse() == 35 and shift.order(:twig, :item(0))
+  expect not shift.make_peace(:twig) and shift.purse() == 35
+  expect not shift.order(:gobble, :walker(0))
+  expect shift.make_peace(:gobble) and shift.purse() == 10 and shift.order(:gobble, :walker(0))
+  expect events(shift) == [:appeased(:twig), :appeased(:gobble)]
+}
+
+test "tonight's wages count toward peace, which can't be bought after the bell" {
+  var shift = with_strikers(24, [:doze])
+  expect not shift.make_peace(:doze) and shift.purse() == 24
+  send_in(edit shift, 0, :shade)
+  expect shift.order(:gobble, :walker(0))
+  run_until(edit shift, it => it.purse() == 25)
+  var late = copy shift
+  expect shift.make_peace(:doze) and shift.purse() == 0
+  run_until(edit late, it => it.is_over())
+  expect not late.make_peace(:doze) and late.purse() == 25
+}
+
+test "peace leaves Doze napping at 50, and he then wakes and barks as he usually does" {
+  var shift = with_strikers(25, [:doze])
+  run_until(edit shift, it => moods(it)[2] == 50)
+  expect shift.make_peace(:doze)
+  expect shift.mind(:doze).activity == :napping and moods(shift)[2] == 50
+  expect ticks_barking(shift, :doze, :robber) == 38
+  send_in(edit shift, 0, :robber)
+  expect shift.order(:doze, :walker(0))
+  start = shift.tick
+  run_until(edit shift, it => not it.mind(:doze).is_waking())
+  expect shift.tick - start == 30
+}
+
+test "heads who are at work when peace is made finish just when they would have, and are thanked" {
+  var shift = with_strikers(25, [:gobble])
+  throw(edit shift, :skull, 500.0, 300.0)
+  expect shift.order(:twig, :item(0))
+  run_until(edit shift, it => it.items.held_id(:twig) is not none)
+  shift.walkers[0] = Walker(:robber, shift.dog.position(:gobble), [bank.gate])
+  expect shift.order(:gobble, :walker(0))
+  run_until(edit shift, it => it.mind(:gobble).activity == :barking)
+  var unappeased = copy shift
+  expect orders(shift) == [true, true, false] and shift.make_peace(:gobble)
+  while orders(shift).has(true) and not shift.is_over() {
+    shift.advance()
+    unappeased.advance()
+    expect shift.minds == unappeased.minds and shift.tally == unappeased.tally
+  }
+
+  expect Set.of(entries(shift)) == Set.of([(Duty.bark, some(Head.gobble)), (:fetch, :twig)])
+  expect gains(shift) == [8, 8, 0]
+}
+
+test "an unbraiding goes on after peace, for as long as there are obols" {
+  left = each(0, 1, 5)
+  var shift = with_strikers(26 + left, [:doze])
+  twist(edit shift, 4)
+  shift.start_unbraiding()
+  shift.advance()
+  expect shift.unbraided == 1 and shift.purse() == 25 + left
+  expect shift.make_peace(:doze) and shift.is_unbraiding == (left > 0)
+  run_until(edit shift, it => not it.is_unbraiding)
+  expect shift.dog.necks.braid.crossings.size == max(3 - left, 0)
+  expect shift.purse() == max(left - 3, 0)
+}

@@ -3,6 +3,9 @@ import json { Json }
 import ./heads { Head }
 import ./tally { Duty }
 
+// A peace offering costs the same during a night as at the stall.
+pub const peace_price = 25
+
 pub data Lesson { head: Head, duty: Duty }
 pub Lesson is Json
 

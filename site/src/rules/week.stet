@@ -8,7 +8,7 @@ import ./mood { Percent }
 import ./necks { Necks }
 import ./nights { Night }
 import ./shift { Shift }
-import ./terms { Lesson, Terms }
+import ./terms { Lesson, Terms, peace_price }
 
 pub table Evening | night: Night | quota: Percent {
   first           | :first       | 60
@@ -23,7 +23,7 @@ pub fn Evening.number(self) -> Int { Int(self) + 1 }
 // What Charon's stall sells, each for one head.
 pub table Ware | title: Str        | price: u32 {
   supper       | "Supper"          | 5
-  peace        | "Peace offering"  | 25
+  peace        | "Peace offering"  | peace_price
   sniffing     | "Sniffing lesson" | 30
   barking      | "Barking lesson"  | 30
 }
