@@ -10,7 +10,8 @@ import ./strikes
 import ./terms { Terms }
 import ./week { Week }
 
-// `week` is none for a single shift. Otherwise it's the week as it stood at this night's stall.
+// `week` is none for a single shift. Otherwise it's the week at this night's stall, which is where
+// giving up leads back to.
 pub type Watch { pub readonly shift: Shift, pub readonly week: Week? = none }
   // Each duty is tallied once, and by the bell that's every duty on the timetable.
   claim ledger.is_in_order(@shift)
@@ -26,16 +27,18 @@ pub type Watch { pub readonly shift: Shift, pub readonly week: Week? = none }
   claim if @week is some(week) {
     done = week.worked.sum(it => Int(it.done)) + @shift.tally.all_done()
     unbraided = week.worked.sum(it => Int(it.unbraided)) + @shift.unbraided
+    appeased = Head.all.count(it => week.strikers.has(it) and not @shift.terms.strikers.has(it))
     week.coming() is not none
-      and @shift.purse() == 5 + done - unbraided - week.spent_at_stall
-      and @shift.terms.strikers == week.strikers
+      and @shift.purse() == 5 + done - unbraided - week.spent_at_stall - 25 * appeased
+      and (every head in @shift.terms.strikers { week.strikers.has(head) })
       and @shift.terms.lessons == week.lessons
   } else {
     @shift.terms == Terms {}
   }
-  // A striking head never does what he refuses under orders.
-  claim every method {
-    strikes.hold(old @shift, @shift) and identical(@week, old @week)
+  // A striking head never does what he refuses under orders, and only peace ends his strike.
+  claim every method { strikes.hold(old @shift, @shift) }
+  claim every method except [make_peace] {
+    identical(@shift.terms, old @shift.terms) and identical(@week, old @week)
   }
   // Nothing rewrites the tally or the timetable, and only undoing gives a neck its length back.
   claim every method {
@@ -87,5 +90,12 @@ pub fn Watch.week_after(self) -> Week? {
 pub fn Watch.order(edit self, head: Head, target: Target) -> Bool { @shift.order(head, target) }
 
 pub fn Watch.start_unbraiding(edit self) { @shift.start_unbraiding() }
+
+// The week takes the offering too, as if it had been bought at the stall, if its own purse covers
+// it. One that needs tonight's wages waits for the bell with them, or giving up the night would
+// leave the purse below zero.
+pub fn Watch.make_peace(edit self, head: Head) {
+  if @shift.make_peace(head) and edit @week is some(week) { week.buy(head, :peace) }
+}
 
 pub fn Watch.advance(edit self) { @shift.advance() }

@@ -1,3 +1,4 @@
+import json
 import ./braid { Crossing }
 import ./commands { Command }
 import ./mind { Activity }
@@ -75,7 +76,10 @@ fn send_if_needed(edit watch: Watch, head: Head, command: Command) -> Bool {
 fn take_care(edit watch: Watch) {
   if watch.shift.is_unbraiding { return }
   if watch.shift.dog.necks.braid.crossings.size >= 4 { watch.start_unbraiding() }
-  if watch.shift.is_unbraiding { return }
+  if not watch.shift.is_unbraiding { order_with_care(edit watch) }
+}
+
+fn order_with_care(edit watch: Watch) {
   saddest_first = Head.all.sorted_by(head => watch.shift.mind(head).mood.percent())
   free_heads = saddest_first.filter(head => not watch.shift.mind(head).has_order())
   for head in free_heads {
@@ -113,9 +117,9 @@ test "a careful player at an order a second usually finishes the week, and a bli
 
 type Across = Int where 0 <= it <= 960
 type Down = Int where 0 <= it <= 720
-type Input = press(Head, Command) | point(Head, Across, Down) | unbraid
+type Input = press(Head, Command) | point(Head, Across, Down) | unbraid | peace(Head)
 
-fn give(edit watch: Watch, input: Input) {
+fn give(edit watch: Watch, edit purse: Int, input: Input) {
   match input {
     :press(head, command) => _ = press(edit watch, head, command)
     :point(head, x, y) => {
@@ -123,7 +127,18 @@ fn give(edit watch: Watch, input: Input) {
       _ = watch.order(head, commands.target_at(watch.shift, head, point))
     }
     :unbraid => watch.start_unbraiding()
+    :peace(head) => checked_peace(edit watch, edit purse, head)
   }
+}
+
+fn checked_peace(edit watch: Watch, edit purse: Int, head: Head) {
+  before = copy watch.shift
+  is_sold = before.terms.strikers.has(head) and purse >= 25 and not before.is_over()
+  watch.make_peace(head)
+  if is_sold { purse -= 25 }
+  after = watch.shift
+  expect after.purse() == purse and after.minds == before.minds and after.items == before.items
+  expect after.terms.strikers == before.terms.strikers.filter(it => it != head or not is_sold)
 }
 
 // `purse` is kept outside the game, from what can be seen to happen in each tick.
@@ -176,7 +191,7 @@ test "however a week is played, the purse adds up, strikers strike, and the brai
       tick = watch.shift.tick
       if tick % 45 == 0 { take_care(edit watch) }
       if tick % 170 == 0 and not inputs.is_empty() {
-        give(edit watch, inputs[tick / 170 % inputs.size])
+        give(edit watch, edit purse, inputs[tick / 170 % inputs.size])
       }
     }
 
@@ -201,9 +216,78 @@ test "whoever strikes and however little is in the purse, careless orders keep t
   while not watch.shift.is_over() {
     tick = watch.shift.tick
     if tick % 25 == 0 and not inputs.is_empty() {
-      give(edit watch, inputs[tick / 25 % inputs.size])
+      give(edit watch, edit purse, inputs[tick / 25 % inputs.size])
     }
 
     checked_tick(edit watch, edit purse)
+  }
+}
+
+fn second_night(obols: Int, strikers: [Head]) -> Watch {
+  week = json.decode<Week>(
+    json.fill(
+      `{"seed":1,"worked":[{"score":100,"done":?,"unbraided":5,"neglected":[]}],"spent_at_stall":0,"moods":[82,55,40],"strikers":?,"lessons":[],"braid":[]}`,
+      obols,
+      strikers.list(),
+    )
+  )
+  Watch.in_week(week) else panic("there's a night to come")
+}
+
+// While there's a strike, this player saves up for peace and spends nothing on Unbraid.
+fn work_until(edit watch: Watch, is_done: fn(Shift) -> Bool) {
+  while not is_done(watch.shift) and not watch.shift.is_over() {
+    watch.advance()
+    if watch.shift.tick % 45 != 0 { continue }
+    if watch.shift.terms.strikers.is_empty() {
+      take_care(edit watch)
+    } else {
+      order_with_care(edit watch)
+    }
+  }
+
+  expect is_done(watch.shift)
+}
+
+test "the week keeps each peace that the stall's purse covers, and the bell charges for the rest" {
+  (obols, kept) = each((0, 0), (19, 0), (24, 0), (25, 1), (49, 1), (50, 2))
+  heads = [Head.doze, :gobble][..if obols < 25 { 1 } else { 2 }]
+  var watch = second_night(obols, heads)
+  var at_stall = copy watch.week else panic("it's a week's night")
+  for head in heads {
+    work_until(edit watch, it => (it.purse() else 0) >= 25)
+    watch.make_peace(head)
+  }
+
+  for head in heads[..kept] { at_stall.buy(head, :peace) }
+  expect watch.week == at_stall and watch.shift.terms.strikers.is_empty()
+  expect at_stall.purse() == obols - 25 * kept and at_stall.strikers == heads[kept..]
+
+  work_until(edit watch, it => it.is_over())
+  earned = watch.shift.tally.all_done() - watch.shift.unbraided
+  expect watch.week_after()?.purse() == obols + earned - 25 * heads.size
+}
+
+type Obols = Int where 0 <= it <= 80
+type Ticks = Int where 0 <= it <= 2400
+
+test "however often a night is given up, each strike that's over has cost 25, and no other has" (
+  obols: Obols,
+  strikers: List<Head>,
+  tries: [[(Ticks, Head); 2]; 2],
+) {
+  set_time_limit(120s)
+  var watch = second_night(obols, strikers)
+  for offerings in tries {
+    for (ticks, head) in offerings {
+      end = watch.shift.tick + ticks
+      work_until(edit watch, it => it.tick == end)
+      watch.make_peace(head)
+    }
+
+    week = json.decode<Week>(json.encode(watch.week))
+    over = Head.all.count(head => strikers.has(head) and not week.strikers.has(head))
+    expect week.purse() == obols - 25 * over and week.purse() >= 0
+    watch = Watch.in_week(week) else panic("there's a night to come")
   }
 }

@@ -48,7 +48,8 @@ pub data Standing { nights_passed: Int, duties_done: Int }
 pub Standing is Ordered
 pub Standing is Json
 
-// The moods, the strikers and the braid are those that the coming night starts with.
+// The moods, the strikers and the braid are those that the coming night starts with. Peace that was
+// made during a night counts as spent at the stall.
 pub type Week {
   seed: Seed,
   pub readonly worked: List<Outcome>,
@@ -193,11 +194,16 @@ pub fn Week.open_night(self) -> Shift? {
   }
 }
 
+// What the coming night has spent on peace that the week hasn't yet been charged for.
+pub fn Week.owed_for_peace(self, shift: Shift) -> Int {
+  peace_price * Head.all.count(head => @strikers.has(head) and not shift.terms.strikers.has(head))
+}
+
 // Takes in the coming night, once it has been worked to its bell.
 pub fn Week.close_night(edit self, shift: Shift) {
   proved require @coming() is not none and shift.is_over()
-  proved require shift.terms.opening_purse == @purse()
-    and shift.purse() is some(obols)
+  proved require shift.purse() is some(obols)
+    and obols == @purse() + shift.tally.all_done() - shift.unbraided - @owed_for_peace(shift)
     and obols >= 0
   claim @purse() == shift.purse() and @braid.crossings == shift.dog.necks.braid.crossings
   claim @worked.last() is some(outcome)
@@ -212,6 +218,7 @@ pub fn Week.close_night(edit self, shift: Shift) {
       and @strikers.has(head) == (is_lowest and mood.average() < 60)
   }
 
+  @spent_at_stall += u32(@owed_for_peace(shift))
   neglected = shift.most_neglected()
   @strikers = neglected.filter(head => shift.mind(head).mood.average() < contented_mood)
   @moods = [morning_mood(shift, :gobble), morning_mood(shift, :twig), morning_mood(shift, :doze)]

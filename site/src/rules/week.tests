@@ -157,6 +157,31 @@ test "60 obols buy a peace offering and a lesson, which lasts for the rest of th
   expect not week.can_buy(:twig, :barking) and week.can_buy(:twig, :sniffing)
 }
 
+test "peace made with a night's wages is charged at the bell, beside Unbraid" {
+  var week = Week { ..after_scores([(14, 15)]), strikers: [:doze] }
+  var shift = opened(week)
+  for _ in 0..5 { shift.tally.record(:sniff, :gobble) }
+  expect not shift.make_peace(:doze) and shift.purse() == 24
+  shift.tally.record(:sniff, :gobble)
+  expect shift.make_peace(:doze) and shift.purse() == 0
+  for _ in 6..35 { shift.tally.record(:sniff, :gobble) }
+  shift.unbraided = 8
+  shift.tick = shift.night.ticks()
+  week.close_night(shift)
+  expect shift.purse() == 21 and week.purse() == 21 and opened(week).purse() == 21
+}
+
+test "a head who has had a peace offering strikes again if he's neglected again" {
+  var week = Week { ..after_scores([(15, 15), (40, 43)]), strikers: [:doze] }
+  var shift = opened(week)
+  expect shift.make_peace(:doze)
+  shift.tally.record(:bark, :doze)
+  shift.tick = shift.night.ticks()
+  set_moods(edit shift, [80, 75, 41])
+  week.close_night(shift)
+  expect week.coming() == Evening.fourth and opened(week).terms.strikers == [:doze]
+}
+
 test "the stall is shut once the week has ended" {
   expect on_offer(after_scores([(40, 100)])).is_empty()
 }
