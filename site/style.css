@@ -153,6 +153,14 @@ section h2 {
 .orders button:disabled { border-color: var(--edge); color: var(--faded) }
 .orders button:enabled:hover { background: var(--edge) }
 
+.orders.with-peace { grid-template-columns: repeat(5, minmax(0, 1fr)) minmax(0, 1.65fr); gap: 0.2rem }
+/* Its height comes from the row, so that its coming and going moves nothing. */
+.orders .peace { contain: size; padding: 0 }
+.orders .peace:enabled { --head: var(--cream) }
+.orders .peace:disabled { opacity: 0.7 }
+.peace > span { display: flex; align-items: center; gap: 0.15rem }
+.peace small { color: inherit; font-size: 0.75rem; font-weight: 400 }
+
 .braid {
   display: grid;
   grid-template-columns: 1fr auto;

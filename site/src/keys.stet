@@ -4,11 +4,14 @@ import ./play
 import ./rules/commands { Command }
 import ./rules/heads { Head }
 
-type Shortcut = choose(Head) | command(Command) | unbraid | pause
+type Shortcut = choose(Head) | command(Command) | unbraid | peace | pause
 
 const bindings = Head.all.map(head => binding(:choose(head), head.title, "{Int(head) + 1}"))
   + Command.all.map(command => binding(:command(command), command.title, command.shortcut))
-  + [binding(:unbraid, "Unbraid", "u"), binding(:pause, "Pause", "escape")]
+  + [
+    binding(:unbraid, "Unbraid", "u"), binding(:peace, "Peace", "o"),
+    binding(:pause, "Pause", "escape"),
+  ]
 
 fn binding(id: Shortcut, label: Str, keys: Str) -> shortcuts.Command<Shortcut> {
   shortcuts.Command { id, label, keys }
@@ -31,6 +34,7 @@ pub fn press(event: KeyEvent) {
     :choose(head) => play.choose(head)
     :command(command) => play.command(command)
     :unbraid => play.unbraid()
+    :peace => play.make_peace()
     :pause => play.pause()
   }
 }

@@ -7,6 +7,7 @@ import ./play
 import ./rules/braid { Braid, max_crossings, neck_length }
 import ./rules/commands { Command }
 import ./rules/heads { Head }
+import ./rules/terms { peace_price }
 import ./words
 
 pub view Panel() {
@@ -67,7 +68,17 @@ pub view Gauge(label: Str, percent: Int, is_low: Bool) {
 }
 
 view Orders() {
-  <div class="orders {play.chosen.name}" role="group" aria-label="Orders for {play.chosen.title}">
+  live strikers = play.shift.terms.strikers
+
+  // A night that began with a strike keeps a place for Peace, so that the other buttons never move.
+  live has_had_strike = not @strikers.is_empty() or play.shift.spent_on_peace > 0
+
+  <div
+    class="orders {play.chosen.name}"
+    class.with-peace={@has_had_strike}
+    role="group"
+    aria-label="Orders for {play.chosen.title}"
+  >
     for command in Command.all {
       <button
         aria-label={command.title}
@@ -78,7 +89,21 @@ view Orders() {
         <KeyCaps keys={command.shortcut}/>
       </button>
     }
+    if @strikers.has(play.chosen) { <PeaceButton/> }
   </div>
+}
+
+view PeaceButton() {
+  <button
+    class="peace"
+    aria-label="Peace"
+    aria-describedby="peace-price"
+    disabled={not play.shift.can_make_peace(play.chosen)}
+    on.click={play.make_peace()}
+  >
+    <span>"Peace" <KeyCaps keys="o"/></span>
+    <small id="peace-price">"{peace_price} obols"</small>
+  </button>
 }
 
 fn follow_braid(canvas: HTMLCanvasElement) {

@@ -1,4 +1,4 @@
-import test_tabs { BrowserTab, becomes_true, css, open_tab, wait }
+import test_tabs { BrowserTab, becomes_true, css, open_blank_tab, open_tab, wait }
 import ./helpers { click_on_bank, continue_week, scoreboard, start_shift, week_board, week_json }
 
 with test_tabs
@@ -215,4 +215,59 @@ test "Unbraid empties the purse and stops, and then its button and its key do no
   for key in ["1", "p", "2", "p", "3", "p", "u"] { tab.press(key) }
   expect tab.count(css(".braid li")) == 3 and tab.is_disabled("Unbraid")
   expect statuses(tab) == ["Sent to be patted", "Sent to be patted", "Sent to be patted"]
+}
+
+test "Peace is there only for a picked striker, and ends just his strike" {
+  set_time_limit(120s)
+  tab = continue_week(week_json([15, 20, 20], strikers: ["gobble", "twig"]))
+  tab.click("Start night 4")
+  for key in ["3", "o"] { tab.press(key) }
+  expect not tab.is_visible("Peace") and week_board(tab)[2] == "60"
+
+  // By now there's an oar on the bank.
+  wait(7s)
+  for key in ["2", "t"] { tab.press(key) }
+  expect statuses(tab)[1] == "Sent to the ferry" and tab.is_disabled("Fetch")
+  expect tab.texts(css(".peace small")) == ["25 obols"]
+  tab.press_in("Peace", "enter")
+  expect week_board(tab)[2] == "35" and not tab.is_visible("Peace") and not tab.is_disabled("Fetch")
+  expect not tab.is_visible(css(".twig .strike")) and tab.is_visible(css(".gobble .strike"))
+
+  // The keys still work, though the button that had the focus has gone.
+  for key in ["t", "o", "1", "s"] { tab.press(key) }
+  expect statuses(tab)[1] == "Sent to the oar" and week_board(tab)[2] == "35"
+  expect tab.is_visible("Gobble is on strike, and won’t sniff.") and tab.is_disabled("Sniff")
+  tab.press("o")
+  expect week_board(tab)[2] == "10" and not tab.is_disabled("Sniff")
+  expect not tab.has_text(css("main"), "n strike")
+}
+
+test "a single shift never shows Peace" {
+  tab = start_shift()
+  for head in ["1", "2", "3"] {
+    for key in [head, "o"] { tab.press(key) }
+    expect not tab.is_visible("Peace") and tab.count(css(".orders button")) == 5
+  }
+}
+
+test "Peace can be tapped on any screen, and its coming and going moves no other button" {
+  set_time_limit(120s)
+  (width, height) = each((320, 568), (667, 375), (1366, 650))
+  tab = open_blank_tab()
+  tab.add_touch_screen()
+  tab.resize(width, height)
+  tab.visit("/")
+  tab.set_frame_rate(5)
+  tab.store(:local, "week", week_json([35], strikers: ["doze"]))
+  for button in ["Continue the week", "Start night 2"] { tab.tap(button) }
+  others = ["Gobble", "Twig", "Doze", "Sniff", "Bark", "Fetch", "Treat", "Pat", "Unbraid"]
+  places = others.map(button => tab.bounding_box(button))
+  tab.tap("Doze")
+  peace = tab.bounding_box("Peace")
+  expect peace.width >= 44.0 and peace.height >= 44.0 and peace.y + peace.height <= F64(height)
+  expect not [css("html"), css(".peace")].any(target => tab.overflows_horizontally(target))
+  expect others.map(button => tab.bounding_box(button)) == places
+  tab.tap("Peace")
+  expect week_board(tab)[2] == "15" and not tab.is_visible("Peace")
+  expect others.map(button => tab.bounding_box(button)) == places
 }

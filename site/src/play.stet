@@ -115,6 +115,13 @@ pub fn unbraid() {
   if @phase == :working { @watch.start_unbraiding() }
 }
 
+pub fn make_peace() {
+  was = copy @week else return
+  if @phase != :working { return }
+  @watch.make_peace(@chosen)
+  if @week is some(now) and now != was and not saved_week.update(was, now) { show_stall() }
+}
+
 pub fn pause() {
   if @phase == :working { @phase = :paused }
 }

@@ -30,7 +30,14 @@ pub fn brush_for(canvas: HTMLCanvasElement, width: F64, height: F64) -> Brush? {
   Brush { pen }
 }
 
-pub fn paint(brush: Brush, shift: Shift, puppet: Puppet, shown: [Caption], picked: Head?, focus: Focus?) {
+pub fn paint(
+  brush: Brush,
+  shift: Shift,
+  puppet: Puppet,
+  shown: [Caption],
+  picked: Head?,
+  focus: Focus?,
+) {
   seconds = shift.seconds()
   scenery.paint_ground(brush, seconds)
   if focus is some(chosen) { marks.paint_reach(brush, shift, chosen.head) }
