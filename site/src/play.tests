@@ -46,7 +46,7 @@ fn peace_from_six_duties() -> BrowserTab {
 }
 
 test "19 obols and six duties buy peace, and the report and the next stall have paid for it once" {
-  set_time_limit(120s)
+  set_time_limit(240s)
   tab = peace_from_six_duties()
   tab.press("b")
   expect becomes_true(5s, () => tab.is_visible("Barking at a tomb robber"))

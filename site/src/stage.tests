@@ -294,3 +294,23 @@ test "two walkers who get past the gate a fifth of a second apart have a caption
   wait(800ms)
   expect rows.map(y => has_caption_on_gate(tab, y)) == [true, false, true]
 }
+
+fn has_olive_leaves_on_cushion(tab: BrowserTab) -> Bool {
+  colors = List.filled_by(12, i => color_on_bank(tab, 600.0 + 5.0 * F64(i), 590.0))
+  colors.any(color => (color.r, color.g, color.b) == (111, 220, 150))
+}
+
+test "an olive branch comes to Doze as he accepts peace, and he naps on at the same mood" {
+  set_time_limit(120s)
+  tab = continue_week(week_json([35], moods: "70,70,55", strikers: ["doze"]))
+  tab.click("Start night 2")
+  tab.press("3")
+  wait(3s)
+  expect not has_olive_leaves_on_cushion(tab)
+  tab.press("o")
+  expect tab.texts(css(".doze .gauge b"))[0] == "50%"
+  wait(600ms)
+  expect has_olive_leaves_on_cushion(tab) and tab.texts(css(".doze .doing")) == ["Napping"]
+  wait(1600ms)
+  expect not has_olive_leaves_on_cushion(tab)
+}

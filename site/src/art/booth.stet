@@ -44,7 +44,7 @@ fn booth(brush: Brush, seconds: F64) {
   brush.fill(glaze, "M-200-150H200V-132H186V0H-186V-132H-200Z")
   brush.stroke(clay, 2.0, "M-186-132H186M-172-14{"v-16h20v11h-9v-5h-5v10h20".repeat(13)}")
   brush.at(xy(-125.0, -150.0), () => supper(brush))
-  brush.at(xy(0.0, -150.0), () => olive_branch(brush))
+  brush.at(xy(0.0, -150.0), () => props.paint_olive_branch(brush))
   brush.at(xy(125.0, -150.0), () => scroll(brush))
   for i, (name, ware) in [("Supper", Ware.supper), ("Peace", :peace), ("Lesson", :barking)] {
     x = 125.0 * F64(i - 1)
@@ -71,20 +71,6 @@ fn supper(brush: Brush) {
   brush.at(xy(18.0, -38.0), () => props.paint_thing(brush, :cake))
   brush.outlined(glaze, cream, "M-46-32H46C42-12 22-8 10-7L18-1H-18L-10-7C-22-8-42-12-46-32Z")
   brush.stroke(clay, 2.0, "M-34-24H34")
-}
-
-fn olive_branch(brush: Brush) {
-  brush.stroke(cream, 3.5, "M-44-6Q0-8 42-30")
-  for i in 0..4 {
-    stem = xy(-26.0 + 19.0 * F64(i), -8.0 - 1.9 * F64(i * i))
-    for angle in [-1.1, 0.1] {
-      brush.at(
-        stem,
-        () => brush.outlined(head_color(:twig), glaze, "M0 0Q12-9 28 0Q12 7 0 0Z"),
-        angle: angle - 0.15 * F64(i),
-      )
-    }
-  }
 }
 
 fn scroll(brush: Brush) {

@@ -1,4 +1,4 @@
-// What's drawn over the picture to explain it: reach, orders, progress and feelings.
+// What's drawn over the picture to explain it: reach, orders, progress, feelings and peace.
 import browser
 import ../rules/heads { Head }
 import ../rules/mind { Mind }
@@ -7,6 +7,7 @@ import ../rules/targets
 import ../rules/vector { Vector }
 import ../rules/walkers { Walker }
 import ./brush { Brush, coordinates, cream, glaze, head_color, pink, wine, xy }
+import ./props
 
 // What the player is about to do. `aimed_at` is where a click, or letting go, would send the head,
 // unless he refuses.
@@ -102,6 +103,20 @@ pub fn paint_feelings(brush: Brush, mind: Mind, position: Vector, origin: Vector
   if mind.mood.is_sulking() {
     brush.at(position - xy(0.0, 62.0), () => rain_cloud(brush, rise))
   }
+}
+
+// An olive branch floats down to a head who has just been appeased, and stays with him a moment.
+pub fn paint_offering(brush: Brush, shift: Shift, head: Head) {
+  news = shift.news.last_where(it => it.event == :appeased(head)) else return
+  age = F64(shift.tick - news.tick) / 120.0
+  fall_left = max(1.0 - 5.0 * age, 0.0)
+  brush.at(
+    shift.dog.position(head) + xy(0.0, 52.0 - 110.0 * fall_left),
+    () => props.paint_olive_branch(brush),
+    angle: 0.2 + 0.8 * fall_left,
+    size: 1.2,
+    opacity: 4.0 - 4.0 * age,
+  )
 }
 
 fn rain_cloud(brush: Brush, fallen: F64) {

@@ -39,6 +39,21 @@ pub fn paint_thing(brush: Brush, kind: ItemKind) {
   }
 }
 
+// A peace offering.
+pub fn paint_olive_branch(brush: Brush) {
+  brush.stroke(cream, 3.5, "M-44-6Q0-8 42-30")
+  for i in 0..4 {
+    stem = xy(-26.0 + 19.0 * F64(i), -8.0 - 1.9 * F64(i * i))
+    for angle in [-1.1, 0.1] {
+      brush.at(
+        stem,
+        () => brush.outlined(head_color(:twig), glaze, "M0 0Q12-9 28 0Q12 7 0 0Z"),
+        angle: angle - 0.15 * F64(i),
+      )
+    }
+  }
+}
+
 // Something that's in the air or on the ground. A ring counts down the time until it sinks.
 pub fn paint_loose_item(brush: Brush, item: Item) {
   landing = item.position

@@ -51,6 +51,7 @@ pub fn paint(
   hound.paint_necks(brush, shift.dog, seconds)
   for head in hound.back_to_front(picked) { hound.paint_head(brush, shift, puppet, head, seconds) }
 
+  for head in Head.all { marks.paint_offering(brush, shift, head) }
   if focus is some(chosen) { marks.paint_refusal(brush, chosen) }
   for _, walker in shift.walkers { marks.paint_badge(brush, walker) }
   origins = woofs.origins(shift)
