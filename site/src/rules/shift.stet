@@ -45,7 +45,7 @@ pub data Shift {
   is_unbraiding: Bool = false,
   // How many crossings Unbraid has taken out.
   unbraided: Int = 0,
-  spent_on_peace: Int = 0,
+  spent_on_peace: u32 = 0,
   items: Items = Items(),
   walkers: Map<Int, Walker> = Map(),
   tally: Tally = Tally {},

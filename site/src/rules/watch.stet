@@ -95,6 +95,29 @@ pub fn Watch.start_unbraiding(edit self) { @shift.start_unbraiding() }
 // it. One that needs tonight's wages waits for the bell with them, or giving up the night would
 // leave the purse below zero.
 pub fn Watch.make_peace(edit self, head: Head) {
+  claim identical(@shift.minds, old @shift.minds) and identical(@shift.items, old @shift.items)
+
+  spec is_sold = old @shift.can_make_peace(head)
+  claim every other: Head {
+    @shift.terms.strikers.has(other)
+      == (old @shift.terms.strikers.has(other) and not (is_sold and other == head))
+  }
+
+  // Giving up leads back to a stall that has paid for this peace and has it, or else has neither.
+  claim (@week is none) == (old @week is none)
+  claim if old @week is some(was) and @week is some(now) {
+    if is_sold and was.purse() >= 25 {
+      now.purse() == was.purse() - 25
+        and (every other: Head {
+          now.strikers.has(other) == (was.strikers.has(other) and other != head)
+        })
+        and (now.worked, now.moods, now.lessons, now.braid)
+          == (was.worked, was.moods, was.lessons, was.braid)
+    } else {
+      identical(now, was)
+    }
+  }
+
   if @shift.make_peace(head) and edit @week is some(week) { week.buy(head, :peace) }
 }
 
