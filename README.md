@@ -13,6 +13,13 @@ It's written in Stet, whose pages are experimental. It has been tried only in Ch
     stet test           # runs the tests, some of them in Chromium
     stet release        # writes the site to site/dist
 
+## An open question
+
+Should peace that needed tonight's wages outlast a night that's given up? Today it doesn't. Those wages
+are lost with the night, so keeping a peace bought from 19 obols and six duties would leave the purse at
+-6, and it must never be below zero. The strike comes back, and so do the 19 obols. Keeping the peace
+would take a new rule, such as a debt to Charon that the next wages pay off.
+
 ## How to play
 
 Drag a head to a target, and time slows while you aim. Or pick a head, and then click a target or
@@ -131,9 +138,9 @@ Five things must always hold:
 ## The rules that it keeps
 
 The game moves in ticks, sixty to a second. The page keeps its shift in a Watch (rules/watch.stet),
-which a control can change only by an order, Unbraid or a tick, or replace with a new shift. So what's
-proved of those three holds however the game is played. A Week (rules/week.stet) changes only by a
-purchase or a bell.
+which a control can change only by an order, Unbraid, peace or a tick, or replace with a new shift. So
+what's proved of those four holds however the game is played. A Week (rules/week.stet) changes only by
+a purchase or a bell.
 
 | Rule | Proved | Only tested |
 |-|-|-|
@@ -149,8 +156,10 @@ purchase or a bell.
 | Every head who's still working on a duty when it's done is thanked once, and no other is | When a sniff or a bark is done, each head who's awake, is under orders to that walker and had already spent a tick on that order is thanked in that tick, unless he's on strike against it. His order ends, and he's cheered by 8%, and 7% more for each degree that he craves his target. No other head with an order to a walker is cheered, unless he's touching one who's done in that tick. The duty's one entry names just those whose orders the finisher's turn ended besides his own | Counting the ticks of an order, which heads are thanked if they get there in the last tick, that Doze gets 29% for Orpheus, and the report's "Helped with" |
 | One head alone never wears Heracles down | In a tick, the work left in him goes down only if two heads are awake, have orders to him and are touching him. It never goes up | That two heads do wear him down, and how fast, and the card's call for help |
 | The tally and the report | The total agrees with the counts by duty and by head. The score is the share of duties done, rounded down, so only a perfect shift scores 100%. A mood rises only in a tick that ends an order of that head's. Its average is of a reading at the start and one each second, rounded down, and the heads named are just those with the lowest | How much an order cheers a head, sulking, the laurels, and the best scores |
-| The purse adds up, and is never below zero | At every tick and every stall it's 5, plus the week's duties done, less what Unbraid and the stall took, and at least 0. Unbraid takes one for each crossing that comes out while it's going on, and nothing for any other. It can't start on an empty purse, and stops when it empties it. A single shift has no purse | The figure on the scoreboard |
+| The purse adds up, and is never below zero | At every tick and every stall it's 5, plus the week's duties done, less what Unbraid and the stall took, and at least 0. That counts 25, just once, for each strike that was ended during a night. Unbraid takes one for each crossing that comes out while it's going on, and nothing for any other. It can't start on an empty purse, and stops when it empties it. A single shift has no purse | The figure on the scoreboard |
 | A striking head never does what he refuses under orders | On strike, Gobble never starts to sniff and is never credited with it, and the same goes for Doze and barking. Twig picks up no throw in a tick that he begins with an order. A refused order changes nothing but the news. If a head is awake and his order has become one that he refuses, his turn ends it, and leaves his mood alone | That a striker is never named as a helper at what he refuses, that he refuses nothing else, and his buttons, his Treat and the advice |
+| A peace offering ends just one head's strike, and is never sold to a head who isn't on strike | During a night it's sold just when that head is on strike, the bell hasn't gone and the purse has 25, which it takes. His strike ends, and no other does. If it isn't sold, nothing changes, and nothing else in a night starts or ends a strike. The week that giving up leads back to has the peace and is 25 poorer if its purse had 25, and otherwise is as it was | The button and its key, that they go to the picked head and do nothing in a pause, that the page saves that week, and his card, his Treat, the advice and the picture afterward |
+| Making peace changes no head's order, mood or mouthful | It changes nothing in the shift but the purse, the strikers and the news, except that an unbraiding stops if it took the last obol | That heads at work then finish when they would have |
 | Each night starts with just the crossings that the last ended with | The bell puts the shift's record in the week, no purchase changes it, and the next night opens with it. Any week that's written as JSON reads back the same | That the page saves at each bell and purchase, and that the browser keeps it |
 | What else follows the dog | The bell leaves each mood at its percent or 40, whichever is more, and that's the next night's first reading. Just the neglected heads with an average under 60 strike. Mouths start empty, and no lesson is forgotten. A week ends just when a score is under its quota, or five nights have been worked | Which shift each night is, its timetable, the dog's going back to his post, the ending and the best week |
 | The stall | A sale takes 5, 25 or 30 obols as listed, always changes something, and changes only that head's mood, strike or lessons as described | That whatever is affordable and of use can be bought, and what a lesson does to a head's work |
@@ -171,9 +180,10 @@ nothing. One who presses 1 S, 2 F, 3 B in turn at that pace, and U at four cross
 was mostly dismissed on the third night. With careful shopping he finished 136. The tests replay ten
 weeks of the first, and ten of the blind one who buys nothing.
 
-Page tests read back the figures and a few pixels. That WOOFs keep clear of each other and of the badges
-is tested on their rough boxes. The rest of the artwork was checked by eye. Nobody has listened to the
-sound, and the difficulty was measured against scripted players, not a person.
+Page tests read back the figures and a few pixels. That WOOFs keep clear of each other and of the badges,
+and captions of each other, is tested on their rough boxes. The rest of the artwork was checked by eye.
+Nobody has listened to the sound, and the difficulty was measured against scripted players, not a person.
+They make no peace during a night.
 
 One test, of a drag that ends off the picture, logs that the picture "moved from under the resting
 pointer". It hasn't moved: that's how the test browser reports the end of such a drag (stage.tests).
