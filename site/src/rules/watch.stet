@@ -71,6 +71,8 @@ pub fn Watch.in_week(week: Week) -> Watch? {
     watch.week == week and watch.shift.dog.necks.braid.crossings == week.braid.crossings
   }
 
+  claim if result is some(watch) { watch.shift.terms.strikers == week.strikers }
+
   Watch { shift: try week.open_night(), week }
 }
 
