@@ -137,38 +137,51 @@ Five things must always hold:
 
 ## The rules that it keeps
 
-The game moves in ticks, sixty to a second. The page keeps its shift in a Watch (rules/watch.stet),
-which a control can change only by an order, Unbraid, peace or a tick, or replace with a new shift. So
-what's proved of those four holds however the game is played. A Week (rules/week.stet) changes only by
-a purchase or a bell.
+The game moves in ticks, sixty to a second. The controls can change a shift in just four ways: an order,
+Unbraid, peace or a tick (rules/watch.stet). A week changes only by a purchase or a bell (rules/week.stet).
+So what's proved below holds however the game is played.
 
-| Rule | Proved | Only tested |
+The proofs stop at the rules. These are only tested, whichever rule they serve:
+
+- That a click or a key reaches the right head and target, and does nothing in a pause.
+- That the page passes on each order, Unbraid and tick, and runs sixty ticks a second.
+- All that the page shows: the picture, the cards, the buttons, the advice, the scoreboard and the report.
+- How the dog moves, how hard a head pulls, and whether he's near enough to touch something.
+- That the page saves at each bell and purchase, and that the browser keeps it.
+
+### In any shift
+
+| Rule | Proved | Also only tested |
 |-|-|-|
-| No head reaches beyond the free length of its neck | A neck is never stretched past its free length, even just after a crossing. That length is 270, less 36 for each crossing that the head is in and 18 for each of the others. The braid and a free neck together are never longer than a whole neck | Turning that length into a place on the bank, and how near a head has to be to touch something |
-| Crossings are recorded in order | In a tick, each head in turn passes one neighbor at most. That either goes on the end of the record, or takes off the newest crossing if it's the top head going back. A seventh is refused. Giving an order or pressing Unbraid changes nothing in the record. The heads always fan out in the order that it gives, so none can pass another unrecorded | When heads choose to cross, and which goes on top |
-| Only undoing them restores that length | No neck gets longer while the newest crossing is in its place, and undoing one gives back just what it cost. A tick of unbraiding makes no crossing and takes out only the newest. It never gets stuck, and goes on until the braid is out, unless there's an order, an empty purse or the bell | That unbraiding takes no more than four seconds |
-| An idle head picks a target by its own cravings | Every tick gives each idle head a turn, unless he's waking or they're unbraiding. He goes for what he craves most of all that's on the bank and in no other mouth, and the nearest in a tie. There's always something. His wait for an order runs out within 45 such ticks. Each head's tastes are in the order given above, except that Twig with a mouthful wants only the ferry. No two crave the same thing | What counts as idle, measuring the distances, how hard he pulls, and that he gets there |
-| Each holds at most one thing | A mouth has room for one thing, by its type. What it holds exists and is in no other mouth, and taking a second thing leaves the first in the world | Where a dropped thing ends up, and dropping it to bark |
-| When a press on a face picks a head, it's the one that you see there | The picked head is last in the order of painting, and the others keep theirs. Given which faces cover a point, a press that picks a head picks the last of them in that order, or the nearest head if there are none. Faces never change whether it picks a head | The faces' rough shapes, that the page paints in that order, and finding the nearest head |
-| A woken head waits half a second before it starts on an order | An order or Unbraid starts a wait of 30 ticks for a napping head, unless the order is to the cushion that he's on. Each tick takes just one off it, and nothing else shortens it or starts it again. Until it's over, a tick has him aim at nothing, leaves his order and his mouth as they were, and credits him with no duty | When a head counts as napping, that a head with no aim doesn't pull, and that the page runs sixty ticks a second |
-| A head's card says what he's doing | What a head is doing always suits his target, so he begs only at the ferry or the dish, and barks only at a walker | The words on the card |
-| Each duty is tallied once | For each kind of duty, the number tallied and the number still open add up to the number that have come up. By the bell, the tally has all of the timetable's, and a sneak for each impostor who was sniffed. No entry is changed or removed. A head is credited only if he's touching the walker that he was sent to, or the ferry with a throw in his mouth | What's on each night's timetable, each kind of walker's pace and how much work he takes, and when an open one is missed |
-| Every head who's still working on a duty when it's done is thanked once, and no other is | When a sniff or a bark is done, each head who's awake, is under orders to that walker and had already spent a tick on that order is thanked in that tick, unless he's on strike against it. His order ends, and he's cheered by 8%, and 7% more for each degree that he craves his target. No other head with an order to a walker is cheered, unless he's touching one who's done in that tick. The duty's one entry names just those whose orders the finisher's turn ended besides his own | Counting the ticks of an order, which heads are thanked if they get there in the last tick, that Doze gets 29% for Orpheus, and the report's "Helped with" |
-| One head alone never wears Heracles down | In a tick, the work left in him goes down only if two heads are awake, have orders to him and are touching him. It never goes up | That two heads do wear him down, and how fast, and the card's call for help |
-| The tally and the report | The total agrees with the counts by duty and by head. The score is the share of duties done, rounded down, so only a perfect shift scores 100%. A mood rises only in a tick that ends an order of that head's. Its average is of a reading at the start and one each second, rounded down, and the heads named are just those with the lowest | How much an order cheers a head, sulking, the laurels, and the best scores |
-| The purse adds up, and is never below zero | At every tick and every stall it's 5, plus the week's duties done, less what Unbraid and the stall took, and at least 0. That counts 25, just once, for each strike that was ended during a night. Unbraid takes one for each crossing that comes out while it's going on, and nothing for any other. It can't start on an empty purse, and stops when it empties it. A single shift has no purse | The figure on the scoreboard |
-| A striking head never does what he refuses under orders | On strike, Gobble never starts to sniff and is never credited with it, and the same goes for Doze and barking. Twig picks up no throw in a tick that he begins with an order. A refused order changes nothing but the news. If a head is awake and his order has become one that he refuses, his turn ends it, and leaves his mood alone | That a striker is never named as a helper at what he refuses, that he refuses nothing else, and his buttons, his Treat and the advice |
-| A peace offering ends just one head's strike, and is never sold to a head who isn't on strike | During a night it's sold just when that head is on strike, the bell hasn't gone and the purse has 25, which it takes. His strike ends, and no other does. If it isn't sold, nothing changes, and nothing else in a night starts or ends a strike. The week that giving up leads back to has the peace and is 25 poorer if its purse had 25, and otherwise is as it was | The button and its key, that they go to the picked head and do nothing in a pause, that the page saves that week, and his card, his Treat, the advice and the picture afterward |
-| Making peace changes no head's order, mood or mouthful | It changes nothing in the shift but the purse, the strikers and the news, except that an unbraiding stops if it took the last obol | That heads at work then finish when they would have |
-| Each night starts with just the crossings that the last ended with | The bell puts the shift's record in the week, no purchase changes it, and the next night opens with it. Any week that's written as JSON reads back the same | That the page saves at each bell and purchase, and that the browser keeps it |
-| What else follows the dog | The bell leaves each mood at its percent or 40, whichever is more, and that's the next night's first reading. Just the neglected heads with an average under 60 strike. Mouths start empty, and no lesson is forgotten. A week ends just when a score is under its quota, or five nights have been worked | Which shift each night is, its timetable, the dog's going back to his post, the ending and the best week |
-| The stall | A sale takes 5, 25 or 30 obols as listed, always changes something, and changes only that head's mood, strike or lessons as described | That whatever is affordable and of use can be bought, and what a lesson does to a head's work |
+| No head reaches beyond the free length of its neck | A neck is never stretched past its free length, even just after a crossing. That length is 270, less 36 for each crossing that the head is in, and 18 for each of the others | Turning that length into a place on the bank |
+| Crossings are recorded in order | No head passes another unrecorded. Each pass goes on the end of the record, unless it's the newest crossing's top head going back, which takes that crossing off. There's never a seventh | When heads choose to cross, and which goes on top |
+| Only undoing them restores that length | No neck gets length back until the newest crossing comes out, and then it gets just what that one cost. Unbraid takes them out newest first, and makes none. It never gets stuck, and goes on until the braid is out, or there's an order, an empty purse or the bell | That unbraiding takes no more than four seconds |
+| An idle head picks a target by its own cravings | At every tick he goes for what he craves most, and the nearest in a tie, unless he's waking or they're unbraiding. He passes over what's in another mouth, and there's always something left. His tastes are in the order given above, except that Twig with a mouthful wants only the ferry. No two heads crave the same thing. A wait for an order lasts 45 ticks at most, not counting any unbraiding | What counts as idle, and measuring the distances |
+| Each holds at most one thing | A mouth has room for one thing, which is in no other mouth. Taking a second leaves the first in the world | Where a dropped thing ends up, and dropping it to bark |
+| When a press on a face picks a head, it's the one that you see there | Of the faces under the press, it picks the one in front. The picked head is in front of the other two. Faces decide which head a press picks, and never whether it picks one | The faces' rough shapes, that they're painted in that order, and finding the nearest head |
+| A woken head waits half a second before it starts on an order | An order or Unbraid makes a napping head wait 30 ticks, unless he's sent to the cushion that he's on. Nothing shortens the wait or starts it again. Meanwhile he aims at nothing, keeps his order and his mouthful, and is credited with no duty | When a head counts as napping |
+| A head's card says what he's doing | Only that what he's doing suits his target. For example, he never barks unless his target is a walker | |
+| Each duty is tallied once | By the bell, the tally has each of the timetable's duties once, done or missed, and a sneak for each impostor who was sniffed. No entry is ever changed or removed. A head is credited only while he's touching the walker that he was sent to, or the ferry with a throw in his mouth | What's on each timetable, each walker's pace and how much work he takes, and when a duty is missed |
+| Every head who's still working on a duty when it's done is thanked once, and no other is | When a sniff or a bark is done, each head who has worked on it under his present order is thanked, unless he's on strike against it. His order ends, and he's cheered by 8%, and by more if he craves his target. A head who's still on his way to the walker isn't cheered. The tally's helpers are just those who were thanked with the finisher | Thanks for a fetch, counting who has worked, whether a head who gets there in the last tick is thanked, and that Doze gets 29% for Orpheus |
+| One head alone never wears Heracles down | He's worn down only while at least two heads are awake, have orders to him and are touching him. He never recovers | That two heads do wear him down, and how fast |
+| The score and the neglected head | The totals by duty and by head agree. The score is the share of duties done, rounded down, so only a perfect shift scores 100%. A mood rises only as an order to that head ends. Its average is of a reading at the start and one each second, rounded down, and the neglected heads are just those with the lowest | How much any other order cheers a head, sulking, the laurels, and the best scores |
 
-The proofs stop at the rules. The body's motion, what the pointer or a key sends a head to, and what
-the page shows are only tested. Nothing proves that the page never panics: an index or a sum that the
-compiler can't show to be safe is checked at run time, and so are the saved week and scores as they're
-read. If one single shift's best can't be read, all three start afresh. The week and the best week are
-each kept apart from those.
+### In a week
+
+| Rule | Proved | Also only tested |
+|-|-|-|
+| The purse adds up, and is never below zero | It's always 5, plus the week's duties done, less what Unbraid and the stall took. Peace during a night is charged just once. Unbraid takes 1 for each crossing that it takes out, and no other crossing costs anything. It can't start or go on with an empty purse. A single shift has no purse | |
+| A striking head never does what he refuses under orders | On strike, Gobble never starts a sniff or is credited with one, and the same goes for Doze and barking. Twig picks up no throw while he has an order. A refused order changes nothing, beyond showing his refusal. An order that turns into one that he refuses ends without thanks, once he's awake | That he's never named as a helper at what he refuses, that he refuses nothing else, and his Treat |
+| A peace offering ends just one head's strike, and is never sold to a head who isn't on strike | During a night, it's sold just when he's on strike, the bell hasn't gone and the purse has the 25 that it takes. It ends his strike alone, and nothing else in a night starts or ends one. Giving up keeps the peace and its cost if the stall's purse covered it, and otherwise keeps neither | |
+| Making peace changes no head's order, mood or mouthful | It changes only the purse, the strike and what's announced, except that an unbraiding stops if it took the last obol | That heads at work then finish when they would have |
+| Each night starts with just the crossings that the last ended with | The bell keeps the record, no purchase changes it, and the next night opens with it. A week that's saved reads back the same | |
+| What else follows the dog | The bell leaves each mood at its percent, or 40 if that's more, and the next night starts with the moods that the stall had. Just the neglected heads with an average under 60 strike. Mouths start empty, and no lesson is forgotten | The dog's going back to his post |
+| A score under the quota is a dismissal | A week ends just when a score is under its quota, or five nights have been worked | Whether the fifth night is a pass or a dismissal, which shift each night is, and the best week |
+| The stall | A sale takes 5, 25 or 30 obols as listed, and always changes something. It changes only that head's mood, strike or lessons, as described | That whatever is affordable and of use can be bought, and what a lesson does to a head's work |
+
+Nothing proves that the page never panics. An index or a sum that the compiler can't show to be safe is
+checked at run time, and so are the saved week and scores as they're read. If the best score for one shift
+can't be read, all three start afresh, but the week and the best week stay.
 
 The tests play whole shifts with a careless player, and check the crossings and each idle head's choice
 at every tick. A steady player shows that nights with drawn seeds can be won (90% of duties), at an
