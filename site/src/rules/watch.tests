@@ -291,3 +291,60 @@ test "however often a night is given up, each strike that's over has cost 25, an
     watch = Watch.in_week(week) else panic("there's a night to come")
   }
 }
+
+// A crossing that went on or off the record.
+data Change { crossing: Crossing, tick: Int }
+
+fn changes_between(before: [Crossing], after: [Crossing], tick: Int) -> List<Change> {
+  var kept = 0
+  while kept < min(before.size, after.size) and before[kept] == after[kept] { kept += 1 }
+  (before[kept..] + after[kept..]).map(crossing => Change { crossing, tick })
+}
+
+fn forget_if_retargeted(edit changes: List<Change>, before: Shift, after: Shift) {
+  changes.retain(change => {
+    [change.crossing.over, change.crossing.under].all(head => {
+      before.mind(head).job?.target == after.mind(head).job?.target
+    })
+  })
+}
+
+// Works a shift to its bell, and asks `decide` after each tick. While two heads keep their targets,
+// their crossings may change twice in a second, and four times in six, whichever of them is on top.
+fn expect_no_flicker(take watch: Watch, decide: fn(edit Watch)) {
+  var changes = List<Change>()
+  while not watch.shift.is_over() {
+    before = copy watch.shift
+    watch.advance()
+    after = copy watch.shift
+    forget_if_retargeted(edit changes, before, after)
+    (was, now) = (before.dog.necks.braid.crossings, after.dog.necks.braid.crossings)
+    for change in changes_between(was, now, after.tick) {
+      changes.push(change)
+      pair = [change.crossing.over, change.crossing.under]
+      theirs = changes.filter(it => pair.has(it.crossing.over) and pair.has(it.crossing.under))
+      for (ticks, most) in [(60, 2), (360, 4)] {
+        recent = theirs.filter(it => it.tick >= after.tick - ticks)
+        expect recent[min(most, recent.size)..] == []
+      }
+    }
+
+    if before.is_unbraiding { changes.clear() }
+    decide(edit watch)
+    forget_if_retargeted(edit changes, after, watch.shift)
+  }
+}
+
+test "no crossing flickers on the first night of these weeks, if it's left alone" {
+  week = json.decode<Week>(
+    json.fill(
+      `{"seed":?,"worked":[],"spent_at_stall":0,"moods":[70,70,70],"strikers":[],"lessons":[],"braid":[]}`,
+      each(69, 199),
+    )
+  )
+  expect_no_flicker(Watch.in_week(week) else panic("there's a night to come"), (edit watch) => {})
+}
+
+test "nor does any on the dog beside the menu, as the page opens" {
+  expect_no_flicker(Watch(:first, 1), (edit watch) => {})
+}
