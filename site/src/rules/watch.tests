@@ -348,3 +348,51 @@ test "no crossing flickers on the first night of these weeks, if it's left alone
 test "nor does any on the dog beside the menu, as the page opens" {
   expect_no_flicker(Watch(:first, 1), (edit watch) => {})
 }
+
+// These are the seeds that the page draws from.
+type ShiftSeed = Int where 0 <= it < 1_000_000
+
+test "whatever the seed, no crossing flickers, left alone or at an order a second" (
+  seed: ShiftSeed,
+) {
+  set_time_limit(120s)
+  for night in Night.all {
+    expect_no_flicker(Watch(night, seed), (edit watch) => {})
+    expect_no_flicker(Watch(night, seed), (edit watch) => {
+      if watch.shift.tick % 60 == 0 { press_blindly(edit watch) }
+    })
+  }
+}
+
+test "nor does one flicker wherever the heads are sent" (
+  night: Night,
+  seed: ShiftSeed,
+  orders: List<(Head, Across, Down)>,
+) {
+  set_time_limit(120s)
+  expect_no_flicker(Watch(night, seed), (edit watch) => {
+    tick = watch.shift.tick
+    if tick % 50 != 0 or orders.is_empty() { return }
+    (head, x, y) = orders[tick / 50 % orders.size]
+    point = Vector { x: F64(x), y: F64(y) }
+    _ = watch.order(head, commands.target_at(watch.shift, head, point))
+  })
+}
+
+test "most shifts that are played at an order a second get tangled enough to unbraid" {
+  set_time_limit(120s)
+  for night in Night.all {
+    var tangled = 0
+    for seed in 0..10 {
+      var watch = Watch(night, seed)
+      while not watch.shift.is_over() and watch.shift.unbraided < 4 {
+        watch.advance()
+        if watch.shift.tick % 60 == 0 { press_blindly(edit watch) }
+      }
+
+      if watch.shift.unbraided >= 4 { tangled += 1 }
+    }
+
+    expect tangled > 5
+  }
+}
