@@ -157,8 +157,11 @@ fn Dog.pose_for(self, head: Head, aim: Aim) -> Pose {
   angle = turn_between(offset.angle(), @body.facing) + elbow_room
   var bearing = (angle * 1000.0).to_int_clamped(-widest_bearing, widest_bearing)
 
-  // For a target that's right behind the dog, a head stays on the side that it's already on.
-  if bearing.abs() == widest_bearing and now != 0 { bearing = widest_bearing * now / now.abs() }
+  // For a target that's right behind the dog, a head stays on the side that it's already on. That's
+  // judged from the shoulders, since a crossing moves the knot and changes the lanes.
+  turn_needed = turn_between(@body.facing, (point - @body.shoulders).angle()).abs()
+  is_behind = turn_needed * 1000.0 >= F64(widest_bearing)
+  if is_behind and now != 0 { bearing = widest_bearing * now / now.abs() }
   Pose { bearing, reach: reach.to_int_clamped(0, 1000) }
 }
 
