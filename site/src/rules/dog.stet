@@ -3,8 +3,10 @@ import ./body { Body }
 import ./braid {
   Crossing, after_pass, after_passes, displaced, is_a_pass_each, only_undoing_restores,
 }
+import ./cravings { Target }
 import ./heads { Head }
 import ./necks { Bearing, Necks, widest_bearing }
+import ./settling { Settling }
 import ./vector { Vector, polar, turn_between }
 
 // A head's position is where its neck ends, and it can touch what's this near to there.
@@ -18,12 +20,12 @@ const head_speed = 11
 // Two heads that want nearly the same bearing stay side by side, and don't keep swapping.
 const crossing_margin = 120
 
-// A head with no `point` rests.
-pub data Aim { point: Vector? = none, strength: F64 = 0.0 }
+// A head with no `point` rests, even if he has a target.
+pub data Aim { target: Target? = none, point: Vector? = none, strength: F64 = 0.0 }
 
 data Pose { bearing: Bearing, reach: Int }
 
-pub data Dog { body: Body = Body {}, necks: Necks = Necks() }
+pub data Dog { body: Body = Body {}, necks: Necks = Necks(), settling: Settling = Settling() }
 
 // Where the braid ends, and the free part of each neck begins.
 pub fn Dog.knot(self) -> Vector {
@@ -55,6 +57,7 @@ pub fn Dog.advance(edit self, aims: [Aim]) {
 
   @body.drag(pull)
   @body.turn(gaze)
+  @settling.advance([aims[0].target, aims[1].target, aims[2].target])
   poses = Head.all.map(head => @pose_for(head, aims[Int(head)]))
   spec start = old @necks.braid.crossings
   spec count = start.size
@@ -72,7 +75,12 @@ pub fn Dog.advance(edit self, aims: [Aim]) {
     }
 
     spec before = @necks.braid
+    lane = @necks.braid.lane(head)
     @move(head, poses[Int(head)], @may_cross(head, poses))
+    if @necks.braid.head_in(lane) is some(other) and other != head {
+      @settling.note_pass(head, other)
+    }
+
     spec passed[turn] = displaced(before, @necks.braid, head)
   }
 }
@@ -109,6 +117,7 @@ pub fn Dog.unbraid(edit self) {
   claim if not before.is_empty() { is_less_tangled(old @necks, @necks) }
 
   @body.drag(Vector {})
+  @settling = Settling()
   newest = @necks.braid.crossings.last() else return
   var lanes = Head.all.map(head => @necks.braid.lane(head))
   way = lanes[Int(newest.under)] - lanes[Int(newest.over)]
@@ -170,6 +179,7 @@ fn Dog.pose_for(self, head: Head, aim: Aim) -> Pose {
 fn Dog.may_cross(self, head: Head, poses: [Pose]) -> Bool {
   mine = poses[Int(head)].bearing
   other = @necks.in_the_way(head, mine) else return false
+  if not @settling.may_pass(head, other) { return false }
   theirs = poses[Int(other)].bearing
   way = @necks.braid.lane(other) - @necks.braid.lane(head)
   if (mine - theirs) * way < crossing_margin { return false }

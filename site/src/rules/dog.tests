@@ -4,7 +4,7 @@ type Across = Int where 0 <= it <= 960
 type Down = Int where 0 <= it <= 720
 
 fn at(x: Int, y: Int) -> Aim {
-  Aim { point: Vector { x: F64(x), y: F64(y) }, strength: 1.0 }
+  Aim { target: :spot(x, y), point: Vector { x: F64(x), y: F64(y) }, strength: 1.0 }
 }
 
 fn strain_for(edit dog: Dog, ticks: Int, aims: [Aim]) {
@@ -47,6 +47,33 @@ test "the top head going back undoes a crossing, even if the other has further t
   expect dog.necks.braid.crossings == [Crossing { over: :doze, under: :twig }]
   strain_for(edit dog, 120, [at(760, 180), at(600, 200), at(500, 335)])
   expect dog.necks.braid.crossings.is_empty()
+}
+
+// Gobble crosses Twig, and is then led straight back. This is how long the crossing lasts.
+fn ticks_crossed(lead_back: fn(edit [Aim; 3])) -> Int {
+  var dog = Dog {}, aims = [at(520, 480), at(500, 370), at(620, 560)], ticks = 0
+  while dog.necks.braid.crossings.is_empty() { dog.advance(aims) }
+  lead_back(edit aims)
+  while not dog.necks.braid.crossings.is_empty() and ticks < 600 {
+    dog.advance(aims)
+    ticks += 1
+  }
+
+  ticks
+}
+
+test "a head follows his target back after a second and a half, or at once if either has a new one" {
+  back = at(520, 260)
+  expect ticks_crossed((edit aims) => aims[0].point = back.point) == 91
+  expect ticks_crossed((edit aims) => aims[0] = back) == 1
+  for (other, ticks) in [(Head.twig, 1), (:doze, 91)] {
+    crossed_for = ticks_crossed((edit aims) => {
+      aims[0].point = back.point
+      aims[Int(other)].target = :ferry
+    })
+
+    expect crossed_for == ticks
+  }
 }
 
 test "heads that share a target don't tangle" {

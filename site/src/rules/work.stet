@@ -54,8 +54,12 @@ pub fn aim(shift: Shift, head: Head) -> Aim {
 
   mind = shift.mind(head)
   job = mind.job else return Aim {}
-  if mind.pause_left > 0 or mind.is_waking() or is_in_mouth(shift, head, job) { return Aim {} }
-  Aim { point: targets.position(shift, job.target), strength: strength(shift, head, job) }
+  target = job.target
+  if mind.pause_left > 0 or mind.is_waking() or is_in_mouth(shift, head, job) {
+    return Aim { target }
+  }
+
+  Aim { target, point: targets.position(shift, target), strength: strength(shift, head, job) }
 }
 
 fn is_in_mouth(shift: Shift, head: Head, job: Job) -> Bool {

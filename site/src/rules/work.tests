@@ -180,7 +180,7 @@ test "an order outpulls the strongest craving, and Twig pulls hardest on the way
   var shift = Shift { night: :first, timetable: [] }
   shift.items.add(items.Item { kind: :stick, thrown_from: bank.ferry, position: bank.jetty })
   shift.advance()
-  expect aim(shift, :twig) == Aim { point: bank.jetty, strength: 0.8 }
+  expect aim(shift, :twig) == Aim { target: :item(0), point: bank.jetty, strength: 0.8 }
   expect shift.order(:twig, :item(0)) and aim(shift, :twig).strength == 1.4
   expect shift.order(:twig, :dish) and aim(shift, :twig).strength == 1.0
 }
