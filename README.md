@@ -70,6 +70,9 @@ stall are worked with Tab and Enter.
   Heracles is short until two other heads have orders to him, and anyone else until one has.
 - A head that passes another goes over it. The newest crossing comes out when its top head goes back.
   If the other climbs over instead, they twist further. After six crossings, necks can only uncross.
+- Two heads who have just passed each other stay that way round for a second and a half, unless either
+  gets a new target or there's an Unbraid. So while they keep their targets, their necks never flicker
+  between crossed and uncrossed.
 - A head is idle unless it has an order, is in the middle of a meal, or is waiting for an order, as it
   does for three quarters of a second after a job or an unbraiding.
 - A head drops what it holds to bark, or to pick up something else. A throw is lost after 15 seconds
@@ -155,6 +158,7 @@ The proofs stop at the rules. These are only tested, whichever rule they serve:
 |-|-|-|
 | No head reaches beyond the free length of its neck | A neck is never stretched past its free length, even just after a crossing. That length is 270, less 36 for each crossing that the head is in, and 18 for each of the others | Turning that length into a place on the bank |
 | Crossings are recorded in order | No head passes another unrecorded. Each pass goes on the end of the record, unless it's the newest crossing's top head going back, which takes that crossing off. There's never a seventh | When heads choose to cross, and which goes on top |
+| Two heads who keep their targets never flicker between crossed and uncrossed | Once they've passed each other, they don't do so again in the next 90 ticks, unless either's target changes or there's an Unbraid. So their crossings change at most once in a second, and four times in six | That they still cross and uncross to get to their targets |
 | Only undoing them restores that length | No neck gets length back until the newest crossing comes out, and then it gets just what that one cost. Unbraid takes them out newest first, and makes none. It never gets stuck, and goes on until the braid is out, or there's an order, an empty purse or the bell | That unbraiding takes no more than four seconds |
 | An idle head picks a target by its own cravings | At every tick he goes for what he craves most, and the nearest in a tie, unless he's waking or they're unbraiding. He passes over what's in another mouth, and there's always something left. His tastes are in the order given above, except that Twig with a mouthful wants only the ferry. No two heads crave the same thing. A wait for an order lasts 45 ticks at most, not counting any unbraiding | What counts as idle, and measuring the distances |
 | Each holds at most one thing | A mouth has room for one thing, which is in no other mouth. Taking a second leaves the first in the world | Where a dropped thing ends up, and dropping it to bark |

@@ -42,10 +42,20 @@ pub fn Dog.touches(self, head: Head, point: Vector) -> Bool {
   @position(head).distance_to(point) <= head_length
 }
 
+// The record has changed only by passes between heads who had settled.
+pub spec fn does_not_flicker(before: Dog, after: Dog) -> Bool {
+  any passed: [Head?; 3] {
+    after.necks.braid.crossings == after_passes(before.necks.braid.crossings, passed)
+      and settling.is_heeded(before.settling, after.settling, passed)
+  }
+}
+
 // Takes one tick, given an aim for each head.
 pub fn Dog.advance(edit self, aims: [Aim]) {
   claim is_a_pass_each(old @necks.braid, @necks.braid)
   claim only_undoing_restores(old @necks.braid, @necks.braid)
+  claim does_not_flicker(old self, self)
+  claim every head: Head { @settling.targets[Int(head)] == aims[Int(head)].target }
 
   var pull = Vector {}, gaze = Vector {}
   for head in Head.all {
@@ -65,6 +75,7 @@ pub fn Dog.advance(edit self, aims: [Aim]) {
   for turn, head in Head.all {
     invariant @necks.braid.crossings == after_passes(start, passed)
     invariant every later in turn..3 { passed[later] is none }
+    invariant settling.is_heeded(old @settling, @settling, passed)
 
     // The newest crossing can only be taken out by its top head, who has no turn left to redo it.
     invariant count == 0
@@ -75,13 +86,29 @@ pub fn Dog.advance(edit self, aims: [Aim]) {
     }
 
     spec before = @necks.braid
-    lane = @necks.braid.lane(head)
-    @move(head, poses[Int(head)], @may_cross(head, poses))
-    if @necks.braid.head_in(lane) is some(other) and other != head {
-      @settling.note_pass(head, other)
-    }
-
+    @take_turn(head, poses)
     spec passed[turn] = displaced(before, @necks.braid, head)
+  }
+}
+
+fn Dog.take_turn(edit self, head: Head, poses: [Pose]) {
+  spec before = old @necks.braid
+  spec was = old @settling
+  claim @necks.braid.crossings
+    == after_pass(before.crossings, head, displaced(before, @necks.braid, head))
+  claim @settling.targets == was.targets
+
+  // He passes only a head that he has settled with, and that starts their count again.
+  claim if displaced(before, @necks.braid, head) is some(other) {
+    other != head and was.may_pass(head, other) and @settling == was.with_pass(head, other)
+  } else {
+    @settling == was
+  }
+
+  lane = @necks.braid.lane(head)
+  @move(head, poses[Int(head)], @may_cross(head, poses))
+  if @necks.braid.head_in(lane) is some(other) and other != head {
+    @settling = @settling.with_pass(head, other)
   }
 }
 

@@ -34,14 +34,17 @@ pub fn Settling.may_pass(self, first: Head, second: Head) -> Bool {
   if @ticks_since_pass(first, second) is some(ticks) { ticks > settling_ticks } else { true }
 }
 
-pub fn Settling.note_pass(edit self, first: Head, second: Head) {
+pub fn Settling.with_pass(take self, first: Head, second: Head) -> Settling {
   proved require first != second
 
   @ticks_since[place_of(first, second)] = 0
+  self
 }
 
 // Takes one tick, given each head's target.
 pub fn Settling.advance(edit self, targets: [Target?; 3]) {
+  claim @targets == targets and is_heeded(old self, self, [none, none, none])
+
   for (first, second) in [(Head.gobble, Head.twig), (:gobble, :doze), (:twig, :doze)] {
     are_kept = [first, second].all(head => targets[Int(head)] == @targets[Int(head)])
     edit since = @ticks_since[place_of(first, second)]
@@ -49,4 +52,25 @@ pub fn Settling.advance(edit self, targets: [Target?; 3]) {
   }
 
   @targets = targets
+}
+
+// Over a tick in which each head passed the one in `passed`, or nobody, every pair's count is
+// right, and no two who have kept their targets passed each other within 90 ticks of the last time.
+// That figure is written out, so that a slip in the constant can't change the claims too.
+pub spec fn is_heeded(before: Settling, after: Settling, passed: [Head?; 3]) -> Bool {
+  every first: Head {
+    every second: Head {
+      if first != second {
+        passes = Int(passed[Int(first)] == second) + Int(passed[Int(second)] == first)
+        count = after.ticks_since_pass(first, second)
+        are_kept = after.targets[Int(first)] == before.targets[Int(first)]
+          and after.targets[Int(second)] == before.targets[Int(second)]
+        if are_kept and before.ticks_since_pass(first, second) is some(ticks) {
+          if passes == 0 { count == ticks + 1 } else { passes == 1 and ticks >= 90 and count == 0 }
+        } else {
+          if passes == 0 { count is none } else { passes == 1 and count == 0 }
+        }
+      }
+    }
+  }
 }

@@ -211,6 +211,12 @@ pub fn Shift.advance(edit self) {
     is_a_pass_each(old @dog.necks.braid, @dog.necks.braid)
   }
 
+  // Two heads who keep their targets never flicker between crossed and uncrossed.
+  claim if not old @is_over() and not old @is_unbraiding {
+    dog.does_not_flicker(old @dog, @dog)
+      and every head: Head { @dog.settling.targets[Int(head)] == @mind(head).job?.target }
+  }
+
   // Unbraiding makes no crossing, and takes out only the newest.
   claim if old @is_unbraiding and @dog.necks.braid.crossings != record {
     @dog.necks.braid.crossings == record[..record.size - 1]

@@ -46,6 +46,8 @@ pub type Watch { pub readonly shift: Shift, pub readonly week: Week? = none }
       and identical(@shift.timetable, old @shift.timetable)
       and only_undoing_restores(old @shift.dog.necks.braid, @shift.dog.necks.braid)
   }
+  // Only a tick moves the dog, or counts toward two heads' settling.
+  claim every method except [advance] { identical(@shift.dog, old @shift.dog) }
   // Giving an order lifts no mood. Only a tick can.
   claim every method except [advance] {
     every head: Head {
