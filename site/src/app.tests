@@ -1,5 +1,7 @@
-import test_tabs { css, open_tab, wait }
-import ./helpers { color_on_bank, continue_week, scoreboard, start_shift, week_json }
+import test_tabs { BrowserTab, becomes_true, css, open_tab, wait }
+import ./helpers {
+  color_on_bank, continue_week, is_inside, scoreboard, start_shift, week_json, window_box,
+}
 
 test "the dog starts at his post, and is dragged off it" with test_tabs {
   tab = open_tab("/")
@@ -104,6 +106,66 @@ test "so do they and every figure in a week, with the longest figures and three 
       expect box.y >= 0.0 and box.y + box.height <= F64(height)
     }
   }
+}
+
+// Night 5, with three strikers, six crossings and a purse of three figures.
+fn fullest_night() -> BrowserTab {
+  twist = [("gobble", "twig"), ("twig", "gobble")]
+  strikers = ["gobble", "twig", "doze"]
+  braid = twist[..] + twist + twist
+  tab = continue_week(
+    week_json([15, 43, 43, 61], moods: "100,100,100", strikers: strikers, braid: braid)
+  )
+  tab.click("Start night 5")
+  expect tab.is_visible("Peace") and tab.count(css(".braid li")) == 6
+  tab
+}
+
+fn expect_whole_cards(tab: BrowserTab) {
+  expect not tab.overflows_horizontally(css(".head, .doing"))
+  room = tab.bounding_boxes(css(".doing"))
+  for i, words in tab.bounding_boxes(css(".doing span")) { expect is_inside(words, room[i]) }
+}
+
+// All that a shift is played with is in the window, and no part of it is over another.
+fn expect_to_fit(tab: BrowserTab, width: Int, height: Int) {
+  tab.resize(width, height)
+  expect (width, height, tab.overflows_horizontally(css("html"))) == (width, height, false)
+  controls = tab.bounding_boxes(css(".panel button"))
+  expect controls.size >= 9 and controls.all(box => box.height >= 44.0)
+  picture = tab.bounding_box(css("#bank"))
+  expect picture.width >= 200.0 and (picture.height - picture.width * 0.75).abs() < 1.0
+  parts = controls + [picture] + tab.bounding_boxes(css("#top :is(dt, dd, button)"))
+  for i, box in parts {
+    expect (width, height, is_inside(box, window_box(width, height))) == (width, height, true)
+    expect (width, height, parts[..i].filter(other => other.overlaps(box))) == (width, height, [])
+  }
+
+  expect_whole_cards(tab)
+}
+
+test "a shift and the fullest night fit small phones and nearly square windows" with test_tabs {
+  set_time_limit(120s)
+  tab = if each(false, true) { fullest_night() } else { start_shift() }
+  for (width, height) in [
+    (568, 320), (576, 320), (320, 454), (320, 568), (375, 553), (414, 622), (800, 900), (960, 970),
+    (1280, 800),
+  ] {
+    expect_to_fit(tab, width, height)
+  }
+
+  expect tab.bounding_box(css("#bank")).width == 912.0
+}
+
+test "all of Twig's begging can be read on a narrow card, and no button moves" with test_tabs {
+  (width, height) = each((320, 568), (667, 375))
+  tab = start_shift()
+  tab.resize(width, height)
+  places = tab.bounding_boxes(css("button"))
+  for key in ["2", "t"] { tab.press(key) }
+  expect becomes_true(5s, () => tab.is_visible("Begging Charon for a throw"))
+  expect_whole_cards(tab)
+  expect tab.bounding_boxes(css("button")) == places
 }
 
 test "clicking and typing at random breaks nothing" with test_tabs {

@@ -1,5 +1,5 @@
 import json
-import test_tabs { BrowserTab, TestColor, css, open_tab }
+import test_tabs { BoundingBox, BrowserTab, TestColor, css, open_tab }
 
 // Few frames make a whole shift quick to play, and the rules take the same ticks either way.
 pub fn start_shift(night: Str = "First Night") -> BrowserTab {
@@ -55,4 +55,16 @@ pub fn continue_week(saved: Str) -> BrowserTab {
   tab.store(:local, "week", saved)
   tab.click("Continue the week")
   tab
+}
+
+// Layout works in fractions of a pixel, so this allows half of one.
+pub fn is_inside(inner: BoundingBox, outer: BoundingBox) -> Bool {
+  inner.x >= outer.x - 0.5
+    and inner.y >= outer.y - 0.5
+    and inner.x + inner.width <= outer.x + outer.width + 0.5
+    and inner.y + inner.height <= outer.y + outer.height + 0.5
+}
+
+pub fn window_box(width: Int, height: Int) -> BoundingBox {
+  BoundingBox { x: 0.0, y: 0.0, width: F64(width), height: F64(height) }
 }

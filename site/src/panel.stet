@@ -51,7 +51,7 @@ view HeadCard(head: Head) {
     <span class="strike" id="strike-{head.name}">
       if @is_striking { "On strike" }
     </span>
-    <span class="doing" class.long={@status.size > 30} id="status-{head.name}">{@status}</span>
+    <span class="doing" class.long={@status.size > 30} id="status-{head.name}"><span>{@status}</span></span>
     <span class="gauges">
       <Gauge label="Mood" percent={@mood.percent()} is_low={@mood.is_sulking()}/>
       <Gauge label="Neck" percent={@neck} is_low={@neck < 55}/>
