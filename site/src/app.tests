@@ -157,6 +157,66 @@ test "a shift and the fullest night fit small phones and nearly square windows" 
   expect tab.bounding_box(css("#bank")).width == 912.0
 }
 
+// The least that the picture's width may be. One above the controls spans the window, if that
+// leaves them 300 of its height. One beside them takes all that they, the header and the advice
+// leave.
+fn least_picture(width: Int, height: Int) -> Int {
+  if height >= width or width <= 576 {
+    return if height >= (width - 16) * 3 / 4 + 300 { width - 16 } else { 200 }
+  }
+
+  (above_and_below, beside) = if height <= 544 { (84, 360) } else { (116, 368) }
+  min((height - above_and_below) * 4 / 3, width - beside)
+}
+
+fn expect_to_fit_if_promised(tab: BrowserTab, width: Int, height: Int) {
+  if height < 454 and width < 568 { return }
+  expect_to_fit(tab, width, height)
+  shortfall = F64(least_picture(width, height)) - tab.bounding_box(css("#bank")).width
+  expect (width, height, shortfall < 0.5) == (width, height, true)
+}
+
+type Width = Int where 320 <= it <= 1400
+type Height = Int where 320 <= it <= 1100
+
+test "so do they any window of at least 320 by 454 or 568 by 320, with no smaller a picture" (
+  is_week: Bool,
+  windows: [(Width, Height); 12],
+) with test_tabs {
+  set_time_limit(120s)
+  tab = if is_week { fullest_night() } else { start_shift() }
+  for (width, height) in windows { expect_to_fit_if_promised(tab, width, height) }
+}
+
+test "and on either side of each size at which the layout changes" with test_tabs {
+  set_time_limit(240s)
+  tab = if each(false, true) { fullest_night() } else { start_shift() }
+  for width in [320, 454, 455, 567, 568, 576, 577, 720, 864, 865, 1184, 1185] {
+    for height in [320, 454, 544, 545, 568, 720, 721, 1185] {
+      expect_to_fit_if_promised(tab, width, height)
+    }
+  }
+}
+
+test "whatever the heads are doing, the narrowest cards have room for it, and no button moves"
+    with test_tabs {
+  set_time_limit(240s)
+  tab = start_shift("Night of Heroes")
+  tab.resize(320, 454)
+  places = tab.bounding_boxes(css("button"))
+  var said = Set<Text>()
+  for second in 0..60 {
+    tab.press("{second % 3 + 1}")
+    tab.press(["s", "f", "b", "t", "b", "s", "f"][second % 7])
+    wait(1s)
+    expect_whole_cards(tab)
+    expect tab.bounding_boxes(css("button")) == places
+    for words in tab.texts(css(".doing")) { said.add(words) }
+  }
+
+  expect said.size >= 25
+}
+
 test "all of Twig's begging can be read on a narrow card, and no button moves" with test_tabs {
   (width, height) = each((320, 568), (667, 375))
   tab = start_shift()
