@@ -190,11 +190,11 @@ can't be read, all three start afresh, but the week and the best week stay.
 The tests play whole shifts with a careless player, and check the crossings and each idle head's choice
 at every tick. A steady player shows that nights with drawn seeds can be won (90% of duties), at an
 order every 0.75 to 1.25 seconds. That's a sample, and not every seed. At his slowest, he misses the
-third laurel on about one Night of Heroes in four.
+third laurel on about three Nights of Heroes in ten.
 
-Of 500 weeks, a careful scripted player at an order a second finished 497, and all 500 if he bought
+Of 500 weeks, a careful scripted player at an order a second finished 496, and as many if he bought
 nothing. One who presses 1 S, 2 F, 3 B in turn at that pace, and U at four crossings, finished none, and
-was mostly dismissed on the third night. With careful shopping he finished 136. The tests replay ten
+was mostly dismissed on the third night. With careful shopping he finished 94. The tests replay ten
 weeks of the first, and ten of the blind one who buys nothing.
 
 Page tests read back the figures and a few pixels. That WOOFs keep clear of each other and of the badges,

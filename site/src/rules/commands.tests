@@ -272,8 +272,8 @@ fn leave_alone(night: Night, seed: Int) -> Int {
 // These are the seeds that the page draws from.
 type Seed = Int where 0 <= it < 1_000_000
 
-// The steady player falls short on about one Night of Heroes in four. A win at any pace shows that
-// a night can be won, and the fastest here is an order every three quarters of a second.
+// The steady player falls short on about three Nights of Heroes in ten. A win at any pace shows
+// that a night can be won, and the fastest here is an order every three quarters of a second.
 fn can_be_won(night: Night, seed: Seed) -> Bool {
   [75, 70, 60, 45].any(pace => play_well(night, seed, pace: pace) >= 90)
 }

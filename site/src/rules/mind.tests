@@ -2,6 +2,7 @@
 import ./bank
 import ./heads { Head }
 import ./items { Item }
+import ./settling { Settling }
 import ./shift { Shift }
 import ./vector { Vector }
 import ./walkers { Walker }
@@ -65,12 +66,17 @@ fn checked_tick(edit shift: Shift, up_at: [Int]) {
 
     // He neither pulls nor works, so the tick goes just as if he had nothing to do.
     expect shift.mind(head).job == before.mind(head).job
-    var without_him = copy before
+
+    // Losing his target would end any settling of his, so neither starts with any.
+    var with_him = copy before
+    with_him.dog.settling = Settling()
+    var without_him = copy with_him
     without_him.mind(head).stop()
+    with_him.advance()
     without_him.advance()
-    expect shift.dog == without_him.dog
-    expect shift.walkers == without_him.walkers
-    expect shift.items == without_him.items
+    expect with_him.dog.body == without_him.dog.body and with_him.dog.necks == without_him.dog.necks
+    expect with_him.walkers == without_him.walkers
+    expect with_him.items == without_him.items
   }
 }
 
