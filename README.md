@@ -46,6 +46,11 @@ walker sends the picked head to him, even if it's on a muzzle, as it can be duri
 Keys can't choose among walkers, pull at a spot or slow time. Those take a pointer. The menu and the
 stall are worked with Tab and Enter.
 
+In any window of at least 320 by 454, or 568 by 320, a shift shows all of these at once: the scoreboard,
+the picture, the cards with all their words, the orders, Peace and Unbraid. Those cards and buttons are at
+least 44 pixels high. Where room is short, the braid's record gives way first, then the advice, and then
+the picture shrinks. The count of crossings stays.
+
 - **Gobble** sniffs twice as fast. Left alone he goes for cakes, then bones (which he eats), then his dish.
 - **Twig** pulls hardest when he's sent to fetch. Left alone he fetches sticks, then oars, or begs at the ferry.
 - **Doze** barks twice as well, and is slow to wake. Left alone he naps, to Orpheus's lullaby if he can.

@@ -173,7 +173,9 @@ section h2 {
 
 #braid { width: 100%; max-width: 22rem; aspect-ratio: 300 / 64 }
 .braid h2 { margin: 0; letter-spacing: 0.06em }
-.braid :is(canvas, ol, p) { grid-column: 1 / -1; margin: 0; color: var(--faded); font-size: 0.8rem }
+.braid button { min-height: 2.75rem }
+.braid .leftover { grid-column: 1 / -1; display: grid; align-content: start; gap: 0.35rem }
+.braid :is(canvas, ol, p) { margin: 0; color: var(--faded); font-size: 0.8rem }
 .braid ol { display: grid; grid-template: repeat(3, 1.15rem) / 1fr 1fr; grid-auto-flow: column; padding: 0 }
 .braid li { margin: 0; list-style-position: inside }
 .braid li:last-child { color: var(--cream); font-weight: 700 }
@@ -290,30 +292,66 @@ dialog footer { position: sticky; bottom: 0; margin-top: 0.75rem; padding-block:
   .advice { height: 2.8em; margin: 0.4rem 0; font-size: 0.95rem }
   .advice:empty, .panel kbd, .name small { display: none }
   .heads { grid-template-columns: repeat(3, minmax(0, 1fr)); gap: 0.35rem }
-  .head { grid-template-columns: 1.9rem minmax(0, 1fr); align-items: center; gap: 0.25rem 0.3rem; padding: 0.35rem }
-  .head .portrait { grid-row: auto; width: 1.9rem; height: 1.9rem }
+  .head { grid-template-columns: 1.5rem minmax(0, 1fr); align-items: center; gap: 0.1rem 0.25rem; padding: 0.35rem 0.3rem 0.25rem }
+  .head .portrait { grid-row: auto; width: 1.5rem; height: 1.5rem }
   .name strong { font-size: 1rem }
-  .doing { grid-column: 1 / -1; height: 2.5em; font-size: 0.8rem; line-height: 1.25; white-space: normal }
-  .doing.long { height: auto; min-height: 2.25rem; margin-block: -0.125rem; line-height: 1 }
-  .gauges { grid-column: 1 / -1; grid-template-columns: 1fr; gap: 0.2rem }
+  /* Every card keeps room for three lines, which the longest words need. */
+  .doing, .doing.long { grid-column: 1 / -1; min-height: 3lh; font-size: 0.75rem; line-height: 1.2; white-space: normal }
+  .gauges { grid-column: 1 / -1; grid-template-columns: 1fr; gap: 0.1rem; line-height: 1.1 }
   .feelings .portrait { width: 3.5rem; height: 3.5rem }
+
+  /* A shift takes just the window, since nobody can scroll against the clock. The controls get their
+     room first, then the picture, and the advice and the braid's record have what's left over. */
+  .game:has(.heads) { height: 100dvh; grid-template-rows: max-content 1fr; align-items: stretch; padding-bottom: 0.25rem }
+  .panel:has(.heads) { grid-template-rows: auto auto 1fr; gap: 0.3rem }
+  .heads + .orders button { min-height: 2.75rem; gap: 0; padding: 0; font-size: 0.875rem }
+  .heads ~ .braid { grid-template-rows: auto 1fr; row-gap: 0; max-height: 14rem; padding-block: 0; padding-inline-end: 0 }
+  .heads ~ .braid .leftover { align-self: stretch; container-type: size }
+  .heads ~ .braid #braid { width: min(100% - 0.7rem, (100cqh - var(--list-height, 5.6rem)) * 300 / 64) }
+  @container (height < 8.1rem) { .braid :is(ol, p) { display: none } #braid { --list-height: 0rem } }
+  @container (height < 2.5rem) { #braid { display: none } }
 }
 
 @media (max-height: 34rem) {
-  .game { --stage-width: calc((100dvh - 5.25rem) * 4 / 3); align-content: start; column-gap: 0.5rem }
+  .game {
+    --stage-width: calc((100dvh - 5.25rem) * 4 / 3);
+    grid-template-columns: minmax(0, var(--stage-width)) 19rem;
+    align-content: start;
+    column-gap: 0.5rem;
+    padding-inline: 0.5rem;
+  }
+
   .advice { height: 1.4em; margin: 0.2rem 0; font-size: 0.8rem; line-height: 1.1 }
-  .braid :is(ol, p) { display: none }
+  .stall .braid :is(ol, p) { display: none }
 }
 
-@media (orientation: portrait), (max-width: 36rem) {
-  .game { grid-template-columns: minmax(0, 1fr); align-content: start; padding: 0 0.5rem 1rem }
+/* In a narrow window, a shift's figures take the title's place too. */
+@media (orientation: portrait), (max-width: 40rem), (max-width: 46rem) and (height > 34rem) {
   header:has(.scoreboard) h1 { position: absolute; clip-path: inset(50%) }
   .scoreboard { gap: 0.75rem; margin-inline: 0.25rem auto }
   .scoreboard div { gap: 0.3rem }
   .scoreboard dd { font-size: 1.25rem }
+}
+
+@media (max-width: 22rem), (orientation: landscape) and (max-width: 40rem) {
+  #top .scoreboard { gap: 0.5rem }
+  #top .scoreboard dt { font-size: 0.75rem }
+  #top .scoreboard dd { font-size: 1.05rem }
+}
+
+/* With no room for the controls beside the picture, they go below it. */
+@media (orientation: portrait), (width < 35.5rem) {
+  .game { grid-template-columns: minmax(0, 1fr); align-content: start; padding: 0 0.5rem 1rem }
+  .game:has(.heads) { grid-template-rows: max-content minmax(8rem, calc(75vw + 3.1rem)) 1fr }
+  .game:has(.heads) .stage { display: grid; grid-template-rows: auto 1fr; margin-bottom: 0.55rem; container-type: size }
+  .game:has(.heads) #bank { width: min(100%, 100cqh * 4 / 3); margin-inline: auto }
+  .game:has(.heads) .stage .leftover { container-type: size }
+  @container (height < 3.25rem) { .advice { margin: 0.2rem 0; font-size: 0.8rem; line-height: 1.1 } }
+  @container (height < 2rem) { .advice { display: none } }
   .game > header:has(.of-week) { flex-wrap: wrap }
   .of-week ~ .scoreboard { flex: 1 1 0; min-width: 0 }
-  .scoreboard.of-week:has(~ .scoreboard) { order: 1; width: 100%; margin-block: -0.4rem 0.25rem }
+  .scoreboard.of-week:has(~ .scoreboard) { order: 1; width: 100%; margin-block: 0 0.2rem }
+  .scoreboard dd { line-height: 1.15 }
   .menu { padding: 0.75rem 0.25rem 0 }
   .report { padding-inline: 0.75rem }
 }

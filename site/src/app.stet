@@ -19,15 +19,17 @@ view Page() {
       if play.phase is not :menu | :stall { <Scoreboard/> }
       <SoundSwitch/>
     </header>
-    <div>
+    <div class="stage">
       <Stage/>
-      <p class="advice">
-        if play.phase == :stall {
-          "Charon’s stall is open. Keep a few obols back for Unbraid."
-        } else if play.phase != :menu {
-          {words.advice(play.shift)}
-        }
-      </p>
+      <div class="leftover">
+        <p class="advice">
+          if play.phase == :stall {
+            "Charon’s stall is open. Keep a few obols back for Unbraid."
+          } else if play.phase != :menu {
+            {words.advice(play.shift)}
+          }
+        </p>
+      </div>
     </div>
     if play.phase == :menu {
       <Menu/>

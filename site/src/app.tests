@@ -109,16 +109,23 @@ test "so do they and every figure in a week, with the longest figures and three 
 }
 
 // Night 5, with three strikers, six crossings and a purse of three figures.
-fn fullest_night() -> BrowserTab {
+fn fullest_night(has_touch: Bool) -> BrowserTab {
   twist = [("gobble", "twig"), ("twig", "gobble")]
   strikers = ["gobble", "twig", "doze"]
   braid = twist[..] + twist + twist
   tab = continue_week(
-    week_json([15, 43, 43, 61], moods: "100,100,100", strikers: strikers, braid: braid)
+    week_json([15, 43, 43, 61], moods: "100,100,100", strikers: strikers, braid: braid),
+    has_touch: has_touch,
   )
   tab.click("Start night 5")
   expect tab.is_visible("Peace") and tab.count(css(".braid li")) == 6
   tab
+}
+
+// A touch screen's buttons are larger.
+fn any_kind_of_shift() -> BrowserTab {
+  has_touch = each(false, true)
+  if each(false, true) { fullest_night(has_touch) } else { start_shift(has_touch: has_touch) }
 }
 
 fn expect_whole_cards(tab: BrowserTab) {
@@ -146,7 +153,7 @@ fn expect_to_fit(tab: BrowserTab, width: Int, height: Int) {
 
 test "a shift and the fullest night fit small phones and nearly square windows" with test_tabs {
   set_time_limit(120s)
-  tab = if each(false, true) { fullest_night() } else { start_shift() }
+  tab = any_kind_of_shift()
   for (width, height) in [
     (568, 320), (576, 320), (320, 454), (320, 568), (375, 553), (414, 622), (800, 900), (960, 970),
     (1280, 800),
@@ -158,11 +165,11 @@ test "a shift and the fullest night fit small phones and nearly square windows" 
 }
 
 // The least that the picture's width may be. One above the controls spans the window, if that
-// leaves them 300 of its height. One beside them takes all that they, the header and the advice
+// leaves them 310 of its height. One beside them takes all that they, the header and the advice
 // leave.
 fn least_picture(width: Int, height: Int) -> Int {
   if height >= width or width <= 576 {
-    return if height >= (width - 16) * 3 / 4 + 300 { width - 16 } else { 200 }
+    return if height >= (width - 16) * 3 / 4 + 310 { width - 16 } else { 200 }
   }
 
   (above_and_below, beside) = if height <= 544 { (84, 360) } else { (116, 368) }
@@ -176,25 +183,21 @@ fn expect_to_fit_if_promised(tab: BrowserTab, width: Int, height: Int) {
   expect (width, height, shortfall < 0.5) == (width, height, true)
 }
 
-type Width = Int where 320 <= it <= 1400
-type Height = Int where 320 <= it <= 1100
-
-test "so do they any window of at least 320 by 454 or 568 by 320, with no smaller a picture" (
-  is_week: Bool,
-  windows: [(Width, Height); 12],
-) with test_tabs {
-  set_time_limit(120s)
-  tab = if is_week { fullest_night() } else { start_shift() }
-  for (width, height) in windows { expect_to_fit_if_promised(tab, width, height) }
+// A window is slow to try, so these are drawn within the test, and are the same on every run.
+test "so do they any window of at least 320 by 454 or 568 by 320, with no smaller a picture"
+    with test_tabs {
+  set_time_limit(240s)
+  tab = any_kind_of_shift()
+  for _ in 0..40 {
+    expect_to_fit_if_promised(tab, 320 + Random.below(900), 320 + Random.below(700))
+  }
 }
 
 test "and on either side of each size at which the layout changes" with test_tabs {
   set_time_limit(240s)
-  tab = if each(false, true) { fullest_night() } else { start_shift() }
-  for width in [320, 454, 455, 567, 568, 576, 577, 720, 864, 865, 1184, 1185] {
-    for height in [320, 454, 544, 545, 568, 720, 721, 1185] {
-      expect_to_fit_if_promised(tab, width, height)
-    }
+  tab = any_kind_of_shift()
+  for width in [320, 353, 454, 455, 567, 568, 576, 577, 640, 641, 736, 737, 864, 865, 1184, 1185] {
+    for height in [320, 454, 544, 545, 721, 1185] { expect_to_fit_if_promised(tab, width, height) }
   }
 }
 

@@ -1,10 +1,17 @@
 import json
-import test_tabs { BoundingBox, BrowserTab, TestColor, css, open_tab }
+import test_tabs { BoundingBox, BrowserTab, TestColor, css, open_blank_tab }
 
 // Few frames make a whole shift quick to play, and the rules take the same ticks either way.
-pub fn start_shift(night: Str = "First Night") -> BrowserTab {
-  tab = open_tab("/")
+pub fn open_menu(has_touch: Bool = false) -> BrowserTab {
+  tab = open_blank_tab()
+  if has_touch { tab.add_touch_screen() }
+  tab.visit("/")
   tab.set_frame_rate(5)
+  tab
+}
+
+pub fn start_shift(night: Str = "First Night", has_touch: Bool = false) -> BrowserTab {
+  tab = open_menu(has_touch: has_touch)
   tab.click("Start {night}")
   tab
 }
@@ -49,9 +56,8 @@ pub fn week_json(
     + "\"strikers\":{json.encode(strikers)},\"braid\":[{crossings.join(",")}]}"
 }
 
-pub fn continue_week(saved: Str) -> BrowserTab {
-  tab = open_tab("/")
-  tab.set_frame_rate(5)
+pub fn continue_week(saved: Str, has_touch: Bool = false) -> BrowserTab {
+  tab = open_menu(has_touch: has_touch)
   tab.store(:local, "week", saved)
   tab.click("Continue the week")
   tab

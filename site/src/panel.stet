@@ -51,7 +51,9 @@ view HeadCard(head: Head) {
     <span class="strike" id="strike-{head.name}">
       if @is_striking { "On strike" }
     </span>
-    <span class="doing" class.long={@status.size > 30} id="status-{head.name}"><span>{@status}</span></span>
+    <span class="doing" class.long={@status.size > 30} id="status-{head.name}">
+      <span>{@status}</span>
+    </span>
     <span class="gauges">
       <Gauge label="Mood" percent={@mood.percent()} is_low={@mood.is_sulking()}/>
       <Gauge label="Neck" percent={@neck} is_low={@neck < 55}/>
@@ -106,13 +108,15 @@ view PeaceButton() {
   </button>
 }
 
+// The canvas is hidden in a short window, so it may need painting when the window changes.
 fn follow_braid(canvas: HTMLCanvasElement) {
-  var painted: Braid? = none
+  var painted: (Braid, Int)? = none
   loop {
     braid = play.shift.dog.necks.braid
-    if painted != braid {
+    wanted = (braid, Int(canvas.client_width))
+    if painted != wanted {
       insets.paint_braid(canvas, braid)
-      painted = braid
+      painted = wanted
     }
 
     _ = await Window.next_frame()
@@ -141,18 +145,20 @@ pub view BraidRecord(children: view()) {
   <div class="braid">
     <h2>"Crossings: {@crossings.size} of {max_crossings}"</h2>
     children()
-    <canvas id="braid" aria-hidden="true" on.mount={await follow_braid(element)}></canvas>
-    <ol>
-      for i, crossing in @crossings key i {
-        <li>"{crossing.over.title} over {crossing.under.title}"</li>
-      }
-    </ol>
-    <p>
-      if @crossings.last() is some(newest) {
-        "To undo the last, send {newest.over.title} back past {newest.under.title}."
-      } else {
-        "Every neck is at its full length."
-      }
-    </p>
+    <div class="leftover">
+      <canvas id="braid" aria-hidden="true" on.mount={await follow_braid(element)}></canvas>
+      <ol>
+        for i, crossing in @crossings key i {
+          <li>"{crossing.over.title} over {crossing.under.title}"</li>
+        }
+      </ol>
+      <p>
+        if @crossings.last() is some(newest) {
+          "To undo the last, send {newest.over.title} back past {newest.under.title}."
+        } else {
+          "Every neck is at its full length."
+        }
+      </p>
+    </div>
   </div>
 }
