@@ -314,3 +314,49 @@ test "an olive branch comes to Doze as he accepts peace, and he naps on at the s
   wait(1600ms)
   expect not has_olive_leaves_on_cushion(tab)
 }
+
+// Doze has just been sent to a shade, and Gobble is picked. Returns where Doze's face is, in
+// pixels.
+fn send_doze_to_shade(tab: BrowserTab) -> (F64, F64) {
+  wait(1600ms)
+  for key in ["3", "s", "1"] { tab.press(key) }
+  scale = tab.bounding_box(css("#bank")).width / 960.0
+  (610.0 * scale, 565.0 * scale)
+}
+
+fn doze_once_awake(tab: BrowserTab) -> Text {
+  wait(600ms)
+  copy tab.texts(css(".doze .doing"))[0]
+}
+
+test "a finger that slides 15 pixels on a head only picks him, and one that slides 40 sends him" {
+  tab = start_shift(has_touch: true)
+  tab.resize(each(320, 390), 700)
+  (slide, status) = each((15.0, "Sent to a shade"), (40.0, "Sent to a spot"))
+  (x, y) = send_doze_to_shade(tab)
+  tab.finger_down(css("#bank"), x, y)
+  tab.finger_move(css("#bank"), x, y - slide)
+  tab.finger_up()
+  expect picked(tab) == "Doze" and doze_once_awake(tab) == status
+}
+
+test "time keeps its pace under a finger that has slid 15 pixels" {
+  tab = start_shift(has_touch: true)
+  tab.resize(each(320, 390), 700)
+  (x, y) = send_doze_to_shade(tab)
+  tab.finger_down(css("#bank"), x, y)
+  tab.finger_move(css("#bank"), x, y - 15.0)
+  wait(3s)
+  expect picked(tab) == "Doze" and scoreboard(tab)[2] == "1:11"
+}
+
+test "on a laptop, a mouse that moves 20 pixels on a head only picks him, and 30 is a drag" {
+  tab = start_shift()
+  (slide, status) = each((20.0, "Sent to a shade"), (30.0, "Sent to a spot"))
+  (x, y) = send_doze_to_shade(tab)
+  tab.point_at(css("#bank"), x, y)
+  tab.pointer_down()
+  tab.point_at(css("#bank"), x, y - slide)
+  tab.pointer_up()
+  expect picked(tab) == "Doze" and doze_once_awake(tab) == status
+}
