@@ -2,6 +2,7 @@ import test_tabs { BrowserTab, TestColor, becomes_true, css, wait }
 import ./helpers {
   click_on_bank, color_on_bank, continue_week, point_at, scoreboard, start_shift, week_json,
 }
+import ./rules/vector { polar }
 
 with test_tabs
 
@@ -359,4 +360,27 @@ test "on a laptop, a mouse that moves 20 pixels on a head only picks him, and 30
   tab.point_at(css("#bank"), x, y - slide)
   tab.pointer_up()
   expect picked(tab) == "Doze" and doze_once_awake(tab) == status
+}
+
+test "on any screen, a press on any head that wanders up to 16 pixels only picks him" {
+  set_time_limit(240s)
+  tab = start_shift(has_touch: true)
+  wait(1600ms)
+  before = tab.texts(css(".doing"))
+  for _ in 0..12 {
+    (width, height) = (320 + Random.below(900), 454 + Random.below(500))
+    tab.resize(width, height)
+    scale = tab.bounding_box(css("#bank")).width / 960.0
+    for (name, x, y) in faces {
+      start = Vector { x, y } * scale
+      tab.finger_down(css("#bank"), start.x, start.y)
+      for slide in [Vector { x: 16.0 }, polar(F64(Random.below(628)) / 100.0, 15.9)] {
+        tab.finger_move(css("#bank"), start.x + slide.x, start.y + slide.y)
+        expect (width, height, tab.count(css("#bank.dragging"))) == (width, height, 0)
+      }
+
+      tab.finger_up()
+      expect picked(tab) == name and tab.texts(css(".doing")) == before
+    }
+  }
 }
