@@ -26,6 +26,8 @@ Drag a head to a target, and time slows while you aim. Or pick a head, and then 
 press an order, which finds the most urgent one. Clicking bare ground makes the head pull that way.
 The whole ferry is a target, and a walker's badge is part of him. For a throw that's still in the
 air, click its shadow. A drag stays with the head that it began on, whoever is picked meanwhile.
+A press on a head only picks him, and doesn't slow time, for as long as it stays within 16 pixels of
+where it began, or a fortieth of the picture's width if that's more.
 
 The picked head is painted in front. Behind it, Doze is in front of Twig, and Twig of Gobble. A press
 picks a head if it's within about a head's length of the end of a neck, and isn't clearly nearer to a

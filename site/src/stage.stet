@@ -11,8 +11,11 @@ import ./rules/heads { Head }
 import ./rules/targets
 import ./rules/vector { Vector }
 
-// A press on a head has to move this far to be a drag. Any less only picks the head.
+// A press on a head has to move this far on the bank to be a drag, and also this many pixels, since
+// a finger slides as far on a small picture as on a large one. Any less only picks the head. The
+// half pixel keeps rounding from making a drag of exactly 16.
 const shortest_drag = 24.0
+const shortest_drag_pixels = 16.5
 
 // Time slows during a drag, so that there's a moment to aim.
 const dragging_speed = 0.4
@@ -51,7 +54,9 @@ fn move(event: PointerEvent) {
   point = point_of(event)
   if edit @grip is some(held) {
     if held.pointer_id != event.id { return }
-    if held.start.distance_to(point) >= shortest_drag { held.is_drag = true }
+    distance = held.start.distance_to(point)
+    pixels = distance * event.width / bank.width
+    if distance >= shortest_drag and pixels >= shortest_drag_pixels { held.is_drag = true }
   }
 
   @pointer = if is_on_bank(point) { point } else { none }
