@@ -100,3 +100,23 @@ test "the advice doesn't urge an Unbraid that the purse can't pay for" {
   shift.terms.opening_purse = 0
   expect advice(shift) == "The braid has eaten up their necks. Earn an obol for Unbraid."
 }
+
+test "left alone, Twig fetches sticks, and the advice never says that he still has one" {
+  var shift = Shift(:first, 345)
+  while not shift.is_over() {
+    shift.advance()
+    expect not advice(shift).contains("Twig still has")
+  }
+
+  expect shift.tally.done_by(:twig) > 0
+}
+
+test "it does say so of Gobble, who's called off and goes idle with a stick" {
+  var shift = Shift { night: :first, timetable: [] }
+  shift.items.add(Item { kind: :stick, thrown_from: bank.ferry, position: bank.dish })
+  expect shift.order(:gobble, :item(0)) and shift.order(:twig, :spot(300, 370))
+  run_until(edit shift, it => it.items.held(:gobble) is not none)
+  expect shift.order(:gobble, :pat)
+  run_until(edit shift, it => it.mind(:gobble).is_idle())
+  expect advice(shift) == "Gobble still has the stick. Send him to the ferry with it."
+}
