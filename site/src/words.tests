@@ -1,5 +1,5 @@
 import ./rules/bank
-import ./rules/items { Item }
+import ./rules/items { Item, ItemKind }
 import ./rules/terms { Terms }
 import ./rules/vector { Vector }
 import ./rules/walkers { Walker }
@@ -119,4 +119,23 @@ test "it does say so of Gobble, who's called off and goes idle with a stick" {
   expect shift.order(:gobble, :pat)
   run_until(edit shift, it => it.mind(:gobble).is_idle())
   expect advice(shift) == "Gobble still has the stick. Send him to the ferry with it."
+}
+
+test "whoever holds whatever, the advice asks for it back only if he won't take it by himself" (
+  head: Head,
+  kind: ItemKind,
+  is_patted: Bool,
+) {
+  var shift = Shift { night: :first, timetable: [] }
+  shift.items.add(Item { kind, thrown_from: bank.ferry, position: bank.post, flight_left: 0 })
+  expect shift.items.pick_up(head, 0)
+  if is_patted { expect shift.order(head, :pat) }
+  var is_asked_for = false, sets_off = false
+  while shift.items.held(head) is not none and shift.tick < 300 {
+    if advice(shift).starts_with("{head.title} still has") { is_asked_for = true }
+    shift.advance()
+    if shift.mind(head).job?.target == Target.ferry { sets_off = true }
+  }
+
+  expect is_asked_for == (kind != :cake and not sets_off)
 }
