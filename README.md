@@ -82,6 +82,7 @@ the picture shrinks. The count of crossings stays.
   between crossed and uncrossed.
 - A head is idle unless it has an order, is in the middle of a meal, or is waiting for an order, as it
   does for three quarters of a second after a job or an unbraiding.
+- The advice says that an idle head still has a throw only if he won't take it back by himself.
 - A head drops what it holds to bark, or to pick up something else. A throw is lost after 15 seconds
   on the ground, and whatever is undone at the bell is missed.
 - Moods sink all the time, and only finishing an order, a treat or a pat that you gave lifts one, or

@@ -82,8 +82,8 @@ fn about_the_dog(shift: Shift) -> Text? {
   }
 
   for head in Head.all {
-    mind = shift.mind(head)
-    is_keeping = mind.is_idle() and mind.job?.target != Target.ferry
+    // This goes by what he craves with a mouthful, since his target is a tick behind his mouth.
+    is_keeping = shift.mind(head).is_idle() and cravings.craving(head, :ferry, true) == 0
     if is_keeping and shift.items.held(head) is some(item) and item.kind != :cake {
       return "{head.title} still has the {item.kind.title}. Send him to the ferry with it."
     }
