@@ -1,6 +1,6 @@
 // Making peace during a night: when it can be bought, and what the browser keeps of it.
-import test_tabs { BrowserTab, becomes_true, css, open_tab, wait }
-import ./helpers { continue_week, scoreboard, week_board, week_json }
+import test_tabs { BrowserTab, becomes_true, css, open_tab, role, wait }
+import ./helpers { continue_week, open_menu, scoreboard, week_board, week_json }
 
 with test_tabs
 
@@ -129,4 +129,58 @@ test "a night goes on after peace in a browser that can't save it" {
   tab.press("o")
   wait(400ms)
   expect purse(tab) == "35" and tab.is_visible("Pat") and not tab.is_visible("Peace")
+}
+
+const given_up = "The week was changed in another tab, so that night was given up."
+
+fn says_given_up(tab: BrowserTab) -> Bool {
+  wait(200ms)
+  expect tab.is_visible(given_up) == tab.texts(role(:alert)).has(given_up)
+  tab.is_visible(given_up)
+}
+
+fn buy_supper_in_another_tab() -> BrowserTab {
+  tab = open_menu()
+  for button in ["Continue the week", "Supper for Twig"] { tab.click(button) }
+  tab
+}
+
+test "a night that another tab's purchase ends says so at the stall, until it's started again" {
+  first = continue_week(week_json([]))
+  for button in ["Start night 1", "Pause"] { first.click(button) }
+  second = buy_supper_in_another_tab()
+  expect says_given_up(first) and not says_given_up(second)
+  expect purse(first) == "0" and first.texts(css(".twig .gauge b")) == ["95%"]
+  first.click("Start night 1")
+  expect not says_given_up(first)
+  back_to_stall(first, "give up")
+  expect first.is_visible("Start night 1") and not says_given_up(first)
+}
+
+fn dismissed_week() -> Text { week_json([2]).replace(`"score":100`, `"score":13`) }
+
+test "after another tab's dismissal it says so at the menu, however long that stays up" {
+  set_time_limit(120s)
+  tab = continue_week(week_json([]))
+  tab.resize(360, 700)
+  for button in ["Start night 1", "Pause"] { tab.click(button) }
+  tab.store(:local, "week", dismissed_week())
+  expect says_given_up(tab) and tab.is_visible("How the last week ended")
+
+  // By then the dog beside the menu has begun another shift.
+  wait(77s)
+  expect says_given_up(tab)
+  tab.click("Start a week")
+  expect not says_given_up(tab)
+}
+
+test "another tab's purchase gets no such word at the stall or in a single shift, which goes on" {
+  tab = continue_week(week_json([]))
+  is_single = each(false, true)
+  if is_single {
+    for button in ["Back to the menu", "Start First Night"] { tab.click(button) }
+  }
+
+  _ = buy_supper_in_another_tab()
+  expect not says_given_up(tab) and tab.is_visible(if is_single { "Pat" } else { "Start night 1" })
 }
