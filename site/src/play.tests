@@ -1,6 +1,8 @@
 // Making peace during a night: when it can be bought, and what the browser keeps of it.
 import test_tabs { BrowserTab, becomes_true, css, open_tab, role, wait }
-import ./helpers { continue_week, open_menu, scoreboard, week_board, week_json }
+import ./helpers {
+  continue_week, is_inside, open_menu, scoreboard, week_board, week_json, window_box,
+}
 
 with test_tabs
 
@@ -183,4 +185,43 @@ test "another tab's purchase gets no such word at the stall or in a single shift
 
   _ = buy_supper_in_another_tab()
   expect not says_given_up(tab) and tab.is_visible(if is_single { "Pat" } else { "Start night 1" })
+}
+
+// A tab that was frozen doesn't hear of a change, and finds out when it next saves the week.
+test "however a night finds the week changed, and to whatever, it says so in view" {
+  set_time_limit(240s)
+  finds_out = each("at work", "in a pause", "making peace", "at the bell")
+  (changed, button) =
+    each((week_json([55], spent: 5), "Start night 2"), (dismissed_week(), "Start a week"))
+
+  tab = continue_week(week_json([55], strikers: ["gobble"]))
+  tab.resize(320, 454)
+  tab.click("Start night 2")
+  if finds_out == "in a pause" { tab.click("Pause") }
+  tab.store(:local, "week", changed, is_heard: finds_out is "at work" | "in a pause")
+  if finds_out == "making peace" { tab.press("o") }
+  if finds_out == "at the bell" {
+    tab.set_frame_rate(4)
+    wait(91s)
+  }
+
+  expect says_given_up(tab) and tab.is_visible(button)
+  for (width, height) in [(320, 454), (568, 320), (1280, 800)] {
+    tab.resize(width, height)
+    expect is_inside(tab.bounding_box(role(:alert)), window_box(width, height))
+  }
+}
+
+test "it's still said after a purchase in either tab, and goes on leaving the stall" {
+  tab = continue_week(week_json([55]))
+  tab.click("Start night 2")
+  _ = buy_supper_in_another_tab()
+  expect says_given_up(tab)
+  tab.click("Supper for Doze")
+  _ = buy_supper_in_another_tab()
+  expect says_given_up(tab) and purse(tab) == "45"
+  for button in ["Back to the menu", "Continue the week"] {
+    tab.click(button)
+    expect not says_given_up(tab)
+  }
 }
