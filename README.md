@@ -136,6 +136,7 @@ player, at an order a second, should usually finish. A single shift has no purse
   loses those wages, so the offering is undone with them: the strike is back, and so is every obol that
   the stall's purse had. Keeping it would leave the purse below zero. Either way, it's paid for only once.
 - Every tab shares the one week. If another tab changes it, a night that's under way here is given up.
+  The stall or the menu that it leads to says so, until you leave that screen.
 
 Five things must always hold:
 

@@ -47,6 +47,8 @@ h1 em { color: var(--clay) }
 .scoreboard .closing dd { color: var(--alarm) }
 .scoreboard.of-week { padding-inline-end: 1.25rem; border-inline-end: 1px solid var(--edge); white-space: nowrap }
 
+.lost-night { grid-column: 1 / -1; margin: 0 0 0.5rem; padding: 0.3rem 0.7rem; border: 1px solid var(--alarm); border-radius: var(--radius); background: var(--raised) }
+
 #bank { display: block; width: 100%; aspect-ratio: 4 / 3; border-radius: var(--radius) }
 
 #bank.working { cursor: crosshair; touch-action: none; user-select: none }

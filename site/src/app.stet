@@ -19,6 +19,11 @@ view Page() {
       if play.phase is not :menu | :stall { <Scoreboard/> }
       <SoundSwitch/>
     </header>
+    if play.has_lost_night {
+      <p class="lost-night" role="alert">
+        "The week was changed in another tab, so that night was given up."
+      </p>
+    }
     <div class="stage">
       <Stage/>
       <div class="leftover">

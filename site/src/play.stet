@@ -34,6 +34,9 @@ pub var shown_captions = List<Caption>()
 // The head that the next order goes to.
 pub var chosen = Head.gobble
 
+// Another tab's change ended the night that led to this screen.
+pub var has_lost_night = false
+
 // The part of a tick that's left over from the last frame.
 var spare_ticks = 0.0
 
@@ -76,6 +79,7 @@ pub fn buy(head: Head, ware: Ware) {
 pub fn leave_stall() {
   if @phase != :stall { return }
   @phase = :working
+  @has_lost_night = false
   get_ready()
 }
 
@@ -87,7 +91,15 @@ pub fn leave_shift() {
 task follow_other_tabs {
   restart on saved_week.current
 
-  if @phase != :finished and @week is not none and @week != saved_week.current { show_stall() }
+  if @phase != :finished and @week is not none and @week != saved_week.current {
+    if @phase == :stall { show_stall() } else { lose_night() }
+  }
+}
+
+fn lose_night() {
+  show_stall()
+  @has_lost_night = true
+  Window.scroll_into_view("top")
 }
 
 fn single(night: Night) -> Watch { Watch(night, Random.below(1_000_000)) }
@@ -98,6 +110,7 @@ fn begin(take next_watch: Watch, next_phase: Phase) {
   @shown_captions = []
   @chosen = :gobble
   @spare_ticks = 0.0
+  if next_phase != @phase { @has_lost_night = false }
   @phase = next_phase
 }
 
@@ -119,7 +132,7 @@ pub fn make_peace() {
   was = copy @week else return
   if @phase != :working { return }
   @watch.make_peace(@chosen)
-  if @week is some(now) and now != was and not saved_week.update(was, now) { show_stall() }
+  if @week is some(now) and now != was and not saved_week.update(was, now) { lose_night() }
 }
 
 pub fn pause() {
@@ -156,6 +169,6 @@ fn finish() {
   @phase = :finished
   was = @week else return records.note(@shift.night, @shift.tally.percent())
   now = @week_after else panic("the bell has gone")
-  if not saved_week.update(was, now) { return show_stall() }
+  if not saved_week.update(was, now) { return lose_night() }
   if now.coming() is none { records.note_week(now.standing()) }
 }
