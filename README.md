@@ -13,13 +13,6 @@ It's written in Stet, whose pages are experimental. It has been tried only in Ch
     stet test           # runs the tests, some of them in Chromium
     stet release        # writes the site to site/dist
 
-## An open question
-
-Should peace that needed tonight's wages outlast a night that's given up? Today it doesn't. Those wages
-are lost with the night, so keeping a peace bought from 19 obols and six duties would leave the purse at
--6, and it must never be below zero. The strike comes back, and so do the 19 obols. Keeping the peace
-would take a new rule, such as a debt to Charon that the next wages pay off.
-
 ## How to play
 
 Drag a head to a target, and time slows while you aim. Or pick a head, and then click a target or
@@ -46,7 +39,8 @@ walker sends the picked head to him, even if it's on a muzzle, as it can be duri
 | Escape | Pause or resume, once however long it's held |
 
 Keys can't choose among walkers, pull at a spot or slow time. Those take a pointer. The menu and the
-stall are worked with Tab and Enter.
+stall are worked with Tab and Enter. Keys go by their letters, and not by their places, so the letter keys
+do nothing on a Russian or Greek layout, and a French one needs Shift for the digits.
 
 In any window of at least 320 by 454, or 568 by 320, a shift shows all of these at once: the scoreboard,
 the picture, the cards with all their words, the orders, Peace and Unbraid. Those cards and buttons are at
@@ -134,7 +128,8 @@ player, at an order a second, should usually finish. A single shift has no purse
 - Peace that's made during a night is kept as if it had been bought at that stall, if the stall's purse
   covers it. One that needed tonight's wages is kept at the bell. Giving up or reloading before then
   loses those wages, so the offering is undone with them: the strike is back, and so is every obol that
-  the stall's purse had. Keeping it would leave the purse below zero. Either way, it's paid for only once.
+  the stall's purse had. Keeping it would leave the purse below zero, and there's no debt to Charon.
+  Either way, it's paid for only once.
 - Every tab shares the one week. If another tab changes it, a night that's under way here is given up.
   The stall or the menu that it leads to says so, until you leave that screen.
 
@@ -156,10 +151,13 @@ So what's proved below holds however the game is played.
 The proofs stop at the rules. These are only tested, whichever rule they serve:
 
 - That a click or a key reaches the right head and target, and does nothing in a pause.
+- That a tap which picks a head never changes an order.
 - That the page passes on each order, Unbraid and tick, and runs sixty ticks a second.
 - All that the page shows: the picture, the cards, the buttons, the advice, the scoreboard and the report.
+  That includes fitting the window, which is tried at some 250 sizes, with one set of fonts.
 - How the dog moves, how hard a head pulls, and whether he's near enough to touch something.
-- That the page saves at each bell and purchase, and that the browser keeps it.
+- That the page saves at each bell and purchase, that the browser keeps it, and that it says when another
+  tab has ended a night.
 
 ### In any shift
 
@@ -213,12 +211,14 @@ They make no peace during a night.
 
 One test, of a drag that ends off the picture, logs that the picture "moved from under the resting
 pointer". It hasn't moved: that's how the test browser reports the end of such a drag (stage.tests).
+A test of a lost night logs the same, where the picture does move, to make room for saying so (play.tests).
 
 ## The code
 
 - site/src/rules/ has the game, with no vars or views. Begin with braid, necks and dog, and then shift.
-  week has what happens between nights, and terms what that does to a shift. ledger, teamwork and strikes
-  are only for proofs, and watch has the claims that hold through a whole shift.
+  settling keeps two necks from flickering. week has what happens between nights,
+  and terms what that does to a shift. ledger, teamwork and strikes are only for proofs, and watch has
+  the claims that hold through a whole shift.
 - site/src/art/ paints it, and site/src/ has the page: play has the state, and the rest are mostly views.
 
 The page uses Stet's look, icons, dialogs and shortcuts. It leaves extra/data_table, which brings an
