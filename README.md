@@ -154,7 +154,7 @@ The proofs stop at the rules. These are only tested, whichever rule they serve:
 - That a tap which picks a head never changes an order.
 - That the page passes on each order, Unbraid and tick, and runs sixty ticks a second.
 - All that the page shows: the picture, the cards, the buttons, the advice, the scoreboard and the report.
-  That includes fitting the window, which is tried at some 250 sizes, with one set of fonts.
+  That includes fitting the window, which is tried at over a hundred sizes, with one set of fonts.
 - How the dog moves, how hard a head pulls, and whether he's near enough to touch something.
 - That the page saves at each bell and purchase, that the browser keeps it, and that it says when another
   tab has ended a night.
@@ -216,11 +216,12 @@ A test of a lost night logs the same, where the picture does move, to make room 
 ## The code
 
 - site/src/rules/ has the game, with no vars or views. Begin with braid, necks and dog, and then shift.
-  settling keeps two necks from flickering. week has what happens between nights,
-  and terms what that does to a shift. ledger, teamwork and strikes are only for proofs, and watch has
-  the claims that hold through a whole shift.
+  settling keeps two necks from flickering. week has what happens between nights, and terms what that
+  does to a shift. ledger, teamwork and strikes are only for proofs, and watch has the claims that hold
+  through a whole shift.
 - site/src/art/ paints it, and site/src/ has the page: play has the state, and the rest are mostly views.
 
 The page uses Stet's look, icons, dialogs and shortcuts. It leaves extra/data_table, which brings an
 opt-out from the safety checks and adds a third to the download, so the week's ending is a plain table.
-It leaves widgets/toasts, since news belongs at the spot on the canvas where it happened.
+It leaves widgets/toasts, since news belongs at the spot on the canvas where it happened, and word
+of a lost night has to last just as long as its screen does.
