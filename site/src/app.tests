@@ -1,6 +1,7 @@
 import test_tabs { BrowserTab, becomes_true, css, open_tab, wait }
 import ./helpers {
-  color_on_bank, continue_week, is_inside, scoreboard, start_shift, week_json, window_box,
+  color_on_bank, continue_week, is_inside, scoreboard, start_shift, week_board, week_json,
+  window_box,
 }
 
 test "the dog starts at his post, and is dragged off it" with test_tabs {
@@ -114,7 +115,7 @@ fn fullest_night(has_touch: Bool) -> BrowserTab {
   strikers = ["gobble", "twig", "doze"]
   braid = twist[..] + twist + twist
   tab = continue_week(
-    week_json([15, 43, 43, 61], moods: "100,100,100", strikers: strikers, braid: braid),
+    week_json([15, 43, 43, 61], spent: 12, moods: "100,100,100", strikers: strikers, braid: braid),
     has_touch: has_touch,
   )
   tab.click("Start night 5")
@@ -162,6 +163,20 @@ test "a shift and the fullest night fit small phones and nearly square windows" 
   }
 
   expect tab.bounding_box(css("#bank")).width == 912.0
+}
+
+test "on a touch screen, the fullest night's picture has a known width in each layout"
+    with test_tabs {
+  tab = fullest_night(true)
+  expect week_board(tab)[2] == "155"
+  for (width, height, expected) in [
+    (568, 320, 240.0), (320, 454, 206.0), (375, 553, 337.0), (667, 375, 339.0), (700, 700, 533.0),
+    (960, 970, 889.0),
+  ] {
+    tab.resize(width, height)
+    error = tab.bounding_box(css("#bank")).width - expected
+    expect (width, height, error.abs() <= 1.0) == (width, height, true)
+  }
 }
 
 // The least that the picture's width may be. One above the controls spans the window, if that

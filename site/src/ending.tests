@@ -82,3 +82,25 @@ test "a best week that can't be read leaves the shifts' bests alone" {
   tab.reload()
   expect tab.texts(css(".best")) == ["Best 75%"] and tab.count(css(".best-week")) == 0
 }
+
+test "a first night that's left alone ends in a tie, a full braid and a dismissal" {
+  set_time_limit(120s)
+  tab = continue_week(
+    `{"seed":69,"worked":[],"spent_at_stall":0,"moods":[70,70,70],"strikers":[],"lessons":[],"braid":[]}`
+  )
+  tab.click("Start night 1")
+  tab.set_frame_rate(4)
+  expect becomes_true(80s, () => tab.is_visible(css(".report")))
+  expect tab.texts(css(".report h2")) == ["Hades is asking about cats."]
+  expect tab.texts(css(".tally dd")) == ["0 of 7", "0 of 3", "2 of 5", "13%"]
+  expect tab.is_visible("It’s the first thing that they’ve ever agreed on.")
+  expect week_board(tab)[2] == "7"
+  expect tab.texts(css(".braid li")) == [
+    "Doze over Twig", "Gobble over Doze", "Twig over Gobble", "Twig over Doze", "Doze over Gobble",
+    "Gobble over Doze",
+  ]
+
+  tab.click("See how the week went")
+  expect tab.is_visible("Dismissed on night 1") and tab.is_visible("The cat starts tomorrow.")
+  expect tab.is_visible("This week: 0 nights passed, 2 duties done.")
+}

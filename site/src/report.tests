@@ -42,6 +42,22 @@ test "the report tallies the duties, and names the head that got no attention" {
   expect tab.texts(css(".best")) == ["Best 20%"]
 }
 
+test "the report gives the neglected head's complaint, and working the shift again starts afresh" {
+  set_time_limit(120s)
+  tab = start_shift()
+  for key in ["2", "p"] { tab.press(key) }
+  wait(2s)
+  for key in ["1", "p"] { tab.press(key) }
+  wait_for_report(tab)
+  expect tab.is_visible("Doze felt the most neglected.")
+  expect tab.texts(css(".neglected small")) == ["Average mood 21%"]
+  expect tab.is_visible("He was only pretending to sleep, to see whether you’d notice.")
+
+  tab.click("Work it again")
+  expect scoreboard(tab) == ["0", "0", "1:15"] and tab.count(css(".braid li")) == 0
+  expect tab.texts(css(".gauge:first-child b")) == ["70%", "70%", "70%"]
+}
+
 test "a shared duty counts once, and the report says who helped" {
   set_time_limit(120s)
   tab = start_shift()
@@ -141,6 +157,7 @@ test "the hardest night runs to the bell, with every duty in the report" {
   expect becomes_true(110s, () => tab.is_visible(css(".report")))
   due = tab.texts(css(".tally div:not(.total) dd"))
   expect due[..2] == ["0 of 27", "0 of 12"] and due[2].ends_with(" of 16")
+  expect tab.texts(css(".report footer button")) == ["All shifts", "Work it again"]
 }
 
 test "the shift beside the menu starts again at its bell, with no report and no score" {

@@ -49,6 +49,19 @@ test "the stall shows a strike and the braid, and the night starts with both" {
   expect tab.texts(css(".gauge b")) == ["82%", "73%", "55%", "80%", "40%", "80%"]
 }
 
+test "each ware gives its price or says that there's no need, and only what's affordable is sold" {
+  tab = continue_week(
+    `{"seed":1,"worked":[{"score":100,"done":24,"unbraided":0,"neglected":["doze"]}],"spent_at_stall":0,"moods":[100,70,40],"strikers":["doze"],"lessons":[{"head":"twig","duty":"bark"}],"braid":[]}`
+  )
+  expect week_board(tab)[2] == "29"
+  expect tab.texts(css(".customer button small")) == [
+    "No need", "No need", "No need", "30 obols",
+    "5 obols", "No need", "30 obols", "No need",
+    "5 obols", "25 obols", "30 obols", "No need",
+  ]
+  expect on_offer(tab) == ["Supper for Twig", "Supper for Doze", "Peace offering for Doze"]
+}
+
 test "after a reload or giving up, the stall is as it was left, and so is the night" {
   set_time_limit(120s)
   tab = continue_week(week_json([15, 20, 20], strikers: ["doze"]))

@@ -1,4 +1,5 @@
 import ./rules/bank
+import ./rules/commands
 import ./rules/items { Item, ItemKind }
 import ./rules/terms { Terms }
 import ./rules/vector { Vector }
@@ -22,6 +23,39 @@ test "the words follow a skull from the throw to a forgetful head" {
   expect shift.order(:doze, :pat)
   run_until(edit shift, it => it.mind(:doze).is_idle())
   expect advice(shift) == "Doze still has the skull. Send him to the ferry with it."
+}
+
+test "the advice puts Heracles before a sneak, a sneak before a throw, and a throw before a shade" {
+  var shift = Shift { night: :first, timetable: [] }
+  shift.items.add(Item { kind: :cake, thrown_from: bank.ferry, position: bank.dish })
+  expect advice(shift).starts_with("All is quiet")
+  shift.walkers[0] = Walker(:shade, bank.jetty, [bank.gate])
+  expect advice(shift).starts_with("Drag a head to a shade")
+  shift.items.add(Item { kind: :skull, thrown_from: bank.ferry, position: bank.jetty })
+  expect advice(shift).starts_with("Charon wants that back.")
+  shift.walkers[1] = Walker(:robber, bank.jetty, [bank.gate])
+  expect advice(shift).starts_with("A sneak!")
+  shift.walkers[2] = Walker(:heracles, bank.jetty, [bank.gate])
+  expect advice(shift).starts_with("Heracles stops for nobody.")
+}
+
+test "a cake in the mouth isn't a throw to take back, and Charon pays nothing for it" {
+  var shift = Shift { night: :first, timetable: [], terms: Terms { opening_purse: 5 } }
+  shift.items.add(Item { kind: :cake, thrown_from: bank.ferry, position: bank.dish })
+  expect shift.order(:gobble, :item(0))
+  run_until(edit shift, it => it.items.held(:gobble) is not none)
+  expect status(shift, :gobble) == "Eating the honey cake"
+  expect commands.target_for(shift, :gobble, :fetch) is none
+
+  var with_skull = copy shift
+  with_skull.items.add(Item { kind: :skull, thrown_from: bank.ferry, position: bank.jetty })
+  expect commands.target_for(with_skull, :gobble, :fetch) == Target.item(1)
+
+  expect shift.order(:gobble, :ferry) and status(shift, :gobble) == "Sent to the ferry"
+  run_until(edit shift, it => not it.mind(:gobble).has_order())
+  expect shift.news.any(news => news.event == :eaten and news.position == bank.ferry)
+  expect shift.items.by_id.size == 0
+  expect shift.tally.all_due() == 0 and shift.purse() == 5
 }
 
 test "the advice names a head that's sulking" {
