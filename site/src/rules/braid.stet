@@ -48,11 +48,6 @@ pub spec fn after_passes(record: [Crossing], passed: [Head?; 3]) -> [Crossing] {
   after_pass(after_pass(after_pass(record, :gobble, passed[0]), :twig, passed[1]), :doze, passed[2])
 }
 
-// All that a tick may do to the record: each head in turn passes one other, or nobody.
-pub spec fn is_a_pass_each(before: Braid, after: Braid) -> Bool {
-  any passed: [Head?; 3] { after.crossings == after_passes(before.crossings, passed) }
-}
-
 // No neck gets any length back while the newest crossing is still in its place.
 pub spec fn only_undoing_restores(before: Braid, after: Braid) -> Bool {
   count = before.crossings.size

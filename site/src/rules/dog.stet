@@ -1,8 +1,6 @@
 // The whole animal: three heads that each strain toward something, and the body that they drag.
 import ./body { Body }
-import ./braid {
-  Crossing, after_pass, after_passes, displaced, is_a_pass_each, only_undoing_restores,
-}
+import ./braid { Crossing, after_pass, after_passes, displaced, only_undoing_restores }
 import ./cravings { Target }
 import ./heads { Head }
 import ./necks { Bearing, Necks, widest_bearing }
@@ -42,7 +40,8 @@ pub fn Dog.touches(self, head: Head, point: Vector) -> Bool {
   @position(head).distance_to(point) <= head_length
 }
 
-// The record has changed only by passes between heads who had settled.
+// All that a tick may do to the record: each head in turn passes one other, whom he has settled
+// with, or nobody.
 pub spec fn does_not_flicker(before: Dog, after: Dog) -> Bool {
   any passed: [Head?; 3] {
     after.necks.braid.crossings == after_passes(before.necks.braid.crossings, passed)
@@ -52,7 +51,6 @@ pub spec fn does_not_flicker(before: Dog, after: Dog) -> Bool {
 
 // Takes one tick, given an aim for each head.
 pub fn Dog.advance(edit self, aims: [Aim]) {
-  claim is_a_pass_each(old @necks.braid, @necks.braid)
   claim only_undoing_restores(old @necks.braid, @necks.braid)
   claim does_not_flicker(old self, self)
   claim every head: Head { @settling.targets[Int(head)] == aims[Int(head)].target }

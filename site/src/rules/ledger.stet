@@ -48,6 +48,12 @@ pub spec fn balances(before: Shift, after: Shift) -> Bool {
   }
 }
 
+// The prover chains a tick's steps with this by itself.
+pub proof fn still_balances(start: Shift, before: Shift, after: Shift) {
+  about balances(start, before), balances(before, after)
+  claim if balances(start, before) and balances(before, after) { balances(start, after) }
+}
+
 spec fn is_impostor(cue: Cue?) -> Bool {
   cue?.entrance is some(:walker(walker)) and walker.role == :impostor
 }

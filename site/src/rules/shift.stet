@@ -1,6 +1,6 @@
 // One shift at the gate: everything that's on the bank, and how a tick moves it on.
 import ./bank { ticks_a_second }
-import ./braid { is_a_pass_each, only_undoing_restores }
+import ./braid { only_undoing_restores }
 import ./cravings { Target }
 import ./dog { Dog }
 import ./heads { Head }
@@ -14,6 +14,7 @@ import ./tally { Duty, Tally }
 import ./targets
 import ./teamwork
 import ./terms { Terms, peace_price }
+import ./tick_rules { has_had_turn, keeps_his_own }
 import ./vector { Vector, polar }
 import ./walkers { Walker }
 import ./work
@@ -199,157 +200,51 @@ pub fn Shift.make_peace(edit self, head: Head) -> Bool {
   true
 }
 
+// Takes one tick. tick_rules.stet spells out the rules that are only named here.
 pub fn Shift.advance(edit self) {
-  spec record = old @dog.necks.braid.crossings
-  claim if old @is_over() { identical(self, old self) }
-  claim identical(@timetable, old @timetable) and @night == old @night
-  claim identical(@terms, old @terms)
+  // The clock and the timetable.
+  spec is_running = not old @is_over()
+  claim if is_running { @tick == old @tick + 1 } else { identical(self, old self) }
+  claim tick_rules.keeps_the_nights_terms(old self, self)
+  claim if is_running { tick_rules.has_all_that_is_due(self) }
 
-  // The record of crossings changes only as heads pass each other.
+  // The necks.
+  spec heads_work = is_running and not old @is_unbraiding
+  spec heads_unbraid = is_running and old @is_unbraiding
   claim only_undoing_restores(old @dog.necks.braid, @dog.necks.braid)
-  claim if not old @is_over() and not old @is_unbraiding {
-    is_a_pass_each(old @dog.necks.braid, @dog.necks.braid)
-  }
+  claim if heads_work { tick_rules.crosses_without_flicker(old self, self) }
+  claim if heads_unbraid { tick_rules.unbraids_newest_first(old self, self) }
+  claim if heads_unbraid { tick_rules.unbraids_to_the_end(old self, self) }
 
-  // Two heads who keep their targets never flicker between crossed and uncrossed.
-  claim if not old @is_over() and not old @is_unbraiding {
-    dog.does_not_flicker(old @dog, @dog)
-      and every head: Head { @dog.settling.targets[Int(head)] == @mind(head).job?.target }
-  }
-
-  // Unbraiding makes no crossing, and takes out only the newest.
-  claim if old @is_unbraiding and @dog.necks.braid.crossings != record {
-    @dog.necks.braid.crossings == record[..record.size - 1]
-  }
-
-  // It never gets stuck, and it goes on until the last crossing is out or the purse is empty.
-  claim if old @is_unbraiding and not old @is_over() {
-    @is_unbraiding == (not @dog.necks.braid.crossings.is_empty() and @can_afford_unbraiding())
-      and (record.is_empty() or dog.is_less_tangled(old @dog.necks, @dog.necks))
-  }
-
-  // Each crossing that Unbraid takes out is charged for, and no other is.
-  claim @unbraided
-    == old @unbraided
-      + if old @is_unbraiding { record.size - @dog.necks.braid.crossings.size } else { 0 }
-
-  // It never takes more than the purse holds.
+  // The purse.
+  claim tick_rules.charges_only_for_unbraid(old self, self)
   claim if old @is_solvent() { @is_solvent() } by { tally.done_stays_done(old @tally, @tally) }
 
-  // A tick takes just one off each wait, whatever else happens in it.
-  claim if not old @is_over() {
-    @tick == old @tick + 1 and every head: Head {
-      @mind(head).waking_left == max(old @mind(head).waking_left - 1, 0)
-    }
-  }
+  // The heads.
+  claim if is_running { tick_rules.shortens_each_waking(old self, self) }
+  claim tick_rules.waking_heads_sit_out(old self, self)
+  claim before Dog.advance(_, aims) { tick_rules.waking_heads_do_not_pull(old self, aims) }
+  claim if heads_work { tick_rules.all_have_had_turns(old self, self) }
+  claim tick_rules.minds_still_make_sense(old self, self)
+  claim if is_running { tick_rules.moods_move_on(old self, self) }
 
-  // Until the wait is over, a head neither works nor pulls, and keeps his order for later.
-  claim every head: Head {
-    if old @mind(head).is_waking() { sits_out(old self, self, head) }
-  }
-
-  claim before Dog.advance(_, aims) {
-    every head: Head {
-      if old @mind(head).is_waking() { aims[Int(head)].point is none }
-    }
-  }
-
-  // Every idle head is asked, and one that's waiting for an order gets a tick nearer to that.
-  claim if not old @is_over() and not old @is_unbraiding {
-    every head: Head { has_had_turn(old self, self, head) }
-  }
-
-  claim every head: Head {
-    if old @mind(head).makes_sense() { @mind(head).makes_sense() }
-  }
-
-  // Only finishing an order lifts a mood, and each mood is read once a second for the report.
-  claim if not old @is_over() {
-    every head: Head { has_mood_moved_on(old @mind(head), @mind(head), @tick) }
-  }
-
-  // Each duty is tallied once.
-  claim if ledger.is_in_order(old self) { ledger.is_in_order(self) }
+  // The duties: each is tallied once, strikers strike, and Heracles takes two.
   claim @tally.extends(old @tally)
-
+  claim if ledger.is_in_order(old self) { ledger.is_in_order(self) }
   claim strikes.hold(old self, self)
-
-  // One head alone never wears Heracles down.
   claim if ledger.knows_who_is_who(old self) { teamwork.heracles_takes_two(old self, self) }
-
-  // Everything that's due by now has come in.
-  claim if not old @is_over() and @timetable.get(@next_cue) is some(cue) { cue.tick > @tick }
 
   if @is_over() { return }
   @tick += 1
-  oldest = @tick - news_ticks
-  @news.retain(news => news.tick > oldest)
+  @forget_old_news()
   @sink_moods()
   @take_cues()
-
-  // The heads that can bark in their turns are those that could when the tick began.
-  prove if ledger.knows_who_is_who(old self) {
-    every id, _ in old @walkers {
-      every head: Head {
-        teamwork.is_at(self, head, id) == teamwork.is_at(old self, head, id)
-      }
-    }
-  }
-
   if not @is_unbraiding { @take_turns() }
-  prove if ledger.knows_who_is_who(old self) { teamwork.heracles_takes_two(old self, self) }
-  prove strikes.hold(old self, self)
-
-  // Saying these here, and again before the bell, cuts the proof from a minute to seconds.
-  prove if not old @is_unbraiding {
-    every head: Head { has_had_turn(old self, self, head) }
-  }
-
-  prove if ledger.knows_who_is_who(old self) { ledger.balances(old self, self) }
   @move_dog()
   @move_items()
   @move_walkers()
   @come_round()
-  prove if not old @is_unbraiding {
-    every head: Head { has_had_turn(old self, self, head) }
-  }
-
-  prove if ledger.knows_who_is_who(old self) { ledger.balances(old self, self) }
-  prove if ledger.is_in_order(old self) {
-    every duty: Duty {
-      @tally.due(duty) + ledger.still_open(self, duty) == ledger.come_up(self, duty)
-    }
-  }
-
   if @is_over() { @close_gate() }
-}
-
-spec fn has_mood_moved_on(before: Mind, after: Mind, tick: Int) -> Bool {
-  (if after.mood.is_above(before.mood) { before.has_order() and after.job is none })
-    and after.mood.history.size == before.mood.history.size + Int(tick % 60 == 0)
-}
-
-spec fn has_had_turn(before: Shift, after: Shift, head: Head) -> Bool {
-  mind = before.mind(head)
-  if mind.pause_left > 0 { return after.mind(head).pause_left == mind.pause_left - 1 }
-  if mind.is_idle() and not mind.is_waking() {
-    targets.has_chosen(before, after, head)
-  } else {
-    true
-  }
-}
-
-// This head's job, mouth and share of the tally are as they were.
-pub spec fn sits_out(before: Shift, after: Shift, head: Head) -> Bool {
-  after.mind(head).job == before.mind(head).job
-    and after.mind(head).activity == before.mind(head).activity
-    and keeps_his_own(before, after, head)
-}
-
-// His mouth and his share of the tally are as they were.
-pub spec fn keeps_his_own(before: Shift, after: Shift, head: Head) -> Bool {
-  after.items.held_id(head) == before.items.held_id(head)
-    and after.tally.done_by(head) == before.tally.done_by(head)
 }
 
 pub fn Shift.announce(edit self, event: Event, position: Vector) {
@@ -367,6 +262,13 @@ pub fn Shift.settle(
   @announce(if done_by is none { :missed(duty) } else { :done(duty) }, position)
 }
 
+fn Shift.forget_old_news(edit self) {
+  claim identical(self, Shift { ..old self, news: @news })
+
+  oldest = @tick - news_ticks
+  @news.retain(news => news.tick > oldest)
+}
+
 fn Shift.sink_moods(edit self) {
   claim identical(self, Shift { ..old self, minds: @minds })
   claim every head: Head {
@@ -374,34 +276,29 @@ fn Shift.sink_moods(edit self) {
       and @mind(head).waking_left == old @mind(head).waking_left
   }
 
-  claim every head: Head {
-    not @mind(head).mood.is_above(old @mind(head).mood)
-      and has_mood_moved_on(old @mind(head), @mind(head), @tick)
-  }
+  claim every head: Head { not @mind(head).mood.is_above(old @mind(head).mood) }
+  claim tick_rules.moods_move_on(old self, self)
+  claim teamwork.keeps_each_team(old self, self)
 
   for edit mind in @minds { mind.mood.advance(@tick) }
 }
 
 fn Shift.come_round(edit self) {
   claim identical(self, Shift { ..old self, minds: @minds })
-  claim every head: Head {
-    @mind(head).thinks_as(old @mind(head))
-      and @mind(head).waking_left == max(old @mind(head).waking_left - 1, 0)
-  }
-
+  claim tick_rules.shortens_each_waking(old self, self)
+  claim tick_rules.leaves_the_heads_alone(old self, self)
   claim every head: Head { identical(@mind(head).mood, old @mind(head).mood) }
+  claim ledger.balances(old self, self)
 
   for edit mind in @minds { mind.come_round() }
 }
 
 fn Shift.take_turns(edit self) {
   claim work.moves_nothing(old self, self)
-  claim every head: Head {
-    @mind(head).waking_left == old @mind(head).waking_left
-      and if old @mind(head).is_waking() { sits_out(old self, self, head) }
-  }
-
-  claim every head: Head { has_had_turn(old self, self, head) }
+  claim every head: Head { @mind(head).waking_left == old @mind(head).waking_left }
+  claim tick_rules.waking_heads_sit_out(old self, self)
+  claim tick_rules.all_have_had_turns(old self, self)
+  claim tick_rules.minds_still_make_sense(old self, self)
   claim every head: Head {
     mind = old @mind(head)
     @mind(head).mood.history == mind.mood.history
@@ -411,9 +308,6 @@ fn Shift.take_turns(edit self) {
   // Whoever is still on a duty when it's done is thanked once, and no other head is.
   claim every head: Head { teamwork.has_had_his_due(old self, self, head) }
   claim teamwork.heracles_takes_two(old self, self) and teamwork.only_wears_down(old self, self)
-  claim every head: Head {
-    if old @mind(head).makes_sense() { @mind(head).makes_sense() }
-  }
 
   claim ledger.balances(old self, self) and @tally.extends(old @tally)
   claim if ledger.knows_who_is_who(old self) { ledger.knows_who_is_who(self) }
@@ -451,7 +345,8 @@ fn Shift.take_cues(edit self) {
   })
 
   claim every head: Head { @items.held_id(head) == old @items.held_id(head) }
-  claim if @timetable.get(@next_cue) is some(cue) { cue.tick > @tick }
+  claim tick_rules.has_all_that_is_due(self)
+  claim if ledger.knows_who_is_who(old self) { teamwork.keeps_each_team(old self, self) }
   claim every id, walker in old @walkers {
     if id < old @next_cue { identical(@walkers.get(id), some(walker)) }
   }
@@ -482,15 +377,10 @@ fn Shift.move_dog(edit self) {
     news: @news,
   })
 
-  spec record = old @dog.necks.braid.crossings
-  claim if old @is_unbraiding and @dog.necks.braid.crossings != record {
-    not record.is_empty() and @dog.necks.braid.crossings == record[..record.size - 1]
-  }
-
-  claim if old @is_unbraiding {
-    @is_unbraiding == (not @dog.necks.braid.crossings.is_empty() and @can_afford_unbraiding())
-      and (record.is_empty() or dog.is_less_tangled(old @dog.necks, @dog.necks))
-  }
+  claim if old @is_unbraiding { tick_rules.unbraids_newest_first(old self, self) }
+  claim if old @is_unbraiding { tick_rules.unbraids_to_the_end(old self, self) }
+  claim tick_rules.leaves_the_heads_alone(old self, self)
+  claim ledger.balances(old self, self)
 
   before = @dog.necks.braid.crossings.size
   if @is_unbraiding {
@@ -511,9 +401,7 @@ fn Shift.move_dog(edit self) {
 fn Shift.move_items(edit self) {
   claim identical(self, Shift { ..old self, items: @items, tally: @tally, news: @news })
   claim ledger.balances(old self, self) and @tally.extends(old @tally)
-  claim targets.has_nothing_new(old self, self)
-  claim every head: Head { sits_out(old self, self, head) }
-  claim strikes.credits_nobody(old self, self)
+  claim tick_rules.leaves_the_heads_alone(old self, self)
 
   mouths = Head.all.map(head => {
     bank.on_dry_land(@dog.position(head) + polar(@dog.direction(head), dog.stand_off))
@@ -534,9 +422,7 @@ fn Shift.move_walkers(edit self) {
   claim identical(self, Shift { ..old self, walkers: @walkers, tally: @tally, news: @news })
   claim ledger.balances(old self, self) and @tally.extends(old @tally)
   claim if ledger.knows_who_is_who(old self) { ledger.knows_who_is_who(self) }
-  claim targets.has_nothing_new(old self, self)
-  claim every head: Head { sits_out(old self, self, head) }
-  claim strikes.credits_nobody(old self, self)
+  claim tick_rules.leaves_the_heads_alone(old self, self)
   claim every id, walker in @walkers { old @walkers.get(id)?.effort_left == walker.effort_left }
 
   for _, edit walker in @walkers { walker.advance() }
@@ -575,8 +461,7 @@ fn Shift.close_gate(edit self) {
     @tally.due(duty) == old @tally.due(duty) + ledger.still_open(self, duty)
   }
 
-  claim every head: Head { sits_out(old self, self, head) }
-  claim strikes.credits_nobody(old self, self)
+  claim tick_rules.leaves_the_heads_alone(old self, self)
 
   walkers = @walkers.values()
   for i, walker in walkers {

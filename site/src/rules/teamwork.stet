@@ -124,3 +124,11 @@ pub spec fn keeps_at_it(before: Shift, after: Shift, head: Head) -> Bool {
     and (ticks_spent(now) == ticks_spent(was)
       or (ticks_spent(now) > ticks_spent(was) and is_at(before, head, id)))
 }
+
+// As many heads can get at each walker as could before, which holds until the turns begin.
+pub spec fn keeps_each_team(before: Shift, after: Shift) -> Bool {
+  every id, _ in before.walkers {
+    Head.all.count(head => is_at(after, head, id))
+      == Head.all.count(head => is_at(before, head, id))
+  }
+}

@@ -6,11 +6,12 @@ import ./heads { Head }
 import ./items { ItemKind }
 import ./ledger
 import ./mind { Activity, Job }
-import ./shift { Shift, keeps_his_own, sits_out }
+import ./shift { Shift }
 import ./strikes
 import ./tally { Duty }
 import ./targets
 import ./teamwork
+import ./tick_rules { keeps_his_own, sits_out }
 
 const meal_ticks = 100
 const nap_ticks = 180
