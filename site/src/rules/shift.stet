@@ -15,6 +15,7 @@ import ./targets
 import ./teamwork
 import ./terms { Terms, peace_price }
 import ./tick_rules { has_had_turn, keeps_his_own }
+import ./turn_rules
 import ./vector { Vector, polar }
 import ./walkers { Walker }
 import ./work
@@ -278,7 +279,7 @@ fn Shift.sink_moods(edit self) {
 
   claim every head: Head { not @mind(head).mood.is_above(old @mind(head).mood) }
   claim tick_rules.moods_move_on(old self, self)
-  claim teamwork.keeps_each_team(old self, self)
+  claim teamwork.no_team_grows(old self, self)
 
   for edit mind in @minds { mind.mood.advance(@tick) }
 }
@@ -294,15 +295,13 @@ fn Shift.come_round(edit self) {
 }
 
 fn Shift.take_turns(edit self) {
-  claim work.moves_nothing(old self, self)
+  claim turn_rules.moves_nothing(old self, self)
   claim every head: Head { @mind(head).waking_left == old @mind(head).waking_left }
   claim tick_rules.waking_heads_sit_out(old self, self)
   claim tick_rules.all_have_had_turns(old self, self)
   claim tick_rules.minds_still_make_sense(old self, self)
   claim every head: Head {
-    mind = old @mind(head)
-    @mind(head).mood.history == mind.mood.history
-      and (identical(@mind(head).mood, mind.mood) or (mind.has_order() and @mind(head).job is none))
+    turn_rules.is_cheered_only_by_finishing(old self, self, head)
   }
 
   // Whoever is still on a duty when it's done is thanked once, and no other head is.
@@ -323,9 +322,12 @@ fn Shift.take_turns(edit self) {
       }
     }
 
+    invariant tick_rules.waking_heads_sit_out(old self, self)
+    invariant tick_rules.minds_still_make_sense(old self, self)
     invariant teamwork.only_wears_down(old self, self)
     invariant every other: Head { teamwork.keeps_at_it(old self, self, other) }
     invariant every other: Head { teamwork.has_had_his_due(old self, self, other) }
+    invariant teamwork.no_team_grows(old self, self)
     invariant teamwork.heracles_takes_two(old self, self)
     invariant strikes.hold(old self, self)
 
@@ -346,7 +348,7 @@ fn Shift.take_cues(edit self) {
 
   claim every head: Head { @items.held_id(head) == old @items.held_id(head) }
   claim tick_rules.has_all_that_is_due(self)
-  claim if ledger.knows_who_is_who(old self) { teamwork.keeps_each_team(old self, self) }
+  claim if ledger.knows_who_is_who(old self) { teamwork.no_team_grows(old self, self) }
   claim every id, walker in old @walkers {
     if id < old @next_cue { identical(@walkers.get(id), some(walker)) }
   }

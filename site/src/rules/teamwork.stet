@@ -125,10 +125,10 @@ pub spec fn keeps_at_it(before: Shift, after: Shift, head: Head) -> Bool {
       or (ticks_spent(now) > ticks_spent(was) and is_at(before, head, id)))
 }
 
-// As many heads can get at each walker as could before, which holds until the turns begin.
-pub spec fn keeps_each_team(before: Shift, after: Shift) -> Bool {
+// No more heads are at any walker than were before, which holds until the dog moves.
+pub spec fn no_team_grows(before: Shift, after: Shift) -> Bool {
   every id, _ in before.walkers {
     Head.all.count(head => is_at(after, head, id))
-      == Head.all.count(head => is_at(before, head, id))
+      <= Head.all.count(head => is_at(before, head, id))
   }
 }

@@ -4,14 +4,14 @@ import ./cravings { Target }
 import ./dog { Aim }
 import ./heads { Head }
 import ./items { ItemKind }
-import ./ledger
 import ./mind { Activity, Job }
 import ./shift { Shift }
 import ./strikes
 import ./tally { Duty }
 import ./targets
 import ./teamwork
-import ./tick_rules { keeps_his_own, sits_out }
+import ./tick_rules { sits_out }
+import ./turn_rules
 
 const meal_ticks = 100
 const nap_ticks = 180
@@ -76,92 +76,34 @@ fn strength(shift: Shift, head: Head, job: Job) -> F64 {
   craving_strength(craving) * if shift.mind(head).mood.is_sulking() { sulky_strength } else { 1.0 }
 }
 
-// Neither the dog nor the clock has moved.
-pub spec fn moves_nothing(before: Shift, after: Shift) -> Bool {
-  identical(after, Shift {
-    ..before,
-    minds: after.minds,
-    items: after.items,
-    walkers: after.walkers,
-    tally: after.tally,
-    news: after.news,
-    unmasked: after.unmasked,
-  })
-}
-
-// The tally has one more entry at most, which this head has earned.
-spec fn is_own_work(before: Shift, after: Shift, head: Head) -> Bool {
-  after.tally == before.tally
-    or (after.tally.entries.last() is some(entry)
-      and after.tally.entries == before.tally.entries + [entry]
-      and ledger.has_earned(before, head, entry))
-}
-
 pub fn take_turn(edit shift: Shift, head: Head) {
-  claim moves_nothing(old shift, shift)
+  claim turn_rules.hold(old shift, shift, head)
+  claim turn_rules.moves_nothing(old shift, shift)
 
-  // It's no other head's turn, though a helper may be thanked, and it doesn't touch the wait.
-  claim every other: Head { other == head or teamwork.stands_by(old shift, shift, other) }
-  claim every other: Head { other == head or keeps_his_own(old shift, shift, other) }
-  claim shift.mind(head).waking_left == (old shift).mind(head).waking_left
-
-  // A striker does nothing that he refuses. If that's what his order has become, it just ends.
-  claim strikes.hold(old shift, shift)
-  claim if (old shift).mind(head).job is some(job)
-      and (old shift).mind(head).is_carrying_out(job.target)
-      and targets.refuses(old shift, head, job.target) {
-    identical(shift, Shift { ..old shift, minds: shift.minds })
-      and shift.mind(head).job is none
-      and identical(shift.mind(head).mood, (old shift).mind(head).mood)
-  }
-
-  // He keeps the rules on sharing a walker.
-  claim teamwork.has_had_his_due(old shift, shift, head)
-  claim teamwork.keeps_at_it(old shift, shift, head)
-  claim teamwork.only_wears_down(old shift, shift)
-  claim teamwork.heracles_takes_two(old shift, shift)
-
-  // An idle head goes for his favorite. He's left with no job only by using something up at once.
+  // He stays sensible, and only finishing an order changes his mood.
   spec mind = (old shift).mind(head)
-  claim if mind.is_idle() and not mind.is_waking() {
-    if shift.mind(head).job is some(job) {
-      not job.is_ordered
-        and targets.is_favorite(old shift, head, job.target)
-        and targets.lure(old shift, head, job.target) == job.lure
-    } else {
-      shift.items.by_id.size == (old shift).items.by_id.size - 1
-    }
-  }
-
-  claim targets.has_nothing_new(old shift, shift)
-  claim if mind.is_idle() and not mind.is_waking() {
-    targets.has_chosen(old shift, shift, head)
-  } by {
-    targets.favorite_is_chosen(old shift, shift, head)
-  }
+  claim if mind.makes_sense() { shift.mind(head).makes_sense() }
+  claim turn_rules.is_cheered_only_by_finishing(old shift, shift, head)
 
   // The wait for an order runs down.
   claim if mind.pause_left > 0 {
     shift.mind(head).pause_left == mind.pause_left - 1 and shift.mind(head).job == mind.job
   }
 
-  claim if mind.makes_sense() { shift.mind(head).makes_sense() }
-
-  // Only finishing an order changes his mood.
-  claim shift.mind(head).mood.history == mind.mood.history
-  claim identical(shift.mind(head).mood, mind.mood)
-    or (mind.has_order() and shift.mind(head).job is none)
-
-  // He settles one duty at most, which is then no longer open.
-  claim ledger.balances(old shift, shift)
-  claim is_own_work(old shift, shift, head)
-  claim teamwork.tallies_helpers(old shift, shift, head)
-  claim if ledger.knows_who_is_who(old shift) { ledger.knows_who_is_who(shift) }
-
-  // A head that's waking does no work.
-  claim if (old shift).mind(head).is_waking() {
+  // A head that's waking does no work, and wakes no sooner for his turn.
+  claim shift.mind(head).waking_left == mind.waking_left
+  claim if mind.is_waking() {
     identical(shift, Shift { ..old shift, minds: shift.minds }) and sits_out(old shift, shift, head)
   }
+
+  // An idle head goes for his favorite.
+  spec is_choosing = mind.is_idle() and not mind.is_waking()
+  claim if is_choosing { turn_rules.goes_for_his_favorite(old shift, shift, head) }
+  claim if is_choosing { targets.has_chosen(old shift, shift, head) } by {
+    targets.favorite_is_chosen(old shift, shift, head)
+  }
+
+  claim turn_rules.drops_an_order_he_refuses(old shift, shift, head)
 
   if shift.mind(head).pause_left > 0 {
     shift.mind(head).wait_a_tick()
@@ -208,6 +150,8 @@ fn use_target(edit shift: Shift, head: Head, job: Job) {
   proved require not shift.mind(head).is_waking()
   proved require targets.lure(shift, head, job.target) is not none
   proved require not (job.is_ordered and targets.refuses(shift, head, job.target))
+  claim turn_rules.hold(old shift, shift, head)
+  claim turn_rules.is_cheered_only_by_finishing(old shift, shift, head)
 
   // A head that wasn't sent stays on his job, unless he uses something up.
   claim if not job.is_ordered {
@@ -220,23 +164,6 @@ fn use_target(edit shift: Shift, head: Head, job: Job) {
           or (job.target is :item(_) and job.ticks > 0))
     }
   }
-
-  claim targets.has_nothing_new(old shift, shift)
-
-  // These are take_turn's own claims, which are quicker to prove a function at a time.
-  claim strikes.hold(old shift, shift)
-  claim every other: Head { other == head or keeps_his_own(old shift, shift, other) }
-  claim every other: Head { other == head or teamwork.stands_by(old shift, shift, other) }
-  claim teamwork.has_had_his_due(old shift, shift, head)
-  claim teamwork.keeps_at_it(old shift, shift, head)
-  claim teamwork.only_wears_down(old shift, shift)
-  claim teamwork.heracles_takes_two(old shift, shift)
-  claim teamwork.tallies_helpers(old shift, shift, head)
-  claim ledger.balances(old shift, shift)
-  claim if ledger.knows_who_is_who(old shift) { ledger.knows_who_is_who(shift) }
-  claim is_own_work(old shift, shift, head)
-  claim identical(shift.mind(head).mood, (old shift).mind(head).mood)
-    or (job.is_ordered and shift.mind(head).job is none)
 
   // Whatever he was doing before, he's now doing something that suits his target.
   spec mind = (old shift).mind(head)
@@ -301,25 +228,13 @@ fn hand_back(edit shift: Shift, head: Head) {
   finish(edit shift, head)
 }
 
+// This is the only part of a turn that touches a walker or another head.
 fn confront(edit shift: Shift, head: Head, id: Int) {
   proved require teamwork.is_at(shift, head, id)
   proved require shift.walkers.get(id) is some(found)
     and not shift.terms.is_refused(head, found.role.duty)
-  claim strikes.hold(old shift, shift)
-
-  // This is the only part of a turn that touches a walker or another head.
-  claim every other: Head { other == head or teamwork.stands_by(old shift, shift, other) }
-  claim teamwork.has_had_his_due(old shift, shift, head)
-  claim teamwork.keeps_at_it(old shift, shift, head)
-  claim teamwork.only_wears_down(old shift, shift)
-  claim teamwork.heracles_takes_two(old shift, shift)
-  claim ledger.balances(old shift, shift)
-  claim if ledger.knows_who_is_who(old shift) { ledger.knows_who_is_who(shift) }
-  claim every other: Head { other == head or keeps_his_own(old shift, shift, other) }
-  claim targets.has_nothing_new(old shift, shift)
+  claim turn_rules.hold(old shift, shift, head)
   claim shift.mind(head).makes_sense()
-  claim teamwork.tallies_helpers(old shift, shift, head)
-  claim is_own_work(old shift, shift, head)
 
   var walker = shift.walkers.get(id) else return
   duty = walker.role.duty
