@@ -1,8 +1,9 @@
 import test_tabs { open_tab }
+import ./rules/fixtures { quiet_shift }
 import ./rules/vector { Vector }
 
 test "news is heard once, in the tick that it happens" {
-  var shift = Shift { night: :first, timetable: [] }
+  var shift = quiet_shift()
   shift.announce(:done(:sniff), Vector {})
   expect tones_for(shift).map(tone => tone.from) == [587.0, 784.0]
   shift.advance()

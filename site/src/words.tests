@@ -1,16 +1,12 @@
 import ./rules/bank
 import ./rules/commands
+import ./rules/fixtures { quiet_shift, run_until }
 import ./rules/items { Item, ItemKind }
-import ./rules/terms { Terms }
 import ./rules/vector { Vector }
 import ./rules/walkers { Walker }
 
-fn run_until(edit shift: Shift, is_done: fn(Shift) -> Bool) {
-  while not is_done(shift) and not shift.is_over() { shift.advance() }
-}
-
 test "the words follow a skull from the throw to a forgetful head" {
-  var shift = Shift { night: :first, timetable: [] }
+  var shift = quiet_shift()
   expect advice(shift).starts_with("All is quiet")
   position = Vector { x: 700.0, y: 550.0 }
   shift.items.add(Item { kind: :skull, thrown_from: bank.ferry, position })
@@ -26,7 +22,7 @@ test "the words follow a skull from the throw to a forgetful head" {
 }
 
 test "the advice puts Heracles before a sneak, a sneak before a throw, and a throw before a shade" {
-  var shift = Shift { night: :first, timetable: [] }
+  var shift = quiet_shift()
   shift.items.add(Item { kind: :cake, thrown_from: bank.ferry, position: bank.dish })
   expect advice(shift).starts_with("All is quiet")
   shift.walkers[0] = Walker(:shade, bank.jetty, [bank.gate])
@@ -40,7 +36,7 @@ test "the advice puts Heracles before a sneak, a sneak before a throw, and a thr
 }
 
 test "a cake in the mouth isn't a throw to take back, and Charon pays nothing for it" {
-  var shift = Shift { night: :first, timetable: [], terms: Terms { opening_purse: 5 } }
+  var shift = quiet_shift(purse: 5)
   shift.items.add(Item { kind: :cake, thrown_from: bank.ferry, position: bank.dish })
   expect shift.order(:gobble, :item(0))
   run_until(edit shift, it => it.items.held(:gobble) is not none)
@@ -59,14 +55,14 @@ test "a cake in the mouth isn't a throw to take back, and Charon pays nothing fo
 }
 
 test "the advice names a head that's sulking" {
-  var shift = Shift { night: :first, timetable: [] }
+  var shift = quiet_shift()
   expect shift.order(:gobble, :pat) and shift.order(:twig, :pat)
   run_until(edit shift, it => it.tick == 28 * 60)
   expect advice(shift).starts_with("Doze is sulking")
 }
 
 test "Gobble isn't said to beg Charon while he waits under a falling cake" {
-  var shift = Shift { night: :first, timetable: [] }
+  var shift = quiet_shift()
   run_until(edit shift, it => status(it, :gobble) == "Licking the dish")
   shift.items.add(Item { kind: :cake, thrown_from: Vector {}, position: bank.dish })
   shift.advance()
@@ -74,7 +70,7 @@ test "Gobble isn't said to beg Charon while he waits under a falling cake" {
 }
 
 test "a head who barks at Heracles is said to need help, for just as long as he's the only one" {
-  var shift = Shift { night: :heroes, timetable: [] }
+  var shift = quiet_shift(night: :heroes)
   shift.walkers[0] = Walker(:heracles, Vector { x: 400.0, y: 400.0 }, [bank.gate])
   shift.walkers[1] = Walker(:robber, Vector { x: 400.0, y: 300.0 }, [bank.gate])
   expect shift.order(:doze, :walker(0)) and shift.order(:gobble, :walker(1))
@@ -93,8 +89,8 @@ test "a head who barks at Heracles is said to need help, for just as long as he'
 }
 
 // A shift in which the only thing to do is this head's trade.
-fn with_work_for(head: Head, terms: Terms) -> Shift {
-  var shift = Shift { night: :first, timetable: [], terms }
+fn with_work_for(head: Head, strikers: List<Head> = [], purse: Int? = none) -> Shift {
+  var shift = quiet_shift(purse: purse, strikers: strikers)
   match head {
     :gobble => shift.walkers[0] = Walker(:shade, bank.jetty, [bank.gate])
     :twig => shift.items.add(Item { kind: :skull, thrown_from: bank.ferry, position: bank.jetty })
@@ -106,13 +102,13 @@ fn with_work_for(head: Head, terms: Terms) -> Shift {
 
 test "the advice recommends a head for his trade, unless he's on strike" (strikers: List<Head>) {
   for head in Head.all {
-    said = advice(with_work_for(head, Terms { strikers }))
+    said = advice(with_work_for(head, strikers: strikers))
     expect said.contains(head.title) == not strikers.has(head)
   }
 }
 
 test "the advice explains a refusal for two seconds" {
-  var shift = with_work_for(:doze, Terms { strikers: [:doze] })
+  var shift = with_work_for(:doze, strikers: [:doze])
   expect not shift.order(:doze, :walker(0))
   expect advice(shift) == "Doze is on strike, and won’t bark."
   run_until(edit shift, it => it.tick == 120)
@@ -121,14 +117,14 @@ test "the advice explains a refusal for two seconds" {
 
 test "once peace is made, the advice forgets that head's refusal and recommends him again" {
   head = each(Head.gobble, Head.twig, Head.doze)
-  var shift = with_work_for(head, Terms { opening_purse: 25, strikers: [head] })
+  var shift = with_work_for(head, strikers: [head], purse: 25)
   expect not shift.order(head, if head == :twig { :item(0) } else { :walker(0) })
   expect advice(shift).contains("on strike") and shift.make_peace(head)
-  expect advice(shift) == advice(with_work_for(head, Terms {}))
+  expect advice(shift) == advice(with_work_for(head))
 }
 
 test "the advice doesn't urge an Unbraid that the purse can't pay for" {
-  var shift = Shift { night: :first, timetable: [], terms: Terms { opening_purse: 1 } }
+  var shift = quiet_shift(purse: 1)
   for head in [Head.gobble, :twig, :gobble, :twig] { shift.dog.necks.swing(head, 400, true) }
   expect advice(shift) == "The braid has eaten up their necks. Unbraid them!"
   shift.terms.opening_purse = 0
@@ -146,7 +142,7 @@ test "left alone, Twig fetches sticks, and the advice never says that he still h
 }
 
 test "it does say so of Gobble, who's called off and goes idle with a stick" {
-  var shift = Shift { night: :first, timetable: [] }
+  var shift = quiet_shift()
   shift.items.add(Item { kind: :stick, thrown_from: bank.ferry, position: bank.dish })
   expect shift.order(:gobble, :item(0)) and shift.order(:twig, :spot(300, 370))
   run_until(edit shift, it => it.items.held(:gobble) is not none)
@@ -160,7 +156,7 @@ test "whoever holds whatever, the advice asks for it back only if he won't take 
   kind: ItemKind,
   is_patted: Bool,
 ) {
-  var shift = Shift { night: :first, timetable: [] }
+  var shift = quiet_shift()
   shift.items.add(Item { kind, thrown_from: bank.ferry, position: bank.post, flight_left: 0 })
   expect shift.items.pick_up(head, 0)
   if is_patted { expect shift.order(head, :pat) }

@@ -1,4 +1,5 @@
 import ../rules/bank
+import ../rules/fixtures { quiet_shift }
 import ../rules/shift { Shift }
 import ../rules/walkers { Walker }
 
@@ -31,7 +32,7 @@ fn checked_tick(edit shift: Shift, edit shown: List<Caption>) {
 
 test "two shades who reach the gate a fifth of a second apart, or together, each have a caption" {
   gap = each(12, 0)
-  var shift = Shift { night: :first, timetable: [] }, shown = List<Caption>()
+  var shift = quiet_shift(), shown = List<Caption>()
   for id, ticks in [10, 10 + gap] {
     shift.walkers[id] = Walker(:shade, bank.gate - xy(0.68 * F64(ticks) - 0.3, 0.0), [bank.gate])
   }
@@ -57,7 +58,7 @@ test "whatever happens at about one spot, even in a corner, each caption can be 
   y: Down,
   happenings: [(Event, Jitter, Jitter, Gap); 10],
 ) {
-  var shift = Shift { night: :first, timetable: [] }, shown = List<Caption>()
+  var shift = quiet_shift(), shown = List<Caption>()
   for (event, across, down, gap) in happenings {
     shift.announce(event, xy(F64(x + across), F64(y + down)))
     for _ in 0..gap { checked_tick(edit shift, edit shown) }

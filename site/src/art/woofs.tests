@@ -1,22 +1,20 @@
 import ../rules/bank
+import ../rules/fixtures { quiet_shift, run_until }
 import ../rules/walkers { Role, Walker }
 
 // A shift in which these heads have all been barking at walker 0 for a moment.
 fn barking_at(role: Role, start: Vector, heads: [Head]) -> Shift {
-  var shift = Shift { night: :heroes, timetable: [] }
+  var shift = quiet_shift(night: :heroes)
   shift.walkers[0] = Walker(role, start, [start + xy(-200.0, 0.0), bank.gate])
   shift.walkers[0].effort_left = 100_000
   for head in heads { expect shift.order(head, :walker(0)) }
-  while not shift.is_over() and heads.any(head => shift.mind(head).activity != :barking) {
-    shift.advance()
-  }
-
+  run_until(edit shift, it => heads.all(head => it.mind(head).activity == :barking))
   expect not shift.is_over()
   shift
 }
 
 test "a WOOF that's in nobody's way rises from its own head, as a Z does" {
-  var shift = Shift { night: :first, timetable: [] }
+  var shift = quiet_shift()
   shift.mind(:gobble).activity = :barking
   expect origins(shift) == Head.all.map(head => shift.dog.position(head))
 }

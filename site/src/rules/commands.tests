@@ -1,4 +1,5 @@
 import ./bank
+import ./fixtures { quiet_shift }
 import ./items { Item, ItemKind }
 import ./nights { Night }
 import ./terms { Terms }
@@ -7,7 +8,7 @@ import ./walkers { Role, Walker }
 fn at(x: F64, y: F64) -> Vector { Vector { x, y } }
 
 fn busy_bank() -> Shift {
-  var shift = Shift { night: :first, timetable: [] }
+  var shift = quiet_shift()
   shift.walkers[0] = Walker(:shade, at(300.0, 400.0), [bank.gate])
   shift.walkers[1] = Walker(:impostor, at(400.0, 400.0), [bank.gate])
   shift.walkers[2] = Walker(:robber, bank.cushion + at(40.0, 0.0), [bank.gate])
@@ -24,7 +25,7 @@ test "each command finds its own kind of target" {
 }
 
 test "a treat is never a chore in disguise" {
-  var shift = Shift { night: :first, timetable: [] }
+  var shift = quiet_shift()
   shift.walkers[0] = Walker(:orpheus, at(300.0, 400.0), [bank.gate])
   shift.items.add(Item { kind: :bone, thrown_from: bank.ferry, position: at(300.0, 100.0) })
   expect Head.all.map(head => target_for(shift, head, :treat)) == [:dish, :ferry, :cushion]
@@ -42,7 +43,7 @@ test "a striker can be given every command but one" {
 }
 
 test "on strike, Twig's Treat passes over throws, and he'll take back one that he has picked up" {
-  var shift = Shift { night: :first, timetable: [] }
+  var shift = quiet_shift()
   for kind in [ItemKind.stick, :skull] { shift.items.add(lying(kind, at(300.0, 600.0), 500)) }
   expect target_for(shift, :twig, :treat) == Target.item(0)
   shift.terms.strikers = [:twig]
@@ -52,15 +53,14 @@ test "on strike, Twig's Treat passes over throws, and he'll take back one that h
 }
 
 test "after peace, Twig's Treat is a stick again" {
-  var shift = Shift { night: :first, timetable: [] }
-  shift.terms = Terms { opening_purse: 25, strikers: [:twig] }
+  var shift = quiet_shift(purse: 25, strikers: [:twig])
   shift.items.add(lying(:stick, at(300.0, 600.0), 500))
   expect target_for(shift, :twig, :treat) == Target.ferry and shift.make_peace(:twig)
   expect target_for(shift, :twig, :treat) == Target.item(0) and can_give(shift, :twig, :fetch)
 }
 
 test "Bark doesn't count on a striker whose impostor has been unmasked" {
-  var shift = Shift { night: :first, timetable: [], terms: Terms { strikers: [:doze] } }
+  var shift = quiet_shift(strikers: [:doze])
   shift.walkers[0] = nearing_the_gate(:impostor, 2.0)
   shift.walkers[1] = nearing_the_gate(:robber, 9.0)
   expect shift.order(:doze, :walker(0)) and shift.walkers[0].confront(170) == Duty.sniff
@@ -81,7 +81,7 @@ fn nearing_the_gate(role: Role, seconds: F64) -> Walker {
 
 // Where Bark sends Twig and then Gobble, when Doze has an order to Heracles, who's 5 seconds out.
 fn next_two_barks(robber_seconds: F64) -> List<Target> {
-  var shift = Shift { night: :heroes, timetable: [] }
+  var shift = quiet_shift(night: :heroes)
   shift.walkers[0] = nearing_the_gate(:heracles, 5.0)
   shift.walkers[1] = nearing_the_gate(:robber, robber_seconds)
   expect shift.order(:doze, :walker(0))
@@ -105,7 +105,7 @@ test "Sniff and Bark go to the most urgent who's short of heads, or else to the 
   walkers: [(Role, Seconds); 3],
   orders: [WalkerId?; 3],
 ) {
-  var shift = Shift { night: :heroes, timetable: [] }
+  var shift = quiet_shift(night: :heroes)
   for id, (role, seconds) in walkers { shift.walkers[id] = nearing_the_gate(role, F64(seconds)) }
   shift.advance()
   for head in Head.all {
@@ -139,7 +139,7 @@ test "pointing finds the nearest thing, and a sneak before the furniture" {
 }
 
 test "pointing at the badge over Heracles finds him" {
-  var shift = Shift { night: :heroes, timetable: [] }
+  var shift = quiet_shift(night: :heroes)
   shift.walkers[0] = Walker(:heracles, at(400.0, 600.0), [bank.gate])
   expect target_at(shift, :doze, at(400.0, 516.0)) == Target.walker(0)
 }
@@ -163,7 +163,7 @@ test "wherever a walker is, all that's painted of him points at him, and the gro
   y: Down,
 ) {
   position = at(F64(x), F64(y))
-  var shift = Shift { night: :heroes, timetable: [] }
+  var shift = quiet_shift(night: :heroes)
   shift.walkers[0] = Walker(role, position, [bank.gate])
   for side in [1.0, -1.0] {
     for part in extremities(role) {
@@ -177,7 +177,7 @@ test "wherever a walker is, all that's painted of him points at him, and the gro
 }
 
 test "so do the dish's handles and the cushion's tassels" {
-  shift = Shift { night: :first, timetable: [] }
+  shift = quiet_shift()
   for side in [1.0, -1.0] {
     expect target_at(shift, :twig, bank.dish + at(side * 50.0, -6.0)) == Target.dish
     for tassel in [at(side * 53.0, -19.0), at(side * 55.0, 31.0)] {
@@ -191,7 +191,7 @@ fn lying(kind: ItemKind, position: Vector, ground_left: Int) -> Item {
 }
 
 test "Fetch goes for the throw that will sink first, or takes back what's in the mouth" {
-  var shift = Shift { night: :first, timetable: [] }
+  var shift = quiet_shift()
   for ground_left in [500, 100, 300] {
     shift.items.add(lying(:skull, at(300.0, 600.0), ground_left))
   }
@@ -203,7 +203,7 @@ test "Fetch goes for the throw that will sink first, or takes back what's in the
 }
 
 test "a shade who's been sniffed, and a thing in a mouth, are no longer targets" {
-  var shift = Shift { night: :first, timetable: [] }
+  var shift = quiet_shift()
   shift.walkers[0] = Walker(:shade, at(300.0, 400.0), [bank.gate])
   shift.items.add(lying(:skull, at(300.0, 600.0), 100))
   expect shift.walkers[0].confront(170) == Duty.sniff and shift.items.pick_up(:twig, 0)
@@ -216,7 +216,7 @@ test "a shade who's been sniffed, and a thing in a mouth, are no longer targets"
 
 test "a press picks a head within 60 of it, unless a walker is clearly nearer" {
   // Twig's neck ends at 570, 370.
-  var shift = Shift { night: :first, timetable: [] }
+  var shift = quiet_shift()
   expect head_at(shift, at(511.0, 370.0)) == Head.twig and head_at(shift, at(509.0, 370.0)) is none
   shift.walkers[0] = Walker(:shade, at(510.0, 370.0), [bank.gate])
   expect head_at(shift, at(533.0, 370.0)) == Head.twig and head_at(shift, at(531.0, 370.0)) is none

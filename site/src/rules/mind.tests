@@ -1,5 +1,6 @@
 // Naps that are broken in every way, timed by a stopwatch that's kept outside the game.
 import ./bank
+import ./fixtures { quiet_shift }
 import ./heads { Head }
 import ./items { Item }
 import ./settling { Settling }
@@ -24,7 +25,7 @@ type Moves = List<(Move, Gap)> where it.size <= 10
 
 // Gobble is on the cushion, and has crossed a neck to get there. Doze is beside him or Orpheus.
 fn napping_shift(has_lullaby: Bool) -> Shift {
-  var shift = Shift { night: :first, timetable: [] }
+  var shift = quiet_shift()
   if has_lullaby {
     shift.walkers[0] = Walker(:orpheus, Vector { x: 420.0, y: 570.0 }, [bank.gate])
   }

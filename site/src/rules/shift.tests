@@ -1,27 +1,8 @@
+import ./fixtures { quiet_shift, run, run_until, send_in, throw }
 import ./items { Item, ItemKind }
 import ./necks { Bearing }
 import ./terms { Lesson }
 import ./walkers { Role }
-
-// A shift with no timetable, so that only what a test puts on the bank is there.
-fn quiet_shift() -> Shift { Shift { night: :first, timetable: [] } }
-
-fn throw(edit shift: Shift, kind: ItemKind, x: F64, y: F64) {
-  shift.items.add(Item { kind, thrown_from: bank.ferry, position: Vector { x, y } })
-}
-
-fn send_in(edit shift: Shift, id: Int, role: Role) {
-  shift.walkers[id] = Walker(role, Vector { x: 400.0, y: 400.0 }, [bank.gate])
-}
-
-fn run(edit shift: Shift, seconds: Int) {
-  for _ in 0..seconds * 60 { shift.advance() }
-}
-
-fn run_until(edit shift: Shift, is_done: fn(Shift) -> Bool) {
-  while not is_done(shift) and not shift.is_over() { shift.advance() }
-  expect is_done(shift)
-}
 
 fn entries(shift: Shift) -> List<(Duty, Head?)> {
   shift.tally.entries.map(entry => (entry.duty, entry.done_by))
@@ -428,10 +409,6 @@ test "a head who joins in for the very last bark at Heracles is thanked, whoever
   expect gains(shift) == [8, 8, 0]
 }
 
-fn with_purse(obols: Int) -> Shift {
-  Shift { night: :first, timetable: [], terms: Terms { opening_purse: obols } }
-}
-
 // Twig and Gobble take turns to climb over each other.
 fn twist(edit shift: Shift, crossings: Int) {
   for i in 0..crossings {
@@ -442,7 +419,7 @@ fn twist(edit shift: Shift, crossings: Int) {
 }
 
 test "a duty pays an obol as it's done, however many heads did it, and a missed one costs nothing" {
-  var shift = with_purse(5)
+  var shift = quiet_shift(purse: 5)
   send_in(edit shift, 0, :shade)
   send_in(edit shift, 1, :robber)
   for head in [Head.gobble, :twig] { expect shift.order(head, :walker(0)) }
@@ -453,7 +430,7 @@ test "a duty pays an obol as it's done, however many heads did it, and a missed 
 }
 
 test "Unbraid takes out as many crossings as there are obols, and can't start without one" {
-  var shift = with_purse(2)
+  var shift = quiet_shift(purse: 2)
   twist(edit shift, 5)
   record = copy shift.dog.necks.braid.crossings
   shift.start_unbraiding()
@@ -477,7 +454,7 @@ test "Unbraid takes out as many crossings as there are obols, and can't start wi
 }
 
 test "a crossing that a head takes out by going back is free" {
-  var shift = with_purse(1)
+  var shift = quiet_shift(purse: 1)
   expect shift.order(:gobble, :spot(400, 480))
   run_until(edit shift, it => not it.dog.necks.braid.crossings.is_empty())
   expect shift.order(:gobble, :dish)
@@ -493,13 +470,9 @@ test "in a single shift, Unbraid is free" {
   expect shift.dog.necks.braid.crossings.is_empty() and shift.purse() is none
 }
 
-fn on_strike(head: Head) -> Shift {
-  Shift { night: :first, timetable: [], terms: Terms { opening_purse: 5, strikers: [head] } }
-}
-
 test "a striker refuses just his own trade" {
   for striker in Head.all {
-    var shift = on_strike(striker)
+    var shift = quiet_shift(purse: 5, strikers: [striker])
     for id, role in [Role.shade, :impostor, :robber, :orpheus] { send_in(edit shift, id, role) }
     for kind in [ItemKind.stick, :skull, :cake] { throw(edit shift, kind, 500.0, 300.0) }
     all = [
@@ -519,7 +492,7 @@ test "a striker refuses just his own trade" {
 }
 
 test "a refusal is news, once however often he's asked, and neither wakes him nor stops an unbraiding" {
-  var shift = on_strike(:doze)
+  var shift = quiet_shift(purse: 5, strikers: [:doze])
   run_until(edit shift, it => it.mind(:doze).activity == :napping)
   send_in(edit shift, 0, :robber)
   before = copy shift
@@ -528,7 +501,7 @@ test "a refusal is news, once however often he's asked, and neither wakes him no
   run(edit shift, 1)
   expect shift.mind(:doze).activity == :napping
 
-  var tangled = on_strike(:doze)
+  var tangled = quiet_shift(purse: 5, strikers: [:doze])
   twist(edit tangled, 2)
   send_in(edit tangled, 0, :robber)
   tangled.start_unbraiding()
@@ -537,7 +510,7 @@ test "a refusal is news, once however often he's asked, and neither wakes him no
 
 test "a striking Doze's order to an impostor ends without thanks if he's unmasked first" {
   is_still_waking = each(false, true)
-  var shift = on_strike(:doze)
+  var shift = quiet_shift(purse: 5, strikers: [:doze])
   run_until(edit shift, it => it.mind(:doze).activity == :napping)
   shift.walkers[0] = Walker(:impostor, shift.dog.position(:gobble), [bank.gate])
   shift.walkers[0].effort_left = if is_still_waking { 4 } else { 130 }
@@ -555,7 +528,7 @@ test "a striking Doze's order to an impostor ends without thanks if he's unmaske
 }
 
 test "if he had sniffed too, he's thanked as a helper" {
-  var shift = on_strike(:doze)
+  var shift = quiet_shift(purse: 5, strikers: [:doze])
   send_in(edit shift, 0, :impostor)
   expect shift.order(:gobble, :walker(0)) and shift.order(:doze, :walker(0))
   run_until(edit shift, it => count_doing(it, :sniffing) == 2)
@@ -565,7 +538,7 @@ test "if he had sniffed too, he's thanked as a helper" {
 }
 
 test "on strike, Doze still naps to the lullaby, and can't be told to bark at Orpheus" {
-  var shift = on_strike(:doze)
+  var shift = quiet_shift(purse: 5, strikers: [:doze])
   send_in(edit shift, 0, :orpheus)
   run_until(edit shift, it => it.mind(:doze).activity == :napping)
   expect shift.mind(:doze).job?.target == Target.walker(0) and not shift.order(:doze, :walker(0))
@@ -574,7 +547,7 @@ test "on strike, Doze still naps to the lullaby, and can't be told to bark at Or
 }
 
 test "on strike, Twig still fetches a stick by himself, and is paid for it" {
-  var shift = on_strike(:twig)
+  var shift = quiet_shift(purse: 5, strikers: [:twig])
   throw(edit shift, :stick, 500.0, 300.0)
   throw(edit shift, :skull, 500.0, 400.0)
   run_until(edit shift, it => it.tally.all_done() == 1)
@@ -584,12 +557,9 @@ test "on strike, Twig still fetches a stick by himself, and is paid for it" {
   expect entries(shift) == [(:fetch, :twig), (:fetch, :gobble)]
 }
 
-fn taught(head: Head, duty: Duty) -> Shift {
-  Shift { night: :first, timetable: [], terms: Terms { lessons: [Lesson { head, duty }] } }
-}
-
 test "a lesson makes one head as good as the best at one duty, and sulking still halves it" {
-  var barker = taught(:twig, :bark), sniffer = taught(:doze, :sniff)
+  var barker = quiet_shift(lessons: [Lesson { head: :twig, duty: :bark }])
+  var sniffer = quiet_shift(lessons: [Lesson { head: :doze, duty: :sniff }])
   expect Head.all.map(head => ticks_barking(barker, head, :orpheus)) == [110, 55, 55]
   expect Head.all.map(head => ticks_sniffing(barker, head)) == [43, 85, 85]
   expect Head.all.map(head => ticks_sniffing(sniffer, head)) == [43, 85, 43]
@@ -599,19 +569,15 @@ test "a lesson makes one head as good as the best at one duty, and sulking still
 }
 
 test "a lesson doesn't let Twig wear Heracles down alone" {
-  var shift = taught(:twig, :bark)
+  var shift = quiet_shift(lessons: [Lesson { head: :twig, duty: :bark }])
   send_in(edit shift, 0, :heracles)
   expect shift.order(:twig, :walker(0))
   run(edit shift, 5)
   expect shift.mind(:twig).activity == :barking and shift.walkers[0].effort_left == 1100
 }
 
-fn with_strikers(obols: Int, strikers: List<Head>) -> Shift {
-  Shift { night: :first, timetable: [], terms: Terms { opening_purse: obols, strikers } }
-}
-
 test "peace ends one strike for 25 obols, and is sold only to a striker" {
-  var shift = with_strikers(60, [:gobble, :twig])
+  var shift = quiet_shift(purse: 60, strikers: [:gobble, :twig])
   send_in(edit shift, 0, :shade)
   throw(edit shift, :stick, 500.0, 300.0)
   expect not shift.make_peace(:doze) and shift.purse() == 60 and events(shift).is_empty()
@@ -623,7 +589,7 @@ test "peace ends one strike for 25 obols, and is sold only to a striker" {
 }
 
 test "tonight's wages count toward peace, which can't be bought after the bell" {
-  var shift = with_strikers(24, [:doze])
+  var shift = quiet_shift(purse: 24, strikers: [:doze])
   expect not shift.make_peace(:doze) and shift.purse() == 24
   send_in(edit shift, 0, :shade)
   expect shift.order(:gobble, :walker(0))
@@ -635,7 +601,7 @@ test "tonight's wages count toward peace, which can't be bought after the bell" 
 }
 
 test "peace leaves Doze napping at 50, and he then wakes and barks as he usually does" {
-  var shift = with_strikers(25, [:doze])
+  var shift = quiet_shift(purse: 25, strikers: [:doze])
   run_until(edit shift, it => moods(it)[2] == 50)
   expect shift.make_peace(:doze)
   expect shift.mind(:doze).activity == :napping and moods(shift)[2] == 50
@@ -648,7 +614,7 @@ test "peace leaves Doze napping at 50, and he then wakes and barks as he usually
 }
 
 test "heads who are at work when peace is made finish just when they would have, and are thanked" {
-  var shift = with_strikers(25, [:gobble])
+  var shift = quiet_shift(purse: 25, strikers: [:gobble])
   throw(edit shift, :skull, 500.0, 300.0)
   expect shift.order(:twig, :item(0))
   run_until(edit shift, it => it.items.held_id(:twig) is not none)
@@ -669,7 +635,7 @@ test "heads who are at work when peace is made finish just when they would have,
 
 test "an unbraiding goes on after peace, for as long as there are obols" {
   left = each(0, 1, 5)
-  var shift = with_strikers(26 + left, [:doze])
+  var shift = quiet_shift(purse: 26 + left, strikers: [:doze])
   twist(edit shift, 4)
   shift.start_unbraiding()
   shift.advance()

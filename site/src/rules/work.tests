@@ -2,6 +2,7 @@
 import ./braid { Crossing }
 import ./commands { Command }
 import ./cravings { Lure }
+import ./fixtures { quiet_shift }
 import ./nights { Night }
 import ./vector { Vector }
 import ./walkers { Role, Walker }
@@ -167,7 +168,7 @@ test "however a shift is played, each duty is tallied just once" (
 }
 
 test "a sulking head strains harder after its craving, and Twig pulls hardest to fetch" {
-  var shift = Shift { night: :first, timetable: [] }
+  var shift = quiet_shift()
   shift.advance()
   expect aim(shift, :doze).strength == 0.3
   for _ in 0..30 * 60 { shift.advance() }
@@ -177,7 +178,7 @@ test "a sulking head strains harder after its craving, and Twig pulls hardest to
 }
 
 test "an order outpulls the strongest craving, and Twig pulls hardest on the way out too" {
-  var shift = Shift { night: :first, timetable: [] }
+  var shift = quiet_shift()
   shift.items.add(items.Item { kind: :stick, thrown_from: bank.ferry, position: bank.jetty })
   shift.advance()
   expect aim(shift, :twig) == Aim { target: :item(0), point: bank.jetty, strength: 0.8 }
@@ -187,7 +188,7 @@ test "an order outpulls the strongest craving, and Twig pulls hardest on the way
 
 // Two walkers pass close by the dog, so that the heads often share one.
 fn crowded_shift(roles: (Role, Role)) -> Shift {
-  var shift = Shift { night: :first, timetable: [] }
+  var shift = quiet_shift()
   shift.walkers[0] = Walker(roles.0, Vector { x: 500.0, y: 380.0 }, [bank.gate])
   shift.walkers[1] = Walker(roles.1, Vector { x: 400.0, y: 480.0 }, [bank.gate])
   shift
