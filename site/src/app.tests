@@ -1,8 +1,8 @@
 import test_tabs { BrowserTab, becomes_true, css, open_tab, wait }
 import ./helpers {
-  color_on_bank, continue_week, is_inside, scoreboard, start_shift, week_board, week_json,
-  window_box,
+  color_on_bank, continue_week, is_inside, scoreboard, start_shift, week_board, window_box,
 }
+import ./rules/fixtures { twisted, week_json }
 
 test "the dog starts at his post, and is dragged off it" with test_tabs {
   tab = open_tab("/")
@@ -95,7 +95,7 @@ test "the picture and the Unbraid button fit on a phone or a laptop" with test_t
 
 test "so do they and every figure in a week, with the longest figures and three strikers"
     with test_tabs {
-  tab = continue_week(week_json([15, 43, 43, 61], strikers: ["gobble", "twig", "doze"]))
+  tab = continue_week(week_json([15, 43, 43, 61], strikers: [:gobble, :twig, :doze]))
   tab.click("Start night 5")
   for (width, height) in [
     (360, 700), (844, 390), (667, 375), (1000, 700), (1366, 650), (1200, 730),
@@ -111,13 +111,14 @@ test "so do they and every figure in a week, with the longest figures and three 
 
 // Night 5, with three strikers, six crossings and a purse of three figures.
 fn fullest_night(has_touch: Bool) -> BrowserTab {
-  twist = [("gobble", "twig"), ("twig", "gobble")]
-  strikers = ["gobble", "twig", "doze"]
-  braid = twist[..] + twist + twist
-  tab = continue_week(
-    week_json([15, 43, 43, 61], spent: 12, moods: "100,100,100", strikers: strikers, braid: braid),
-    has_touch: has_touch,
+  saved = week_json(
+    [15, 43, 43, 61],
+    spent: 12,
+    moods: [100, 100, 100],
+    strikers: [:gobble, :twig, :doze],
+    braid: twisted(6),
   )
+  tab = continue_week(saved, has_touch: has_touch)
   tab.click("Start night 5")
   expect tab.is_visible("Peace") and tab.count(css(".braid li")) == 6
   tab

@@ -1,5 +1,6 @@
 import test_tabs { BrowserTab, becomes_true, css, open_tab, wait }
-import ./helpers { continue_week, week_board, week_json }
+import ./helpers { continue_week, week_board }
+import ./rules/fixtures { week_json }
 
 with test_tabs
 
@@ -52,11 +53,8 @@ test "a finished week's ending lists all five nights, and fits a phone" {
   tab = open_tab("/")
   tab.set_frame_rate(5)
   tab.resize(320, 568)
-  tab.store(
-    :local,
-    "week",
-    week_json([15, 43, 43, 61, 61]).replace(`["twig"]`, `["gobble","twig","doze"]`),
-  )
+  saved = week_json([15, 43, 43, 61, 61], neglected: [:gobble, :twig, :doze])
+  tab.store(:local, "week", saved)
   tab.click("How the last week ended")
   expect tab.is_visible("The week is done")
     and tab.is_visible("This week: 5 nights passed, 223 duties done.")
@@ -85,9 +83,7 @@ test "a best week that can't be read leaves the shifts' bests alone" {
 
 test "a first night that's left alone ends in a tie, a full braid and a dismissal" {
   set_time_limit(120s)
-  tab = continue_week(
-    `{"seed":69,"worked":[],"spent_at_stall":0,"moods":[70,70,70],"strikers":[],"lessons":[],"braid":[]}`
-  )
+  tab = continue_week(week_json([], seed: 69))
   tab.click("Start night 1")
   tab.set_frame_rate(4)
   expect becomes_true(80s, () => tab.is_visible(css(".report")))

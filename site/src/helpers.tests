@@ -1,4 +1,4 @@
-import json
+// What the page tests share. Those of the rules are in rules/fixtures.tests.
 import test_tabs { BoundingBox, BrowserTab, TestColor, css, open_blank_tab }
 
 // Few frames make a whole shift quick to play, and the rules take the same ticks either way.
@@ -20,7 +20,7 @@ pub fn start_shift(night: Str = "First Night", has_touch: Bool = false) -> Brows
 pub fn scoreboard(tab: BrowserTab) -> List<Text> { tab.texts(css(".scoreboard:not(.of-week) dd")) }
 
 // The canvas is drawn at any size, so this turns the bank's units into its pixels.
-fn scale(tab: BrowserTab) -> F64 { tab.bounding_box(css("#bank")).width / 960.0 }
+pub fn scale(tab: BrowserTab) -> F64 { tab.bounding_box(css("#bank")).width / 960.0 }
 
 pub fn color_on_bank(tab: BrowserTab, x: F64, y: F64) -> TestColor {
   unit = scale(tab)
@@ -32,6 +32,16 @@ pub fn point_at(tab: BrowserTab, x: F64, y: F64) {
   tab.point_at(css("#bank"), x * unit, y * unit)
 }
 
+pub fn finger_down_at(tab: BrowserTab, x: F64, y: F64, finger: Int = 1) {
+  unit = scale(tab)
+  tab.finger_down(css("#bank"), x * unit, y * unit, finger: finger)
+}
+
+pub fn finger_move_to(tab: BrowserTab, x: F64, y: F64) {
+  unit = scale(tab)
+  tab.finger_move(css("#bank"), x * unit, y * unit)
+}
+
 pub fn click_on_bank(tab: BrowserTab, x: F64, y: F64) {
   point_at(tab, x, y)
   tab.pointer_down()
@@ -41,26 +51,27 @@ pub fn click_on_bank(tab: BrowserTab, x: F64, y: F64) {
 // The night, its quota and the purse.
 pub fn week_board(tab: BrowserTab) -> List<Text> { tab.texts(css(".of-week dd")) }
 
-// A saved week, whose nights so far were all perfect and had this many duties each.
-pub fn week_json(
-  done: [Int],
-  spent: Int = 0,
-  moods: Str = "70,70,70",
-  strikers: [Str] = [],
-  braid: [(Str, Str)] = [],
-) -> Text {
-  worked = done.map(count => `{"score":100,"unbraided":0,"neglected":["twig"],"done":` + "{count}}")
-  crossings = braid.map(((over, under)) => json.fill(`{"over":?,"under":?}`, over, under))
-  `{"seed":1,"lessons":[],`
-    + "\"worked\":[{worked.join(",")}],\"spent_at_stall\":{spent},\"moods\":[{moods}],"
-    + "\"strikers\":{json.encode(strikers)},\"braid\":[{crossings.join(",")}]}"
-}
-
 pub fn continue_week(saved: Str, has_touch: Bool = false) -> BrowserTab {
   tab = open_menu(has_touch: has_touch)
   tab.store(:local, "week", saved)
   tab.click("Continue the week")
   tab
+}
+
+pub type WayOut = reload | give_up
+
+pub fn back_to_stall(tab: BrowserTab, way_out: WayOut) {
+  match way_out {
+    :reload => {
+      tab.reload()
+      tab.set_frame_rate(5)
+      tab.click("Continue the week")
+    }
+    :give_up => {
+      tab.press("escape")
+      tab.click("Give up the night")
+    }
+  }
 }
 
 // Layout works in fractions of a pixel, so this allows half of one.

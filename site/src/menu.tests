@@ -1,5 +1,6 @@
 import test_tabs { css }
-import ./helpers { open_menu, week_board, week_json }
+import ./helpers { open_menu, week_board }
+import ./rules/fixtures { week_json }
 
 with test_tabs
 

@@ -1,5 +1,6 @@
 import test_tabs { BrowserTab, becomes_true, css, open_blank_tab, open_tab, wait }
-import ./helpers { click_on_bank, continue_week, scoreboard, start_shift, week_board, week_json }
+import ./helpers { click_on_bank, continue_week, scoreboard, start_shift, week_board }
+import ./rules/fixtures { twisted, week_json }
 
 with test_tabs
 
@@ -191,7 +192,7 @@ test "a lone barker's card says that he needs help with Heracles, and has room t
 }
 
 test "a striker's card says so, his order's button is disabled, and its key only shows his refusal" {
-  tab = continue_week(week_json([12], strikers: ["gobble"]))
+  tab = continue_week(week_json([12], strikers: [:gobble]))
   tab.click("Start night 2")
   wait(2s)
   expect tab.texts(css(".head .strike")) == ["On strike"] and tab.is_visible(css(".gobble .strike"))
@@ -206,8 +207,7 @@ test "a striker's card says so, his order's button is disabled, and its key only
 }
 
 test "Unbraid empties the purse and stops, and then its button and its key do nothing" {
-  twist = [("gobble", "twig"), ("twig", "gobble")]
-  tab = continue_week(week_json([12], spent: 15, braid: twist[..] + twist + twist[..1]))
+  tab = continue_week(week_json([12], spent: 15, braid: twisted(5)))
   tab.click("Start night 2")
   expect week_board(tab)[2] == "2"
   tab.click("Unbraid")
@@ -219,7 +219,7 @@ test "Unbraid empties the purse and stops, and then its button and its key do no
 
 test "Peace is there only for a picked striker, and ends just his strike" {
   set_time_limit(120s)
-  tab = continue_week(week_json([15, 20, 20], strikers: ["gobble", "twig"]))
+  tab = continue_week(week_json([15, 20, 20], strikers: [:gobble, :twig]))
   tab.click("Start night 4")
   for key in ["3", "o"] { tab.press(key) }
   expect not tab.is_visible("Peace") and week_board(tab)[2] == "60"
@@ -258,7 +258,7 @@ test "Peace can be tapped on any screen, and its coming and going moves no other
   tab.resize(width, height)
   tab.visit("/")
   tab.set_frame_rate(5)
-  tab.store(:local, "week", week_json([35], strikers: ["doze"]))
+  tab.store(:local, "week", week_json([35], strikers: [:doze]))
   for button in ["Continue the week", "Start night 2"] { tab.tap(button) }
   others = ["Gobble", "Twig", "Doze", "Sniff", "Bark", "Fetch", "Treat", "Pat", "Unbraid"]
   places = others.map(button => tab.bounding_box(button))

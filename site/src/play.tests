@@ -1,8 +1,9 @@
 // Making peace during a night: when it can be bought, and what the browser keeps of it.
 import test_tabs { BrowserTab, becomes_true, css, open_tab, role, wait }
 import ./helpers {
-  continue_week, is_inside, open_menu, scoreboard, week_board, week_json, window_box,
+  WayOut, back_to_stall, continue_week, is_inside, open_menu, scoreboard, week_board, window_box,
 }
+import ./rules/fixtures { week_json }
 
 with test_tabs
 
@@ -23,19 +24,8 @@ fn work_until(tab: BrowserTab, done: Int) {
   }
 }
 
-fn back_to_stall(tab: BrowserTab, way_out: Str) {
-  if way_out == "reload" {
-    tab.reload()
-    tab.set_frame_rate(5)
-    tab.click("Continue the week")
-  } else {
-    tab.press("escape")
-    tab.click("Give up the night")
-  }
-}
-
 fn peace_from_six_duties() -> BrowserTab {
-  tab = continue_week(week_json([14], strikers: ["doze"]))
+  tab = continue_week(week_json([14], strikers: [:doze]))
   tab.click("Start night 2")
   work_until(tab, 5)
   tab.press("o")
@@ -67,7 +57,7 @@ test "19 obols and six duties buy peace, and the report and the next stall have 
 test "peace that needed tonight's wages is undone with them, and costs nothing" {
   set_time_limit(120s)
   tab = peace_from_six_duties()
-  back_to_stall(tab, each("reload", "give up"))
+  back_to_stall(tab, each(WayOut.all))
   expect week_board(tab) == ["2 of 5", "70%", "19"] and is_doze_striking(tab)
 }
 
@@ -82,14 +72,14 @@ fn opening(tab: BrowserTab) -> List<Text> {
 
 test "peace that the stall's purse covers outlasts a reload or giving up, and nothing else does" {
   set_time_limit(120s)
-  braid = [("twig", "gobble"), ("doze", "gobble")]
-  tab = continue_week(week_json([15, 20, 20], moods: "82,55,40", strikers: ["doze"], braid: braid))
+  braid = [(Head.twig, Head.gobble), (:doze, :gobble)]
+  tab = continue_week(week_json([15, 20, 20], moods: [82, 55, 40], strikers: [:doze], braid: braid))
   seen = opening(tab)
   work_until(tab, 10)
   tab.press("o")
   wait(200ms)
   expect purse(tab) == "45" and scoreboard(tab)[0] == "10"
-  back_to_stall(tab, each("reload", "give up"))
+  back_to_stall(tab, each(WayOut.all))
   expect week_board(tab) == ["4 of 5", "85%", "35"] and tab.count(css(".strike")) == 0
   expect tab.texts(css(".gauge b")) == ["82%", "55%", "40%"]
   expect tab.texts(css(".braid li")) == ["Twig over Gobble", "Doze over Gobble"]
@@ -98,7 +88,7 @@ test "peace that the stall's purse covers outlasts a reload or giving up, and no
 
 test "O does nothing at the stall, in a pause or after the bell" {
   set_time_limit(120s)
-  tab = continue_week(week_json([35], strikers: ["gobble"]))
+  tab = continue_week(week_json([35], strikers: [:gobble]))
   tab.press("o")
   tab.click("Start night 2")
   for key in ["escape", "o", "escape"] { tab.press(key) }
@@ -113,7 +103,7 @@ test "O does nothing at the stall, in a pause or after the bell" {
 }
 
 test "two tabs in the same night pay once for one peace, and only the buyer's night goes on" {
-  first = continue_week(week_json([55], strikers: ["gobble"]))
+  first = continue_week(week_json([55], strikers: [:gobble]))
   second = open_tab("/")
   second.set_frame_rate(5)
   second.click("Continue the week")
@@ -125,7 +115,7 @@ test "two tabs in the same night pay once for one peace, and only the buyer's ni
 }
 
 test "a night goes on after peace in a browser that can't save it" {
-  tab = continue_week(week_json([55], strikers: ["gobble"]))
+  tab = continue_week(week_json([55], strikers: [:gobble]))
   tab.click("Start night 2")
   tab.set_storage_full(true)
   tab.press("o")
@@ -155,11 +145,11 @@ test "a night that another tab's purchase ends says so at the stall, until it's 
   expect purse(first) == "0" and first.texts(css(".twig .gauge b")) == ["95%"]
   first.click("Start night 1")
   expect not says_given_up(first)
-  back_to_stall(first, "give up")
+  back_to_stall(first, :give_up)
   expect first.is_visible("Start night 1") and not says_given_up(first)
 }
 
-fn dismissed_week() -> Text { week_json([2]).replace(`"score":100`, `"score":13`) }
+fn dismissed_week() -> Text { week_json([2], score: 13) }
 
 test "after another tab's dismissal it says so at the menu, however long that stays up" {
   set_time_limit(120s)
@@ -194,7 +184,7 @@ test "however a night finds the week changed, and to whatever, it says so in vie
   (changed, button) =
     each((week_json([55], spent: 5), "Start night 2"), (dismissed_week(), "Start a week"))
 
-  tab = continue_week(week_json([55], strikers: ["gobble"]))
+  tab = continue_week(week_json([55], strikers: [:gobble]))
   tab.resize(320, 454)
   tab.click("Start night 2")
   if finds_out == "in a pause" { tab.click("Pause") }

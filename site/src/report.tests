@@ -1,5 +1,6 @@
 import test_tabs { BrowserTab, becomes_true, css, open_tab, role, wait }
-import ./helpers { continue_week, scoreboard, start_shift, week_board, week_json }
+import ./helpers { continue_week, scoreboard, start_shift, week_board }
+import ./rules/fixtures { week_json }
 
 with test_tabs
 
@@ -189,7 +190,7 @@ fn press_blindly_until_report(tab: BrowserTab) {
 
 test "a week's report gives the quota, the purse and the strike, which reach the stall after a reload" {
   set_time_limit(120s)
-  tab = continue_week(week_json([]).replace(`"seed":1`, `"seed":2`))
+  tab = continue_week(week_json([], seed: 2))
   tab.click("Start night 1")
   press_blindly_until_report(tab)
   expect tab.texts(css(".report hgroup p")) == ["Night 1: First Night"]

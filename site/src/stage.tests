@@ -1,7 +1,9 @@
 import test_tabs { BrowserTab, TestColor, becomes_true, css, wait }
 import ./helpers {
-  click_on_bank, color_on_bank, continue_week, point_at, scoreboard, start_shift, week_json,
+  click_on_bank, color_on_bank, continue_week, finger_down_at, finger_move_to, point_at, scale,
+  scoreboard, start_shift,
 }
+import ./rules/fixtures { week_json }
 import ./rules/vector { polar }
 
 with test_tabs
@@ -112,9 +114,8 @@ test "the picture stays where it is while the advice and the panel change" {
 
 test "time slows during a drag, and a touch that's interrupted gives no order" {
   tab = settled_shift()
-  scale = tab.bounding_box(css("#bank")).width / 960.0
-  tab.finger_down(css("#bank"), 610.0 * scale, 565.0 * scale)
-  tab.finger_move(css("#bank"), 235.0 * scale, 420.0 * scale)
+  finger_down_at(tab, 610.0, 565.0)
+  finger_move_to(tab, 235.0, 420.0)
   wait(2500ms)
   expect scoreboard(tab)[2] == "1:13"
   tab.cancel_touch()
@@ -124,10 +125,9 @@ test "time slows during a drag, and a touch that's interrupted gives no order" {
 
 test "a second finger neither gives an order nor ends the first one's drag" {
   tab = settled_shift()
-  scale = tab.bounding_box(css("#bank")).width / 960.0
-  tab.finger_down(css("#bank"), 610.0 * scale, 565.0 * scale)
-  tab.finger_move(css("#bank"), 235.0 * scale, 420.0 * scale)
-  tab.finger_down(css("#bank"), 800.0 * scale, 100.0 * scale, finger: 2)
+  finger_down_at(tab, 610.0, 565.0)
+  finger_move_to(tab, 235.0, 420.0)
+  finger_down_at(tab, 800.0, 100.0, finger: 2)
   tab.finger_up(finger: 2)
   expect tab.texts(css(".doze .doing")) == ["Napping"]
   tab.finger_up()
@@ -153,12 +153,11 @@ test "whoever is picked meanwhile, by key or by card, a drag sends its own head 
   is_by_card = each(false, true)
   (name, x, y) = faces[dragged]
   tab = settled_shift()
-  scale = tab.bounding_box(css("#bank")).width / 960.0
   before = tab.texts(css(".doing"))
   for other, face in faces {
-    tab.finger_down(css("#bank"), x * scale, y * scale)
+    finger_down_at(tab, x, y)
     expect picked(tab) == name
-    tab.finger_move(css("#bank"), 800.0 * scale, 100.0 * scale)
+    finger_move_to(tab, 800.0, 100.0)
     if is_by_card { tab.click(face.0) } else { tab.press("{other + 1}") }
     tab.finger_up()
     expect picked(tab) == face.0
@@ -259,7 +258,7 @@ test "whoever is picked, a click in the pile picks the head whose color is paint
 
 test "dragging a striking Doze to a robber strikes the robber through, and leaves Doze napping" {
   set_time_limit(120s)
-  tab = continue_week(week_json([], strikers: ["doze"]))
+  tab = continue_week(week_json([], strikers: [:doze]))
   tab.click("Start night 1")
   wait(17s)
   for key in ["3", "t", "1"] { tab.press(key) }
@@ -287,7 +286,7 @@ fn has_caption_on_gate(tab: BrowserTab, y: F64) -> Bool {
 
 test "two walkers who get past the gate a fifth of a second apart have a caption each" {
   set_time_limit(120s)
-  tab = continue_week(week_json([15, 43, 43]).replace(`"seed":1`, `"seed":6`))
+  tab = continue_week(week_json([15, 43, 43], seed: 6))
   tab.click("Start night 4")
   wait(31400ms)
   rows = [286.0, 307.0, 331.0]
@@ -303,7 +302,7 @@ fn has_olive_leaves_on_cushion(tab: BrowserTab) -> Bool {
 
 test "an olive branch comes to Doze as he accepts peace, and he naps on at the same mood" {
   set_time_limit(120s)
-  tab = continue_week(week_json([35], moods: "70,70,55", strikers: ["doze"]))
+  tab = continue_week(week_json([35], moods: [70, 70, 55], strikers: [:doze]))
   tab.click("Start night 2")
   tab.press("3")
   wait(3s)
@@ -321,8 +320,7 @@ test "an olive branch comes to Doze as he accepts peace, and he naps on at the s
 fn send_doze_to_shade(tab: BrowserTab) -> (F64, F64) {
   wait(1600ms)
   for key in ["3", "s", "1"] { tab.press(key) }
-  scale = tab.bounding_box(css("#bank")).width / 960.0
-  (610.0 * scale, 565.0 * scale)
+  (610.0 * scale(tab), 565.0 * scale(tab))
 }
 
 fn doze_once_awake(tab: BrowserTab) -> Text {
@@ -370,9 +368,8 @@ test "on any screen, a press on any head that wanders up to 16 pixels only picks
   for _ in 0..12 {
     (width, height) = (320 + Random.below(900), 454 + Random.below(500))
     tab.resize(width, height)
-    scale = tab.bounding_box(css("#bank")).width / 960.0
     for (name, x, y) in faces {
-      start = Vector { x, y } * scale
+      start = Vector { x, y } * scale(tab)
       tab.finger_down(css("#bank"), start.x, start.y)
       for slide in [Vector { x: 16.0 }, polar(F64(Random.below(628)) / 100.0, 15.9)] {
         tab.finger_move(css("#bank"), start.x + slide.x, start.y + slide.y)

@@ -1,5 +1,7 @@
 import test_tabs { BrowserTab, css, open_tab, wait }
-import ./helpers { color_on_bank, continue_week, scoreboard, week_board, week_json }
+import ./helpers { WayOut, back_to_stall, color_on_bank, continue_week, scoreboard, week_board }
+import ./rules/fixtures { week_json }
+import ./rules/terms { Lesson }
 
 with test_tabs
 
@@ -35,9 +37,9 @@ test "a new week's stall sells one supper, and the night starts with it" {
 }
 
 test "the stall shows a strike and the braid, and the night starts with both" {
-  braid = [("twig", "gobble"), ("doze", "gobble")]
+  braid = [(Head.twig, Head.gobble), (:doze, :gobble)]
   tab = continue_week(
-    week_json([12], spent: 4, moods: "82,55,40", strikers: ["doze"], braid: braid)
+    week_json([12], spent: 4, moods: [82, 55, 40], strikers: [:doze], braid: braid)
   )
   expect week_board(tab) == ["2 of 5", "70%", "13"] and moods(tab) == ["82%", "55%", "40%"]
   expect tab.texts(css(".doze .strike")) == ["On strike: won’t bark"]
@@ -50,8 +52,9 @@ test "the stall shows a strike and the braid, and the night starts with both" {
 }
 
 test "each ware gives its price or says that there's no need, and only what's affordable is sold" {
+  lessons = [Lesson { head: :twig, duty: :bark }].list()
   tab = continue_week(
-    `{"seed":1,"worked":[{"score":100,"done":24,"unbraided":0,"neglected":["doze"]}],"spent_at_stall":0,"moods":[100,70,40],"strikers":["doze"],"lessons":[{"head":"twig","duty":"bark"}],"braid":[]}`
+    week_json([24], neglected: [:doze], moods: [100, 70, 40], strikers: [:doze], lessons: lessons)
   )
   expect week_board(tab)[2] == "29"
   expect tab.texts(css(".customer button small")) == [
@@ -64,12 +67,12 @@ test "each ware gives its price or says that there's no need, and only what's af
 
 test "after a reload or giving up, the stall is as it was left, and so is the night" {
   set_time_limit(120s)
-  tab = continue_week(week_json([15, 20, 20], strikers: ["doze"]))
+  tab = continue_week(week_json([15, 20, 20], strikers: [:doze]))
   tab.click("Peace offering for Doze")
   expect tab.is_disabled("Barking lesson for Doze")
   tab.click("Barking lesson for Twig")
   var nights = Set<List<Text>>()
-  for way_out in ["reload", "give up"] {
+  for way_out in WayOut.all {
     tab.click("Start night 4")
     var seen = List<Text>()
     for _ in 0..14 {
@@ -79,15 +82,7 @@ test "after a reload or giving up, the stall is as it was left, and so is the ni
 
     nights.add(seen)
     expect week_board(tab)[2] != "5"
-    if way_out == "reload" {
-      tab.reload()
-      tab.set_frame_rate(5)
-      tab.click("Continue the week")
-    } else {
-      tab.press("escape")
-      tab.click("Give up the night")
-    }
-
+    back_to_stall(tab, way_out)
     expect week_board(tab) == ["4 of 5", "85%", "5"] and tab.count(css(".strike")) == 0
     expect tab.texts(css(".lessons")) == ["", "Barks like Doze", ""]
     expect on_offer(tab) == ["Supper for Gobble", "Supper for Twig", "Supper for Doze"]
@@ -114,7 +109,7 @@ test "a week that can't be read is dropped, and the best scores stay" {
     `{`,
     `{}`,
     week_json([12], spent: 18),
-    week_json([12], braid: [("doze", "gobble")]),
+    week_json([12], braid: [(:doze, :gobble)]),
   ] {
     tab.store(:local, "week", damaged)
     tab.reload()
@@ -158,7 +153,7 @@ test "the stall works by keyboard, even when a purchase disables its own button"
 }
 
 test "the picture shows the stall's awning, and a placard until its striker is appeased" {
-  tab = continue_week(week_json([30], strikers: ["twig"]))
+  tab = continue_week(week_json([30], strikers: [:twig]))
   wait(400ms)
   awning = color_on_bank(tab, 90.0, 145.0)
   expect (awning.r, awning.g, awning.b) == (140, 35, 32)
@@ -174,7 +169,7 @@ test "the stall fits a phone's width, and opens with its picture and its first b
   tab = open_tab("/")
   tab.set_frame_rate(5)
   tab.resize(width, height)
-  tab.store(:local, "week", week_json([15, 43, 43, 61], strikers: ["gobble", "twig", "doze"]))
+  tab.store(:local, "week", week_json([15, 43, 43, 61], strikers: [:gobble, :twig, :doze]))
   tab.click("Continue the week")
   for lesson in ["Sniffing", "Barking"] { tab.click("{lesson} lesson for Twig") }
   expect not tab.overflows_horizontally(css("html"))
@@ -189,6 +184,6 @@ test "the stall fits a phone's width, and opens with its picture and its first b
 
 test "clicking, typing and reloading at random breaks nothing" {
   set_time_limit(120s)
-  tab = continue_week(week_json([15, 43, 43], strikers: ["twig"], braid: [("twig", "doze")]))
+  tab = continue_week(week_json([15, 43, 43], strikers: [:twig], braid: [(:twig, :doze)]))
   tab.run_random_steps(40)
 }

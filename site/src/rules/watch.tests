@@ -1,6 +1,7 @@
 import json
 import ./braid { Crossing }
 import ./commands { Command }
+import ./fixtures { week_json }
 import ./mind { Activity }
 import ./tally { Duty }
 import ./targets
@@ -223,15 +224,14 @@ test "whoever strikes and however little is in the purse, careless orders keep t
   }
 }
 
-fn second_night(obols: Int, strikers: [Head]) -> Watch {
-  week = json.decode<Week>(
-    json.fill(
-      `{"seed":1,"worked":[{"score":100,"done":?,"unbraided":5,"neglected":[]}],"spent_at_stall":0,"moods":[82,55,40],"strikers":?,"lessons":[],"braid":[]}`,
-      obols,
-      strikers.list(),
-    )
+fn coming_night(saved: Str) -> Watch {
+  Watch.in_week(json.decode<Week>(saved)) else panic("there's a night to come")
+}
+
+fn second_night(obols: Int, strikers: List<Head>) -> Watch {
+  coming_night(
+    week_json([obols], unbraided: 5, neglected: [], moods: [82, 55, 40], strikers: strikers)
   )
-  Watch.in_week(week) else panic("there's a night to come")
 }
 
 // While there's a strike, this player saves up for peace and spends nothing on Unbraid.
@@ -336,13 +336,7 @@ fn expect_no_flicker(take watch: Watch, decide: fn(edit Watch)) {
 }
 
 test "no crossing flickers on the first night of these weeks, if it's left alone" {
-  week = json.decode<Week>(
-    json.fill(
-      `{"seed":?,"worked":[],"spent_at_stall":0,"moods":[70,70,70],"strikers":[],"lessons":[],"braid":[]}`,
-      each(69, 199),
-    )
-  )
-  expect_no_flicker(Watch.in_week(week) else panic("there's a night to come"), (edit watch) => {})
+  expect_no_flicker(coming_night(week_json([], seed: each(69, 199))), (edit watch) => {})
 }
 
 test "nor does any on the dog beside the menu, as the page opens" {
