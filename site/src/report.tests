@@ -170,7 +170,7 @@ test "the shift beside the menu starts again at its bell, with no report and no 
   expect tab.count(css(".best")) == 0 and tab.stored(:local, "records") is none
 }
 
-// The ticket's blind player, who's good enough for the first night.
+// Presses 1 S, 2 F, 3 B, or U at four crossings, which is good enough for the first night.
 fn press_blindly_until_report(tab: BrowserTab) {
   tab.set_frame_rate(4)
   while not tab.is_visible(css(".report")) {

@@ -1,9 +1,11 @@
 import ./bank
-import ./fixtures { quiet_shift }
+import ./fixtures { ShiftSeed, quiet_shift }
 import ./items { Item, ItemKind }
 import ./nights { Night }
+import ./players { Player }
 import ./terms { Terms }
 import ./walkers { Role, Walker }
+import ./watch { Watch }
 
 fn at(x: F64, y: F64) -> Vector { Vector { x, y } }
 
@@ -222,45 +224,20 @@ test "a press picks a head within 60 of it, unless a walker is clearly nearer" {
   expect head_at(shift, at(533.0, 370.0)) == Head.twig and head_at(shift, at(531.0, 370.0)) is none
 }
 
-table specialty(head: Head) -> Command {
-  :gobble => :sniff
-  :twig   => :fetch
-  :doze   => :bark
-}
-
-// A steady player, who gives an order every `pace` ticks. 75 is a second and a quarter.
+// The steady player's score, at an order every `pace` ticks. 75 is a second and a quarter.
 fn play_well(night: Night, seed: Int, pace: Int = 75, uses_unbraid: Bool = true) -> Int {
-  var shift = Shift(night, seed)
-  while not shift.is_over() {
-    shift.advance()
-    if shift.tick % pace == 0 and not shift.is_unbraiding {
-      take_decision(edit shift, uses_unbraid)
+  var watch = Watch(night, seed)
+  while not watch.shift.is_over() {
+    watch.advance()
+    if watch.shift.tick % pace != 0 { continue }
+    if uses_unbraid {
+      Player.steady.decide(edit watch)
+    } else {
+      Player.steady.give_an_order(edit watch)
     }
   }
 
-  shift.tally.percent()
-}
-
-fn take_decision(edit shift: Shift, uses_unbraid: Bool) {
-  if uses_unbraid and shift.dog.necks.braid.crossings.size >= 4 { return shift.start_unbraiding() }
-  free_heads = Head.all.filter(head => not shift.mind(head).has_order())
-  for head in free_heads {
-    if send(edit shift, head, specialty(head)) { return }
-  }
-
-  for command in [Command.bark, :sniff, :fetch] {
-    if free_heads.any(head => send(edit shift, head, command)) { return }
-  }
-
-  if free_heads.min_by(head => shift.mind(head).mood.percent()) is some(saddest) {
-    _ = shift.order(saddest, :pat)
-  }
-}
-
-fn send(edit shift: Shift, head: Head, command: Command) -> Bool {
-  target = target_for(shift, head, command) else return false
-  is_heracles = target is :walker(id) and shift.walkers.get(id)?.role == :heracles
-  (is_heracles or not is_taken(shift, head, target)) and shift.order(head, target)
+  watch.shift.tally.percent()
 }
 
 fn leave_alone(night: Night, seed: Int) -> Int {
@@ -269,16 +246,16 @@ fn leave_alone(night: Night, seed: Int) -> Int {
   shift.tally.percent()
 }
 
-// These are the seeds that the page draws from.
-type Seed = Int where 0 <= it < 1_000_000
-
 // The steady player falls short on about three Nights of Heroes in ten. A win at any pace shows
 // that a night can be won, and the fastest here is an order every three quarters of a second.
-fn can_be_won(night: Night, seed: Seed) -> Bool {
+fn can_be_won(night: Night, seed: ShiftSeed) -> Bool {
   [75, 70, 60, 45].any(pace => play_well(night, seed, pace: pace) >= 90)
 }
 
-test "whatever the seed, every night can be won, and none wins itself" (night: Night, seed: Seed) {
+test "whatever the seed, every night can be won, and none wins itself" (
+  night: Night,
+  seed: ShiftSeed,
+) {
   set_time_limit(120s)
   expect can_be_won(night, seed)
   expect leave_alone(night, seed) < 20

@@ -1,7 +1,5 @@
 import ./bank
-
-type Across = Int where 0 <= it <= 960
-type Down = Int where 0 <= it <= 720
+import ./fixtures { Across, Down }
 
 fn at(x: Int, y: Int) -> Aim {
   Aim { target: :spot(x, y), point: Vector { x: F64(x), y: F64(y) }, strength: 1.0 }

@@ -10,6 +10,13 @@ import ./terms { Lesson, Terms }
 import ./vector { Vector }
 import ./walkers { Role, Walker }
 
+// A point that's anywhere on the bank.
+pub type Across = Int where 0 <= it <= 960
+pub type Down = Int where 0 <= it <= 720
+
+// These are the seeds that the page draws from.
+pub type ShiftSeed = Int where 0 <= it < 1_000_000
+
 // A shift with no timetable, so that only what a test puts on the bank is there.
 pub fn quiet_shift(
   night: Night = :first,

@@ -1,11 +1,9 @@
 import json
 import ./braid { Crossing }
-import ./commands { Command }
-import ./fixtures { week_json }
+import ./fixtures { Across, Down, ShiftSeed, week_json }
 import ./mind { Activity }
+import ./players { Input, Player, give, shop_with_care }
 import ./tally { Duty }
-import ./targets
-import ./vector { Vector }
 import ./week { Seed, Ware }
 
 type Move = send(Head, Target) | unbraid | wait(u8)
@@ -32,107 +30,33 @@ test "a watch does just what its shift would" (night: Night, seed: u8, moves: Li
   }
 }
 
-// Works a week to its end. `decide` is asked once a second, and `shop` at each stall.
-fn work_week(seed: Seed, shop: fn(edit Week), decide: fn(edit Watch)) -> Week {
+// Works a week to its end. The player decides once a second, and `shop` is asked at each stall.
+fn work_week(seed: Seed, shop: fn(edit Week), player: Player) -> Week {
   var week = Week(seed)
   loop {
     shop(edit week)
     var watch = Watch.in_week(week) else return week
     while not watch.shift.is_over() {
       watch.advance()
-      if watch.shift.tick % 60 == 0 { decide(edit watch) }
+      if watch.shift.tick % 60 == 0 { player.decide(edit watch) }
     }
 
     week = watch.week_after() else panic("the bell has gone")
   }
 }
 
-table specialty(head: Head) -> Command {
-  :gobble => :sniff
-  :twig   => :fetch
-  :doze   => :bark
-}
-
-fn press(edit watch: Watch, head: Head, command: Command) -> Bool {
-  commands.target_for(watch.shift, head, command) is some(target) and watch.order(head, target)
-}
-
-// The ticket's blind player: 1 S, 2 F, 3 B, and U at four crossings.
-fn press_blindly(edit watch: Watch) {
-  if watch.shift.is_unbraiding { return }
-  if watch.shift.dog.necks.braid.crossings.size >= 4 { watch.start_unbraiding() }
-  if watch.shift.is_unbraiding { return }
-  head = Head.all[watch.shift.tick / 60 % 3]
-  _ = press(edit watch, head, specialty(head))
-}
-
-// Sends a head to a duty, unless enough heads are on it already.
-fn send_if_needed(edit watch: Watch, head: Head, command: Command) -> Bool {
-  target = commands.target_for(watch.shift, head, command) else return false
-  on_it = watch.shift.minds.count(mind => mind.has_order() and mind.job?.target == target)
-  (target == :ferry or on_it < targets.heads_needed(watch.shift, target))
-    and watch.order(head, target)
-}
-
-fn take_care(edit watch: Watch) {
-  if watch.shift.is_unbraiding { return }
-  if watch.shift.dog.necks.braid.crossings.size >= 4 { watch.start_unbraiding() }
-  if not watch.shift.is_unbraiding { order_with_care(edit watch) }
-}
-
-fn order_with_care(edit watch: Watch) {
-  saddest_first = Head.all.sorted_by(head => watch.shift.mind(head).mood.percent())
-  free_heads = saddest_first.filter(head => not watch.shift.mind(head).has_order())
-  for head in free_heads {
-    if send_if_needed(edit watch, head, specialty(head)) { return }
-  }
-
-  for command in [Command.bark, :sniff, :fetch] {
-    if free_heads.any(head => send_if_needed(edit watch, head, command)) { return }
-  }
-
-  if free_heads.first() is some(saddest) { _ = watch.order(saddest, :pat) }
-}
-
-// Peace comes first, then supper for the sad, and then lessons. Some is kept back for Unbraid.
-fn shop_with_care(edit week: Week) {
-  for head in Head.all { week.buy(head, :peace) }
-  for head in Head.all {
-    if week.moods[Int(head)] <= 60 and week.purse() >= 10 { week.buy(head, :supper) }
-  }
-
-  for (head, lesson) in [(Head.twig, Ware.barking), (:doze, :sniffing), (:gobble, :barking)] {
-    if week.purse() >= 35 { week.buy(head, lesson) }
-  }
-}
-
-fn weeks_finished(weeks: Int, shop: fn(edit Week), decide: fn(edit Watch)) -> Int {
-  List.filled_by(weeks, seed => work_week(seed, shop, decide)).count(it => it.nights_passed() == 5)
+fn weeks_finished(weeks: Int, shop: fn(edit Week), player: Player) -> Int {
+  List.filled_by(weeks, seed => work_week(seed, shop, player)).count(it => it.nights_passed() == 5)
 }
 
 test "a careful player at an order a second usually finishes the week, and a blind one doesn't" {
   set_time_limit(120s)
-  expect weeks_finished(10, shop_with_care, take_care) >= 8
-  expect weeks_finished(10, (edit week) => {}, press_blindly) == 0
+  expect weeks_finished(10, shop_with_care, :careful) >= 8
+  expect weeks_finished(10, (edit week) => {}, :blind) == 0
 }
 
-type Across = Int where 0 <= it <= 960
-type Down = Int where 0 <= it <= 720
-type Input = press(Head, Command) | point(Head, Across, Down) | unbraid | peace(Head)
-
-fn give(edit watch: Watch, edit purse: Int, input: Input) {
-  match input {
-    :press(head, command) => _ = press(edit watch, head, command)
-    :point(head, x, y) => {
-      point = Vector { x: F64(x), y: F64(y) }
-      _ = watch.order(head, commands.target_at(watch.shift, head, point))
-    }
-    :unbraid => watch.start_unbraiding()
-    :peace(head) => checked_peace(edit watch, edit purse, head)
-  }
-}
-
-fn checked_peace(edit watch: Watch, edit purse: Int, head: Head) {
+fn checked_input(edit watch: Watch, edit purse: Int, input: Input) {
+  :peace(head) = input else return give(edit watch, input)
   before = copy watch.shift
   is_sold = before.terms.strikers.has(head) and purse >= 25 and not before.is_over()
   watch.make_peace(head)
@@ -190,9 +114,9 @@ test "however a week is played, the purse adds up, strikers strike, and the brai
       expect watch.week_after() is none
       checked_tick(edit watch, edit purse)
       tick = watch.shift.tick
-      if tick % 45 == 0 { take_care(edit watch) }
+      if tick % 45 == 0 { Player.careful.decide(edit watch) }
       if tick % 170 == 0 and not inputs.is_empty() {
-        give(edit watch, edit purse, inputs[tick / 170 % inputs.size])
+        checked_input(edit watch, edit purse, inputs[tick / 170 % inputs.size])
       }
     }
 
@@ -217,7 +141,7 @@ test "whoever strikes and however little is in the purse, careless orders keep t
   while not watch.shift.is_over() {
     tick = watch.shift.tick
     if tick % 25 == 0 and not inputs.is_empty() {
-      give(edit watch, edit purse, inputs[tick / 25 % inputs.size])
+      checked_input(edit watch, edit purse, inputs[tick / 25 % inputs.size])
     }
 
     checked_tick(edit watch, edit purse)
@@ -240,9 +164,9 @@ fn work_until(edit watch: Watch, is_done: fn(Shift) -> Bool) {
     watch.advance()
     if watch.shift.tick % 45 != 0 { continue }
     if watch.shift.terms.strikers.is_empty() {
-      take_care(edit watch)
+      Player.careful.decide(edit watch)
     } else {
-      order_with_care(edit watch)
+      Player.careful.give_an_order(edit watch)
     }
   }
 
@@ -343,9 +267,6 @@ test "nor does any on the dog beside the menu, as the page opens" {
   expect_no_flicker(Watch(:first, 1), (edit watch) => {})
 }
 
-// These are the seeds that the page draws from.
-type ShiftSeed = Int where 0 <= it < 1_000_000
-
 test "whatever the seed, no crossing flickers, left alone or at an order a second" (
   seed: ShiftSeed,
 ) {
@@ -353,7 +274,7 @@ test "whatever the seed, no crossing flickers, left alone or at an order a secon
   for night in Night.all {
     expect_no_flicker(Watch(night, seed), (edit watch) => {})
     expect_no_flicker(Watch(night, seed), (edit watch) => {
-      if watch.shift.tick % 60 == 0 { press_blindly(edit watch) }
+      if watch.shift.tick % 60 == 0 { Player.blind.decide(edit watch) }
     })
   }
 }
@@ -368,8 +289,7 @@ test "nor does one flicker wherever the heads are sent" (
     tick = watch.shift.tick
     if tick % 50 != 0 or orders.is_empty() { return }
     (head, x, y) = orders[tick / 50 % orders.size]
-    point = Vector { x: F64(x), y: F64(y) }
-    _ = watch.order(head, commands.target_at(watch.shift, head, point))
+    give(edit watch, :point(head, x, y))
   })
 }
 
@@ -381,7 +301,7 @@ test "most shifts that are played at an order a second get tangled enough to unb
       var watch = Watch(night, seed)
       while not watch.shift.is_over() and watch.shift.unbraided < 4 {
         watch.advance()
-        if watch.shift.tick % 60 == 0 { press_blindly(edit watch) }
+        if watch.shift.tick % 60 == 0 { Player.blind.decide(edit watch) }
       }
 
       if watch.shift.unbraided >= 4 { tangled += 1 }

@@ -1,34 +1,17 @@
 // Whole shifts under a careless player, with the brief's rules checked at every tick.
 import ./braid { Crossing }
-import ./commands { Command }
 import ./cravings { Lure }
 import ./fixtures { quiet_shift }
 import ./nights { Night }
+import ./players { Input, give }
 import ./vector { Vector }
 import ./walkers { Role, Walker }
-
-type Across = Int where 0 <= it <= 960
-type Down = Int where 0 <= it <= 720
-type Move = press(Head, Command) | point(Head, Across, Down) | unbraid
+import ./watch { Watch }
 
 table turnout(night: Night) -> (Int, Int, Int) {
   :first  => (7, 3, 5)
   :plague => (21, 7, 11)
   :heroes => (27, 12, 16)
-}
-
-fn make(edit shift: Shift, move: Move) {
-  match move {
-    :press(head, command) => {
-      if commands.target_for(shift, head, command) is some(target) {
-        expect shift.order(head, target)
-      }
-    }
-    :point(head, x, y) => {
-      expect shift.order(head, commands.target_at(shift, head, Vector { x: F64(x), y: F64(y) }))
-    }
-    :unbraid => shift.start_unbraiding()
-  }
 }
 
 // Checks the record against where the heads really are, before a tick and after it.
@@ -117,28 +100,26 @@ fn check_choice(before: Shift, after: Shift, head: Head) {
   }
 }
 
-fn checked_tick(edit shift: Shift) {
-  before = copy shift
+fn check_tick(before: Shift, after: Shift) {
   dog = before.dog
-  settled = shift.tally.entries.size
-  shift.advance()
+  settled = before.tally.entries.size
 
   // Whoever is credited with a duty had it within a neck and a head of the knot.
-  for entry in shift.tally.entries[settled..] {
+  for entry in after.tally.entries[settled..] {
     head = entry.done_by else continue
     reach = F64(dog.necks.braid.free_length(head)) + 70.001
-    expect shift.news.any(news => {
-      news.tick == shift.tick
+    expect after.news.any(news => {
+      news.tick == after.tick
         and news.event == :done(entry.duty)
         and news.position.distance_to(dog.knot()) <= reach
     })
   }
 
-  check_crossings(before, shift)
+  check_crossings(before, after)
   for head in Head.all {
-    mind = shift.mind(head)
+    mind = after.mind(head)
     if before.mind(head).is_idle() and not before.is_unbraiding {
-      check_choice(before, shift, head)
+      check_choice(before, after, head)
     }
 
     if mind.job is some(job) and not job.is_ordered {
@@ -150,21 +131,24 @@ fn checked_tick(edit shift: Shift) {
 test "however a shift is played, each duty is tallied just once" (
   night: Night,
   seed: u8,
-  moves: List<Move>,
+  inputs: List<Input>,
 ) {
   set_time_limit(120s)
-  var shift = Shift(night, seed), unmasked = 0
-  while not shift.is_over() {
-    if shift.tick % 40 == 0 and not moves.is_empty() {
-      make(edit shift, moves[shift.tick / 40 % moves.size])
-    }
 
-    checked_tick(edit shift)
-    unmasked += shift.news.count(news => news.tick == shift.tick and news.event == :unmasked)
+  // A single shift has no strike to end.
+  moves = inputs.filter(input => input is not :peace(_))
+  var watch = Watch(night, seed), unmasked = 0
+  while not watch.shift.is_over() {
+    tick = watch.shift.tick
+    if tick % 40 == 0 and not moves.is_empty() { give(edit watch, moves[tick / 40 % moves.size]) }
+    before = copy watch.shift
+    watch.advance()
+    check_tick(before, watch.shift)
+    unmasked += watch.shift.news.count(news => news.tick == tick + 1 and news.event == :unmasked)
   }
 
   (arrivals, sneaks, throws) = turnout(night)
-  expect Duty.all.map(duty => shift.tally.due(duty)) == [arrivals, sneaks + unmasked, throws]
+  expect Duty.all.map(duty => watch.shift.tally.due(duty)) == [arrivals, sneaks + unmasked, throws]
 }
 
 test "a sulking head strains harder after its craving, and Twig pulls hardest to fetch" {
