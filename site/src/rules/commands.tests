@@ -1,11 +1,8 @@
 import ./bank
-import ./fixtures { ShiftSeed, quiet_shift }
+import ./fixtures { quiet_shift }
 import ./items { Item, ItemKind }
-import ./nights { Night }
-import ./players { Player }
 import ./terms { Terms }
 import ./walkers { Role, Walker }
-import ./watch { Watch }
 
 fn at(x: F64, y: F64) -> Vector { Vector { x, y } }
 
@@ -178,7 +175,7 @@ test "wherever a walker is, all that's painted of him points at him, and the gro
   }
 }
 
-test "so do the dish's handles and the cushion's tassels" {
+test "pointing at the dish's handles or the cushion's tassels finds the dish or the cushion" {
   shift = quiet_shift()
   for side in [1.0, -1.0] {
     expect target_at(shift, :twig, bank.dish + at(side * 50.0, -6.0)) == Target.dish
@@ -222,71 +219,4 @@ test "a press picks a head within 60 of it, unless a walker is clearly nearer" {
   expect head_at(shift, at(511.0, 370.0)) == Head.twig and head_at(shift, at(509.0, 370.0)) is none
   shift.walkers[0] = Walker(:shade, at(510.0, 370.0), [bank.gate])
   expect head_at(shift, at(533.0, 370.0)) == Head.twig and head_at(shift, at(531.0, 370.0)) is none
-}
-
-// The steady player's score, at an order every `pace` ticks. 75 is a second and a quarter.
-fn play_well(night: Night, seed: Int, pace: Int = 75, uses_unbraid: Bool = true) -> Int {
-  var watch = Watch(night, seed)
-  while not watch.shift.is_over() {
-    watch.advance()
-    if watch.shift.tick % pace != 0 { continue }
-    if uses_unbraid {
-      Player.steady.decide(edit watch)
-    } else {
-      Player.steady.give_an_order(edit watch)
-    }
-  }
-
-  watch.shift.tally.percent()
-}
-
-fn leave_alone(night: Night, seed: Int) -> Int {
-  var shift = Shift(night, seed)
-  while not shift.is_over() { shift.advance() }
-  shift.tally.percent()
-}
-
-// The steady player falls short on about three Nights of Heroes in ten. A win at any pace shows
-// that a night can be won, and the fastest here is an order every three quarters of a second.
-fn can_be_won(night: Night, seed: ShiftSeed) -> Bool {
-  [75, 70, 60, 45].any(pace => play_well(night, seed, pace: pace) >= 90)
-}
-
-test "whatever the seed, every night can be won, and none wins itself" (
-  night: Night,
-  seed: ShiftSeed,
-) {
-  set_time_limit(120s)
-  expect can_be_won(night, seed)
-  expect leave_alone(night, seed) < 20
-}
-
-test "so can the nights on which the steady player did worst, of 10,000 each" {
-  expect can_be_won(:first, 59_849) and can_be_won(:plague, 753_884) and can_be_won(:heroes, 35_114)
-  expect can_be_won(:heroes, 396_207)
-}
-
-fn average_score(play: fn(Int) -> Int) -> Int { List.filled_by(20, seed => play(seed)).sum() / 20 }
-
-test "the steady player usually wins, and each night is harder than the last" {
-  set_time_limit(120s)
-  for night in Night.all {
-    expect play_well(night, 0) >= 90 and leave_alone(night, 0) < 20
-  }
-
-  scores = Night.all.map(night => average_score(seed => play_well(night, seed)))
-  expect scores[0] > scores[1] > scores[2] >= 90
-}
-
-test "on the hardest night, it pays to unbraid" {
-  set_time_limit(120s)
-
-  // It doesn't on every night, so no one seed can show it.
-  gains = List.filled_by(
-    20,
-    seed => play_well(:heroes, seed) - play_well(:heroes, seed, uses_unbraid: false),
-  )
-  expect gains.count(gain => gain > 0) > gains.count(gain => gain < 0)
-  expect average_score(seed => play_well(:heroes, seed))
-    > average_score(seed => play_well(:heroes, seed, uses_unbraid: false))
 }

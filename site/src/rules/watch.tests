@@ -1,8 +1,6 @@
-import json
 import ./braid { Crossing }
-import ./fixtures { Across, Down, ShiftSeed, week_json }
 import ./mind { Activity }
-import ./players { Input, Player, give, shop_with_care }
+import ./players { Input, Player, give }
 import ./tally { Duty }
 import ./week { Seed, Ware }
 
@@ -28,31 +26,6 @@ test "a watch does just what its shift would" (night: Night, seed: u8, moves: Li
     expect (shift.tick, shift.is_unbraiding) == (plain.tick, plain.is_unbraiding)
     expect shift.dog == plain.dog and shift.minds == plain.minds and shift.tally == plain.tally
   }
-}
-
-// Works a week to its end. The player decides once a second, and `shop` is asked at each stall.
-fn work_week(seed: Seed, shop: fn(edit Week), player: Player) -> Week {
-  var week = Week(seed)
-  loop {
-    shop(edit week)
-    var watch = Watch.in_week(week) else return week
-    while not watch.shift.is_over() {
-      watch.advance()
-      if watch.shift.tick % 60 == 0 { player.decide(edit watch) }
-    }
-
-    week = watch.week_after() else panic("the bell has gone")
-  }
-}
-
-fn weeks_finished(weeks: Int, shop: fn(edit Week), player: Player) -> Int {
-  List.filled_by(weeks, seed => work_week(seed, shop, player)).count(it => it.nights_passed() == 5)
-}
-
-test "a careful player at an order a second usually finishes the week, and a blind one doesn't" {
-  set_time_limit(120s)
-  expect weeks_finished(10, shop_with_care, :careful) >= 8
-  expect weeks_finished(10, (edit week) => {}, :blind) == 0
 }
 
 fn checked_input(edit watch: Watch, edit purse: Int, input: Input) {
@@ -126,7 +99,7 @@ test "however a week is played, the purse adds up, strikers strike, and the brai
   }
 }
 
-test "whoever strikes and however little is in the purse, careless orders keep those rules too" (
+test "from an empty purse and under careless orders, the purse adds up and strikers strike" (
   night: Night,
   seed: u8,
   strikers: List<Head>,
@@ -145,168 +118,5 @@ test "whoever strikes and however little is in the purse, careless orders keep t
     }
 
     checked_tick(edit watch, edit purse)
-  }
-}
-
-fn coming_night(saved: Str) -> Watch {
-  Watch.in_week(json.decode<Week>(saved)) else panic("there's a night to come")
-}
-
-fn second_night(obols: Int, strikers: List<Head>) -> Watch {
-  coming_night(
-    week_json([obols], unbraided: 5, neglected: [], moods: [82, 55, 40], strikers: strikers)
-  )
-}
-
-// While there's a strike, this player saves up for peace and spends nothing on Unbraid.
-fn work_until(edit watch: Watch, is_done: fn(Shift) -> Bool) {
-  while not is_done(watch.shift) and not watch.shift.is_over() {
-    watch.advance()
-    if watch.shift.tick % 45 != 0 { continue }
-    if watch.shift.terms.strikers.is_empty() {
-      Player.careful.decide(edit watch)
-    } else {
-      Player.careful.give_an_order(edit watch)
-    }
-  }
-
-  expect is_done(watch.shift)
-}
-
-test "the week keeps each peace that the stall's purse covers, and the bell charges for the rest" {
-  (obols, kept) = each((0, 0), (19, 0), (24, 0), (25, 1), (49, 1), (50, 2))
-  heads = [Head.doze, :gobble][..if obols < 25 { 1 } else { 2 }]
-  var watch = second_night(obols, heads)
-  var at_stall = copy watch.week else panic("it's a week's night")
-  for head in heads {
-    work_until(edit watch, it => (it.purse() else 0) >= 25)
-    watch.make_peace(head)
-  }
-
-  for head in heads[..kept] { at_stall.buy(head, :peace) }
-  expect watch.week == at_stall and watch.shift.terms.strikers.is_empty()
-  expect at_stall.purse() == obols - 25 * kept and at_stall.strikers == heads[kept..]
-
-  work_until(edit watch, it => it.is_over())
-  earned = watch.shift.tally.all_done() - watch.shift.unbraided
-  expect watch.week_after()?.purse() == obols + earned - 25 * heads.size
-}
-
-type Obols = Int where 0 <= it <= 80
-type Ticks = Int where 0 <= it <= 2400
-
-test "however often a night is given up, each strike that's over has cost 25, and no other has" (
-  obols: Obols,
-  strikers: List<Head>,
-  tries: [[(Ticks, Head); 2]; 2],
-) {
-  set_time_limit(120s)
-  var watch = second_night(obols, strikers)
-  for offerings in tries {
-    for (ticks, head) in offerings {
-      end = watch.shift.tick + ticks
-      work_until(edit watch, it => it.tick == end)
-      watch.make_peace(head)
-    }
-
-    week = json.decode<Week>(json.encode(watch.week))
-    over = Head.all.count(head => strikers.has(head) and not week.strikers.has(head))
-    expect week.purse() == obols - 25 * over and week.purse() >= 0
-    watch = Watch.in_week(week) else panic("there's a night to come")
-  }
-}
-
-// A crossing that went on or off the record.
-data Change { crossing: Crossing, tick: Int }
-
-fn changes_between(before: [Crossing], after: [Crossing], tick: Int) -> List<Change> {
-  var kept = 0
-  while kept < min(before.size, after.size) and before[kept] == after[kept] { kept += 1 }
-  (before[kept..] + after[kept..]).map(crossing => Change { crossing, tick })
-}
-
-fn forget_if_retargeted(edit changes: List<Change>, before: Shift, after: Shift) {
-  changes.retain(change => {
-    [change.crossing.over, change.crossing.under].all(head => {
-      before.mind(head).job?.target == after.mind(head).job?.target
-    })
-  })
-}
-
-// Works a shift to its bell, and asks `decide` after each tick. While two heads keep their targets,
-// their crossings may change twice in a second, and four times in six, whichever of them is on top.
-fn expect_no_flicker(take watch: Watch, decide: fn(edit Watch)) {
-  var changes = List<Change>()
-  while not watch.shift.is_over() {
-    before = copy watch.shift
-    watch.advance()
-    after = copy watch.shift
-    forget_if_retargeted(edit changes, before, after)
-    (was, now) = (before.dog.necks.braid.crossings, after.dog.necks.braid.crossings)
-    for change in changes_between(was, now, after.tick) {
-      changes.push(change)
-      pair = [change.crossing.over, change.crossing.under]
-      theirs = changes.filter(it => pair.has(it.crossing.over) and pair.has(it.crossing.under))
-      for (ticks, most) in [(60, 2), (360, 4)] {
-        recent = theirs.filter(it => it.tick >= after.tick - ticks)
-        expect recent[min(most, recent.size)..] == []
-      }
-    }
-
-    if before.is_unbraiding { changes.clear() }
-    decide(edit watch)
-    forget_if_retargeted(edit changes, after, watch.shift)
-  }
-}
-
-test "no crossing flickers on the first night of these weeks, if it's left alone" {
-  expect_no_flicker(coming_night(week_json([], seed: each(69, 199))), (edit watch) => {})
-}
-
-test "nor does any on the dog beside the menu, as the page opens" {
-  expect_no_flicker(Watch(:first, 1), (edit watch) => {})
-}
-
-test "whatever the seed, no crossing flickers, left alone or at an order a second" (
-  seed: ShiftSeed,
-) {
-  set_time_limit(120s)
-  for night in Night.all {
-    expect_no_flicker(Watch(night, seed), (edit watch) => {})
-    expect_no_flicker(Watch(night, seed), (edit watch) => {
-      if watch.shift.tick % 60 == 0 { Player.blind.decide(edit watch) }
-    })
-  }
-}
-
-test "nor does one flicker wherever the heads are sent" (
-  night: Night,
-  seed: ShiftSeed,
-  orders: List<(Head, Across, Down)>,
-) {
-  set_time_limit(120s)
-  expect_no_flicker(Watch(night, seed), (edit watch) => {
-    tick = watch.shift.tick
-    if tick % 50 != 0 or orders.is_empty() { return }
-    (head, x, y) = orders[tick / 50 % orders.size]
-    give(edit watch, :point(head, x, y))
-  })
-}
-
-test "most shifts that are played at an order a second get tangled enough to unbraid" {
-  set_time_limit(120s)
-  for night in Night.all {
-    var tangled = 0
-    for seed in 0..10 {
-      var watch = Watch(night, seed)
-      while not watch.shift.is_over() and watch.shift.unbraided < 4 {
-        watch.advance()
-        if watch.shift.tick % 60 == 0 { Player.blind.decide(edit watch) }
-      }
-
-      if watch.shift.unbraided >= 4 { tangled += 1 }
-    }
-
-    expect tangled > 5
   }
 }

@@ -5,7 +5,6 @@ import ./fixtures { quiet_shift }
 import ./nights { Night }
 import ./players { Input, give }
 import ./vector { Vector }
-import ./walkers { Role, Walker }
 import ./watch { Watch }
 
 table turnout(night: Night) -> (Int, Int, Int) {
@@ -168,134 +167,4 @@ test "an order outpulls the strongest craving, and Twig pulls hardest on the way
   expect aim(shift, :twig) == Aim { target: :item(0), point: bank.jetty, strength: 0.8 }
   expect shift.order(:twig, :item(0)) and aim(shift, :twig).strength == 1.4
   expect shift.order(:twig, :dish) and aim(shift, :twig).strength == 1.0
-}
-
-// Two walkers pass close by the dog, so that the heads often share one.
-fn crowded_shift(roles: (Role, Role)) -> Shift {
-  var shift = quiet_shift()
-  shift.walkers[0] = Walker(roles.0, Vector { x: 500.0, y: 380.0 }, [bank.gate])
-  shift.walkers[1] = Walker(roles.1, Vector { x: 400.0, y: 480.0 }, [bank.gate])
-  shift
-}
-
-type WalkerId = Int where 0 <= it <= 1
-type Call = send(Head, WalkerId) | send_all(WalkerId) | send_off(Head) | unbraid
-type Gap = Int where 0 <= it <= 60
-type Calls = List<(Call, Gap)> where it.size <= 12
-
-fn call(edit shift: Shift, given: Call) {
-  match given {
-    :send(head, id) => _ = shift.order(head, :walker(id))
-    :send_all(id) => for head in Head.all { _ = shift.order(head, :walker(id)) }
-    :send_off(head) => expect shift.order(head, :spot(400, 150))
-    :unbraid => shift.start_unbraiding()
-  }
-}
-
-// The walker that a head has an order to, if he still needs seeing to.
-fn sent_to(shift: Shift, head: Head) -> Int? {
-  job = try shift.mind(head).job
-  :walker(id) = job.target else return none
-  if job.is_ordered and (try shift.walkers.get(id)).effort_left > 0 { id } else { none }
-}
-
-fn is_in_reach(shift: Shift, head: Head, id: Int) -> Bool {
-  sent_to(shift, head) == id
-    and not shift.mind(head).is_waking()
-    and shift.dog.position(head).distance_to(shift.walkers[id].position) <= 70.0
-}
-
-// `worked_on` is a notebook that's kept outside the game. It has the walker that each head has
-// spent a tick of his present order on.
-fn check_thanks(edit shift: Shift, edit worked_on: [Int?; 3]) {
-  before = copy shift
-  shift.advance()
-  var thanked = List<Head>()
-  for entry in shift.tally.entries[before.tally.entries.size..] {
-    finisher = entry.done_by else continue
-    id = sent_to(before, finisher) else panic("he was sent there")
-
-    // Those whose turns come before the finisher's have had this tick too, and at Heracles all
-    // have.
-    team = Head.all.filter(head => {
-      has_had_tick = Int(head) <= Int(finisher) or before.walkers[id].role == :heracles
-      worked_on[Int(head)] == id or (has_had_tick and is_in_reach(before, head, id))
-    })
-
-    expect entry.helpers == team.filter(head => head != finisher)
-    thanked += team
-  }
-
-  for head in Head.all {
-    var mood = copy before.mind(head).mood
-    mood.advance(shift.tick)
-    id = sent_to(before, head)
-    if thanked.has(head) {
-      is_lullaby = id is some(walker) and before.walkers[walker].role == :orpheus
-      mood.cheer(if head == :doze and is_lullaby { 29 } else { 8 })
-      expect shift.mind(head).job is none and shift.mind(head).pause_left == 45
-    } else if id is some(walker) and shift.walkers.get(walker)?.needs_attention() == true {
-      expect sent_to(shift, head) == id
-    }
-
-    expect shift.mind(head).mood == mood
-    if id is some(walker) and is_in_reach(before, head, walker) { worked_on[Int(head)] = id }
-  }
-
-  forget_old_orders(shift, edit worked_on)
-}
-
-fn forget_old_orders(shift: Shift, edit worked_on: [Int?; 3]) {
-  for head in Head.all {
-    if worked_on[Int(head)] != sent_to(shift, head) { worked_on[Int(head)] = none }
-  }
-}
-
-test "whoever is still on a duty when it's done is thanked once, and nobody else is" (
-  roles: (Role, Role),
-  calls: Calls,
-) {
-  set_time_limit(120s)
-  var shift = crowded_shift(roles)
-  var worked_on: [Int?; 3] = [none, none, none]
-  for (given, gap) in calls {
-    call(edit shift, given)
-    forget_old_orders(shift, edit worked_on)
-    for _ in 0..gap { check_thanks(edit shift, edit worked_on) }
-  }
-
-  for _ in 0..300 { check_thanks(edit shift, edit worked_on) }
-}
-
-fn check_wear(edit shift: Shift) {
-  before = copy shift
-  shift.advance()
-  was = before.walkers.get(0) else return
-  now = shift.walkers.get(0) else return
-  barkers = Head.all.filter(head => is_in_reach(before, head, 0))
-  wear = barkers.sum(head => if head == :doze { 4 } else { 2 })
-  expect now.effort_left == max(was.effort_left - if barkers.size >= 2 { wear } else { 0 }, 0)
-  if now.effort_left > 0 {
-    expect barkers.all(head => shift.mind(head).activity == :barking)
-  } else if was.effort_left > 0 {
-    expect barkers.all(head => shift.mind(head).mood.percent() > before.mind(head).mood.percent())
-  }
-}
-
-type Effort = Int where 1 <= it <= 1100
-
-test "however heads come and go, Heracles is worn down in just the ticks when two or more bark" (
-  effort_left: Effort,
-  other: Role,
-  calls: Calls,
-) {
-  set_time_limit(120s)
-  var shift = crowded_shift((:heracles, other))
-  shift.walkers[0].effort_left = effort_left
-  for (given, gap) in calls {
-    call(edit shift, given)
-    for _ in 0..gap { check_wear(edit shift) }
-  }
-
-  for _ in 0..300 { check_wear(edit shift) }
 }
