@@ -1,5 +1,5 @@
 import test_tabs { BrowserTab, becomes_true, css, open_tab, wait }
-import ./helpers { continue_week, week_board }
+import ./helpers { continue_week, purse, week_board }
 import ./rules/fixtures { week_json }
 
 with test_tabs
@@ -90,7 +90,7 @@ test "a first night that's left alone ends in a tie, a full braid and a dismissa
   expect tab.texts(css(".report h2")) == ["Hades is asking about cats."]
   expect tab.texts(css(".tally dd")) == ["0 of 7", "0 of 3", "2 of 5", "13%"]
   expect tab.is_visible("It’s the first thing that they’ve ever agreed on.")
-  expect week_board(tab)[2] == "7"
+  expect purse(tab) == "7"
   expect tab.texts(css(".braid li")) == [
     "Doze over Twig", "Gobble over Doze", "Twig over Gobble", "Twig over Doze", "Doze over Gobble",
     "Gobble over Doze",

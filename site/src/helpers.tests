@@ -51,6 +51,10 @@ pub fn click_on_bank(tab: BrowserTab, x: F64, y: F64) {
 // The night, its quota and the purse.
 pub fn week_board(tab: BrowserTab) -> List<Text> { tab.texts(css(".of-week dd")) }
 
+pub fn purse(tab: BrowserTab) -> Text { copy week_board(tab)[2] }
+
+pub fn moods_at_stall(tab: BrowserTab) -> List<Text> { tab.texts(css(".customer .gauge b")) }
+
 pub fn continue_week(saved: Str, has_touch: Bool = false) -> BrowserTab {
   tab = open_menu(has_touch: has_touch)
   tab.store(:local, "week", saved)

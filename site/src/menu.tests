@@ -1,4 +1,4 @@
-import test_tabs { css }
+import test_tabs { css, open_tab }
 import ./helpers { open_menu, week_board }
 import ./rules/fixtures { week_json }
 
@@ -14,6 +14,13 @@ test "the menu highlights the first shift that's short of two laurels, or else t
     tab.reload()
     expect tab.texts(css(".night.primary strong")) == [highlighted]
   }
+}
+
+test "records that can't be read are ignored" {
+  tab = open_tab("/")
+  tab.store(:local, "records", `{"best":{"first":900}}`)
+  tab.reload()
+  expect tab.is_visible("Start First Night") and tab.count(css(".best")) == 0
 }
 
 test "one best that can't be read hides all three, but not the week or the best week" {

@@ -1,5 +1,5 @@
 import test_tabs { BrowserTab, becomes_true, css, open_blank_tab, open_tab, wait }
-import ./helpers { click_on_bank, continue_week, scoreboard, start_shift, week_board }
+import ./helpers { click_on_bank, continue_week, purse, scoreboard, start_shift }
 import ./rules/fixtures { twisted, week_json }
 
 with test_tabs
@@ -203,15 +203,15 @@ test "a striker's card says so, his order's button is disabled, and its key only
     and tab.is_visible("Gobble is on strike, and won’t sniff.")
   tab.press("2")
   tab.click("Sniff")
-  expect becomes_true(5s, () => week_board(tab)[2] == "18")
+  expect becomes_true(5s, () => purse(tab) == "18")
 }
 
 test "Unbraid empties the purse and stops, and then its button and its key do nothing" {
   tab = continue_week(week_json([12], spent: 15, braid: twisted(5)))
   tab.click("Start night 2")
-  expect week_board(tab)[2] == "2"
+  expect purse(tab) == "2"
   tab.click("Unbraid")
-  expect becomes_true(3s, () => week_board(tab)[2] == "0")
+  expect becomes_true(3s, () => purse(tab) == "0")
   for key in ["1", "p", "2", "p", "3", "p", "u"] { tab.press(key) }
   expect tab.count(css(".braid li")) == 3 and tab.is_disabled("Unbraid")
   expect statuses(tab) == ["Sent to be patted", "Sent to be patted", "Sent to be patted"]
@@ -222,7 +222,7 @@ test "Peace is there only for a picked striker, and ends just his strike" {
   tab = continue_week(week_json([15, 20, 20], strikers: [:gobble, :twig]))
   tab.click("Start night 4")
   for key in ["3", "o"] { tab.press(key) }
-  expect not tab.is_visible("Peace") and week_board(tab)[2] == "60"
+  expect not tab.is_visible("Peace") and purse(tab) == "60"
 
   // By now there's an oar on the bank.
   wait(7s)
@@ -230,15 +230,15 @@ test "Peace is there only for a picked striker, and ends just his strike" {
   expect statuses(tab)[1] == "Sent to the ferry" and tab.is_disabled("Fetch")
   expect tab.texts(css(".peace small")) == ["25 obols"]
   tab.press_in("Peace", "enter")
-  expect week_board(tab)[2] == "35" and not tab.is_visible("Peace") and not tab.is_disabled("Fetch")
+  expect purse(tab) == "35" and not tab.is_visible("Peace") and not tab.is_disabled("Fetch")
   expect not tab.is_visible(css(".twig .strike")) and tab.is_visible(css(".gobble .strike"))
 
   // The keys still work, though the button that had the focus has gone.
   for key in ["t", "o", "1", "s"] { tab.press(key) }
-  expect statuses(tab)[1] == "Sent to the oar" and week_board(tab)[2] == "35"
+  expect statuses(tab)[1] == "Sent to the oar" and purse(tab) == "35"
   expect tab.is_visible("Gobble is on strike, and won’t sniff.") and tab.is_disabled("Sniff")
   tab.press("o")
-  expect week_board(tab)[2] == "10" and not tab.is_disabled("Sniff")
+  expect purse(tab) == "10" and not tab.is_disabled("Sniff")
   expect not tab.has_text(css("main"), "n strike")
 }
 
@@ -268,6 +268,6 @@ test "Peace can be tapped on any screen, and its coming and going moves no other
   expect not [css("html"), css(".peace")].any(target => tab.overflows_horizontally(target))
   expect others.map(button => tab.bounding_box(button)) == places
   tab.tap("Peace")
-  expect week_board(tab)[2] == "15" and not tab.is_visible("Peace")
+  expect purse(tab) == "15" and not tab.is_visible("Peace")
   expect others.map(button => tab.bounding_box(button)) == places
 }

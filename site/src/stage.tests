@@ -35,7 +35,7 @@ test "dragging a head to a shade gets it sniffed" {
   expect duties_done(tab) == "1"
 }
 
-test "so does clicking the shade" {
+test "clicking a shade gets it sniffed by the picked head" {
   tab = settled_shift()
   point_at_shade(tab)
   tab.pointer_down()

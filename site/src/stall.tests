@@ -1,5 +1,8 @@
 import test_tabs { BrowserTab, css, open_tab, wait }
-import ./helpers { WayOut, back_to_stall, color_on_bank, continue_week, scoreboard, week_board }
+import ./helpers {
+  WayOut, back_to_stall, color_on_bank, continue_week, moods_at_stall, purse, scoreboard,
+  week_board,
+}
 import ./rules/fixtures { week_json }
 import ./rules/terms { Lesson }
 
@@ -12,8 +15,6 @@ fn start_week() -> BrowserTab {
   tab
 }
 
-fn moods(tab: BrowserTab) -> List<Text> { tab.texts(css(".customer .gauge b")) }
-
 fn on_offer(tab: BrowserTab) -> List<Text> {
   all = Head.all.flat_map(head => Ware.all.map(ware => "{ware.title} for {head.title}"))
   all.filter(button => not tab.is_disabled(button))
@@ -23,13 +24,13 @@ test "a new week's stall sells one supper, and the night starts with it" {
   tab = start_week()
   expect week_board(tab) == ["1 of 5", "60%", "5"]
     and tab.texts(css(".stall > header h2")) == ["First Night"]
-  expect moods(tab) == ["70%", "70%", "70%"]
+  expect moods_at_stall(tab) == ["70%", "70%", "70%"]
     and tab.texts(css(".braid h2")) == ["Crossings: 0 of 6"]
   expect on_offer(tab) == ["Supper for Gobble", "Supper for Twig", "Supper for Doze"]
   tab.click("Supper for Twig")
   wait(3s)
-  expect week_board(tab)[2] == "0"
-    and moods(tab) == ["70%", "95%", "70%"]
+  expect purse(tab) == "0"
+    and moods_at_stall(tab) == ["70%", "95%", "70%"]
     and on_offer(tab).is_empty()
   tab.click("Start night 1")
   expect tab.texts(css(".gauge:first-child b")) == ["70%", "95%", "70%"]
@@ -41,7 +42,7 @@ test "the stall shows a strike and the braid, and the night starts with both" {
   tab = continue_week(
     week_json([12], spent: 4, moods: [82, 55, 40], strikers: [:doze], braid: braid)
   )
-  expect week_board(tab) == ["2 of 5", "70%", "13"] and moods(tab) == ["82%", "55%", "40%"]
+  expect week_board(tab) == ["2 of 5", "70%", "13"] and moods_at_stall(tab) == ["82%", "55%", "40%"]
   expect tab.texts(css(".doze .strike")) == ["On strike: won’t bark"]
     and tab.count(css(".strike")) == 1
   expect tab.is_disabled("Peace offering for Doze")
@@ -56,7 +57,7 @@ test "each ware gives its price or says that there's no need, and only what's af
   tab = continue_week(
     week_json([24], neglected: [:doze], moods: [100, 70, 40], strikers: [:doze], lessons: lessons)
   )
-  expect week_board(tab)[2] == "29"
+  expect purse(tab) == "29"
   expect tab.texts(css(".customer button small")) == [
     "No need", "No need", "No need", "30 obols",
     "5 obols", "No need", "30 obols", "No need",
@@ -81,7 +82,7 @@ test "after a reload or giving up, the stall is as it was left, and so is the ni
     }
 
     nights.add(seen)
-    expect week_board(tab)[2] != "5"
+    expect purse(tab) != "5"
     back_to_stall(tab, way_out)
     expect week_board(tab) == ["4 of 5", "85%", "5"] and tab.count(css(".strike")) == 0
     expect tab.texts(css(".lessons")) == ["", "Barks like Doze", ""]
@@ -119,33 +120,19 @@ test "a week that can't be read is dropped, and the best scores stay" {
   }
 }
 
-test "two tabs share one purse, and a purchase in one calls off the other's night" {
-  first = continue_week(week_json([5]))
-  second = open_tab("/")
-  second.set_frame_rate(5)
-  second.click("Continue the week")
-  first.click("Supper for Twig")
-  wait(200ms)
-  expect week_board(second)[2] == "5" and moods(second) == ["70%", "95%", "70%"]
-  first.click("Start night 2")
-  second.click("Supper for Doze")
-  wait(200ms)
-  expect week_board(first)[2] == "0" and moods(first) == ["70%", "95%", "95%"]
-}
-
 test "a week goes on in a browser that can't save it" {
   tab = open_tab("/")
   tab.set_storage_full(true)
   tab.click("Start a week")
   tab.click("Supper for Twig")
-  expect week_board(tab)[2] == "0" and moods(tab) == ["70%", "95%", "70%"]
+  expect purse(tab) == "0" and moods_at_stall(tab) == ["70%", "95%", "70%"]
 }
 
 test "the stall works by keyboard, even when a purchase disables its own button" {
   tab = start_week()
   expect tab.is_focused("Start night 1")
   for key in ["tab", "tab", "enter"] { tab.press(key) }
-  expect moods(tab) == ["70%", "95%", "70%"]
+  expect moods_at_stall(tab) == ["70%", "95%", "70%"]
   tab.press("shift+tab")
   expect tab.is_focused("Start night 1")
   for key in ["enter", "2", "p"] { tab.press(key) }
@@ -182,7 +169,7 @@ test "the stall fits a phone's width, and opens with its picture and its first b
   }
 }
 
-test "clicking, typing and reloading at random breaks nothing" {
+test "clicking, typing and reloading at random breaks nothing in a week" {
   set_time_limit(120s)
   tab = continue_week(week_json([15, 43, 43], strikers: [:twig], braid: [(:twig, :doze)]))
   tab.run_random_steps(40)

@@ -141,7 +141,7 @@ test "left alone, Twig fetches sticks, and the advice never says that he still h
   expect shift.tally.done_by(:twig) > 0
 }
 
-test "it does say so of Gobble, who's called off and goes idle with a stick" {
+test "the advice says that Gobble still has a stick, if he's called off and goes idle with it" {
   var shift = quiet_shift()
   shift.items.add(Item { kind: :stick, thrown_from: bank.ferry, position: bank.dish })
   expect shift.order(:gobble, :item(0)) and shift.order(:twig, :spot(300, 370))

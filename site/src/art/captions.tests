@@ -67,7 +67,7 @@ test "whatever happens at about one spot, even in a corner, each caption can be 
   for _ in 0..90 { checked_tick(edit shift, edit shown) }
 }
 
-test "so can each in a whole night that's left to itself" (seed: u8) {
+test "each caption can be read through a whole night that's left to itself" (seed: u8) {
   set_time_limit(120s)
   var shift = Shift(:heroes, seed), shown = List<Caption>()
   while not shift.is_over() { checked_tick(edit shift, edit shown) }
