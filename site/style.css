@@ -1,5 +1,22 @@
 @import "stet/look";
 
+/* There are three layouts. Most of this file is the wide one, and the other two are at its end.
+
+   Layout     The panel                      When
+   Upright    is compact, below the picture  a portrait window, or any that's under 35.5rem wide
+   Sideways   is compact, beside it          any other that's at most 34rem high
+   Wide       is full size, beside it        the rest
+
+   35.5rem is the 568 pixels of the smallest phone on its side, which has to keep its controls beside
+   the picture. The panel is also compact in any window that's at most 36rem wide. That limit is the
+   older one, and the two differ only for a nearly square window of 568 to 576 pixels, which gets the
+   wide layout with a compact panel.
+
+   The header makes room by limits of its own, which are beside its other rules.
+
+   The page says which screen is showing by two classes on .game. It's `on-shift` at work, in a pause
+   and at the report, and `in-week` at the stall and through a week's night. The menu has neither. */
+
 @palette { color: #e08a45; gray: warm }
 
 :root {
@@ -30,6 +47,10 @@ body, .game { background: #140c0a; color: var(--cream) }
 }
 
 .game > header {
+  --figure-size: 1.5rem;
+  --figure-gap: 1.5rem;
+  --label-size: 0.85rem;
+  --label-gap: 0.5rem;
   grid-column: 1 / -1;
   display: flex;
   align-items: center;
@@ -40,12 +61,36 @@ body, .game { background: #140c0a; color: var(--cream) }
 h1 { margin: 0 auto 0 0; font-size: 1.75rem; letter-spacing: 0.01em }
 h1 em { color: var(--clay) }
 
-.scoreboard { display: flex; gap: 1.5rem; margin: 0 0.75rem 0 0 }
-.scoreboard div { display: flex; align-items: baseline; gap: 0.5rem }
-.scoreboard dt { color: var(--faded); font-size: 0.85rem }
-.scoreboard dd { margin: 0; min-width: 1.2em; font-size: 1.5rem; font-weight: 700; font-variant-numeric: tabular-nums }
+.scoreboard { display: flex; gap: var(--figure-gap); margin: 0 0.75rem 0 0 }
+.scoreboard div { display: flex; align-items: baseline; gap: var(--label-gap) }
+.scoreboard dt { color: var(--faded); font-size: var(--label-size) }
+.scoreboard dd { margin: 0; min-width: 1.2em; font-size: var(--figure-size); font-weight: 700; font-variant-numeric: tabular-nums }
 .scoreboard .closing dd { color: var(--alarm) }
-.scoreboard.of-week { padding-inline-end: 1.25rem; border-inline-end: 1px solid var(--edge); white-space: nowrap }
+.of-week { padding-inline-end: 1.25rem; border-inline-end: 1px solid var(--edge); white-space: nowrap }
+
+/* The header makes room in four steps as the window shrinks, and a later step wins over an earlier.
+   First, a week's figures take the title's place. */
+@media (width <= 74rem), (height <= 45rem) {
+  .in-week h1 { position: absolute; clip-path: inset(50%) }
+  .of-week { margin-inline-end: auto; padding: 0; border: 0 }
+}
+
+/* Second, a single shift's do too, and all figures are smaller. */
+@media (orientation: portrait), (width <= 40rem), (width <= 46rem) and (height > 34rem) {
+  :is(.on-shift, .in-week) h1 { position: absolute; clip-path: inset(50%) }
+  .scoreboard { margin-inline: 0.25rem auto }
+  .game > header { --figure-size: 1.25rem; --figure-gap: 0.75rem; --label-gap: 0.3rem }
+}
+
+/* Third, a week's are smaller still, since a night has twice as many. */
+@media (width <= 54rem), (height <= 34rem) {
+  .in-week > header { --figure-size: 1.05rem; --figure-gap: 0.7rem; --label-gap: 0.25rem }
+}
+
+/* Last, on the smallest phones, all are that small, and so are their labels. */
+@media (width <= 22rem), (orientation: landscape) and (width <= 40rem) {
+  .game > header { --figure-size: 1.05rem; --figure-gap: 0.5rem; --label-size: 0.75rem }
+}
 
 .lost-night { grid-column: 1 / -1; margin: 0 0 0.5rem; padding: 0.3rem 0.7rem; border: 1px solid var(--alarm); border-radius: var(--radius); background: var(--raised) }
 
@@ -176,7 +221,7 @@ section h2 {
 #braid { width: 100%; max-width: 22rem; aspect-ratio: 300 / 64 }
 .braid h2 { margin: 0; letter-spacing: 0.06em }
 .braid button { min-height: 2.75rem }
-.braid .leftover { grid-column: 1 / -1; display: grid; align-content: start; gap: 0.35rem }
+.braid-record { grid-column: 1 / -1; display: grid; align-content: start; gap: 0.35rem }
 .braid :is(canvas, ol, p) { margin: 0; color: var(--faded); font-size: 0.8rem }
 .braid ol { display: grid; grid-template: repeat(3, 1.15rem) / 1fr 1fr; grid-auto-flow: column; padding: 0 }
 .braid li { margin: 0; list-style-position: inside }
@@ -233,6 +278,7 @@ dialog footer { position: sticky; bottom: 0; margin-top: 0.75rem; padding-block:
 .tally dt { color: var(--faded); font-size: 0.85rem }
 .tally dd { margin: 0; font-size: 1.5rem; font-weight: 700 }
 .tally .total dd { color: var(--clay) }
+@media (orientation: portrait) { .tally { grid-template-columns: 1fr 1fr } }
 
 .quota { margin: 0 0 0.9rem; font-weight: 700 }
 .quota.missed { color: var(--alarm) }
@@ -275,20 +321,8 @@ dialog footer { position: sticky; bottom: 0; margin-top: 0.75rem; padding-block:
 .feelings polyline { stroke: var(--head); stroke-width: 2; stroke-linejoin: round }
 .feelings line { stroke: var(--faded); stroke-dasharray: 1 4 }
 
-/* A week's figures take the title's place, unless there's room for both. */
-@media (max-width: 74rem), (max-height: 45rem) {
-  header:has(.of-week) h1 { position: absolute; clip-path: inset(50%) }
-  .scoreboard.of-week { margin-inline-end: auto; padding: 0; border: 0 }
-}
-
-@media (max-width: 54rem), (max-height: 34rem) {
-  header:has(.of-week) .scoreboard { gap: 0.7rem }
-  header:has(.of-week) .scoreboard div { gap: 0.25rem }
-  header:has(.of-week) .scoreboard dd { font-size: 1.05rem }
-}
-
-/* A phone, held either way, gets the three heads side by side. */
-@media (orientation: portrait), (max-width: 36rem), (max-height: 34rem) {
+/* The compact panel, which the sideways and upright layouts share, has the heads side by side. */
+@media (orientation: portrait), (width <= 36rem), (height <= 34rem) {
   .game > header { min-height: 3rem; gap: 0 }
   h1 { font-size: 1.4rem }
   .advice { height: 2.8em; margin: 0.4rem 0; font-size: 0.95rem }
@@ -304,17 +338,24 @@ dialog footer { position: sticky; bottom: 0; margin-top: 0.75rem; padding-block:
 
   /* A shift takes just the window, since nobody can scroll against the clock. The controls get their
      room first, then the picture, and the advice and the braid's record have what's left over. */
-  .game:has(.heads) { height: 100dvh; grid-template-rows: max-content 1fr; align-items: stretch; padding-bottom: 0.25rem }
-  .panel:has(.heads) { grid-template-rows: auto auto 1fr; gap: 0.3rem }
-  .heads + .orders button { min-height: 2.75rem; gap: 0; padding: 0; font-size: 0.875rem }
-  .heads ~ .braid { grid-template-rows: auto 1fr; row-gap: 0; max-height: 14rem; padding-block: 0; padding-inline-end: 0 }
-  .heads ~ .braid .leftover { align-self: stretch; container-type: size }
-  .heads ~ .braid #braid { width: min(100% - 0.7rem, (100cqh - var(--list-height, 5.6rem)) * 300 / 64) }
-  @container (height < 8.1rem) { .braid :is(ol, p) { display: none } #braid { --list-height: 0rem } }
-  @container (height < 2.5rem) { #braid { display: none } }
+  .game.on-shift { height: 100dvh; grid-template-rows: max-content 1fr; align-items: stretch; padding-bottom: 0.25rem }
+  .on-shift .panel { grid-template-rows: auto auto 1fr; gap: 0.3rem }
+  .on-shift .orders button { min-height: 2.75rem; gap: 0; padding: 0; font-size: 0.875rem }
+  .on-shift .braid { grid-template-rows: auto 1fr; row-gap: 0; max-height: 14rem; padding-block: 0; padding-inline-end: 0 }
+  .on-shift .braid-record { align-self: stretch; container: braid-record / size }
+  .on-shift #braid { width: min(100% - 0.7rem, (100cqh - var(--list-height, 5.6rem)) * 300 / 64) }
+  @container braid-record (height < 8.1rem) { .braid :is(ol, p) { display: none } #braid { --list-height: 0rem } }
+  @container braid-record (height < 2.5rem) { #braid { display: none } }
+
+  /* A short window has less room for words, in either layout. */
+  @media (height <= 34rem) {
+    .advice { height: 1.4em; margin: 0.2rem 0; font-size: 0.8rem; line-height: 1.1 }
+    .stall .braid :is(ol, p) { display: none }
+  }
 }
 
-@media (max-height: 34rem) {
+/* Sideways. */
+@media (orientation: landscape) and (width >= 35.5rem) and (height <= 34rem) {
   .game {
     --stage-width: calc((100dvh - 5.25rem) * 4 / 3);
     grid-template-columns: minmax(0, var(--stage-width)) 19rem;
@@ -322,42 +363,25 @@ dialog footer { position: sticky; bottom: 0; margin-top: 0.75rem; padding-block:
     column-gap: 0.5rem;
     padding-inline: 0.5rem;
   }
-
-  .advice { height: 1.4em; margin: 0.2rem 0; font-size: 0.8rem; line-height: 1.1 }
-  .stall .braid :is(ol, p) { display: none }
 }
 
-/* In a narrow window, a shift's figures take the title's place too. */
-@media (orientation: portrait), (max-width: 40rem), (max-width: 46rem) and (height > 34rem) {
-  header:has(.scoreboard) h1 { position: absolute; clip-path: inset(50%) }
-  .scoreboard { gap: 0.75rem; margin-inline: 0.25rem auto }
-  .scoreboard div { gap: 0.3rem }
-  .scoreboard dd { font-size: 1.25rem }
-}
-
-@media (max-width: 22rem), (orientation: landscape) and (max-width: 40rem) {
-  #top .scoreboard { gap: 0.5rem }
-  #top .scoreboard dt { font-size: 0.75rem }
-  #top .scoreboard dd { font-size: 1.05rem }
-}
-
-/* With no room for the controls beside the picture, they go below it. */
+/* Upright. */
 @media (orientation: portrait), (width < 35.5rem) {
   .game { grid-template-columns: minmax(0, 1fr); align-content: start; padding: 0 0.5rem 1rem }
-  .game:has(.heads) { grid-template-rows: max-content minmax(8rem, calc(75vw + 3.1rem)) 1fr }
-  .game:has(.heads) .stage { display: grid; grid-template-rows: auto 1fr; margin-bottom: 0.55rem; container-type: size }
-  .game:has(.heads) #bank { width: min(100%, 100cqh * 4 / 3); margin-inline: auto }
-  .game:has(.heads) .stage .leftover { container-type: size }
-  @container (height < 3.25rem) { .advice { margin: 0.2rem 0; font-size: 0.8rem; line-height: 1.1 } }
-  @container (height < 2rem) { .advice { display: none } }
-  .game > header:has(.of-week) { flex-wrap: wrap }
-  .of-week ~ .scoreboard { flex: 1 1 0; min-width: 0 }
-  .scoreboard.of-week:has(~ .scoreboard) { order: 1; width: 100%; margin-block: 0 0.2rem }
-  .scoreboard dd { line-height: 1.15 }
   .menu { padding: 0.75rem 0.25rem 0 }
   .report { padding-inline: 0.75rem }
-}
 
-@media (orientation: portrait) {
-  .tally { grid-template-columns: 1fr 1fr }
+  /* During a night, the week's figures get a line of their own, under the shift's. */
+  .in-week > header { flex-wrap: wrap }
+  .in-week .of-shift { flex: 1 1 0; min-width: 0 }
+  .on-shift .of-week { order: 1; width: 100%; margin-block: 0 0.2rem }
+  .scoreboard dd { line-height: 1.15 }
+
+  /* The picture and the advice share a row, in which the advice gives way first. */
+  .game.on-shift { grid-template-rows: max-content minmax(8rem, calc(75vw + 3.1rem)) 1fr }
+  .on-shift .stage { display: grid; grid-template-rows: auto 1fr; margin-bottom: 0.55rem; container-type: size }
+  .on-shift #bank { width: min(100%, 100cqh * 4 / 3); margin-inline: auto }
+  .on-shift .advice-room { container: advice-room / size }
+  @container advice-room (height < 3.25rem) { .advice { margin: 0.2rem 0; font-size: 0.8rem; line-height: 1.1 } }
+  @container advice-room (height < 2rem) { .advice { display: none } }
 }

@@ -12,11 +12,18 @@ import ./stall { Stall }
 import ./words
 
 view Page() {
-  <main class="game dark" on.keydown={keys.press(event)}>
+  live is_on_shift = play.phase is not :menu | :stall
+
+  <main
+    class="game dark"
+    class.on-shift={@is_on_shift}
+    class.in-week={play.week is not none}
+    on.keydown={keys.press(event)}
+  >
     <header id="top">
       <h1>"Three Heads, " <em>"One Dog"</em></h1>
       if play.week?.coming() is some(evening) { <WeekBoard evening={evening}/> }
-      if play.phase is not :menu | :stall { <Scoreboard/> }
+      if @is_on_shift { <Scoreboard/> }
       <SoundSwitch/>
     </header>
     if play.has_lost_night {
@@ -26,7 +33,7 @@ view Page() {
     }
     <div class="stage">
       <Stage/>
-      <div class="leftover">
+      <div class="advice-room">
         <p class="advice">
           if play.phase == :stall {
             "Charon’s stall is open. Keep a few obols back for Unbraid."
@@ -63,7 +70,7 @@ view Scoreboard() {
   live seconds = play.shift.seconds_left()
   live tally = play.shift.tally
 
-  <dl class="scoreboard">
+  <dl class="scoreboard of-shift">
     <div><dt>"Done"</dt><dd>{@tally.all_done()}</dd></div>
     <div><dt>"Missed"</dt><dd>{@tally.all_due() - @tally.all_done()}</dd></div>
     <div class.closing={@seconds <= 10}>

@@ -17,7 +17,7 @@ pub fn start_shift(night: Str = "First Night", has_touch: Bool = false) -> Brows
 }
 
 // The duties done, the duties missed, and the clock.
-pub fn scoreboard(tab: BrowserTab) -> List<Text> { tab.texts(css(".scoreboard:not(.of-week) dd")) }
+pub fn scoreboard(tab: BrowserTab) -> List<Text> { tab.texts(css(".of-shift dd")) }
 
 // The canvas is drawn at any size, so this turns the bank's units into its pixels.
 pub fn scale(tab: BrowserTab) -> F64 { tab.bounding_box(css("#bank")).width / 960.0 }

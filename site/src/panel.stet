@@ -145,7 +145,7 @@ pub view BraidRecord(children: view()) {
   <div class="braid">
     <h2>"Crossings: {@crossings.size} of {max_crossings}"</h2>
     children()
-    <div class="leftover">
+    <div class="braid-record">
       <canvas id="braid" aria-hidden="true" on.mount={await follow_braid(element)}></canvas>
       <ol>
         for i, crossing in @crossings key i {
