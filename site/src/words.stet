@@ -31,7 +31,7 @@ fn needs_help(shift: Shift, target: Target) -> Bool {
 }
 
 fn errand(shift: Shift, head: Head, job: Job) -> Text {
-  if job.target == :ferry and shift.items.held(head) is some(item) and item.kind != :cake {
+  if job.target == :ferry and shift.items.held_throw(head) is some(item) {
     return "Taking the {item.kind.title} back"
   }
 
@@ -84,7 +84,7 @@ fn about_the_dog(shift: Shift) -> Text? {
   for head in Head.all {
     // This goes by what he craves with a mouthful, since his target is a tick behind his mouth.
     is_keeping = shift.mind(head).is_idle() and cravings.craving(head, :ferry, true) == 0
-    if is_keeping and shift.items.held(head) is some(item) and item.kind != :cake {
+    if is_keeping and shift.items.held_throw(head) is some(item) {
       return "{head.title} still has the {item.kind.title}. Send him to the ferry with it."
     }
   }
@@ -96,7 +96,7 @@ fn about_the_dog(shift: Shift) -> Text? {
 fn about_the_bank(shift: Shift) -> Str {
   strikers = shift.terms.strikers
   waiting = shift.walkers.values().filter(walker => walker.needs_attention())
-  has_throw = shift.items.by_id.any((id, it) => it.kind != :cake and shift.items.holder(id) is none)
+  has_throw = shift.items.by_id.any((id, it) => it.kind.is_throw and shift.items.holder(id) is none)
   if waiting.any(walker => walker.role == :heracles) {
     "Heracles stops for nobody. Set more than one head on him."
   } else if waiting.any(walker => walker.role.duty == :bark) {

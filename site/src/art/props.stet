@@ -72,7 +72,7 @@ pub fn paint_loose_item(brush: Brush, item: Item) {
   }
 
   time_left = F64(item.ground_left) / F64(ground_ticks)
-  if item.kind != :cake {
+  if item.kind.is_throw {
     brush.ring(if time_left < 0.3 { wine } else { cream }, 3.0, landing, 35.0, share: time_left)
   }
 

@@ -24,7 +24,7 @@ pub fn target_for(shift: Shift, head: Head, command: Command) -> Target? {
   match command {
     :sniff => most_urgent(shift, head, :sniff)
     :bark => most_urgent(shift, head, :bark)
-    :fetch if shift.items.held(head) is some(item) and item.kind != :cake => :ferry
+    :fetch if shift.items.held_throw(head) is not none => :ferry
     :fetch => most_urgent(shift, head, :fetch)
     :treat => treat_for(shift, head)
     :pat => :pat
@@ -74,7 +74,7 @@ fn chores(shift: Shift, duty: Duty) -> List<Chore> {
   }
 
   for id, item in shift.items.by_id {
-    if duty == :fetch and item.kind != :cake and shift.items.holder(id) is none {
+    if duty == :fetch and item.kind.is_throw and shift.items.holder(id) is none {
       found.push(Chore { target: :item(id), ticks_left: item.flight_left + item.ground_left })
     }
   }

@@ -1,7 +1,7 @@
 // The things that a head can pick up, and which head has which.
 import ./bank { ticks_a_second }
 import ./heads { Head }
-import ./ledger { is_throw }
+import ./ledger
 import ./vector { Vector }
 
 pub const flight_ticks = 70
@@ -9,14 +9,14 @@ pub const flight_ticks = 70
 // The underworld swallows whatever has lain on the ground for this long.
 pub const ground_ticks = 15 * ticks_a_second
 
-// The ferryman throws all of these but the cake, and wants them back.
-pub table ItemKind | title: Str {
-  stick            | "stick"
-  oar              | "oar"
-  bone             | "bone"
-  sandal           | "sandal"
-  skull            | "skull"
-  cake             | "honey cake"
+// A throw is something that the ferryman has thrown, and wants back.
+pub table ItemKind | title: Str   | is_throw: Bool {
+  stick            | "stick"      | true
+  oar              | "oar"        | true
+  bone             | "bone"       | true
+  sandal           | "sandal"     | true
+  skull            | "skull"      | true
+  cake             | "honey cake" | false
 }
 
 pub data Item {
@@ -50,6 +50,11 @@ pub fn Items.new() -> Items { Items {} }
 pub fn Items.held_id(self, head: Head) -> Int? { @mouths[Int(head)] }
 
 pub fn Items.held(self, head: Head) -> Item? { @by_id.get(try @held_id(head)) }
+
+pub fn Items.held_throw(self, head: Head) -> Item? {
+  item = try @held(head)
+  if item.kind.is_throw { item } else { none }
+}
 
 pub fn Items.holder(self, id: Int) -> Head? {
   claim every head: Head { (result == head) == (@held_id(head) == id) }
@@ -103,8 +108,8 @@ pub fn Items.use_up(edit self, head: Head) -> Item? {
 // Takes one tick, given where each mouth is. Returns whatever sank into the ground.
 pub fn Items.advance(edit self, mouth_positions: [Vector]) -> List<Item> {
   claim @mouths == old @mouths
-  claim @by_id.values().count(is_throw) + result.count(is_throw)
-    == old @by_id.values().count(is_throw)
+  claim @by_id.values().count(ledger.is_throw) + result.count(ledger.is_throw)
+    == old @by_id.values().count(ledger.is_throw)
   claim every id, item in @by_id { old @by_id.get(id)?.kind == item.kind }
 
   var sunk = List<Item>()

@@ -12,6 +12,7 @@ pub spec fn is_owed(walker: Walker, duty: Duty) -> Bool {
   walker.effort_left > 0 and walker.role.duty == duty
 }
 
+// This doesn't use ItemKind's own column, so that a slip there can't change the claims too.
 pub spec fn is_throw(item: Item) -> Bool { item.kind != :cake }
 
 pub spec fn brings(cue: Cue, duty: Duty) -> Bool {

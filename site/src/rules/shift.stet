@@ -362,7 +362,7 @@ fn Shift.take_cues(edit self) {
       :walker(walker) => @walkers[@next_cue] = walker
       :item(item) => {
         @items.add(item)
-        if item.kind != :cake { @announce(:thrown, item.thrown_from) }
+        if item.kind.is_throw { @announce(:thrown, item.thrown_from) }
       }
     }
 
@@ -416,7 +416,7 @@ fn Shift.move_items(edit self) {
         == old @tally.due(duty) + if duty == :fetch { sunk[..i].count(ledger.is_throw) } else { 0 }
     }
 
-    if item.kind != :cake { @settle(:fetch, none, item.position) }
+    if item.kind.is_throw { @settle(:fetch, none, item.position) }
   }
 }
 
@@ -482,6 +482,6 @@ fn Shift.close_gate(edit self) {
         == so_far.due(duty) + if duty == :fetch { items[..i].count(ledger.is_throw) } else { 0 }
     }
 
-    if item.kind != :cake { @tally.record(:fetch, none) }
+    if item.kind.is_throw { @tally.record(:fetch, none) }
   }
 }

@@ -27,7 +27,7 @@ pub fn heads_needed(shift: Shift, target: Target) -> Int {
 pub fn refuses(shift: Shift, head: Head, target: Target) -> Bool {
   match target {
     :item(id) => shift.items.by_id.get(id) is some(item)
-      and item.kind != :cake
+      and item.kind.is_throw
       and shift.terms.is_refused(head, :fetch)
     :walker(id) => shift.walkers.get(id) is some(walker)
       and walker.needs_attention()

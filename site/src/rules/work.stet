@@ -205,10 +205,10 @@ fn seize(edit shift: Shift, head: Head, job: Job, id: Int) {
     if job.is_ordered { shift.mind(head).make_for_ferry() }
   } else if shift.mind(head).spend_tick(:eating) >= meal_ticks {
     _ = shift.items.use_up(head)
-    if item.kind == :cake {
-      shift.announce(:eaten, item.position)
-    } else {
+    if item.kind.is_throw {
       shift.settle(:fetch, none, item.position)
+    } else {
+      shift.announce(:eaten, item.position)
     }
 
     finish(edit shift, head)
@@ -218,11 +218,11 @@ fn seize(edit shift: Shift, head: Head, job: Job, id: Int) {
 fn hand_back(edit shift: Shift, head: Head) {
   item = shift.items.use_up(head) else return linger(edit shift, head, :begging, beg_ticks)
 
-  // Charon didn't throw the cake, but he won't say no to it.
-  if item.kind == :cake {
-    shift.announce(:eaten, bank.ferry)
-  } else {
+  if item.kind.is_throw {
     shift.settle(:fetch, head, bank.ferry)
+  } else {
+    // Charon didn't throw the cake, but he won't say no to it.
+    shift.announce(:eaten, bank.ferry)
   }
 
   finish(edit shift, head)
