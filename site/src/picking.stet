@@ -7,13 +7,13 @@ import ./rules/shift { Shift }
 import ./rules/vector { Vector }
 
 // `picked` is the head that was picked before the press, and so is painted in front.
-pub fn head_at(shift: Shift, puppet: Puppet, picked: Head, point: Vector) -> Head? {
+pub fn pressed_head(shift: Shift, puppet: Puppet, picked: Head, point: Vector) -> Head? {
   spec layers = back_to_front(picked)
   spec is_on_a_face = any head: Head { face_covers(shift, puppet, head, point) }
 
   // Faces decide which head a press picks, and never whether it picks one.
-  claim (result is none) == (commands.head_at(shift, point) is none)
-  claim if not is_on_a_face { result == commands.head_at(shift, point) }
+  claim (result is none) == (commands.nearest_head(shift, point) is none)
+  claim if not is_on_a_face { result == commands.nearest_head(shift, point) }
 
   // On a face, it's a head that's painted there, and that no other is painted over.
   claim if is_on_a_face and result is some(head) {
@@ -24,6 +24,6 @@ pub fn head_at(shift: Shift, puppet: Puppet, picked: Head, point: Vector) -> Hea
     }
   }
 
-  nearest = try commands.head_at(shift, point)
+  nearest = try commands.nearest_head(shift, point)
   back_to_front(picked).last_where(head => face_covers(shift, puppet, head, point)) else nearest
 }

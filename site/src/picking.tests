@@ -42,8 +42,8 @@ fn is_clear_of(shift: Shift, puppet: Puppet, head: Head, point: Vector) -> Bool 
 }
 
 fn expect_pick(shift: Shift, puppet: Puppet, picked: Head, point: Vector, seen: Head?) {
-  is_a_pick = commands.head_at(shift, point) is not none
-  expect head_at(shift, puppet, picked, point) == if is_a_pick { seen } else { none }
+  is_a_pick = commands.nearest_head(shift, point) is not none
+  expect pressed_head(shift, puppet, picked, point) == if is_a_pick { seen } else { none }
 }
 
 fn press_all_over(shift: Shift, puppet: Puppet, picked: Head) {

@@ -39,10 +39,13 @@ fn is_on_bank(point: Vector) -> Bool {
   0.0 <= point.x <= bank.width and 0.0 <= point.y <= bank.height
 }
 
+// Whether a press here would pick a head. Only which one depends on their faces.
+fn is_on_a_head(point: Vector) -> Bool { commands.nearest_head(play.shift, point) is not none }
+
 fn press(event: PointerEvent) {
   if play.phase != :working or event.button != 0 or @grip is not none { return }
   point = point_of(event)
-  if picking.head_at(play.shift, play.puppet, play.chosen, point) is some(head) {
+  if picking.pressed_head(play.shift, play.puppet, play.chosen, point) is some(head) {
     play.choose(head)
     @grip = Grip { pointer_id: event.id, head, start: point }
   } else {
@@ -95,7 +98,7 @@ fn focus() -> Focus? {
 fn aimed_at() -> Vector? {
   point = try @pointer
   target = commands.target_at(play.shift, @aiming, point)
-  is_idle_hover = target is :spot(_, _) or commands.head_at(play.shift, point) is not none
+  is_idle_hover = target is :spot(_, _) or is_on_a_head(point)
   if is_idle_hover and not @is_dragging { none } else { targets.position(play.shift, target) }
 }
 
@@ -117,7 +120,7 @@ fn animate(canvas: HTMLCanvasElement) {
 }
 
 pub view Stage() {
-  live is_over_head = @pointer is some(point) and commands.head_at(play.shift, point) is not none
+  live is_over_head = @pointer is some(point) and is_on_a_head(point)
 
   <canvas
     id="bank"

@@ -115,8 +115,8 @@ fn sticks_out_to(shift: Shift, target: Target, offset: Vector) -> Bool {
 }
 
 // The nearest head to the pointer, unless it's far off or nearer to something that a head could be
-// sent to. Another head's face may be in front of it, which picking.head_at allows for.
-pub fn head_at(shift: Shift, point: Vector) -> Head? {
+// sent to. Another head's face may be in front of it, which picking.pressed_head allows for.
+pub fn nearest_head(shift: Shift, point: Vector) -> Head? {
   nearest =
     try Head.all.min_by(head => shift.dog.position(head).distance_to(point).to_int_clamped())
   distance = shift.dog.position(nearest).distance_to(point)

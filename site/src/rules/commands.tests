@@ -133,8 +133,8 @@ test "pointing finds the nearest thing, and a sneak before the furniture" {
   expect target_at(shift, :twig, bank.cushion) == Target.walker(2)
   expect target_at(shift, :twig, bank.dish) == Target.dish
   expect target_at(shift, :twig, at(800.5, -30.0)) == Target.spot(800, 0)
-  expect head_at(shift, at(565.0, 375.0)) == Head.twig
-  expect head_at(shift, at(400.0, 400.0)) is none
+  expect nearest_head(shift, at(565.0, 375.0)) == Head.twig
+  expect nearest_head(shift, at(400.0, 400.0)) is none
 }
 
 test "pointing at the badge over Heracles finds him" {
@@ -216,7 +216,9 @@ test "a shade who's been sniffed, and a thing in a mouth, are no longer targets"
 test "a press picks a head within 60 of it, unless a walker is clearly nearer" {
   // Twig's neck ends at 570, 370.
   var shift = quiet_shift()
-  expect head_at(shift, at(511.0, 370.0)) == Head.twig and head_at(shift, at(509.0, 370.0)) is none
+  expect nearest_head(shift, at(511.0, 370.0)) == Head.twig
+    and nearest_head(shift, at(509.0, 370.0)) is none
   shift.walkers[0] = Walker(:shade, at(510.0, 370.0), [bank.gate])
-  expect head_at(shift, at(533.0, 370.0)) == Head.twig and head_at(shift, at(531.0, 370.0)) is none
+  expect nearest_head(shift, at(533.0, 370.0)) == Head.twig
+    and nearest_head(shift, at(531.0, 370.0)) is none
 }

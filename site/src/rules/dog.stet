@@ -84,12 +84,13 @@ pub fn Dog.advance(edit self, aims: [Aim]) {
     }
 
     spec before = @necks.braid
-    @take_turn(head, poses)
+    @move_or_pass(head, poses)
     spec passed[turn] = displaced(before, @necks.braid, head)
   }
 }
 
-fn Dog.take_turn(edit self, head: Head, poses: [Pose]) {
+// Moves a head toward his pose, and notes any pass that he makes on the way.
+fn Dog.move_or_pass(edit self, head: Head, poses: [Pose]) {
   spec before = old @necks.braid
   spec was = old @settling
   claim @necks.braid.crossings
