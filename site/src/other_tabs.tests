@@ -1,5 +1,5 @@
 // Every tab shares the one week, so a change in one can end a night in another.
-import test_tabs { BrowserTab, css, open_tab, role, wait }
+import test_tabs { BrowserTab, becomes_true, css, open_tab, role, wait }
 import ./helpers {
   back_to_stall, continue_week, is_inside, moods_at_stall, open_menu, purse, window_box,
 }
@@ -127,4 +127,27 @@ test "word of a lost night outlasts a purchase in either tab, and goes on leavin
     tab.click(button)
     expect not says_given_up(tab)
   }
+}
+
+test "a purchase at a stall that's out of date buys nothing, and shows the week as it now is" {
+  tab = continue_week(week_json([55]))
+  tab.store(:local, "week", week_json([55], spent: 30), is_heard: false)
+  tab.click("Supper for Twig")
+  expect purse(tab) == "30" and moods_at_stall(tab) == ["70%", "70%", "70%"]
+  expect not says_given_up(tab)
+
+  tab.store(:local, "week", dismissed_week(), is_heard: false)
+  tab.click("Supper for Twig")
+  expect tab.is_visible("How the last week ended") and not says_given_up(tab)
+}
+
+test "another tab's change leaves a night's report alone, since its bell has been saved" {
+  set_time_limit(120s)
+  tab = continue_week(week_json([55]))
+  tab.resize(320, 454)
+  tab.click("Start night 2")
+  tab.set_frame_rate(4)
+  expect becomes_true(95s, () => tab.is_visible(css(".report")))
+  tab.store(:local, "week", week_json([], spent: 5))
+  expect not says_given_up(tab) and tab.is_visible(css(".report"))
 }
