@@ -1,4 +1,4 @@
-// The shift that's on the screen, and the clock that drives it.
+// The page's state: which screen is showing, the shift that's on it, and the clock that drives it.
 import ./art/captions { Caption }
 import ./art/puppet { Puppet }
 import ./records
@@ -8,7 +8,7 @@ import ./rules/cravings { Target }
 import ./rules/heads { Head }
 import ./rules/nights { Night }
 import ./rules/watch { Watch }
-import ./rules/week { Ware }
+import ./rules/week { Ware, Week }
 import ./saved_week
 import ./sound
 
@@ -34,15 +34,43 @@ pub var shown_captions = List<Caption>()
 // The head that the next order goes to.
 pub var chosen = Head.gobble
 
-// Another tab's change ended the night that led to this screen.
+// Another tab's change ended the night that led to this screen, which says so for as long as it
+// shows.
 pub var has_lost_night = false
 
 // The part of a tick that's left over from the last frame.
 var spare_ticks = 0.0
 
-pub fn start(night: Night) {
-  begin(single(night), :working)
-  get_ready()
+// How the screens follow each other.
+//
+//   From               To                 By
+//   menu, finished     working            start, for a single shift
+//   menu               stall              start_week or show_stall
+//   stall              working            leave_stall
+//   working            paused, and back   pause and resume
+//   working            finished           finish, at the bell
+//   paused, finished   menu or stall      leave_shift
+//   stall, finished    menu               show_menu
+//   any in a week      stall or menu      catch_up, once another tab has changed the week
+
+// Every change of screen comes through here.
+fn show(next: Phase) {
+  // The stall begins again after a purchase, and the menu at the bell of the dog beside it. Neither
+  // is a new screen, so word of a lost night stays up.
+  if next == @phase { return }
+  @phase = next
+  @has_lost_night = false
+}
+
+// Shows a screen that has a shift at its first tick.
+fn begin(take next_watch: Watch, next: Phase) {
+  if next != @phase and next != :menu { get_ready() }
+  @watch = next_watch
+  @puppet = Puppet {}
+  @shown_captions = []
+  @chosen = :gobble
+  @spare_ticks = 0.0
+  show(next)
 }
 
 fn get_ready() {
@@ -52,13 +80,16 @@ fn get_ready() {
   Window.scroll_into_view("top")
 }
 
+fn single(night: Night) -> Watch { Watch(night, Random.below(1_000_000)) }
+
+pub fn start(night: Night) { begin(single(night), :working) }
+
 pub fn show_menu() { begin(single(:first), :menu) }
 
 // Goes to the stall of the week that's saved, or to the menu if there's no night to come.
 pub fn show_stall() {
   saved = saved_week.current else return show_menu()
   coming = Watch.in_week(saved) else return show_menu()
-  if @phase != :stall { get_ready() }
   begin(coming, :stall)
 }
 
@@ -67,51 +98,65 @@ pub fn start_week() {
   show_stall()
 }
 
-pub fn buy(head: Head, ware: Ware) {
-  was = @week else return
-  if @phase != :stall { return }
-  var now = copy was
-  now.buy(head, ware)
-  _ = saved_week.update(was, now)
-  show_stall()
+pub fn leave_stall() {
+  if @phase == :stall { begin(@watch, :working) }
 }
 
-pub fn leave_stall() {
-  if @phase != :stall { return }
-  @phase = :working
-  @has_lost_night = false
-  get_ready()
+pub fn pause() {
+  if @phase == :working { show(:paused) }
+}
+
+pub fn resume() {
+  if @phase == :paused { show(:working) }
+}
+
+fn finish() {
+  show(:finished)
+  was = @week else return records.note(@shift.night, @shift.tally.percent())
+  save(was, @week_after else panic("the bell has gone"))
 }
 
 pub fn leave_shift() {
   if @week is none { show_menu() } else { show_stall() }
 }
 
-// A night that another tab has worked, or bought something for, can't go on here.
+// Sharing the week with other tabs. This one learns that another has changed it either at once, or
+// when it next saves, as a tab that was frozen does. Both ways lead to catch_up.
+
 task follow_other_tabs {
   restart on saved_week.current
 
-  if @phase != :finished and @week is not none and @week != saved_week.current {
-    if @phase == :stall { show_stall() } else { lose_night() }
+  // A night that has finished is saved already, so its report stays up.
+  if @phase != :finished and @week is not none and @week != saved_week.current { catch_up() }
+}
+
+// Keeps a purchase or a bell, unless another tab has got there first.
+fn save(was: Week, now: Week) {
+  if not saved_week.update(was, now) { return catch_up() }
+  if now.coming() is none { records.note_week(now.standing()) }
+}
+
+// The other tab's week wins. A stall just shows it, but a night can't go on, and is lost.
+fn catch_up() {
+  is_night_lost = @phase != :stall
+  show_stall()
+  if is_night_lost {
+    @has_lost_night = true
+    Window.scroll_into_view("top")
   }
 }
 
-fn lose_night() {
-  show_stall()
-  @has_lost_night = true
-  Window.scroll_into_view("top")
-}
+// The controls.
 
-fn single(night: Night) -> Watch { Watch(night, Random.below(1_000_000)) }
+pub fn buy(head: Head, ware: Ware) {
+  was = copy @week else return
+  if @phase != :stall { return }
+  var now = copy was
+  now.buy(head, ware)
+  save(was, now)
 
-fn begin(take next_watch: Watch, next_phase: Phase) {
-  @watch = next_watch
-  @puppet = Puppet {}
-  @shown_captions = []
-  @chosen = :gobble
-  @spare_ticks = 0.0
-  if next_phase != @phase { @has_lost_night = false }
-  @phase = next_phase
+  // The coming night has to start with what was bought. Catching up may have shut the stall.
+  if @phase == :stall { show_stall() }
 }
 
 pub fn choose(head: Head) { @chosen = head }
@@ -132,16 +177,10 @@ pub fn make_peace() {
   was = copy @week else return
   if @phase != :working { return }
   @watch.make_peace(@chosen)
-  if @week is some(now) and now != was and not saved_week.update(was, now) { lose_night() }
+  if @week is some(now) and now != was { save(was, now) }
 }
 
-pub fn pause() {
-  if @phase == :working { @phase = :paused }
-}
-
-pub fn resume() {
-  if @phase == :paused { @phase = :working }
-}
+// The clock.
 
 task pause_when_away {
   loop {
@@ -163,12 +202,4 @@ pub fn pass_time(milliseconds: F64) {
 
   if not @shift.is_over() { return }
   if @phase == :menu { show_menu() } else { finish() }
-}
-
-fn finish() {
-  @phase = :finished
-  was = @week else return records.note(@shift.night, @shift.tally.percent())
-  now = @week_after else panic("the bell has gone")
-  if not saved_week.update(was, now) { return lose_night() }
-  if now.coming() is none { records.note_week(now.standing()) }
 }
