@@ -379,6 +379,13 @@ fn Shift.move_dog(edit self) {
     news: @news,
   })
 
+  // With these, the proof of a whole tick needn't look inside, which keeps it quick and steady.
+  claim only_undoing_restores(old @dog.necks.braid, @dog.necks.braid)
+  claim if not old @is_unbraiding {
+    not @is_unbraiding and tick_rules.crosses_without_flicker(old self, self)
+  }
+
+  claim tick_rules.charges_only_for_unbraid(old self, self)
   claim if old @is_unbraiding { tick_rules.unbraids_newest_first(old self, self) }
   claim if old @is_unbraiding { tick_rules.unbraids_to_the_end(old self, self) }
   claim tick_rules.leaves_the_heads_alone(old self, self)

@@ -120,15 +120,23 @@ pub spec fn leaves_the_heads_alone(before: Shift, after: Shift) -> Bool {
   (every head: Head {
     sits_out(before, after, head) and after.mind(head).pause_left == before.mind(head).pause_left
   })
+    and after.tally.all_done() == before.tally.all_done()
     and strikes.credits_nobody(before, after)
     and targets.has_nothing_new(before, after)
 }
 
-// The prover uses these two after each such step by itself, so the tick needn't cite them.
+// The prover uses these after each such step by itself, so the tick needn't cite them.
 pub proof fn turns_stand(start: Shift, before: Shift, after: Shift) {
   about all_have_had_turns(start, before), leaves_the_heads_alone(before, after)
   claim if all_have_had_turns(start, before) and leaves_the_heads_alone(before, after) {
     all_have_had_turns(start, after)
+  }
+}
+
+pub proof fn sitting_out_stands(start: Shift, before: Shift, after: Shift) {
+  about waking_heads_sit_out(start, before), leaves_the_heads_alone(before, after)
+  claim if waking_heads_sit_out(start, before) and leaves_the_heads_alone(before, after) {
+    waking_heads_sit_out(start, after)
   }
 }
 

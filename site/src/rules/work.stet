@@ -247,6 +247,9 @@ fn confront(edit shift: Shift, head: Head, id: Int) {
     effort(shift, head, duty) / if shift.mind(head).mood.is_sulking() { 2 } else { 1 }
   )
   shift.walkers[id] = walker
+
+  // Saying this here keeps the proof of the whole turn quick.
+  prove teamwork.heracles_takes_two(old shift, shift)
   if done is none { return }
 
   helpers = helpers_of(shift, head, id)
